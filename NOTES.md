@@ -1,0 +1,13 @@
+# Notes
+
+## Open questions
+- **Should a pole or a jump count as a root?** SPEC.md allows success for any narrow bracket whose ends differ in sign, and 1/x has one at 0. No test on the function's values tells that from a very steep root every time, so it's reported as a success. The bracket has the residual at each end, for a caller who needs to tell.
+- **What is a step?** SPEC.md doesn't say. Here it's one evaluation of the function for that problem, whether to widen or to close in.
+
+## Rules that must always hold
+1. My function is never called outside the range that I allowed for that row, nor with a NaN or an infinity.
+2. A success is real: my function met the target exactly, or it crosses the target inside a bracket that's as narrow as I asked.
+3. A row gets the same status, step count and answer whether I solve it alone or in any batch.
+4. A bad row fails alone, with its reason. It doesn't stop the others, and no row's outcome goes to another.
+5. If my function is a number throughout the range and its ends are on opposite sides of the target, I get a root, unless my own limit on steps stops it.
+6. Every problem ends, and its step count is the number of times that my function was evaluated for it.

@@ -1,0 +1,3 @@
+// Solves one equation for many parameter sets at once.
+
+pub module
