@@ -1,0 +1,56 @@
+// What it means for a root to be trapped, and for the trap to be narrow.
+//
+// These functions run inside vector loops, so they're inline, and they join tests with & and |,
+// which don't branch.
+
+// A place where the function was evaluated. The residual is its value there, less the target.
+pub data Point { x: F64, residual: F64 }
+
+// Two points, in order, whose residuals differ in sign. At an exact root, both ends are that point.
+pub data Bracket { low: Point, high: Point }
+
+pub type Margin = F64 where it >= 0.0 and it.is_finite()
+
+// How wide a bracket may be and still count as an answer.
+pub data Tolerance { absolute: Margin = 0.0, relative: Margin = 4.0 * F64.epsilon() }
+
+// The width that's allowed for a bracket near x.
+pub inline fn Tolerance.at(self, x: F64) -> F64 { @absolute + @relative * x.abs() }
+
+// A bracket is narrow if it's within the tolerance at both ends, or if no float lies inside it.
+pub inline fn Bracket.is_narrow(self, tolerance: Tolerance) -> Bool {
+  width = @high.x - @low.x
+  is_within = (width <= tolerance.at(@low.x)) & (width <= tolerance.at(@high.x))
+  (is_within & width.is_finite()) | (not is_between(middle(@low.x, @high.x), @low.x, @high.x))
+}
+
+// Moves the end that has the point's sign to the point. An exact root moves both, and a NaN
+// neither.
+pub inline fn Bracket.cut_at(self, point: Point) -> Bracket {
+  Bracket {
+    low: if point.can_replace(@low) { point } else { @low },
+    high: if point.can_replace(@high) { point } else { @high },
+  }
+}
+
+// Signs are compared, and not multiplied, since the product of two tiny residuals is 0.
+pub inline fn Point.can_replace(self, end: Point) -> Bool {
+  ((@residual <= 0.0) & (end.residual <= 0.0)) | ((@residual >= 0.0) & (end.residual >= 0.0))
+}
+
+// The end with the smaller residual.
+pub fn Bracket.best(self) -> Point {
+  if @high.residual.abs() < @low.residual.abs() { @high } else { @low }
+}
+
+pub inline fn is_between(x: F64, low: F64, high: F64) -> Bool { (low < x) & (x < high) }
+
+// Halves the distance. Each end is halved first, since their sum could overflow.
+pub inline fn middle(a: F64, b: F64) -> F64 { a * 0.5 + b * 0.5 }
+
+// Halves the number of floats between a and b. That ends any search in 64 steps, where `middle` can
+// take over 2,000 to reach a root near zero.
+pub inline fn middle_by_rank(a: F64, b: F64) -> F64 {
+  (first, second) = (a.ordered_bits(), b.ordered_bits())
+  F64.from_ordered_bits((first & second) +% ((first ^ second) >> 1))
+}

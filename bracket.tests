@@ -1,0 +1,51 @@
+const exactly = Tolerance { absolute: 0.0, relative: 0.0 }
+
+fn rising(low: F64, high: F64) -> Bracket {
+  Bracket { low: Point { x: low, residual: -1.0 }, high: Point { x: high, residual: 2.0 } }
+}
+
+test "a bracket is narrow only if the tolerance at its smaller end allows it" {
+  tolerance = Tolerance { absolute: 1.0, relative: 0.25 }
+  expect rising(4.0, 6.0).is_narrow(tolerance) and rising(-6.0, -4.0).is_narrow(tolerance)
+  expect not rising(4.0, 6.25).is_narrow(tolerance) and not rising(-6.25, -4.0).is_narrow(tolerance)
+}
+
+test "a bracket too wide for a float to measure isn't narrow" {
+  tolerance = Tolerance { absolute: F64.max_value(), relative: each(0.0, 0.5) }
+  expect not rising(F64.min_value(), F64.max_value()).is_narrow(tolerance)
+}
+
+test "with no tolerance, only neighboring floats are narrow" {
+  low = each(F64.min_value(), -1.0, -1e-323, -5e-324, 0.0, 5e-324, 1.5e-323, 0.1, 1.0, 1e308)
+  next = low.nextafter(F64.infinity())
+  expect rising(low, next).is_narrow(exactly)
+  expect not rising(low, next.nextafter(F64.infinity())).is_narrow(exactly)
+}
+
+test "a cut keeps the signs apart" {
+  bracket = rising(0.0, 4.0)
+  below = Point { x: 1.0, residual: -5e-324 }
+  above = Point { x: 1.0, residual: F64.infinity() }
+  root = Point { x: 1.0, residual: each(0.0, -0.0) }
+  expect bracket.cut_at(below) == Bracket { ..bracket, low: below }
+  expect bracket.cut_at(above) == Bracket { ..bracket, high: above }
+  expect bracket.cut_at(root) == Bracket { low: root, high: root }
+  expect bracket.cut_at(Point { x: 1.0, residual: F64.nan() }) == bracket
+}
+
+test "the best end has the smaller residual" {
+  near = Point { x: 1.0, residual: 0.5 }
+  expect rising(0.0, 4.0).best().x == 0.0
+  expect rising(0.0, 4.0).cut_at(near).best() == near
+}
+
+test "both middles lie inside any bracket that has room" (a: F64, b: F64) {
+  (low, high) = (min(a, b), max(a, b))
+  if low.is_finite() and high.is_finite() and low.nextafter(high) < high {
+    expect low < middle(low, high) < high
+    expect low < middle_by_rank(low, high) < high
+  }
+}
+
+expect middle(1e308, 1.5e308) == 1.25e308
+expect middle_by_rank(1.0, 16.0) == 4.0 and middle_by_rank(-1.0, -16.0) == -4.0
