@@ -48,9 +48,12 @@ pub inline fn is_between(x: F64, low: F64, high: F64) -> Bool { (low < x) & (x <
 // Halves the distance. Each end is halved first, since their sum could overflow.
 pub inline fn middle(a: F64, b: F64) -> F64 { a * 0.5 + b * 0.5 }
 
-// Halves the number of floats between a and b. That ends any search in 64 steps, where `middle` can
-// take over 2,000 to reach a root near zero.
-pub inline fn middle_by_rank(a: F64, b: F64) -> F64 {
-  (first, second) = (a.ordered_bits(), b.ordered_bits())
-  F64.from_ordered_bits((first & second) +% ((first ^ second) >> 1))
+// Halves the number of floats in between. That ends any search in 64 steps, where `middle` can take
+// over 2,000 to reach a root near zero.
+pub inline fn middle_by_rank(low: F64, high: F64) -> F64 {
+  (first, last) = (low.ordered_bits(), high.ordered_bits())
+  x = F64.from_ordered_bits((first & last) +% ((first ^ last) >> 1))
+
+  // The two zeros have different ranks, so x can be equal to an end.
+  if is_between(x, low, high) { x } else { middle(low, high) }
 }

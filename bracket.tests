@@ -48,4 +48,5 @@ test "both middles lie inside any bracket that has room" (a: F64, b: F64) {
 }
 
 expect middle(1e308, 1.5e308) == 1.25e308
-expect middle_by_rank(1.0, 16.0) == 4.0 and middle_by_rank(-1.0, -16.0) == -4.0
+expect middle_by_rank(1.0, 16.0) == 4.0 and middle_by_rank(-16.0, -1.0) == -4.0
+expect middle_by_rank(-0.0, 1e-323) == 5e-324
