@@ -1,0 +1,57 @@
+// What a caller is told about each problem.
+import ./bracket { Bracket, Point, Tolerance }
+
+pub table Status | is_success: Bool | reason: Str {
+  exact          | true             | "the function equals the target"
+  converged      | true             | "the function crosses the target within the tolerance"
+  bad_target     | false            | "the target isn't a finite number"
+  bad_range      | false            | "the range is empty, or has an end that isn't a number"
+  bad_guess      | false            | "the guess isn't a finite number inside the range"
+  no_sign_change | false            | "the function was on one side of the target at every point tried"
+  not_a_number   | false            | "the function gave NaN, and no root was found short of that"
+  out_of_steps   | false            | "the search reached max_steps"
+}
+
+pub type Outcome {
+  pub readonly status: Status,
+
+  // How many times the function was evaluated for this problem.
+  pub readonly steps: Int,
+
+  // The last bracket, if one was found. A failure can have one too.
+  pub readonly bracket: Bracket?,
+}
+
+Outcome is Equal
+
+// The answer, if the problem was solved. It's the end of the bracket with the smaller residual.
+pub fn Outcome.root(self) -> F64? {
+  if @status.is_success { (try @bracket).best().x } else { none }
+}
+
+// The outcome of a problem that has stopped with its root trapped, after evaluating `newest`.
+internal fn Outcome.bracketed(
+  bracket: Bracket,
+  newest: Point,
+  steps: Int,
+  tolerance: Tolerance,
+) -> Outcome {
+  status: Status = if bracket.low.residual == 0.0 {
+    :exact
+  } else if bracket.is_narrow(tolerance) {
+    :converged
+  } else if newest.residual.is_nan() {
+    :not_a_number
+  } else {
+    :out_of_steps
+  }
+
+  Outcome { status, steps, bracket }
+}
+
+// The outcome of a problem that has stopped before any bracket was found.
+internal fn Outcome.unbracketed(status: Status, steps: Int) -> Outcome {
+  require not status.is_success
+
+  Outcome { status, steps, bracket: none }
+}

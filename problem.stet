@@ -1,0 +1,28 @@
+// What a caller asks for.
+import ./bracket { Tolerance }
+import ./outcome { Status }
+
+// Asks for an x from `low` to `high`, inclusive, at which the function equals `target`.
+pub data Problem {
+  target: F64 = 0.0,
+  guess: F64,
+  low: F64 = -F64.infinity(),
+  high: F64 = F64.infinity(),
+}
+
+pub type StepLimit = Int where it >= 1
+
+pub data Options {
+  tolerance: Tolerance = Tolerance {},
+
+  // The most evaluations that one problem may have. Every problem ends without a limit too.
+  max_steps: StepLimit = Int.max_value(),
+}
+
+// Says why a problem can't be started, if it can't.
+internal fn Problem.refusal(self) -> Status? {
+  if not @target.is_finite() { return :bad_target }
+  if not (@low <= @high) { return :bad_range }
+  if not (@guess.is_finite() and @low <= @guess <= @high) { return :bad_guess }
+  none
+}

@@ -1,0 +1,21 @@
+const nan = F64.nan()
+const infinity = F64.infinity()
+
+test "a range may be endless or a single point, and the guess may be at its end" {
+  expect Problem { guess: F64.max_value() }.refusal() is none
+  expect Problem { guess: 2.0, low: each(1.0, 2.0), high: each(2.0, 3.0) }.refusal() is none
+}
+
+test "a target has to be finite" {
+  expect Problem { target: each(nan, infinity, -infinity), guess: 1.0 }.refusal() == :bad_target
+}
+
+test "a range has to be in order" {
+  (low, high) = each((2.0, 0.0), (nan, 2.0), (0.0, nan))
+  expect Problem { guess: 1.0, low, high }.refusal() == :bad_range
+}
+
+test "a guess has to be finite, and inside the range" {
+  expect Problem { guess: each(nan, infinity, -infinity) }.refusal() == :bad_guess
+  expect Problem { guess: each(-0.1, 1.1), low: 0.0, high: 1.0 }.refusal() == :bad_guess
+}
