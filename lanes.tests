@@ -1,0 +1,26 @@
+fn three_lanes() -> Lanes {
+  var lanes = Lanes {}
+  for row in 10..13 {
+    _ = lanes.push(Ticket { row, target: 1.0, steps: row }, Point { x: F64(row), residual: 7.0 })
+  }
+
+  lanes
+}
+
+test "the function sees only the running problems, and each is charged a step" {
+  var lanes = three_lanes()
+  expect lanes.swap_remove(0) == 2
+  lanes.evaluate((rows, xs, edit values) => {
+    expect rows == [12, 11] and xs == [12.0, 11.0] and values.size == 2
+    for i, x in xs { values[i] = 2.0 * x }
+  })
+
+  expect lanes.probes.get(0) == Point { x: 12.0, residual: 23.0 }
+  expect lanes.ticket(0) == Ticket { row: 12, target: 1.0, steps: 13 }
+}
+
+test "a value that the function doesn't write is NaN" {
+  var lanes = three_lanes()
+  lanes.evaluate((_, _, edit values) => { values[1] = 1.0 })
+  expect lanes.probes.residuals[..3].map(residual => residual.is_nan()) == [true, false, true]
+}
