@@ -1,17 +1,88 @@
 // Closes in on a bracketed root, by Chandrupatla's method: inverse quadratic interpolation where
 // the last three points show that it's safe, and halving elsewhere.
 import ./bracket { Bracket, Point, Tolerance, is_between, middle, middle_by_rank }
+import ./lanes { Lane, Lanes, Points, Ticket }
+import ./outcome { Outcome }
+import ./problem { Options }
 
-// After this many rounds, every other one halves by rank, so that no problem can take long.
+// After this many rounds, every other one halves by rank, so no problem takes more than 128 others.
 const patient_rounds = 16
 
-// There are under 2^64 floats, so by this round no bracket has any left inside it.
-pub const last_round = patient_rounds + 2 * 64
+// The problems whose roots are trapped. They all start at round 0 together, so a round's number is
+// the same for a problem in any batch.
+pub type Closing { lanes: Lanes = Lanes {}, lows: Points = Points {}, highs: Points = Points {} }
 
-pub fn halves_by_rank(round: Int) -> Bool { round >= patient_rounds and round % 2 == 0 }
+pub fn Closing.new() -> Closing { Closing {} }
+
+// Adds a problem. `inner` has been evaluated already, and is in the bracket or at one of its ends.
+// It gives the first interpolation a third point.
+pub inline fn Closing.add(edit self, ticket: Ticket, bracket: Bracket, inner: Point) {
+  @set_bracket(@lanes.push(ticket, inner), bracket)
+}
+
+// Runs until every problem has stopped, and writes each one's outcome at its row.
+pub fn Closing.run<E>(
+  edit self,
+  function: fn([Size], [F64], edit [F64]) fails E,
+  options: Options,
+  edit outcomes: [Outcome],
+) fails E {
+  var round = 0
+  loop {
+    @advance(options)
+    @retire(options.tolerance, edit outcomes)
+    if @lanes.count == 0 { return }
+    if round >= patient_rounds and round % 2 == 0 { @halve_by_rank() }
+    @lanes.evaluate(function)
+    round += 1
+  }
+}
+
+// Cuts each bracket at its newest point, and chooses the next.
+simd fn Closing.advance(edit self, options: Options) {
+  for lane in 0..@lanes.count {
+    before = @bracket(lane)
+    newest = @lanes.probes.get(lane)
+    after = before.cut_at(newest)
+    @set_bracket(lane, after)
+    @lanes.probes.xs[lane] = next_x(before, newest, options.tolerance)
+
+    has_stopped = after.is_narrow(options.tolerance)
+      | newest.residual.is_nan()
+      | (@lanes.steps[lane] >= options.max_steps)
+    @lanes.has_stopped[lane] = u64(has_stopped)
+  }
+}
+
+simd fn Closing.halve_by_rank(edit self) {
+  for lane in 0..@lanes.count {
+    @lanes.probes.xs[lane] = middle_by_rank(@lows.xs[lane], @highs.xs[lane])
+  }
+}
+
+// This goes backward, so that a lane is only ever filled from one that's still running.
+fn Closing.retire(edit self, tolerance: Tolerance, edit outcomes: [Outcome]) {
+  for lane in reverse 0..@lanes.count {
+    if @lanes.has_stopped[lane] == 0 { continue }
+    ticket = @lanes.ticket(lane)
+    met_nan = @lanes.probes.residuals[lane].is_nan()
+    outcomes[ticket.row] = Outcome.bracketed(@bracket(lane), met_nan, ticket.steps, tolerance)
+    last = @lanes.swap_remove(lane)
+    @set_bracket(lane, @bracket(last))
+  }
+}
+
+inline fn Closing.bracket(self, lane: Lane) -> Bracket {
+  Bracket { low: @lows.get(lane), high: @highs.get(lane) }
+}
+
+inline fn Closing.set_bracket(edit self, lane: Lane, bracket: Bracket) {
+  @lows.set(lane, bracket.low)
+  @highs.set(lane, bracket.high)
+}
 
 // Chooses where to evaluate next, once `before` has been cut at `newest`.
-pub inline fn next_x(before: Bracket, newest: Point, tolerance: Tolerance) -> F64 {
+inline fn next_x(before: Bracket, newest: Point, tolerance: Tolerance) -> F64 {
   after = before.cut_at(newest)
   (low, high) = (after.low.x, after.high.x)
   moved_low = newest.can_replace(before.low)
@@ -28,10 +99,6 @@ pub inline fn next_x(before: Bracket, newest: Point, tolerance: Tolerance) -> F6
   raised = if estimate < floor { floor } else { estimate }
   x = if raised > ceiling { ceiling } else { raised }
   if is_between(x, low, high) { x } else { middle(low, high) }
-}
-
-pub inline fn next_x_by_rank(bracket: Bracket) -> F64 {
-  middle_by_rank(bracket.low.x, bracket.high.x)
 }
 
 // Half of the tolerance, and at least enough to reach the next float.

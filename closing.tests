@@ -27,6 +27,58 @@ test "the next point is inside a bracket that isn't narrow" (
   after = before.cut_at(newest)
   if not after.is_narrow(tolerance) {
     expect after.low.x < next_x(before, newest, tolerance) < after.high.x
-    expect after.low.x < next_x_by_rank(after) < after.high.x
+    expect after.low.x < middle_by_rank(after.low.x, after.high.x) < after.high.x
   }
+}
+
+// Solves curve(x) = target for each target, in a bracket from `low` to `high`.
+fn close(
+  targets: [F64],
+  low: F64,
+  high: F64,
+  curve: fn(F64) -> F64,
+  options: Options = Options {},
+) -> List<Outcome> {
+  var closing = Closing.new()
+  for row, target in targets {
+    ends = Bracket { low: point(low, curve(low) - target), high: point(high, curve(high) - target) }
+    closing.add(Ticket { row, target, steps: 2 }, ends, ends.low)
+  }
+
+  var outcomes = List.filled(targets.size, Outcome.unbracketed(:out_of_steps, 0))
+  closing.run((_, xs, edit values) => {
+    for i, x in xs { values[i] = curve(x) }
+  }, options, edit outcomes)
+
+  outcomes
+}
+
+test "a full block of smooth problems is solved in a few steps each" {
+  targets = List.filled_by(256, row => 1.5 + F64(row) / 50.0)
+  for row, outcome in close(targets, 0.0, 2.0, x => x.exp()) {
+    expect outcome.root() is some(root) and root.is_near(targets[row].ln(), 2e-15)
+    expect outcome.steps <= 12
+  }
+}
+
+test "a jump is trapped between neighboring floats, wherever it is" {
+  at = each(0.0, 5e-324, -1e-200, 0.1, 1e300)
+  options = Options { tolerance: Tolerance { relative: 0.0 } }
+  step =
+    close([0.5], F64.min_value(), F64.max_value(), x => if x > at { 1.0 } else { 0.0 }, options)
+  expect step[0].status == :converged and step[0].steps <= 2 + 16 + 128
+  expect step[0].bracket?.low.x == at and step[0].bracket?.high.x == at.nextafter(F64.infinity())
+}
+
+test "a NaN inside the bracket stops only the problem that met it" {
+  outcomes = close([2.5, 0.75], 0.0, 4.0, x => if 2.2 < x < 2.8 { F64.nan() } else { x })
+  expect outcomes[0].status == :not_a_number
+  expect outcomes[0].bracket == Bracket { low: point(2.0, -0.5), high: point(4.0, 1.5) }
+  expect outcomes[1].root() == 0.75
+}
+
+test "the limit on steps counts those that were taken earlier" {
+  outcome = close([2.0], 0.0, 4.0, x => x * x, Options { max_steps: 3 })[0]
+  expect outcome.status == :out_of_steps and outcome.steps == 3
+  expect outcome.bracket == Bracket { low: point(0.0, -2.0), high: point(2.0, 2.0) }
 }

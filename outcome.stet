@@ -1,5 +1,5 @@
 // What a caller is told about each problem.
-import ./bracket { Bracket, Point, Tolerance }
+import ./bracket { Bracket, Tolerance }
 
 pub table Status | is_success: Bool | reason: Str {
   exact          | true             | "the function equals the target"
@@ -29,10 +29,10 @@ pub fn Outcome.root(self) -> F64? {
   if @status.is_success { (try @bracket).best().x } else { none }
 }
 
-// The outcome of a problem that has stopped with its root trapped, after evaluating `newest`.
+// The outcome of a problem that has stopped with its root trapped.
 internal fn Outcome.bracketed(
   bracket: Bracket,
-  newest: Point,
+  met_nan: Bool,
   steps: Int,
   tolerance: Tolerance,
 ) -> Outcome {
@@ -40,7 +40,7 @@ internal fn Outcome.bracketed(
     :exact
   } else if bracket.is_narrow(tolerance) {
     :converged
-  } else if newest.residual.is_nan() {
+  } else if met_nan {
     :not_a_number
   } else {
     :out_of_steps
