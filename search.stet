@@ -1,0 +1,129 @@
+// The rules for widening one guess until the function crosses its target.
+//
+// A search has two sides, which move away from the guess in growing strides. One moves at a time.
+import ./bracket { Bracket, Point, is_between, middle, middle_by_rank }
+import ./problem { Problem }
+
+// For this many rounds a stride only doubles, so that a root near the guess is unlikely to be
+// jumped.
+pub const patient_rounds = 32
+
+// How far the strides on the side that's nearer the target may get ahead of the other's. A lead
+// saves steps on a monotonic function. A limit on it stops a search from following a curve that
+// flattens out, away from a root that's close by on the other side.
+const lead = 16.0
+
+pub data Side {
+  // The farthest point that has the guess's sign.
+  edge: Point,
+
+  // The end of the range, or if the side is blocked, the nearest x where the function gave NaN.
+  limit: F64,
+  is_blocked: Bool,
+
+  // How far to move next. It's negative on the side that goes down.
+  stride: F64,
+}
+
+// The latest probe was on the active side.
+pub data Search { active: Side, resting: Side }
+
+// What a stride is multiplied by after this round. It grows too in the end, so that a search can
+// cross all the floats in about a hundred rounds.
+pub fn growth(round: Int) -> F64 {
+  2.0.powi(if round < patient_rounds { 1 } else { round - 30 })
+}
+
+// An eighth of the guess, or of the range if that's less. A guess of 0 has no scale, so it counts
+// as 1.
+pub inline fn first_stride(problem: Problem) -> F64 {
+  scale = if problem.guess == 0.0 { 1.0 } else { problem.guess.abs() }
+  stride = 0.125 * lesser(scale, problem.high - problem.low)
+
+  // It has to be enough to reach another float.
+  greater(stride, greater(F64.epsilon() * problem.guess.abs(), F64.smallest_normal()))
+}
+
+// Starts a search from the residual at the guess. An endless range stops at the last finite float.
+pub inline fn Search.new(problem: Problem, residual: F64, stride: F64) -> Search {
+  edge = Point { x: problem.guess, residual }
+  Search {
+    active: Side {
+      edge,
+      limit: greater(problem.low, F64.min_value()),
+      is_blocked: false,
+      stride: -stride,
+    },
+    resting: Side { edge, limit: lesser(problem.high, F64.max_value()), is_blocked: false, stride },
+  }
+}
+
+// Whether a probe is a root, or has a root between it and the active side's edge.
+pub inline fn Search.is_crossed_by(self, probe: Point) -> Bool {
+  edge = @active.edge.residual
+  ((probe.residual <= 0.0) & (edge >= 0.0)) | ((probe.residual >= 0.0) & (edge <= 0.0))
+}
+
+// The bracket from a probe that has crossed to the far edge. The active edge is inside it.
+pub inline fn Search.bracket_to(self, probe: Point) -> Bracket {
+  far = @resting.edge
+  if far.x < probe.x {
+    Bracket { low: far, high: probe }
+  } else {
+    Bracket { low: probe, high: far }
+  }
+}
+
+// Records a probe that didn't cross, and makes the side that should move next the active one.
+pub inline fn Search.after(self, probe: Point) -> Search {
+  moved = @active.after(probe)
+  is_nearer = moved.edge.residual.abs() < @resting.edge.residual.abs()
+  allowance = @resting.stride.abs() * (if is_nearer { lead } else { 1.0 / lead })
+  is_ahead = moved.stride.abs() >= allowance
+  changes_side = @resting.has_room() & (is_ahead | (not moved.has_room()))
+  Search {
+    active: if changes_side { @resting } else { moved },
+    resting: if changes_side { moved } else { @resting },
+  }
+}
+
+// Whether there's anywhere left to look, once `after` has chosen a side. There isn't if the guess
+// itself gave NaN, since there's then no sign to compare with.
+pub inline fn Search.can_continue(self) -> Bool {
+  @active.has_room() & (not @active.edge.residual.is_nan())
+}
+
+inline fn Side.after(self, probe: Point) -> Side {
+  is_nan = probe.residual.is_nan()
+  Side {
+    edge: if is_nan { @edge } else { probe },
+    limit: if is_nan { probe.x } else { @limit },
+    is_blocked: @is_blocked | is_nan,
+    stride: @stride,
+  }
+}
+
+inline fn Side.has_room(self) -> Bool {
+  halfway = middle(@edge.x, @limit)
+  (@edge.x != @limit) & ((not @is_blocked) | ((halfway != @edge.x) & (halfway != @limit)))
+}
+
+// Where to probe next. A blocked side creeps up on its NaN, as a root may lie just short of that.
+pub inline fn Side.next_x(self) -> F64 {
+  x = if @is_blocked { middle(@edge.x, @limit) } else { @edge.x + @stride }
+  if is_between(x, lesser(@edge.x, @limit), greater(@edge.x, @limit)) { x } else { @limit }
+}
+
+// Where a blocked side probes instead, once the patient rounds are over.
+pub inline fn Side.hurried_x(self) -> F64 {
+  middle_by_rank(lesser(@edge.x, @limit), greater(@edge.x, @limit))
+}
+
+// These are one instruction each, where min and max take several to handle NaNs and signed zeros.
+inline fn lesser(a: F64, b: F64) -> F64 {
+  if a < b { a } else { b }
+}
+
+inline fn greater(a: F64, b: F64) -> F64 {
+  if a > b { a } else { b }
+}
