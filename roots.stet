@@ -1,3 +1,54 @@
 // Solves one equation for many parameter sets at once.
-
+//
+//     problems = loads.map(load => roots.Problem { target: load, guess: 1.0, low: 0.0 })
+//     outcomes = roots.solve(problems, (rows, xs, edit values) => {
+//       for i, x in xs { values[i] = stiffness[rows[i]] * x + x * x * x }
+//     })
 pub module
+
+import ./bracket
+import ./closing { Closing }
+import ./lanes
+import ./outcome
+import ./problem
+import ./widening { Widening }
+
+pub type Margin = bracket.Margin
+
+pub type StepLimit = problem.StepLimit
+
+pub type Problem = problem.Problem
+pub type Options = problem.Options
+pub type Tolerance = bracket.Tolerance
+pub type Outcome = outcome.Outcome
+pub type Status = outcome.Status
+pub type Bracket = bracket.Bracket
+pub type Point = bracket.Point
+
+// Returns an outcome for each problem, in order.
+//
+// `function` is given a block as `(rows, xs, edit values)`, three slices of one size. It has to set
+// each `values[i]` to the function at `xs[i]`, with the parameters of `problems[rows[i]]`. The rows
+// come in no particular order. If it fails, so does `solve`, with the same failure.
+pub fn solve<E>(
+  problems: [Problem],
+  function: fn([Size], [F64], edit [F64]) fails E,
+  options: Options = Options {},
+) -> List<Outcome> fails E {
+  var outcomes = List<Outcome>(), widening = Widening.new(), closing = Closing.new()
+  outcomes.reserve(problems.size)
+  for block in problems.chunks(lanes.capacity) {
+    for asked in block {
+      refusal = asked.refusal()
+      if refusal is none { widening.add(outcomes.size, asked) }
+
+      // A stage replaces this when the problem stops.
+      outcomes.push(Outcome.unbracketed(refusal else :out_of_steps, 0))
+    }
+
+    widening.run(function, options, edit closing, edit outcomes)
+    closing.run(function, options, edit outcomes)
+  }
+
+  outcomes
+}

@@ -2,6 +2,7 @@
 //
 // A search has two sides, which move away from the guess in growing strides. One moves at a time.
 import ./bracket { Bracket, Point, is_between, middle, middle_by_rank }
+import ./outcome { Status }
 import ./problem { Problem }
 
 // For this many rounds a stride only doubles, so that a root near the guess is unlikely to be
@@ -91,6 +92,12 @@ pub inline fn Search.after(self, probe: Point) -> Search {
 // itself gave NaN, since there's then no sign to compare with.
 pub inline fn Search.can_continue(self) -> Bool {
   @active.has_room() & (not @active.edge.residual.is_nan())
+}
+
+// Why a search has stopped without crossing.
+pub fn Search.failure(self) -> Status {
+  if @can_continue() { return :out_of_steps }
+  if @active.is_blocked or @resting.is_blocked { :not_a_number } else { :no_sign_change }
 }
 
 inline fn Side.after(self, probe: Point) -> Side {

@@ -1,0 +1,114 @@
+fn solve_one(asked: Problem, curve: fn(F64) -> F64, options: Options = Options {}) -> Outcome {
+  outcomes = solve([asked], (_, xs, edit values) => {
+    for i, x in xs { values[i] = curve(x) }
+  }, options)
+
+  outcomes[0]
+}
+
+fn has_root(found: Outcome, expected: F64) -> Bool {
+  found.root() is some(root) and root.is_near(expected, 1e-14 * expected.abs())
+}
+
+test "each row is solved with its own parameters, across several blocks" {
+  problems = List.filled_by(600, row => Problem { target: F64(row + 1), guess: 1.0, low: 0.0 })
+  outcomes = solve(problems, (rows, xs, edit values) => {
+    for i, x in xs { values[i] = x * x / F64(rows[i] + 3) }
+  })
+
+  expect outcomes.size == 600
+  for row, found in outcomes { expect has_root(found, F64((row + 1) * (row + 3)).sqrt()) }
+}
+
+test "every kind of outcome can share a batch" {
+  problems = [
+    Problem { target: 4.0, guess: 2.0 },
+    Problem { target: F64.nan(), guess: 2.0 },
+    Problem { target: 2.0, guess: 2.0, low: 0.0 },
+    Problem { guess: 2.0, low: 3.0, high: 1.0 },
+    Problem { guess: 2.0, low: 3.0 },
+    Problem { target: 4.0, guess: 1.0, low: 0.0, high: 1.5 },
+    Problem { guess: -1.0 },
+    Problem { target: 1e100, guess: 1.0, low: 0.0 },
+  ]
+
+  outcomes = solve(
+    problems,
+    (_, xs, edit values) => {
+      for i, x in xs {
+        values[i] = if x < 0.0 { F64.nan() } else { x * x }
+      }
+    },
+    Options { max_steps: 20 },
+  )
+
+  expect outcomes.map(found => found.status) == [
+    :exact,
+    :bad_target,
+    :converged,
+    :bad_range,
+    :bad_guess,
+    :no_sign_change,
+    :not_a_number,
+    :out_of_steps,
+  ]
+  expect [0, 1, 3, 4, 6, 7].map(row => outcomes[row].steps) == [1, 0, 0, 0, 1, 20]
+}
+
+test "the function isn't called if there's nothing to solve" {
+  expect solve([], (_, _, _) => panic("called")).is_empty()
+  expect solve([Problem { guess: F64.nan() }], (_, _, _) => panic("called")).size == 1
+}
+
+data Offline {}
+
+test "the function's failure passes through" {
+  var calls = 0
+  last_call = each(1, 2, 8)
+  expect solve([Problem { target: 2.0, guess: 1.0 }], (_, xs, edit values) => {
+    calls += 1
+    if calls == last_call { fail Offline {} }
+    values[0] = xs[0] * xs[0]
+  }) fails Offline {}
+
+  expect calls == last_call
+}
+
+test "a root is found at any scale, from a poor guess" {
+  target = each(1e-100, -1e-7, 3.0, -1e7, 1e100)
+  found = solve_one(Problem { target, guess: each(0.0, 1e-300, -1.0, 1e300) }, x => x.cbrt())
+  expect has_root(found, target.powi(3))
+}
+
+test "a root at an end of the range is found" {
+  found = solve_one(Problem { target: each(-3.0, 7.0), guess: 1.0, low: -3.0, high: 7.0 }, x => x)
+  expect found.status == :exact
+}
+
+test "an infinite value still has a sign" {
+  expect has_root(
+    solve_one(Problem { target: -10.0, guess: 1.0, low: 0.0 }, x => x.ln()),
+    (-10.0).exp(),
+  )
+}
+
+test "a root just short of a NaN is found" {
+  target = each(1e-3, 1e-100)
+  expect has_root(solve_one(Problem { target, guess: 1.0 }, x => x.sqrt()), target * target)
+}
+
+test "a NaN on one side doesn't hide a root on the other, and is reported if there's none" {
+  expect has_root(solve_one(Problem { target: 1e3, guess: 1.0 }, x => x.sqrt()), 1e6)
+  expect solve_one(Problem { target: -1.0, guess: 1.0 }, x => x.sqrt()).status == :not_a_number
+}
+
+test "a curve that flattens out doesn't lead the search away from a nearby root" {
+  found = solve_one(Problem { guess: 2.0 }, x => (x - 0.1) / (1.0 + x * x))
+  expect has_root(found, 0.1) and found.steps < 25
+}
+
+test "a pole counts as a crossing, and its residuals show what it is" {
+  found = solve_one(Problem { guess: 1.0, low: 0.0 }, x => 1.0 / (x * x - 2.0))
+  expect found.status == :converged
+  expect found.bracket is some(ends) and ends.low.residual < -1e14 and ends.high.residual > 1e14
+}

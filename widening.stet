@@ -1,0 +1,130 @@
+// Runs a block of searches side by side, and hands each bracket that they find to the closing
+// stage.
+import ./bracket { Bracket, Point }
+import ./closing { Closing }
+import ./lanes { Column, Flags, Lane, Lanes, Points, Ticket, capacity }
+import ./outcome { Outcome }
+import ./problem { Options, Problem }
+import ./search { Search, Side, first_stride, growth, patient_rounds }
+
+// The problems that have no bracket yet. They all start at round 0 together, so a round's number is
+// the same for a problem in any batch.
+pub type Widening { lanes: Lanes = Lanes {}, active: Sides = Sides {}, resting: Sides = Sides {} }
+
+// A column of sides.
+type Sides {
+  edges: Points = Points {},
+  limits: Column = [0.0; capacity],
+  is_blocked: Flags = [0; capacity],
+  strides: Column = [0.0; capacity],
+}
+
+pub fn Widening.new() -> Widening { Widening {} }
+
+// Adds a problem that wasn't refused. Its range waits in the limits until `start` reads it.
+pub inline fn Widening.add(edit self, row: Size, problem: Problem) {
+  guess = Point { x: problem.guess, residual: F64.nan() }
+  lane = @lanes.push(Ticket { row, target: problem.target, steps: 0 }, guess)
+  @active.limits[lane] = problem.low
+  @resting.limits[lane] = problem.high
+}
+
+// Runs until every problem has either moved to `closing` or had its outcome written at its row.
+pub fn Widening.run<E>(
+  edit self,
+  function: fn([Size], [F64], edit [F64]) fails E,
+  options: Options,
+  edit closing: Closing,
+  edit outcomes: [Outcome],
+) fails E {
+  var round = 0
+  while @lanes.count > 0 {
+    @lanes.evaluate(function)
+    if round == 0 { @start() }
+    @advance(growth(round), options)
+    @retire(options, edit closing, edit outcomes)
+    if round >= patient_rounds { @hurry_blocked_sides() }
+    round += 1
+  }
+}
+
+// Starts each search, once its guess has been evaluated.
+simd fn Widening.start(edit self) {
+  for lane in 0..@lanes.count {
+    guess = @lanes.probes.get(lane)
+    problem = Problem { guess: guess.x, low: @active.limits[lane], high: @resting.limits[lane] }
+    @set_search(lane, Search.new(problem, guess.residual, first_stride(problem)))
+  }
+}
+
+// Records each probe, and chooses the next. A lane that has crossed keeps its probe and its sides,
+// which make up its bracket.
+simd fn Widening.advance(edit self, stride_growth: F64, options: Options) {
+  for lane in 0..@lanes.count {
+    before = @search(lane)
+    probe = @lanes.probes.get(lane)
+    has_crossed = before.is_crossed_by(probe)
+    var after = before.after(probe)
+    x = after.active.next_x()
+    after.active.stride *= stride_growth
+    @set_search(lane, if has_crossed { before } else { after })
+    @lanes.probes.xs[lane] = if has_crossed { probe.x } else { x }
+
+    has_stopped =
+      has_crossed | (not after.can_continue()) | (@lanes.steps[lane] >= options.max_steps)
+    @lanes.has_stopped[lane] = u64(has_stopped)
+  }
+}
+
+simd fn Widening.hurry_blocked_sides(edit self) {
+  for lane in 0..@lanes.count {
+    side = @active.get(lane)
+    @lanes.probes.xs[lane] = if side.is_blocked { side.hurried_x() } else { @lanes.probes.xs[lane] }
+  }
+}
+
+// This goes backward, so that a lane is only ever filled from one that's still running.
+fn Widening.retire(edit self, options: Options, edit closing: Closing, edit outcomes: [Outcome]) {
+  for lane in reverse 0..@lanes.count {
+    if @lanes.has_stopped[lane] == 0 { continue }
+    ticket = @lanes.ticket(lane)
+    probe = @lanes.probes.get(lane)
+    stopped = @search(lane)
+    if probe.residual == 0.0 {
+      root = Bracket { low: probe, high: probe }
+      outcomes[ticket.row] = Outcome.bracketed(root, false, ticket.steps, options.tolerance)
+    } else if stopped.is_crossed_by(probe) {
+      closing.add(ticket, stopped.bracket_to(probe), stopped.active.edge)
+    } else {
+      outcomes[ticket.row] = Outcome.unbracketed(stopped.failure(), ticket.steps)
+    }
+
+    last = @lanes.swap_remove(lane)
+    @set_search(lane, @search(last))
+  }
+}
+
+inline fn Widening.search(self, lane: Lane) -> Search {
+  Search { active: @active.get(lane), resting: @resting.get(lane) }
+}
+
+inline fn Widening.set_search(edit self, lane: Lane, search: Search) {
+  @active.set(lane, search.active)
+  @resting.set(lane, search.resting)
+}
+
+inline fn Sides.get(self, lane: Lane) -> Side {
+  Side {
+    edge: @edges.get(lane),
+    limit: @limits[lane],
+    is_blocked: @is_blocked[lane] != 0,
+    stride: @strides[lane],
+  }
+}
+
+inline fn Sides.set(edit self, lane: Lane, side: Side) {
+  @edges.set(lane, side.edge)
+  @limits[lane] = side.limit
+  @is_blocked[lane] = u64(side.is_blocked)
+  @strides[lane] = side.stride
+}
