@@ -1,0 +1,116 @@
+// Draws batches of problems whose functions range from easy to hostile.
+import random { Rng }
+import roots { Options, Outcome, Problem, Tolerance }
+
+pub type Shape =
+  | line
+  | cubic
+  | triple
+  | growth
+  | wave
+  | jump
+  | pole
+  | half_defined
+  | holed
+  | noise
+  | flat
+
+// A row of a caller's table. Its function is the shape, moved to `center` and times `gain`.
+pub data Case { problem: Problem, shape: Shape, center: F64, gain: F64 }
+
+pub fn Case.at(self, x: F64) -> F64 {
+  t = x - @center
+  @gain * match @shape {
+    :line => t
+    :cubic => t * (t * t + 1.0)
+    :triple => t * t * t
+    :growth => t.expm1()
+    :wave => t.sin_full_range()
+    :jump => if t < 0.0 { -1.0 } else { 1.0 }
+    :pole => 1.0 / t
+    :half_defined => t.sqrt() - 0.5
+    :holed => if 0.1 < t.abs() < 0.3 { F64.nan() } else { t }
+    :noise => noise(x)
+    :flat => 1.0
+  }
+}
+
+// Has no order at all: mostly positive, sometimes negative, and now and then not finite.
+fn noise(x: F64) -> F64 {
+  hash = ((x.bits() ^ (x.bits() >> 29)) *% 0x9e37_79b9_7f4a_7c15) >> 56
+  match hash {
+    0..=3 => F64.nan()
+    4..=7 => F64.infinity()
+    else => F64(hash) - 40.5
+  }
+}
+
+const extremes = [
+  0.0,
+  -0.0,
+  5e-324,
+  -5e-324,
+  1.0,
+  F64.max_value(),
+  F64.min_value(),
+  F64.infinity(),
+  -F64.infinity(),
+  F64.nan(),
+]
+
+// Mostly of everyday size, and otherwise of any size or an extreme.
+fn any_number(edit rng: Rng) -> F64 {
+  match rng.below(12) {
+    0 => extremes[rng.below(extremes.size)]
+    1 | 2 => (2.0 * rng.float() - 1.0).ldexp(rng.below(2098) - 1074)
+    3 | 4 => F64(rng.below(9) - 4)
+    else => 8.0 * rng.float() - 4.0
+  }
+}
+
+fn any_case(edit rng: Rng) -> Case {
+  var problem = Problem { guess: any_number(edit rng) }
+  if rng.below(2) == 0 { problem.target = any_number(edit rng) }
+  if rng.below(2) == 0 { problem.low = problem.guess - any_number(edit rng).abs() }
+  if rng.below(2) == 0 { problem.high = problem.guess + any_number(edit rng).abs() }
+  if rng.below(16) == 0 { problem.low = any_number(edit rng) }
+  shape = Shape.all[rng.below(Shape.all.size)]
+  Case { problem, shape, center: any_number(edit rng), gain: any_number(edit rng) }
+}
+
+// Up to three blocks of problems.
+pub fn any_cases(edit rng: Rng) -> List<Case> {
+  size = [1 + rng.below(70), 255 + rng.below(3), rng.below(600)][rng.below(3)]
+  List.filled_by(size, _ => any_case(edit rng))
+}
+
+pub fn any_options(edit rng: Rng) -> Options {
+  var options = Options {}
+  if rng.below(2) == 0 {
+    margins = [0.0, 0.0, 0.0, 5e-324, 1e-16, 1e-9, 0.01, 3.0, F64.max_value()]
+    options.tolerance = Tolerance {
+      absolute: margins[rng.below(margins.size)],
+      relative: margins[rng.below(margins.size)],
+    }
+  }
+
+  if rng.below(4) == 0 { options.max_steps = 1 + rng.below(60) }
+  options
+}
+
+// A problem's outcome, and every x that its function was evaluated at.
+pub data Watched { outcome: Outcome, probes: List<F64> }
+
+pub fn solve_watched(cases: [Case], options: Options) -> List<Watched> {
+  var probes = List.filled(cases.size, List<F64>())
+  outcomes = roots.solve(cases.map(case => case.problem), (rows, xs, edit values) => {
+    expect 1 <= rows.size <= 256 and xs.size == rows.size and values.size == rows.size
+    for i, row in rows {
+      probes[row].push(xs[i])
+      values[i] = cases[row].at(xs[i])
+    }
+  }, options)
+
+  expect outcomes.size == cases.size
+  List.filled_by(cases.size, row => Watched { outcome: outcomes[row], probes: probes[row] })
+}
