@@ -1,0 +1,118 @@
+// Checks the rules in NOTES.md from the outside, with no knowledge of the method.
+import random
+import roots { Options, Status }
+import ./cases { Case, Watched, any_cases, any_options, solve_watched }
+import ./plain { is_tight }
+
+// README.md promises this.
+const most_steps = 400
+
+fn for_each_solved(seed: Int, check: fn(Case, Watched, Options)) {
+  var rng = random.new(seed)
+  batch = any_cases(edit rng)
+  options = any_options(edit rng)
+  for row, found in solve_watched(batch, options) { check(batch[row], found, options) }
+}
+
+test "the function is only evaluated at finite points in the range" (seed: Int) {
+  for_each_solved(seed, (case, found, _) => {
+    expect found.probes.all(x => x.is_finite() and case.problem.low <= x <= case.problem.high)
+  })
+}
+
+test "a success is an exact zero, or a narrow bracket whose ends differ in sign" (seed: Int) {
+  for_each_solved(seed, (case, found, options) => {
+    expect (found.outcome.root() is not none) == (found.outcome.status is :exact | :converged)
+    root = found.outcome.root() else return
+    ends = found.outcome.bracket else panic("a success has no bracket")
+    expect root == ends.low.x or root == ends.high.x
+    if found.outcome.status is :exact {
+      expect case.at(root) == case.problem.target and ends.low == ends.high
+    } else {
+      expect is_tight(ends.low.x, ends.high.x, options)
+      expect ends.low.x < ends.high.x and straddles(case, ends.low.x, ends.high.x)
+    }
+  })
+}
+
+test "any bracket that's reported has the function's own values, and traps a root" (seed: Int) {
+  for_each_solved(seed, (case, found, _) => {
+    ends = found.outcome.bracket else return
+    for end in [ends.low, ends.high] {
+      expect found.probes.has(end.x) and end.residual == case.at(end.x) - case.problem.target
+    }
+
+    expect found.outcome.status is :exact or straddles(case, ends.low.x, ends.high.x)
+  })
+}
+
+fn straddles(case: Case, a: F64, b: F64) -> Bool {
+  target = case.problem.target
+  case.at(a) < target < case.at(b) or case.at(b) < target < case.at(a)
+}
+
+test "a problem does the same alone, and at any place in any batch" (seed: Int) {
+  var rng = random.new(seed)
+  batch = any_cases(edit rng)
+  options = any_options(edit rng)
+  together = solve_watched(batch, options)
+  for row, case in batch { expect solve_watched([case], options)[0] == together[row] }
+
+  var order = List.filled_by(batch.size, row => row)
+  rng.shuffle(edit order)
+  shuffled = solve_watched(order.map(row => batch[row]), options)
+  expect shuffled == order.map(row => together[row])
+}
+
+test "a failure's reason is true" (seed: Int) {
+  for_each_solved(seed, (case, found, options) => {
+    (asked, values) = (case.problem, found.probes.map(x => case.at(x)))
+    match found.outcome.status {
+      :exact | :converged => {}
+      :bad_target => expect not asked.target.is_finite() and values.is_empty()
+      :bad_range => expect not (asked.low <= asked.high) and values.is_empty()
+      :bad_guess => {
+        expect not (asked.guess.is_finite() and asked.low <= asked.guess <= asked.high)
+        expect values.is_empty()
+      }
+      :no_sign_change => {
+        expect values.all(value => value < asked.target)
+          or values.all(value => value > asked.target)
+        (low, high) = finite_ends(case)
+        expect found.probes.has(low) and found.probes.has(high)
+      }
+      :not_a_number => expect values.any(value => value.is_nan())
+      :out_of_steps => expect values.size == options.max_steps
+    }
+  })
+}
+
+fn finite_ends(case: Case) -> (F64, F64) {
+  (max(case.problem.low, F64.min_value()), min(case.problem.high, F64.max_value()))
+}
+
+test "a root is found if the range's ends differ in sign" (seed: Int) {
+  for_each_solved(seed, (case, found, options) => {
+    (low, high) = finite_ends(case)
+    is_fair = low <= case.problem.guess <= high and options.max_steps >= most_steps
+    if is_fair and straddles(case, low, high) and not found.probes.any(x => case.at(x).is_nan()) {
+      expect found.outcome.status.is_success
+    }
+  })
+}
+
+test "the step count is the number of evaluations, and is within its limits" (seed: Int) {
+  for_each_solved(seed, (_, found, options) => {
+    expect found.outcome.steps == found.probes.size
+    expect found.outcome.steps <= min(options.max_steps, most_steps)
+  })
+}
+
+test "the generated batches reach every status" {
+  var seen = Set<Status>()
+  for seed in 0..20 {
+    for_each_solved(seed, (_, found, _) => seen.add(found.outcome.status))
+  }
+
+  expect seen == Set.of(Status.all)
+}
