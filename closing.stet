@@ -60,10 +60,8 @@ simd fn Closing.halve_by_rank(edit self) {
   }
 }
 
-// This goes backward, so that a lane is only ever filled from one that's still running.
 fn Closing.retire(edit self, tolerance: Tolerance, edit outcomes: [Outcome]) {
-  for lane in reverse 0..@lanes.count {
-    if @lanes.has_stopped[lane] == 0 { continue }
+  for lane in @lanes.stopped() {
     ticket = @lanes.ticket(lane)
     met_nan = @lanes.probes.residuals[lane].is_nan()
     outcomes[ticket.row] = Outcome.bracketed(@bracket(lane), met_nan, ticket.steps, tolerance)

@@ -4,6 +4,7 @@
 // The running problems always fill the first lanes, with no gaps or padding. So the caller's
 // function is never evaluated for a problem that has stopped, and slow problems don't make vectors
 // idle.
+import masks
 import ./bracket { Point }
 
 // A stage's columns fit in the first-level cache at this size.
@@ -83,5 +84,33 @@ simd fn Lanes.subtract_targets(edit self) {
   for lane in 0..@count {
     @probes.residuals[lane] -= @targets[lane]
     @steps[lane] += 1
+  }
+}
+
+// The lanes that have stopped, from last to first. In that order, `swap_remove` only ever fills a
+// lane from one that's still running.
+pub simd fn Lanes.stopped(self) -> Stopped {
+  var found = Stopped { words: [0; word_count], size: @count.ceil_div(64) }
+  for word in 0..found.size {
+    flags = masks.bitmask_x64(bit => @has_stopped[word * 64 + bit] != 0)
+    running = min(@count - word * 64, 64)
+    found.words[word] = flags & (u64.max_value() >> (64 - running))
+  }
+
+  found
+}
+
+const word_count = capacity / 64
+
+// A bit for each lane. Visiting the bits that are set saves a hard-to-predict branch on each lane.
+pub type Stopped { words: [u64; word_count], size: Size } where size <= word_count
+
+pub Stopped is Iterator {
+  inline fn next(edit self) -> Lane? {
+    while @size > 0 and @words[@size - 1] == 0 { @size -= 1 }
+    if @size == 0 { return none }
+    bit = @words[@size - 1].bit_width() - 1
+    @words[@size - 1] ^= u64(1) << bit
+    (@size - 1) * 64 + bit
   }
 }

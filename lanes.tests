@@ -24,3 +24,10 @@ test "a value that the function doesn't write is NaN" {
   lanes.evaluate((_, _, edit values) => { values[1] = 1.0 })
   expect lanes.probes.residuals[..3].map(residual => residual.is_nan()) == [true, false, true]
 }
+
+test "stopped lanes come last to first, and stale flags are left out" {
+  var lanes = Lanes { count: each(0, 1, 63, 64, 65, 200, 256) }
+  flagged = [255, 200, 199, 64, 63, 1, 0]
+  for lane in flagged { lanes.has_stopped[lane] = 1 }
+  expect lanes.stopped().list() == flagged.filter(lane => lane < lanes.count)
+}

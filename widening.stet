@@ -83,10 +83,8 @@ simd fn Widening.hurry_blocked_sides(edit self) {
   }
 }
 
-// This goes backward, so that a lane is only ever filled from one that's still running.
 fn Widening.retire(edit self, options: Options, edit closing: Closing, edit outcomes: [Outcome]) {
-  for lane in reverse 0..@lanes.count {
-    if @lanes.has_stopped[lane] == 0 { continue }
+  for lane in @lanes.stopped() {
     ticket = @lanes.ticket(lane)
     probe = @lanes.probes.get(lane)
     stopped = @search(lane)
