@@ -102,18 +102,17 @@ pub fn Search.failure(self) -> Status {
 
 inline fn Side.after(self, probe: Point) -> Side {
   is_nan = probe.residual.is_nan()
-  Side {
-    edge: if is_nan { @edge } else { probe },
-    limit: if is_nan { probe.x } else { @limit },
-    is_blocked: @is_blocked | is_nan,
-    stride: @stride,
-  }
+  edge = if is_nan { @edge } else { probe }
+  limit = if is_nan { probe.x } else { @limit }
+  is_blocked = @is_blocked | is_nan
+
+  // Once no float is left between the edge and a NaN, the edge is the limit.
+  halfway = middle(edge.x, limit)
+  is_cornered = is_blocked & ((halfway == edge.x) | (halfway == limit))
+  Side { edge, limit: if is_cornered { edge.x } else { limit }, is_blocked, stride: @stride }
 }
 
-inline fn Side.has_room(self) -> Bool {
-  halfway = middle(@edge.x, @limit)
-  (@edge.x != @limit) & ((not @is_blocked) | ((halfway != @edge.x) & (halfway != @limit)))
-}
+inline fn Side.has_room(self) -> Bool { @edge.x != @limit }
 
 // Where to probe next. A blocked side creeps up on its NaN, as a root may lie just short of that.
 pub inline fn Side.next_x(self) -> F64 {
