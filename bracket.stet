@@ -9,6 +9,14 @@ pub data Point { x: F64, residual: F64 }
 // Two points, in order, whose residuals differ in sign. At an exact root, both ends are that point.
 pub data Bracket { low: Point, high: Point }
 
+// Whether the ends are in order and on opposite sides of the target.
+internal inline fn Bracket.straddles(self) -> Bool {
+  @low.x < @high.x
+    and (@low.residual < 0.0 < @high.residual or @high.residual < 0.0 < @low.residual)
+}
+
+internal inline fn Bracket.is_exact(self) -> Bool { @low.residual == 0.0 and @high == @low }
+
 pub type Margin = F64 where it >= 0.0 and it.is_finite()
 
 // How wide a bracket may be and still count as an answer.
@@ -27,6 +35,17 @@ pub inline fn Bracket.is_narrow(self, tolerance: Tolerance) -> Bool {
 // Moves the end that has the point's sign to the point. An exact root moves both, and a NaN
 // neither.
 pub inline fn Bracket.cut_at(self, point: Point) -> Bracket {
+  // A cut never loses the root, and never widens the bracket.
+  claim if @straddles() and @low.x < point.x < @high.x {
+    (result.straddles() or result.is_exact())
+      and @low.x <= result.low.x
+      and result.high.x <= @high.x
+  }
+
+  claim if @straddles() and not point.residual.is_nan() {
+    identical(result.low, point) or identical(result.high, point)
+  }
+
   Bracket {
     low: if point.can_replace(@low) { point } else { @low },
     high: if point.can_replace(@high) { point } else { @high },
@@ -51,6 +70,8 @@ pub inline fn middle(a: F64, b: F64) -> F64 { a * 0.5 + b * 0.5 }
 // Halves the number of floats in between. That ends any search in 64 steps, where `middle` can take
 // over 2,000 to reach a root near zero.
 pub inline fn middle_by_rank(low: F64, high: F64) -> F64 {
+  claim if low < middle(low, high) < high { low < result < high }
+
   (first, last) = (low.ordered_bits(), high.ordered_bits())
   x = F64.from_ordered_bits((first & last) +% ((first ^ last) >> 1))
 

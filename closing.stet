@@ -81,6 +81,10 @@ inline fn Closing.set_bracket(edit self, lane: Lane, bracket: Bracket) {
 
 // Chooses where to evaluate next, once `before` has been cut at `newest`.
 inline fn next_x(before: Bracket, newest: Point, tolerance: Tolerance) -> F64 {
+  // Whatever the function gave, a problem that goes on is evaluated strictly inside its bracket.
+  spec cut = before.cut_at(newest)
+  claim if not cut.is_narrow(tolerance) { cut.low.x < result < cut.high.x }
+
   after = before.cut_at(newest)
   (low, high) = (after.low.x, after.high.x)
   moved_low = newest.can_replace(before.low)

@@ -21,11 +21,18 @@ pub type Outcome {
   // The last bracket, if one was found. A failure can have one too.
   pub readonly bracket: Bracket?,
 }
+  claim if @status is :exact { @bracket is some(ends) and ends.is_exact() }
+  claim if @status is :converged { @bracket is some(ends) and ends.straddles() }
 
 Outcome is Equal
 
 // The answer, if the problem was solved. It's the end of the bracket with the smaller residual.
 pub fn Outcome.root(self) -> F64? {
+  claim (result is not none) == (@status is :exact | :converged)
+  claim if result is some(x) {
+    @bracket is some(ends) and (x == ends.low.x or x == ends.high.x)
+  }
+
   if @status.is_success { (try @bracket).best().x } else { none }
 }
 
@@ -36,7 +43,12 @@ internal fn Outcome.bracketed(
   steps: Int,
   tolerance: Tolerance,
 ) -> Outcome {
-  status: Status = if bracket.low.residual == 0.0 {
+  require bracket.is_exact() or bracket.straddles()
+
+  claim result.status.is_success == (bracket.is_exact() or bracket.is_narrow(tolerance))
+  claim result.bracket == bracket and result.steps == steps
+
+  status: Status = if bracket.is_exact() {
     :exact
   } else if bracket.is_narrow(tolerance) {
     :converged

@@ -21,6 +21,8 @@ pub data Options {
 
 // Says why a problem can't be started, if it can't.
 internal fn Problem.refusal(self) -> Status? {
+  claim (result is none) == (@target.is_finite() and @guess.is_finite() and @low <= @guess <= @high)
+
   if not @target.is_finite() { return :bad_target }
   if not (@low <= @high) { return :bad_range }
   if not (@guess.is_finite() and @low <= @guess <= @high) { return :bad_guess }

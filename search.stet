@@ -47,6 +47,8 @@ pub inline fn first_stride(problem: Problem) -> F64 {
 
 // Starts a search from the residual at the guess. An endless range stops at the last finite float.
 pub inline fn Search.new(problem: Problem, residual: F64, stride: F64) -> Search {
+  claim if problem.refusal() is none { result.is_within(problem) }
+
   edge = Point { x: problem.guess, residual }
   Search {
     active: Side {
@@ -77,6 +79,10 @@ pub inline fn Search.bracket_to(self, probe: Point) -> Bracket {
 
 // Records a probe that didn't cross, and makes the side that should move next the active one.
 pub inline fn Search.after(self, probe: Point) -> Search {
+  claim every problem: Problem {
+    if @is_within(problem) and allows(problem, probe.x) { result.is_within(problem) }
+  }
+
   moved = @active.after(probe)
   is_nearer = moved.edge.residual.abs() < @resting.edge.residual.abs()
   allowance = @resting.stride.abs() * (if is_nearer { lead } else { 1.0 / lead })
@@ -116,13 +122,23 @@ inline fn Side.has_room(self) -> Bool { @edge.x != @limit }
 
 // Where to probe next. A blocked side creeps up on its NaN, as a root may lie just short of that.
 pub inline fn Side.next_x(self) -> F64 {
+  claim every problem: Problem {
+    if @is_within(problem) { allows(problem, result) }
+  }
+
   x = if @is_blocked { middle(@edge.x, @limit) } else { @edge.x + @stride }
   if is_between(x, lesser(@edge.x, @limit), greater(@edge.x, @limit)) { x } else { @limit }
 }
 
 // Where a blocked side probes instead, once the patient rounds are over.
 pub inline fn Side.hurried_x(self) -> F64 {
-  middle_by_rank(lesser(@edge.x, @limit), greater(@edge.x, @limit))
+  claim every problem: Problem {
+    if @is_within(problem) { allows(problem, result) }
+  }
+
+  (low, high) = (lesser(@edge.x, @limit), greater(@edge.x, @limit))
+  x = middle_by_rank(low, high)
+  if is_between(x, low, high) { x } else { @limit }
 }
 
 // These are one instruction each, where min and max take several to handle NaNs and signed zeros.
@@ -132,4 +148,17 @@ inline fn lesser(a: F64, b: F64) -> F64 {
 
 inline fn greater(a: F64, b: F64) -> F64 {
   if a > b { a } else { b }
+}
+
+// Whether the caller's function may be evaluated at x.
+spec fn allows(problem: Problem, x: F64) -> Bool {
+  x.is_finite() and problem.low <= x <= problem.high
+}
+
+spec fn Side.is_within(self, problem: Problem) -> Bool {
+  allows(problem, @edge.x) and allows(problem, @limit)
+}
+
+spec fn Search.is_within(self, problem: Problem) -> Bool {
+  @active.is_within(problem) and @resting.is_within(problem)
 }
