@@ -112,3 +112,14 @@ test "a pole counts as a crossing, and its residuals show what it is" {
   expect found.status == :converged
   expect found.bracket is some(ends) and ends.low.residual < -1e14 and ends.high.residual > 1e14
 }
+
+test "the longest searches end within 400 steps" {
+  // From the smallest stride, both sides have to cross all the floats and then creep up on a NaN.
+  start = Problem { guess: 5e-324 }
+  walled = solve_one(start, x => if x.abs() > 1e307 { F64.nan() } else { 1.0 })
+  expect walled.status == :not_a_number and 200 < walled.steps <= 400
+
+  cliff =
+    solve_one(start, x => if x.abs() > 1e307 { F64.nan() } else if x < -9e306 { -1.0 } else { 1.0 })
+  expect cliff.status == :converged and cliff.steps <= 400
+}

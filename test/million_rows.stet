@@ -1,0 +1,38 @@
+// Solves a million rows in a built program, and compares each root with its closed form. Some rows
+// are bad on purpose, so that lanes stop at every stage.
+import random
+import roots { Outcome, Problem }
+
+const size = 1_000_000
+
+fn main() -> u8 {
+  var rng = random.new(7)
+  gains = List.filled_by(size, _ => (40.0 * rng.float() - 20.0).exp())
+  problems = List.filled_by(size, row => {
+    target = if row % 97 == 0 { -1.0 } else { 0.1 + 100.0 * rng.float() }
+    Problem { target, guess: if row % 101 == 0 { -1.0 } else { 1.0 }, low: 0.0 }
+  })
+
+  var strays = 0
+  outcomes = roots.solve(problems, (rows, xs, edit values) => {
+    for i, x in xs {
+      if not (x.is_finite() and x >= 0.0) { strays += 1 }
+      values[i] = gains[rows[i]] * x * x
+    }
+  })
+
+  var wrong = 0
+  for row, problem in problems {
+    if not is_right(outcomes[row], problem, gains[row]) { wrong += 1 }
+  }
+
+  Console.print("{wrong} wrong outcomes, and {strays} evaluations out of range")
+  if wrong == 0 and strays == 0 { 0 } else { 1 }
+}
+
+fn is_right(outcome: Outcome, problem: Problem, gain: F64) -> Bool {
+  if problem.guess < 0.0 { return outcome.status is :bad_guess }
+  if problem.target < 0.0 { return outcome.status is :no_sign_change }
+  expected = (problem.target / gain).sqrt()
+  outcome.root() is some(root) and root.is_near(expected, 2e-15 * expected)
+}
