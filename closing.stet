@@ -27,15 +27,15 @@ pub fn Closing.run<E>(
   options: Options,
   edit outcomes: [Outcome],
 ) fails E {
-  var round = 0
-  loop {
+  for round in 0..options.max_steps {
     @advance(options)
     @retire(options.tolerance, edit outcomes)
     if @lanes.count == 0 { return }
     if round >= patient_rounds and round % 2 == 0 { @halve_by_rank() }
     @lanes.evaluate(function)
-    round += 1
   }
+
+  panic("a problem ran past max_steps")
 }
 
 // Cuts each bracket at its newest point, and chooses the next.

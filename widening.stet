@@ -37,15 +37,17 @@ pub fn Widening.run<E>(
   edit closing: Closing,
   edit outcomes: [Outcome],
 ) fails E {
-  var round = 0
-  while @lanes.count > 0 {
+  if @lanes.count == 0 { return }
+  for round in 0..options.max_steps {
     @lanes.evaluate(function)
     if round == 0 { @start() }
     @advance(growth(round), options)
     @retire(options, edit closing, edit outcomes)
+    if @lanes.count == 0 { return }
     if round >= patient_rounds { @hurry_blocked_sides() }
-    round += 1
   }
+
+  panic("a problem ran past max_steps")
 }
 
 // Starts each search, once its guess has been evaluated.
