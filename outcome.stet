@@ -21,7 +21,9 @@ pub type Outcome {
   // The last bracket, if one was found. A failure can have one too.
   pub readonly bracket: Bracket?,
 }
-  claim if @status is :exact { @bracket is some(ends) and ends.is_exact() }
+  claim if @status is :exact {
+    @bracket is some(ends) and ends.low.residual == 0.0 and ends.high == ends.low
+  }
   claim if @status is :converged { @bracket is some(ends) and ends.straddles() }
 
 Outcome is Equal
