@@ -5,7 +5,7 @@ import ./lanes { Lane, Lanes, Points, Ticket }
 import ./outcome { Outcome }
 import ./problem { Options }
 
-// After this many rounds, every other one halves by rank, so no problem takes more than 128 others.
+// After this many rounds, every other one halves by rank. That ends any problem within 128 more.
 const patient_rounds = 16
 
 // The problems whose roots are trapped. They all start at round 0 together, so a round's number is

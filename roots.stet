@@ -13,13 +13,11 @@ import ./outcome
 import ./problem
 import ./widening { Widening }
 
-pub type Margin = bracket.Margin
-
-pub type StepLimit = problem.StepLimit
-
 pub type Problem = problem.Problem
 pub type Options = problem.Options
+pub type StepLimit = problem.StepLimit
 pub type Tolerance = bracket.Tolerance
+pub type Margin = bracket.Margin
 pub type Outcome = outcome.Outcome
 pub type Status = outcome.Status
 pub type Bracket = bracket.Bracket
