@@ -11,3 +11,13 @@
 4. A bad row fails alone, with its reason. It doesn't stop the others, and no row's outcome goes to another.
 5. If my function is a number throughout the range and its ends are on opposite sides of the target, I get a root, unless my own limit on steps stops it.
 6. Every problem ends, and its step count is the number of times that my function was evaluated for it.
+
+## Other rules
+- A guess outside its range is refused, and isn't moved into it.
+- An infinite value of the function counts by its sign.
+- A value that the function leaves unwritten counts as NaN.
+- While widening, a NaN is taken as the end of the range on that side. The search creeps up on it, and never looks past it.
+- An endless range is searched as far as the largest finite float.
+- A guess of 0 has no scale, so its first stride is 1/8, or an eighth of the range if that's less.
+- A row that succeeds, or runs out of places to look, on its last allowed step isn't `out_of_steps`.
+- A tolerance that's negative or not finite, or a `max_steps` under 1, is the caller's bug, and panics.

@@ -1,2 +1,78 @@
 # roots
-Solves one equation for thousands of parameter sets at once, and reports each problem's outcome separately.
+Runs a formula backward for every row of a table. You give a target, a guess and an allowed range for each row, and one function that evaluates a block of rows. The package widens each guess until a root is trapped, closes in on it with one problem in each SIMD lane, and reports each row's outcome separately.
+
+Add it to a program with `stet add PATH/TO/THIS/FOLDER numeric/roots`.
+
+```stet
+import numeric/roots
+
+fn main() {
+  // How far does each spring stretch, if its force is stiffness * x + x^3?
+  stiffness = [2.0, 5.0, 9.0]
+  loads = [12.0, 10.0, 5000.0]
+  problems = loads.map(load => roots.Problem { target: load, guess: 1.0, low: 0.0, high: 10.0 })
+
+  outcomes = roots.solve(problems, (rows, xs, edit values) => {
+    for i, x in xs { values[i] = stiffness[rows[i]] * x + x * x * x }
+  })
+
+  for outcome in outcomes {
+    match outcome.root() {
+      some(x) => Console.print("{x.to_fixed(6)}")
+      none => Console.print("no root: {outcome.status.reason}")
+    }
+  }
+}
+```
+```text
+2.000000
+1.423318
+no root: the function was on one side of the target at every point tried
+```
+
+demo/main.stet is a longer example. Build it with `stet build demo/main.stet -o tmp/demo`.
+
+## What you pass
+`solve(problems, function, options)` returns an `Outcome` for each problem, in order.
+
+- **A `Problem`** has a `guess`, a `target` (0 by default) and a range from `low` to `high`, which includes both ends and is endless by default.
+- **The function** gets up to 256 points at a time, in no particular order. It sets `values[i]` to its value at `xs[i]`, with the parameters of row `rows[i]`. That value mustn't depend on the rest of the block. If the function fails, `solve` stops and fails in the same way, so to give up on just one point, write NaN.
+- **`Options`** may be left out. It has a `tolerance` and `max_steps`, as in `roots.Options { tolerance: roots.Tolerance { absolute: 1e-9 }, max_steps: 50 }`. No problem takes more than 400 steps anyway.
+
+A bracket is *narrow* if its width is at most `absolute + relative * |x|` at both ends, or if no float lies inside it. By default `absolute` is 0 and `relative` is 4 epsilons, or about 9e-16. Set `absolute` if a root may be at 0 and you don't need its every bit.
+
+## What you get
+An `Outcome` has a `status`, `root()`, which is none unless it's a success, `steps`, which counts that row's evaluations, and the final `bracket`, if one was found. The bracket's `low` and `high` each have an `x` and a `residual`, which is the function's value less the target.
+
+| Status | Meaning |
+|-|-|
+| `exact` | Success. The function equals the target at the root, which is both ends of the bracket. |
+| `converged` | Success. The bracket is narrow and its residuals differ in sign. The root is the end with the smaller one. |
+| `bad_target`, `bad_range`, `bad_guess` | The row was refused, and never evaluated. The target and the guess have to be finite, with `low <= guess <= high`. |
+| `no_sign_change` | The search reached both ends of the range without crossing the target. |
+| `not_a_number` | The function gave NaN at the guess, inside the bracket, or while widening with no crossing short of it. |
+| `out_of_steps` | The row reached `max_steps`. It keeps its bracket, if it had one. |
+
+The method only sees signs. It can step over two roots that are close together, or one that just touches the target, and where there are several it may not find the nearest. A narrower range settles which. A pole or a jump across the target is `converged` too, so if your function may have one, look at the bracket's residuals.
+
+## Method and speed
+Widening starts with a stride of an eighth of the guess (or of the range, if that's less) and doubles it, favoring the side that's nearer the target. Closing uses Chandrupatla's method, which chooses between inverse quadratic interpolation and halving. Both hurry when a problem has taken many steps, so that a root of any size is reached.
+
+These are the times per row for 10,000 rows on one core of a Xeon server, including the function. "Plain" is the same method for one row at a time. To repeat the first two, build with `stet build bench/main.stet -o tmp/bench`.
+
+| Equation | Steps | AVX-512 | AVX2 | Plain |
+|-|-:|-:|-:|-:|
+| A cubic | 8.7 | 60 ns | 90 ns | 180 ns |
+| Kepler's | 9.5 | 110 ns | 140 ns | 340 ns |
+| A root far from its guess | 33.8 | 150 ns | 270 ns | 280 ns |
+
+## What's proved, and what isn't
+These are proved of the rules for a single problem, whatever values the function gives:
+- A row is refused exactly when its target or guess isn't finite, or its guess isn't in its range.
+- Each point chosen while widening is finite and in the range. Each one chosen while closing is strictly inside the bracket.
+- Cutting a bracket at a point inside it leaves a sign change or an exact zero, and never widens it.
+- A bracket is reported as a success exactly when it's an exact zero or passes the test for being narrow. `root()` gives an end of that bracket, and gives nothing for a failure.
+
+That a reported bracket is an exact zero or has ends that differ in sign is checked on every call.
+
+The rest is only tested: the test for being narrow, and the vector code that applies those rules to many rows. So are the promises that rest on that code: `solve` never evaluates outside the range, a row does the same alone and in any batch, a root is found if the range's ends differ in sign and there's no NaN, and a row takes at most 400 steps. The tests check these on generated batches with poles, jumps, NaNs and noise, compare every point that's evaluated with a plain solver's, and run a million rows against a closed form.
