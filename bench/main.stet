@@ -1,57 +1,56 @@
-// Times the solver on three equations, each in a table with as many rows as the argument says. It
-// exits with 1 if any row isn't solved.
-import random
+// Times the solver on each table, from the call until every row's status and root has been read.
+// The answers go to standard output, so that two builds can be compared, and the times to the log.
 import roots { Problem }
-
-const repeats = 9
+import ./tables { Table }
 
 fn main() -> u8 {
-  size = match Env.args() {
-    [] => some(10_000)
-    [rows] => rows.to_int()
-    else => none
+  numbers = Env.args().map(arg => arg.to_int() else 0)
+  (size, repeats) = (numbers.get(0) else 100_000, numbers.get(1) else 100)
+  if numbers.size > 2 or numbers.any(n => not (1 <= n <= 1_000_000_000)) {
+    Log.line("usage: bench [ROWS [REPEATS]]")
+    return 2
   }
 
-  if size is some(rows) and rows >= 1 {
-    return if time_all(rows) { 0 } else { 1 }
-  }
+  time("cubic", tables.cubics(size), repeats, (cubic, x) => cubic.at(x))
+  time("kepler", tables.orbits(size), repeats, (orbit, x) => orbit.at(x))
+  time("colebrook", tables.pipes(size), repeats, (pipe, x) => pipe.at(x))
+  time("manning", tables.channels(size), repeats, (channel, x) => channel.at(x))
 
-  Log.line("usage: bench [ROWS]")
-  2
+  // This one is unusual: no row has a root, so each is searched to both ends of the floats.
+  var hopeless = tables.cubics(size.ceil_div(10))
+  hopeless.problems = hopeless.problems.map(asked => Problem { target: -1.0, guess: asked.guess })
+  time("no roots", hopeless, repeats, (cubic, x) => cubic.c * x * x)
+  0
 }
 
-fn time_all(size: Size) -> Bool {
-  var rng = random.new(1)
-  parameters = List.filled_by(size, _ => 0.05 + 0.9 * rng.float())
-  problems =
-    List.filled_by(size, _ => Problem { target: 0.1 + 3.0 * rng.float(), guess: 1.0, low: 0.0 })
-
-  // The cubic costs almost nothing to evaluate, so its time is the solver's own.
-  results = [
-    time("cubic", problems, (row, x) => x * (x * x + parameters[row])),
-    time("kepler", problems, (row, x) => x - parameters[row] * x.sin()),
-    time("far root", problems, (row, x) => 1e-3 * parameters[row] * x.sqrt()),
-  ]
-
-  results.all(is_solved => is_solved)
-}
-
-// Prints the best of several runs, and returns whether every row was solved.
-fn time(name: Str, problems: [Problem], curve: fn(Size, F64) -> F64) -> Bool {
-  var best = 1h, steps = 0, solved = 0
+fn time<Row>(name: Str, sheet: Table<Row>, repeats: Int, curve: fn(Row, F64) -> F64) {
+  // The clock is too coarse for one call on a tiny table.
+  calls = max(1, 10_000 / sheet.rows.size)
+  var best = 1h, tally = Tally {}
   for _ in 0..repeats {
     start = Clock.monotonic()
-    outcomes = roots.solve(problems, (rows, xs, edit values) => {
-      for i, x in xs { values[i] = curve(rows[i], x) }
-    })
-
+    for _ in 0..calls { tally = solve(sheet, curve) }
     best = min(best, Clock.monotonic() - start)
-    steps = outcomes.sum(outcome => outcome.steps)
-    solved = outcomes.count(outcome => outcome.status.is_success)
   }
 
-  (nanos, size) = (best.float_seconds() * 1e9, F64(problems.size))
-  per_row = "{(F64(steps) / size).to_fixed(1)} steps and {(nanos / size).to_fixed(0)} ns a row"
-  Console.print("{name}: {solved} of {problems.size} solved in {best}, {per_row}")
-  solved == problems.size
+  nanos = best.float_seconds() * 1e9 / F64(calls * sheet.rows.size)
+  Console.print("{name}: {tally}")
+  Log.line("{name}: {nanos.to_fixed(1)} ns a row")
+}
+
+data Tally { failures: Int = 0, steps: Int = 0, sum_of_roots: F64 = 0.0 }
+
+fn solve<Row>(sheet: Table<Row>, curve: fn(Row, F64) -> F64) -> Tally {
+  outcomes = roots.solve(sheet.problems, (rows, xs, edit values) => {
+    for i, x in xs { values[i] = curve(sheet.rows[rows[i]], x) }
+  })
+
+  var tally = Tally {}
+  for outcome in outcomes {
+    if not outcome.status.is_success { tally.failures += 1 }
+    if outcome.root() is some(root) { tally.sum_of_roots += root }
+    tally.steps += outcome.steps
+  }
+
+  tally
 }
