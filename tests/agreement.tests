@@ -1,14 +1,43 @@
 import random
-import ./cases { any_cases, any_options, solve_watched }
+import roots { Options, Problem }
+import /bench/tables { Table }
+import ./cases { Case, Watched, any_case, any_cases, any_options, solve_watched, watch }
 import ./plain { solve_plainly }
+
+fn expect_plain(found: Watched, problem: Problem, curve: fn(F64) -> F64, options: Options) {
+  expected = solve_plainly(problem, curve, options)
+  expect found.probes.map(x => x.bits()) == expected.probes.map(x => x.bits())
+  expect found.outcome.status == expected.status and found.outcome.bracket == expected.bracket
+  expect found.outcome.steps == expected.probes.size
+}
+
+fn compare_cases(batch: [Case], options: Options) {
+  for row, found in solve_watched(batch, options) {
+    expect_plain(found, batch[row].problem, x => batch[row].at(x), options)
+  }
+}
 
 test "every lane does exactly what the plain version does" (seed: Int) {
   var rng = random.new(seed)
   batch = any_cases(edit rng)
-  options = any_options(edit rng)
-  for row, found in solve_watched(batch, options) {
-    expected = solve_plainly(batch[row].problem, x => batch[row].at(x), options)
-    expect found.probes.map(x => x.bits()) == expected.probes.map(x => x.bits())
-    expect found.outcome.status == expected.status and found.outcome.bracket == expected.bracket
+  compare_cases(batch, any_options(edit rng))
+}
+
+test "so does a batch that fills the lanes many times over" {
+  var rng = random.new(each(0..8))
+  batch = List.filled_by(4000, _ => any_case(edit rng))
+  compare_cases(batch, any_options(edit rng))
+}
+
+fn compare_table<Row>(sheet: Table<Row>, curve: fn(Row, F64) -> F64) {
+  for row, found in watch(sheet.problems, (row, x) => curve(sheet.rows[row], x), Options {}) {
+    expect_plain(found, sheet.problems[row], x => curve(sheet.rows[row], x), Options {})
   }
+}
+
+test "so do the benchmark's tables" {
+  compare_table(tables.cubics(5000), (cubic, x) => cubic.at(x))
+  compare_table(tables.orbits(5000), (orbit, x) => orbit.at(x))
+  compare_table(tables.pipes(5000), (pipe, x) => pipe.at(x))
+  compare_table(tables.channels(5000), (channel, x) => channel.at(x))
 }

@@ -68,7 +68,7 @@ fn any_number(edit rng: Rng) -> F64 {
   }
 }
 
-fn any_case(edit rng: Rng) -> Case {
+pub fn any_case(edit rng: Rng) -> Case {
   var problem = Problem { guess: any_number(edit rng) }
   if rng.below(2) == 0 { problem.target = any_number(edit rng) }
   if rng.below(2) == 0 { problem.low = problem.guess - any_number(edit rng).abs() }
@@ -102,15 +102,19 @@ pub fn any_options(edit rng: Rng) -> Options {
 pub data Watched { outcome: Outcome, probes: List<F64> }
 
 pub fn solve_watched(cases: [Case], options: Options) -> List<Watched> {
-  var probes = List.filled(cases.size, List<F64>())
-  outcomes = roots.solve(cases.map(case => case.problem), (rows, xs, edit values) => {
+  watch(cases.map(case => case.problem), (row, x) => cases[row].at(x), options)
+}
+
+pub fn watch(problems: [Problem], curve: fn(Size, F64) -> F64, options: Options) -> List<Watched> {
+  var probes = List.filled(problems.size, List<F64>())
+  outcomes = roots.solve(problems, (rows, xs, edit values) => {
     expect 1 <= rows.size <= 256 and xs.size == rows.size and values.size == rows.size
     for i, row in rows {
       probes[row].push(xs[i])
-      values[i] = cases[row].at(xs[i])
+      values[i] = curve(row, xs[i])
     }
   }, options)
 
-  expect outcomes.size == cases.size
-  List.filled_by(cases.size, row => Watched { outcome: outcomes[row], probes: probes[row] })
+  expect outcomes.size == problems.size
+  List.filled_by(problems.size, row => Watched { outcome: outcomes[row], probes: probes[row] })
 }
