@@ -9,6 +9,10 @@ pub data Point { x: F64, residual: F64 }
 // Two points, in order, whose residuals differ in sign. At an exact root, both ends are that point.
 pub data Bracket { low: Point, high: Point }
 
+internal inline fn Bracket.between(a: Point, b: Point) -> Bracket {
+  if a.x < b.x { Bracket { low: a, high: b } } else { Bracket { low: b, high: a } }
+}
+
 // Whether the ends are in order and on opposite sides of the target.
 internal inline fn Bracket.straddles(self) -> Bool {
   @low.x < @high.x
@@ -30,6 +34,13 @@ pub inline fn Bracket.is_narrow(self, tolerance: Tolerance) -> Bool {
   width = @high.x - @low.x
   is_within = (width <= tolerance.at(@low.x)) & (width <= tolerance.at(@high.x))
   (is_within & width.is_finite()) | (not is_between(middle(@low.x, @high.x), @low.x, @high.x))
+}
+
+// A quick test that's true of the ends of every narrow bracket, in either order, and of few others.
+internal inline fn may_be_narrow(a: F64, b: F64, tolerance: Tolerance) -> Bool {
+  absolute = max(tolerance.absolute, F64.smallest_normal())
+  relative = max(tolerance.relative, F64.epsilon())
+  (a - b).abs() <= absolute + relative * a.abs()
 }
 
 // Moves the end that has the point's sign to the point. An exact root moves both, and a NaN

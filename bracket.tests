@@ -50,3 +50,17 @@ test "both middles lie inside any bracket that has room" (a: F64, b: F64) {
 expect middle(1e308, 1.5e308) == 1.25e308
 expect middle_by_rank(1.0, 16.0) == 4.0 and middle_by_rank(-16.0, -1.0) == -4.0
 expect middle_by_rank(-0.0, 1e-323) == 5e-324
+
+test "the quick test passes every narrow bracket" (low: F64, far: F64, tolerance: Tolerance) {
+  next = low.nextafter(F64.infinity())
+  for high in [next, next.nextafter(F64.infinity()), low + tolerance.at(low), far] {
+    for allowed in [tolerance, exactly] {
+      if low.is_finite()
+          and high.is_finite()
+          and low < high
+          and rising(low, high).is_narrow(allowed) {
+        expect may_be_narrow(low, high, allowed) and may_be_narrow(high, low, allowed)
+      }
+    }
+  }
+}

@@ -1,97 +1,168 @@
 // Closes in on a bracketed root, by Chandrupatla's method: inverse quadratic interpolation where
 // the last three points show that it's safe, and halving elsewhere.
-import ./bracket { Bracket, Point, Tolerance, is_between, middle, middle_by_rank }
-import ./lanes { Lane, Lanes, Points, Ticket }
+import hint
+import cpu/simd512
+import ./bracket { Bracket, Point, Tolerance, is_between, may_be_narrow, middle, middle_by_rank }
+import ./lanes { Lane, Lanes, Points, Round, Ticket, capacity, select }
 import ./outcome { Outcome }
 import ./problem { Options }
 
-// After this many rounds, every other one halves by rank. That ends any problem within 128 more.
+// After a problem has had this many rounds here, every other one halves by rank. That ends it
+// within 128 more.
 const patient_rounds = 16
 
-// The problems whose roots are trapped. They all start at round 0 together, so a round's number is
-// the same for a problem in any batch.
-pub type Closing { lanes: Lanes = Lanes {}, lows: Points = Points {}, highs: Points = Points {} }
+// The problems whose roots are trapped.
+pub type Closing {
+  lanes: Lanes = Lanes {},
+
+  // The low ends of the brackets, and then the high ends.
+  ends: Points<2 * capacity> = Points {},
+
+  // The end that each bracket lost in its last cut, which is the third point to interpolate by.
+  dropped: Points<capacity> = Points {},
+
+  // The round in which each problem is next to halve by rank.
+  hurry_at: [Round; capacity] = [0; capacity],
+}
 
 pub fn Closing.new() -> Closing { Closing {} }
 
-// Adds a problem. `inner` has been evaluated already, and is in the bracket or at one of its ends.
-// It gives the first interpolation a third point.
-pub inline fn Closing.add(edit self, ticket: Ticket, bracket: Bracket, inner: Point) {
-  @set_bracket(@lanes.push(ticket, inner), bracket)
+pub inline fn Closing.is_full(self) -> Bool { @lanes.is_full() }
+
+// Takes over a problem whose search has crossed the target between `near` and `across`. `behind` is
+// another point with `near`'s sign, on the far side of it, or else `near` again.
+pub inline fn Closing.add(
+  edit self,
+  ticket: Ticket,
+  behind: Point,
+  near: Point,
+  across: Point,
+  options: Options,
+  edit outcomes: [Outcome],
+) {
+  require not @is_full()
+
+  if ticket.steps >= options.max_steps or may_be_narrow(near.x, across.x, options.tolerance) {
+    hint.cold_path()
+    bracket = Bracket.between(near, across)
+    if ticket.steps >= options.max_steps or bracket.is_narrow(options.tolerance) {
+      outcomes[ticket.row] = Outcome.bracketed(bracket, false, ticket.steps, options.tolerance)
+      return
+    }
+  }
+
+  // An index puts the ends in order, where a branch would be mispredicted half of the time.
+  lane = @lanes.add(ticket)
+  offset = capacity * Int(across.x < near.x)
+  @ends.set(lane + offset, near)
+  @ends.set(lane + capacity - offset, across)
+  @dropped.set(lane, behind)
+  @hurry_at[lane] = @lanes.round + patient_rounds
 }
 
-// Runs until every problem has stopped, and writes each one's outcome at its row.
-pub fn Closing.run<E>(
+// Takes steps until there's room for another problem.
+pub fn Closing.make_room<E>(
   edit self,
   function: fn([Size], [F64], edit [F64]) fails E,
   options: Options,
   edit outcomes: [Outcome],
 ) fails E {
-  for round in 0..options.max_steps {
-    @advance(options)
-    @retire(options.tolerance, edit outcomes)
-    if @lanes.count == 0 { return }
-    if round >= patient_rounds and round % 2 == 0 { @halve_by_rank() }
-    @lanes.evaluate(function)
-  }
-
-  panic("a problem ran past max_steps")
+  while @is_full() { @step(function, options, edit outcomes) }
 }
 
-// Cuts each bracket at its newest point, and chooses the next.
-simd fn Closing.advance(edit self, options: Options) {
-  for lane in 0..@lanes.count {
+// Takes steps until every problem has stopped.
+pub fn Closing.finish<E>(
+  edit self,
+  function: fn([Size], [F64], edit [F64]) fails E,
+  options: Options,
+  edit outcomes: [Outcome],
+) fails E {
+  while not @lanes.is_empty() {
+    @close_gaps()
+    @step(function, options, edit outcomes)
+  }
+}
+
+// Evaluates every problem once, and writes the outcome of each that stops at its row.
+fn Closing.step<E>(
+  edit self,
+  function: fn([Size], [F64], edit [F64]) fails E,
+  options: Options,
+  edit outcomes: [Outcome],
+) fails E {
+  @choose(options.tolerance)
+  @lanes.evaluate(function)
+  @cut(options)
+  @retire(options.tolerance, edit outcomes)
+}
+
+simd fn Closing.choose(edit self, tolerance: Tolerance) {
+  simd512.enable()
+  var hurried = select(@lanes.count, lane => {
+    @lanes.xs[lane] = next_x(@bracket(lane), @dropped.get(lane), tolerance)
+    @hurry_at[lane] == @lanes.round
+  })
+
+  while hurried.pop() is some(lane) {
+    bracket = @bracket(lane)
+    @lanes.xs[lane] = middle_by_rank(bracket.low.x, bracket.high.x)
+    @hurry_at[lane] += 2
+  }
+}
+
+// Cuts each bracket at its newest point, and vacates the lanes that have stopped.
+simd fn Closing.cut(edit self, options: Options) {
+  simd512.enable()
+  @lanes.vacant = select(@lanes.count, lane => {
     before = @bracket(lane)
-    newest = @lanes.probes.get(lane)
+    newest = @lanes.probe(lane)
     after = before.cut_at(newest)
+    dropped = if after.low.x > before.low.x { before.low } else { before.high }
     @set_bracket(lane, after)
-    @lanes.probes.xs[lane] = next_x(before, newest, options.tolerance)
-
-    has_stopped = after.is_narrow(options.tolerance)
+    @dropped.set(lane, dropped)
+    after.is_narrow(options.tolerance)
       | newest.residual.is_nan()
-      | (@lanes.steps[lane] >= options.max_steps)
-    @lanes.has_stopped[lane] = u64(has_stopped)
-  }
+      | @lanes.has_taken(lane, options.max_steps)
+  })
 }
 
-simd fn Closing.halve_by_rank(edit self) {
-  for lane in 0..@lanes.count {
-    @lanes.probes.xs[lane] = middle_by_rank(@lows.xs[lane], @highs.xs[lane])
-  }
-}
-
-fn Closing.retire(edit self, tolerance: Tolerance, edit outcomes: [Outcome]) {
-  for lane in @lanes.stopped() {
+fn Closing.retire(self, tolerance: Tolerance, edit outcomes: [Outcome]) {
+  for place in 0..@lanes.vacant.size {
+    lane = @lanes.vacant.at(place)
     ticket = @lanes.ticket(lane)
-    met_nan = @lanes.probes.residuals[lane].is_nan()
+    met_nan = @lanes.values[lane].is_nan()
     outcomes[ticket.row] = Outcome.bracketed(@bracket(lane), met_nan, ticket.steps, tolerance)
-    last = @lanes.swap_remove(lane)
-    @set_bracket(lane, @bracket(last))
+  }
+}
+
+fn Closing.close_gaps(edit self) {
+  while @lanes.close_gap() is some((gap, last)) {
+    @set_bracket(gap, @bracket(last))
+    @dropped.set(gap, @dropped.get(last))
+    @hurry_at[gap] = @hurry_at[last]
   }
 }
 
 inline fn Closing.bracket(self, lane: Lane) -> Bracket {
-  Bracket { low: @lows.get(lane), high: @highs.get(lane) }
+  Bracket { low: @ends.get(lane), high: @ends.get(capacity + lane) }
 }
 
 inline fn Closing.set_bracket(edit self, lane: Lane, bracket: Bracket) {
-  @lows.set(lane, bracket.low)
-  @highs.set(lane, bracket.high)
+  @ends.set(lane, bracket.low)
+  @ends.set(capacity + lane, bracket.high)
 }
 
-// Chooses where to evaluate next, once `before` has been cut at `newest`.
-inline fn next_x(before: Bracket, newest: Point, tolerance: Tolerance) -> F64 {
+// Chooses where to evaluate next. The bracket's newest end is the one beside the dropped point.
+inline fn next_x(bracket: Bracket, dropped: Point, tolerance: Tolerance) -> F64 {
   // Whatever the function gave, a problem that goes on is evaluated strictly inside its bracket.
-  spec cut = before.cut_at(newest)
-  claim if not cut.is_narrow(tolerance) { cut.low.x < result < cut.high.x }
+  claim if not bracket.is_narrow(tolerance) { bracket.low.x < result < bracket.high.x }
 
-  after = before.cut_at(newest)
-  (low, high) = (after.low.x, after.high.x)
-  moved_low = newest.can_replace(before.low)
+  (low, high) = (bracket.low.x, bracket.high.x)
+  moved_low = dropped.x <= low
   estimate = interpolate(
-    newest,
-    opposite: if moved_low { before.high } else { before.low },
-    dropped: if moved_low { before.low } else { before.high },
+    newest: if moved_low { bracket.low } else { bracket.high },
+    opposite: if moved_low { bracket.high } else { bracket.low },
+    dropped,
   )
 
   // Estimates tend to close in from one side. Keeping clear of the ends makes the last one land

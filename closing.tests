@@ -1,22 +1,27 @@
 fn point(x: F64, residual: F64) -> Point { Point { x, residual } }
 
+fn x_after_cut(before: Bracket, newest: Point, tolerance: Tolerance) -> F64 {
+  dropped = if newest.can_replace(before.low) { before.low } else { before.high }
+  next_x(before.cut_at(newest), dropped, tolerance)
+}
+
 test "interpolation is exact where x is a quadratic in the residual" {
   // x = 5 + 2r + r^2 / 4, at any scale of the residuals.
   scale = each(1.0, -1.0, 1e-300, 1e300)
   before = Bracket { low: point(3.25, -scale), high: point(10.0, 2.0 * scale) }
-  expect next_x(before, point(7.25, scale), Tolerance {}).is_near(5.0, 1e-14)
+  expect x_after_cut(before, point(7.25, scale), Tolerance {}).is_near(5.0, 1e-14)
 }
 
 test "it halves where interpolation isn't safe" {
   before = Bracket { low: point(0.0, -1.0), high: point(8.0, each(1.0, F64.infinity())) }
-  expect next_x(before, point(4.0, each(0.999, 1.0, 5.0, F64.infinity())), Tolerance {}) == 2.0
+  expect x_after_cut(before, point(4.0, each(0.999, 1.0, 5.0, F64.infinity())), Tolerance {}) == 2.0
 }
 
 test "an estimate beside an end is moved past the root" {
   before = Bracket { low: point(0.0, -1.0), high: point(2.0, 1.0) }
-  expect next_x(before, point(1.0, -1e-30), Tolerance { absolute: 0.5, relative: 0.0 }) == 1.25
-  expect next_x(before, point(1.0, 1e-30), Tolerance { absolute: 0.5, relative: 0.0 }) == 0.75
-  expect next_x(before, point(1.0, -1e-30), Tolerance { relative: 0.0 }) == 1.0 + F64.epsilon()
+  expect x_after_cut(before, point(1.0, -1e-30), Tolerance { absolute: 0.5, relative: 0.0 }) == 1.25
+  expect x_after_cut(before, point(1.0, 1e-30), Tolerance { absolute: 0.5, relative: 0.0 }) == 0.75
+  expect x_after_cut(before, point(1.0, -1e-30), Tolerance { relative: 0.0 }) == 1.0 + F64.epsilon()
 }
 
 test "the next point is inside a bracket that isn't narrow" (
@@ -26,7 +31,7 @@ test "the next point is inside a bracket that isn't narrow" (
 ) {
   after = before.cut_at(newest)
   if not after.is_narrow(tolerance) {
-    expect after.low.x < next_x(before, newest, tolerance) < after.high.x
+    expect after.low.x < x_after_cut(before, newest, tolerance) < after.high.x
     expect after.low.x < middle_by_rank(after.low.x, after.high.x) < after.high.x
   }
 }
@@ -40,13 +45,13 @@ fn close(
   options: Options = Options {},
 ) -> List<Outcome> {
   var closing = Closing.new()
+  var outcomes = List.filled(targets.size, Outcome.unbracketed(:out_of_steps, 0))
   for row, target in targets {
-    ends = Bracket { low: point(low, curve(low) - target), high: point(high, curve(high) - target) }
-    closing.add(Ticket { row, target, steps: 2 }, ends, ends.low)
+    (near, across) = (point(low, curve(low) - target), point(high, curve(high) - target))
+    closing.add(Ticket { row, target, steps: 2 }, near, near, across, options, edit outcomes)
   }
 
-  var outcomes = List.filled(targets.size, Outcome.unbracketed(:out_of_steps, 0))
-  closing.run((_, xs, edit values) => {
+  closing.finish((_, xs, edit values) => {
     for i, x in xs { values[i] = curve(x) }
   }, options, edit outcomes)
 
@@ -81,4 +86,13 @@ test "the limit on steps counts those that were taken earlier" {
   outcome = close([2.0], 0.0, 4.0, x => x * x, Options { max_steps: 3 })[0]
   expect outcome.status == :out_of_steps and outcome.steps == 3
   expect outcome.bracket == Bracket { low: point(0.0, -2.0), high: point(2.0, 2.0) }
+}
+
+test "a problem that arrives narrow or out of steps is never evaluated" {
+  loose = Options { tolerance: Tolerance { absolute: 4.0 } }
+  expect close([2.0], 0.0, 4.0, x => x * x, loose).map(found => (found.status, found.steps))
+    == [(:converged, 2)]
+
+  spent = close([2.0], 0.0, 4.0, x => x * x, Options { max_steps: 2 })
+  expect spent.map(found => (found.status, found.steps)) == [(:out_of_steps, 2)]
 }

@@ -1,11 +1,13 @@
 // The problems that one stage is working on. Each has a lane, and each field is a column with an
 // item for every lane, so that a loop over the lanes becomes vector code.
 //
-// The running problems always fill the first lanes, with no gaps or padding. So the caller's
-// function is never evaluated for a problem that has stopped, and slow problems don't make vectors
-// idle.
+// A problem that stops leaves its lane vacant for the next one. Any gaps are closed before the
+// caller's function is evaluated, so it never sees a problem that has stopped.
+import arrays
+import hint
 import masks
 import ./bracket { Point }
+import ./problem { StepLimit }
 
 // A stage's columns fit in the first-level cache at this size.
 pub const capacity = 256
@@ -18,99 +20,145 @@ pub type Column = [F64; capacity]
 pub type Flags = [u64; capacity]
 
 // A column of points.
-pub data Points { xs: Column = [0.0; capacity], residuals: Column = [0.0; capacity] }
+pub data Points<n> { xs: [F64; n] = [0.0; n], residuals: [F64; n] = [0.0; n] }
 
-pub inline fn Points.get(self, lane: Lane) -> Point {
-  Point { x: @xs[lane], residual: @residuals[lane] }
+pub inline fn Points.get<n>(self, at: Size) -> Point {
+  require at < n
+
+  Point { x: @xs[at], residual: @residuals[at] }
 }
 
-pub inline fn Points.set(edit self, lane: Lane, point: Point) {
-  @xs[lane] = point.x
-  @residuals[lane] = point.residual
+pub inline fn Points.set<n>(edit self, at: Size, point: Point) {
+  require at < n
+
+  @xs[at] = point.x
+  @residuals[at] = point.residual
 }
 
 // What a problem takes with it from one stage to the next.
 pub data Ticket { row: Size, target: F64, steps: Size }
 
 pub data Lanes {
+  // The lanes before this are running or vacant.
   count: LaneCount = 0,
+  vacant: LaneList = LaneList {},
+
+  // How many blocks this stage has evaluated. A problem has taken `round - start` steps, so no
+  // column has to be updated to count them.
+  round: Round = 0,
+  starts: [Round; capacity] = [0; capacity],
   rows: [Size; capacity] = [0; capacity],
   targets: Column = [0.0; capacity],
-  steps: [Size; capacity] = [0; capacity],
 
-  // A stage writes where to evaluate next, and `evaluate` fills in the residuals.
-  probes: Points = Points {},
-  has_stopped: Flags = [0; capacity],
+  // A stage writes where to evaluate next, and `evaluate` writes the function's values.
+  xs: Column = [0.0; capacity],
+  values: Column = [0.0; capacity],
 }
+
+// A start is negative if the problem took steps before the stage's first round.
+pub type Round = Int where -1 << 60 < it < 1 << 60
+
+pub inline fn Lanes.is_full(self) -> Bool { @vacant.size == 0 and @count == capacity }
+
+pub inline fn Lanes.is_empty(self) -> Bool { @vacant.size == @count }
 
 pub inline fn Lanes.ticket(self, lane: Lane) -> Ticket {
-  Ticket { row: @rows[lane], target: @targets[lane], steps: @steps[lane] }
+  Ticket { row: @rows[lane], target: @targets[lane], steps: @round - @starts[lane] }
 }
 
-pub inline fn Lanes.push(edit self, ticket: Ticket, probe: Point) -> Lane {
-  require @count < capacity
+pub inline fn Lanes.has_taken(self, lane: Lane, steps: StepLimit) -> Bool {
+  @starts[lane] <= @round - min(steps, 1 << 60)
+}
 
-  lane = @count
-  @count += 1
-  @put(lane, ticket, probe)
+// The point that was last evaluated.
+pub inline fn Lanes.probe(self, lane: Lane) -> Point {
+  Point { x: @xs[lane], residual: @values[lane] - @targets[lane] }
+}
+
+// Gives a problem a lane.
+pub inline fn Lanes.add(edit self, ticket: Ticket) -> Lane {
+  require not @is_full()
+
+  lane = @vacant.pop() else {
+    @count += 1
+    @count - 1
+  }
+
+  @set_ticket(lane, ticket)
   lane
 }
 
-// Fills a lane from the last one, and returns which that was, so that the stage can do the same.
-pub inline fn Lanes.swap_remove(edit self, lane: Lane) -> Lane {
-  require lane < @count
-
-  @count -= 1
-  @put(lane, @ticket(@count), @probes.get(@count))
-  @count
-}
-
-inline fn Lanes.put(edit self, lane: Lane, ticket: Ticket, probe: Point) {
+inline fn Lanes.set_ticket(edit self, lane: Lane, ticket: Ticket) {
   @rows[lane] = ticket.row
   @targets[lane] = ticket.target
-  @steps[lane] = ticket.steps
-  @probes.set(lane, probe)
+  @starts[lane] = @round - ticket.steps
 }
 
-// Takes a step for every running problem, with one call of the caller's function.
+// Fills a vacant lane from the last one, and says which they were, so that the stage can do the
+// same. The highest gap goes first, so a lane is never filled from another gap.
+pub inline fn Lanes.close_gap(edit self) -> (Lane, Lane)? {
+  gap = try @vacant.pop()
+  @count -= 1
+  @set_ticket(gap, @ticket(@count))
+  @xs[gap] = @xs[@count]
+  (gap, @count)
+}
+
+// Takes a step for every problem, with one call of the caller's function.
 pub fn Lanes.evaluate<E>(edit self, function: fn([Size], [F64], edit [F64]) fails E) fails E {
+  require @vacant.size == 0
+
+  // The caller's loop is compiled into this function, so it's kept to one copy. It isn't a
+  // `simd fn`, since a loop that calls `pow` would be three times slower in the AVX-512 version.
+  hint.no_inline()
+
   // If the function skips an item, that mustn't be taken for a value left by another problem.
-  @probes.residuals[..@count].fill(F64.nan())
-  function(@rows[..@count], @probes.xs[..@count], edit @probes.residuals[..@count])
-  @subtract_targets()
+  @values[..@count].fill(F64.nan())
+  function(@rows[..@count], @xs[..@count], edit @values[..@count])
+  @round += 1
 }
 
-simd fn Lanes.subtract_targets(edit self) {
-  for lane in 0..@count {
-    @probes.residuals[lane] -= @targets[lane]
-    @steps[lane] += 1
+// Some of the lanes, in rising order. `select` writes eight at a time, so there's room to spare.
+pub type LaneList {
+  pub readonly size: LaneCount = 0,
+  lanes: [u8; capacity + 8] = [0; capacity + 8],
+}
+
+pub inline fn LaneList.at(self, place: Size) -> Lane {
+  require place < @size
+
+  @lanes[place]
+}
+
+pub inline fn LaneList.pop(edit self) -> Lane? {
+  if @size == 0 { return none }
+  @size -= 1
+  @lanes[@size]
+}
+
+// Runs `visit` on the first `count` lanes as vector code, and lists those where it's true, without
+// a hard-to-predict branch on each. It runs on whole groups, so it may also see a few idle lanes.
+pub inline fn select(count: LaneCount, visit: fn(Lane) -> Bool) -> LaneList {
+  var lanes = [u8(0); capacity + 8], size = 0
+  for group in 0..count.ceil_div(16) {
+    first = group * 16
+    bits = masks.bitmask_x16(k => visit(first + k)) & u16(0xffff >> max(0, first + 16 - count))
+    for half in 0..2 {
+      byte = u8.wrap(bits >> (8 * half))
+      lanes.store_le64(size, set_bits[byte] | (u64(first + 8 * half) * 0x0101_0101_0101_0101))
+      size += byte.count_ones()
+    }
   }
+
+  LaneList { size, lanes }
 }
 
-// The lanes that have stopped, from last to first. In that order, `swap_remove` only ever fills a
-// lane from one that's still running.
-pub simd fn Lanes.stopped(self) -> Stopped {
-  var found = Stopped { words: [0; word_count], size: @count.ceil_div(64) }
-  for word in 0..found.size {
-    flags = masks.bitmask_x64(bit => @has_stopped[word * 64 + bit] != 0)
-    running = min(@count - word * 64, 64)
-    found.words[word] = flags & (u64.max_value() >> (64 - running))
+// For each byte, the positions of its set bits, with one in each byte from the lowest up.
+const set_bits: [u64; 256] = arrays.filled_by(byte => {
+  var positions: u64 = 0
+  for bit in reverse 0..8 {
+    if (byte >> bit) & 1 == 1 { positions = (positions << 8) | u64(bit) }
   }
 
-  found
-}
-
-const word_count = capacity / 64
-
-// A bit for each lane. Visiting the bits that are set saves a hard-to-predict branch on each lane.
-pub type Stopped { words: [u64; word_count], size: Size } where size <= word_count
-
-pub Stopped is Iterator {
-  inline fn next(edit self) -> Lane? {
-    while @size > 0 and @words[@size - 1] == 0 { @size -= 1 }
-    if @size == 0 { return none }
-    bit = @words[@size - 1].bit_width() - 1
-    @words[@size - 1] ^= u64(1) << bit
-    (@size - 1) * 64 + bit
-  }
-}
+  positions
+})

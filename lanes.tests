@@ -1,7 +1,8 @@
 fn three_lanes() -> Lanes {
   var lanes = Lanes {}
   for row in 10..13 {
-    _ = lanes.push(Ticket { row, target: 1.0, steps: row }, Point { x: F64(row), residual: 7.0 })
+    lane = lanes.add(Ticket { row, target: 1.0, steps: row })
+    (lanes.xs[lane], lanes.values[lane]) = (F64(row), 7.0)
   }
 
   lanes
@@ -9,25 +10,36 @@ fn three_lanes() -> Lanes {
 
 test "the function sees only the running problems, and each is charged a step" {
   var lanes = three_lanes()
-  expect lanes.swap_remove(0) == 2
+  lanes.vacant = select(3, lane => lane == 0)
+  expect lanes.close_gap() == (0, 2) and lanes.close_gap() is none
   lanes.evaluate((rows, xs, edit values) => {
     expect rows == [12, 11] and xs == [12.0, 11.0] and values.size == 2
     for i, x in xs { values[i] = 2.0 * x }
   })
 
-  expect lanes.probes.get(0) == Point { x: 12.0, residual: 23.0 }
+  expect lanes.probe(0) == Point { x: 12.0, residual: 23.0 }
   expect lanes.ticket(0) == Ticket { row: 12, target: 1.0, steps: 13 }
+  expect lanes.has_taken(0, 13) and not lanes.has_taken(0, each(14, Int.max_value()))
 }
 
 test "a value that the function doesn't write is NaN" {
   var lanes = three_lanes()
   lanes.evaluate((_, _, edit values) => { values[1] = 1.0 })
-  expect lanes.probes.residuals[..3].map(residual => residual.is_nan()) == [true, false, true]
+  expect lanes.values[..3].map(value => value.is_nan()) == [true, false, true]
 }
 
-test "stopped lanes come last to first, and stale flags are left out" {
-  var lanes = Lanes { count: each(0, 1, 63, 64, 65, 200, 256) }
-  flagged = [255, 200, 199, 64, 63, 1, 0]
-  for lane in flagged { lanes.has_stopped[lane] = 1 }
-  expect lanes.stopped().list() == flagged.filter(lane => lane < lanes.count)
+test "a new problem takes a vacant lane before an unused one" {
+  var lanes = three_lanes()
+  lanes.vacant = select(3, lane => lane != 1)
+  expect [20, 21, 22].map(row => lanes.add(Ticket { row, target: 0.0, steps: 0 })) == [2, 0, 3]
+  expect lanes.rows[..lanes.count] == [21, 11, 20, 22]
+}
+
+fn LaneList.list(self) -> List<Int> { List.filled_by(@size, place => @at(place)) }
+
+test "selected lanes come in order, and idle ones are left out" {
+  count = each(0, 1, 63, 64, 65, 200, 256)
+  flagged = [0, 1, 63, 64, 199, 200, 255]
+  expect select(count, lane => flagged.has(lane)).list() == flagged.filter(lane => lane < count)
+  expect select(count, _ => true).list() == List.filled_by(count, lane => lane)
 }

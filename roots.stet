@@ -45,8 +45,8 @@ pub fn solve<E>(
     }
 
     widening.run(function, options, edit closing, edit outcomes)
-    closing.run(function, options, edit outcomes)
   }
 
+  closing.finish(function, options, edit outcomes)
   outcomes
 }

@@ -1,7 +1,7 @@
 // The rules for widening one guess until the function crosses its target.
 //
 // A search has two sides, which move away from the guess in growing strides. One moves at a time.
-import ./bracket { Bracket, Point, is_between, middle, middle_by_rank }
+import ./bracket { Point, is_between, middle, middle_by_rank }
 import ./outcome { Status }
 import ./problem { Problem }
 
@@ -65,16 +65,6 @@ pub inline fn Search.new(problem: Problem, residual: F64, stride: F64) -> Search
 pub inline fn Search.is_crossed_by(self, probe: Point) -> Bool {
   edge = @active.edge.residual
   ((probe.residual <= 0.0) & (edge >= 0.0)) | ((probe.residual >= 0.0) & (edge <= 0.0))
-}
-
-// The bracket from a probe that has crossed to the far edge. The active edge is inside it.
-pub inline fn Search.bracket_to(self, probe: Point) -> Bracket {
-  far = @resting.edge
-  if far.x < probe.x {
-    Bracket { low: far, high: probe }
-  } else {
-    Bracket { low: probe, high: far }
-  }
 }
 
 // Records a probe that didn't cross, and makes the side that should move next the active one.
