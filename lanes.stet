@@ -16,9 +16,6 @@ pub type Lane = Int where 0 <= it < capacity
 pub type LaneCount = Int where 0 <= it <= capacity
 pub type Column = [F64; capacity]
 
-// A Bool that's as wide as a float, since a vector loop is slower if its columns differ in width.
-pub type Flags = [u64; capacity]
-
 // A column of points.
 pub data Points<n> { xs: [F64; n] = [0.0; n], residuals: [F64; n] = [0.0; n] }
 
@@ -63,8 +60,10 @@ pub inline fn Lanes.is_full(self) -> Bool { @vacant.size == 0 and @count == capa
 pub inline fn Lanes.is_empty(self) -> Bool { @vacant.size == @count }
 
 pub inline fn Lanes.ticket(self, lane: Lane) -> Ticket {
-  Ticket { row: @rows[lane], target: @targets[lane], steps: @round - @starts[lane] }
+  Ticket { row: @rows[lane], target: @targets[lane], steps: @steps(lane) }
 }
+
+pub inline fn Lanes.steps(self, lane: Lane) -> Int { @round - @starts[lane] }
 
 pub inline fn Lanes.has_taken(self, lane: Lane, steps: StepLimit) -> Bool {
   @starts[lane] <= @round - min(steps, 1 << 60)

@@ -11,6 +11,7 @@ import ./closing { Closing }
 import ./lanes
 import ./outcome
 import ./problem
+import ./striding { Striding }
 import ./widening { Widening }
 
 pub type Problem = problem.Problem
@@ -33,20 +34,22 @@ pub fn solve<E>(
   function: fn([Size], [F64], edit [F64]) fails E,
   options: Options = Options {},
 ) -> List<Outcome> fails E {
-  var outcomes = List<Outcome>(), widening = Widening.new(), closing = Closing.new()
-  outcomes.reserve(problems.size)
-  for block in problems.chunks(lanes.capacity) {
-    for asked in block {
-      refusal = asked.refusal()
-      if refusal is none { widening.add(outcomes.size, asked) }
-
-      // A stage replaces this when the problem stops.
-      outcomes.push(Outcome.unbracketed(refusal else :out_of_steps, 0))
+  var striding = Striding.new(), widening = Widening.new(), closing = Closing.new()
+  var outcomes = List<Outcome>(), next_row = 0
+  outcomes.reserve_exact(problems.size)
+  loop {
+    // The outcomes grow just ahead of the lanes, so each is still in the cache when it's replaced.
+    while next_row < problems.size and not striding.is_full() {
+      end = min(next_row + lanes.capacity, problems.size)
+      outcomes.grow_to(end, Outcome.unbracketed(:out_of_steps, 0))
+      next_row = striding.admit(problems[..end], next_row, edit outcomes)
     }
 
-    widening.run(function, options, edit closing, edit outcomes)
+    if striding.is_empty() { break }
+    striding.step(function, options, edit widening, edit closing, edit outcomes)
   }
 
+  widening.finish(function, options, edit closing, edit outcomes)
   closing.finish(function, options, edit outcomes)
   outcomes
 }

@@ -31,8 +31,10 @@ pub data Search { active: Side, resting: Side }
 
 // What a stride is multiplied by after this round. It grows too in the end, so that a search can
 // cross all the floats in about a hundred rounds.
-pub fn growth(round: Int) -> F64 {
-  2.0.powi(if round < patient_rounds { 1 } else { round - 30 })
+pub inline fn growth(round: Int) -> F64 {
+  // It's a power of two, built from its exponent, and 1023 is the largest that a float can have.
+  exponent = if round < patient_rounds { 1 } else { min(round - 30, 1023) }
+  F64.from_bits(u64(1023 + exponent) << 52)
 }
 
 // An eighth of the guess, or of the range if that's less. A guess of 0 has no scale, so it counts
@@ -73,14 +75,22 @@ pub inline fn Search.after(self, probe: Point) -> Search {
     if @is_within(problem) and allows(problem, probe.x) { result.is_within(problem) }
   }
 
-  moved = @active.after(probe)
-  is_nearer = moved.edge.residual.abs() < @resting.edge.residual.abs()
+  Search { active: @active.after(probe), resting: @resting }.with_next_side()
+}
+
+// Makes the side that should move next the active one.
+pub inline fn Search.with_next_side(self) -> Search {
+  claim every problem: Problem {
+    if @is_within(problem) { result.is_within(problem) }
+  }
+
+  is_nearer = @active.edge.residual.abs() < @resting.edge.residual.abs()
   allowance = @resting.stride.abs() * (if is_nearer { lead } else { 1.0 / lead })
-  is_ahead = moved.stride.abs() >= allowance
-  changes_side = @resting.has_room() & (is_ahead | (not moved.has_room()))
+  is_ahead = @active.stride.abs() >= allowance
+  changes_side = @resting.has_room() & (is_ahead | (not @active.has_room()))
   Search {
-    active: if changes_side { @resting } else { moved },
-    resting: if changes_side { moved } else { @resting },
+    active: if changes_side { @resting } else { @active },
+    resting: if changes_side { @active } else { @resting },
   }
 }
 
@@ -108,7 +118,7 @@ inline fn Side.after(self, probe: Point) -> Side {
   Side { edge, limit: if is_cornered { edge.x } else { limit }, is_blocked, stride: @stride }
 }
 
-inline fn Side.has_room(self) -> Bool { @edge.x != @limit }
+pub inline fn Side.has_room(self) -> Bool { @edge.x != @limit }
 
 // Where to probe next. A blocked side creeps up on its NaN, as a root may lie just short of that.
 pub inline fn Side.next_x(self) -> F64 {

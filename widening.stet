@@ -1,69 +1,75 @@
-// Runs a block of searches side by side, and hands each bracket that they find to the closing
-// stage.
+// The stage for searches that have met a NaN, run out of room or steps, or gone on for long. Few
+// do, but those can take hundreds of steps, so they wait here until they fill a block.
 import cpu/simd512
 import ./bracket { Bracket }
 import ./closing { Closing }
-import ./lanes { Column, Flags, Lane, Lanes, Points, Ticket, capacity, select }
+import ./lanes { Lane, Lanes, Ticket, capacity, select }
 import ./outcome { Outcome }
-import ./problem { Options, Problem }
-import ./search { Search, Side, first_stride, growth, patient_rounds }
+import ./problem { Options }
+import ./search { Search, growth, patient_rounds }
+import ./sides { Sides }
 
-// The problems that have no bracket yet. They all start at round 0 together, so a round's number is
-// the same for a problem in any batch.
-pub type Widening { lanes: Lanes = Lanes {}, active: Sides = Sides {}, resting: Sides = Sides {} }
-
-// A column of sides.
-type Sides {
-  edges: Points<capacity> = Points {},
-  limits: Column = [0.0; capacity],
-  is_blocked: Flags = [0; capacity],
-  strides: Column = [0.0; capacity],
+// Between steps, each lane has a probe that has been evaluated, but that its search hasn't seen.
+pub type Widening {
+  lanes: Lanes = Lanes {},
+  active: Sides = Sides {},
+  resting: Sides = Sides {},
+  is_active_blocked: Flags = [0; capacity],
+  is_resting_blocked: Flags = [0; capacity],
 }
+
+// A Bool that's as wide as a float, since a vector loop is slower if its columns differ in width.
+type Flags = [u64; capacity]
 
 pub fn Widening.new() -> Widening { Widening {} }
 
-// Adds a problem that wasn't refused. Its range waits in the limits until `start` reads it.
-pub inline fn Widening.add(edit self, row: Size, problem: Problem) {
-  lane = @lanes.add(Ticket { row, target: problem.target, steps: 0 })
-  @lanes.xs[lane] = problem.guess
-  @active.limits[lane] = problem.low
-  @resting.limits[lane] = problem.high
+// Takes over a search whose latest probe, at x, gave `value`.
+pub fn Widening.add(edit self, ticket: Ticket, search: Search, x: F64, value: F64) {
+  lane = @lanes.add(ticket)
+  (@lanes.xs[lane], @lanes.values[lane]) = (x, value)
+  @set_search(lane, search)
 }
 
-// Runs until every problem has either moved to `closing` or had its outcome written at its row.
-pub fn Widening.run<E>(
+// Takes steps until there's room for another problem.
+pub fn Widening.make_room<E>(
   edit self,
   function: fn([Size], [F64], edit [F64]) fails E,
   options: Options,
   edit closing: Closing,
   edit outcomes: [Outcome],
 ) fails E {
-  if @lanes.count == 0 { return }
-  for round in 0..options.max_steps {
-    @lanes.evaluate(function)
-    if round == 0 { @start() }
-    @advance(growth(round), options)
-    @retire(function, options, edit closing, edit outcomes)
-    while @lanes.close_gap() is some((gap, last)) { @set_search(gap, @search(last)) }
-    if @lanes.count == 0 { return }
-    if round >= patient_rounds { @hurry_blocked_sides() }
-  }
-
-  panic("a problem ran past max_steps")
+  while @lanes.is_full() { @step(function, options, edit closing, edit outcomes) }
 }
 
-// Starts each search, once its guess has been evaluated.
-simd fn Widening.start(edit self) {
-  for lane in 0..@lanes.count {
-    guess = @lanes.probe(lane)
-    problem = Problem { guess: guess.x, low: @active.limits[lane], high: @resting.limits[lane] }
-    @set_search(lane, Search.new(problem, guess.residual, first_stride(problem)))
-  }
+// Takes steps until every problem has either moved to `closing` or had its outcome written.
+pub fn Widening.finish<E>(
+  edit self,
+  function: fn([Size], [F64], edit [F64]) fails E,
+  options: Options,
+  edit closing: Closing,
+  edit outcomes: [Outcome],
+) fails E {
+  while not @lanes.is_empty() { @step(function, options, edit closing, edit outcomes) }
+}
+
+fn Widening.step<E>(
+  edit self,
+  function: fn([Size], [F64], edit [F64]) fails E,
+  options: Options,
+  edit closing: Closing,
+  edit outcomes: [Outcome],
+) fails E {
+  @advance(options)
+  @retire(function, options, edit closing, edit outcomes)
+  while @lanes.close_gap() is some((gap, last)) { @set_search(gap, @search(last)) }
+  if @lanes.is_empty() { return }
+  @hurry_blocked_sides()
+  @lanes.evaluate(function)
 }
 
 // Records each probe, and chooses the next. A lane that has crossed keeps its probe and its sides,
 // which make up its bracket.
-simd fn Widening.advance(edit self, stride_growth: F64, options: Options) {
+simd fn Widening.advance(edit self, options: Options) {
   simd512.enable()
   @lanes.vacant = select(@lanes.count, lane => {
     before = @search(lane)
@@ -71,7 +77,7 @@ simd fn Widening.advance(edit self, stride_growth: F64, options: Options) {
     has_crossed = before.is_crossed_by(probe)
     var after = before.after(probe)
     x = after.active.next_x()
-    after.active.stride *= stride_growth
+    after.active.stride *= growth(@lanes.steps(lane) - 1)
     @set_search(lane, if has_crossed { before } else { after })
     @lanes.xs[lane] = if has_crossed { probe.x } else { x }
     has_crossed | (not after.can_continue()) | @lanes.has_taken(lane, options.max_steps)
@@ -80,8 +86,9 @@ simd fn Widening.advance(edit self, stride_growth: F64, options: Options) {
 
 simd fn Widening.hurry_blocked_sides(edit self) {
   for lane in 0..@lanes.count {
-    side = @active.get(lane)
-    @lanes.xs[lane] = if side.is_blocked { side.hurried_x() } else { @lanes.xs[lane] }
+    side = @search(lane).active
+    is_hurried = side.is_blocked & @lanes.has_taken(lane, patient_rounds + 1)
+    @lanes.xs[lane] = if is_hurried { side.hurried_x() } else { @lanes.xs[lane] }
   }
 }
 
@@ -101,7 +108,7 @@ fn Widening.retire<E>(
       root = Bracket { low: probe, high: probe }
       outcomes[ticket.row] = Outcome.bracketed(root, false, ticket.steps, options.tolerance)
     } else if stopped.is_crossed_by(probe) {
-      if closing.is_full() { closing.make_room(function, options, edit outcomes) }
+      closing.make_room(function, options, edit outcomes)
       closing.add(ticket, stopped.resting.edge, stopped.active.edge, probe, options, edit outcomes)
     } else {
       outcomes[ticket.row] = Outcome.unbracketed(stopped.failure(), ticket.steps)
@@ -110,26 +117,15 @@ fn Widening.retire<E>(
 }
 
 inline fn Widening.search(self, lane: Lane) -> Search {
-  Search { active: @active.get(lane), resting: @resting.get(lane) }
+  Search {
+    active: @active.get(lane, @is_active_blocked[lane] != 0),
+    resting: @resting.get(lane, @is_resting_blocked[lane] != 0),
+  }
 }
 
 inline fn Widening.set_search(edit self, lane: Lane, search: Search) {
   @active.set(lane, search.active)
   @resting.set(lane, search.resting)
-}
-
-inline fn Sides.get(self, lane: Lane) -> Side {
-  Side {
-    edge: @edges.get(lane),
-    limit: @limits[lane],
-    is_blocked: @is_blocked[lane] != 0,
-    stride: @strides[lane],
-  }
-}
-
-inline fn Sides.set(edit self, lane: Lane, side: Side) {
-  @edges.set(lane, side.edge)
-  @limits[lane] = side.limit
-  @is_blocked[lane] = u64(side.is_blocked)
-  @strides[lane] = side.stride
+  @is_active_blocked[lane] = u64(search.active.is_blocked)
+  @is_resting_blocked[lane] = u64(search.resting.is_blocked)
 }

@@ -1,0 +1,130 @@
+// The first stage, which takes in the problems and widens each guess for as long as that's simple:
+// the function gives numbers, and the stride only doubles. Most searches cross their target here,
+// and go straight to the closing stage. The few others are left to the widening stage, whose vector
+// code has to do about twice as much.
+import hint
+import cpu/simd512
+import ./bracket { Bracket }
+import ./closing { Closing }
+import ./lanes { Lane, Lanes, Ticket, select }
+import ./outcome { Outcome }
+import ./problem { Options, Problem, StepLimit }
+import ./search { Search, first_stride, growth, patient_rounds }
+import ./sides { Sides }
+import ./widening { Widening }
+
+pub type Striding { lanes: Lanes = Lanes {}, active: Sides = Sides {}, resting: Sides = Sides {} }
+
+pub fn Striding.new() -> Striding { Striding {} }
+
+pub inline fn Striding.is_full(self) -> Bool { @lanes.is_full() }
+
+pub inline fn Striding.is_empty(self) -> Bool { @lanes.is_empty() }
+
+// Starts problems from the row `first` on, until the lanes are full or the problems run out.
+// Returns the next row to start.
+pub fn Striding.admit(
+  edit self,
+  problems: [Problem],
+  first: Size,
+  edit outcomes: [Outcome],
+) -> Size {
+  var row = first
+  while row < problems.size and not @is_full() {
+    match problems[row].refusal() {
+      some(status) => outcomes[row] = Outcome.unbracketed(status, 0)
+      none => @add(row, problems[row])
+    }
+
+    row += 1
+  }
+
+  row
+}
+
+// The rest of the search is filled in once the guess has been evaluated.
+inline fn Striding.add(edit self, row: Size, problem: Problem) {
+  lane = @lanes.add(Ticket { row, target: problem.target, steps: 0 })
+  search = Search.new(problem, F64.nan(), first_stride(problem))
+  @lanes.xs[lane] = problem.guess
+  @active.limits[lane] = search.active.limit
+  @active.strides[lane] = search.active.stride
+  @resting.edges.xs[lane] = search.resting.edge.x
+  @resting.limits[lane] = search.resting.limit
+  @resting.strides[lane] = search.resting.stride
+}
+
+// Evaluates every problem once, and passes on those that this stage is done with.
+pub fn Striding.step<E>(
+  edit self,
+  function: fn([Size], [F64], edit [F64]) fails E,
+  options: Options,
+  edit widening: Widening,
+  edit closing: Closing,
+  edit outcomes: [Outcome],
+) fails E {
+  while @lanes.close_gap() is some((gap, last)) { @set_search(gap, @search(last)) }
+  @lanes.evaluate(function)
+  @judge(min(options.max_steps, patient_rounds + 1))
+  for place in 0..@lanes.vacant.size {
+    lane = @lanes.vacant.at(place)
+    (ticket, probe) = (@lanes.ticket(lane), @lanes.probe(lane))
+    behind = @resting.edges.get(lane)
+    if are_opposite(probe.residual, behind.residual) {
+      if closing.is_full() { closing.make_room(function, options, edit outcomes) }
+      closing.add(ticket, behind, @active.edges.get(lane), probe, options, edit outcomes)
+    } else if probe.residual == 0.0 {
+      hint.cold_path()
+      root = Bracket { low: probe, high: probe }
+      outcomes[ticket.row] = Outcome.bracketed(root, false, ticket.steps, options.tolerance)
+    } else {
+      hint.cold_path()
+      var search = @search(lane)
+      if ticket.steps == 1 { search.active.edge = probe }
+      widening.make_room(function, options, edit closing, edit outcomes)
+      widening.add(ticket, search, probe.x, @lanes.values[lane])
+    }
+  }
+
+  @choose()
+}
+
+// Vacates every lane but those whose probe has the guess's sign, and that have somewhere to go
+// next.
+simd fn Striding.judge(edit self, most_steps: StepLimit) {
+  simd512.enable()
+  @lanes.vacant = select(@lanes.count, lane => {
+    probe = @lanes.probe(lane)
+    behind = if @lanes.has_taken(lane, 2) { @resting.edges.residuals[lane] } else { probe.residual }
+    @resting.edges.residuals[lane] = behind
+    is_stuck = (probe.x == @active.limits[lane]) & (not @resting.get(lane).has_room())
+    (not are_opposite(-probe.residual, behind)) | is_stuck | @lanes.has_taken(lane, most_steps)
+  })
+}
+
+// Moves each active side's edge to its probe, and chooses the next. Vacant lanes come to no harm.
+simd fn Striding.choose(edit self) {
+  simd512.enable()
+  for lane in 0..@lanes.count {
+    var search = @search(lane)
+    search.active.edge = @lanes.probe(lane)
+    search = search.with_next_side()
+    @lanes.xs[lane] = search.active.next_x()
+    search.active.stride *= growth(0)
+    @set_search(lane, search)
+  }
+}
+
+// Whether a is strictly on the other side of 0 from b. A b of 0 or NaN counts as positive.
+inline fn are_opposite(a: F64, b: F64) -> Bool {
+  (if b < 0.0 { -a } else { a }) < 0.0
+}
+
+inline fn Striding.search(self, lane: Lane) -> Search {
+  Search { active: @active.get(lane), resting: @resting.get(lane) }
+}
+
+inline fn Striding.set_search(edit self, lane: Lane, search: Search) {
+  @active.set(lane, search.active)
+  @resting.set(lane, search.resting)
+}
