@@ -48,17 +48,19 @@ fn close(
   var outcomes = List.filled(targets.size, Outcome.unbracketed(:out_of_steps, 0))
   for row, target in targets {
     (near, across) = (point(low, curve(low) - target), point(high, curve(high) - target))
+    closing.make_room(
+      (_, xs, edit values) => values.copy_from(xs.map(curve)),
+      options,
+      edit outcomes,
+    )
     closing.add(Ticket { row, target, steps: 2 }, near, near, across, options, edit outcomes)
   }
 
-  closing.finish((_, xs, edit values) => {
-    for i, x in xs { values[i] = curve(x) }
-  }, options, edit outcomes)
-
+  closing.finish((_, xs, edit values) => values.copy_from(xs.map(curve)), options, edit outcomes)
   outcomes
 }
 
-test "a full block of smooth problems is solved in a few steps each" {
+test "more than a block of smooth problems is solved in a few steps each" {
   targets = List.filled_by(256, row => 1.5 + F64(row) / 50.0)
   for row, outcome in close(targets, 0.0, 2.0, x => x.exp()) {
     expect outcome.root() is some(root) and root.is_near(targets[row].ln(), 2e-15)

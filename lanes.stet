@@ -9,8 +9,10 @@ import masks
 import ./bracket { Point }
 import ./problem { StepLimit }
 
-// A stage's columns fit in the first-level cache at this size.
-pub const capacity = 256
+// At this size, the two busy stages fit in the first-level cache together. It isn't a power of two,
+// or one lane's items would compete for the same few sets of that cache. `select` needs a multiple
+// of 16 that's at most 256.
+pub const capacity = 144
 
 pub type Lane = Int where 0 <= it < capacity
 pub type LaneCount = Int where 0 <= it <= capacity
@@ -138,17 +140,24 @@ pub inline fn LaneList.pop(edit self) -> Lane? {
 // Runs `visit` on the first `count` lanes as vector code, and lists those where it's true, without
 // a hard-to-predict branch on each. It runs on whole groups, so it may also see a few idle lanes.
 pub inline fn select(count: LaneCount, visit: fn(Lane) -> Bool) -> LaneList {
-  var lanes = [u8(0); capacity + 8], size = 0
+  // With a row of flags, the compiler does 16 lanes at once, and reads their bits from its masks.
+  var bits = [u8(0); capacity / 8]
   for group in 0..count.ceil_div(16) {
-    first = group * 16
-    bits = masks.bitmask_x16(k => visit(first + k)) & u16(0xffff >> max(0, first + 16 - count))
-    for half in 0..2 {
-      byte = u8.wrap(bits >> (8 * half))
-      lanes.store_le64(size, set_bits[byte] | (u64(first + 8 * half) * 0x0101_0101_0101_0101))
-      size += byte.count_ones()
+    var flags = [u64(0); 16]
+    for k in 0..16 {
+      flags[k] = if visit(group * 16 + k) { u64.max_value() } else { 0 }
     }
+
+    bits.store_le16(group * 2, masks.bitmask_x16(k => flags[k] != 0))
   }
 
+  var lanes = [u8(0); capacity + 8], size = 0
+  for at in 0..count.ceil_div(8) {
+    lanes.store_le64(size, set_bits[bits[at]] | (u64(at) * 0x0808_0808_0808_0808))
+    size += bits[at].count_ones()
+  }
+
+  while size > 0 and lanes[size - 1] >= count { size -= 1 }
   LaneList { size, lanes }
 }
 

@@ -38,8 +38,8 @@ test "a new problem takes a vacant lane before an unused one" {
 fn LaneList.list(self) -> List<Int> { List.filled_by(@size, place => @at(place)) }
 
 test "selected lanes come in order, and idle ones are left out" {
-  count = each(0, 1, 63, 64, 65, 200, 256)
-  flagged = [0, 1, 63, 64, 199, 200, 255]
+  count = each(0..=capacity)
+  flagged = [0, 1, 63, 64, 99, 100, capacity - 1]
   expect select(count, lane => flagged.has(lane)).list() == flagged.filter(lane => lane < count)
   expect select(count, _ => true).list() == List.filled_by(count, lane => lane)
 }

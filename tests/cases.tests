@@ -78,9 +78,9 @@ pub fn any_case(edit rng: Rng) -> Case {
   Case { problem, shape, center: any_number(edit rng), gain: any_number(edit rng) }
 }
 
-// Up to three blocks of problems.
+// Up to a few blocks of problems, and often about as many as there are lanes.
 pub fn any_cases(edit rng: Rng) -> List<Case> {
-  size = [1 + rng.below(70), 255 + rng.below(3), rng.below(600)][rng.below(3)]
+  size = [1 + rng.below(70), 143 + rng.below(4), rng.below(600)][rng.below(3)]
   List.filled_by(size, _ => any_case(edit rng))
 }
 
