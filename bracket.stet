@@ -68,6 +68,12 @@ pub inline fn Point.can_replace(self, end: Point) -> Bool {
   ((@residual <= 0.0) & (end.residual <= 0.0)) | ((@residual >= 0.0) & (end.residual >= 0.0))
 }
 
+// Positive if a has b's sign, and negative if it has the other. It's like a * b, except that the
+// product of two tiny residuals is 0. A b of 0 or NaN counts as positive.
+internal inline fn signed_by(a: F64, b: F64) -> F64 {
+  if b < 0.0 { -a } else { a }
+}
+
 // The end with the smaller residual.
 pub fn Bracket.best(self) -> Point {
   if @high.residual.abs() < @low.residual.abs() { @high } else { @low }

@@ -2,8 +2,10 @@
 // the last three points show that it's safe, and halving elsewhere.
 import hint
 import cpu/simd512
-import ./bracket { Bracket, Point, Tolerance, is_between, may_be_narrow, middle, middle_by_rank }
-import ./lanes { Lane, Lanes, Points, Round, Ticket, capacity, select }
+import ./bracket {
+  Bracket, Point, Tolerance, is_between, may_be_narrow, middle, middle_by_rank, signed_by,
+}
+import ./lanes { Lane, LaneList, Lanes, Points, Ticket, capacity, select }
 import ./outcome { Outcome }
 import ./problem { Options }
 
@@ -22,7 +24,7 @@ pub type Closing {
   dropped: Points<capacity> = Points {},
 
   // The round in which each problem is next to halve by rank.
-  hurry_at: [Round; capacity] = [0; capacity],
+  hurry_at: [Int; capacity] = [0; capacity],
 }
 
 pub fn Closing.new() -> Closing { Closing {} }
@@ -93,7 +95,7 @@ fn Closing.step<E>(
   @choose(options.tolerance)
   @lanes.evaluate(function)
   @cut(options)
-  @retire(options.tolerance, edit outcomes)
+  @retire(options, edit outcomes)
 }
 
 simd fn Closing.choose(edit self, tolerance: Tolerance) {
@@ -110,28 +112,41 @@ simd fn Closing.choose(edit self, tolerance: Tolerance) {
   }
 }
 
-// Cuts each bracket at its newest point, and vacates the lanes that have stopped.
+// Cuts each bracket at its newest point, and vacates the lanes that may have stopped.
 simd fn Closing.cut(edit self, options: Options) {
   simd512.enable()
   @lanes.vacant = select(@lanes.count, lane => {
-    before = @bracket(lane)
     newest = @lanes.probe(lane)
-    after = before.cut_at(newest)
-    dropped = if after.low.x > before.low.x { before.low } else { before.high }
+    (after, dropped) = split(@bracket(lane), newest)
     @set_bracket(lane, after)
     @dropped.set(lane, dropped)
-    after.is_narrow(options.tolerance)
+    may_be_narrow(after.low.x, after.high.x, options.tolerance)
       | newest.residual.is_nan()
       | @lanes.has_taken(lane, options.max_steps)
   })
 }
 
-fn Closing.retire(self, tolerance: Tolerance, edit outcomes: [Outcome]) {
-  for place in 0..@lanes.vacant.size {
-    lane = @lanes.vacant.at(place)
+// Writes the outcome of each vacated lane. About half are exact roots, at random, so those are set
+// apart first, to make the branches easy to predict.
+fn Closing.retire(edit self, options: Options, edit outcomes: [Outcome]) {
+  var exact = LaneList.new(), others = LaneList.new()
+  @lanes.vacant.partition(edit exact, edit others, lane => @ends.residuals[lane] == 0.0)
+  while exact.pop() is some(lane) {
+    ticket = @lanes.ticket(lane)
+    outcomes[ticket.row] = Outcome.exact(@ends.get(lane), ticket.steps)
+  }
+
+  while others.pop() is some(lane) {
     ticket = @lanes.ticket(lane)
     met_nan = @lanes.values[lane].is_nan()
-    outcomes[ticket.row] = Outcome.bracketed(@bracket(lane), met_nan, ticket.steps, tolerance)
+    outcome = Outcome.bracketed(@bracket(lane), met_nan, ticket.steps, options.tolerance)
+    if outcome.status is :out_of_steps and ticket.steps < options.max_steps {
+      // It passed the quick test, but isn't quite narrow.
+      hint.cold_path()
+      @lanes.vacant.remove(lane)
+    } else {
+      outcomes[ticket.row] = outcome
+    }
   }
 }
 
@@ -150,6 +165,17 @@ inline fn Closing.bracket(self, lane: Lane) -> Bracket {
 inline fn Closing.set_bracket(edit self, lane: Lane, bracket: Bracket) {
   @ends.set(lane, bracket.low)
   @ends.set(capacity + lane, bracket.high)
+}
+
+// Cuts a bracket that straddles its root, and also returns the end that was dropped. It takes half
+// as many comparisons as `cut_at`, which works on any bracket.
+inline fn split(bracket: Bracket, point: Point) -> (Bracket, Point) {
+  claim if bracket.straddles() { identical(result.0, bracket.cut_at(point)) }
+
+  lean = signed_by(point.residual, bracket.low.residual)
+  low = if lean >= 0.0 { point } else { bracket.low }
+  high = if lean <= 0.0 { point } else { bracket.high }
+  (Bracket { low, high }, if lean >= 0.0 { bracket.low } else { bracket.high })
 }
 
 // Chooses where to evaluate next. The bracket's newest end is the one beside the dropped point.

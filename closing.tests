@@ -98,3 +98,10 @@ test "a problem that arrives narrow or out of steps is never evaluated" {
   spent = close([2.0], 0.0, 4.0, x => x * x, Options { max_steps: 2 })
   expect spent.map(found => (found.status, found.steps)) == [(:out_of_steps, 2)]
 }
+
+test "a bracket that only passes the quick test for being narrow goes on" {
+  options = Options { tolerance: Tolerance { relative: 1.0 } }
+  outcome = close([-1.5], -15.0, -1.0, x => if x < -2.0 { -9.0 } else { x }, options)[0]
+  expect outcome.bracket is some(ends) and ends.is_narrow(options.tolerance)
+  expect outcome.status.is_success and outcome.steps > 4
+}

@@ -35,7 +35,7 @@ pub inline fn Points.set<n>(edit self, at: Size, point: Point) {
 }
 
 // What a problem takes with it from one stage to the next.
-pub data Ticket { row: Size, target: F64, steps: Size }
+pub data Ticket { row: Size, target: F64, steps: Int }
 
 pub data Lanes {
   // The lanes before this are running or vacant.
@@ -44,8 +44,8 @@ pub data Lanes {
 
   // How many blocks this stage has evaluated. A problem has taken `round - start` steps, so no
   // column has to be updated to count them.
-  round: Round = 0,
-  starts: [Round; capacity] = [0; capacity],
+  round: Size = 0,
+  starts: [Int; capacity] = [0; capacity],
   rows: [Size; capacity] = [0; capacity],
   targets: Column = [0.0; capacity],
 
@@ -53,9 +53,6 @@ pub data Lanes {
   xs: Column = [0.0; capacity],
   values: Column = [0.0; capacity],
 }
-
-// A start is negative if the problem took steps before the stage's first round.
-pub type Round = Int where -1 << 60 < it < 1 << 60
 
 pub inline fn Lanes.is_full(self) -> Bool { @vacant.size == 0 and @count == capacity }
 
@@ -68,7 +65,7 @@ pub inline fn Lanes.ticket(self, lane: Lane) -> Ticket {
 pub inline fn Lanes.steps(self, lane: Lane) -> Int { @round - @starts[lane] }
 
 pub inline fn Lanes.has_taken(self, lane: Lane, steps: StepLimit) -> Bool {
-  @starts[lane] <= @round - min(steps, 1 << 60)
+  @starts[lane] <= @round - steps
 }
 
 // The point that was last evaluated.
@@ -135,6 +132,31 @@ pub inline fn LaneList.pop(edit self) -> Lane? {
   if @size == 0 { return none }
   @size -= 1
   @lanes[@size]
+}
+
+pub inline fn LaneList.new() -> LaneList { LaneList {} }
+
+pub fn LaneList.remove(edit self, lane: Lane) {
+  place = @lanes[..@size].find(u8(lane)) else panic("the lane isn't listed")
+  @lanes[place..@size].rotate_left(1)
+  @size -= 1
+}
+
+// Splits the lanes into those that pass a test and the rest, with no branch.
+pub inline fn LaneList.partition(
+  self,
+  edit passed: LaneList,
+  edit failed: LaneList,
+  passes: fn(Lane) -> Bool,
+) {
+  var count = 0
+  for place in 0..@size {
+    lane = @lanes[place]
+    (passed.lanes[count], failed.lanes[place - count]) = (lane, lane)
+    count += Int(passes(lane))
+  }
+
+  (passed.size, failed.size) = (count, @size - count)
 }
 
 // Runs `visit` on the first `count` lanes as vector code, and lists those where it's true, without

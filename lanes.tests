@@ -43,3 +43,11 @@ test "selected lanes come in order, and idle ones are left out" {
   expect select(count, lane => flagged.has(lane)).list() == flagged.filter(lane => lane < count)
   expect select(count, _ => true).list() == List.filled_by(count, lane => lane)
 }
+
+test "a list can be split by a test, or lose a lane, and stays in order" {
+  var lanes = select(7, lane => lane != 2), even = LaneList.new(), odd = LaneList.new()
+  lanes.partition(edit even, edit odd, lane => lane % 2 == 0)
+  expect even.list() == [0, 4, 6] and odd.list() == [1, 3, 5]
+  lanes.remove(3)
+  expect lanes.list() == [0, 1, 4, 5, 6]
+}

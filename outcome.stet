@@ -1,5 +1,5 @@
 // What a caller is told about each problem.
-import ./bracket { Bracket, Tolerance }
+import ./bracket { Bracket, Point, Tolerance }
 
 pub table Status | is_success: Bool | reason: Str {
   exact          | true             | "the function equals the target"
@@ -38,8 +38,15 @@ pub fn Outcome.root(self) -> F64? {
   if @status.is_success { (try @bracket).best().x } else { none }
 }
 
+// The outcome of a problem whose function has met the target.
+internal inline fn Outcome.exact(root: Point, steps: Int) -> Outcome {
+  require root.residual == 0.0, not root.x.is_nan()
+
+  Outcome { status: :exact, steps, bracket: Bracket { low: root, high: root } }
+}
+
 // The outcome of a problem that has stopped with its root trapped.
-internal fn Outcome.bracketed(
+internal inline fn Outcome.bracketed(
   bracket: Bracket,
   met_nan: Bool,
   steps: Int,

@@ -4,7 +4,7 @@
 // code has to do about twice as much.
 import hint
 import cpu/simd512
-import ./bracket { Bracket }
+import ./bracket { signed_by }
 import ./closing { Closing }
 import ./lanes { Lane, Lanes, Ticket, select }
 import ./outcome { Outcome }
@@ -70,13 +70,12 @@ pub fn Striding.step<E>(
     lane = @lanes.vacant.at(place)
     (ticket, probe) = (@lanes.ticket(lane), @lanes.probe(lane))
     behind = @resting.edges.get(lane)
-    if are_opposite(probe.residual, behind.residual) {
+    if signed_by(probe.residual, behind.residual) < 0.0 {
       if closing.is_full() { closing.make_room(function, options, edit outcomes) }
       closing.add(ticket, behind, @active.edges.get(lane), probe, options, edit outcomes)
     } else if probe.residual == 0.0 {
       hint.cold_path()
-      root = Bracket { low: probe, high: probe }
-      outcomes[ticket.row] = Outcome.bracketed(root, false, ticket.steps, options.tolerance)
+      outcomes[ticket.row] = Outcome.exact(probe, ticket.steps)
     } else {
       hint.cold_path()
       var search = @search(lane)
@@ -98,7 +97,7 @@ simd fn Striding.judge(edit self, most_steps: StepLimit) {
     behind = if @lanes.has_taken(lane, 2) { @resting.edges.residuals[lane] } else { probe.residual }
     @resting.edges.residuals[lane] = behind
     is_stuck = (probe.x == @active.limits[lane]) & (not @resting.get(lane).has_room())
-    (not are_opposite(-probe.residual, behind)) | is_stuck | @lanes.has_taken(lane, most_steps)
+    (not (signed_by(probe.residual, behind) > 0.0)) | is_stuck | @lanes.has_taken(lane, most_steps)
   })
 }
 
@@ -113,11 +112,6 @@ simd fn Striding.choose(edit self) {
     search.active.stride *= growth(0)
     @set_search(lane, search)
   }
-}
-
-// Whether a is strictly on the other side of 0 from b. A b of 0 or NaN counts as positive.
-inline fn are_opposite(a: F64, b: F64) -> Bool {
-  (if b < 0.0 { -a } else { a }) < 0.0
 }
 
 inline fn Striding.search(self, lane: Lane) -> Search {

@@ -1,7 +1,6 @@
 // The stage for searches that have met a NaN, run out of room or steps, or gone on for long. Few
 // do, but those can take hundreds of steps, so they wait here until they fill a block.
 import cpu/simd512
-import ./bracket { Bracket }
 import ./closing { Closing }
 import ./lanes { Lane, Lanes, Ticket, capacity, select }
 import ./outcome { Outcome }
@@ -105,8 +104,7 @@ fn Widening.retire<E>(
     probe = @lanes.probe(lane)
     stopped = @search(lane)
     if probe.residual == 0.0 {
-      root = Bracket { low: probe, high: probe }
-      outcomes[ticket.row] = Outcome.bracketed(root, false, ticket.steps, options.tolerance)
+      outcomes[ticket.row] = Outcome.exact(probe, ticket.steps)
     } else if stopped.is_crossed_by(probe) {
       closing.make_room(function, options, edit outcomes)
       closing.add(ticket, stopped.resting.edge, stopped.active.edge, probe, options, edit outcomes)
