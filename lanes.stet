@@ -6,6 +6,7 @@
 import arrays
 import hint
 import masks
+import cpu/simd512
 import ./bracket { Point }
 import ./problem { StepLimit }
 
@@ -110,10 +111,15 @@ pub fn Lanes.evaluate<E>(edit self, function: fn([Size], [F64], edit [F64]) fail
   // `simd fn`, since a loop that calls `pow` would be three times slower in the AVX-512 version.
   hint.no_inline()
 
-  // If the function skips an item, that mustn't be taken for a value left by another problem.
-  @values[..@count].fill(F64.nan())
+  @clear_values()
   function(@rows[..@count], @xs[..@count], edit @values[..@count])
   @round += 1
+}
+
+// If the function skips an item, that mustn't be taken for a value left by another problem.
+simd fn Lanes.clear_values(edit self) {
+  simd512.enable()
+  for edit value in @values { value = F64.nan() }
 }
 
 // Some of the lanes, in rising order. `select` writes eight at a time, so there's room to spare.

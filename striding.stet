@@ -6,7 +6,7 @@ import hint
 import cpu/simd512
 import ./bracket { signed_by }
 import ./closing { Closing }
-import ./lanes { Lane, Lanes, Ticket, select }
+import ./lanes { Lane, Lanes, Ticket, capacity, select }
 import ./outcome { Outcome }
 import ./problem { Options, Problem, StepLimit }
 import ./search { Search, first_stride, growth, patient_rounds }
@@ -22,8 +22,8 @@ pub inline fn Striding.is_full(self) -> Bool { @lanes.is_full() }
 pub inline fn Striding.is_empty(self) -> Bool { @lanes.is_empty() }
 
 // Starts problems from the row `first` on, until the lanes are full or the problems run out.
-// Returns the next row to start.
-pub fn Striding.admit(
+// Returns the next row to start. It isn't vector code, but `simd` gets it shorter instructions.
+pub simd fn Striding.admit(
   edit self,
   problems: [Problem],
   first: Size,
@@ -31,6 +31,8 @@ pub fn Striding.admit(
 ) -> Size {
   var row = first
   while row < problems.size and not @is_full() {
+    problems.prefetch(row + capacity)
+    outcomes.prefetch(row + 2 * capacity)
     match problems[row].refusal() {
       some(status) => outcomes[row] = Outcome.unbracketed(status, 0)
       none => @add(row, problems[row])

@@ -62,7 +62,7 @@ fn Widening.step<E>(
   @retire(function, options, edit closing, edit outcomes)
   while @lanes.close_gap() is some((gap, last)) { @set_search(gap, @search(last)) }
   if @lanes.is_empty() { return }
-  @hurry_blocked_sides()
+  if @is_active_blocked[..@lanes.count].has(1) { @hurry_blocked_sides() }
   @lanes.evaluate(function)
 }
 
