@@ -5,7 +5,7 @@ import cpu/simd512
 import ./bracket {
   Bracket, Point, Tolerance, is_between, may_be_narrow, middle, middle_by_rank, signed_by,
 }
-import ./lanes { Lane, LaneList, Lanes, Points, Ticket, capacity, select }
+import ./lanes { Lane, LaneCount, LaneList, Lanes, Points, Ticket, capacity, select }
 import ./outcome { Outcome }
 import ./problem { Options }
 
@@ -62,40 +62,25 @@ pub inline fn Closing.add(
   @hurry_at[lane] = @lanes.round + patient_rounds
 }
 
-// Takes steps until there's room for another problem.
-pub fn Closing.make_room<E>(
+// Takes steps until at most `left` problems are running, and writes the outcome of each that stops.
+pub fn Closing.run_until<E>(
   edit self,
+  left: LaneCount,
   function: fn([Size], [F64], edit [F64]) fails E,
   options: Options,
   edit outcomes: [Outcome],
 ) fails E {
-  while @is_full() { @step(function, options, edit outcomes) }
-}
-
-// Takes steps until every problem has stopped.
-pub fn Closing.finish<E>(
-  edit self,
-  function: fn([Size], [F64], edit [F64]) fails E,
-  options: Options,
-  edit outcomes: [Outcome],
-) fails E {
-  while not @lanes.is_empty() {
+  if @lanes.running() <= left { return }
+  for _ in 0..options.max_steps {
     @close_gaps()
-    @step(function, options, edit outcomes)
+    @choose(options.tolerance)
+    @lanes.evaluate(function)
+    @cut(options)
+    @retire(options, edit outcomes)
+    if @lanes.running() <= left { return }
   }
-}
 
-// Evaluates every problem once, and writes the outcome of each that stops at its row.
-fn Closing.step<E>(
-  edit self,
-  function: fn([Size], [F64], edit [F64]) fails E,
-  options: Options,
-  edit outcomes: [Outcome],
-) fails E {
-  @choose(options.tolerance)
-  @lanes.evaluate(function)
-  @cut(options)
-  @retire(options, edit outcomes)
+  panic("a problem ran past max_steps")
 }
 
 simd fn Closing.choose(edit self, tolerance: Tolerance) {

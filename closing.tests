@@ -48,7 +48,8 @@ fn close(
   var outcomes = List.filled(targets.size, Outcome.unbracketed(:out_of_steps, 0))
   for row, target in targets {
     (near, across) = (point(low, curve(low) - target), point(high, curve(high) - target))
-    closing.make_room(
+    closing.run_until(
+      capacity - 1,
       (_, xs, edit values) => values.copy_from(xs.map(curve)),
       options,
       edit outcomes,
@@ -56,7 +57,12 @@ fn close(
     closing.add(Ticket { row, target, steps: 2 }, near, near, across, options, edit outcomes)
   }
 
-  closing.finish((_, xs, edit values) => values.copy_from(xs.map(curve)), options, edit outcomes)
+  closing.run_until(
+    0,
+    (_, xs, edit values) => values.copy_from(xs.map(curve)),
+    options,
+    edit outcomes,
+  )
   outcomes
 }
 

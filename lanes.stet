@@ -57,7 +57,7 @@ pub data Lanes {
 
 pub inline fn Lanes.is_full(self) -> Bool { @vacant.size == 0 and @count == capacity }
 
-pub inline fn Lanes.is_empty(self) -> Bool { @vacant.size == @count }
+pub inline fn Lanes.running(self) -> Int { @count - @vacant.size }
 
 pub inline fn Lanes.ticket(self, lane: Lane) -> Ticket {
   Ticket { row: @rows[lane], target: @targets[lane], steps: @steps(lane) }

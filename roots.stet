@@ -7,12 +7,10 @@
 pub module
 
 import ./bracket
-import ./closing { Closing }
 import ./lanes
 import ./outcome
 import ./problem
-import ./striding { Striding }
-import ./widening { Widening }
+import ./stages { Stages }
 
 pub type Problem = problem.Problem
 pub type Options = problem.Options
@@ -34,22 +32,54 @@ pub fn solve<E>(
   function: fn([Size], [F64], edit [F64]) fails E,
   options: Options = Options {},
 ) -> List<Outcome> fails E {
-  var striding = Striding.new(), widening = Widening.new(), closing = Closing.new()
-  var outcomes = List<Outcome>(), next_row = 0
+  var stages = Stages.new(), outcomes = List<Outcome>()
   outcomes.reserve_exact(problems.size)
-  loop {
-    // The outcomes grow just ahead of the lanes, so each is still in the cache when it's replaced.
-    while next_row < problems.size and not striding.is_full() {
-      end = min(next_row + lanes.capacity, problems.size)
-      outcomes.grow_to(end, Outcome.unbracketed(:out_of_steps, 0))
-      next_row = striding.admit(problems[..end], next_row, edit outcomes)
-    }
 
-    if striding.is_empty() { break }
-    striding.step(function, options, edit widening, edit closing, edit outcomes)
+  // The outcomes grow just ahead of the lanes, so each is still in the cache when it's replaced.
+  for block in problems.chunks(lanes.capacity) {
+    outcomes.grow_by(block.size, unfinished)
+    stages.feed(problems[..outcomes.size], function, options, edit outcomes)
   }
 
-  widening.finish(function, options, edit closing, edit outcomes)
-  closing.finish(function, options, edit outcomes)
+  stages.finish(function, options, edit outcomes)
   outcomes
 }
+
+// Returns what `solve` would, and shares a large table among all cores. The function has to be
+// pure, so it can read what it captures but not change it. If it fails on several blocks, any of
+// those failures may be the one that's passed on.
+pub fn solve_in_parallel<E>(
+  problems: [Problem],
+  function: pure fn([Size], [F64], edit [F64]) fails E,
+  options: Options = Options {},
+) -> List<Outcome> fails E {
+  if problems.size <= part_size { return solve(problems, function, options) }
+  var outcomes = List.filled(problems.size, unfinished)
+  outcomes.parallel_chunks(part_size, (first, edit part) => {
+    solve_part(problems[first..first + part.size], (rows, xs, edit values) => {
+      var table_rows: [Size; lanes.capacity] = [0; lanes.capacity]
+      for i, row in rows { table_rows[i] = first + row }
+      function(table_rows[..rows.size], xs, edit values)
+    }, options, edit part)
+  })
+
+  outcomes
+}
+
+fn solve_part<E>(
+  problems: [Problem],
+  function: fn([Size], [F64], edit [F64]) fails E,
+  options: Options,
+  edit outcomes: [Outcome],
+) fails E {
+  var stages = Stages.new()
+  stages.feed(problems, function, options, edit outcomes)
+  stages.finish(function, options, edit outcomes)
+}
+
+// How many rows a core takes at a time. Each part ends with its lanes half empty, so smaller ones
+// waste more time, and larger ones are shared less evenly.
+const part_size = 4096
+
+// Holds a row's place until its problem stops.
+const unfinished = Outcome.unbracketed(:out_of_steps, 0)

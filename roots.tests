@@ -74,6 +74,15 @@ test "the function's failure passes through" {
   expect calls == last_call
 }
 
+test "a failure in any part of a parallel solve passes through" {
+  problems = List.filled(part_size + 1, Problem { target: 2.0, guess: 1.0 })
+  bad_row = each(0, part_size)
+  expect solve_in_parallel(problems, (rows, xs, edit values) => {
+    if rows.has(bad_row) { fail Offline {} }
+    values.copy_from(xs)
+  }) fails Offline {}
+}
+
 test "a root is found at any scale, from a poor guess" {
   target = each(1e-100, -1e-7, 3.0, -1e7, 1e100)
   found = solve_one(Problem { target, guess: each(0.0, 1e-300, -1.0, 1e300) }, x => x.cbrt())

@@ -6,7 +6,7 @@ import hint
 import cpu/simd512
 import ./bracket { signed_by }
 import ./closing { Closing }
-import ./lanes { Lane, Lanes, Ticket, capacity, select }
+import ./lanes { Lane, LaneCount, Lanes, Ticket, capacity, select }
 import ./outcome { Outcome }
 import ./problem { Options, Problem, StepLimit }
 import ./search { Search, first_stride, growth, patient_rounds }
@@ -17,10 +17,6 @@ pub type Striding { lanes: Lanes = Lanes {}, active: Sides = Sides {}, resting: 
 
 pub fn Striding.new() -> Striding { Striding {} }
 
-pub inline fn Striding.is_full(self) -> Bool { @lanes.is_full() }
-
-pub inline fn Striding.is_empty(self) -> Bool { @lanes.is_empty() }
-
 // Starts problems from the row `first` on, until the lanes are full or the problems run out.
 // Returns the next row to start. It isn't vector code, but `simd` gets it shorter instructions.
 pub simd fn Striding.admit(
@@ -29,8 +25,11 @@ pub simd fn Striding.admit(
   first: Size,
   edit outcomes: [Outcome],
 ) -> Size {
+  require first < problems.size, not @lanes.is_full()
+  claim first < result <= problems.size
+
   var row = first
-  while row < problems.size and not @is_full() {
+  while row < problems.size and not @lanes.is_full() {
     problems.prefetch(row + capacity)
     outcomes.prefetch(row + 2 * capacity)
     match problems[row].refusal() {
@@ -56,8 +55,27 @@ inline fn Striding.add(edit self, row: Size, problem: Problem) {
   @resting.strides[lane] = search.resting.stride
 }
 
+// Takes steps until at most `left` problems are running.
+pub fn Striding.run_until<E>(
+  edit self,
+  left: LaneCount,
+  function: fn([Size], [F64], edit [F64]) fails E,
+  options: Options,
+  edit widening: Widening,
+  edit closing: Closing,
+  edit outcomes: [Outcome],
+) fails E {
+  if @lanes.running() <= left { return }
+  for _ in 0..options.max_steps {
+    @step(function, options, edit widening, edit closing, edit outcomes)
+    if @lanes.running() <= left { return }
+  }
+
+  panic("a problem ran past max_steps")
+}
+
 // Evaluates every problem once, and passes on those that this stage is done with.
-pub fn Striding.step<E>(
+fn Striding.step<E>(
   edit self,
   function: fn([Size], [F64], edit [F64]) fails E,
   options: Options,
@@ -73,7 +91,10 @@ pub fn Striding.step<E>(
     (ticket, probe) = (@lanes.ticket(lane), @lanes.probe(lane))
     behind = @resting.edges.get(lane)
     if signed_by(probe.residual, behind.residual) < 0.0 {
-      if closing.is_full() { closing.make_room(function, options, edit outcomes) }
+      if closing.is_full() {
+        closing.run_until(capacity - 1, function, options, edit outcomes)
+      }
+
       closing.add(ticket, behind, @active.edges.get(lane), probe, options, edit outcomes)
     } else if probe.residual == 0.0 {
       hint.cold_path()
@@ -82,7 +103,7 @@ pub fn Striding.step<E>(
       hint.cold_path()
       var search = @search(lane)
       if ticket.steps == 1 { search.active.edge = probe }
-      widening.make_room(function, options, edit closing, edit outcomes)
+      widening.run_until(capacity - 1, function, options, edit closing, edit outcomes)
       widening.add(ticket, search, probe.x, @lanes.values[lane])
     }
   }

@@ -2,7 +2,7 @@
 // do, but those can take hundreds of steps, so they wait here until they fill a block.
 import cpu/simd512
 import ./closing { Closing }
-import ./lanes { Lane, Lanes, Ticket, capacity, select }
+import ./lanes { Lane, LaneCount, Lanes, Ticket, capacity, select }
 import ./outcome { Outcome }
 import ./problem { Options }
 import ./search { Search, growth, patient_rounds }
@@ -29,41 +29,27 @@ pub fn Widening.add(edit self, ticket: Ticket, search: Search, x: F64, value: F6
   @set_search(lane, search)
 }
 
-// Takes steps until there's room for another problem.
-pub fn Widening.make_room<E>(
+// Takes steps until at most `left` problems are running. Each that stops either moves to `closing`
+// or has its outcome written.
+pub fn Widening.run_until<E>(
   edit self,
+  left: LaneCount,
   function: fn([Size], [F64], edit [F64]) fails E,
   options: Options,
   edit closing: Closing,
   edit outcomes: [Outcome],
 ) fails E {
-  while @lanes.is_full() { @step(function, options, edit closing, edit outcomes) }
-}
+  if @lanes.running() <= left { return }
+  for _ in 0..options.max_steps {
+    @advance(options)
+    @retire(function, options, edit closing, edit outcomes)
+    while @lanes.close_gap() is some((gap, last)) { @set_search(gap, @search(last)) }
+    if @is_active_blocked[..@lanes.count].has(1) { @hurry_blocked_sides() }
+    if @lanes.count > 0 { @lanes.evaluate(function) }
+    if @lanes.running() <= left { return }
+  }
 
-// Takes steps until every problem has either moved to `closing` or had its outcome written.
-pub fn Widening.finish<E>(
-  edit self,
-  function: fn([Size], [F64], edit [F64]) fails E,
-  options: Options,
-  edit closing: Closing,
-  edit outcomes: [Outcome],
-) fails E {
-  while not @lanes.is_empty() { @step(function, options, edit closing, edit outcomes) }
-}
-
-fn Widening.step<E>(
-  edit self,
-  function: fn([Size], [F64], edit [F64]) fails E,
-  options: Options,
-  edit closing: Closing,
-  edit outcomes: [Outcome],
-) fails E {
-  @advance(options)
-  @retire(function, options, edit closing, edit outcomes)
-  while @lanes.close_gap() is some((gap, last)) { @set_search(gap, @search(last)) }
-  if @lanes.is_empty() { return }
-  if @is_active_blocked[..@lanes.count].has(1) { @hurry_blocked_sides() }
-  @lanes.evaluate(function)
+  panic("a problem ran past max_steps")
 }
 
 // Records each probe, and chooses the next. A lane that has crossed keeps its probe and its sides,
@@ -106,7 +92,7 @@ fn Widening.retire<E>(
     if probe.residual == 0.0 {
       outcomes[ticket.row] = Outcome.exact(probe, ticket.steps)
     } else if stopped.is_crossed_by(probe) {
-      closing.make_room(function, options, edit outcomes)
+      closing.run_until(capacity - 1, function, options, edit outcomes)
       closing.add(ticket, stopped.resting.edge, stopped.active.edge, probe, options, edit outcomes)
     } else {
       outcomes[ticket.row] = Outcome.unbracketed(stopped.failure(), ticket.steps)

@@ -1,6 +1,6 @@
 // Times the solver on each table, from the call until every row's status and root has been read.
 // The answers go to standard output, so that two builds can be compared, and the times to the log.
-import roots { Problem }
+import roots { Outcome, Problem }
 import ./tables { Table }
 
 fn main() -> u8 {
@@ -23,28 +23,40 @@ fn main() -> u8 {
   0
 }
 
-fn time<Row>(name: Str, sheet: Table<Row>, repeats: Int, curve: fn(Row, F64) -> F64) {
+fn time<Row>(name: Str, sheet: Table<Row>, repeats: Int, curve: pure fn(Row, F64) -> F64) {
+  (tally, nanos) = best_time(sheet.rows.size, repeats, () => {
+    roots.solve(sheet.problems, (rows, xs, edit values) => {
+      for i, x in xs { values[i] = curve(sheet.rows[rows[i]], x) }
+    })
+  })
+
+  (_, parallel_nanos) = best_time(sheet.rows.size, repeats, () => {
+    roots.solve_in_parallel(sheet.problems, (rows, xs, edit values) => {
+      for i, x in xs { values[i] = curve(sheet.rows[rows[i]], x) }
+    })
+  })
+
+  Console.print("{name}: {tally}")
+  Log.line("{name}: {nanos.to_fixed(1)} ns a row, or {parallel_nanos.to_fixed(1)} in parallel")
+}
+
+// Returns the answers, and the nanoseconds for each row.
+fn best_time(size: Size, repeats: Int, solve: fn() -> List<Outcome>) -> (Tally, F64) {
   // The clock is too coarse for one call on a tiny table.
-  calls = max(1, 10_000 / sheet.rows.size)
+  calls = max(1, 10_000 / size)
   var best = 1h, tally = Tally {}
   for _ in 0..repeats {
     start = Clock.monotonic()
-    for _ in 0..calls { tally = solve(sheet, curve) }
+    for _ in 0..calls { tally = Tally.of(solve()) }
     best = min(best, Clock.monotonic() - start)
   }
 
-  nanos = best.float_seconds() * 1e9 / F64(calls * sheet.rows.size)
-  Console.print("{name}: {tally}")
-  Log.line("{name}: {nanos.to_fixed(1)} ns a row")
+  (tally, best.float_seconds() * 1e9 / F64(calls * size))
 }
 
 data Tally { failures: Int = 0, steps: Int = 0, sum_of_roots: F64 = 0.0 }
 
-fn solve<Row>(sheet: Table<Row>, curve: fn(Row, F64) -> F64) -> Tally {
-  outcomes = roots.solve(sheet.problems, (rows, xs, edit values) => {
-    for i, x in xs { values[i] = curve(sheet.rows[rows[i]], x) }
-  })
-
+fn Tally.of(outcomes: [Outcome]) -> Tally {
   var tally = Tally {}
   for outcome in outcomes {
     if not outcome.status.is_success { tally.failures += 1 }

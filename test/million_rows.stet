@@ -1,5 +1,6 @@
 // Solves a million rows in a built program, and compares each root with its closed form. Some rows
-// are bad on purpose, so that lanes stop at every stage.
+// are bad on purpose, so that lanes stop at every stage. Unlike a test, it has real threads, so it
+// also solves them in parallel.
 import random
 import roots { Outcome, Problem }
 
@@ -21,9 +22,15 @@ fn main() -> u8 {
     }
   })
 
+  in_parallel = roots.solve_in_parallel(problems, (rows, xs, edit values) => {
+    for i, x in xs { values[i] = gains[rows[i]] * x * x }
+  })
+
   var wrong = 0
   for row, problem in problems {
-    if not is_right(outcomes[row], problem, gains[row]) { wrong += 1 }
+    if not is_right(outcomes[row], problem, gains[row]) or in_parallel[row] != outcomes[row] {
+      wrong += 1
+    }
   }
 
   Console.print("{wrong} wrong outcomes, and {strays} evaluations out of range")

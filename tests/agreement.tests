@@ -41,3 +41,14 @@ test "so do the benchmark's tables" {
   compare_table(tables.pipes(5000), (pipe, x) => pipe.at(x))
   compare_table(tables.channels(5000), (channel, x) => channel.at(x))
 }
+
+test "solving in parallel gives the same outcomes, in one part or several" {
+  var rng = random.new(1)
+  batch = List.filled_by(each(0, 50, 4097, 9000), _ => any_case(edit rng))
+  options = Options { max_steps: each(12, 400) }
+  outcomes = roots.solve_in_parallel(batch.map(case => case.problem), (rows, xs, edit values) => {
+    for i, x in xs { values[i] = batch[rows[i]].at(x) }
+  }, options)
+
+  expect outcomes == solve_watched(batch, options).map(found => found.outcome)
+}
