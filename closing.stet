@@ -1,7 +1,5 @@
 // Closes in on a bracketed root, by Chandrupatla's method: inverse quadratic interpolation where
 // the last three points show that it's safe, and halving elsewhere.
-import hint
-import cpu/simd512
 import ./bracket {
   Bracket, Point, Tolerance, is_between, may_be_narrow, middle, middle_by_rank, signed_by,
 }
@@ -45,7 +43,6 @@ pub inline fn Closing.add(
   require not @is_full()
 
   if ticket.steps >= options.max_steps or may_be_narrow(near.x, across.x, options.tolerance) {
-    hint.cold_path()
     bracket = Bracket.between(near, across)
     if ticket.steps >= options.max_steps or bracket.is_narrow(options.tolerance) {
       outcomes[ticket.row] = Outcome.bracketed(bracket, false, ticket.steps, options.tolerance)
@@ -84,7 +81,6 @@ pub fn Closing.run_until<E>(
 }
 
 simd fn Closing.choose(edit self, tolerance: Tolerance) {
-  simd512.enable()
   var hurried = select(@lanes.count, lane => {
     @lanes.xs[lane] = next_x(@bracket(lane), @dropped.get(lane), tolerance)
     @hurry_at[lane] == @lanes.round
@@ -99,7 +95,6 @@ simd fn Closing.choose(edit self, tolerance: Tolerance) {
 
 // Cuts each bracket at its newest point, and vacates the lanes that may have stopped.
 simd fn Closing.cut(edit self, options: Options) {
-  simd512.enable()
   @lanes.vacant = select(@lanes.count, lane => {
     newest = @lanes.probe(lane)
     (after, dropped) = split(@bracket(lane), newest)
@@ -127,7 +122,6 @@ fn Closing.retire(edit self, options: Options, edit outcomes: [Outcome]) {
     outcome = Outcome.bracketed(@bracket(lane), met_nan, ticket.steps, options.tolerance)
     if outcome.status is :out_of_steps and ticket.steps < options.max_steps {
       // It passed the quick test, but isn't quite narrow.
-      hint.cold_path()
       @lanes.vacant.remove(lane)
     } else {
       outcomes[ticket.row] = outcome

@@ -3,10 +3,7 @@
 //
 // A problem that stops leaves its lane vacant for the next one. Any gaps are closed before the
 // caller's function is evaluated, so it never sees a problem that has stopped.
-import arrays
-import hint
 import masks
-import cpu/simd512
 import ./bracket { Point }
 import ./problem { StepLimit }
 
@@ -104,12 +101,11 @@ pub inline fn Lanes.close_gap(edit self) -> (Lane, Lane)? {
 }
 
 // Takes a step for every problem, with one call of the caller's function.
+//
+// The caller's loop is compiled into this. It isn't a `simd fn`, since a loop that calls `pow`
+// would be three times slower in the version for AVX-512.
 pub fn Lanes.evaluate<E>(edit self, function: fn([Size], [F64], edit [F64]) fails E) fails E {
   require @vacant.size == 0
-
-  // The caller's loop is compiled into this function, so it's kept to one copy. It isn't a
-  // `simd fn`, since a loop that calls `pow` would be three times slower in the AVX-512 version.
-  hint.no_inline()
 
   @clear_values()
   function(@rows[..@count], @xs[..@count], edit @values[..@count])
@@ -118,7 +114,6 @@ pub fn Lanes.evaluate<E>(edit self, function: fn([Size], [F64], edit [F64]) fail
 
 // If the function skips an item, that mustn't be taken for a value left by another problem.
 simd fn Lanes.clear_values(edit self) {
-  simd512.enable()
   for edit value in @values { value = F64.nan() }
 }
 
@@ -190,11 +185,15 @@ pub inline fn select(count: LaneCount, visit: fn(Lane) -> Bool) -> LaneList {
 }
 
 // For each byte, the positions of its set bits, with one in each byte from the lowest up.
-const set_bits: [u64; 256] = arrays.filled_by(byte => {
-  var positions: u64 = 0
-  for bit in reverse 0..8 {
-    if (byte >> bit) & 1 == 1 { positions = (positions << 8) | u64(bit) }
+const set_bits: [u64; 256] = list_set_bits()
+
+fn list_set_bits() -> [u64; 256] {
+  var lists = [u64(0); 256]
+  for byte, edit positions in lists {
+    for bit in reverse 0..8 {
+      if (byte >> bit) & 1 == 1 { positions = (positions << 8) | u64(bit) }
+    }
   }
 
-  positions
-})
+  lists
+}

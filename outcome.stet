@@ -42,6 +42,9 @@ pub fn Outcome.root(self) -> F64? {
 internal inline fn Outcome.exact(root: Point, steps: Int) -> Outcome {
   require root.residual == 0.0, not root.x.is_nan()
 
+  claim result.status is :exact and result.steps == steps
+  claim result.bracket == Bracket { low: root, high: root }
+
   Outcome { status: :exact, steps, bracket: Bracket { low: root, high: root } }
 }
 

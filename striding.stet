@@ -2,8 +2,6 @@
 // the function gives numbers, and the stride only doubles. Most searches cross their target here,
 // and go straight to the closing stage. The few others are left to the widening stage, whose vector
 // code has to do about twice as much.
-import hint
-import cpu/simd512
 import ./bracket { signed_by }
 import ./closing { Closing }
 import ./lanes { Lane, LaneCount, Lanes, Ticket, capacity, select }
@@ -97,10 +95,8 @@ fn Striding.step<E>(
 
       closing.add(ticket, behind, @active.edges.get(lane), probe, options, edit outcomes)
     } else if probe.residual == 0.0 {
-      hint.cold_path()
       outcomes[ticket.row] = Outcome.exact(probe, ticket.steps)
     } else {
-      hint.cold_path()
       var search = @search(lane)
       if ticket.steps == 1 { search.active.edge = probe }
       widening.run_until(capacity - 1, function, options, edit closing, edit outcomes)
@@ -114,7 +110,6 @@ fn Striding.step<E>(
 // Vacates every lane but those whose probe has the guess's sign, and that have somewhere to go
 // next.
 simd fn Striding.judge(edit self, most_steps: StepLimit) {
-  simd512.enable()
   @lanes.vacant = select(@lanes.count, lane => {
     probe = @lanes.probe(lane)
     behind = if @lanes.has_taken(lane, 2) { @resting.edges.residuals[lane] } else { probe.residual }
@@ -126,7 +121,6 @@ simd fn Striding.judge(edit self, most_steps: StepLimit) {
 
 // Moves each active side's edge to its probe, and chooses the next. Vacant lanes come to no harm.
 simd fn Striding.choose(edit self) {
-  simd512.enable()
   for lane in 0..@lanes.count {
     var search = @search(lane)
     search.active.edge = @lanes.probe(lane)

@@ -1,6 +1,5 @@
 // The stage for searches that have met a NaN, run out of room or steps, or gone on for long. Few
 // do, but those can take hundreds of steps, so they wait here until they fill a block.
-import cpu/simd512
 import ./closing { Closing }
 import ./lanes { Lane, LaneCount, Lanes, Ticket, capacity, select }
 import ./outcome { Outcome }
@@ -55,7 +54,6 @@ pub fn Widening.run_until<E>(
 // Records each probe, and chooses the next. A lane that has crossed keeps its probe and its sides,
 // which make up its bracket.
 simd fn Widening.advance(edit self, options: Options) {
-  simd512.enable()
   @lanes.vacant = select(@lanes.count, lane => {
     before = @search(lane)
     probe = @lanes.probe(lane)
