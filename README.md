@@ -39,6 +39,8 @@ demo/main.stet is a longer example. Build it with `stet build demo/main.stet -o 
 - **The function** gets up to 256 points at a time, in no particular order. It sets `values[i]` to its value at `xs[i]`, with the parameters of row `rows[i]`. That value mustn't depend on the rest of the block. If the function fails, `solve` stops and fails in the same way, so to give up on just one point, write NaN.
 - **`Options`** may be left out. It has a `tolerance` and `max_steps`, as in `roots.Options { tolerance: roots.Tolerance { absolute: 1e-9 }, max_steps: 50 }`. No problem takes more than 400 steps anyway.
 
+`solve_in_parallel` takes the same arguments and gives the same outcomes, but shares a table of more than 4,096 rows among all cores. Its function has to be pure: it can read what it captures, but can't change it, print or wait. If that fails on several blocks, any of those failures may be the one that you get.
+
 A bracket is *narrow* if its width is at most `absolute + relative * |x|` at both ends, or if no float lies inside it. By default `absolute` is 0 and `relative` is 4 epsilons, or about 9e-16. Set `absolute` if a root may be at 0 and you don't need its every bit.
 
 ## What you get
@@ -58,13 +60,18 @@ The method only sees signs. It can step over two roots that are close together, 
 ## Method and speed
 Widening starts with a stride of an eighth of the guess (or of the range, if that's less) and doubles it, favoring the side that's nearer the target. Closing uses Chandrupatla's method, which chooses between inverse quadratic interpolation and halving. Both hurry when a problem has taken many steps, so that a root of any size is reached.
 
-These are the times per row for 10,000 rows on one core of a Xeon server, including the function. "Plain" is the same method for one row at a time. To repeat the first two, build with `stet build bench/main.stet -o tmp/bench`.
+A problem passes through up to three stages, each with its own lanes: one for simple widening, one for searches that are long or have met a NaN, and one for closing. A lane is refilled as soon as its problem stops, so your function gets full blocks until the table runs out.
 
-| Equation | Steps | AVX-512 | AVX2 | Plain |
+These are the times per row for 100,000 rows on a Xeon server, including the function and reading the outcomes. One guess in ten is off by about a thousand times, and three rows in a hundred fail. To repeat them, build with `stet build bench/main.stet -o tmp/bench`, and add `--no-avx512` for AVX2.
+
+| Equation | Steps | AVX-512 | AVX2 | In parallel, on 4 cores |
 |-|-:|-:|-:|-:|
-| A cubic | 8.7 | 60 ns | 90 ns | 180 ns |
-| Kepler's | 9.5 | 110 ns | 140 ns | 340 ns |
-| A root far from its guess | 33.8 | 150 ns | 270 ns | 280 ns |
+| A cubic | 10.9 | 70 ns | 95 ns | 27 ns |
+| Kepler's | 10.5 | 110 ns | 135 ns | 40 ns |
+| Colebrook's | 11.0 | 120 ns | 150 ns | 44 ns |
+| Manning's, with `pow` | 10.4 | 200 ns | 220 ns | 66 ns |
+
+The solver's own share is about 50 ns with AVX-512, and the rest is the function. A call takes about 2 µs even for one row. Each outcome is 56 bytes, and the only other memory is about 45 KB of stack on each core.
 
 ## What's proved, and what isn't
 These are proved of the rules for a single problem, whatever values the function gives:
@@ -75,4 +82,4 @@ These are proved of the rules for a single problem, whatever values the function
 
 That a reported bracket is an exact zero or has ends that differ in sign is checked on every call.
 
-The rest is only tested: the test for being narrow, and the vector code that applies those rules to many rows. So are the promises that rest on that code: `solve` never evaluates outside the range, a row does the same alone and in any batch, a root is found if the range's ends differ in sign and there's no NaN, and a row takes at most 400 steps. The tests check these on generated batches with poles, jumps, NaNs and noise, compare every point that's evaluated with a plain solver's, and run a million rows against a closed form.
+The rest is only tested: the test for being narrow, the quicker one that screens brackets for it, and the vector code that applies those rules to many rows. So are the promises that rest on that code: `solve` never evaluates outside the range, a row does the same alone, in any batch and in parallel, a root is found if the range's ends differ in sign and there's no NaN, and a row takes at most 400 steps. The tests check these on generated batches with poles, jumps, NaNs and noise, compare every point that's evaluated there and in the benchmark's tables with a plain solver's, and run a million rows against a closed form.
