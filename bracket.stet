@@ -31,16 +31,32 @@ pub inline fn Tolerance.at(self, x: F64) -> F64 { @absolute + @relative * x.abs(
 
 // A bracket is narrow if it's within the tolerance at both ends, or if no float lies inside it.
 pub inline fn Bracket.is_narrow(self, tolerance: Tolerance) -> Bool {
+  claim result == are_close(@low.x, @high.x, tolerance)
+
   width = @high.x - @low.x
   is_within = (width <= tolerance.at(@low.x)) & (width <= tolerance.at(@high.x))
-  (is_within & width.is_finite()) | (not is_between(middle(@low.x, @high.x), @low.x, @high.x))
+  (is_within & width.is_finite()) or not is_between(next_up(@low.x), @low.x, @high.x)
 }
 
-// A quick test that's true of the ends of every narrow bracket, in either order, and of few others.
-internal inline fn may_be_narrow(a: F64, b: F64, tolerance: Tolerance) -> Bool {
-  absolute = max(tolerance.absolute, F64.smallest_normal())
-  relative = max(tolerance.relative, F64.epsilon())
-  (a - b).abs() <= absolute + relative * a.abs()
+// What README.md says of a narrow bracket's ends.
+pub spec fn are_close(low: F64, high: F64, tolerance: Tolerance) -> Bool {
+  opaque
+
+  width = high - low
+  is_within = width.is_finite()
+    and width <= tolerance.absolute + tolerance.relative * low.abs()
+    and width <= tolerance.absolute + tolerance.relative * high.abs()
+  is_within or not any x: F64 { low < x < high }
+}
+
+// A quick test that's true of the ends of every narrow bracket, and of few others.
+internal inline fn may_be_narrow(low: F64, high: F64, tolerance: Tolerance) -> Bool {
+  claim if low <= high and are_close(low, high, tolerance) { result }
+
+  // Apart from their signs, the bits of two neighbors differ by at most 1.
+  are_neighbors = (high.bits() -% low.bits() +% 1) & 0x7fff_ffff_ffff_fffc == 0
+  prove if low <= high and not are_neighbors { low < next_up(low) < high }
+  (high - low <= tolerance.at(low)) | are_neighbors
 }
 
 // Moves the end that has the point's sign to the point. An exact root moves both, and a NaN
@@ -81,17 +97,40 @@ pub fn Bracket.best(self) -> Point {
 
 pub inline fn is_between(x: F64, low: F64, high: F64) -> Bool { (low < x) & (x < high) }
 
+// These are one instruction each, where min and max take several to handle NaNs and signed zeros.
+internal inline fn lesser(a: F64, b: F64) -> F64 {
+  if a < b { a } else { b }
+}
+
+internal inline fn greater(a: F64, b: F64) -> F64 {
+  if a > b { a } else { b }
+}
+
 // Halves the distance. Each end is halved first, since their sum could overflow.
 pub inline fn middle(a: F64, b: F64) -> F64 { a * 0.5 + b * 0.5 }
 
 // Halves the number of floats in between. That ends any search in 64 steps, where `middle` can take
 // over 2,000 to reach a root near zero.
 pub inline fn middle_by_rank(low: F64, high: F64) -> F64 {
-  claim if low < middle(low, high) < high { low < result < high }
+  claim if any x: F64 { low < x < high } { low < result < high }
 
+  // The two zeros have different ranks, so this can be equal to an end.
   (first, last) = (low.ordered_bits(), high.ordered_bits())
-  x = F64.from_ordered_bits((first & last) +% ((first ^ last) >> 1))
+  kept_inside(F64.from_ordered_bits((first & last) +% ((first ^ last) >> 1)), low, high)
+}
 
-  // The two zeros have different ranks, so x can be equal to an end.
-  if is_between(x, low, high) { x } else { middle(low, high) }
+// Returns x if it's between the ends, and otherwise the first float that is.
+internal inline fn kept_inside(x: F64, low: F64, high: F64) -> F64 {
+  claim if any other: F64 { low < other < high } { low < result < high }
+
+  if is_between(x, low, high) { x } else { next_up(low) }
+}
+
+// The least float above x. Unlike `nextafter`, it has no branches.
+inline fn next_up(x: F64) -> F64 {
+  claim every above: F64 {
+    if x < above { x < result <= above }
+  }
+
+  F64.from_bits(if x < 0.0 { x.bits() -% 1 } else { x.abs().bits() +% 1 })
 }

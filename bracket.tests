@@ -15,6 +15,11 @@ test "a bracket too wide for a float to measure isn't narrow" {
   expect not rising(F64.min_value(), F64.max_value()).is_narrow(tolerance)
 }
 
+test "a bracket with an endless side isn't narrow" {
+  (low, high) = each((0.0, F64.infinity()), (-F64.infinity(), 0.0))
+  expect not rising(low, high).is_narrow(Tolerance {})
+}
+
 test "with no tolerance, only neighboring floats are narrow" {
   low = each(F64.min_value(), -1.0, -1e-323, -5e-324, 0.0, 5e-324, 1.5e-323, 0.1, 1.0, 1e308)
   next = low.nextafter(F64.infinity())
@@ -59,7 +64,7 @@ test "the quick test passes every narrow bracket" (low: F64, far: F64, tolerance
           and high.is_finite()
           and low < high
           and rising(low, high).is_narrow(allowed) {
-        expect may_be_narrow(low, high, allowed) and may_be_narrow(high, low, allowed)
+        expect may_be_narrow(low, high, allowed)
       }
     }
   }

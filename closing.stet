@@ -1,7 +1,8 @@
 // Closes in on a bracketed root, by Chandrupatla's method: inverse quadratic interpolation where
 // the last three points show that it's safe, and halving elsewhere.
 import ./bracket {
-  Bracket, Point, Tolerance, is_between, may_be_narrow, middle, middle_by_rank, signed_by,
+  Bracket, Point, Tolerance, greater, is_between, kept_inside, lesser, may_be_narrow, middle,
+  middle_by_rank, signed_by,
 }
 import ./lanes { Lane, LaneCount, LaneList, Lanes, Points, Ticket, capacity, select }
 import ./outcome { Outcome }
@@ -42,7 +43,8 @@ pub inline fn Closing.add(
 ) {
   require not @is_full()
 
-  if ticket.steps >= options.max_steps or may_be_narrow(near.x, across.x, options.tolerance) {
+  (low, high) = (lesser(near.x, across.x), greater(near.x, across.x))
+  if ticket.steps >= options.max_steps or may_be_narrow(low, high, options.tolerance) {
     bracket = Bracket.between(near, across)
     if ticket.steps >= options.max_steps or bracket.is_narrow(options.tolerance) {
       outcomes[ticket.row] = Outcome.bracketed(bracket, false, ticket.steps, options.tolerance)
@@ -176,7 +178,7 @@ inline fn next_x(bracket: Bracket, dropped: Point, tolerance: Tolerance) -> F64 
   ceiling = high - clearance(high, tolerance)
   raised = if estimate < floor { floor } else { estimate }
   x = if raised > ceiling { ceiling } else { raised }
-  if is_between(x, low, high) { x } else { middle(low, high) }
+  if is_between(x, low, high) { x } else { kept_inside(middle(low, high), low, high) }
 }
 
 // Half of the tolerance, and at least enough to reach the next float.

@@ -1,7 +1,7 @@
 // The rules for widening one guess until the function crosses its target.
 //
 // A search has two sides, which move away from the guess in growing strides. One moves at a time.
-import ./bracket { Point, is_between, middle, middle_by_rank }
+import ./bracket { Point, greater, is_between, lesser, middle, middle_by_rank }
 import ./outcome { Status }
 import ./problem { Problem }
 
@@ -139,15 +139,6 @@ pub inline fn Side.hurried_x(self) -> F64 {
   (low, high) = (lesser(@edge.x, @limit), greater(@edge.x, @limit))
   x = middle_by_rank(low, high)
   if is_between(x, low, high) { x } else { @limit }
-}
-
-// These are one instruction each, where min and max take several to handle NaNs and signed zeros.
-inline fn lesser(a: F64, b: F64) -> F64 {
-  if a < b { a } else { b }
-}
-
-inline fn greater(a: F64, b: F64) -> F64 {
-  if a > b { a } else { b }
 }
 
 // Whether the caller's function may be evaluated at x.
