@@ -4,7 +4,8 @@ import ./bracket {
   Bracket, Point, Tolerance, greater, is_between, kept_inside, lesser, may_be_narrow, middle,
   middle_by_rank, signed_by,
 }
-import ./lanes { Lane, LaneCount, LaneList, Lanes, Points, Ticket, capacity, select }
+import ./lane_list { Flags, LaneList, flag }
+import ./lanes { Lane, LaneCount, Lanes, Points, Ticket, capacity }
 import ./outcome { Outcome }
 import ./problem { Options }
 
@@ -14,7 +15,7 @@ const patient_rounds = 16
 
 // The problems whose roots are trapped.
 pub type Closing {
-  lanes: Lanes = Lanes {},
+  lanes: Lanes = Lanes.new(),
 
   // The low ends of the brackets, and then the high ends.
   ends: Points<2 * capacity> = Points {},
@@ -83,11 +84,13 @@ pub fn Closing.run_until<E>(
 }
 
 simd fn Closing.choose(edit self, tolerance: Tolerance) {
-  var hurried = select(@lanes.count, lane => {
+  var hurries: Flags = [0; capacity]
+  for lane in 0..@lanes.span() {
     @lanes.xs[lane] = next_x(@bracket(lane), @dropped.get(lane), tolerance)
-    @hurry_at[lane] == @lanes.round
-  })
+    hurries[lane] = flag(@hurry_at[lane] == @lanes.round)
+  }
 
+  var hurried = LaneList.flagged(hurries, @lanes.count)
   while hurried.pop() is some(lane) {
     bracket = @bracket(lane)
     @lanes.xs[lane] = middle_by_rank(bracket.low.x, bracket.high.x)
@@ -97,22 +100,26 @@ simd fn Closing.choose(edit self, tolerance: Tolerance) {
 
 // Cuts each bracket at its newest point, and vacates the lanes that may have stopped.
 simd fn Closing.cut(edit self, options: Options) {
-  @lanes.vacant = select(@lanes.count, lane => {
+  var stops: Flags = [0; capacity]
+  for lane in 0..@lanes.span() {
     newest = @lanes.probe(lane)
     (after, dropped) = split(@bracket(lane), newest)
     @set_bracket(lane, after)
     @dropped.set(lane, dropped)
-    may_be_narrow(after.low.x, after.high.x, options.tolerance)
-      | newest.residual.is_nan()
-      | @lanes.has_taken(lane, options.max_steps)
-  })
+    stops[lane] = flag(
+      may_be_narrow(after.low.x, after.high.x, options.tolerance)
+        | newest.residual.is_nan()
+        | @lanes.has_taken(lane, options.max_steps)
+    )
+  }
+
+  @lanes.vacate(stops)
 }
 
 // Writes the outcome of each vacated lane. About half are exact roots, at random, so those are set
 // apart first, to make the branches easy to predict.
 fn Closing.retire(edit self, options: Options, edit outcomes: [Outcome]) {
-  var exact = LaneList.new(), others = LaneList.new()
-  @lanes.vacant.partition(edit exact, edit others, lane => @ends.residuals[lane] == 0.0)
+  var (exact, others) = @lanes.vacant.partition(lane => @ends.residuals[lane] == 0.0)
   while exact.pop() is some(lane) {
     ticket = @lanes.ticket(lane)
     outcomes[ticket.row] = Outcome.exact(@ends.get(lane), ticket.steps)
@@ -124,7 +131,7 @@ fn Closing.retire(edit self, options: Options, edit outcomes: [Outcome]) {
     outcome = Outcome.bracketed(@bracket(lane), met_nan, ticket.steps, options.tolerance)
     if outcome.status is :out_of_steps and ticket.steps < options.max_steps {
       // It passed the quick test, but isn't quite narrow.
-      @lanes.vacant.remove(lane)
+      @lanes.resume(lane)
     } else {
       outcomes[ticket.row] = outcome
     }

@@ -3,13 +3,13 @@
 //
 // A problem that stops leaves its lane vacant for the next one. Any gaps are closed before the
 // caller's function is evaluated, so it never sees a problem that has stopped.
-import masks
 import ./bracket { Point }
+import ./lane_list { Flags, LaneList }
 import ./problem { StepLimit }
 
 // At this size, the two busy stages fit in the first-level cache together. It isn't a power of two,
-// or one lane's items would compete for the same few sets of that cache. `select` needs a multiple
-// of 16 that's at most 256.
+// or one lane's items would compete for the same few sets of that cache. A LaneList needs a
+// multiple of 16 that's at most 256.
 pub const capacity = 144
 
 pub type Lane = Int where 0 <= it < capacity
@@ -35,26 +35,45 @@ pub inline fn Points.set<n>(edit self, at: Size, point: Point) {
 // What a problem takes with it from one stage to the next.
 pub data Ticket { row: Size, target: F64, steps: Int }
 
-pub data Lanes {
+pub type Lanes {
   // The lanes before this are running or vacant.
-  count: LaneCount = 0,
-  vacant: LaneList = LaneList {},
+  pub readonly count: LaneCount = 0,
+  pub readonly vacant: LaneList = LaneList.new(),
 
   // How many blocks this stage has evaluated. A problem has taken `round - start` steps, so no
   // column has to be updated to count them.
-  round: Size = 0,
+  pub readonly round: Size = 0,
   starts: [Int; capacity] = [0; capacity],
   rows: [Size; capacity] = [0; capacity],
   targets: Column = [0.0; capacity],
 
   // A stage writes where to evaluate next, and `evaluate` writes the function's values.
-  xs: Column = [0.0; capacity],
-  values: Column = [0.0; capacity],
+  pub xs: Column = [0.0; capacity],
+  pub values: Column = [0.0; capacity],
 }
+  claim every lane in @count..capacity { not @vacant.has(lane) }
+
+pub inline fn Lanes.new() -> Lanes { Lanes {} }
+
+pub spec fn Lanes.is_running(self, lane: Lane) -> Bool { lane < @count and not @vacant.has(lane) }
 
 pub inline fn Lanes.is_full(self) -> Bool { @vacant.size == 0 and @count == capacity }
 
-pub inline fn Lanes.running(self) -> Int { @count - @vacant.size }
+pub inline fn Lanes.running(self) -> Int {
+  claim if result <= 0 {
+    every lane in 0..capacity { not @is_running(lane) }
+  }
+
+  proof if @vacant.size >= @count { @vacant.has_all_if_full(@count) }
+  @count - @vacant.size
+}
+
+// How many lanes a vector loop visits. It does whole groups, so it may also see a few idle lanes.
+pub inline fn Lanes.span(self) -> LaneCount {
+  claim result >= @count
+
+  @count.ceil_div(16) * 16
+}
 
 pub inline fn Lanes.ticket(self, lane: Lane) -> Ticket {
   Ticket { row: @rows[lane], target: @targets[lane], steps: @steps(lane) }
@@ -75,6 +94,12 @@ pub inline fn Lanes.probe(self, lane: Lane) -> Point {
 pub inline fn Lanes.add(edit self, ticket: Ticket) -> Lane {
   require not @is_full()
 
+  // It never takes the lane of another problem.
+  claim not (old self).is_running(result) and identical(@ticket(result), ticket)
+  claim every lane in 0..capacity {
+    @is_running(lane) == ((old self).is_running(lane) or lane == result)
+  }
+
   lane = @vacant.pop() else {
     @count += 1
     @count - 1
@@ -93,12 +118,26 @@ inline fn Lanes.set_ticket(edit self, lane: Lane, ticket: Ticket) {
 // Fills a vacant lane from the last one, and says which they were, so that the stage can do the
 // same. The highest gap goes first, so a lane is never filled from another gap.
 pub inline fn Lanes.close_gap(edit self) -> (Lane, Lane)? {
+  claim if result is none { @vacant.size == 0 and identical(self, old self) }
+  claim if result is some((gap, last)) {
+    not (old self).is_running(gap) and every lane in 0..capacity {
+      @is_running(lane)
+        == (lane != last and (old self).is_running(if lane == gap { last } else { lane }))
+    }
+  }
+
   gap = try @vacant.pop()
   @count -= 1
   @set_ticket(gap, @ticket(@count))
   @xs[gap] = @xs[@count]
   (gap, @count)
 }
+
+// Vacates the lanes that are flagged.
+pub inline fn Lanes.vacate(edit self, flags: Flags) { @vacant = LaneList.flagged(flags, @count) }
+
+// Lets a problem whose lane was just vacated go on after all.
+pub inline fn Lanes.resume(edit self, lane: Lane) { @vacant.remove(lane) }
 
 // Takes a step for every problem, with one call of the caller's function.
 //
@@ -115,85 +154,4 @@ pub fn Lanes.evaluate<E>(edit self, function: fn([Size], [F64], edit [F64]) fail
 // If the function skips an item, that mustn't be taken for a value left by another problem.
 simd fn Lanes.clear_values(edit self) {
   for edit value in @values { value = F64.nan() }
-}
-
-// Some of the lanes, in rising order. `select` writes eight at a time, so there's room to spare.
-pub type LaneList {
-  pub readonly size: LaneCount = 0,
-  lanes: [u8; capacity + 8] = [0; capacity + 8],
-}
-
-pub inline fn LaneList.at(self, place: Size) -> Lane {
-  require place < @size
-
-  @lanes[place]
-}
-
-pub inline fn LaneList.pop(edit self) -> Lane? {
-  if @size == 0 { return none }
-  @size -= 1
-  @lanes[@size]
-}
-
-pub inline fn LaneList.new() -> LaneList { LaneList {} }
-
-pub fn LaneList.remove(edit self, lane: Lane) {
-  place = @lanes[..@size].find(u8(lane)) else panic("the lane isn't listed")
-  @lanes[place..@size].rotate_left(1)
-  @size -= 1
-}
-
-// Splits the lanes into those that pass a test and the rest, with no branch.
-pub inline fn LaneList.partition(
-  self,
-  edit passed: LaneList,
-  edit failed: LaneList,
-  passes: fn(Lane) -> Bool,
-) {
-  var count = 0
-  for place in 0..@size {
-    lane = @lanes[place]
-    (passed.lanes[count], failed.lanes[place - count]) = (lane, lane)
-    count += Int(passes(lane))
-  }
-
-  (passed.size, failed.size) = (count, @size - count)
-}
-
-// Runs `visit` on the first `count` lanes as vector code, and lists those where it's true, without
-// a hard-to-predict branch on each. It runs on whole groups, so it may also see a few idle lanes.
-pub inline fn select(count: LaneCount, visit: fn(Lane) -> Bool) -> LaneList {
-  // With a row of flags, the compiler does 16 lanes at once, and reads their bits from its masks.
-  var bits = [u8(0); capacity / 8]
-  for group in 0..count.ceil_div(16) {
-    var flags = [u64(0); 16]
-    for k in 0..16 {
-      flags[k] = if visit(group * 16 + k) { u64.max_value() } else { 0 }
-    }
-
-    bits.store_le16(group * 2, masks.bitmask_x16(k => flags[k] != 0))
-  }
-
-  var lanes = [u8(0); capacity + 8], size = 0
-  for at in 0..count.ceil_div(8) {
-    lanes.store_le64(size, set_bits[bits[at]] | (u64(at) * 0x0808_0808_0808_0808))
-    size += bits[at].count_ones()
-  }
-
-  while size > 0 and lanes[size - 1] >= count { size -= 1 }
-  LaneList { size, lanes }
-}
-
-// For each byte, the positions of its set bits, with one in each byte from the lowest up.
-const set_bits: [u64; 256] = list_set_bits()
-
-fn list_set_bits() -> [u64; 256] {
-  var lists = [u64(0); 256]
-  for byte, edit positions in lists {
-    for bit in reverse 0..8 {
-      if (byte >> bit) & 1 == 1 { positions = (positions << 8) | u64(bit) }
-    }
-  }
-
-  lists
 }

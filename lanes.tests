@@ -1,5 +1,9 @@
+import arrays
+
+fn flags_at(lanes: [Int]) -> Flags { arrays.filled_by(lane => u64(lanes.has(lane))) }
+
 fn three_lanes() -> Lanes {
-  var lanes = Lanes {}
+  var lanes = Lanes.new()
   for row in 10..13 {
     lane = lanes.add(Ticket { row, target: 1.0, steps: row })
     (lanes.xs[lane], lanes.values[lane]) = (F64(row), 7.0)
@@ -10,7 +14,7 @@ fn three_lanes() -> Lanes {
 
 test "the function sees only the running problems, and each is charged a step" {
   var lanes = three_lanes()
-  lanes.vacant = select(3, lane => lane == 0)
+  lanes.vacate(flags_at([0]))
   expect lanes.close_gap() == (0, 2) and lanes.close_gap() is none
   lanes.evaluate((rows, xs, edit values) => {
     expect rows == [12, 11] and xs == [12.0, 11.0] and values.size == 2
@@ -30,24 +34,7 @@ test "a value that the function doesn't write is NaN" {
 
 test "a new problem takes a vacant lane before an unused one" {
   var lanes = three_lanes()
-  lanes.vacant = select(3, lane => lane != 1)
+  lanes.vacate(flags_at([0, 2]))
   expect [20, 21, 22].map(row => lanes.add(Ticket { row, target: 0.0, steps: 0 })) == [2, 0, 3]
   expect lanes.rows[..lanes.count] == [21, 11, 20, 22]
-}
-
-fn LaneList.list(self) -> List<Int> { List.filled_by(@size, place => @at(place)) }
-
-test "selected lanes come in order, and idle ones are left out" {
-  count = each(0..=capacity)
-  flagged = [0, 1, 63, 64, 99, 100, capacity - 1]
-  expect select(count, lane => flagged.has(lane)).list() == flagged.filter(lane => lane < count)
-  expect select(count, _ => true).list() == List.filled_by(count, lane => lane)
-}
-
-test "a list can be split by a test, or lose a lane, and stays in order" {
-  var lanes = select(7, lane => lane != 2), even = LaneList.new(), odd = LaneList.new()
-  lanes.partition(edit even, edit odd, lane => lane % 2 == 0)
-  expect even.list() == [0, 4, 6] and odd.list() == [1, 3, 5]
-  lanes.remove(3)
-  expect lanes.list() == [0, 1, 4, 5, 6]
 }

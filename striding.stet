@@ -4,14 +4,19 @@
 // code has to do about twice as much.
 import ./bracket { signed_by }
 import ./closing { Closing }
-import ./lanes { Lane, LaneCount, Lanes, Ticket, capacity, select }
+import ./lane_list { Flags, flag }
+import ./lanes { Lane, LaneCount, Lanes, Ticket, capacity }
 import ./outcome { Outcome }
 import ./problem { Options, Problem, StepLimit }
 import ./search { Search, first_stride, growth, patient_rounds }
 import ./sides { Sides }
 import ./widening { Widening }
 
-pub type Striding { lanes: Lanes = Lanes {}, active: Sides = Sides {}, resting: Sides = Sides {} }
+pub type Striding {
+  lanes: Lanes = Lanes.new(),
+  active: Sides = Sides {},
+  resting: Sides = Sides {},
+}
 
 pub fn Striding.new() -> Striding { Striding {} }
 
@@ -110,13 +115,20 @@ fn Striding.step<E>(
 // Vacates every lane but those whose probe has the guess's sign, and that have somewhere to go
 // next.
 simd fn Striding.judge(edit self, most_steps: StepLimit) {
-  @lanes.vacant = select(@lanes.count, lane => {
+  var stops: Flags = [0; capacity]
+  for lane in 0..@lanes.span() {
     probe = @lanes.probe(lane)
     behind = if @lanes.has_taken(lane, 2) { @resting.edges.residuals[lane] } else { probe.residual }
     @resting.edges.residuals[lane] = behind
     is_stuck = (probe.x == @active.limits[lane]) & (not @resting.get(lane).has_room())
-    (not (signed_by(probe.residual, behind) > 0.0)) | is_stuck | @lanes.has_taken(lane, most_steps)
-  })
+    stops[lane] = flag(
+      (not (signed_by(probe.residual, behind) > 0.0))
+        | is_stuck
+        | @lanes.has_taken(lane, most_steps)
+    )
+  }
+
+  @lanes.vacate(stops)
 }
 
 // Moves each active side's edge to its probe, and chooses the next. Vacant lanes come to no harm.

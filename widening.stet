@@ -1,7 +1,8 @@
 // The stage for searches that have met a NaN, run out of room or steps, or gone on for long. Few
 // do, but those can take hundreds of steps, so they wait here until they fill a block.
 import ./closing { Closing }
-import ./lanes { Lane, LaneCount, Lanes, Ticket, capacity, select }
+import ./lane_list { Flags, flag }
+import ./lanes { Lane, LaneCount, Lanes, Ticket, capacity }
 import ./outcome { Outcome }
 import ./problem { Options }
 import ./search { Search, growth, patient_rounds }
@@ -9,15 +10,12 @@ import ./sides { Sides }
 
 // Between steps, each lane has a probe that has been evaluated, but that its search hasn't seen.
 pub type Widening {
-  lanes: Lanes = Lanes {},
+  lanes: Lanes = Lanes.new(),
   active: Sides = Sides {},
   resting: Sides = Sides {},
   is_active_blocked: Flags = [0; capacity],
   is_resting_blocked: Flags = [0; capacity],
 }
-
-// A Bool that's as wide as a float, since a vector loop is slower if its columns differ in width.
-type Flags = [u64; capacity]
 
 pub fn Widening.new() -> Widening { Widening {} }
 
@@ -54,7 +52,8 @@ pub fn Widening.run_until<E>(
 // Records each probe, and chooses the next. A lane that has crossed keeps its probe and its sides,
 // which make up its bracket.
 simd fn Widening.advance(edit self, options: Options) {
-  @lanes.vacant = select(@lanes.count, lane => {
+  var stops: Flags = [0; capacity]
+  for lane in 0..@lanes.span() {
     before = @search(lane)
     probe = @lanes.probe(lane)
     has_crossed = before.is_crossed_by(probe)
@@ -63,8 +62,11 @@ simd fn Widening.advance(edit self, options: Options) {
     after.active.stride *= growth(@lanes.steps(lane) - 1)
     @set_search(lane, if has_crossed { before } else { after })
     @lanes.xs[lane] = if has_crossed { probe.x } else { x }
-    has_crossed | (not after.can_continue()) | @lanes.has_taken(lane, options.max_steps)
-  })
+    stops[lane] =
+      flag(has_crossed | (not after.can_continue()) | @lanes.has_taken(lane, options.max_steps))
+  }
+
+  @lanes.vacate(stops)
 }
 
 simd fn Widening.hurry_blocked_sides(edit self) {
