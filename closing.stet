@@ -11,7 +11,7 @@ import ./problem { Options }
 
 // After a problem has had this many rounds here, every other one halves by rank. That ends it
 // within 128 more.
-const patient_rounds = 16
+pub const patient_rounds = 16
 
 // The problems whose roots are trapped.
 pub type Closing {
@@ -167,7 +167,7 @@ inline fn split(bracket: Bracket, point: Point) -> (Bracket, Point) {
 }
 
 // Chooses where to evaluate next. The bracket's newest end is the one beside the dropped point.
-inline fn next_x(bracket: Bracket, dropped: Point, tolerance: Tolerance) -> F64 {
+pub inline fn next_x(bracket: Bracket, dropped: Point, tolerance: Tolerance) -> F64 {
   // Whatever the function gave, a problem that goes on is evaluated strictly inside its bracket.
   claim if not bracket.is_narrow(tolerance) { bracket.low.x < result < bracket.high.x }
 

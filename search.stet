@@ -142,7 +142,7 @@ pub inline fn Side.hurried_x(self) -> F64 {
 }
 
 // Whether the caller's function may be evaluated at x.
-spec fn allows(problem: Problem, x: F64) -> Bool {
+pub spec fn allows(problem: Problem, x: F64) -> Bool {
   x.is_finite() and problem.low <= x <= problem.high
 }
 
@@ -150,6 +150,17 @@ spec fn Side.is_within(self, problem: Problem) -> Bool {
   allows(problem, @edge.x) and allows(problem, @limit)
 }
 
-spec fn Search.is_within(self, problem: Problem) -> Bool {
+pub spec fn Search.is_within(self, problem: Problem) -> Bool {
   @active.is_within(problem) and @resting.is_within(problem)
+}
+
+pub spec fn Search.has_one_sign(self) -> Bool {
+  (a, b) = (@active.edge.residual, @resting.edge.residual)
+  (a < 0.0 and b < 0.0) or (a > 0.0 and b > 0.0)
+}
+
+// Either the probe is the guess, which both sides start from, or it's a new point.
+pub spec fn Search.expects(self, probe: Point) -> Bool {
+  (identical(@active.edge, probe) and identical(@resting.edge, probe))
+    or (@has_one_sign() and probe.x != @active.edge.x)
 }
