@@ -27,6 +27,10 @@ pub spec data Run {
   probe: Point = Point { x: 0.0, residual: 0.0 },
 }
 
+pub spec fn Run.is_new(self) -> Bool {
+  identical(self, Run { problem: @problem, options: @options })
+}
+
 pub spec fn Run.next(self) -> Move {
   opaque
 

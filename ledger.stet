@@ -1,0 +1,306 @@
+// Accounts for every row: what the function has given for it, and whether it's waiting, in a lane
+// or reported. Only `first_row` and the writing of outcomes are left when the program is built.
+import ./lanes { Lane, capacity }
+import ./model { Run }
+import ./outcome { Outcome }
+import ./problem { Options, Problem }
+import ./seats { Seat, Seats }
+
+pub type Stage = striding | widening | closing
+
+spec type Place = waiting | seated(Stage, Lane) | reported
+
+// Each row has one place, so it can't be lost, run twice or reported twice.
+pub spec type Book {
+  pub readonly problems: List<Problem>,
+  pub readonly options: Options,
+  pub readonly first_row: Int,
+
+  // The rows from `first_row` up to this have been started.
+  pub readonly next_row: Int,
+  pub readonly runs: List<Run>,
+  places: List<Place>,
+  pub readonly striding: Seats,
+  pub readonly widening: Seats,
+  pub readonly closing: Seats,
+}
+
+pub spec fn Book.seats(self, stage: Stage) -> Seats {
+  match stage {
+    :striding => @striding
+    :widening => @widening
+    :closing => @closing
+  }
+}
+
+spec fn Book.with_seats(self, stage: Stage, seats: Seats) -> Book {
+  Book {
+    ..self,
+    striding: if stage is :striding { seats } else { @striding },
+    widening: if stage is :widening { seats } else { @widening },
+    closing: if stage is :closing { seats } else { @closing },
+  }
+}
+
+spec fn Book.balances(self) -> Bool {
+  @runs.size == @problems.size
+    and @places.size == @problems.size
+    and 0 <= @first_row <= @next_row <= @problems.size
+    and are_runs_of(@runs, @problems, @options)
+    and @waits_in_order()
+    and @agrees(:striding)
+    and @agrees(:widening)
+    and @agrees(:closing)
+}
+
+spec fn are_runs_of(runs: [Run], problems: [Problem], options: Options) -> Bool {
+  opaque
+
+  runs.size == problems.size and every row, run in runs {
+    run.is_sound() and identical(run.problem, problems[row]) and identical(run.options, options)
+  }
+}
+
+spec fn Book.waits_in_order(self) -> Bool {
+  opaque
+
+  every row, place in @places {
+    if @first_row <= row < @next_row {
+      place is not :waiting
+    } else {
+      place is :waiting and row < @runs.size and @runs[row].is_new()
+    }
+  }
+}
+
+// A stage's seats and the rows' places say the same.
+spec fn Book.agrees(self, stage: Stage) -> Bool {
+  opaque
+
+  (every lane in 0..capacity {
+    if @seats(stage).get(lane) is some(seat) {
+      0 <= seat.row < min(@places.size, @runs.size)
+        and @places[seat.row] == :seated(stage, lane)
+        and identical(seat.run, @runs[seat.row])
+    }
+  })
+    and every row, place in @places {
+      if place is :seated(at, lane) and at == stage {
+        @seats(stage).get(lane) is some(seat) and seat.row == row
+      }
+    }
+}
+
+// Each row that was reported still has the outcome that its run ended with.
+pub spec fn Book.is_written_in(self, outcomes: [Outcome]) -> Bool {
+  opaque
+
+  every row, place in @places {
+    if place is :reported {
+      row < @runs.size
+        and 0 <= row - @first_row < outcomes.size
+        and @runs[row].ends_with(outcomes[row - @first_row])
+    }
+  }
+}
+
+// It's about the same table.
+pub spec fn Book.continues(self, before: Book) -> Bool {
+  identical(@problems, before.problems)
+    and identical(@options, before.options)
+    and @first_row == before.first_row
+}
+
+// No row was started, and only the seats of the stages from `first` to `last` may have changed.
+pub spec fn Book.differs_only_in(self, before: Book, first: Stage, last: Stage) -> Bool {
+  @continues(before)
+    and @next_row == before.next_row
+    and (first is :striding or identical(@striding, before.striding))
+    and ((first is not :closing and last is not :striding) or identical(@widening, before.widening))
+    and (last is :closing or identical(@closing, before.closing))
+}
+
+// Whatever outcomes were right before still are.
+pub spec fn Book.keeps_reports(self, before: Book) -> Bool {
+  every outcomes: List<Outcome> {
+    if before.is_written_in(outcomes) { @is_written_in(outcomes) }
+  }
+}
+
+pub type Ledger { first_row: Size, pub readonly book: ProofOnly<Book> }
+  claim @book.balances() and @book.first_row == @first_row
+
+// Starts a ledger for the rows from `first_row` on, whose outcome is the first.
+pub inline fn Ledger.new(problems: [Problem], first_row: Size, options: Options) -> Ledger {
+  require first_row <= problems.size
+
+  claim identical(result.book.problems, problems) and identical(result.book.options, options)
+  claim result.book.first_row == first_row and result.book.next_row == first_row
+  claim every run in result.book.runs { run.is_new() }
+  claim result.book.striding.are_empty(),
+    result.book.widening.are_empty(),
+    result.book.closing.are_empty()
+  claim every outcomes: List<Outcome> { result.book.is_written_in(outcomes) }
+
+  spec empty = Seats { all: range_list(0, capacity).map(_ => none) }
+  spec book = Book {
+    problems,
+    options,
+    first_row,
+    next_row: first_row,
+    runs: problems.map(problem => Run { problem, options }),
+    places: problems.map(_ => Place.waiting),
+    striding: empty,
+    widening: empty,
+    closing: empty,
+  }
+
+  Ledger { first_row, book: proof_only(book) }
+}
+
+// Gives the next row a lane in the first stage.
+pub inline fn Ledger.start(edit self, lane: Lane) {
+  spec before = old @book
+  spec row = before.next_row
+
+  proved require row < before.problems.size, not before.striding.has(lane)
+  claim @book.continues(before), @book.next_row == row + 1, identical(@book.runs, before.runs)
+  claim identical(@book.striding, before.striding.with_seat(lane, Seat {
+    row,
+    run: before.runs[row],
+  }))
+
+  claim identical(@book.widening, before.widening), identical(@book.closing, before.closing)
+  claim @book.keeps_reports(before)
+
+  @book = proof_only(
+    Book {
+      ..before,
+      next_row: row + 1,
+      places: before.places.with_item_at(row, :seated(:striding, lane)),
+      striding: before.striding.with_seat(lane, Seat { row, run: before.runs[row] }),
+    }
+  )
+}
+
+// Writes the outcome of the next row, which needs no lane.
+pub inline fn Ledger.refuse(edit self, row: Size, outcome: Outcome, edit outcomes: [Outcome]) {
+  spec before = old @book
+
+  proved require row == before.next_row, row < before.runs.size, before.runs[row].ends_with(outcome)
+  proved require before.is_written_in(outcomes)
+  claim @book.continues(before), @book.next_row == row + 1, identical(@book.runs, before.runs)
+  claim identical(@book.striding, before.striding)
+  claim identical(@book.widening, before.widening), identical(@book.closing, before.closing)
+  claim @book.is_written_in(outcomes)
+
+  outcomes[row - @first_row] = outcome
+  @book = proof_only(
+    Book { ..before, next_row: row + 1, places: before.places.with_item_at(row, :reported) }
+  )
+}
+
+// Moves a problem to a lane that has none, in the same stage or another.
+pub inline fn Ledger.move(edit self, from: Stage, lane: Lane, to: Stage, vacancy: Lane) {
+  spec before = old @book
+  spec seat = before.seats(from).get(lane)
+  spec left = before.with_seats(from, before.seats(from).with_seat(lane, none))
+  spec moved = left.with_seats(to, left.seats(to).with_seat(vacancy, seat))
+
+  proved require seat is not none, not before.seats(to).has(vacancy)
+  claim identical(@book, Book { ..moved, places: @book.places })
+  claim @book.keeps_reports(before)
+
+  spec places = before.places.with_item_at((seat else never).row, :seated(to, vacancy))
+  @book = proof_only(Book { ..moved, places })
+}
+
+// Notes the values that the function has given for a stage's problems.
+pub inline fn Ledger.record(edit self, stage: Stage, values: [F64]) {
+  spec before = old @book
+
+  proved require every lane in 0..capacity {
+    if before.seats(stage).get(lane) is some(seat) {
+      lane < values.size and not seat.run.has_stopped()
+    }
+  }
+
+  claim @book.differs_only_in(before, stage, stage), @book.keeps_reports(before)
+  claim @book.seats(stage).follow(before.seats(stage), values)
+  claim every row, run in @book.runs {
+    identical(run, before.runs[row]) or any lane in 0..capacity {
+      identical(@book.seats(stage).get(lane), some(Seat { row, run }))
+    }
+  }
+
+  spec runs = range_list(0, before.runs.size).map(row => before.run_after(row, stage, values))
+  spec all = before.seats(stage).all.map(held => reseated(held, runs))
+  prove every row in 0..runs.size { runs[row].is_sound() } by { before.runs[row].stays_sound() }
+  @book = proof_only(Book { ..before.with_seats(stage, Seats { all }), runs })
+}
+
+spec fn Book.run_after(self, row: Int, stage: Stage, values: [F64]) -> Run {
+  require 0 <= row < @runs.size, row < @places.size
+
+  if @places[row] is :seated(at, lane) and at == stage and lane < values.size {
+    @runs[row].given_value(values[lane])
+  } else {
+    @runs[row]
+  }
+}
+
+spec fn reseated(held: Seat?, runs: [Run]) -> Seat? {
+  row = (try held).row
+  if 0 <= row < runs.size { Seat { row, run: runs[row] } } else { none }
+}
+
+// Writes the outcome of a lane's problem, which then has no lane.
+pub inline fn Ledger.report(
+  edit self,
+  stage: Stage,
+  lane: Lane,
+  row: Size,
+  outcome: Outcome,
+  edit outcomes: [Outcome],
+) {
+  spec before = old @book
+
+  // It's that row's own outcome, and the row hasn't been reported already.
+  proved require before.seats(stage).get(lane) is some(seat)
+    and seat.row == row
+    and seat.run.ends_with(outcome)
+  proved require before.is_written_in(outcomes)
+  claim @book.differs_only_in(before, stage, stage), identical(@book.runs, before.runs)
+  claim identical(@book.seats(stage), before.seats(stage).with_seat(lane, none))
+  claim @book.is_written_in(outcomes)
+
+  outcomes[row - @first_row] = outcome
+  spec left = before.with_seats(stage, before.seats(stage).with_seat(lane, none))
+  @book = proof_only(Book { ..left, places: before.places.with_item_at(row, :reported) })
+}
+
+// What a stage may assume of its seats.
+pub proof fn Ledger.has_sound_seats(self, stage: Stage) {
+  claim @book.seats(stage).are_sound(@book.options), @book.seats(stage).are_from(@book.problems)
+}
+
+pub proof fn Ledger.next_row_is_new(self) {
+  spec row = @book.next_row
+
+  require row < @book.problems.size
+
+  claim identical(@book.runs[row], Run { problem: @book.problems[row], options: @book.options })
+}
+
+// Once no lane has a problem, every row that was started has its outcome.
+pub proof fn Ledger.is_complete(self, outcomes: [Outcome], row: Int) {
+  spec run = @book.runs[row]
+
+  require @book.striding.are_empty(), @book.widening.are_empty(), @book.closing.are_empty()
+  require @book.is_written_in(outcomes), @book.first_row <= row < @book.next_row
+
+  claim row - @book.first_row < outcomes.size and run.ends_with(outcomes[row - @book.first_row])
+  claim run.is_sound(),
+    identical(run.problem, @book.problems[row]),
+    identical(run.options, @book.options)
+}
