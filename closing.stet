@@ -1,13 +1,17 @@
 // Closes in on a bracketed root, by Chandrupatla's method: inverse quadratic interpolation where
 // the last three points show that it's safe, and halving elsewhere.
+part proofs/closing
+
 import ./bracket {
-  Bracket, Point, Tolerance, greater, is_between, kept_inside, lesser, may_be_narrow, middle,
-  middle_by_rank, signed_by,
+  Bracket, Point, Tolerance, are_close, greater, is_between, kept_inside, lesser, may_be_narrow,
+  middle, middle_by_rank, signed_by,
 }
 import ./lane_list { Flags, LaneList, flag }
 import ./lanes { Lane, LaneCount, Lanes, Points, Ticket, capacity }
+import ./model { Move, Run }
 import ./outcome { Outcome }
 import ./problem { Options }
+import ./seats { Seats }
 
 // After a problem has had this many rounds here, every other one halves by rank. That ends it
 // within 128 more.
@@ -73,7 +77,7 @@ pub fn Closing.run_until<E>(
   if @lanes.running() <= left { return }
   for _ in 0..options.max_steps {
     @close_gaps()
-    @choose(options.tolerance)
+    @choose(options)
     @lanes.evaluate(function)
     @cut(options)
     @retire(options, edit outcomes)
@@ -83,15 +87,37 @@ pub fn Closing.run_until<E>(
   panic("a problem ran past max_steps")
 }
 
-simd fn Closing.choose(edit self, tolerance: Tolerance) {
+simd fn Closing.choose(edit self, options: Options) {
+  claim @lanes.vacant.size == old @lanes.vacant.size
+  claim every seats: Seats {
+    if (old self).holds(seats) and seats.are_sound(options) { @has_chosen(seats) }
+  }
+
   var hurries: Flags = [0; capacity]
   for lane in 0..@lanes.span() {
-    @lanes.xs[lane] = next_x(@bracket(lane), @dropped.get(lane), tolerance)
+    invariant every done in 0..lane {
+      identical(@lanes.xs[done], next_x(@bracket(done), @dropped.get(done), options.tolerance))
+        and (hurries[done] != 0) == (@hurry_at[done] == @lanes.round)
+    }
+
+    @lanes.xs[lane] = next_x(@bracket(lane), @dropped.get(lane), options.tolerance)
     hurries[lane] = flag(@hurry_at[lane] == @lanes.round)
   }
 
   var hurried = LaneList.flagged(hurries, @lanes.count)
+  spec unhurried = self
   while hurried.pop() is some(lane) {
+    invariant every other in 0..@lanes.count {
+      if hurries[other] != 0 and not hurried.has(other) {
+        identical(@lanes.xs[other], middle_by_rank(@bracket(other).low.x, @bracket(other).high.x))
+          and @wait(other) == 2
+      } else {
+        identical(@lanes.xs[other], unhurried.lanes.xs[other])
+          and @hurry_at[other] == unhurried.hurry_at[other]
+          and hurried.has(other) == (hurries[other] != 0)
+      }
+    }
+
     bracket = @bracket(lane)
     @lanes.xs[lane] = middle_by_rank(bracket.low.x, bracket.high.x)
     @hurry_at[lane] += 2
@@ -100,8 +126,23 @@ simd fn Closing.choose(edit self, tolerance: Tolerance) {
 
 // Cuts each bracket at its newest point, and vacates the lanes that may have stopped.
 simd fn Closing.cut(edit self, options: Options) {
+  claim every seats: Seats {
+    if (old self).has_evaluated(seats) and seats.are_sound(options) {
+      @lanes.all_hold(seats) and @has_cut(seats)
+    }
+  }
+
   var stops: Flags = [0; capacity]
   for lane in 0..@lanes.span() {
+    invariant every done in 0..lane {
+      is_cut((old self).bracket(done), @lanes.probe(done), @bracket(done), @dropped.get(done))
+    }
+
+    invariant every done in 0..lane { stops[done] != 0 or @can_go_on(done, options) }
+    invariant every later in lane..capacity {
+      identical(@bracket(later), (old self).bracket(later))
+    }
+
     newest = @lanes.probe(lane)
     (after, dropped) = split(@bracket(lane), newest)
     @set_bracket(lane, after)

@@ -6,6 +6,7 @@
 import ./bracket { Point }
 import ./lane_list { Flags, LaneList }
 import ./problem { StepLimit }
+import ./seats { Seat, Seats }
 
 // At this size, the two busy stages fit in the first-level cache together. It isn't a power of two,
 // or one lane's items would compete for the same few sets of that cache. A LaneList needs a
@@ -43,7 +44,7 @@ pub type Lanes {
   // How many blocks this stage has evaluated. A problem has taken `round - start` steps, so no
   // column has to be updated to count them.
   pub readonly round: Size = 0,
-  starts: [Int; capacity] = [0; capacity],
+  pub readonly starts: [Int; capacity] = [0; capacity],
   rows: [Size; capacity] = [0; capacity],
   targets: Column = [0.0; capacity],
 
@@ -154,4 +155,46 @@ pub fn Lanes.evaluate<E>(edit self, function: fn([Size], [F64], edit [F64]) fail
 // If the function skips an item, that mustn't be taken for a value left by another problem.
 simd fn Lanes.clear_values(edit self) {
   for edit value in @values { value = F64.nan() }
+}
+
+pub spec fn Ticket.is_for(self, seat: Seat) -> Bool {
+  @row == seat.row and identical(@target, seat.run.problem.target) and @steps == seat.run.steps
+}
+
+// Each seat's lane has its row, its target and its count of steps.
+pub spec fn Lanes.have_tickets(self, seats: Seats) -> Bool {
+  every lane in 0..capacity {
+    if seats.get(lane) is some(seat) {
+      @rows[lane] == seat.row
+        and identical(@targets[lane], seat.run.problem.target)
+        and @round - @starts[lane] == seat.run.steps
+    }
+  }
+}
+
+// The running lanes have just these problems.
+pub spec fn Lanes.hold(self, seats: Seats) -> Bool {
+  @have_tickets(seats) and every lane in 0..capacity { seats.has(lane) == @is_running(lane) }
+}
+
+// The same of all the lanes, since the problems of any that were just vacated haven't left yet.
+pub spec fn Lanes.all_hold(self, seats: Seats) -> Bool {
+  @have_tickets(seats) and every lane in 0..capacity { seats.has(lane) == (lane < @count) }
+}
+
+// Each problem is about to be evaluated where the model would evaluate it.
+pub spec fn Lanes.ask_for(self, seats: Seats) -> Bool {
+  every lane in 0..capacity {
+    if seats.get(lane) is some(seat) {
+      not seat.run.has_stopped() and identical(@xs[lane], seat.run.next_x())
+    }
+  }
+}
+
+pub spec fn Lanes.have_probes(self, seats: Seats) -> Bool {
+  every lane in 0..capacity {
+    if seats.get(lane) is some(seat) {
+      seat.run.steps > 0 and identical(@probe(lane), seat.run.probe)
+    }
+  }
 }

@@ -1,0 +1,101 @@
+// How the closing stage's lanes match the model, at each point in a round.
+part of closing
+
+spec fn Closing.wait(self, lane: Lane) -> Int { @hurry_at[lane] - @lanes.round }
+
+spec fn Closing.move(self, lane: Lane) -> Move {
+  :close(@bracket(lane), @dropped.get(lane), @wait(lane))
+}
+
+// Between rounds, each running lane has its problem's next move.
+pub spec fn Closing.holds(self, seats: Seats) -> Bool {
+  opaque
+
+  @lanes.hold(seats) and every lane in 0..capacity {
+    if seats.get(lane) is some(seat) { identical(seat.run.next(), @move(lane)) }
+  }
+}
+
+spec fn Closing.has_chosen(self, seats: Seats) -> Bool {
+  opaque
+
+  @lanes.hold(seats) and @lanes.ask_for(seats) and every lane in 0..capacity {
+    if seats.get(lane) is some(seat) {
+      is_probing(seat.run.next(), @bracket(lane), @wait(lane) - 1)
+    }
+  }
+}
+
+spec fn Closing.has_evaluated(self, seats: Seats) -> Bool {
+  opaque
+
+  @lanes.all_hold(seats) and @lanes.have_probes(seats) and every lane in 0..capacity {
+    if seats.get(lane) is some(seat) { is_probing(seat.run.latest, @bracket(lane), @wait(lane)) }
+  }
+}
+
+spec fn Closing.has_cut(self, seats: Seats) -> Bool {
+  opaque
+
+  @lanes.have_tickets(seats) and @lanes.have_probes(seats) and every lane in 0..capacity {
+    if seats.get(lane) is some(seat) {
+      is_left_with(seat.run, @bracket(lane), @dropped.get(lane), @wait(lane))
+        and (@lanes.vacant.has(lane) or identical(seat.run.next(), @move(lane)))
+    }
+  }
+}
+
+// The move probes this bracket, and leaves this many rounds until one that hurries.
+spec fn is_probing(move: Move, bracket: Bracket, next_wait: Int) -> Bool {
+  opaque
+
+  move is :close(ends, _, wait)
+    and identical(ends, bracket)
+    and next_wait == if wait == 0 { 1 } else { wait - 1 }
+}
+
+spec fn is_cut(before: Bracket, probe: Point, after: Bracket, dropped: Point) -> Bool {
+  opaque
+
+  identical((after, dropped), split(before, probe))
+}
+
+spec fn Closing.can_go_on(self, lane: Lane, options: Options) -> Bool {
+  (low, high) = (@bracket(lane).low.x, @bracket(lane).high.x)
+  not (low <= high and are_close(low, high, options.tolerance))
+    and not @lanes.probe(lane).residual.is_nan()
+    and @lanes.round - @lanes.starts[lane] < options.max_steps
+}
+
+// The run's latest probe has left it this bracket.
+spec fn is_left_with(run: Run, ends: Bracket, dropped: Point, wait: Int) -> Bool {
+  opaque
+
+  if ends.low.residual == 0.0 {
+    ends.low.x.is_finite()
+      and identical(run.next(), Move.stop(:exact, Bracket { low: ends.low, high: ends.low }))
+  } else {
+    run.problem.target.is_finite() and identical(run.next(), run.trapped(ends, dropped, wait))
+  }
+}
+
+proof fn cut_is_the_models(
+  run: Run,
+  before: Bracket,
+  wait: Int,
+  probe: Point,
+  after: Bracket,
+  dropped: Point,
+) {
+  about is_probing(run.latest, before, wait), is_cut(before, probe, after, dropped), run.is_sound()
+
+  require run.is_sound(), run.steps > 0, identical(probe, run.probe)
+  require is_probing(run.latest, before, wait), is_cut(before, probe, after, dropped)
+
+  claim is_left_with(run, after, dropped, wait)
+  claim after.low.x <= after.high.x
+  claim are_close(after.low.x, after.high.x, run.options.tolerance)
+    or identical(run.next(), run.trapped(after, dropped, wait))
+
+  run.latest.stays_in_range(run.problem, run.options)
+}
