@@ -8,7 +8,7 @@ import ./bracket {
 }
 import ./lane_list { Flags, LaneList, flag }
 import ./lanes { Lane, LaneCount, Lanes, Points, Ticket, capacity }
-import ./model { Move, Run }
+import ./model { Move, Run, stop_at }
 import ./outcome { Outcome }
 import ./problem { Options }
 import ./seats { Seats }

@@ -17,6 +17,8 @@ pub spec type Move =
   | close(Bracket, Point, Int)
   | stop(Status, Bracket?)
 
+pub spec fn stop_at(root: Point) -> Move { :stop(:exact, Bracket { low: root, high: root }) }
+
 // A problem after some steps. If there were any, the latest made the move `latest`, and found
 // `probe`.
 pub spec data Run {
@@ -38,7 +40,7 @@ pub spec fn Run.next(self) -> Move {
     return if @problem.refusal() is some(status) { :stop(status, none) } else { :guess }
   }
 
-  if @probe.residual == 0.0 { return :stop(:exact, Bracket { low: @probe, high: @probe }) }
+  if @probe.residual == 0.0 { return stop_at(@probe) }
   match @latest {
     :guess => @widened(Search.new(@problem, @probe.residual, first_stride(@problem)))
     :widen(sought, _) => @widened(sought)
@@ -47,6 +49,17 @@ pub spec fn Run.next(self) -> Move {
       @trapped(ends.cut_at(@probe), dropped, if wait == 0 { 1 } else { wait - 1 })
     }
     :stop(_, _) => @latest
+  }
+}
+
+// Whether the latest probe was made for this search.
+pub spec fn Run.is_searching(self, sought: Search) -> Bool {
+  opaque
+
+  match @latest {
+    :guess => identical(sought, Search.new(@problem, @probe.residual, first_stride(@problem)))
+    :widen(moved, _) => identical(sought, moved)
+    else => false
   }
 }
 
@@ -76,6 +89,12 @@ pub spec fn Run.trapped(self, ends: Bracket, dropped: Point, wait: Int) -> Move 
   if @probe.residual.is_nan() { return :stop(:not_a_number, ends) }
   if @steps >= @options.max_steps { return :stop(:out_of_steps, ends) }
   :close(ends, dropped, wait)
+}
+
+// The latest probe has crossed the target, just beyond `near`.
+pub spec fn Run.has_crossed(self, behind: Point, near: Point) -> Bool {
+  ends = Bracket.between(near, @probe)
+  ends.straddles() and identical(@next(), @trapped(ends, behind, closing.patient_rounds))
 }
 
 // Where a move evaluates the function.
@@ -185,4 +204,13 @@ proof fn Run.widens_soundly(self, sought: Search) {
   require @probe.residual != 0.0, sought.expects(@probe)
   claim @widened(sought).is_sound(@problem, @options)
   claim @widened(sought) is :stop(_, _) or @steps < @options.max_steps
+}
+
+pub proof fn Run.goes_on_from(self, sought: Search) {
+  about @is_searching(sought)
+
+  require @is_sound(), @steps > 0, @is_searching(sought)
+
+  claim sought.expects(@probe), @probe.x.is_finite(), @steps <= @options.max_steps
+  claim identical(@next(), if @probe.residual == 0.0 { stop_at(@probe) } else { @widened(sought) })
 }

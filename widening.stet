@@ -1,11 +1,16 @@
 // The stage for searches that have met a NaN, run out of room or steps, or gone on for long. Few
 // do, but those can take hundreds of steps, so they wait here until they fill a block.
+part proofs/widening
+
+import ./bracket { Point }
 import ./closing { Closing }
 import ./lane_list { Flags, flag }
 import ./lanes { Lane, LaneCount, Lanes, Ticket, capacity }
+import ./model { Move, Run, stop_at }
 import ./outcome { Outcome }
 import ./problem { Options }
 import ./search { Search, growth, patient_rounds }
+import ./seats { Seats }
 import ./sides { Sides }
 
 // Between steps, each lane has a probe that has been evaluated, but that its search hasn't seen.
@@ -52,8 +57,19 @@ pub fn Widening.run_until<E>(
 // Records each probe, and chooses the next. A lane that has crossed keeps its probe and its sides,
 // which make up its bracket.
 simd fn Widening.advance(edit self, options: Options) {
+  claim every seats: Seats {
+    if (old self).holds(seats) and seats.are_sound(options) {
+      @lanes.all_hold(seats) and @has_advanced(seats)
+    }
+  }
+
   var stops: Flags = [0; capacity]
   for lane in 0..@lanes.span() {
+    invariant every later in lane..capacity { identical(@state(later), (old self).state(later)) }
+    invariant every done in 0..lane {
+      advances((old self).state(done), options, @state(done), stops[done] != 0)
+    }
+
     before = @search(lane)
     probe = @lanes.probe(lane)
     has_crossed = before.is_crossed_by(probe)
@@ -70,7 +86,16 @@ simd fn Widening.advance(edit self, options: Options) {
 }
 
 simd fn Widening.hurry_blocked_sides(edit self) {
+  claim every seats: Seats {
+    if (old self).has_chosen(seats, false) { @has_chosen(seats, true) }
+  }
+
   for lane in 0..@lanes.count {
+    invariant every later in lane..capacity { identical(@lanes.xs[later], old @lanes.xs[later]) }
+    invariant every done in 0..lane {
+      identical(@lanes.xs[done], (old self).state(done).hurried_x())
+    }
+
     side = @search(lane).active
     is_hurried = side.is_blocked & @lanes.has_taken(lane, patient_rounds + 1)
     @lanes.xs[lane] = if is_hurried { side.hurried_x() } else { @lanes.xs[lane] }
@@ -102,8 +127,8 @@ fn Widening.retire<E>(
 
 inline fn Widening.search(self, lane: Lane) -> Search {
   Search {
-    active: @active.get(lane, @is_active_blocked[lane] != 0),
-    resting: @resting.get(lane, @is_resting_blocked[lane] != 0),
+    active: @active.get(lane, @is_active_blocked[lane] == 1),
+    resting: @resting.get(lane, @is_resting_blocked[lane] == 1),
   }
 }
 

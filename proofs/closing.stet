@@ -72,8 +72,7 @@ spec fn is_left_with(run: Run, ends: Bracket, dropped: Point, wait: Int) -> Bool
   opaque
 
   if ends.low.residual == 0.0 {
-    ends.low.x.is_finite()
-      and identical(run.next(), Move.stop(:exact, Bracket { low: ends.low, high: ends.low }))
+    ends.low.x.is_finite() and identical(run.next(), stop_at(ends.low))
   } else {
     run.problem.target.is_finite() and identical(run.next(), run.trapped(ends, dropped, wait))
   }

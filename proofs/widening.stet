@@ -1,0 +1,100 @@
+// How the widening stage's lanes match the model, at each point in a round.
+part of widening
+
+spec data State { search: Search, probe: Point, steps: Int }
+
+spec fn Widening.state(self, lane: Lane) -> State {
+  State {
+    search: @search(lane),
+    probe: @lanes.probe(lane),
+    steps: @lanes.round - @lanes.starts[lane],
+  }
+}
+
+// Between rounds, no lane is vacant, and each has a probe that its search hasn't seen.
+pub spec fn Widening.holds(self, seats: Seats) -> Bool {
+  opaque
+
+  @lanes.vacant.size == 0 and @lanes.all_hold(seats) and every lane in 0..capacity {
+    if seats.get(lane) is some(seat) { @state(lane).has_probed(seat.run) }
+  }
+}
+
+spec fn Widening.has_advanced(self, seats: Seats) -> Bool {
+  opaque
+
+  @lanes.have_tickets(seats) and every lane in 0..capacity {
+    if seats.get(lane) is some(seat) {
+      if @lanes.vacant.has(lane) {
+        @state(lane).is_leaving(seat.run)
+      } else {
+        @state(lane).will_probe(seat.run, false)
+      }
+    }
+  }
+}
+
+spec fn Widening.has_chosen(self, seats: Seats, has_hurried: Bool) -> Bool {
+  opaque
+
+  @lanes.hold(seats) and every lane in 0..capacity {
+    if seats.get(lane) is some(seat) { @state(lane).will_probe(seat.run, has_hurried) }
+  }
+}
+
+spec fn State.has_probed(self, run: Run) -> Bool {
+  run.steps > 0 and identical(@probe, run.probe) and run.is_searching(@search)
+}
+
+spec fn State.will_probe(self, run: Run, has_hurried: Bool) -> Bool {
+  opaque
+
+  identical(run.next(), Move.widen(@search, if has_hurried { @probe.x } else { @hurried_x() }))
+}
+
+spec fn State.hurried_x(self) -> F64 {
+  side = @search.active
+  if side.is_blocked and @steps > patient_rounds { side.hurried_x() } else { @probe.x }
+}
+
+spec fn State.is_leaving(self, run: Run) -> Bool {
+  opaque
+
+  if @probe.residual == 0.0 {
+    identical(run.next(), stop_at(@probe))
+  } else if @search.is_crossed_by(@probe) {
+    identical(@probe, run.probe) and run.has_crossed(@search.resting.edge, @search.active.edge)
+  } else {
+    identical(run.next(), Move.stop(@search.failure(), none))
+  }
+}
+
+// What `advance` does to one lane.
+spec fn advances(before: State, options: Options, after: State, stops: Bool) -> Bool {
+  opaque
+
+  if before.search.is_crossed_by(before.probe) { return stops and identical(after, before) }
+  if not (0 < before.steps <= options.max_steps) { return true }
+  var moved = before.search.after(before.probe)
+  probe = Point { x: moved.active.next_x(), residual: before.probe.residual }
+  moved.active.stride *= growth(before.steps - 1)
+  identical(after, State { search: moved, probe, steps: before.steps })
+    and stops == (not moved.can_continue() or before.steps == options.max_steps)
+}
+
+proof fn advance_is_the_models(
+  run: Run,
+  before: State,
+  options: Options,
+  after: State,
+  stops: Bool,
+) {
+  about advances(before, options, after, stops), run.is_sound()
+
+  require run.is_sound(), identical(run.options, options), run.steps == before.steps
+  require before.has_probed(run), advances(before, options, after, stops)
+
+  claim if stops { after.is_leaving(run) } else { after.will_probe(run, false) }
+
+  run.goes_on_from(before.search)
+}
