@@ -2,13 +2,17 @@
 // the function gives numbers, and the stride only doubles. Most searches cross their target here,
 // and go straight to the closing stage. The few others are left to the widening stage, whose vector
 // code has to do about twice as much.
-import ./bracket { signed_by }
+part proofs/striding
+
+import ./bracket { Point, signed_by }
 import ./closing { Closing }
 import ./lane_list { Flags, flag }
 import ./lanes { Lane, LaneCount, Lanes, Ticket, capacity }
+import ./model { Move, Run, stop_at }
 import ./outcome { Outcome }
-import ./problem { Options, Problem, StepLimit }
+import ./problem { Options, Problem }
 import ./search { Search, first_stride, growth, patient_rounds }
+import ./seats { Seats }
 import ./sides { Sides }
 import ./widening { Widening }
 
@@ -88,7 +92,7 @@ fn Striding.step<E>(
 ) fails E {
   while @lanes.close_gap() is some((gap, last)) { @set_search(gap, @search(last)) }
   @lanes.evaluate(function)
-  @judge(min(options.max_steps, patient_rounds + 1))
+  @judge(options)
   for place in 0..@lanes.vacant.size {
     lane = @lanes.vacant.at(place)
     (ticket, probe) = (@lanes.ticket(lane), @lanes.probe(lane))
@@ -114,9 +118,21 @@ fn Striding.step<E>(
 
 // Vacates every lane but those whose probe has the guess's sign, and that have somewhere to go
 // next.
-simd fn Striding.judge(edit self, most_steps: StepLimit) {
+simd fn Striding.judge(edit self, options: Options) {
+  claim every seats: Seats {
+    if (old self).has_evaluated(seats) and seats.are_sound(options) {
+      @lanes.all_hold(seats) and @has_judged(seats)
+    }
+  }
+
+  most_steps = min(options.max_steps, patient_rounds + 1)
   var stops: Flags = [0; capacity]
   for lane in 0..@lanes.span() {
+    invariant every later in lane..capacity { identical(@state(later), (old self).state(later)) }
+    invariant every done in 0..lane {
+      judges((old self).state(done), options, @state(done), stops[done] != 0)
+    }
+
     probe = @lanes.probe(lane)
     behind = if @lanes.has_taken(lane, 2) { @resting.edges.residuals[lane] } else { probe.residual }
     @resting.edges.residuals[lane] = behind
@@ -133,7 +149,16 @@ simd fn Striding.judge(edit self, most_steps: StepLimit) {
 
 // Moves each active side's edge to its probe, and chooses the next. Vacant lanes come to no harm.
 simd fn Striding.choose(edit self) {
+  claim every seats: Seats {
+    if (old self).has_judged(seats) and (old @lanes).hold(seats) { @holds(seats) }
+  }
+
   for lane in 0..@lanes.count {
+    invariant every later in lane..capacity { identical(@state(later), (old self).state(later)) }
+    invariant every done in 0..lane {
+      identical(Move.widen(@search(done), @lanes.xs[done]), (old self).state(done).stride())
+    }
+
     var search = @search(lane)
     search.active.edge = @lanes.probe(lane)
     search = search.with_next_side()
