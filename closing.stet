@@ -8,6 +8,7 @@ import ./bracket {
 }
 import ./lane_list { Flags, LaneList, flag }
 import ./lanes { Lane, LaneCount, Lanes, Points, Ticket, capacity }
+import ./ledger { Book, Ledger, Stage }
 import ./model { Move, Run, stop_at }
 import ./outcome { Outcome }
 import ./problem { Options }
@@ -39,20 +40,34 @@ pub inline fn Closing.is_full(self) -> Bool { @lanes.is_full() }
 // another point with `near`'s sign, on the far side of it, or else `near` again.
 pub inline fn Closing.add(
   edit self,
+  from: Stage,
+  from_lane: Lane,
   ticket: Ticket,
   behind: Point,
   near: Point,
   across: Point,
   options: Options,
+  edit ledger: Ledger,
   edit outcomes: [Outcome],
 ) {
-  require not @is_full()
+  spec before = old ledger.book
 
+  require not @is_full()
+  proved require from is not :closing, @holds(before.closing), before.is_for(options, outcomes)
+  proved require before.seats(from).get(from_lane) is some(seat)
+    and ticket.is_for(seat)
+    and identical(across, seat.run.probe)
+    and seat.run.has_crossed(behind, near)
+  claim @holds(ledger.book.closing), ledger.book.is_written_in(outcomes)
+  claim ledger.book.has_passed_on(before, from, from_lane, :closing)
+
+  proof ledger.has_sound_seats(from)
   (low, high) = (lesser(near.x, across.x), greater(near.x, across.x))
   if ticket.steps >= options.max_steps or may_be_narrow(low, high, options.tolerance) {
     bracket = Bracket.between(near, across)
     if ticket.steps >= options.max_steps or bracket.is_narrow(options.tolerance) {
-      outcomes[ticket.row] = Outcome.bracketed(bracket, false, ticket.steps, options.tolerance)
+      outcome = Outcome.bracketed(bracket, false, ticket.steps, options.tolerance)
+      ledger.report(from, from_lane, ticket.row, outcome, edit outcomes)
       return
     }
   }
@@ -64,6 +79,7 @@ pub inline fn Closing.add(
   @ends.set(lane + capacity - offset, across)
   @dropped.set(lane, behind)
   @hurry_at[lane] = @lanes.round + patient_rounds
+  ledger.move(from, from_lane, :closing, lane)
 }
 
 // Takes steps until at most `left` problems are running, and writes the outcome of each that stops.
@@ -72,15 +88,27 @@ pub fn Closing.run_until<E>(
   left: LaneCount,
   function: fn([Size], [F64], edit [F64]) fails E,
   options: Options,
+  edit ledger: Ledger,
   edit outcomes: [Outcome],
 ) fails E {
+  spec before = old ledger.book
+
+  proved require @holds(before.closing), before.is_for(options, outcomes)
+  claim if succeeds { @has_run(before, ledger.book, outcomes) }
+  claim if succeeds and left == 0 { ledger.book.closing.are_empty() }
+
   if @lanes.running() <= left { return }
   for _ in 0..options.max_steps {
-    @close_gaps()
+    invariant @has_run(before, ledger.book, outcomes)
+
+    @close_gaps(edit ledger)
+    proof ledger.has_sound_seats(:closing)
     @choose(options)
-    @lanes.evaluate(function)
+    @lanes.evaluate(function, :closing, edit ledger)
+    proof ledger.has_sound_seats(:closing)
+    prove @has_evaluated(ledger.book.closing)
     @cut(options)
-    @retire(options, edit outcomes)
+    @retire(options, edit ledger, edit outcomes)
     if @lanes.running() <= left { return }
   }
 
@@ -159,28 +187,74 @@ simd fn Closing.cut(edit self, options: Options) {
 
 // Writes the outcome of each vacated lane. About half are exact roots, at random, so those are set
 // apart first, to make the branches easy to predict.
-fn Closing.retire(edit self, options: Options, edit outcomes: [Outcome]) {
+fn Closing.retire(edit self, options: Options, edit ledger: Ledger, edit outcomes: [Outcome]) {
+  spec before = old ledger.book
+
+  proved require @lanes.all_hold(before.closing),
+    @has_cut(before.closing),
+    before.is_for(options, outcomes)
+  claim @has_run(before, ledger.book, outcomes), identical(ledger.book.runs, before.runs)
+
   var (exact, others) = @lanes.vacant.partition(lane => @ends.residuals[lane] == 0.0)
   while exact.pop() is some(lane) {
+    invariant ledger.book.has_reported(before, :closing, outcomes), @has_cut(ledger.book.closing)
+    invariant every other in 0..capacity {
+      if exact.has(other) { @lanes.vacant.has(other) and @ends.residuals[other] == 0.0 }
+    }
+
+    invariant every other in 0..capacity {
+      ledger.book.closing.has(other)
+        == (@lanes.is_running(other) or exact.has(other) or others.has(other))
+    }
+
     ticket = @lanes.ticket(lane)
-    outcomes[ticket.row] = Outcome.exact(@ends.get(lane), ticket.steps)
+    ledger.report(
+      :closing,
+      lane,
+      ticket.row,
+      Outcome.exact(@ends.get(lane), ticket.steps),
+      edit outcomes,
+    )
   }
 
   while others.pop() is some(lane) {
+    invariant ledger.book.has_reported(before, :closing, outcomes), @has_cut(ledger.book.closing)
+    invariant every other in 0..capacity {
+      if others.has(other) { @lanes.vacant.has(other) and @ends.residuals[other] != 0.0 }
+    }
+
+    invariant every other in 0..capacity {
+      ledger.book.closing.has(other) == (@lanes.is_running(other) or others.has(other))
+    }
+
+    proof ledger.has_sound_seats(:closing)
     ticket = @lanes.ticket(lane)
     met_nan = @lanes.values[lane].is_nan()
     outcome = Outcome.bracketed(@bracket(lane), met_nan, ticket.steps, options.tolerance)
+    spec run = (ledger.book.closing.get(lane) else never).run
+    prove is_left_with(run, @bracket(lane), @dropped.get(lane), @wait(lane))
+    prove identical(run.options, options),
+      run.steps == ticket.steps,
+      identical(run.probe, @lanes.probe(lane))
+    prove met_nan == run.probe.residual.is_nan()
+    proof outcome_is_the_models(run, @bracket(lane), @dropped.get(lane), @wait(lane), outcome)
     if outcome.status is :out_of_steps and ticket.steps < options.max_steps {
       // It passed the quick test, but isn't quite narrow.
       @lanes.resume(lane)
     } else {
-      outcomes[ticket.row] = outcome
+      ledger.report(:closing, lane, ticket.row, outcome, edit outcomes)
     }
   }
 }
 
-fn Closing.close_gaps(edit self) {
-  while @lanes.close_gap() is some((gap, last)) {
+fn Closing.close_gaps(edit self, edit ledger: Ledger) {
+  proved require @holds(ledger.book.closing)
+  claim @holds(ledger.book.closing), ledger.book.only_reseats(old ledger.book, :closing)
+  claim @lanes.vacant.size == 0
+
+  while @lanes.close_gap(:closing, edit ledger) is some((gap, last)) {
+    invariant @holds(ledger.book.closing), ledger.book.only_reseats(old ledger.book, :closing)
+
     @set_bracket(gap, @bracket(last))
     @dropped.set(gap, @dropped.get(last))
     @hurry_at[gap] = @hurry_at[last]

@@ -44,7 +44,7 @@ fn close(
   curve: fn(F64) -> F64,
   options: Options = Options {},
 ) -> List<Outcome> {
-  var closing = Closing.new()
+  var closing = Closing.new(), ledger = Ledger.new([], 0, options)
   var outcomes = List.filled(targets.size, Outcome.unbracketed(:out_of_steps, 0))
   for row, target in targets {
     (near, across) = (point(low, curve(low) - target), point(high, curve(high) - target))
@@ -52,15 +52,27 @@ fn close(
       capacity - 1,
       (_, xs, edit values) => values.copy_from(xs.map(curve)),
       options,
+      edit ledger,
       edit outcomes,
     )
-    closing.add(Ticket { row, target, steps: 2 }, near, near, across, options, edit outcomes)
+    closing.add(
+      :widening,
+      0,
+      Ticket { row, target, steps: 2 },
+      near,
+      near,
+      across,
+      options,
+      edit ledger,
+      edit outcomes,
+    )
   }
 
   closing.run_until(
     0,
     (_, xs, edit values) => values.copy_from(xs.map(curve)),
     options,
+    edit ledger,
     edit outcomes,
   )
   outcomes

@@ -38,6 +38,10 @@ spec fn is_among(lane: Int, lanes: [u8], size: Int) -> Bool {
 
 pub spec fn LaneList.has(self, lane: Int) -> Bool { is_among(lane, @lanes, @size) }
 
+pub spec fn LaneList.has_before(self, place: Int, lane: Int) -> Bool {
+  is_among(lane, @lanes, min(place, @size))
+}
+
 pub inline fn LaneList.new() -> LaneList { LaneList {} }
 
 // Lists those of the first `count` lanes that are flagged.
@@ -102,7 +106,10 @@ spec fn is_set(bits: u8, bit: Int) -> Bool { 0 <= bit < 8 and (u64(bits) >> bit)
 
 pub inline fn LaneList.at(self, place: Size) -> Lane {
   require place < @size
-  claim @has(result)
+  claim @has(result), not @has_before(place, result)
+  claim every lane in 0..capacity {
+    @has_before(place + 1, lane) == (@has_before(place, lane) or lane == result)
+  }
 
   @lanes[place]
 }

@@ -5,6 +5,7 @@
 // caller's function is evaluated, so it never sees a problem that has stopped.
 import ./bracket { Point }
 import ./lane_list { Flags, LaneList }
+import ./ledger { Ledger, Stage }
 import ./problem { StepLimit }
 import ./seats { Seat, Seats }
 
@@ -118,7 +119,17 @@ inline fn Lanes.set_ticket(edit self, lane: Lane, ticket: Ticket) {
 
 // Fills a vacant lane from the last one, and says which they were, so that the stage can do the
 // same. The highest gap goes first, so a lane is never filled from another gap.
-pub inline fn Lanes.close_gap(edit self) -> (Lane, Lane)? {
+pub inline fn Lanes.close_gap(edit self, stage: Stage, edit ledger: Ledger) -> (Lane, Lane)? {
+  spec before = old ledger.book
+  spec seats = before.seats(stage)
+
+  proved require @hold(seats)
+  claim @hold(ledger.book.seats(stage)), ledger.book.only_reseats(before, stage)
+  claim identical(ledger.book.seats(stage), match result {
+    some((gap, last)) if gap != last => seats.with_seat(last, none).with_seat(gap, seats.get(last))
+    else => seats
+  })
+
   claim if result is none { @vacant.size == 0 and identical(self, old self) }
   claim if result is some((gap, last)) {
     not (old self).is_running(gap) and every lane in 0..capacity {
@@ -131,6 +142,7 @@ pub inline fn Lanes.close_gap(edit self) -> (Lane, Lane)? {
   @count -= 1
   @set_ticket(gap, @ticket(@count))
   @xs[gap] = @xs[@count]
+  if gap != @count { ledger.move(stage, @count, stage, gap) }
   (gap, @count)
 }
 
@@ -144,17 +156,37 @@ pub inline fn Lanes.resume(edit self, lane: Lane) { @vacant.remove(lane) }
 //
 // The caller's loop is compiled into this. It isn't a `simd fn`, since a loop that calls `pow`
 // would be three times slower in the version for AVX-512.
-pub fn Lanes.evaluate<E>(edit self, function: fn([Size], [F64], edit [F64]) fails E) fails E {
-  require @vacant.size == 0
+pub fn Lanes.evaluate<E>(
+  edit self,
+  function: fn([Size], [F64], edit [F64]) fails E,
+  stage: Stage,
+  edit ledger: Ledger,
+) fails E {
+  spec before = old ledger.book
 
-  @clear_values()
+  require @vacant.size == 0
+  proved require @hold(before.seats(stage)), @ask_for(before.seats(stage))
+  claim if succeeds {
+    @round == old @round + 1
+      and @all_hold(ledger.book.seats(stage))
+      and @have_probes(ledger.book.seats(stage))
+      and ledger.book.seats(stage).follow(before.seats(stage), @values)
+  }
+
+  claim ledger.book.differs_only_in(before, stage, stage), ledger.book.keeps_reports(before)
+
+  proof ledger.has_sound_seats(stage)
+  clear(edit @values)
   function(@rows[..@count], @xs[..@count], edit @values[..@count])
+  ledger.record(stage, @values)
   @round += 1
 }
 
 // If the function skips an item, that mustn't be taken for a value left by another problem.
-simd fn Lanes.clear_values(edit self) {
-  for edit value in @values { value = F64.nan() }
+simd fn clear(edit values: Column) {
+  claim every value in values { value.is_nan() }
+
+  for edit value in values { value = F64.nan() }
 }
 
 pub spec fn Ticket.is_for(self, seat: Seat) -> Bool {
@@ -180,6 +212,13 @@ pub spec fn Lanes.hold(self, seats: Seats) -> Bool {
 // The same of all the lanes, since the problems of any that were just vacated haven't left yet.
 pub spec fn Lanes.all_hold(self, seats: Seats) -> Bool {
   @have_tickets(seats) and every lane in 0..capacity { seats.has(lane) == (lane < @count) }
+}
+
+// The problems of just the first few vacated lanes have left.
+pub spec fn Lanes.have_let_go(self, places: Int, seats: Seats) -> Bool {
+  every lane in 0..capacity {
+    seats.has(lane) == (lane < @count and not @vacant.has_before(places, lane))
+  }
 }
 
 // Each problem is about to be evaluated where the model would evaluate it.

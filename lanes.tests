@@ -1,4 +1,5 @@
 import arrays
+import ./problem { Options }
 
 fn flags_at(lanes: [Int]) -> Flags { arrays.filled_by(lane => u64(lanes.has(lane))) }
 
@@ -15,11 +16,13 @@ fn three_lanes() -> Lanes {
 test "the function sees only the running problems, and each is charged a step" {
   var lanes = three_lanes()
   lanes.vacate(flags_at([0]))
-  expect lanes.close_gap() == (0, 2) and lanes.close_gap() is none
+  var ledger = Ledger.new([], 0, Options {})
+  expect lanes.close_gap(:closing, edit ledger) == (0, 2)
+  expect lanes.close_gap(:closing, edit ledger) is none
   lanes.evaluate((rows, xs, edit values) => {
     expect rows == [12, 11] and xs == [12.0, 11.0] and values.size == 2
     for i, x in xs { values[i] = 2.0 * x }
-  })
+  }, :closing, edit ledger)
 
   expect lanes.probe(0) == Point { x: 12.0, residual: 23.0 }
   expect lanes.ticket(0) == Ticket { row: 12, target: 1.0, steps: 13 }
@@ -28,7 +31,8 @@ test "the function sees only the running problems, and each is charged a step" {
 
 test "a value that the function doesn't write is NaN" {
   var lanes = three_lanes()
-  lanes.evaluate((_, _, edit values) => { values[1] = 1.0 })
+  var ledger = Ledger.new([], 0, Options {})
+  lanes.evaluate((_, _, edit values) => { values[1] = 1.0 }, :closing, edit ledger)
   expect lanes.values[..3].map(value => value.is_nan()) == [true, false, true]
 }
 

@@ -127,7 +127,46 @@ pub spec fn Book.keeps_reports(self, before: Book) -> Bool {
   }
 }
 
-pub type Ledger { first_row: Size, pub readonly book: ProofOnly<Book> }
+// All that has happened is that some of one stage's problems changed lanes.
+pub spec fn Book.only_reseats(self, before: Book, stage: Stage) -> Bool {
+  @differs_only_in(before, stage, stage)
+    and identical(@runs, before.runs)
+    and @keeps_reports(before)
+}
+
+// All that has happened is that some of one stage's problems were reported.
+pub spec fn Book.has_reported(self, before: Book, stage: Stage, outcomes: [Outcome]) -> Bool {
+  @differs_only_in(before, stage, stage)
+    and identical(@runs, before.runs)
+    and @is_written_in(outcomes)
+}
+
+// All that has happened is that one lane's problem was handed to a later stage.
+pub spec fn Book.has_passed_on(self, before: Book, from: Stage, lane: Lane, to: Stage) -> Bool {
+  @differs_only_in(before, from, to)
+    and identical(@runs, before.runs)
+    and identical(@seats(from), before.seats(from).with_seat(lane, none))
+    and (from is :widening or to is :widening or identical(@widening, before.widening))
+}
+
+// All that has happened is that some rows were started or refused.
+pub spec fn Book.only_starts_rows(self, before: Book) -> Bool {
+  @continues(before)
+    and identical(@runs, before.runs)
+    and identical(@widening, before.widening)
+    and identical(@closing, before.closing)
+}
+
+pub spec fn Book.begins_with(self, problems: [Problem]) -> Bool {
+  problems.size <= @problems.size and identical(problems, @problems[..problems.size])
+}
+
+// These are its options and its outcomes.
+pub spec fn Book.is_for(self, options: Options, outcomes: [Outcome]) -> Bool {
+  identical(@options, options) and @is_written_in(outcomes)
+}
+
+pub type Ledger { pub readonly first_row: Size, pub readonly book: ProofOnly<Book> }
   claim @book.balances() and @book.first_row == @first_row
 
 // Starts a ledger for the rows from `first_row` on, whose outcome is the first.

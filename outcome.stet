@@ -59,6 +59,7 @@ internal inline fn Outcome.bracketed(
 
   claim result.status.is_success == (bracket.is_exact() or bracket.is_narrow(tolerance))
   claim result.bracket == bracket and result.steps == steps
+  claim identical(result.bracket, some(bracket))
 
   status: Status = if bracket.is_exact() {
     :exact

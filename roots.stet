@@ -32,12 +32,15 @@ pub fn solve<E>(
   function: fn([Size], [F64], edit [F64]) fails E,
   options: Options = Options {},
 ) -> List<Outcome> fails E {
-  var stages = Stages.new(), outcomes = List<Outcome>()
+  var stages = Stages.new(problems, 0, options), outcomes = List<Outcome>()
   outcomes.reserve_exact(problems.size)
 
   // The outcomes grow just ahead of the lanes, so each is still in the cache when it's replaced.
-  for block in problems.chunks(lanes.capacity) {
-    outcomes.grow_by(block.size, unfinished)
+  while outcomes.size < problems.size {
+    invariant stages.is_in_order(options, outcomes), stages.is_solving(problems, 0)
+    invariant stages.next_row == outcomes.size
+
+    outcomes.grow_by(min(lanes.capacity, problems.size - outcomes.size), unfinished)
     stages.feed(problems[..outcomes.size], function, options, edit outcomes)
   }
 
@@ -56,24 +59,22 @@ pub fn solve_in_parallel<E>(
   if problems.size <= part_size { return solve(problems, function, options) }
   var outcomes = List.filled(problems.size, unfinished)
   outcomes.parallel_chunks(part_size, (first, edit part) => {
-    solve_part(problems[first..first + part.size], (rows, xs, edit values) => {
-      var table_rows: [Size; lanes.capacity] = [0; lanes.capacity]
-      for i, row in rows { table_rows[i] = first + row }
-      function(table_rows[..rows.size], xs, edit values)
-    }, options, edit part)
+    solve_part(problems, first, function, options, edit part)
   })
 
   outcomes
 }
 
+// Solves a row for each outcome, from `first` on.
 fn solve_part<E>(
   problems: [Problem],
+  first: Size,
   function: fn([Size], [F64], edit [F64]) fails E,
   options: Options,
   edit outcomes: [Outcome],
 ) fails E {
-  var stages = Stages.new()
-  stages.feed(problems, function, options, edit outcomes)
+  var stages = Stages.new(problems, first, options)
+  stages.feed(problems[..first + outcomes.size], function, options, edit outcomes)
   stages.finish(function, options, edit outcomes)
 }
 

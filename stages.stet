@@ -2,6 +2,8 @@
 // when nothing more can arrive.
 import ./closing { Closing }
 import ./lanes { capacity }
+import ./ledger { Ledger }
+import ./model { is_earned }
 import ./outcome { Outcome }
 import ./problem { Options, Problem }
 import ./striding { Striding }
@@ -11,12 +13,20 @@ pub type Stages {
   striding: Striding = Striding.new(),
   widening: Widening = Widening.new(),
   closing: Closing = Closing.new(),
+  pub readonly ledger: Ledger,
 
   // The first row that hasn't been started.
-  next_row: Size = 0,
+  pub readonly next_row: Size,
 }
 
-pub inline fn Stages.new() -> Stages { Stages {} }
+// Gets ready to solve the rows from `first_row` on. That row's outcome will be the first.
+pub inline fn Stages.new(problems: [Problem], first_row: Size, options: Options) -> Stages {
+  require first_row <= problems.size
+  claim result.is_solving(problems, first_row), result.next_row == first_row
+  claim every outcomes: List<Outcome> { result.is_in_order(options, outcomes) }
+
+  Stages { ledger: Ledger.new(problems, first_row, options), next_row: first_row }
+}
 
 // Starts each of the problems that an earlier call didn't. Some will still be running afterward.
 pub fn Stages.feed<E>(
@@ -26,9 +36,20 @@ pub fn Stages.feed<E>(
   options: Options,
   edit outcomes: [Outcome],
 ) fails E {
-  require outcomes.size == problems.size
+  spec before = old @ledger.book
+
+  require @ledger.first_row + outcomes.size == problems.size
+  proved require @is_in_order(options, outcomes),
+    before.begins_with(problems),
+    @next_row <= problems.size
+  claim if succeeds {
+    @is_in_order(options, outcomes) and @ledger.book.continues(before)
+  }
+
+  claim if succeeds { @next_row == problems.size }
 
   while @next_row < problems.size {
+    invariant @is_in_order(options, outcomes), @ledger.book.continues(before)
     decreases problems.size - @next_row
 
     @striding.run_until(
@@ -37,9 +58,10 @@ pub fn Stages.feed<E>(
       options,
       edit @widening,
       edit @closing,
+      edit @ledger,
       edit outcomes,
     )
-    @next_row = @striding.admit(problems, @next_row, edit outcomes)
+    @next_row = @striding.admit(problems, @next_row, edit @ledger, edit outcomes)
   }
 }
 
@@ -50,7 +72,43 @@ pub fn Stages.finish<E>(
   options: Options,
   edit outcomes: [Outcome],
 ) fails E {
-  @striding.run_until(0, function, options, edit @widening, edit @closing, edit outcomes)
-  @widening.run_until(0, function, options, edit @closing, edit outcomes)
-  @closing.run_until(0, function, options, edit outcomes)
+  spec before = old @ledger.book
+
+  proved require @is_in_order(options, outcomes), @next_row == before.first_row + outcomes.size
+  claim if succeeds {
+    every at, found in outcomes {
+      is_earned(found.status, found.bracket, before.problems[before.first_row + at], options)
+    }
+  }
+
+  @striding.run_until(
+    0,
+    function,
+    options,
+    edit @widening,
+    edit @closing,
+    edit @ledger,
+    edit outcomes,
+  )
+  @widening.run_until(0, function, options, edit @closing, edit @ledger, edit outcomes)
+  @closing.run_until(0, function, options, edit @ledger, edit outcomes)
+  prove every at, found in outcomes {
+    is_earned(found.status, found.bracket, before.problems[before.first_row + at], options)
+  } by {
+    @ledger.is_complete(outcomes, before.first_row + at)
+    @ledger.book.runs[before.first_row + at].stays_sound()
+  }
+}
+
+pub spec fn Stages.is_solving(self, problems: [Problem], first_row: Int) -> Bool {
+  identical(@ledger.book.problems, problems) and @ledger.book.first_row == first_row
+}
+
+// Each row that was started is where the ledger says, and is as the model says.
+pub spec fn Stages.is_in_order(self, options: Options, outcomes: [Outcome]) -> Bool {
+  @striding.holds(@ledger.book.striding)
+    and @widening.holds(@ledger.book.widening)
+    and @closing.holds(@ledger.book.closing)
+    and @ledger.book.is_for(options, outcomes)
+    and @ledger.book.next_row == @next_row
 }

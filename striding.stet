@@ -8,6 +8,7 @@ import ./bracket { Point, signed_by }
 import ./closing { Closing }
 import ./lane_list { Flags, flag }
 import ./lanes { Lane, LaneCount, Lanes, Ticket, capacity }
+import ./ledger { Book, Ledger }
 import ./model { Move, Run, stop_at }
 import ./outcome { Outcome }
 import ./problem { Options, Problem }
@@ -30,18 +31,27 @@ pub simd fn Striding.admit(
   edit self,
   problems: [Problem],
   first: Size,
+  edit ledger: Ledger,
   edit outcomes: [Outcome],
 ) -> Size {
+  spec before = old ledger.book
+
   require first < problems.size, not @lanes.is_full()
+  proved require @holds(before.striding), before.is_written_in(outcomes)
+  proved require first == before.next_row, before.begins_with(problems)
+  claim @has_admitted(before, ledger.book, outcomes), ledger.book.next_row == result
   claim first < result <= problems.size
 
   var row = first
   while row < problems.size and not @lanes.is_full() {
+    invariant @has_admitted(before, ledger.book, outcomes), ledger.book.next_row == row
+
+    proof ledger.next_row_is_new()
     problems.prefetch(row + capacity)
-    outcomes.prefetch(row + 2 * capacity)
+    outcomes.prefetch(row - ledger.first_row + 2 * capacity)
     match problems[row].refusal() {
-      some(status) => outcomes[row] = Outcome.unbracketed(status, 0)
-      none => @add(row, problems[row])
+      some(status) => ledger.refuse(row, Outcome.unbracketed(status, 0), edit outcomes)
+      none => @add(row, problems[row], edit ledger)
     }
 
     row += 1
@@ -51,7 +61,17 @@ pub simd fn Striding.admit(
 }
 
 // The rest of the search is filled in once the guess has been evaluated.
-inline fn Striding.add(edit self, row: Size, problem: Problem) {
+inline fn Striding.add(edit self, row: Size, problem: Problem, edit ledger: Ledger) {
+  spec before = old ledger.book
+
+  proved require @holds(before.striding), problem.refusal() is none
+  proved require row == before.next_row,
+    row < before.problems.size,
+    identical(problem, before.problems[row])
+  claim @holds(ledger.book.striding), ledger.book.only_starts_rows(before)
+  claim ledger.book.next_row == row + 1, ledger.book.keeps_reports(before)
+
+  proof ledger.next_row_is_new()
   lane = @lanes.add(Ticket { row, target: problem.target, steps: 0 })
   search = Search.new(problem, F64.nan(), first_stride(problem))
   @lanes.xs[lane] = problem.guess
@@ -60,6 +80,7 @@ inline fn Striding.add(edit self, row: Size, problem: Problem) {
   @resting.edges.xs[lane] = search.resting.edge.x
   @resting.limits[lane] = search.resting.limit
   @resting.strides[lane] = search.resting.stride
+  ledger.start(lane)
 }
 
 // Takes steps until at most `left` problems are running.
@@ -70,11 +91,25 @@ pub fn Striding.run_until<E>(
   options: Options,
   edit widening: Widening,
   edit closing: Closing,
+  edit ledger: Ledger,
   edit outcomes: [Outcome],
 ) fails E {
+  spec before = old ledger.book
+
+  proved require @holds(before.striding), before.is_for(options, outcomes)
+  proved require widening.holds(before.widening), closing.holds(before.closing)
+  claim if succeeds {
+    @holds(ledger.book.striding) and has_run(widening, closing, before, ledger.book, outcomes)
+  }
+
+  claim if succeeds and left == 0 { ledger.book.striding.are_empty() }
+
   if @lanes.running() <= left { return }
   for _ in 0..options.max_steps {
-    @step(function, options, edit widening, edit closing, edit outcomes)
+    invariant @holds(ledger.book.striding),
+      has_run(widening, closing, before, ledger.book, outcomes)
+
+    @step(function, options, edit widening, edit closing, edit ledger, edit outcomes)
     if @lanes.running() <= left { return }
   }
 
@@ -88,32 +123,94 @@ fn Striding.step<E>(
   options: Options,
   edit widening: Widening,
   edit closing: Closing,
+  edit ledger: Ledger,
   edit outcomes: [Outcome],
 ) fails E {
-  while @lanes.close_gap() is some((gap, last)) { @set_search(gap, @search(last)) }
-  @lanes.evaluate(function)
+  spec before = old ledger.book
+
+  proved require @holds(before.striding), before.is_for(options, outcomes)
+  proved require widening.holds(before.widening), closing.holds(before.closing)
+  claim if succeeds {
+    @holds(ledger.book.striding) and has_run(widening, closing, before, ledger.book, outcomes)
+  }
+
+  @close_gaps(edit ledger)
+  @lanes.evaluate(function, :striding, edit ledger)
+  proof ledger.has_sound_seats(:striding)
+  prove @has_evaluated(ledger.book.striding)
   @judge(options)
   for place in 0..@lanes.vacant.size {
-    lane = @lanes.vacant.at(place)
-    (ticket, probe) = (@lanes.ticket(lane), @lanes.probe(lane))
-    behind = @resting.edges.get(lane)
-    if signed_by(probe.residual, behind.residual) < 0.0 {
-      if closing.is_full() {
-        closing.run_until(capacity - 1, function, options, edit outcomes)
-      }
+    invariant @lanes.have_let_go(place, ledger.book.striding), @has_judged(ledger.book.striding)
+    invariant has_run(widening, closing, before, ledger.book, outcomes)
 
-      closing.add(ticket, behind, @active.edges.get(lane), probe, options, edit outcomes)
-    } else if probe.residual == 0.0 {
-      outcomes[ticket.row] = Outcome.exact(probe, ticket.steps)
-    } else {
-      var search = @search(lane)
-      if ticket.steps == 1 { search.active.edge = probe }
-      widening.run_until(capacity - 1, function, options, edit closing, edit outcomes)
-      widening.add(ticket, search, probe.x, @lanes.values[lane])
-    }
+    lane = @lanes.vacant.at(place)
+    @pass_on(lane, function, options, edit widening, edit closing, edit ledger, edit outcomes)
   }
 
   @choose()
+}
+
+// Moves a vacated lane's problem to a later stage, or writes its outcome.
+inline fn Striding.pass_on<E>(
+  self,
+  lane: Lane,
+  function: fn([Size], [F64], edit [F64]) fails E,
+  options: Options,
+  edit widening: Widening,
+  edit closing: Closing,
+  edit ledger: Ledger,
+  edit outcomes: [Outcome],
+) fails E {
+  spec before = old ledger.book
+
+  proved require @has_judged(before.striding), before.striding.has(lane), @lanes.vacant.has(lane)
+  proved require widening.holds(before.widening), closing.holds(before.closing)
+  proved require before.is_for(options, outcomes)
+  claim if succeeds {
+    identical(ledger.book.striding, before.striding.with_seat(lane, none))
+  }
+
+  claim if succeeds { has_run(widening, closing, before, ledger.book, outcomes) }
+
+  (ticket, probe) = (@lanes.ticket(lane), @lanes.probe(lane))
+  behind = @resting.edges.get(lane)
+  proof @is_done_with(lane, ledger.book.striding)
+  if signed_by(probe.residual, behind.residual) < 0.0 {
+    if closing.is_full() {
+      closing.run_until(capacity - 1, function, options, edit ledger, edit outcomes)
+    }
+
+    closing.add(
+      :striding,
+      lane,
+      ticket,
+      behind,
+      @active.edges.get(lane),
+      probe,
+      options,
+      edit ledger,
+      edit outcomes,
+    )
+  } else if probe.residual == 0.0 {
+    ledger.report(:striding, lane, ticket.row, Outcome.exact(probe, ticket.steps), edit outcomes)
+  } else {
+    var search = @search(lane)
+    if ticket.steps == 1 { search.active.edge = probe }
+    widening.run_until(capacity - 1, function, options, edit closing, edit ledger, edit outcomes)
+    widening.add(lane, ticket, search, probe.x, @lanes.values[lane], edit ledger)
+  }
+}
+
+fn Striding.close_gaps(edit self, edit ledger: Ledger) {
+  proved require @holds(ledger.book.striding)
+  claim @holds(ledger.book.striding), ledger.book.only_reseats(old ledger.book, :striding)
+  claim @lanes.vacant.size == 0
+
+  while @lanes.close_gap(:striding, edit ledger) is some((gap, last)) {
+    invariant @holds(ledger.book.striding), ledger.book.only_reseats(old ledger.book, :striding)
+
+    @set_search(gap, @search(last))
+  }
 }
 
 // Vacates every lane but those whose probe has the guess's sign, and that have somewhere to go

@@ -6,6 +6,7 @@ import ./bracket { Point }
 import ./closing { Closing }
 import ./lane_list { Flags, flag }
 import ./lanes { Lane, LaneCount, Lanes, Ticket, capacity }
+import ./ledger { Book, Ledger }
 import ./model { Move, Run, stop_at }
 import ./outcome { Outcome }
 import ./problem { Options }
@@ -24,11 +25,30 @@ pub type Widening {
 
 pub fn Widening.new() -> Widening { Widening {} }
 
-// Takes over a search whose latest probe, at x, gave `value`.
-pub fn Widening.add(edit self, ticket: Ticket, search: Search, x: F64, value: F64) {
+// Takes over a search from a lane of the first stage. Its latest probe, at x, gave `value`.
+pub fn Widening.add(
+  edit self,
+  from_lane: Lane,
+  ticket: Ticket,
+  search: Search,
+  x: F64,
+  value: F64,
+  edit ledger: Ledger,
+) {
+  spec before = old ledger.book
+  spec probe = Point { x, residual: value - ticket.target }
+
+  proved require @holds(before.widening)
+  proved require before.striding.get(from_lane) is some(seat)
+    and ticket.is_for(seat)
+    and State { search, probe, steps: ticket.steps }.has_probed(seat.run)
+  claim @holds(ledger.book.widening), ledger.book.keeps_reports(before)
+  claim ledger.book.has_passed_on(before, :striding, from_lane, :widening)
+
   lane = @lanes.add(ticket)
   (@lanes.xs[lane], @lanes.values[lane]) = (x, value)
   @set_search(lane, search)
+  ledger.move(:striding, from_lane, :widening, lane)
 }
 
 // Takes steps until at most `left` problems are running. Each that stops either moves to `closing`
@@ -39,15 +59,29 @@ pub fn Widening.run_until<E>(
   function: fn([Size], [F64], edit [F64]) fails E,
   options: Options,
   edit closing: Closing,
+  edit ledger: Ledger,
   edit outcomes: [Outcome],
 ) fails E {
+  spec before = old ledger.book
+
+  proved require @holds(before.widening),
+    closing.holds(before.closing),
+    before.is_for(options, outcomes)
+  claim if succeeds {
+    @holds(ledger.book.widening) and has_run(closing, before, ledger.book, outcomes)
+  }
+
+  claim if succeeds and left == 0 { ledger.book.widening.are_empty() }
+
   if @lanes.running() <= left { return }
   for _ in 0..options.max_steps {
+    invariant @holds(ledger.book.widening), has_run(closing, before, ledger.book, outcomes)
+
+    proof ledger.has_sound_seats(:widening)
     @advance(options)
-    @retire(function, options, edit closing, edit outcomes)
-    while @lanes.close_gap() is some((gap, last)) { @set_search(gap, @search(last)) }
-    if @is_active_blocked[..@lanes.count].has(1) { @hurry_blocked_sides() }
-    if @lanes.count > 0 { @lanes.evaluate(function) }
+    @retire(function, options, edit closing, edit ledger, edit outcomes)
+    @line_up(edit ledger)
+    if @lanes.count > 0 { @lanes.evaluate(function, :widening, edit ledger) }
     if @lanes.running() <= left { return }
   }
 
@@ -85,6 +119,25 @@ simd fn Widening.advance(edit self, options: Options) {
   @lanes.vacate(stops)
 }
 
+// Closes the gaps, and settles where each lane is evaluated next.
+fn Widening.line_up(edit self, edit ledger: Ledger) {
+  proved require @has_advanced(ledger.book.widening), @lanes.hold(ledger.book.widening)
+  claim @has_chosen(ledger.book.widening, true),
+    ledger.book.only_reseats(old ledger.book, :widening)
+  claim @lanes.vacant.size == 0,
+    @lanes.hold(ledger.book.widening),
+    @lanes.ask_for(ledger.book.widening)
+
+  while @lanes.close_gap(:widening, edit ledger) is some((gap, last)) {
+    invariant @has_chosen(ledger.book.widening, false)
+    invariant ledger.book.only_reseats(old ledger.book, :widening)
+
+    @set_search(gap, @search(last))
+  }
+
+  if @is_active_blocked[..@lanes.count].has(1) { @hurry_blocked_sides() }
+}
+
 simd fn Widening.hurry_blocked_sides(edit self) {
   claim every seats: Seats {
     if (old self).has_chosen(seats, false) { @has_chosen(seats, true) }
@@ -107,20 +160,50 @@ fn Widening.retire<E>(
   function: fn([Size], [F64], edit [F64]) fails E,
   options: Options,
   edit closing: Closing,
+  edit ledger: Ledger,
   edit outcomes: [Outcome],
 ) fails E {
+  spec before = old ledger.book
+
+  proved require @lanes.all_hold(before.widening), @has_advanced(before.widening)
+  proved require closing.holds(before.closing), before.is_for(options, outcomes)
+  claim if succeeds {
+    @lanes.hold(ledger.book.widening) and @has_advanced(ledger.book.widening)
+  }
+
+  claim if succeeds { has_run(closing, before, ledger.book, outcomes) }
+
   for place in 0..@lanes.vacant.size {
+    invariant @lanes.have_let_go(place, ledger.book.widening), @has_advanced(ledger.book.widening)
+    invariant has_run(closing, before, ledger.book, outcomes)
+
     lane = @lanes.vacant.at(place)
     ticket = @lanes.ticket(lane)
     probe = @lanes.probe(lane)
     stopped = @search(lane)
     if probe.residual == 0.0 {
-      outcomes[ticket.row] = Outcome.exact(probe, ticket.steps)
+      ledger.report(:widening, lane, ticket.row, Outcome.exact(probe, ticket.steps), edit outcomes)
     } else if stopped.is_crossed_by(probe) {
-      closing.run_until(capacity - 1, function, options, edit outcomes)
-      closing.add(ticket, stopped.resting.edge, stopped.active.edge, probe, options, edit outcomes)
+      closing.run_until(capacity - 1, function, options, edit ledger, edit outcomes)
+      closing.add(
+        :widening,
+        lane,
+        ticket,
+        stopped.resting.edge,
+        stopped.active.edge,
+        probe,
+        options,
+        edit ledger,
+        edit outcomes,
+      )
     } else {
-      outcomes[ticket.row] = Outcome.unbracketed(stopped.failure(), ticket.steps)
+      ledger.report(
+        :widening,
+        lane,
+        ticket.row,
+        Outcome.unbracketed(stopped.failure(), ticket.steps),
+        edit outcomes,
+      )
     }
   }
 }

@@ -16,6 +16,13 @@ pub spec fn Closing.holds(self, seats: Seats) -> Bool {
   }
 }
 
+// It has taken some rounds, and no other stage's problems were touched.
+spec fn Closing.has_run(self, before: Book, book: Book, outcomes: [Outcome]) -> Bool {
+  @holds(book.closing)
+    and book.differs_only_in(before, :closing, :closing)
+    and book.is_written_in(outcomes)
+}
+
 spec fn Closing.has_chosen(self, seats: Seats) -> Bool {
   opaque
 
@@ -97,4 +104,19 @@ proof fn cut_is_the_models(
     or identical(run.next(), run.trapped(after, dropped, wait))
 
   run.latest.stays_in_range(run.problem, run.options)
+}
+
+proof fn outcome_is_the_models(run: Run, ends: Bracket, dropped: Point, wait: Int, found: Outcome) {
+  require is_left_with(run, ends, dropped, wait),
+    ends.straddles(),
+    0 <= run.steps <= Int.max_value()
+  require identical(
+    found,
+    Outcome.bracketed(ends, run.probe.residual.is_nan(), run.steps, run.options.tolerance),
+  )
+  claim if found.status is :out_of_steps and run.steps < run.options.max_steps {
+    identical(run.next(), Move.close(ends, dropped, wait))
+  } else {
+    run.ends_with(found)
+  }
 }

@@ -22,6 +22,24 @@ pub spec fn Striding.holds(self, seats: Seats) -> Bool {
   }
 }
 
+spec fn Striding.has_admitted(self, before: Book, book: Book, outcomes: [Outcome]) -> Bool {
+  @holds(book.striding) and book.only_starts_rows(before) and book.is_written_in(outcomes)
+}
+
+// The later stages and the outcomes are still right, and no row was started.
+spec fn has_run(
+  widening: Widening,
+  closing: Closing,
+  before: Book,
+  book: Book,
+  outcomes: [Outcome],
+) -> Bool {
+  widening.holds(book.widening)
+    and closing.holds(book.closing)
+    and book.differs_only_in(before, :striding, :closing)
+    and book.is_written_in(outcomes)
+}
+
 spec fn Striding.has_evaluated(self, seats: Seats) -> Bool {
   opaque
 
@@ -122,4 +140,11 @@ proof fn judgment_is_the_models(
   claim stops or after.is_staying(run)
 
   run.goes_on_from(if run.steps == 1 { with_edge(after.search, run.probe) } else { after.search })
+}
+
+proof fn Striding.is_done_with(self, lane: Lane, seats: Seats) {
+  require @has_judged(seats), seats.has(lane), @lanes.vacant.has(lane)
+  claim seats.get(lane) is some(seat)
+    and @lanes.ticket(lane).is_for(seat)
+    and @state(lane).is_leaving(seat.run)
 }

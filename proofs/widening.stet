@@ -20,6 +20,14 @@ pub spec fn Widening.holds(self, seats: Seats) -> Bool {
   }
 }
 
+// The closing stage and the outcomes are still right, and the first stage's problems weren't
+// touched.
+spec fn has_run(closing: Closing, before: Book, book: Book, outcomes: [Outcome]) -> Bool {
+  closing.holds(book.closing)
+    and book.differs_only_in(before, :widening, :closing)
+    and book.is_written_in(outcomes)
+}
+
 spec fn Widening.has_advanced(self, seats: Seats) -> Bool {
   opaque
 
