@@ -6,6 +6,7 @@ import ./bracket {
   Bracket, Point, Tolerance, are_close, greater, is_between, kept_inside, lesser, may_be_narrow,
   middle, middle_by_rank, signed_by,
 }
+import ./blocks { are_in_range, call }
 import ./lane_list { Flags, LaneList, flag }
 import ./lanes { Lane, LaneCount, Lanes, Points, Ticket, capacity }
 import ./ledger { Book, Ledger, Stage }
@@ -94,6 +95,7 @@ pub fn Closing.run_until<E>(
   spec before = old ledger.book
 
   proved require @holds(before.closing), before.is_for(options, outcomes)
+  claim before call(_, rows, xs, _) { are_in_range(rows, xs, before.problems) }
   claim if succeeds { @has_run(before, ledger.book, outcomes) }
   claim if succeeds and left == 0 { ledger.book.closing.are_empty() }
 

@@ -4,9 +4,11 @@
 // A problem that stops leaves its lane vacant for the next one. Any gaps are closed before the
 // caller's function is evaluated, so it never sees a problem that has stopped.
 import ./bracket { Point }
+import ./blocks { are_in_range, call }
 import ./lane_list { Flags, LaneList }
 import ./ledger { Ledger, Stage }
 import ./problem { StepLimit }
+import ./search { allows }
 import ./seats { Seat, Seats }
 
 // At this size, the two busy stages fit in the first-level cache together. It isn't a power of two,
@@ -166,6 +168,7 @@ pub fn Lanes.evaluate<E>(
 
   require @vacant.size == 0
   proved require @hold(before.seats(stage)), @ask_for(before.seats(stage))
+  claim before call(_, rows, xs, _) { are_in_range(rows, xs, before.problems) }
   claim if succeeds {
     @round == old @round + 1
       and @all_hold(ledger.book.seats(stage))
@@ -177,7 +180,13 @@ pub fn Lanes.evaluate<E>(
 
   proof ledger.has_sound_seats(stage)
   clear(edit @values)
-  function(@rows[..@count], @xs[..@count], edit @values[..@count])
+  prove every lane in 0..@count {
+    before.seats(stage).get(lane) is some(seat) and allows(seat.run.problem, @xs[lane])
+  } by {
+    (before.seats(stage).get(lane) else never).run.stays_sound()
+  }
+
+  call(function, @rows[..@count], @xs[..@count], edit @values[..@count])
   ledger.record(stage, @values)
   @round += 1
 }

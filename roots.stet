@@ -7,7 +7,9 @@
 pub module
 
 import ./bracket
+import ./blocks { are_in_range, call }
 import ./lanes
+import ./model { is_earned }
 import ./outcome
 import ./problem
 import ./stages { Stages }
@@ -32,6 +34,16 @@ pub fn solve<E>(
   function: fn([Size], [F64], edit [F64]) fails E,
   options: Options = Options {},
 ) -> List<Outcome> fails E {
+  // The function is never evaluated outside a row's range.
+  claim before call(_, rows, xs, _) { are_in_range(rows, xs, problems) }
+
+  // A success is an exact zero, or a narrow bracket whose ends differ in sign.
+  claim if succeeds {
+    result.size == problems.size and every row, found in result {
+      is_earned(found.status, found.bracket, problems[row], options)
+    }
+  }
+
   var stages = Stages.new(problems, 0, options), outcomes = List<Outcome>()
   outcomes.reserve_exact(problems.size)
 
@@ -56,9 +68,15 @@ pub fn solve_in_parallel<E>(
   function: pure fn([Size], [F64], edit [F64]) fails E,
   options: Options = Options {},
 ) -> List<Outcome> fails E {
+  // A claim can't follow calls across cores, so the one on the range is made of each part, below.
+  // Those on the outcomes are in proved.stet.
+  claim never uses call except [solve, solve_part]
+
   if problems.size <= part_size { return solve(problems, function, options) }
   var outcomes = List.filled(problems.size, unfinished)
   outcomes.parallel_chunks(part_size, (first, edit part) => {
+    claim before call(_, rows, xs, _) { are_in_range(rows, xs, problems) }
+
     solve_part(problems, first, function, options, edit part)
   })
 
@@ -73,6 +91,14 @@ fn solve_part<E>(
   options: Options,
   edit outcomes: [Outcome],
 ) fails E {
+  require first + outcomes.size <= problems.size
+  claim before call(_, rows, xs, _) { are_in_range(rows, xs, problems) }
+  claim if succeeds {
+    every at, found in outcomes {
+      is_earned(found.status, found.bracket, problems[first + at], options)
+    }
+  }
+
   var stages = Stages.new(problems, first, options)
   stages.feed(problems[..first + outcomes.size], function, options, edit outcomes)
   stages.finish(function, options, edit outcomes)

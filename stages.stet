@@ -1,6 +1,7 @@
 // Runs a table through the three stages. Each one takes a step only when its lanes are full, or
 // when nothing more can arrive.
 import ./closing { Closing }
+import ./blocks { are_in_range, call }
 import ./lanes { capacity }
 import ./ledger { Ledger }
 import ./model { is_earned }
@@ -42,6 +43,7 @@ pub fn Stages.feed<E>(
   proved require @is_in_order(options, outcomes),
     before.begins_with(problems),
     @next_row <= problems.size
+  claim before call(_, rows, xs, _) { are_in_range(rows, xs, before.problems) }
   claim if succeeds {
     @is_in_order(options, outcomes) and @ledger.book.continues(before)
   }
@@ -75,6 +77,7 @@ pub fn Stages.finish<E>(
   spec before = old @ledger.book
 
   proved require @is_in_order(options, outcomes), @next_row == before.first_row + outcomes.size
+  claim before call(_, rows, xs, _) { are_in_range(rows, xs, before.problems) }
   claim if succeeds {
     every at, found in outcomes {
       is_earned(found.status, found.bracket, before.problems[before.first_row + at], options)

@@ -6,6 +6,7 @@ part proofs/striding
 
 import ./bracket { Point, signed_by }
 import ./closing { Closing }
+import ./blocks { are_in_range, call }
 import ./lane_list { Flags, flag }
 import ./lanes { Lane, LaneCount, Lanes, Ticket, capacity }
 import ./ledger { Book, Ledger }
@@ -98,6 +99,7 @@ pub fn Striding.run_until<E>(
 
   proved require @holds(before.striding), before.is_for(options, outcomes)
   proved require widening.holds(before.widening), closing.holds(before.closing)
+  claim before call(_, rows, xs, _) { are_in_range(rows, xs, before.problems) }
   claim if succeeds {
     @holds(ledger.book.striding) and has_run(widening, closing, before, ledger.book, outcomes)
   }
@@ -130,6 +132,7 @@ fn Striding.step<E>(
 
   proved require @holds(before.striding), before.is_for(options, outcomes)
   proved require widening.holds(before.widening), closing.holds(before.closing)
+  claim before call(_, rows, xs, _) { are_in_range(rows, xs, before.problems) }
   claim if succeeds {
     @holds(ledger.book.striding) and has_run(widening, closing, before, ledger.book, outcomes)
   }
@@ -166,6 +169,7 @@ inline fn Striding.pass_on<E>(
   proved require @has_judged(before.striding), before.striding.has(lane), @lanes.vacant.has(lane)
   proved require widening.holds(before.widening), closing.holds(before.closing)
   proved require before.is_for(options, outcomes)
+  claim before call(_, rows, xs, _) { are_in_range(rows, xs, before.problems) }
   claim if succeeds {
     identical(ledger.book.striding, before.striding.with_seat(lane, none))
   }

@@ -4,6 +4,7 @@ part proofs/widening
 
 import ./bracket { Point }
 import ./closing { Closing }
+import ./blocks { are_in_range, call }
 import ./lane_list { Flags, flag }
 import ./lanes { Lane, LaneCount, Lanes, Ticket, capacity }
 import ./ledger { Book, Ledger }
@@ -67,6 +68,7 @@ pub fn Widening.run_until<E>(
   proved require @holds(before.widening),
     closing.holds(before.closing),
     before.is_for(options, outcomes)
+  claim before call(_, rows, xs, _) { are_in_range(rows, xs, before.problems) }
   claim if succeeds {
     @holds(ledger.book.widening) and has_run(closing, before, ledger.book, outcomes)
   }
@@ -167,6 +169,7 @@ fn Widening.retire<E>(
 
   proved require @lanes.all_hold(before.widening), @has_advanced(before.widening)
   proved require closing.holds(before.closing), before.is_for(options, outcomes)
+  claim before call(_, rows, xs, _) { are_in_range(rows, xs, before.problems) }
   claim if succeeds {
     @lanes.hold(ledger.book.widening) and @has_advanced(ledger.book.widening)
   }
