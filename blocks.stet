@@ -7,7 +7,13 @@ pub inline fn call<E>(
   xs: [F64],
   edit values: [F64],
 ) fails E {
+  proved require is_blank_block(rows, xs, values)
+  claim if succeeds and is_pointwise(function) {
+    every i in 0..xs.size { identical(values[i], value_at(function, rows[i], xs[i])) }
+  }
+
   function(rows, xs, edit values)
+  prove identical(values_of(function, rows, xs, old values), some(values))
 }
 
 // Each point is finite, and is in the range of a row that the table has.
@@ -17,4 +23,50 @@ pub spec fn are_in_range(rows: [Size], xs: [F64], problems: [Problem]) -> Bool {
   rows.size == xs.size and every i, row in rows {
     row < problems.size and xs[i].is_finite() and problems[row].low <= xs[i] <= problems[row].high
   }
+}
+
+spec fn is_blank_block(rows: [Size], xs: [F64], values: [F64]) -> Bool {
+  rows.size == xs.size and values.size == xs.size and every value in values { value.is_nan() }
+}
+
+// What README.md asks of the function: a value doesn't depend on the rest of its block. A block
+// that makes it fail or panic doesn't count against it.
+pub spec fn is_pointwise<E>(function: fn([Size], [F64], edit [F64]) fails E) -> Bool {
+  opaque
+
+  every rows: List<Size> {
+    every xs: List<F64> {
+      every blanks: List<F64> {
+        if is_blank_block(rows, xs, blanks)
+            and values_of(function, rows, xs, blanks) returns some(values)
+            and values.size == xs.size {
+          every i in 0..xs.size { identical(values[i], value_at(function, rows[i], xs[i])) }
+        }
+      }
+    }
+  }
+}
+
+// What the function gives for a block of just this point.
+pub spec fn value_at<E>(function: fn([Size], [F64], edit [F64]) fails E, row: Int, x: F64) -> F64 {
+  opaque
+
+  if 0 <= row <= 1 << 56
+      and values_of(function, [Size(row)], [x], [F64.nan()]) returns some([value]) {
+    return value
+  }
+
+  F64.nan()
+}
+
+// A claim can't make a call that edits, so it calls this instead.
+fn values_of<E>(
+  function: fn([Size], [F64], edit [F64]) fails E,
+  rows: [Size],
+  xs: [F64],
+  blanks: [F64],
+) -> List<F64>? {
+  var values = copy blanks
+  function(rows, xs, edit values) catch _ { return none }
+  values
 }

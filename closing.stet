@@ -96,12 +96,14 @@ pub fn Closing.run_until<E>(
 
   proved require @holds(before.closing), before.is_for(options, outcomes)
   claim before call(_, rows, xs, _) { are_in_range(rows, xs, before.problems) }
+  claim if succeeds { ledger.book.goes_as_alone(before, function) }
   claim if succeeds { @has_run(before, ledger.book, outcomes) }
   claim if succeeds and left == 0 { ledger.book.closing.are_empty() }
 
   if @lanes.running() <= left { return }
   for _ in 0..options.max_steps {
     invariant @has_run(before, ledger.book, outcomes)
+    invariant ledger.book.goes_as_alone(before, function)
 
     @close_gaps(edit ledger)
     proof ledger.has_sound_seats(:closing)

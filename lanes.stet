@@ -4,6 +4,7 @@
 // A problem that stops leaves its lane vacant for the next one. Any gaps are closed before the
 // caller's function is evaluated, so it never sees a problem that has stopped.
 import ./bracket { Point }
+import ./alone { go_as_alone, run_alone, step_is_as_alone }
 import ./blocks { are_in_range, call }
 import ./lane_list { Flags, LaneList }
 import ./ledger { Ledger, Stage }
@@ -169,6 +170,7 @@ pub fn Lanes.evaluate<E>(
   require @vacant.size == 0
   proved require @hold(before.seats(stage)), @ask_for(before.seats(stage))
   claim before call(_, rows, xs, _) { are_in_range(rows, xs, before.problems) }
+  claim if succeeds { ledger.book.goes_as_alone(before, function) }
   claim if succeeds {
     @round == old @round + 1
       and @all_hold(ledger.book.seats(stage))
@@ -187,6 +189,19 @@ pub fn Lanes.evaluate<E>(
   }
 
   call(function, @rows[..@count], @xs[..@count], edit @values[..@count])
+  proof ledger.has_one_run(stage)
+  prove every lane in 0..@count {
+    if go_as_alone(before.runs, function)
+        and before.seats(stage).get(lane) is some(Seat { row, run }) {
+      identical(
+        run.given_value(@values[lane]),
+        run_alone(run.problem, row, function, run.options, run.steps + 1),
+      )
+    }
+  } by {
+    step_is_as_alone((before.seats(stage).get(lane) else never).run, @rows[lane], function)
+  }
+
   ledger.record(stage, @values)
   @round += 1
 }

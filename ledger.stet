@@ -1,5 +1,6 @@
 // Accounts for every row: what the function has given for it, and whether it's waiting, in a lane
 // or reported. Only `first_row` and the writing of outcomes are left when the program is built.
+import ./alone { go_as_alone }
 import ./lanes { Lane, capacity }
 import ./model { Run }
 import ./outcome { Outcome }
@@ -159,6 +160,15 @@ pub spec fn Book.only_starts_rows(self, before: Book) -> Bool {
 
 pub spec fn Book.begins_with(self, problems: [Problem]) -> Bool {
   problems.size <= @problems.size and identical(problems, @problems[..problems.size])
+}
+
+// Each step since `before` was the one that its row would have taken alone.
+pub spec fn Book.goes_as_alone<E>(
+  self,
+  before: Book,
+  function: fn([Size], [F64], edit [F64]) fails E,
+) -> Bool {
+  if go_as_alone(before.runs, function) { go_as_alone(@runs, function) }
 }
 
 // These are its options and its outcomes.
@@ -321,6 +331,14 @@ pub inline fn Ledger.report(
 // What a stage may assume of its seats.
 pub proof fn Ledger.has_sound_seats(self, stage: Stage) {
   claim @book.seats(stage).are_sound(@book.options), @book.seats(stage).are_from(@book.problems)
+}
+
+pub proof fn Ledger.has_one_run(self, stage: Stage) {
+  claim every lane in 0..capacity {
+    if @book.seats(stage).get(lane) is some(seat) {
+      0 <= seat.row < @book.runs.size and identical(seat.run, @book.runs[seat.row])
+    }
+  }
 }
 
 pub proof fn Ledger.next_row_is_new(self) {

@@ -7,7 +7,8 @@
 pub module
 
 import ./bracket
-import ./blocks { are_in_range, call }
+import ./alone { go_as_alone, is_as_alone, start_as_alone }
+import ./blocks { are_in_range, call, is_pointwise }
 import ./lanes
 import ./model { is_earned }
 import ./outcome
@@ -44,13 +45,22 @@ pub fn solve<E>(
     }
   }
 
+  // Each row gets the outcome that it would get alone.
+  claim if succeeds and is_pointwise(function) {
+    every row in 0..problems.size {
+      is_as_alone(result[row], problems[row], row, function, options)
+    }
+  }
+
   var stages = Stages.new(problems, 0, options), outcomes = List<Outcome>()
   outcomes.reserve_exact(problems.size)
+  proof start_as_alone(stages.ledger.book.runs, function)
 
   // The outcomes grow just ahead of the lanes, so each is still in the cache when it's replaced.
   while outcomes.size < problems.size {
     invariant stages.is_in_order(options, outcomes), stages.is_solving(problems, 0)
     invariant stages.next_row == outcomes.size
+    invariant if is_pointwise(function) { go_as_alone(stages.ledger.book.runs, function) }
 
     outcomes.grow_by(min(lanes.capacity, problems.size - outcomes.size), unfinished)
     stages.feed(problems[..outcomes.size], function, options, edit outcomes)
@@ -99,7 +109,14 @@ fn solve_part<E>(
     }
   }
 
+  claim if succeeds and is_pointwise(function) {
+    every at, found in outcomes {
+      is_as_alone(found, problems[first + at], first + at, function, options)
+    }
+  }
+
   var stages = Stages.new(problems, first, options)
+  proof start_as_alone(stages.ledger.book.runs, function)
   stages.feed(problems[..first + outcomes.size], function, options, edit outcomes)
   stages.finish(function, options, edit outcomes)
 }

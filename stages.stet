@@ -1,6 +1,7 @@
 // Runs a table through the three stages. Each one takes a step only when its lanes are full, or
 // when nothing more can arrive.
 import ./closing { Closing }
+import ./alone { go_as_alone, is_as_alone }
 import ./blocks { are_in_range, call }
 import ./lanes { capacity }
 import ./ledger { Ledger }
@@ -24,6 +25,7 @@ pub type Stages {
 pub inline fn Stages.new(problems: [Problem], first_row: Size, options: Options) -> Stages {
   require first_row <= problems.size
   claim result.is_solving(problems, first_row), result.next_row == first_row
+  claim every run in result.ledger.book.runs { run.is_new() }
   claim every outcomes: List<Outcome> { result.is_in_order(options, outcomes) }
 
   Stages { ledger: Ledger.new(problems, first_row, options), next_row: first_row }
@@ -44,6 +46,7 @@ pub fn Stages.feed<E>(
     before.begins_with(problems),
     @next_row <= problems.size
   claim before call(_, rows, xs, _) { are_in_range(rows, xs, before.problems) }
+  claim if succeeds { @ledger.book.goes_as_alone(before, function) }
   claim if succeeds {
     @is_in_order(options, outcomes) and @ledger.book.continues(before)
   }
@@ -52,6 +55,7 @@ pub fn Stages.feed<E>(
 
   while @next_row < problems.size {
     invariant @is_in_order(options, outcomes), @ledger.book.continues(before)
+    invariant @ledger.book.goes_as_alone(before, function)
     decreases problems.size - @next_row
 
     @striding.run_until(
@@ -75,12 +79,19 @@ pub fn Stages.finish<E>(
   edit outcomes: [Outcome],
 ) fails E {
   spec before = old @ledger.book
+  spec first = before.first_row
 
-  proved require @is_in_order(options, outcomes), @next_row == before.first_row + outcomes.size
+  proved require @is_in_order(options, outcomes), @next_row == first + outcomes.size
   claim before call(_, rows, xs, _) { are_in_range(rows, xs, before.problems) }
+  claim if succeeds and go_as_alone(before.runs, function) {
+    every at, found in outcomes {
+      is_as_alone(found, before.problems[first + at], first + at, function, options)
+    }
+  }
+
   claim if succeeds {
     every at, found in outcomes {
-      is_earned(found.status, found.bracket, before.problems[before.first_row + at], options)
+      is_earned(found.status, found.bracket, before.problems[first + at], options)
     }
   }
 
@@ -96,10 +107,18 @@ pub fn Stages.finish<E>(
   @widening.run_until(0, function, options, edit @closing, edit @ledger, edit outcomes)
   @closing.run_until(0, function, options, edit @ledger, edit outcomes)
   prove every at, found in outcomes {
-    is_earned(found.status, found.bracket, before.problems[before.first_row + at], options)
+    if go_as_alone(before.runs, function) {
+      is_as_alone(found, before.problems[first + at], first + at, function, options)
+    }
   } by {
-    @ledger.is_complete(outcomes, before.first_row + at)
-    @ledger.book.runs[before.first_row + at].stays_sound()
+    @ledger.is_complete(outcomes, first + at)
+  }
+
+  prove every at, found in outcomes {
+    is_earned(found.status, found.bracket, before.problems[first + at], options)
+  } by {
+    @ledger.is_complete(outcomes, first + at)
+    @ledger.book.runs[first + at].stays_sound()
   }
 }
 

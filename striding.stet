@@ -100,6 +100,7 @@ pub fn Striding.run_until<E>(
   proved require @holds(before.striding), before.is_for(options, outcomes)
   proved require widening.holds(before.widening), closing.holds(before.closing)
   claim before call(_, rows, xs, _) { are_in_range(rows, xs, before.problems) }
+  claim if succeeds { ledger.book.goes_as_alone(before, function) }
   claim if succeeds {
     @holds(ledger.book.striding) and has_run(widening, closing, before, ledger.book, outcomes)
   }
@@ -110,6 +111,7 @@ pub fn Striding.run_until<E>(
   for _ in 0..options.max_steps {
     invariant @holds(ledger.book.striding),
       has_run(widening, closing, before, ledger.book, outcomes)
+    invariant ledger.book.goes_as_alone(before, function)
 
     @step(function, options, edit widening, edit closing, edit ledger, edit outcomes)
     if @lanes.running() <= left { return }
@@ -133,6 +135,7 @@ fn Striding.step<E>(
   proved require @holds(before.striding), before.is_for(options, outcomes)
   proved require widening.holds(before.widening), closing.holds(before.closing)
   claim before call(_, rows, xs, _) { are_in_range(rows, xs, before.problems) }
+  claim if succeeds { ledger.book.goes_as_alone(before, function) }
   claim if succeeds {
     @holds(ledger.book.striding) and has_run(widening, closing, before, ledger.book, outcomes)
   }
@@ -145,6 +148,7 @@ fn Striding.step<E>(
   for place in 0..@lanes.vacant.size {
     invariant @lanes.have_let_go(place, ledger.book.striding), @has_judged(ledger.book.striding)
     invariant has_run(widening, closing, before, ledger.book, outcomes)
+    invariant ledger.book.goes_as_alone(before, function)
 
     lane = @lanes.vacant.at(place)
     @pass_on(lane, function, options, edit widening, edit closing, edit ledger, edit outcomes)
@@ -170,6 +174,7 @@ inline fn Striding.pass_on<E>(
   proved require widening.holds(before.widening), closing.holds(before.closing)
   proved require before.is_for(options, outcomes)
   claim before call(_, rows, xs, _) { are_in_range(rows, xs, before.problems) }
+  claim if succeeds { ledger.book.goes_as_alone(before, function) }
   claim if succeeds {
     identical(ledger.book.striding, before.striding.with_seat(lane, none))
   }

@@ -69,6 +69,7 @@ pub fn Widening.run_until<E>(
     closing.holds(before.closing),
     before.is_for(options, outcomes)
   claim before call(_, rows, xs, _) { are_in_range(rows, xs, before.problems) }
+  claim if succeeds { ledger.book.goes_as_alone(before, function) }
   claim if succeeds {
     @holds(ledger.book.widening) and has_run(closing, before, ledger.book, outcomes)
   }
@@ -78,6 +79,7 @@ pub fn Widening.run_until<E>(
   if @lanes.running() <= left { return }
   for _ in 0..options.max_steps {
     invariant @holds(ledger.book.widening), has_run(closing, before, ledger.book, outcomes)
+    invariant ledger.book.goes_as_alone(before, function)
 
     proof ledger.has_sound_seats(:widening)
     @advance(options)
@@ -170,6 +172,7 @@ fn Widening.retire<E>(
   proved require @lanes.all_hold(before.widening), @has_advanced(before.widening)
   proved require closing.holds(before.closing), before.is_for(options, outcomes)
   claim before call(_, rows, xs, _) { are_in_range(rows, xs, before.problems) }
+  claim if succeeds { ledger.book.goes_as_alone(before, function) }
   claim if succeeds {
     @lanes.hold(ledger.book.widening) and @has_advanced(ledger.book.widening)
   }
@@ -179,6 +182,7 @@ fn Widening.retire<E>(
   for place in 0..@lanes.vacant.size {
     invariant @lanes.have_let_go(place, ledger.book.widening), @has_advanced(ledger.book.widening)
     invariant has_run(closing, before, ledger.book, outcomes)
+    invariant ledger.book.goes_as_alone(before, function)
 
     lane = @lanes.vacant.at(place)
     ticket = @lanes.ticket(lane)
