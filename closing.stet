@@ -108,9 +108,10 @@ pub fn Closing.run_until<E>(
     @close_gaps(edit ledger)
     proof ledger.has_sound_seats(:closing)
     @choose(options)
+    spec (asking, asked) = (self, ledger.book.closing)
     @lanes.evaluate(function, :closing, edit ledger)
     proof ledger.has_sound_seats(:closing)
-    prove @has_evaluated(ledger.book.closing)
+    proof @was_evaluated(asking, asked, ledger.book.closing)
     @cut(options)
     @retire(options, edit ledger, edit outcomes)
     if @lanes.running() <= left { return }

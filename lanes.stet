@@ -4,10 +4,13 @@
 // A problem that stops leaves its lane vacant for the next one. Any gaps are closed before the
 // caller's function is evaluated, so it never sees a problem that has stopped.
 import ./bracket { Point }
+
+part proofs/lanes
+
 import ./alone { go_as_alone, run_alone, step_is_as_alone }
-import ./blocks { are_in_range, call }
+import ./blocks { are_in_range, call, value_at }
 import ./lane_list { Flags, LaneList }
-import ./ledger { Ledger, Stage }
+import ./ledger { Book, Ledger, Stage }
 import ./problem { StepLimit }
 import ./search { allows }
 import ./seats { Seat, Seats }
@@ -180,28 +183,33 @@ pub fn Lanes.evaluate<E>(
 
   claim ledger.book.differs_only_in(before, stage, stage), ledger.book.keeps_reports(before)
 
-  proof ledger.has_sound_seats(stage)
   clear(edit @values)
-  prove every lane in 0..@count {
-    before.seats(stage).get(lane) is some(seat) and allows(seat.run.problem, @xs[lane])
-  } by {
-    (before.seats(stage).get(lane) else never).run.stays_sound()
-  }
-
+  proof @ask_in_range(stage, ledger)
   call(function, @rows[..@count], @xs[..@count], edit @values[..@count])
-  proof ledger.has_one_run(stage)
-  prove every lane in 0..@count {
-    if go_as_alone(before.runs, function)
-        and before.seats(stage).get(lane) is some(Seat { row, run }) {
-      identical(
-        run.given_value(@values[lane]),
-        run_alone(run.problem, row, function, run.options, run.steps + 1),
-      )
-    }
-  } by {
-    step_is_as_alone((before.seats(stage).get(lane) else never).run, @rows[lane], function)
+  spec unrecorded = ledger
+  @count_step(stage, edit ledger)
+  proof if go_as_alone(before.runs, function) {
+    block_is_as_alone(
+      unrecorded,
+      ledger.book,
+      stage,
+      @rows[..@count],
+      @xs[..@count],
+      @values,
+      function,
+    )
   }
+}
 
+inline fn Lanes.count_step(edit self, stage: Stage, edit ledger: Ledger) {
+  spec before = old ledger.book
+
+  proved require @all_hold(before.seats(stage)), @ask_for(before.seats(stage))
+  claim @all_hold(ledger.book.seats(stage)), @have_probes(ledger.book.seats(stage))
+  claim ledger.book.differs_only_in(before, stage, stage), ledger.book.keeps_reports(before)
+  claim ledger.book.has_recorded(before, stage, @values), @round == old @round + 1
+
+  proof ledger.has_sound_seats(stage)
   ledger.record(stage, @values)
   @round += 1
 }
@@ -211,53 +219,4 @@ simd fn clear(edit values: Column) {
   claim every value in values { value.is_nan() }
 
   for edit value in values { value = F64.nan() }
-}
-
-pub spec fn Ticket.is_for(self, seat: Seat) -> Bool {
-  @row == seat.row and identical(@target, seat.run.problem.target) and @steps == seat.run.steps
-}
-
-// Each seat's lane has its row, its target and its count of steps.
-pub spec fn Lanes.have_tickets(self, seats: Seats) -> Bool {
-  every lane in 0..capacity {
-    if seats.get(lane) is some(seat) {
-      @rows[lane] == seat.row
-        and identical(@targets[lane], seat.run.problem.target)
-        and @round - @starts[lane] == seat.run.steps
-    }
-  }
-}
-
-// The running lanes have just these problems.
-pub spec fn Lanes.hold(self, seats: Seats) -> Bool {
-  @have_tickets(seats) and every lane in 0..capacity { seats.has(lane) == @is_running(lane) }
-}
-
-// The same of all the lanes, since the problems of any that were just vacated haven't left yet.
-pub spec fn Lanes.all_hold(self, seats: Seats) -> Bool {
-  @have_tickets(seats) and every lane in 0..capacity { seats.has(lane) == (lane < @count) }
-}
-
-// The problems of just the first few vacated lanes have left.
-pub spec fn Lanes.have_let_go(self, places: Int, seats: Seats) -> Bool {
-  every lane in 0..capacity {
-    seats.has(lane) == (lane < @count and not @vacant.has_before(places, lane))
-  }
-}
-
-// Each problem is about to be evaluated where the model would evaluate it.
-pub spec fn Lanes.ask_for(self, seats: Seats) -> Bool {
-  every lane in 0..capacity {
-    if seats.get(lane) is some(seat) {
-      not seat.run.has_stopped() and identical(@xs[lane], seat.run.next_x())
-    }
-  }
-}
-
-pub spec fn Lanes.have_probes(self, seats: Seats) -> Bool {
-  every lane in 0..capacity {
-    if seats.get(lane) is some(seat) {
-      seat.run.steps > 0 and identical(@probe(lane), seat.run.probe)
-    }
-  }
 }

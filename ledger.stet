@@ -162,6 +162,20 @@ pub spec fn Book.begins_with(self, problems: [Problem]) -> Bool {
   problems.size <= @problems.size and identical(problems, @problems[..problems.size])
 }
 
+// Each of a stage's problems has taken a step and been given its lane's value, and no other has.
+pub spec fn Book.has_recorded(self, before: Book, stage: Stage, values: [F64]) -> Bool {
+  @seats(stage).follow(before.seats(stage), values) and @steps_only_in(before, stage)
+}
+
+spec fn Book.steps_only_in(self, before: Book, stage: Stage) -> Bool {
+  opaque
+
+  @runs.size == before.runs.size and every row, run in @runs {
+    identical(run, before.runs[row])
+      or any lane in 0..capacity { identical(@seats(stage).get(lane), some(Seat { row, run })) }
+  }
+}
+
 // Each step since `before` was the one that its row would have taken alone.
 pub spec fn Book.goes_as_alone<E>(
   self,
@@ -275,12 +289,7 @@ pub inline fn Ledger.record(edit self, stage: Stage, values: [F64]) {
   }
 
   claim @book.differs_only_in(before, stage, stage), @book.keeps_reports(before)
-  claim @book.seats(stage).follow(before.seats(stage), values)
-  claim every row, run in @book.runs {
-    identical(run, before.runs[row]) or any lane in 0..capacity {
-      identical(@book.seats(stage).get(lane), some(Seat { row, run }))
-    }
-  }
+  claim @book.has_recorded(before, stage, values)
 
   spec runs = range_list(0, before.runs.size).map(row => before.run_after(row, stage, values))
   spec all = before.seats(stage).all.map(held => reseated(held, runs))

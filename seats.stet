@@ -19,6 +19,8 @@ pub spec fn Seats.with_seat(self, lane: Lane, seat: Seat?) -> Seats {
 
 // Whether these are the seats from `before`, once each has been given its lane's value.
 pub spec fn Seats.follow(self, before: Seats, values: [F64]) -> Bool {
+  opaque
+
   every lane in 0..capacity {
     match before.get(lane) {
       some(seat) => lane < values.size

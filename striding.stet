@@ -141,9 +141,10 @@ fn Striding.step<E>(
   }
 
   @close_gaps(edit ledger)
+  spec (asking, asked) = (self, ledger.book.striding)
   @lanes.evaluate(function, :striding, edit ledger)
   proof ledger.has_sound_seats(:striding)
-  prove @has_evaluated(ledger.book.striding)
+  proof @was_evaluated(asking, asked, ledger.book.striding)
   @judge(options)
   for place in 0..@lanes.vacant.size {
     invariant @lanes.have_let_go(place, ledger.book.striding), @has_judged(ledger.book.striding)

@@ -120,3 +120,10 @@ proof fn outcome_is_the_models(run: Run, ends: Bracket, dropped: Point, wait: In
     run.ends_with(found)
   }
 }
+
+proof fn Closing.was_evaluated(self, asking: Closing, asked: Seats, seats: Seats) {
+  require asking.has_chosen(asked), identical(self, Closing { ..asking, lanes: @lanes })
+  require @lanes.round == asking.lanes.round + 1, seats.follow(asked, @lanes.values)
+  require @lanes.all_hold(seats), @lanes.have_probes(seats)
+  claim @has_evaluated(seats)
+}

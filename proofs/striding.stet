@@ -148,3 +148,10 @@ proof fn Striding.is_done_with(self, lane: Lane, seats: Seats) {
     and @lanes.ticket(lane).is_for(seat)
     and @state(lane).is_leaving(seat.run)
 }
+
+proof fn Striding.was_evaluated(self, asking: Striding, asked: Seats, seats: Seats) {
+  require asking.holds(asked), identical(self, Striding { ..asking, lanes: @lanes })
+  require @lanes.round == asking.lanes.round + 1, seats.follow(asked, @lanes.values)
+  require @lanes.all_hold(seats), @lanes.have_probes(seats)
+  claim @has_evaluated(seats)
+}
