@@ -105,25 +105,45 @@ pub fn Closing.run_until<E>(
     invariant @has_run(before, ledger.book, outcomes)
     invariant ledger.book.goes_as_alone(before, function)
 
-    @close_gaps(edit ledger)
-    proof ledger.has_sound_seats(:closing)
-    @choose(options)
-    spec (asking, asked) = (self, ledger.book.closing)
-    @lanes.evaluate(function, :closing, edit ledger)
-    proof ledger.has_sound_seats(:closing)
-    proof @was_evaluated(asking, asked, ledger.book.closing)
-    @cut(options)
-    @retire(options, edit ledger, edit outcomes)
+    @step(function, options, edit ledger, edit outcomes)
     if @lanes.running() <= left { return }
   }
 
   panic("a problem ran past max_steps")
 }
 
+// Evaluates every problem once.
+fn Closing.step<E>(
+  edit self,
+  function: fn([Size], [F64], edit [F64]) fails E,
+  options: Options,
+  edit ledger: Ledger,
+  edit outcomes: [Outcome],
+) fails E {
+  spec before = old ledger.book
+
+  proved require @holds(before.closing), before.is_for(options, outcomes)
+  claim before call(_, rows, xs, _) { are_in_range(rows, xs, before.problems) }
+  claim if succeeds { ledger.book.goes_as_alone(before, function) }
+  claim if succeeds { @has_run(before, ledger.book, outcomes) }
+
+  @close_gaps(edit ledger)
+  proof ledger.has_sound_seats(:closing)
+  @choose(options)
+  spec (asking, asked) = (self, ledger.book.closing)
+  @lanes.evaluate(function, :closing, edit ledger)
+  proof ledger.has_sound_seats(:closing)
+  proof @was_evaluated(asking, asked, ledger.book.closing)
+  @cut(options)
+  @retire(options, edit ledger, edit outcomes)
+}
+
 simd fn Closing.choose(edit self, options: Options) {
   claim @lanes.vacant.size == old @lanes.vacant.size
   claim every seats: Seats {
-    if (old self).holds(seats) and seats.are_sound(options) { @has_chosen(seats) }
+    if (old self).holds(seats) and seats.are_sound(options) {
+      @has_chosen(seats) and @lanes.hold(seats) and @lanes.ask_for(seats)
+    }
   }
 
   var hurries: Flags = [0; capacity]

@@ -72,6 +72,10 @@ pub inline fn Lanes.running(self) -> Int {
     every lane in 0..capacity { not @is_running(lane) }
   }
 
+  claim every seats: Seats {
+    if result <= 0 and @hold(seats) { seats.are_empty() }
+  }
+
   proof if @vacant.size >= @count { @vacant.has_all_if_full(@count) }
   @count - @vacant.size
 }

@@ -1,8 +1,10 @@
 // Accounts for every row: what the function has given for it, and whether it's waiting, in a lane
 // or reported. Only `first_row` and the writing of outcomes are left when the program is built.
-import ./alone { go_as_alone }
+part proofs/ledger
+
+import ./alone { go_as_alone, is_as_alone }
 import ./lanes { Lane, capacity }
-import ./model { Run }
+import ./model { Run, is_earned }
 import ./outcome { Outcome }
 import ./problem { Options, Problem }
 import ./seats { Seat, Seats }
@@ -335,38 +337,4 @@ pub inline fn Ledger.report(
   outcomes[row - @first_row] = outcome
   spec left = before.with_seats(stage, before.seats(stage).with_seat(lane, none))
   @book = proof_only(Book { ..left, places: before.places.with_item_at(row, :reported) })
-}
-
-// What a stage may assume of its seats.
-pub proof fn Ledger.has_sound_seats(self, stage: Stage) {
-  claim @book.seats(stage).are_sound(@book.options), @book.seats(stage).are_from(@book.problems)
-}
-
-pub proof fn Ledger.has_one_run(self, stage: Stage) {
-  claim every lane in 0..capacity {
-    if @book.seats(stage).get(lane) is some(seat) {
-      0 <= seat.row < @book.runs.size and identical(seat.run, @book.runs[seat.row])
-    }
-  }
-}
-
-pub proof fn Ledger.next_row_is_new(self) {
-  spec row = @book.next_row
-
-  require row < @book.problems.size
-
-  claim identical(@book.runs[row], Run { problem: @book.problems[row], options: @book.options })
-}
-
-// Once no lane has a problem, every row that was started has its outcome.
-pub proof fn Ledger.is_complete(self, outcomes: [Outcome], row: Int) {
-  spec run = @book.runs[row]
-
-  require @book.striding.are_empty(), @book.widening.are_empty(), @book.closing.are_empty()
-  require @book.is_written_in(outcomes), @book.first_row <= row < @book.next_row
-
-  claim row - @book.first_row < outcomes.size and run.ends_with(outcomes[row - @book.first_row])
-  claim run.is_sound(),
-    identical(run.problem, @book.problems[row]),
-    identical(run.options, @book.options)
 }

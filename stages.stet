@@ -106,20 +106,8 @@ pub fn Stages.finish<E>(
   )
   @widening.run_until(0, function, options, edit @closing, edit @ledger, edit outcomes)
   @closing.run_until(0, function, options, edit @ledger, edit outcomes)
-  prove every at, found in outcomes {
-    if go_as_alone(before.runs, function) {
-      is_as_alone(found, before.problems[first + at], first + at, function, options)
-    }
-  } by {
-    @ledger.is_complete(outcomes, first + at)
-  }
-
-  prove every at, found in outcomes {
-    is_earned(found.status, found.bracket, before.problems[first + at], options)
-  } by {
-    @ledger.is_complete(outcomes, first + at)
-    @ledger.book.runs[first + at].stays_sound()
-  }
+  proof @ledger.outcomes_are_earned(outcomes)
+  proof if go_as_alone(before.runs, function) { @ledger.outcomes_are_as_alone(outcomes, function) }
 }
 
 pub spec fn Stages.is_solving(self, problems: [Problem], first_row: Int) -> Bool {

@@ -215,6 +215,7 @@ fn Striding.close_gaps(edit self, edit ledger: Ledger) {
   proved require @holds(ledger.book.striding)
   claim @holds(ledger.book.striding), ledger.book.only_reseats(old ledger.book, :striding)
   claim @lanes.vacant.size == 0
+  claim @lanes.hold(ledger.book.striding), @lanes.ask_for(ledger.book.striding)
 
   while @lanes.close_gap(:striding, edit ledger) is some((gap, last)) {
     invariant @holds(ledger.book.striding), ledger.book.only_reseats(old ledger.book, :striding)

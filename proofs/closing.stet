@@ -8,10 +8,12 @@ spec fn Closing.move(self, lane: Lane) -> Move {
 }
 
 // Between rounds, each running lane has its problem's next move.
-pub spec fn Closing.holds(self, seats: Seats) -> Bool {
+pub spec fn Closing.holds(self, seats: Seats) -> Bool { @lanes.hold(seats) and @has_moves(seats) }
+
+spec fn Closing.has_moves(self, seats: Seats) -> Bool {
   opaque
 
-  @lanes.hold(seats) and every lane in 0..capacity {
+  every lane in 0..capacity {
     if seats.get(lane) is some(seat) { identical(seat.run.next(), @move(lane)) }
   }
 }
