@@ -1,0 +1,180 @@
+// What follows for an outcome that `is_as_alone`, which `solve` claims of each that it returns.
+// These are in terms of the caller's function, and don't mention the method.
+part proofs/laws
+
+import ./alone { is_as_alone, run_alone }
+import ./blocks { value_at }
+import ./bracket { Bracket, Point, are_close }
+import ./model { Move, Run }
+import ./outcome { Outcome, Status }
+import ./problem { Options, Problem }
+import ./search { Search, Side, allows, first_stride }
+
+// A problem gets the same outcome at any row of any table, if its function is the same there.
+pub proof fn batch_makes_no_difference<E>(
+  problem: Problem,
+  options: Options,
+  found: Outcome,
+  row: Int,
+  function: fn([Size], [F64], edit [F64]) fails E,
+  other: Outcome,
+  other_row: Int,
+  other_function: fn([Size], [F64], edit [F64]) fails E,
+) {
+  require is_as_alone(found, problem, row, function, options)
+  require is_as_alone(other, problem, other_row, other_function, options)
+  require every x: F64 {
+    identical(value_at(function, row, x), value_at(other_function, other_row, x))
+  }
+
+  claim identical(found, other)
+
+  runs_are_the_same(problem, options, row, function, other_row, other_function, other.steps)
+  stays_stopped(
+    problem,
+    row,
+    function,
+    options,
+    min(found.steps, other.steps),
+    max(found.steps, other.steps),
+  )
+}
+
+// A bracket's residuals are the function's own, for that row.
+pub proof fn residuals_are_true<E>(
+  found: Outcome,
+  problem: Problem,
+  row: Int,
+  function: fn([Size], [F64], edit [F64]) fails E,
+  options: Options,
+) {
+  require is_as_alone(found, problem, row, function, options)
+  claim if found.bracket is some(ends) {
+    identical(ends.low.residual, value_at(function, row, ends.low.x) - problem.target)
+      and identical(ends.high.residual, value_at(function, row, ends.high.x) - problem.target)
+  }
+
+  run_is_true(problem, row, function, options, found.steps)
+}
+
+// The function meets the target at a root, or crosses it in a narrow bracket that ends there.
+pub proof fn root_is_real<E>(
+  found: Outcome,
+  problem: Problem,
+  row: Int,
+  function: fn([Size], [F64], edit [F64]) fails E,
+  options: Options,
+) {
+  require is_as_alone(found, problem, row, function, options)
+  claim if found.root() is some(root) {
+    allows(problem, root)
+      and (value_at(function, row, root) == problem.target
+        or (found.bracket is some(Bracket { low, high })
+          and (root == low.x or root == high.x)
+          and low.x < high.x
+          and are_close(low.x, high.x, options.tolerance)
+          and crosses(
+            problem.target,
+            value_at(function, row, low.x),
+            value_at(function, row, high.x),
+          )))
+  }
+
+  run_is_true(problem, row, function, options, found.steps)
+  if found.bracket is some(ends) {
+    residual_tells(ends.low, problem, row, function)
+    residual_tells(ends.high, problem, row, function)
+  }
+}
+
+// A failure's reason is true. So no row is `out_of_steps` unless it took all that it was allowed.
+pub proof fn reason_is_true<E>(
+  found: Outcome,
+  problem: Problem,
+  row: Int,
+  function: fn([Size], [F64], edit [F64]) fails E,
+  options: Options,
+) {
+  require is_as_alone(found, problem, row, function, options)
+  claim is_true_reason(found.status, problem, row, function)
+  claim 0 <= found.steps <= options.max_steps
+  claim if found.status is :out_of_steps { found.steps == options.max_steps }
+
+  run_is_true(problem, row, function, options, found.steps)
+}
+
+spec fn is_true_reason<E>(
+  status: Status,
+  problem: Problem,
+  row: Int,
+  function: fn([Size], [F64], edit [F64]) fails E,
+) -> Bool {
+  match status {
+    :exact | :converged | :out_of_steps => true
+    :bad_target => not problem.target.is_finite()
+    :bad_range => not (problem.low <= problem.high)
+    :bad_guess => not allows(problem, problem.guess)
+    :no_sign_change => ends_are_on_one_side(problem, row, function)
+    :not_a_number => has_nan(problem, row, function)
+  }
+}
+
+// If the function is a number throughout the range, and the range's ends aren't both above or both
+// below the target, only the limit on steps can keep a valid row from its root.
+pub proof fn root_is_found<E>(
+  found: Outcome,
+  problem: Problem,
+  row: Int,
+  function: fn([Size], [F64], edit [F64]) fails E,
+  options: Options,
+) {
+  require is_as_alone(found, problem, row, function, options)
+  require allows(problem, problem.guess), not has_nan(problem, row, function)
+  require problem.target.is_finite(), not ends_are_on_one_side(problem, row, function)
+  claim found.root() is not none
+    or (found.status is :out_of_steps and found.steps == options.max_steps)
+
+  reason_is_true(found, problem, row, function, options)
+}
+
+spec fn crosses(target: F64, a: F64, b: F64) -> Bool { a < target < b or b < target < a }
+
+spec fn has_nan<E>(
+  problem: Problem,
+  row: Int,
+  function: fn([Size], [F64], edit [F64]) fails E,
+) -> Bool {
+  opaque
+
+  any x: F64 { allows(problem, x) and value_at(function, row, x).is_nan() }
+}
+
+// At an end of 0, either of the two zeros will do.
+spec fn ends_are_on_one_side<E>(
+  problem: Problem,
+  row: Int,
+  function: fn([Size], [F64], edit [F64]) fails E,
+) -> Bool {
+  opaque
+
+  any low: F64 {
+    any high: F64 {
+      low == lowest(problem)
+        and high == highest(problem)
+        and on_one_side(problem.target, value_at(function, row, low), value_at(function, row, high))
+    }
+  }
+}
+
+spec fn on_one_side(target: F64, a: F64, b: F64) -> Bool {
+  (a < target and b < target) or (a > target and b > target)
+}
+
+// An endless range ends at the last finite float.
+spec fn lowest(problem: Problem) -> F64 {
+  if problem.low > F64.min_value() { problem.low } else { F64.min_value() }
+}
+
+spec fn highest(problem: Problem) -> F64 {
+  if problem.high < F64.max_value() { problem.high } else { F64.max_value() }
+}
