@@ -41,6 +41,7 @@ pub fn Outcome.root(self) -> F64? {
 // The outcome of a problem whose function has met the target.
 internal inline fn Outcome.exact(root: Point, steps: Int) -> Outcome {
   require root.residual == 0.0, not root.x.is_nan()
+  proved require root.residual == 0.0, not root.x.is_nan()
 
   claim result.status is :exact and result.steps == steps
   claim result.bracket == Bracket { low: root, high: root }
@@ -56,6 +57,7 @@ internal inline fn Outcome.bracketed(
   tolerance: Tolerance,
 ) -> Outcome {
   require bracket.is_exact() or bracket.straddles()
+  proved require bracket.is_exact() or bracket.straddles()
 
   claim result.status.is_success == (bracket.is_exact() or bracket.is_narrow(tolerance))
   claim result.bracket == bracket and result.steps == steps

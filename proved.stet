@@ -1,6 +1,6 @@
 // Laws that can't be written on the functions that they're about.
 import ./alone { is_as_alone }
-import ./blocks { is_pointwise }
+import ./blocks { is_pointwise, value_at }
 import ./model { is_earned }
 import ./roots { Options, Outcome, Problem }
 
@@ -21,4 +21,26 @@ pub fn solved_in_parallel(
   }
 
   roots.solve_in_parallel(problems, function, options)
+}
+
+// If no function were pointwise, the claims that ask for one would say nothing.
+pub proof fn an_ordinary_function_is_pointwise() {
+  claim is_pointwise(scaled_squares)
+
+  prove every row: Size {
+    every x: F64 {
+      identical(value_at(scaled_squares, row, x), F64(row) * x * x)
+    }
+  }
+}
+
+fn scaled_squares(rows: [Size], xs: [F64], edit values: [F64]) {
+  claim never panics
+  claim terminates
+  claim if rows.size == xs.size and values.size == xs.size {
+    every i, x in xs { identical(values[i], F64(rows[i]) * x * x) }
+  }
+
+  if rows.size != xs.size or values.size != xs.size { return }
+  for i, x in xs { values[i] = F64(rows[i]) * x * x }
 }

@@ -35,6 +35,8 @@ pub fn solve<E>(
   function: fn([Size], [F64], edit [F64]) fails E,
   options: Options = Options {},
 ) -> List<Outcome> fails E {
+  claim terminates
+
   // The function is never evaluated outside a row's range.
   claim before call(_, rows, xs, _) { are_in_range(rows, xs, problems) }
 

@@ -83,7 +83,9 @@ spec fn is_left_with(run: Run, ends: Bracket, dropped: Point, wait: Int) -> Bool
   if ends.low.residual == 0.0 {
     ends.low.x.is_finite() and identical(run.next(), stop_at(ends.low))
   } else {
-    run.problem.target.is_finite() and identical(run.next(), run.trapped(ends, dropped, wait))
+    ends.straddles()
+      and run.problem.target.is_finite()
+      and identical(run.next(), run.trapped(ends, dropped, wait))
   }
 }
 

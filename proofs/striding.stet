@@ -101,7 +101,7 @@ spec fn State.is_leaving(self, run: Run) -> Bool {
   if signed_by(@probe.residual, @search.resting.edge.residual) < 0.0 {
     run.has_crossed(@search.resting.edge, @search.active.edge)
   } else if @probe.residual == 0.0 {
-    identical(run.next(), stop_at(@probe))
+    @probe.x.is_finite() and identical(run.next(), stop_at(@probe))
   } else {
     run.is_searching(if @steps == 1 { with_edge(@search, @probe) } else { @search })
   }

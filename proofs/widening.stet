@@ -69,7 +69,7 @@ spec fn State.is_leaving(self, run: Run) -> Bool {
   opaque
 
   if @probe.residual == 0.0 {
-    identical(run.next(), stop_at(@probe))
+    @probe.x.is_finite() and identical(run.next(), stop_at(@probe))
   } else if @search.is_crossed_by(@probe) {
     identical(@probe, run.probe) and run.has_crossed(@search.resting.edge, @search.active.edge)
   } else {
