@@ -69,3 +69,9 @@ test "the quick test passes every narrow bracket" (low: F64, far: F64, tolerance
     }
   }
 }
+
+// A quick test that passed everything would meet its claim, and only be slow.
+test "the quick test refuses a wide bracket" {
+  (low, high) = each((1.0, 1.0 + 1e-14), (-2.0, 1.0), (0.0, 1e-300), (1e300, 2e300))
+  expect not may_be_narrow(low, high, Tolerance {})
+}

@@ -94,6 +94,11 @@ test "a root at an end of the range is found" {
   expect found.status == :exact
 }
 
+test "the two zeros are one point" {
+  found = solve_one(Problem { guess: -0.0, low: 0.0, high: 0.0 }, x => 1.0 / x)
+  expect found.status == :no_sign_change and found.steps == 1
+}
+
 test "an infinite value still has a sign" {
   expect has_root(
     solve_one(Problem { target: -10.0, guess: 1.0, low: 0.0 }, x => x.ln()),
@@ -131,4 +136,21 @@ test "the longest searches end within 400 steps" {
   cliff =
     solve_one(start, x => if x.abs() > 1e307 { F64.nan() } else if x < -9e306 { -1.0 } else { 1.0 })
   expect cliff.status == :converged and cliff.steps <= 400
+}
+
+// No proof covers the panic that ends each stage's loop of rounds.
+test "every limit on steps is met exactly, with each stage's lanes full" {
+  max_steps = each(1..=70)
+  problems = List.filled(3 * lanes.capacity, Problem { guess: 1.0 })
+  outcomes = solve(
+    problems,
+    (rows, xs, edit values) => {
+      for i, x in xs {
+        values[i] = if rows[i] % 2 == 0 and x < 0.0 { -1.0 } else { 1.0 }
+      }
+    },
+    Options { max_steps },
+  )
+
+  expect outcomes.all(found => found.status == :out_of_steps and found.steps == max_steps)
 }

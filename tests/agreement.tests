@@ -52,3 +52,24 @@ test "solving in parallel gives the same outcomes, in one part or several" {
 
   expect outcomes == solve_watched(batch, options).map(found => found.outcome)
 }
+
+data Stray { row: Size, x: F64 }
+
+// The proof of a parallel solve's outcomes leaves out a function that's able to fail.
+test "solving in parallel stays in range and agrees, with a function that could fail" {
+  var rng = random.new(each(0..4))
+  batch = List.filled_by(each(4096, 8192, 8193), _ => any_case(edit rng))
+  options = any_options(edit rng)
+  outcomes = roots.solve_in_parallel(batch.map(case => case.problem), (rows, xs, edit values) => {
+    for i, x in xs {
+      case = batch[rows[i]]
+      if not (x.is_finite() and case.problem.low <= x <= case.problem.high) {
+        fail Stray { row: rows[i], x }
+      }
+
+      values[i] = case.at(x)
+    }
+  }, options)
+
+  expect outcomes == solve_watched(batch, options).map(found => found.outcome)
+}

@@ -1,6 +1,6 @@
 // Checks the rules in NOTES.md from the outside, with no knowledge of the method.
 import random
-import roots { Options, Status }
+import roots { Options, Point, Status }
 import ./cases { Case, Watched, any_cases, any_options, solve_watched }
 import ./plain { is_tight }
 
@@ -106,6 +106,30 @@ test "the step count is the number of evaluations, and is within its limits" (se
     expect found.outcome.steps == found.probes.size
     expect found.outcome.steps <= min(options.max_steps, most_steps)
   })
+}
+
+// The proof that residuals are the function's own leaves out a function that keeps state.
+test "a function that never repeats itself still has its own values and steps reported" (
+  seed: Int,
+) {
+  var rng = random.new(seed)
+  problems = any_cases(edit rng).map(case => case.problem)
+  options = any_options(edit rng)
+  var given = List.filled(problems.size, List<Point>())
+  outcomes = roots.solve(problems, (rows, xs, edit values) => {
+    expect Set.of(rows).size == rows.size
+    for i, row in rows {
+      if not rng.chance(0.02) { values[i] = problems[row].target + rng.float() - 0.2 }
+      given[row].push(Point { x: xs[i], residual: values[i] - problems[row].target })
+    }
+  }, options)
+
+  for row, found in outcomes {
+    expect found.steps == given[row].size and found.steps <= min(options.max_steps, most_steps)
+    if found.bracket is some(ends) {
+      expect given[row].has(ends.low) and given[row].has(ends.high)
+    }
+  }
 }
 
 test "the generated batches reach every status" {
