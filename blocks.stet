@@ -1,7 +1,7 @@
 // The one place where the caller's function is called, so that claims can speak of its calls.
 import ./problem { Problem }
 
-pub inline fn call<E>(
+internal inline fn call<E>(
   function: fn([Size], [F64], edit [F64]) fails E,
   rows: [Size],
   xs: [F64],

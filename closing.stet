@@ -39,7 +39,7 @@ pub inline fn Closing.is_full(self) -> Bool { @lanes.is_full() }
 
 // Takes over a problem whose search has crossed the target between `near` and `across`. `behind` is
 // another point with `near`'s sign, on the far side of it, or else `near` again.
-pub inline fn Closing.add(
+internal inline fn Closing.add(
   edit self,
   from: Stage,
   from_lane: Lane,
@@ -84,7 +84,7 @@ pub inline fn Closing.add(
 }
 
 // Takes steps until at most `left` problems are running, and writes the outcome of each that stops.
-pub fn Closing.run_until<E>(
+internal fn Closing.run_until<E>(
   edit self,
   left: LaneCount,
   function: fn([Size], [F64], edit [F64]) fails E,

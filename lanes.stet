@@ -129,7 +129,7 @@ inline fn Lanes.set_ticket(edit self, lane: Lane, ticket: Ticket) {
 
 // Fills a vacant lane from the last one, and says which they were, so that the stage can do the
 // same. The highest gap goes first, so a lane is never filled from another gap.
-pub inline fn Lanes.close_gap(edit self, stage: Stage, edit ledger: Ledger) -> (Lane, Lane)? {
+internal inline fn Lanes.close_gap(edit self, stage: Stage, edit ledger: Ledger) -> (Lane, Lane)? {
   spec before = old ledger.book
   spec seats = before.seats(stage)
 
@@ -166,7 +166,7 @@ pub inline fn Lanes.resume(edit self, lane: Lane) { @vacant.remove(lane) }
 //
 // The caller's loop is compiled into this. It isn't a `simd fn`, since a loop that calls `pow`
 // would be three times slower in the version for AVX-512.
-pub fn Lanes.evaluate<E>(
+internal fn Lanes.evaluate<E>(
   edit self,
   function: fn([Size], [F64], edit [F64]) fails E,
   stage: Stage,

@@ -1,14 +1,6 @@
 // What follows for an outcome that `is_as_alone`, which `solve` claims of each that it returns.
 // These are in terms of the caller's function, and don't mention the method.
-part proofs/laws
-
-import ./alone { is_as_alone, run_alone }
-import ./blocks { value_at }
-import ./bracket { Bracket, Point, are_close }
-import ./model { Move, Run }
-import ./outcome { Outcome, Status }
-import ./problem { Options, Problem }
-import ./search { Search, Side, allows, first_stride }
+part of proved
 
 // A problem gets the same outcome at any row of any table, if its function is the same there.
 pub proof fn batch_makes_no_difference<E>(

@@ -224,7 +224,7 @@ pub inline fn Ledger.new(problems: [Problem], first_row: Size, options: Options)
 }
 
 // Gives the next row a lane in the first stage.
-pub inline fn Ledger.start(edit self, lane: Lane) {
+internal inline fn Ledger.start(edit self, lane: Lane) {
   spec before = old @book
   spec row = before.next_row
 
@@ -249,7 +249,7 @@ pub inline fn Ledger.start(edit self, lane: Lane) {
 }
 
 // Writes the outcome of the next row, which needs no lane.
-pub inline fn Ledger.refuse(edit self, row: Size, outcome: Outcome, edit outcomes: [Outcome]) {
+internal inline fn Ledger.refuse(edit self, row: Size, outcome: Outcome, edit outcomes: [Outcome]) {
   spec before = old @book
 
   proved require row == before.next_row, row < before.runs.size, before.runs[row].ends_with(outcome)
@@ -266,7 +266,7 @@ pub inline fn Ledger.refuse(edit self, row: Size, outcome: Outcome, edit outcome
 }
 
 // Moves a problem to a lane that has none, in the same stage or another.
-pub inline fn Ledger.move(edit self, from: Stage, lane: Lane, to: Stage, vacancy: Lane) {
+internal inline fn Ledger.move(edit self, from: Stage, lane: Lane, to: Stage, vacancy: Lane) {
   spec before = old @book
   spec seat = before.seats(from).get(lane)
   spec left = before.with_seats(from, before.seats(from).with_seat(lane, none))
@@ -281,7 +281,7 @@ pub inline fn Ledger.move(edit self, from: Stage, lane: Lane, to: Stage, vacancy
 }
 
 // Notes the values that the function has given for a stage's problems.
-pub inline fn Ledger.record(edit self, stage: Stage, values: [F64]) {
+internal inline fn Ledger.record(edit self, stage: Stage, values: [F64]) {
   spec before = old @book
 
   proved require every lane in 0..capacity {
@@ -315,7 +315,7 @@ spec fn reseated(held: Seat?, runs: [Run]) -> Seat? {
 }
 
 // Writes the outcome of a lane's problem, which then has no lane.
-pub inline fn Ledger.report(
+internal inline fn Ledger.report(
   edit self,
   stage: Stage,
   lane: Lane,

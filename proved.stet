@@ -1,8 +1,14 @@
 // Laws that can't be written on the functions that they're about.
-import ./alone { is_as_alone }
+part laws, proofs/laws
+
+import ./alone { is_as_alone, run_alone }
 import ./blocks { is_pointwise, value_at }
-import ./model { is_earned }
-import ./roots { Options, Outcome, Problem }
+import ./bracket { Bracket, Point, are_close }
+import ./model { Move, Run, is_earned }
+import ./outcome { Outcome, Status }
+import ./problem { Options, Problem }
+import ./roots
+import ./search { Search, Side, allows, first_stride }
 
 // The prover can't follow a parallel loop whose passes may fail, so this function can't.
 pub fn solved_in_parallel(

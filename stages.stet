@@ -32,7 +32,7 @@ pub inline fn Stages.new(problems: [Problem], first_row: Size, options: Options)
 }
 
 // Starts each of the problems that an earlier call didn't. Some will still be running afterward.
-pub fn Stages.feed<E>(
+internal fn Stages.feed<E>(
   edit self,
   problems: [Problem],
   function: fn([Size], [F64], edit [F64]) fails E,
@@ -72,7 +72,7 @@ pub fn Stages.feed<E>(
 }
 
 // Runs until every problem that was started has its outcome.
-pub fn Stages.finish<E>(
+internal fn Stages.finish<E>(
   edit self,
   function: fn([Size], [F64], edit [F64]) fails E,
   options: Options,

@@ -28,7 +28,7 @@ pub fn Striding.new() -> Striding { Striding {} }
 
 // Starts problems from the row `first` on, until the lanes are full or the problems run out.
 // Returns the next row to start. It isn't vector code, but `simd` gets it shorter instructions.
-pub simd fn Striding.admit(
+internal simd fn Striding.admit(
   edit self,
   problems: [Problem],
   first: Size,
@@ -85,7 +85,7 @@ inline fn Striding.add(edit self, row: Size, problem: Problem, edit ledger: Ledg
 }
 
 // Takes steps until at most `left` problems are running.
-pub fn Striding.run_until<E>(
+internal fn Striding.run_until<E>(
   edit self,
   left: LaneCount,
   function: fn([Size], [F64], edit [F64]) fails E,

@@ -27,7 +27,7 @@ pub type Widening {
 pub fn Widening.new() -> Widening { Widening {} }
 
 // Takes over a search from a lane of the first stage. Its latest probe, at x, gave `value`.
-pub fn Widening.add(
+internal fn Widening.add(
   edit self,
   from_lane: Lane,
   ticket: Ticket,
@@ -54,7 +54,7 @@ pub fn Widening.add(
 
 // Takes steps until at most `left` problems are running. Each that stops either moves to `closing`
 // or has its outcome written.
-pub fn Widening.run_until<E>(
+internal fn Widening.run_until<E>(
   edit self,
   left: LaneCount,
   function: fn([Size], [F64], edit [F64]) fails E,

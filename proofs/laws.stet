@@ -1,5 +1,5 @@
 // Inductions on the steps of a row that's solved alone.
-part of laws
+part of proved
 
 proof fn runs_are_the_same<E>(
   problem: Problem,
