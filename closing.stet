@@ -37,8 +37,8 @@ pub fn Closing.new() -> Closing { Closing {} }
 
 pub inline fn Closing.is_full(self) -> Bool { @lanes.is_full() }
 
-// Takes over a problem whose search has crossed the target between `near` and `across`. `behind` is
-// another point with `near`'s sign, on the far side of it, or else `near` again.
+// Takes over an earlier stage's problem, which has crossed the target between `near` and `across`.
+// `behind` is another point with `near`'s sign, on the far side of it, or else `near` again.
 internal inline fn Closing.add(
   edit self,
   from: Stage,
@@ -233,13 +233,8 @@ fn Closing.retire(edit self, options: Options, edit ledger: Ledger, edit outcome
     }
 
     ticket = @lanes.ticket(lane)
-    ledger.report(
-      :closing,
-      lane,
-      ticket.row,
-      Outcome.exact(@ends.get(lane), ticket.steps),
-      edit outcomes,
-    )
+    outcome = Outcome.exact(@ends.get(lane), ticket.steps)
+    ledger.report(:closing, lane, ticket.row, outcome, edit outcomes)
   }
 
   while others.pop() is some(lane) {
@@ -261,6 +256,7 @@ fn Closing.retire(edit self, options: Options, edit ledger: Ledger, edit outcome
     prove identical(run.options, options),
       run.steps == ticket.steps,
       identical(run.probe, @lanes.probe(lane))
+    proof nan_comes_from_value(@lanes.values[lane], ticket.target)
     prove met_nan == run.probe.residual.is_nan()
     proof outcome_is_the_models(run, @bracket(lane), @dropped.get(lane), @wait(lane), outcome)
     if outcome.status is :out_of_steps and ticket.steps < options.max_steps {

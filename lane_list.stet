@@ -56,8 +56,6 @@ pub simd fn LaneList.flagged(flags: Flags, count: LaneCount) -> LaneList {
 
     bits = masks.bitmask_x16(k => flags[pair * 16 + k] != 0)
     (low, high) = (u8.wrap(bits), u8(bits >> 8))
-    prove every k in 0..8 { is_set(low, k) == (flags[pair * 16 + k] != 0) }
-    prove every k in 0..8 { is_set(high, k) == (flags[pair * 16 + 8 + k] != 0) }
     list.add_group(pair * 2, low)
     list.add_group(pair * 2 + 1, high)
   }
@@ -87,15 +85,10 @@ inline fn LaneList.add_group(edit self, group: Group, bits: u8) {
   proof {
     set_bits_are_listed(bits)
     prove every place in 0..size { @lanes[place] == before[place] }
-    prove every k in 0..8 { @lanes[size + k] == byte_of(word, k) }
     prove every k in 0..bits.count_ones() {
       @lanes[size + k] == group * 8 + byte_of(set_bits[bits], k)
     } by {
       group_is_added(set_bits[bits], group, k)
-    }
-
-    prove every place in size..size + bits.count_ones() {
-      @lanes[place] == group * 8 + byte_of(set_bits[bits], place - size)
     }
   }
 
@@ -145,8 +138,8 @@ pub inline fn LaneList.partition(self, passes: fn(Lane) -> Bool) -> (LaneList, L
 
   var passed = [u8(0); capacity + 8], failed = [u8(0); capacity + 8], count = 0
   for place in 0..@size {
-    invariant 0 <= count <= place
-    invariant are_rising(passed, count), are_rising(failed, place - count)
+    // Each lane is written to the end of both lists, and only one of them grows to include it.
+    invariant 0 <= count <= place, are_rising(passed, count), are_rising(failed, place - count)
     invariant every lane in 0..capacity {
       is_among(lane, passed, count) == (is_among(lane, @lanes, place) and passes(lane))
     }
@@ -156,7 +149,6 @@ pub inline fn LaneList.partition(self, passes: fn(Lane) -> Bool) -> (LaneList, L
     }
 
     lane = @lanes[place]
-    proof next_is_higher(@lanes, place, @size)
     proof appending(passed, count, lane)
     proof appending(failed, place - count, lane)
     (passed[count], failed[place - count]) = (lane, lane)
@@ -175,7 +167,6 @@ pub proof fn LaneList.has_all_if_full(self, count: LaneCount) {
   prove @has(@lanes[@size - 1])
   prove every lane in 0..count { @lanes[lane] == lane and @has(lane) } by {
     lanes_outrun_places(@lanes, 0, lane, @size)
-    lanes_outrun_places(@lanes, lane, @size - 1, @size)
   }
 }
 

@@ -3,12 +3,11 @@
 //
 // A problem that stops leaves its lane vacant for the next one. Any gaps are closed before the
 // caller's function is evaluated, so it never sees a problem that has stopped.
-import ./bracket { Point }
-
 part proofs/lanes
 
 import ./alone { go_as_alone, run_alone, step_is_as_alone }
 import ./blocks { are_in_range, call, value_at }
+import ./bracket { Point }
 import ./lane_list { Flags, LaneList }
 import ./ledger { Book, Ledger, Stage }
 import ./problem { StepLimit }

@@ -194,9 +194,6 @@ pub proof fn Run.stays_sound(self) {
       }
     }
   }
-
-  prove @next().is_sound(@problem, @options)
-  if not @has_stopped() { @next().stays_in_range(@problem, @options) }
 }
 
 proof fn Run.widens_soundly(self, sought: Search) {

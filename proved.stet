@@ -30,15 +30,7 @@ pub fn solved_in_parallel(
 }
 
 // If no function were pointwise, the claims that ask for one would say nothing.
-pub proof fn an_ordinary_function_is_pointwise() {
-  claim is_pointwise(scaled_squares)
-
-  prove every row: Size {
-    every x: F64 {
-      identical(value_at(scaled_squares, row, x), F64(row) * x * x)
-    }
-  }
-}
+pub proof fn an_ordinary_function_is_pointwise() { claim is_pointwise(scaled_squares) }
 
 fn scaled_squares(rows: [Size], xs: [F64], edit values: [F64]) {
   claim never panics

@@ -118,7 +118,6 @@ fn solve_part<E>(
   }
 
   var stages = Stages.new(problems, first, options)
-  proof start_as_alone(stages.ledger.book.runs, function)
   stages.feed(problems[..first + outcomes.size], function, options, edit outcomes)
   stages.finish(function, options, edit outcomes)
 }

@@ -47,7 +47,6 @@ internal simd fn Striding.admit(
   while row < problems.size and not @lanes.is_full() {
     invariant @has_admitted(before, ledger.book, outcomes), ledger.book.next_row == row
 
-    proof ledger.next_row_is_new()
     problems.prefetch(row + capacity)
     outcomes.prefetch(row - ledger.first_row + 2 * capacity)
     match problems[row].refusal() {
@@ -236,7 +235,6 @@ simd fn Striding.judge(edit self, options: Options) {
   most_steps = min(options.max_steps, patient_rounds + 1)
   var stops: Flags = [0; capacity]
   for lane in 0..@lanes.span() {
-    invariant every later in lane..capacity { identical(@state(later), (old self).state(later)) }
     invariant every done in 0..lane {
       judges((old self).state(done), options, @state(done), stops[done] != 0)
     }
@@ -262,7 +260,6 @@ simd fn Striding.choose(edit self) {
   }
 
   for lane in 0..@lanes.count {
-    invariant every later in lane..capacity { identical(@state(later), (old self).state(later)) }
     invariant every done in 0..lane {
       identical(Move.widen(@search(done), @lanes.xs[done]), (old self).state(done).stride())
     }

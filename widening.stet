@@ -103,7 +103,6 @@ simd fn Widening.advance(edit self, options: Options) {
 
   var stops: Flags = [0; capacity]
   for lane in 0..@lanes.span() {
-    invariant every later in lane..capacity { identical(@state(later), (old self).state(later)) }
     invariant every done in 0..lane {
       advances((old self).state(done), options, @state(done), stops[done] != 0)
     }
@@ -134,7 +133,6 @@ fn Widening.line_up(edit self, edit ledger: Ledger) {
 
   while @lanes.close_gap(:widening, edit ledger) is some((gap, last)) {
     invariant @has_chosen(ledger.book.widening, false)
-    invariant ledger.book.only_reseats(old ledger.book, :widening)
 
     @set_search(gap, @search(last))
   }
@@ -148,11 +146,6 @@ simd fn Widening.hurry_blocked_sides(edit self) {
   }
 
   for lane in 0..@lanes.count {
-    invariant every later in lane..capacity { identical(@lanes.xs[later], old @lanes.xs[later]) }
-    invariant every done in 0..lane {
-      identical(@lanes.xs[done], (old self).state(done).hurried_x())
-    }
-
     side = @search(lane).active
     is_hurried = side.is_blocked & @lanes.has_taken(lane, patient_rounds + 1)
     @lanes.xs[lane] = if is_hurried { side.hurried_x() } else { @lanes.xs[lane] }

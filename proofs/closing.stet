@@ -106,8 +106,11 @@ proof fn cut_is_the_models(
   claim after.low.x <= after.high.x
   claim are_close(after.low.x, after.high.x, run.options.tolerance)
     or identical(run.next(), run.trapped(after, dropped, wait))
+}
 
-  run.latest.stays_in_range(run.problem, run.options)
+proof fn nan_comes_from_value(value: F64, target: F64) {
+  require target.is_finite()
+  claim (value - target).is_nan() == value.is_nan()
 }
 
 proof fn outcome_is_the_models(run: Run, ends: Bracket, dropped: Point, wait: Int, found: Outcome) {

@@ -1,15 +1,6 @@
 // Lemmas about lanes in rising order, and about the table of set bits.
 part of lane_list
 
-proof fn next_is_higher(lanes: [u8], place: Int, size: Int) {
-  require 0 <= place < size <= lanes.size, are_rising(lanes, size)
-  claim lanes[place] < capacity
-  claim every lane in lanes[place]..capacity { not is_among(lane, lanes, place) }
-  claim every lane in 0..capacity {
-    is_among(lane, lanes, place + 1) == (is_among(lane, lanes, place) or lane == lanes[place])
-  }
-}
-
 proof fn appending(lanes: [u8], size: Int, next: u8) {
   spec longer = lanes.with_item_at(size, next)
 

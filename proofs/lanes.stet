@@ -82,7 +82,6 @@ proof fn Lanes.ask_in_range(self, stage: Stage, ledger: Ledger) {
   claim are_in_range(@rows[..@count], @xs[..@count], ledger.book.problems)
   claim @all_hold(seats), is_block_of(seats, @rows[..@count], @xs[..@count])
 
-  ledger.has_sound_seats(stage)
   prove every lane in 0..@count {
     seats.get(lane) is some(seat) and allows(seat.run.problem, @xs[lane])
   } by {
@@ -107,6 +106,7 @@ proof fn block_is_as_alone<E>(
 
   claim go_as_alone(after.runs, function)
 
+  // A row is in one lane only, so this block gives it just the one step that it would take alone.
   before.has_sound_seats(stage)
   before.has_one_run(stage)
   prove every lane in 0..capacity {

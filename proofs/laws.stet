@@ -120,7 +120,6 @@ proof fn run_is_true<E>(
   if steps > 0 {
     run_is_true(problem, row, function, options, steps - 1)
     earlier = run_alone(problem, row, function, options, steps - 1)
-    earlier.stays_sound()
     if not earlier.has_stopped() { step_is_true(earlier, run, row, function) }
   }
 
@@ -163,10 +162,7 @@ proof fn widening_is_true<E>(
   if sought.is_crossed_by(run.probe) { return }
   moved = sought.after(run.probe)
   prove is_true_search(moved, run.problem, row, function)
-  if moved.failure() is :no_sign_change {
-    prove moved.has_one_sign(), not moved.active.has_room(), not moved.resting.has_room()
-    both_ends_were_tried(moved, run.problem, row, function)
-  }
+  if moved.failure() is :no_sign_change { both_ends_were_tried(moved, run.problem, row, function) }
 }
 
 proof fn both_ends_were_tried<E>(
