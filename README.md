@@ -74,12 +74,32 @@ These are the times per row for 100,000 rows on a Xeon server, including the fun
 The solver's own share is about 50 ns with AVX-512, and the rest is the function. A call takes about 2 µs even for one row. Each outcome is 56 bytes, and the only other memory is about 45 KB of stack on each core.
 
 ## What's proved, and what isn't
-These are proved of the rules for a single problem, whatever values the function gives:
-- A row is refused exactly when its target or guess isn't finite, or its guess isn't in its range.
-- Each point chosen while widening is finite and in the range. Each one chosen while closing is strictly inside the bracket.
-- Cutting a bracket at a point inside it leaves a sign change or an exact zero, and never widens it.
-- A bracket is reported as a success exactly when it's an exact zero or passes the test for being narrow. `root()` gives an end of that bracket, and gives nothing for a failure.
+The proofs are about the code that runs, with its lanes, stages and vector loops.
 
-That a reported bracket is an exact zero or has ends that differ in sign is checked on every call.
+**Proved of `solve`, whatever values your function gives:**
+- Each point that it's asked for is finite, and in the range of the row that comes with it.
+- Every row's outcome is written, once, at that row's place.
+- A success has a residual of exactly 0, or a narrow bracket whose residuals differ in sign. *Narrow* means just what it does above, worked out in floats. A failure's bracket differs in sign too, and isn't narrow.
+- The call ends, if your function's calls do.
 
-The rest is only tested: the test for being narrow, the quicker one that screens brackets for it, and the vector code that applies those rules to many rows. So are the promises that rest on that code: `solve` never evaluates outside the range, a row does the same alone, in any batch and in parallel, a root is found if the range's ends differ in sign and there's no NaN, and a row takes at most 400 steps. The tests check these on generated batches with poles, jumps, NaNs and noise, compare every point that's evaluated there and in the benchmark's tables with a plain solver's, and run a million rows against a closed form.
+**Proved of `solve`, if your function has no effects and a value doesn't depend on the rest of its block:**
+- A problem gets the same status, step count and bracket alone and at any row of any table.
+- A bracket's residuals are your function's own, for that row. So at a root, it really meets the target, or crosses it in that bracket.
+- A failure's reason is true. A refused row has the fault that's named, `no_sign_change` means that both ends of the range are on one side of the target, and `not_a_number` that there's a NaN in the range. `out_of_steps` comes at exactly `max_steps`, and no row reports more.
+- A valid row gets a root if its range has no NaN and its ends differ in sign, unless it reaches `max_steps`.
+
+**For `solve_in_parallel`,** all of that but ending is proved of each part that a core solves. That the parts make up the right list of outcomes is proved for a function that can't fail, and is only tested for one that can.
+
+**Checked at run time.** The proofs about outcomes cover the calls that return, and don't rule out a panic. Some indexes and counts are checked as it runs, and so is that each stage makes room within `max_steps` rounds.
+
+**Only tested:**
+- A row takes at most 400 steps. Nothing is proved of how quickly the method closes in, or of which root it finds.
+- `steps` is the number of times that your function saw the row, and a block has from 1 to 256 points.
+- The second list, for a function that has effects, such as counting its calls.
+- Your function's failure is passed on.
+- The package calls your function only through `call` in blocks.stet. The claim on the range is about that helper, since a claim can't name a callback's own calls.
+
+The tests check the rules from the outside too, on generated batches with poles, jumps, NaNs and noise. They compare every point that's evaluated there and in the benchmark's tables with a plain solver's, which shares no code with the package, and run a million rows against a closed form.
+
+### Reading the proofs
+The promises are the claims in roots.stet, proved.stet and laws.stet. They rest on a model of one problem (model.stet and alone.stet), which uses the package's own rules for choosing a point. A ledger (ledger.stet) has each row's run of that model, and the one lane that it's in. Each stage is proved to keep its lanes in step with the ledger, in terms that proofs/ defines. None of that bookkeeping is left in a built program.
