@@ -1,7 +1,7 @@
-import arrays
-
 fn select(count: LaneCount, is_flagged: fn(Int) -> Bool) -> LaneList {
-  LaneList.flagged(arrays.filled_by(lane => flag(is_flagged(lane))), count)
+  var flags: Flags = [0; capacity]
+  for lane in 0..capacity { flags[lane] = flag(is_flagged(lane)) }
+  LaneList.flagged(flags, count)
 }
 
 fn LaneList.list(self) -> List<Int> { List.filled_by(@size, place => @at(place)) }

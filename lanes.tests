@@ -1,7 +1,10 @@
-import arrays
 import ./problem { Options }
 
-fn flags_at(lanes: [Int]) -> Flags { arrays.filled_by(lane => u64(lanes.has(lane))) }
+fn flags_at(lanes: [Int]) -> Flags {
+  var flags: Flags = [0; capacity]
+  for lane in lanes { flags[lane] = 1 }
+  flags
+}
 
 fn three_lanes() -> Lanes {
   var lanes = Lanes.new()
