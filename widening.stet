@@ -81,15 +81,37 @@ internal fn Widening.run_until<E>(
     invariant @holds(ledger.book.widening), has_run(closing, before, ledger.book, outcomes)
     invariant ledger.book.goes_as_alone(before, function)
 
-    proof ledger.has_sound_seats(:widening)
-    @advance(options)
-    @retire(function, options, edit closing, edit ledger, edit outcomes)
-    @line_up(edit ledger)
-    if @lanes.count > 0 { @lanes.evaluate(function, :widening, edit ledger) }
+    @step(function, options, edit closing, edit ledger, edit outcomes)
     if @lanes.running() <= left { return }
   }
 
   panic("a problem ran past max_steps")
+}
+
+// Moves every search on from its latest probe, and evaluates those that stay here once more.
+fn Widening.step<E>(
+  edit self,
+  function: fn([Size], [F64], edit [F64]) fails E,
+  options: Options,
+  edit closing: Closing,
+  edit ledger: Ledger,
+  edit outcomes: [Outcome],
+) fails E {
+  spec before = old ledger.book
+
+  proved require @holds(before.widening), closing.holds(before.closing)
+  proved require before.is_for(options, outcomes)
+  claim before call(_, rows, xs, _) { are_in_range(rows, xs, before.problems) }
+  claim if succeeds { ledger.book.goes_as_alone(before, function) }
+  claim if succeeds {
+    @holds(ledger.book.widening) and has_run(closing, before, ledger.book, outcomes)
+  }
+
+  proof ledger.has_sound_seats(:widening)
+  @advance(options)
+  @retire(function, options, edit closing, edit ledger, edit outcomes)
+  @line_up(edit ledger)
+  if @lanes.count > 0 { @lanes.evaluate(function, :widening, edit ledger) }
 }
 
 // Records each probe, and chooses the next. A lane that has crossed keeps its probe and its sides,
