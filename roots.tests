@@ -99,6 +99,14 @@ test "the two zeros are one point" {
   expect found.status == :no_sign_change and found.steps == 1
 }
 
+test "a guess of the other zero doesn't take the search past an end of 0" {
+  // Between the two zeros, 1/x jumps across every target.
+  (side, root) = (each(1.0, -1.0), each(0.5, 0.01))
+  (low, high) = if side > 0.0 { (0.0, 10.0) } else { (-10.0, -0.0) }
+  found = solve_one(Problem { target: side / root, guess: side * -0.0, low, high }, x => 1.0 / x)
+  expect has_root(found, side * root)
+}
+
 test "an infinite value still has a sign" {
   expect has_root(
     solve_one(Problem { target: -10.0, guess: 1.0, low: 0.0 }, x => x.ln()),
