@@ -1,5 +1,6 @@
 // The one place where the caller's function is called, so that claims can speak of its calls.
 import ./problem { Problem }
+import ./search { allows }
 
 internal inline fn call<E>(
   function: fn([Size], [F64], edit [F64]) fails E,
@@ -20,9 +21,8 @@ internal inline fn call<E>(
 pub spec fn are_in_range(rows: [Size], xs: [F64], problems: [Problem]) -> Bool {
   opaque
 
-  rows.size == xs.size and every i, row in rows {
-    row < problems.size and xs[i].is_finite() and problems[row].low <= xs[i] <= problems[row].high
-  }
+  rows.size == xs.size
+    and every i, row in rows { row < problems.size and allows(problems[row], xs[i]) }
 }
 
 spec fn is_blank_block(rows: [Size], xs: [F64], values: [F64]) -> Bool {

@@ -105,7 +105,7 @@ spec fn is_true_reason<E>(
     :exact | :converged | :out_of_steps => true
     :bad_target => not problem.target.is_finite()
     :bad_range => not (problem.low <= problem.high)
-    :bad_guess => not allows(problem, problem.guess)
+    :bad_guess => not has_valid_guess(problem)
     :no_sign_change => ends_are_on_one_side(problem, row, function)
     :not_a_number => has_nan(problem, row, function)
   }
@@ -121,12 +121,16 @@ pub proof fn root_is_found<E>(
   options: Options,
 ) {
   require is_as_alone(found, problem, row, function, options)
-  require allows(problem, problem.guess), not has_nan(problem, row, function)
+  require has_valid_guess(problem), not has_nan(problem, row, function)
   require problem.target.is_finite(), not ends_are_on_one_side(problem, row, function)
   claim found.root() is not none
     or (found.status is :out_of_steps and found.steps == options.max_steps)
 
   reason_is_true(found, problem, row, function, options)
+}
+
+spec fn has_valid_guess(problem: Problem) -> Bool {
+  problem.guess.is_finite() and problem.low <= problem.guess <= problem.high
 }
 
 spec fn crosses(target: F64, a: F64, b: F64) -> Bool { a < target < b or b < target < a }
@@ -141,7 +145,7 @@ spec fn has_nan<E>(
   any x: F64 { allows(problem, x) and value_at(function, row, x).is_nan() }
 }
 
-// At an end of 0, either of the two zeros will do.
+// At an end of 0, the other zero will do only if the range has that too.
 spec fn ends_are_on_one_side<E>(
   problem: Problem,
   row: Int,
@@ -153,6 +157,8 @@ spec fn ends_are_on_one_side<E>(
     any high: F64 {
       low == lowest(problem)
         and high == highest(problem)
+        and allows(problem, low)
+        and allows(problem, high)
         and on_one_side(problem.target, value_at(function, row, low), value_at(function, row, high))
     }
   }

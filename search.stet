@@ -141,10 +141,16 @@ pub inline fn Side.hurried_x(self) -> F64 {
   if is_between(x, low, high) { x } else { @limit }
 }
 
-// Whether the caller's function may be evaluated at x.
+// Whether the caller's function may be evaluated at x. A function such as 1/x can tell the two
+// zeros apart, so -0 is outside a range that starts at 0.
 pub spec fn allows(problem: Problem, x: F64) -> Bool {
-  x.is_finite() and problem.low <= x <= problem.high
+  (low, high) = (problem.low, problem.high)
+  x.is_finite()
+    and low <= x <= high
+    and (identical(x, low) or identical(x, high) or (precedes(low, x) and precedes(x, high)))
 }
+
+spec fn precedes(a: F64, b: F64) -> Bool { a < b or (identical(a, -0.0) and identical(b, 0.0)) }
 
 spec fn Side.is_within(self, problem: Problem) -> Bool {
   allows(problem, @edge.x) and allows(problem, @limit)

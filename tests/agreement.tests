@@ -63,10 +63,7 @@ test "solving in parallel stays in range and agrees, with a function that could 
   outcomes = roots.solve_in_parallel(batch.map(case => case.problem), (rows, xs, edit values) => {
     for i, x in xs {
       case = batch[rows[i]]
-      if not (x.is_finite() and case.problem.low <= x <= case.problem.high) {
-        fail Stray { row: rows[i], x }
-      }
-
+      if not case.allows(x) { fail Stray { row: rows[i], x } }
       values[i] = case.at(x)
     }
   }, options)

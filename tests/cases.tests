@@ -69,6 +69,7 @@ fn any_number(edit rng: Rng) -> F64 {
 }
 
 pub fn any_case(edit rng: Rng) -> Case {
+  if rng.below(16) == 0 { return any_case_at_zero(edit rng) }
   var problem = Problem { guess: any_number(edit rng) }
   if rng.below(2) == 0 { problem.target = any_number(edit rng) }
   if rng.below(2) == 0 { problem.low = problem.guess - any_number(edit rng).abs() }
@@ -76,6 +77,26 @@ pub fn any_case(edit rng: Rng) -> Case {
   if rng.below(16) == 0 { problem.low = any_number(edit rng) }
   shape = Shape.all[rng.below(Shape.all.size)]
   Case { problem, shape, center: any_number(edit rng), gain: any_number(edit rng) }
+}
+
+// The guess and one or both ends are zeros of either sign, and the function has a pole there.
+fn any_case_at_zero(edit rng: Rng) -> Case {
+  problem = Problem {
+    target: any_number(edit rng),
+    guess: [0.0, -0.0][rng.below(2)],
+    low: [0.0, -0.0, -any_number(edit rng).abs()][rng.below(3)],
+    high: [0.0, -0.0, any_number(edit rng).abs()][rng.below(3)],
+  }
+
+  Case { problem, shape: :pole, center: 0.0, gain: any_number(edit rng) }
+}
+
+// Whether x is finite and in the range, in the order that has -0 before 0.
+pub fn Case.allows(self, x: F64) -> Bool {
+  (low, high) = (@problem.low.ordered_bits(), @problem.high.ordered_bits())
+  x.is_finite()
+    and @problem.low <= x <= @problem.high
+    and min(low, high) <= x.ordered_bits() <= max(low, high)
 }
 
 // Up to a few blocks of problems, and often about as many as there are lanes.

@@ -15,9 +15,7 @@ fn for_each_solved(seed: Int, check: fn(Case, Watched, Options)) {
 }
 
 test "the function is only evaluated at finite points in the range" (seed: Int) {
-  for_each_solved(seed, (case, found, _) => {
-    expect found.probes.all(x => x.is_finite() and case.problem.low <= x <= case.problem.high)
-  })
+  for_each_solved(seed, (case, found, _) => { expect found.probes.all(x => case.allows(x)) })
 }
 
 test "a success is an exact zero, or a narrow bracket whose ends differ in sign" (seed: Int) {
