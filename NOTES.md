@@ -18,7 +18,8 @@
 - A value that the function leaves unwritten counts as NaN.
 - While widening, a NaN is taken as the end of the range on that side. The search creeps up on it, and never looks past it.
 - An endless range is searched as far as the largest finite float.
-- 0 and -0 count as one point, so a range that ends at one of them may be evaluated at the other instead.
+- -0 is outside a range that starts at 0, and 0 is outside one that ends at -0. Such a guess isn't refused, but is taken as the range's own zero.
+- Where a range has both zeros at an end, a guess of either one stands for that end, so a change of sign between the two isn't seen.
 - A guess of 0 has no scale, so its first stride is 1/8, or an eighth of the range if that's less.
 - A row that succeeds, or runs out of places to look, on its last allowed step isn't `out_of_steps`.
 - A tolerance that's negative or not finite, or a `max_steps` under 1, is the caller's bug, and panics.

@@ -35,7 +35,7 @@ demo/main.stet is a longer example. Build it with `stet build demo/main.stet -o 
 ## What you pass
 `solve(problems, function, options)` returns an `Outcome` for each problem, in order.
 
-- **A `Problem`** has a `guess`, a `target` (0 by default) and a range from `low` to `high`, which includes both ends and is endless by default.
+- **A `Problem`** has a `guess`, a `target` (0 by default) and a range from `low` to `high`, which includes both ends and is endless by default. -0 comes before 0, so for a function such as 1/x, end a range of negative numbers at `-0.0`.
 - **The function** gets up to 256 points at a time, in no particular order. It sets `values[i]` to its value at `xs[i]`, with the parameters of row `rows[i]`. That value mustn't depend on the rest of the block. If the function fails, `solve` stops and fails in the same way, so to give up on just one point, write NaN.
 - **`Options`** may be left out. It has a `tolerance` and `max_steps`, as in `roots.Options { tolerance: roots.Tolerance { absolute: 1e-9 }, max_steps: 50 }`. No problem takes more than 400 steps anyway.
 
@@ -87,6 +87,8 @@ The proofs are about the code that runs, with its lanes, stages and vector loops
 - A bracket's residuals are your function's own, for that row. So at a root, it really meets the target, or crosses it in that bracket.
 - A failure's reason is true. A refused row has the fault that's named, `no_sign_change` means that both ends of the range are on one side of the target, and `not_a_number` that there's a NaN in the range. `out_of_steps` comes at exactly `max_steps`, and no row reports more.
 - A valid row gets a root if its range has no NaN and its ends differ in sign, unless it reaches `max_steps`.
+
+In the last two, if a range has both 0 and -0 at an end, either may stand for that end.
 
 **For `solve_in_parallel`,** all of that but ending is proved of each part that a core solves. That the parts make up the right list of outcomes is proved for a function that can't fail, and is only tested for one that can.
 

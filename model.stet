@@ -102,7 +102,7 @@ pub spec fn Move.x(self, asked: Problem, options: Options) -> F64 {
   opaque
 
   match self {
-    :guess | :stop(_, _) => asked.guess
+    :guess | :stop(_, _) => asked.first_x()
     :widen(_, x) => x
     :close(ends, _, 0) => middle_by_rank(ends.low.x, ends.high.x)
     :close(ends, dropped, _) => closing.next_x(ends, dropped, options.tolerance)

@@ -28,3 +28,11 @@ internal fn Problem.refusal(self) -> Status? {
   if not (@guess.is_finite() and @low <= @guess <= @high) { return :bad_guess }
   none
 }
+
+// Where the function is first evaluated. That's the guess, unless it's a zero that the range only
+// has with the other sign. `min` and `max` put -0 before 0, which comparisons don't.
+internal inline fn Problem.first_x(self) -> F64 {
+  claim if @low <= @guess <= @high { result == @guess }
+
+  if @guess == 0.0 { min(max(@guess, @low), @high) } else { @guess }
+}

@@ -51,7 +51,7 @@ pub inline fn first_stride(problem: Problem) -> F64 {
 pub inline fn Search.new(problem: Problem, residual: F64, stride: F64) -> Search {
   claim if problem.refusal() is none { result.is_within(problem) }
 
-  edge = Point { x: problem.guess, residual }
+  edge = Point { x: problem.first_x(), residual }
   Search {
     active: Side {
       edge,

@@ -74,7 +74,7 @@ inline fn Striding.add(edit self, row: Size, problem: Problem, edit ledger: Ledg
   proof ledger.next_row_is_new()
   lane = @lanes.add(Ticket { row, target: problem.target, steps: 0 })
   search = Search.new(problem, F64.nan(), first_stride(problem))
-  @lanes.xs[lane] = problem.guess
+  @lanes.xs[lane] = search.active.edge.x
   @active.limits[lane] = search.active.limit
   @active.strides[lane] = search.active.stride
   @resting.edges.xs[lane] = search.resting.edge.x

@@ -154,7 +154,7 @@ proof fn widening_is_true<E>(
 ) {
   require run.problem.target.is_finite(), 0 < run.steps <= run.options.max_steps
   require allows(run.problem, run.probe.x), is_true_point(run.probe, run.problem, row, function)
-  require run.probe.residual != 0.0, sought.expects(run.probe)
+  require run.probe.residual != 0.0, sought.expects(run.probe), sought.is_within(run.problem)
   require is_true_search(sought, run.problem, row, function)
   claim is_true_move(run.widened(sought), run, row, function)
 
@@ -172,7 +172,7 @@ proof fn both_ends_were_tried<E>(
   function: fn([Size], [F64], edit [F64]) fails E,
 ) {
   require is_true_search(spent, problem, row, function), spent.has_one_sign()
-  require not spent.active.has_room(), not spent.resting.has_room()
+  require spent.is_within(problem), not spent.active.has_room(), not spent.resting.has_room()
   require not spent.active.is_blocked, not spent.resting.is_blocked
   claim ends_are_on_one_side(problem, row, function)
 

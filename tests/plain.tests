@@ -38,7 +38,10 @@ fn Way.is_spent(self) -> Bool {
 }
 
 fn Run.widen(edit self, problem: Problem, residual: fn(F64) -> F64, options: Options) {
-  guess = @probe(problem.guess, residual)
+  var start = problem.guess
+  if start.ordered_bits() < problem.low.ordered_bits() { start = problem.low }
+  if start.ordered_bits() > problem.high.ordered_bits() { start = problem.high }
+  guess = @probe(start, residual)
   if guess.residual == 0.0 { return @end_at_root(guess) }
   if guess.residual.is_nan() {
     @status = :not_a_number

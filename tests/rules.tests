@@ -85,8 +85,12 @@ test "a failure's reason is true" (seed: Int) {
   })
 }
 
+// Where a range has both zeros at an end, a guess of either one stands for that end.
 fn finite_ends(case: Case) -> (F64, F64) {
-  (max(case.problem.low, F64.min_value()), min(case.problem.high, F64.max_value()))
+  (low, high) = (max(case.problem.low, F64.min_value()), min(case.problem.high, F64.max_value()))
+  guess = case.problem.guess
+  if not case.allows(guess) { return (low, high) }
+  (if guess == low { guess } else { low }, if guess == high { guess } else { high })
 }
 
 test "a root is found if the range's ends differ in sign" (seed: Int) {
