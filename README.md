@@ -80,6 +80,7 @@ The proofs are about the code that runs, with its lanes, stages and vector loops
 - Each point that it's asked for is finite, and in the range of the row that comes with it.
 - Every row's outcome is written, once, at that row's place.
 - A success has a residual of exactly 0, or a narrow bracket whose residuals differ in sign. *Narrow* means just what it does above, worked out in floats. A failure's bracket differs in sign too, and isn't narrow.
+- The root is the end of its bracket with the smaller residual.
 - The call ends, if your function's calls do.
 
 **Proved of `solve`, if your function has no effects and a value doesn't depend on the rest of its block:**

@@ -32,7 +32,9 @@ Outcome is Equal
 pub fn Outcome.root(self) -> F64? {
   claim (result is not none) == (@status is :exact | :converged)
   claim if result is some(x) {
-    @bracket is some(ends) and (x == ends.low.x or x == ends.high.x)
+    @bracket is some(Bracket { low, high })
+      and ((identical(x, low.x) and low.residual.abs() <= high.residual.abs())
+        or (identical(x, high.x) and high.residual.abs() <= low.residual.abs()))
   }
 
   if @status.is_success { (try @bracket).best().x } else { none }
