@@ -2,6 +2,9 @@
 import random { Rng }
 import roots { Options, Outcome, Problem, Tolerance }
 
+// README.md promises that no problem takes more.
+pub const most_steps = 400
+
 pub type Shape =
   | line
   | cubic

@@ -1,11 +1,8 @@
 // Checks the rules in NOTES.md from the outside, with no knowledge of the method.
 import random
 import roots { Options, Point, Status }
-import ./cases { Case, Watched, any_cases, any_options, solve_watched }
+import ./cases { Case, Watched, any_cases, any_options, most_steps, solve_watched }
 import ./plain { is_tight }
-
-// README.md promises this.
-const most_steps = 400
 
 fn for_each_solved(seed: Int, check: fn(Case, Watched, Options)) {
   var rng = random.new(seed)
