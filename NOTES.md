@@ -2,6 +2,8 @@
 
 ## Open questions
 - **Should a pole or a jump count as a root?** SPEC.md allows success for any narrow bracket whose ends differ in sign, and 1/x has one at 0. No test on the function's values tells that from a very steep root every time, so it's reported as a success. The bracket has the residual at each end, for a caller who needs to tell.
+- **Should a lone NaN fail its row?** It does at the guess or inside the bracket, even with a root close by. Halving often lands on exactly 0, where a formula such as `(1 - (1 + x)^-10) / x` is 0/0. The alternative is to try a few points beside a NaN before giving up.
+- **Should a bracket that a caller builds be checked?** `Bracket`'s methods are public, and take its ends to be numbers in order, as `solve`'s are. So `is_narrow` is true of one that's reversed or has a NaN for an end. The alternatives are to answer false, or to make those methods internal.
 - **What is a step?** SPEC.md doesn't say. Here it's one evaluation of the function for that problem, whether to widen or to close in.
 
 ## Rules that must always hold

@@ -36,7 +36,7 @@ demo/main.stet is a longer example. Build it with `stet build demo/main.stet -o 
 `solve(problems, function, options)` returns an `Outcome` for each problem, in order.
 
 - **A `Problem`** has a `guess`, a `target` (0 by default) and a range from `low` to `high`, which includes both ends and is endless by default. -0 comes before 0, so for a function such as 1/x, end a range of negative numbers at `-0.0`.
-- **The function** gets up to 256 points at a time, in no particular order. It sets `values[i]` to its value at `xs[i]`, with the parameters of row `rows[i]`. That value mustn't depend on the rest of the block. If the function fails, `solve` stops and fails in the same way, so to give up on just one point, write NaN.
+- **The function** gets up to 256 points at a time, in no particular order. It sets `values[i]` to its value at `xs[i]`, with the parameters of row `rows[i]`. That value mustn't depend on the rest of the block. If the function fails, `solve` stops and fails in the same way, so where a point has no value, write NaN, which fails that row at most.
 - **`Options`** may be left out. It has a `tolerance` and `max_steps`, as in `roots.Options { tolerance: roots.Tolerance { absolute: 1e-9 }, max_steps: 50 }`. No problem takes more than 400 steps anyway.
 
 `solve_in_parallel` takes the same arguments and gives the same outcomes, but shares a table of more than 4,096 rows among all cores. Its function has to be pure: it can read what it captures, but can't change it, print or wait. If that fails on several blocks, any of those failures may be the one that you get.
@@ -55,7 +55,7 @@ An `Outcome` has a `status`, `root()`, which is none unless it's a success, `ste
 | `not_a_number` | The function gave NaN at the guess, inside the bracket, or while widening with no crossing short of it. |
 | `out_of_steps` | The row reached `max_steps`. It keeps its bracket, if it had one. |
 
-The method only sees signs. It can step over two roots that are close together, or one that just touches the target, and where there are several it may not find the nearest. A narrower range settles which. A pole or a jump across the target is `converged` too, so if your function may have one, look at the bracket's residuals.
+The method only sees signs. It can step over two roots that are close together, or one that just touches the target, and where there are several it may not find the nearest. A narrower range settles which. A pole or a jump across the target is `converged` too, so if your function may have one, look at the bracket's residuals. A function that only approaches the target is `exact` where it rounds to it, as `exp(x)` does to 0.
 
 ## Method and speed
 Widening starts with a stride of an eighth of the guess (or of the range, if that's less) and doubles it, favoring the side that's nearer the target. Closing uses Chandrupatla's method, which chooses between inverse quadratic interpolation and halving. Both hurry when a problem has taken many steps, so that a root of any size is reached.
@@ -81,7 +81,6 @@ The proofs are about the code that runs, with its lanes, stages and vector loops
 - Every row's outcome is written, once, at that row's place.
 - A success has a residual of exactly 0, or a narrow bracket whose residuals differ in sign. *Narrow* means just what it does above, worked out in floats. A failure's bracket differs in sign too, and isn't narrow.
 - The root is the end of its bracket with the smaller residual.
-- The call ends, if your function's calls do.
 
 **Proved of `solve`, if your function has no effects and a value doesn't depend on the rest of its block:**
 - A problem gets the same status, step count and bracket alone and at any row of any table.
@@ -91,12 +90,13 @@ The proofs are about the code that runs, with its lanes, stages and vector loops
 
 In the last two, if a range has both 0 and -0 at an end, either may stand for that end.
 
-**For `solve_in_parallel`,** all of that but ending is proved of each part that a core solves. That the parts make up the right list of outcomes is proved for a function that can't fail, and is only tested for one that can.
+**For `solve_in_parallel`,** all of that is proved of each part that a core solves. That the parts make up the right list of outcomes is proved for a function that can't fail, and is only tested for one that can.
 
-**Checked at run time.** The proofs about outcomes cover the calls that return, and don't rule out a panic. Some indexes and counts are checked as it runs, and so is that each stage makes room within `max_steps` rounds.
+**Checked at run time.** The proofs about outcomes cover the calls that return, and don't rule out a panic. Some indexes and counts are checked as it runs, and so is that each stage makes room within `max_steps` rounds. The proof that `solve` ends rests on that check, so with the default `max_steps`, the largest Int, it sets no useful limit.
 
 **Only tested:**
 - A row takes at most 400 steps. Nothing is proved of how quickly the method closes in, or of which root it finds.
+- A root between the guess and a stretch of NaNs is found. The laws allow `not_a_number` for any row with a NaN in its range.
 - `steps` is the number of times that your function saw the row, and a block has from 1 to 256 points.
 - The second list, for a function that has effects, such as counting its calls.
 - Your function's failure is passed on.
