@@ -1,11 +1,5 @@
 # Notes
 
-## Open questions
-- **Should a pole or a jump count as a root?** SPEC.md allows success for any narrow bracket whose ends differ in sign, and 1/x has one at 0. No test on the function's values tells that from a very steep root every time, so it's reported as a success. The bracket has the residual at each end, for a caller who needs to tell.
-- **Should a lone NaN fail its row?** It does at the guess or inside the bracket, even with a root close by. Halving often lands on exactly 0, where a formula such as `(1 - (1 + x)^-10) / x` is 0/0. The alternative is to try a few points beside a NaN before giving up.
-- **Should a bracket that a caller builds be checked?** `Bracket`'s methods are public, and take its ends to be numbers in order, as `solve`'s are. So `is_narrow` is true of one that's reversed or has a NaN for an end. The alternatives are to answer false, or to make those methods internal.
-- **What is a step?** SPEC.md doesn't say. Here it's one evaluation of the function for that problem, whether to widen or to close in.
-
 ## Rules that must always hold
 1. My function is never called outside the range that I allowed for that row, nor with a NaN or an infinity.
 2. A success is real: my function met the target exactly, or it crosses the target inside a bracket that's as narrow as I asked.
@@ -15,13 +9,15 @@
 6. Every problem ends, and its step count is the number of times that my function was evaluated for it.
 
 ## Other rules
+- A step is one evaluation of the function for that row.
+- By default, a pole or a jump across the target is a success.
 - A guess outside its range is refused, and isn't moved into it.
 - An infinite value of the function counts by its sign.
 - A value that the function leaves unwritten counts as NaN.
 - While widening, a NaN is taken as the end of the range on that side. The search creeps up on it, and never looks past it.
 - An endless range is searched as far as the largest finite float.
 - -0 is outside a range that starts at 0, and 0 is outside one that ends at -0. Such a guess isn't refused, but is taken as the range's own zero.
-- Where a range has both zeros at an end, a guess of either one stands for that end, so a change of sign between the two isn't seen.
+- Where a range has both zeros at an end, a guess of either one stands for that end, so a change of sign only between the two needn't be seen.
 - A guess of 0 has no scale, so its first stride is 1/8, or an eighth of the range if that's less.
 - A row that succeeds, or runs out of places to look, on its last allowed step isn't `out_of_steps`.
 - A tolerance that's negative or not finite, or a `max_steps` under 1, is the caller's bug, and panics.
