@@ -20,6 +20,16 @@ test "a bracket with an endless side isn't narrow" {
   expect not rising(low, high).is_narrow(Tolerance {})
 }
 
+test "a bracket that's reversed, or has a NaN for an end, isn't narrow" {
+  (low, high) = each((5.0, 1.0), (5.0, F64.nan()), (F64.nan(), 5.0), (1.0, 5.0))
+  expect not rising(low, high).is_narrow(Tolerance {})
+}
+
+test "a bracket of one float, or of two neighbors, is narrow" {
+  expect rising(5.0, each(5.0, 5.0.nextafter(6.0))).is_narrow(Tolerance {})
+  expect rising(each(0.0, -0.0), each(0.0, -0.0)).is_narrow(Tolerance {})
+}
+
 test "with no tolerance, only neighboring floats are narrow" {
   low = each(F64.min_value(), -1.0, -1e-323, -5e-324, 0.0, 5e-324, 1.5e-323, 0.1, 1.0, 1e308)
   next = low.nextafter(F64.infinity())
