@@ -46,7 +46,7 @@ pub spec fn are_close(low: F64, high: F64, tolerance: Tolerance) -> Bool {
   is_within = width.is_finite()
     and width <= tolerance.absolute + tolerance.relative * low.abs()
     and width <= tolerance.absolute + tolerance.relative * high.abs()
-  is_within or not any x: F64 { low < x < high }
+  low <= high and (is_within or not any x: F64 { low < x < high })
 }
 
 // A quick test that's true of the ends of every narrow bracket, and of few others.
