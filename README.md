@@ -41,7 +41,7 @@ demo/main.stet is a longer example. Build it with `stet build demo/main.stet -o 
 
 `solve_in_parallel` takes the same arguments and gives the same outcomes, but shares a table of more than 4,096 rows among all cores. Its function has to be pure: it can read what it captures, but can't change it, print or wait. If that fails on several blocks, any of those failures may be the one that you get.
 
-A bracket is *narrow* if its width is at most `absolute + relative * |x|` at both ends, or if no float lies inside it. By default `absolute` is 0 and `relative` is 4 epsilons, or about 9e-16. Set `absolute` if a root may be at 0 and you don't need its every bit.
+A bracket is *narrow* if its width is at most `absolute + relative * |x|` at both ends, or if no float lies inside it. One that you build with its ends reversed, or with a NaN for an end, isn't. By default `absolute` is 0 and `relative` is 4 epsilons, or about 9e-16. Set `absolute` if a root may be at 0 and you don't need its every bit.
 
 ## What you get
 An `Outcome` has a `status`, `root()`, which is none unless it's a success, `steps`, which counts that row's evaluations, and the final `bracket`, if one was found. The bracket's `low` and `high` each have an `x` and a `residual`, which is the function's value less the target.

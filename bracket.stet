@@ -29,13 +29,15 @@ pub data Tolerance { absolute: Margin = 0.0, relative: Margin = 4.0 * F64.epsilo
 // The width that's allowed for a bracket near x.
 pub inline fn Tolerance.at(self, x: F64) -> F64 { @absolute + @relative * x.abs() }
 
-// A bracket is narrow if it's within the tolerance at both ends, or if no float lies inside it.
+// A bracket is narrow if it's within the tolerance at both ends, or if no float lies inside it. One
+// that's reversed, or has a NaN for an end, isn't.
 pub inline fn Bracket.is_narrow(self, tolerance: Tolerance) -> Bool {
   claim result == are_close(@low.x, @high.x, tolerance)
 
   width = @high.x - @low.x
   is_within = (width <= tolerance.at(@low.x)) & (width <= tolerance.at(@high.x))
-  (is_within & width.is_finite()) or not is_between(next_up(@low.x), @low.x, @high.x)
+  @low.x <= @high.x
+    and ((is_within & width.is_finite()) or not is_between(next_up(@low.x), @low.x, @high.x))
 }
 
 // What README.md says of a narrow bracket's ends.
@@ -51,7 +53,7 @@ pub spec fn are_close(low: F64, high: F64, tolerance: Tolerance) -> Bool {
 
 // A quick test that's true of the ends of every narrow bracket, and of few others.
 internal inline fn may_be_narrow(low: F64, high: F64, tolerance: Tolerance) -> Bool {
-  claim if low <= high and are_close(low, high, tolerance) { result }
+  claim if are_close(low, high, tolerance) { result }
 
   // Apart from their signs, the bits of two neighbors differ by at most 1.
   are_neighbors = (high.bits() -% low.bits() +% 1) & 0x7fff_ffff_ffff_fffc == 0

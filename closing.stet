@@ -305,7 +305,9 @@ inline fn split(bracket: Bracket, point: Point) -> (Bracket, Point) {
 // Chooses where to evaluate next. The bracket's newest end is the one beside the dropped point.
 pub inline fn next_x(bracket: Bracket, dropped: Point, tolerance: Tolerance) -> F64 {
   // Whatever the function gave, a problem that goes on is evaluated strictly inside its bracket.
-  claim if not bracket.is_narrow(tolerance) { bracket.low.x < result < bracket.high.x }
+  claim if bracket.low.x <= bracket.high.x and not bracket.is_narrow(tolerance) {
+    bracket.low.x < result < bracket.high.x
+  }
 
   (low, high) = (bracket.low.x, bracket.high.x)
   moved_low = dropped.x <= low

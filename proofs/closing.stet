@@ -70,8 +70,7 @@ spec fn is_cut(before: Bracket, probe: Point, after: Bracket, dropped: Point) ->
 }
 
 spec fn Closing.can_go_on(self, lane: Lane, options: Options) -> Bool {
-  (low, high) = (@bracket(lane).low.x, @bracket(lane).high.x)
-  not (low <= high and are_close(low, high, options.tolerance))
+  not are_close(@bracket(lane).low.x, @bracket(lane).high.x, options.tolerance)
     and not @lanes.probe(lane).residual.is_nan()
     and @lanes.round - @lanes.starts[lane] < options.max_steps
 }
