@@ -1,0 +1,86 @@
+// Formulas that are 0/0 at one round number, and smooth on both sides of it.
+import roots { Options, Outcome, Problem, Status }
+import ./cases { watch }
+
+fn annuity(x: F64, years: Int) -> F64 { (1.0 - (1.0 + x).pow(F64(-years))) / x }
+
+fn graded_cells(x: F64) -> F64 { (x.pow(10.0) - 1.0) / (x - 1.0) }
+
+fn log_mean(x: F64) -> F64 { (x - 45.0) / (x / 45.0).ln() }
+
+// Returns the problem's outcome, which has to be the same alone, in a batch and in parallel.
+fn solve_every_way(
+  asked: Problem,
+  curve: pure fn(F64) -> F64,
+  options: Options = Options {},
+) -> Outcome {
+  alone = watch([asked], (_, x) => curve(x), options)[0].outcome
+
+  // The rows in between are refused, which makes a table of two parts cheap.
+  problems =
+    List.filled_by(4200, row => if row % 20 == 0 { asked } else { Problem { guess: F64.nan() } })
+  batch = watch(problems, (_, x) => curve(x), options).map(found => found.outcome)
+  for row in 0..batch.size by 20 { expect batch[row] == alone }
+  expect batch == roots.solve_in_parallel(problems, (_, xs, edit values) => {
+    for i, x in xs { values[i] = curve(x) }
+  }, options)
+
+  alone
+}
+
+fn gives(found: Outcome, expected: F64) -> Bool {
+  found.root() is some(root) and root.is_near(expected, 1e-9)
+}
+
+test "the noise beside a NaN isn't taken for the root" {
+  (target, guess, root) =
+    each((50.0, 40.0, 55.3573251472), (50.0, 45.0, 55.3573251472), (66.0, 40.0, 92.6951211799))
+  expect gives(solve_every_way(Problem { target, guess, low: 0.0, high: 100.0 }, log_mean), root)
+}
+
+test "a root close to a NaN is found, on either side of it" {
+  (target, root) = each((10.001, -0.0000181805), (9.999, 0.0000181831))
+  asked = Problem { target, guess: each(0.5, 0.0), low: -0.5, high: 0.5 }
+  expect gives(solve_every_way(asked, x => annuity(x, 10)), root)
+}
+
+test "a guess may be the NaN, or lead to it" {
+  (target, root) = each((12.0, 1.0398902762), (8.0, 0.9492654024))
+  asked = Problem { target, guess: each(1.0, 2.0), low: 0.0, high: 2.0 }
+  expect gives(solve_every_way(asked, graded_cells), root)
+}
+
+test "a lone NaN isn't blamed for a target that's out of reach" {
+  asked = Problem { target: 5000.0, guess: 1.0, low: 0.0, high: 2.0 }
+  expect solve_every_way(asked, graded_cells).status == :no_sign_change
+}
+
+test "every ordinary annuity gives its rate" {
+  (years, guess) = (each(5, 10, 20, 30), each(0.0, 0.25, 0.5))
+  rates = List.filled_by(301, at => F64(at - 100) / 1000.0).filter(rate => rate != 0.0)
+  problems =
+    rates.map(rate => Problem { target: annuity(rate, years), guess, low: -0.5, high: 0.5 })
+  for row, found in watch(problems, (_, x) => annuity(x, years), Options {}) {
+    expect gives(found.outcome, rates[row])
+    expect watch([problems[row]], (_, x) => annuity(x, years), Options {}) == [found]
+  }
+}
+
+test "a stretch of NaNs still ends the search on its side" {
+  asked = Problem { target: 0.01, guess: 2.0, low: -10.0, high: 10.0 }
+  expect gives(solve_every_way(asked, x => (x * x - 1.0).sqrt()), 1.0000499988)
+  expect solve_every_way(Problem { target: -1.0, guess: 1.0 }, x => x.sqrt()).status
+    == :not_a_number
+}
+
+test "a function that's always NaN gets a second step, if there's a point and a step for it" {
+  (low, high, max_steps, status, steps) = each(
+    (0.0, 2.0, Int.max_value(), Status.not_a_number, 2),
+    (0.0, 2.0, 2, Status.not_a_number, 2),
+    (0.0, 2.0, 1, Status.out_of_steps, 1),
+    (1.0, 1.0, Int.max_value(), Status.not_a_number, 1),
+    (1.0, 1.0, 1, Status.not_a_number, 1),
+  )
+  found = solve_every_way(Problem { guess: 1.0, low, high }, _ => F64.nan(), Options { max_steps })
+  expect found.status == status and found.steps == steps and found.bracket is none
+}
