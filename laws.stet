@@ -111,6 +111,52 @@ spec fn is_true_reason<E>(
   }
 }
 
+// One NaN doesn't fail a row that has anywhere else to look.
+pub proof fn first_nan_is_let_off<E>(
+  found: Outcome,
+  problem: Problem,
+  row: Int,
+  function: fn([Size], [F64], edit [F64]) fails E,
+  options: Options,
+) {
+  require is_as_alone(found, problem, row, function, options), found.status is :not_a_number
+  claim nans_given(problem, row, function, options, found.steps) >= 2
+    or has_no_other_point(problem, found.bracket, found.steps)
+
+  run_is_true(problem, row, function, options, found.steps)
+}
+
+// How many of the row's first steps got NaN from the function.
+spec fn nans_given<E>(
+  problem: Problem,
+  row: Int,
+  function: fn([Size], [F64], edit [F64]) fails E,
+  options: Options,
+  steps: Int,
+) -> Int {
+  claim result >= 0
+
+  if steps <= 0 { return 0 }
+  run = run_alone(problem, row, function, options, steps - 1)
+  is_nan = not run.has_stopped() and value_at(function, row, run.next_x()).is_nan()
+  nans_given(problem, row, function, options, steps - 1) + Int(is_nan)
+}
+
+// The bracket has only one float inside it. With no bracket, the range is one float, or it's two
+// and the row has had a step for each.
+spec fn has_no_other_point(problem: Problem, found: Bracket?, steps: Int) -> Bool {
+  opaque
+
+  if found is some(ends) {
+    return not any a: F64 {
+      any b: F64 { ends.low.x < a < b < ends.high.x }
+    }
+  }
+
+  (low, high) = (lowest(problem), highest(problem))
+  low == high or (steps >= 2 and not any x: F64 { low < x < high })
+}
+
 // If the function is a number throughout the range, and the range's ends aren't both above or both
 // below the target, only the limit on steps can keep a valid row from its root.
 pub proof fn root_is_found<E>(

@@ -1,6 +1,7 @@
 // Draws batches of problems whose functions range from easy to hostile.
 import random { Rng }
 import roots { Options, Outcome, Problem, Tolerance }
+import ./plain { solve_plainly }
 
 // README.md promises that no problem takes more.
 pub const most_steps = 400
@@ -18,10 +19,12 @@ pub type Shape =
   | noise
   | flat
 
-// A row of a caller's table. Its function is the shape, moved to `center` and times `gain`.
-pub data Case { problem: Problem, shape: Shape, center: F64, gain: F64 }
+// A row of a caller's table. Its function is the shape, moved to `center` and times `gain`, except
+// that it's NaN at `pinhole`.
+pub data Case { problem: Problem, shape: Shape, center: F64, gain: F64, pinhole: F64? = none }
 
 pub fn Case.at(self, x: F64) -> F64 {
+  if x == @pinhole { return F64.nan() }
   t = x - @center
   @gain * match @shape {
     :line => t
@@ -71,8 +74,19 @@ fn any_number(edit rng: Rng) -> F64 {
   }
 }
 
+// One in four has a pinhole, at a point that its search is going to try.
 pub fn any_case(edit rng: Rng) -> Case {
+  var case = any_whole_case(edit rng)
+  if rng.below(4) == 0 {
+    case.pinhole = rng.choice(solve_plainly(case.problem, x => case.at(x), Options {}).probes)
+  }
+
+  case
+}
+
+fn any_whole_case(edit rng: Rng) -> Case {
   if rng.below(16) == 0 { return any_case_at_zero(edit rng) }
+  if rng.below(16) == 0 { return any_cramped_case(edit rng) }
   var problem = Problem { guess: any_number(edit rng) }
   if rng.below(2) == 0 { problem.target = any_number(edit rng) }
   if rng.below(2) == 0 { problem.low = problem.guess - any_number(edit rng).abs() }
@@ -92,6 +106,17 @@ fn any_case_at_zero(edit rng: Rng) -> Case {
   }
 
   Case { problem, shape: :pole, center: 0.0, gain: any_number(edit rng) }
+}
+
+// One or both ends are within a few floats of the guess, which leaves little room beside a NaN.
+fn any_cramped_case(edit rng: Rng) -> Case {
+  guess = any_number(edit rng)
+  var problem = Problem { guess, low: guess, high: guess }
+  for _ in 0..rng.below(4) { problem.low = problem.low.nextafter(-F64.infinity()) }
+  for _ in 0..rng.below(4) { problem.high = problem.high.nextafter(F64.infinity()) }
+  if rng.below(4) == 0 { problem.low -= any_number(edit rng).abs() }
+  if rng.below(4) == 0 { problem.high += any_number(edit rng).abs() }
+  Case { problem, shape: :noise, center: 0.0, gain: 1.0 }
 }
 
 // Whether x is finite and in the range, in the order that has -0 before 0.

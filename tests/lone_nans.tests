@@ -1,4 +1,5 @@
 // Formulas that are 0/0 at one round number, and smooth on both sides of it.
+import random
 import roots { Options, Outcome, Problem, Status }
 import ./cases { watch }
 
@@ -64,6 +65,30 @@ test "every ordinary annuity gives its rate" {
     expect gives(found.outcome, rates[row])
     expect watch([problems[row]], (_, x) => annuity(x, years), Options {}) == [found]
   }
+}
+
+// Draws guesses and ranges that are whole `unit`s from the NaN at `hole`, so that many searches
+// land on it. The roots are anywhere, and often close to it.
+fn expect_roots_around(hole: F64, unit: F64, curve: fn(F64) -> F64, seed: Int) {
+  var rng = random.new(seed), problems = List<Problem>(), expected = List<F64>()
+  for _ in 0..200 {
+    (below, above) = (1 + rng.below(8), 1 + rng.below(8))
+    (low, high) = (hole - F64(below) * unit, hole + F64(above) * unit)
+    root = hole + ([low, high][rng.below(2)] - hole) * 0.99 * 0.001.pow(rng.float())
+    guess = low + F64(rng.below(below + above + 1)) * unit
+    problems.push(Problem { target: curve(root), guess, low, high })
+    expected.push(root)
+  }
+
+  for row, found in watch(problems, (_, x) => curve(x), Options {}) {
+    expect gives(found.outcome, expected[row])
+  }
+}
+
+test "each formula gives its true root, from any round guess in any round range" (seed: Int) {
+  expect_roots_around(0.0, 0.0625, x => annuity(x, 10), seed)
+  expect_roots_around(1.0, 0.125, graded_cells, seed)
+  expect_roots_around(45.0, 5.0, log_mean, seed)
 }
 
 test "a stretch of NaNs still ends the search on its side" {

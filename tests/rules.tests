@@ -1,6 +1,6 @@
 // Checks the rules in NOTES.md from the outside, with no knowledge of the method.
 import random
-import roots { Options, Point, Status }
+import roots { Bracket, Options, Point, Status }
 import ./cases { Case, Watched, any_cases, any_options, most_steps, solve_watched }
 import ./plain { is_tight }
 
@@ -62,6 +62,7 @@ test "a problem does the same alone, and at any place in any batch" (seed: Int) 
 test "a failure's reason is true" (seed: Int) {
   for_each_solved(seed, (case, found, options) => {
     (asked, values) = (case.problem, found.probes.map(x => case.at(x)))
+    nans = values.count(value => value.is_nan())
     match found.outcome.status {
       :exact | :converged => {}
       :bad_target => expect not asked.target.is_finite() and values.is_empty()
@@ -71,15 +72,27 @@ test "a failure's reason is true" (seed: Int) {
         expect values.is_empty()
       }
       :no_sign_change => {
-        expect values.all(value => value < asked.target)
-          or values.all(value => value > asked.target)
+        good = found.probes.filter(x => not case.at(x).is_nan())
+        expect nans <= 1
+        expect good.all(x => case.at(x) < asked.target) or good.all(x => case.at(x) > asked.target)
         (low, high) = finite_ends(case)
-        expect found.probes.has(low) and found.probes.has(high)
+        expect good.has(low) and good.has(high)
       }
-      :not_a_number => expect values.any(value => value.is_nan())
+      :not_a_number => expect nans >= 2 or (nans == 1 and had_no_other_point(case, found))
       :out_of_steps => expect values.size == options.max_steps
     }
   })
+}
+
+// Whether the row tried every float inside its bracket, or if it has none, in its range.
+fn had_no_other_point(case: Case, found: Watched) -> Bool {
+  var (x, last) = match found.outcome.bracket {
+    some(Bracket { low, high }) => (low.x.nextafter(high.x), high.x.nextafter(low.x))
+    none => finite_ends(case)
+  }
+
+  while x < last and found.probes.has(x) { x = x.nextafter(last) }
+  found.probes.has(x)
 }
 
 // Where a range has both zeros at an end, a guess of either one stands for that end.
@@ -97,6 +110,26 @@ test "a root is found if the range's ends differ in sign" (seed: Int) {
     if is_fair and straddles(case, low, high) and not found.probes.any(x => case.at(x).is_nan()) {
       expect found.outcome.status.is_success
     }
+  })
+}
+
+test "a first NaN is followed by another point, inside any bracket that the row has" (seed: Int) {
+  for_each_solved(seed, (case, found, options) => {
+    at = found.probes.find_where(x => case.at(x).is_nan()) else return
+    stopped = solve_watched([case], Options { ..options, max_steps: at + 1 })[0].outcome
+    next = found.probes.get(at + 1) else {
+      status: Status = if had_no_other_point(case, found) { :not_a_number } else { :out_of_steps }
+      expect found.outcome.status == status and stopped == found.outcome
+      return
+    }
+
+    expect next != found.probes[at] and stopped.status == :out_of_steps
+    if at > 0 {
+      earlier = solve_watched([case], Options { ..options, max_steps: at })[0].outcome
+      expect stopped.bracket == earlier.bracket
+    }
+
+    if stopped.bracket is some(ends) { expect ends.low.x < next < ends.high.x }
   })
 }
 
