@@ -52,10 +52,20 @@ An `Outcome` has a `status`, `root()`, which is none unless it's a success, `ste
 | `converged` | Success. The bracket is narrow and its residuals differ in sign. The root is the end with the smaller one. |
 | `bad_target`, `bad_range`, `bad_guess` | The row was refused, and never evaluated. The target and the guess have to be finite, with `low <= guess <= high`. |
 | `no_sign_change` | The search reached both ends of the range without crossing the target. |
-| `not_a_number` | The function gave NaN at the guess, inside the bracket, or while widening with no crossing short of it. |
+| `not_a_number` | The function gave a NaN that wasn't let off: at the start, inside the bracket, or while widening with no crossing short of it. |
 | `out_of_steps` | The row reached `max_steps`. It keeps its bracket, if it had one. |
 
 The method only sees signs. It can step over two roots that are close together, or one that just touches the target, and where there are several it may not find the nearest. A narrower range settles which. A pole or a jump across the target is `converged` too, so if your function may have one, look at the bracket's residuals. A function that only approaches the target is `exact` where it rounds to it, as `exp(x)` does to 0.
+
+### A row is let off its first NaN
+Many formulas are 0/0 at one round number, as `(x^10 - 1) / (x - 1)` is at 1. So after its first NaN, a row takes a *detour*: it tries one other point nearby, in its range, and inside its bracket if it has one. That's about a 300th of a stride away, or of the way to the bracket's farther end, to clear the rounding noise beside the NaN. Both evaluations count as steps, and a row with no step left for its detour is `out_of_steps`.
+
+If the detour gives a number, the row goes on as though it had met no NaN. It can find a root on either side, or end as `no_sign_change`. Any other NaN isn't let off, and nor is one that leaves no other point to try. At the start or inside a bracket, that fails the row. While widening, it's taken as the end of the range on that side, and the search creeps up on it, so a root short of a wide stretch of NaNs is found.
+
+The rule has its limits:
+- A second NaN may still fail the row, and so may a root at the NaN itself.
+- A NaN at an end of the range may be met twice. A search that creeps up on a 0/0, or lands within rounding of it, can take the noise there for a root. So end the range a little short of such a point, or go past it.
+- A stretch of NaNs that's no wider than about a stride can be stepped over, along with a root beside it.
 
 ## Method and speed
 Widening starts with a stride of an eighth of the guess (or of the range, if that's less) and doubles it, favoring the side that's nearer the target. Closing uses Chandrupatla's method, which chooses between inverse quadratic interpolation and halving. Both hurry when a problem has taken many steps, so that a root of any size is reached.

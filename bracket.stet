@@ -1,7 +1,8 @@
 // What it means for a root to be trapped, and for the trap to be narrow.
 //
-// These functions run inside vector loops, so they're inline, and they join tests with & and |,
-// which don't branch.
+// Most of these functions run inside vector loops, so they're inline, and they join tests with &
+// and |, which don't branch.
+import math { pi }
 
 // A place where the function was evaluated. The residual is its value there, less the target.
 pub data Point { x: F64, residual: F64 }
@@ -95,6 +96,35 @@ internal inline fn signed_by(a: F64, b: F64) -> F64 {
 // The end with the smaller residual.
 pub fn Bracket.best(self) -> Point {
   if @high.residual.abs() < @low.residual.abs() { @high } else { @low }
+}
+
+// Where to evaluate instead of x, which gave NaN. It's toward the farther end.
+internal fn Bracket.detour(self, x: F64) -> F64? {
+  claim if result is none and @low.x < x < @high.x {
+    not any other: F64 { @low.x < other < x or x < other < @high.x }
+  }
+
+  (down, up) = (beside(x, @low.x), beside(x, @high.x))
+  if x - @low.x > @high.x - x { down else up } else { up else down }
+}
+
+// How much of the way a detour goes. That's far enough to clear the rounding noise beside a 0/0,
+// and near enough that it seldom leaves a stretch of NaNs. It isn't a round fraction, so later
+// strides and halvings don't come back to the same NaN.
+const detour_share = 0.01 / pi
+
+// A point that's a little way from x toward `far`, if any float lies between them.
+internal fn beside(x: F64, far: F64) -> F64? {
+  claim if result is some(near) { x < near < far or far < near < x }
+  claim if result is none {
+    not any other: F64 { x < other < far or far < other < x }
+  }
+
+  // Going down is going up in a mirror. Each term is scaled first, so that nothing overflows.
+  (from, to) = if x < far { (x, far) } else { (-x, -far) }
+  near = kept_inside(from + (to * detour_share - from * detour_share), from, to)
+  if not is_between(near, from, to) { return none }
+  if x < far { near } else { -near }
 }
 
 pub inline fn is_between(x: F64, low: F64, high: F64) -> Bool { (low < x) & (x < high) }

@@ -27,10 +27,14 @@ pub type Closing {
   ends: Points<2 * capacity> = Points {},
 
   // The end that each bracket lost in its last cut, which is the third point to interpolate by.
+  // After a NaN that was let off, it's the detour instead, whose residual is NaN as it isn't known.
   dropped: Points<capacity> = Points {},
 
   // The round in which each problem is next to halve by rank.
   hurry_at: [Int; capacity] = [0; capacity],
+
+  // Whether each problem has been let off a NaN, which happens only once.
+  was_let_off: [Bool; capacity] = [false; capacity],
 }
 
 pub fn Closing.new() -> Closing { Closing {} }
@@ -47,6 +51,7 @@ internal inline fn Closing.add(
   behind: Point,
   near: Point,
   across: Point,
+  was_let_off: Bool,
   options: Options,
   edit ledger: Ledger,
   edit outcomes: [Outcome],
@@ -58,7 +63,7 @@ internal inline fn Closing.add(
   proved require before.seats(from).get(from_lane) is some(seat)
     and ticket.is_for(seat)
     and identical(across, seat.run.probe)
-    and seat.run.has_crossed(behind, near)
+    and seat.run.has_crossed(behind, near, was_let_off)
   claim @holds(ledger.book.closing), ledger.book.is_written_in(outcomes)
   claim ledger.book.has_passed_on(before, from, from_lane, :closing)
 
@@ -80,6 +85,7 @@ internal inline fn Closing.add(
   @ends.set(lane + capacity - offset, across)
   @dropped.set(lane, behind)
   @hurry_at[lane] = @lanes.round + patient_rounds
+  @was_let_off[lane] = was_let_off
   ledger.move(from, from_lane, :closing, lane)
 }
 
@@ -185,7 +191,7 @@ simd fn Closing.cut(edit self, options: Options) {
     }
   }
 
-  var stops: Flags = [0; capacity]
+  var stops: Flags = [0; capacity], nans = flag(false)
   for lane in 0..@lanes.span() {
     invariant every done in 0..lane {
       is_cut((old self).bracket(done), @lanes.probe(done), @bracket(done), @dropped.get(done))
@@ -200,6 +206,7 @@ simd fn Closing.cut(edit self, options: Options) {
     (after, dropped) = split(@bracket(lane), newest)
     @set_bracket(lane, after)
     @dropped.set(lane, dropped)
+    nans |= flag(newest.residual.is_nan())
     stops[lane] = flag(
       may_be_narrow(after.low.x, after.high.x, options.tolerance)
         | newest.residual.is_nan()
@@ -207,7 +214,24 @@ simd fn Closing.cut(edit self, options: Options) {
     )
   }
 
+  if nans != 0 { @let_off() }
   @lanes.vacate(stops)
+}
+
+// Gives a detour to each problem that has just met its first NaN, if its bracket has room for one.
+fn Closing.let_off(edit self) {
+  for lane in 0..@lanes.count {
+    probe = @lanes.probe(lane)
+    if probe.residual.is_nan()
+        and not @was_let_off[lane]
+        and @bracket(lane).detour(probe.x) is some(x) {
+      @dropped.set(lane, Point { x, residual: F64.nan() })
+      @was_let_off[lane] = true
+
+      // The detour stands in for this round's probe, so it's never a round that hurries.
+      @hurry_at[lane] += 1
+    }
+  }
 }
 
 // Writes the outcome of each vacated lane. About half are exact roots, at random, so those are set
@@ -249,18 +273,25 @@ fn Closing.retire(edit self, options: Options, edit ledger: Ledger, edit outcome
 
     proof ledger.has_sound_seats(:closing)
     ticket = @lanes.ticket(lane)
-    met_nan = @lanes.values[lane].is_nan()
+    met_nan = @lanes.values[lane].is_nan() and not is_detour(@dropped.get(lane))
     outcome = Outcome.bracketed(@bracket(lane), met_nan, ticket.steps, options.tolerance)
     spec run = (ledger.book.closing.get(lane) else never).run
-    prove is_left_with(run, @bracket(lane), @dropped.get(lane), @wait(lane))
+    prove is_left_with(run, @move(lane))
     prove identical(run.options, options),
       run.steps == ticket.steps,
       identical(run.probe, @lanes.probe(lane))
     proof nan_comes_from_value(@lanes.values[lane], ticket.target)
-    prove met_nan == run.probe.residual.is_nan()
-    proof outcome_is_the_models(run, @bracket(lane), @dropped.get(lane), @wait(lane), outcome)
+    prove met_nan == (run.probe.residual.is_nan() and not is_detour(@dropped.get(lane)))
+    proof outcome_is_the_models(
+      run,
+      @bracket(lane),
+      @dropped.get(lane),
+      @wait(lane),
+      @was_let_off[lane],
+      outcome,
+    )
     if outcome.status is :out_of_steps and ticket.steps < options.max_steps {
-      // It passed the quick test, but isn't quite narrow.
+      // It has a detour to take, or it passed the quick test but isn't quite narrow.
       @lanes.resume(lane)
     } else {
       ledger.report(:closing, lane, ticket.row, outcome, edit outcomes)
@@ -279,6 +310,7 @@ fn Closing.close_gaps(edit self, edit ledger: Ledger) {
     @set_bracket(gap, @bracket(last))
     @dropped.set(gap, @dropped.get(last))
     @hurry_at[gap] = @hurry_at[last]
+    @was_let_off[gap] = @was_let_off[last]
   }
 }
 
@@ -302,6 +334,8 @@ inline fn split(bracket: Bracket, point: Point) -> (Bracket, Point) {
   (Bracket { low, high }, if lean >= 0.0 { bracket.low } else { bracket.high })
 }
 
+pub inline fn is_detour(dropped: Point) -> Bool { dropped.residual.is_nan() }
+
 // Chooses where to evaluate next. The bracket's newest end is the one beside the dropped point.
 pub inline fn next_x(bracket: Bracket, dropped: Point, tolerance: Tolerance) -> F64 {
   // Whatever the function gave, a problem that goes on is evaluated strictly inside its bracket.
@@ -322,7 +356,8 @@ pub inline fn next_x(bracket: Bracket, dropped: Point, tolerance: Tolerance) -> 
   floor = low + clearance(low, tolerance)
   ceiling = high - clearance(high, tolerance)
   raised = if estimate < floor { floor } else { estimate }
-  x = if raised > ceiling { ceiling } else { raised }
+  cleared = if raised > ceiling { ceiling } else { raised }
+  x = if is_detour(dropped) { dropped.x } else { cleared }
   if is_between(x, low, high) { x } else { kept_inside(middle(low, high), low, high) }
 }
 

@@ -1,3 +1,5 @@
+import ./outcome { Status }
+
 fn point(x: F64, residual: F64) -> Point { Point { x, residual } }
 
 fn x_after_cut(before: Bracket, newest: Point, tolerance: Tolerance) -> F64 {
@@ -62,6 +64,7 @@ fn close(
       near,
       near,
       across,
+      was_let_off: false,
       options,
       edit ledger,
       edit outcomes,
@@ -95,11 +98,24 @@ test "a jump is trapped between neighboring floats, wherever it is" {
   expect step[0].bracket?.low.x == at and step[0].bracket?.high.x == at.nextafter(F64.infinity())
 }
 
-test "a NaN inside the bracket stops only the problem that met it" {
+test "a stretch of NaNs inside the bracket stops only the problem that met it" {
   outcomes = close([2.5, 0.75], 0.0, 4.0, x => if 2.2 < x < 2.8 { F64.nan() } else { x })
   expect outcomes[0].status == :not_a_number
   expect outcomes[0].bracket == Bracket { low: point(2.0, -0.5), high: point(4.0, 1.5) }
   expect outcomes[1].root() == 0.75
+}
+
+test "one NaN inside the bracket is stepped around, but not two" {
+  outcomes = close([1.5, 3.5], 0.0, 4.0, x => if x == 2.0 or x == 3.5 { F64.nan() } else { x })
+  expect outcomes[0].root() == 1.5
+  expect outcomes[1].status == :not_a_number
+}
+
+test "a NaN with no step or no float to spare leaves the bracket as it was" {
+  (gap, status) = each((1.0, Status.out_of_steps), (5e-324, Status.not_a_number))
+  outcome = close([0.0], -gap, gap, x => x / x.abs(), Options { max_steps: 3 })[0]
+  expect outcome.status == status and outcome.steps == 3
+  expect outcome.bracket == Bracket { low: point(-gap, -1.0), high: point(gap, 1.0) }
 }
 
 test "the limit on steps counts those that were taken earlier" {

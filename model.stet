@@ -13,8 +13,9 @@ pub spec type Move =
   // Probes this x, on the search's active side.
   | widen(Search, F64)
 
-  // Probes inside a bracket, given the end that it last dropped and the rounds until it hurries.
-  | close(Bracket, Point, Int)
+  // Probes inside a bracket, given the end that it last dropped or else a detour, the rounds until
+  // it hurries, and whether it has been let off a NaN.
+  | close(Bracket, Point, Int, Bool)
   | stop(Status, Bracket?)
 
 pub spec fn stop_at(root: Point) -> Move { :stop(:exact, Bracket { low: root, high: root }) }
@@ -44,9 +45,14 @@ pub spec fn Run.next(self) -> Move {
   match @latest {
     :guess => @widened(Search.new(@problem, @probe.residual, first_stride(@problem)))
     :widen(sought, _) => @widened(sought)
-    :close(ends, _, wait) => {
+    :close(ends, _, wait, was_let_off) => {
+      next_wait = if wait == 0 { 1 } else { wait - 1 }
+      if @probe.residual.is_nan() and not was_let_off and ends.detour(@probe.x) is some(x) {
+        return @trapped(ends, Point { x, residual: F64.nan() }, next_wait + 1, true)
+      }
+
       dropped = if @probe.can_replace(ends.low) { ends.low } else { ends.high }
-      @trapped(ends.cut_at(@probe), dropped, if wait == 0 { 1 } else { wait - 1 })
+      @trapped(ends.cut_at(@probe), dropped, next_wait, was_let_off)
     }
     :stop(_, _) => @latest
   }
@@ -69,12 +75,18 @@ pub spec fn Run.widened(self, sought: Search) -> Move {
 
   if sought.is_crossed_by(@probe) {
     ends = Bracket.between(sought.active.edge, @probe)
-    return @trapped(ends, sought.resting.edge, closing.patient_rounds)
+    return @trapped(ends, sought.resting.edge, closing.patient_rounds, sought.was_let_off)
+  }
+
+  if sought.lets_off(@probe) {
+    x = sought.detour(@probe.x) else return :stop(:not_a_number, none)
+    if @steps >= @options.max_steps { return :stop(:out_of_steps, none) }
+    return :widen(Search { ..sought, was_let_off: true }, x)
   }
 
   var moved = sought.after(@probe)
   if not moved.can_continue() or not (0 < @steps < @options.max_steps) {
-    return :stop(moved.failure(), none)
+    return :stop(moved.failure(@probe), none)
   }
 
   is_hurried = moved.active.is_blocked and @steps > patient_rounds
@@ -84,17 +96,21 @@ pub spec fn Run.widened(self, sought: Search) -> Move {
 }
 
 // What follows a probe that has left the root in this bracket.
-pub spec fn Run.trapped(self, ends: Bracket, dropped: Point, wait: Int) -> Move {
+pub spec fn Run.trapped(self, ends: Bracket, dropped: Point, wait: Int, was_let_off: Bool) -> Move {
   if are_close(ends.low.x, ends.high.x, @options.tolerance) { return :stop(:converged, ends) }
-  if @probe.residual.is_nan() { return :stop(:not_a_number, ends) }
+  if @probe.residual.is_nan() and not closing.is_detour(dropped) {
+    return :stop(:not_a_number, ends)
+  }
+
   if @steps >= @options.max_steps { return :stop(:out_of_steps, ends) }
-  :close(ends, dropped, wait)
+  :close(ends, dropped, wait, was_let_off)
 }
 
 // The latest probe has crossed the target, just beyond `near`.
-pub spec fn Run.has_crossed(self, behind: Point, near: Point) -> Bool {
+pub spec fn Run.has_crossed(self, behind: Point, near: Point, was_let_off: Bool) -> Bool {
   ends = Bracket.between(near, @probe)
-  ends.straddles() and identical(@next(), @trapped(ends, behind, closing.patient_rounds))
+  ends.straddles()
+    and identical(@next(), @trapped(ends, behind, closing.patient_rounds, was_let_off))
 }
 
 // Where a move evaluates the function.
@@ -104,8 +120,8 @@ pub spec fn Move.x(self, asked: Problem, options: Options) -> F64 {
   match self {
     :guess | :stop(_, _) => asked.first_x()
     :widen(_, x) => x
-    :close(ends, _, 0) => middle_by_rank(ends.low.x, ends.high.x)
-    :close(ends, dropped, _) => closing.next_x(ends, dropped, options.tolerance)
+    :close(ends, _, 0, _) => middle_by_rank(ends.low.x, ends.high.x)
+    :close(ends, dropped, _, _) => closing.next_x(ends, dropped, options.tolerance)
   }
 }
 
@@ -144,7 +160,7 @@ pub spec fn Move.is_sound(self, asked: Problem, options: Options) -> Bool {
       and sought.has_one_sign()
       and allows(asked, x)
       and x != sought.active.edge.x
-    :close(ends, _, wait) => asked.refusal() is none
+    :close(ends, _, wait, _) => asked.refusal() is none
       and ends.straddles()
       and allows(asked, ends.low.x)
       and allows(asked, ends.high.x)
@@ -174,7 +190,7 @@ pub spec fn is_earned(status: Status, found: Bracket?, asked: Problem, options: 
 pub proof fn Move.stays_in_range(self, asked: Problem, options: Options) {
   require @is_sound(asked, options), self is not :stop(_, _)
   claim allows(asked, @x(asked, options)), asked.refusal() is none
-  claim if self is :close(ends, _, _) { ends.low.x < @x(asked, options) < ends.high.x }
+  claim if self is :close(ends, _, _, _) { ends.low.x < @x(asked, options) < ends.high.x }
 }
 
 pub proof fn Run.stays_sound(self) {

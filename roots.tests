@@ -52,7 +52,7 @@ test "every kind of outcome can share a batch" {
     :not_a_number,
     :out_of_steps,
   ]
-  expect [0, 1, 3, 4, 6, 7].map(row => outcomes[row].steps) == [1, 0, 0, 0, 1, 20]
+  expect [0, 1, 3, 4, 6, 7].map(row => outcomes[row].steps) == [1, 0, 0, 0, 2, 20]
 }
 
 test "the function isn't called if there's nothing to solve" {

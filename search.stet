@@ -1,7 +1,7 @@
 // The rules for widening one guess until the function crosses its target.
 //
 // A search has two sides, which move away from the guess in growing strides. One moves at a time.
-import ./bracket { Point, greater, is_between, lesser, middle, middle_by_rank }
+import ./bracket { Point, beside, greater, is_between, lesser, middle, middle_by_rank }
 import ./outcome { Status }
 import ./problem { Problem }
 
@@ -27,7 +27,13 @@ pub data Side {
 }
 
 // The latest probe was on the active side.
-pub data Search { active: Side, resting: Side }
+pub data Search {
+  active: Side,
+  resting: Side,
+
+  // Whether it has been let off a NaN, which happens only once.
+  was_let_off: Bool = false,
+}
 
 // What a stride is multiplied by after this round. It grows too in the end, so that a search can
 // cross all the floats in about a hundred rounds.
@@ -65,8 +71,33 @@ pub inline fn Search.new(problem: Problem, residual: F64, stride: F64) -> Search
 
 // Whether a probe is a root, or has a root between it and the active side's edge.
 pub inline fn Search.is_crossed_by(self, probe: Point) -> Bool {
-  edge = @active.edge.residual
-  ((probe.residual <= 0.0) & (edge >= 0.0)) | ((probe.residual >= 0.0) & (edge <= 0.0))
+  (found, edge) = (probe.residual, @active.edge.residual)
+  (found == 0.0) | ((found < 0.0) & (edge > 0.0)) | ((found > 0.0) & (edge < 0.0))
+}
+
+// Whether a probe is the search's first NaN. That isn't recorded, and a detour takes its place.
+pub inline fn Search.lets_off(self, probe: Point) -> Bool {
+  probe.residual.is_nan() & (not @was_let_off)
+}
+
+// Where to probe instead of x, which gave NaN. It's just past x, if the range goes that far. A
+// point just short of x could miss a stretch of NaNs that begins there, and the next stride could
+// then jump both that and a root beside it.
+pub fn Search.detour(self, x: F64) -> F64? {
+  edge = @active.edge
+  if beside(x, edge.x) is some(short) {
+    beyond = x + (x - short)
+    return if x < beyond < @active.limit or @active.limit < beyond < x { beyond } else { short }
+  }
+
+  // x is the guess, or the very next float to the edge. The detour goes where there's more room.
+  past = Side { ..@active, edge: Point { ..edge, x } }
+  behind = Side { ..@active, limit: @resting.limit, stride: -@active.stride }
+  if (past.limit - x).abs() > (behind.limit - edge.x).abs() {
+    past.near_x() else behind.near_x()
+  } else {
+    behind.near_x() else past.near_x()
+  }
 }
 
 // Records a probe that didn't cross, and makes the side that should move next the active one.
@@ -75,7 +106,10 @@ pub inline fn Search.after(self, probe: Point) -> Search {
     if @is_within(problem) and allows(problem, probe.x) { result.is_within(problem) }
   }
 
-  Search { active: @active.after(probe), resting: @resting }.with_next_side()
+  // If the guess gave NaN, both sides start from its detour.
+  active = @active.after(probe)
+  edge = if @resting.edge.residual.is_nan() { active.edge } else { @resting.edge }
+  Search { ..self, active, resting: Side { ..@resting, edge } }.with_next_side()
 }
 
 // Makes the side that should move next the active one.
@@ -89,19 +123,24 @@ pub inline fn Search.with_next_side(self) -> Search {
   is_ahead = @active.stride.abs() >= allowance
   changes_side = @resting.has_room() & (is_ahead | (not @active.has_room()))
   Search {
+    ..self,
     active: if changes_side { @resting } else { @active },
     resting: if changes_side { @active } else { @resting },
   }
 }
 
 // Whether there's anywhere left to look, once `after` has chosen a side. There isn't if the guess
-// itself gave NaN, since there's then no sign to compare with.
+// and its detour both gave NaN, since there's then no sign to compare with.
 pub inline fn Search.can_continue(self) -> Bool {
   @active.has_room() & (not @active.edge.residual.is_nan())
 }
 
-// Why a search has stopped without crossing.
-pub fn Search.failure(self) -> Status {
+// Why a search has stopped at this probe without crossing.
+pub fn Search.failure(self, probe: Point) -> Status {
+  if @lets_off(probe) {
+    return if @detour(probe.x) is none { :not_a_number } else { :out_of_steps }
+  }
+
   if @can_continue() { return :out_of_steps }
   if @active.is_blocked or @resting.is_blocked { :not_a_number } else { :no_sign_change }
 }
@@ -139,6 +178,13 @@ pub inline fn Side.hurried_x(self) -> F64 {
   (low, high) = (lesser(@edge.x, @limit), greater(@edge.x, @limit))
   x = middle_by_rank(low, high)
   if is_between(x, low, high) { x } else { @limit }
+}
+
+// A point that's a small part of a stride from the edge.
+fn Side.near_x(self) -> F64? {
+  if not @has_room() { return none }
+  far = @next_x()
+  beside(@edge.x, far) else far
 }
 
 // Whether the caller's function may be evaluated at x. A function such as 1/x can tell the two

@@ -4,10 +4,17 @@ fn probes(problem: Problem, curve: fn(F64) -> F64, most: Size = 1000) -> List<F6
   var probe = Point { x: problem.guess, residual: curve(problem.guess) }
   var search = Search.new(problem, probe.residual, first_stride(problem)), xs = List<F64>()
   while xs.size < most and not search.is_crossed_by(probe) {
-    search = search.after(probe)
-    if not search.can_continue() { break }
-    x = search.active.next_x()
-    search.active.stride *= growth(xs.size)
+    var x = probe.x
+    if search.lets_off(probe) {
+      x = search.detour(x) else break
+      search.was_let_off = true
+    } else {
+      search = search.after(probe)
+      if not search.can_continue() { break }
+      x = search.active.next_x()
+      search.active.stride *= growth(xs.size)
+    }
+
     probe = Point { x, residual: curve(x) }
     xs.push(x)
   }
@@ -26,14 +33,32 @@ test "the side that's nearer the target leads, but not forever" {
   expect probes(Problem { guess: 8.0 }, x => x - 2.0) == [9.0, 7.0, 5.0, 1.0]
 }
 
-test "a side that meets a NaN creeps up on it" {
-  expect probes(Problem { guess: 8.0, high: 8.0 }, x => if x < 2.0 { F64.nan() } else { x - 2.25 })
-    == [7.0, 5.0, 1.0, 3.0, 2.0]
+fn rounded(xs: [F64]) -> List<F64> { xs.map(x => (x * 1000.0).round() / 1000.0) }
+
+test "a side that meets one NaN steps just past it, and strides on" {
+  xs = probes(Problem { guess: 8.0, high: 8.0 }, x => if x == 1.0 { F64.nan() } else { x })
+  expect rounded(xs) == [7.0, 5.0, 1.0, 0.987, -7.013]
 }
 
-test "a guess that's a root, gives NaN or is the whole range needs no probes" {
-  expect probes(Problem { guess: 1.0 }, _ => each(0.0, F64.nan())).is_empty()
-  expect probes(Problem { guess: 1.0, low: 1.0, high: 1.0 }, _ => 1.0).is_empty()
+test "a side that meets a second NaN creeps up on it" {
+  xs = probes(Problem { guess: 8.0, high: 8.0 }, x => if x < 2.0 { F64.nan() } else { x - 2.25 })
+  expect rounded(xs) == [7.0, 5.0, 1.0, 0.987, 2.994, 1.99, 2.492, 2.241]
+}
+
+test "after a NaN at the guess, both sides start from a point toward the farther end" {
+  side = each(1.0, -1.0)
+  problem = Problem { guess: 0.0, low: 2.0 * side - 8.0, high: 2.0 * side + 8.0 }
+  xs = probes(problem, x => x / x, 3)
+  expect xs[0].is_near(side * 0.0004, 1e-5) and xs[1..] == [xs[0] + 0.125, xs[0] - 0.125]
+}
+
+test "a guess that's a root or is the whole range needs no probes" {
+  expect probes(Problem { guess: 1.0 }, _ => 0.0).is_empty()
+  expect probes(Problem { guess: 1.0, low: 1.0, high: 1.0 }, _ => each(1.0, F64.nan())).is_empty()
+}
+
+test "a search ends if its guess and its detour both give NaN" {
+  expect probes(Problem { guess: 1.0 }, _ => F64.nan()).size == 1
 }
 
 test "an endless range is searched to the last finite floats, from any guess" {

@@ -196,6 +196,7 @@ inline fn Striding.pass_on<E>(
       behind,
       @active.edges.get(lane),
       probe,
+      was_let_off: false,
       options,
       edit ledger,
       edit outcomes,

@@ -22,6 +22,7 @@ pub type Widening {
   resting: Sides = Sides {},
   is_active_blocked: Flags = [0; capacity],
   is_resting_blocked: Flags = [0; capacity],
+  was_let_off: Flags = [0; capacity],
 }
 
 pub fn Widening.new() -> Widening { Widening {} }
@@ -109,13 +110,14 @@ fn Widening.step<E>(
 
   proof ledger.has_sound_seats(:widening)
   @advance(options)
+  @let_off(options)
   @retire(function, options, edit closing, edit ledger, edit outcomes)
   @line_up(edit ledger)
   if @lanes.count > 0 { @lanes.evaluate(function, :widening, edit ledger) }
 }
 
 // Records each probe, and chooses the next. A lane that has crossed keeps its probe and its sides,
-// which make up its bracket.
+// which make up its bracket. So does one that has met its first NaN, which is left to `let_off`.
 simd fn Widening.advance(edit self, options: Options) {
   claim every seats: Seats {
     if (old self).holds(seats) and seats.are_sound(options) {
@@ -131,17 +133,32 @@ simd fn Widening.advance(edit self, options: Options) {
 
     before = @search(lane)
     probe = @lanes.probe(lane)
-    has_crossed = before.is_crossed_by(probe)
+    is_kept = before.is_crossed_by(probe) | before.lets_off(probe)
     var after = before.after(probe)
     x = after.active.next_x()
     after.active.stride *= growth(@lanes.steps(lane) - 1)
-    @set_search(lane, if has_crossed { before } else { after })
-    @lanes.xs[lane] = if has_crossed { probe.x } else { x }
+    @set_search(lane, if is_kept { before } else { after })
+    @lanes.xs[lane] = if is_kept { probe.x } else { x }
     stops[lane] =
-      flag(has_crossed | (not after.can_continue()) | @lanes.has_taken(lane, options.max_steps))
+      flag(is_kept | (not after.can_continue()) | @lanes.has_taken(lane, options.max_steps))
   }
 
   @lanes.vacate(stops)
+}
+
+// Sends each search that stopped at its first NaN on its detour, if it has one and a step for it.
+fn Widening.let_off(edit self, options: Options) {
+  var stopped = copy @lanes.vacant
+  while stopped.pop() is some(lane) {
+    (search, probe) = (@search(lane), @lanes.probe(lane))
+    if search.lets_off(probe)
+        and not @lanes.has_taken(lane, options.max_steps)
+        and search.detour(probe.x) is some(x) {
+      @lanes.xs[lane] = x
+      @was_let_off[lane] = 1
+      @lanes.resume(lane)
+    }
+  }
 }
 
 // Closes the gaps, and settles where each lane is evaluated next.
@@ -214,6 +231,7 @@ fn Widening.retire<E>(
         stopped.resting.edge,
         stopped.active.edge,
         probe,
+        stopped.was_let_off,
         options,
         edit ledger,
         edit outcomes,
@@ -223,7 +241,7 @@ fn Widening.retire<E>(
         :widening,
         lane,
         ticket.row,
-        Outcome.unbracketed(stopped.failure(), ticket.steps),
+        Outcome.unbracketed(stopped.failure(probe), ticket.steps),
         edit outcomes,
       )
     }
@@ -234,6 +252,7 @@ inline fn Widening.search(self, lane: Lane) -> Search {
   Search {
     active: @active.get(lane, @is_active_blocked[lane] == 1),
     resting: @resting.get(lane, @is_resting_blocked[lane] == 1),
+    was_let_off: @was_let_off[lane] == 1,
   }
 }
 
@@ -242,4 +261,5 @@ inline fn Widening.set_search(edit self, lane: Lane, search: Search) {
   @resting.set(lane, search.resting)
   @is_active_blocked[lane] = u64(search.active.is_blocked)
   @is_resting_blocked[lane] = u64(search.resting.is_blocked)
+  @was_let_off[lane] = u64(search.was_let_off)
 }

@@ -4,7 +4,7 @@ part of closing
 spec fn Closing.wait(self, lane: Lane) -> Int { @hurry_at[lane] - @lanes.round }
 
 spec fn Closing.move(self, lane: Lane) -> Move {
-  :close(@bracket(lane), @dropped.get(lane), @wait(lane))
+  :close(@bracket(lane), @dropped.get(lane), @wait(lane), @was_let_off[lane])
 }
 
 // Between rounds, each running lane has its problem's next move.
@@ -30,7 +30,7 @@ spec fn Closing.has_chosen(self, seats: Seats) -> Bool {
 
   @lanes.hold(seats) and @lanes.ask_for(seats) and every lane in 0..capacity {
     if seats.get(lane) is some(seat) {
-      is_probing(seat.run.next(), @bracket(lane), @wait(lane) - 1)
+      is_probing(seat.run.next(), @bracket(lane), @wait(lane) - 1, @was_let_off[lane])
     }
   }
 }
@@ -39,7 +39,9 @@ spec fn Closing.has_evaluated(self, seats: Seats) -> Bool {
   opaque
 
   @lanes.all_hold(seats) and @lanes.have_probes(seats) and every lane in 0..capacity {
-    if seats.get(lane) is some(seat) { is_probing(seat.run.latest, @bracket(lane), @wait(lane)) }
+    if seats.get(lane) is some(seat) {
+      is_probing(seat.run.latest, @bracket(lane), @wait(lane), @was_let_off[lane])
+    }
   }
 }
 
@@ -48,18 +50,19 @@ spec fn Closing.has_cut(self, seats: Seats) -> Bool {
 
   @lanes.have_tickets(seats) and @lanes.have_probes(seats) and every lane in 0..capacity {
     if seats.get(lane) is some(seat) {
-      is_left_with(seat.run, @bracket(lane), @dropped.get(lane), @wait(lane))
+      is_left_with(seat.run, @move(lane))
         and (@lanes.vacant.has(lane) or identical(seat.run.next(), @move(lane)))
     }
   }
 }
 
 // The move probes this bracket, and leaves this many rounds until one that hurries.
-spec fn is_probing(move: Move, bracket: Bracket, next_wait: Int) -> Bool {
+spec fn is_probing(move: Move, bracket: Bracket, next_wait: Int, was_let_off: Bool) -> Bool {
   opaque
 
-  move is :close(ends, _, wait)
+  move is :close(ends, _, wait, let_off)
     and identical(ends, bracket)
+    and let_off == was_let_off
     and next_wait == if wait == 0 { 1 } else { wait - 1 }
 }
 
@@ -75,16 +78,17 @@ spec fn Closing.can_go_on(self, lane: Lane, options: Options) -> Bool {
     and @lanes.round - @lanes.starts[lane] < options.max_steps
 }
 
-// The run's latest probe has left it this bracket.
-spec fn is_left_with(run: Run, ends: Bracket, dropped: Point, wait: Int) -> Bool {
+// The run's latest probe has left it this move's bracket. It makes the move, unless it has stopped.
+spec fn is_left_with(run: Run, move: Move) -> Bool {
   opaque
 
+  :close(ends, dropped, wait, was_let_off) = move else return false
   if ends.low.residual == 0.0 {
     ends.low.x.is_finite() and identical(run.next(), stop_at(ends.low))
   } else {
     ends.straddles()
       and run.problem.target.is_finite()
-      and identical(run.next(), run.trapped(ends, dropped, wait))
+      and identical(run.next(), run.trapped(ends, dropped, wait, was_let_off))
   }
 }
 
@@ -92,19 +96,22 @@ proof fn cut_is_the_models(
   run: Run,
   before: Bracket,
   wait: Int,
+  was_let_off: Bool,
   probe: Point,
   after: Bracket,
   dropped: Point,
 ) {
-  about is_probing(run.latest, before, wait), is_cut(before, probe, after, dropped), run.is_sound()
+  about is_probing(run.latest, before, wait, was_let_off),
+    is_cut(before, probe, after, dropped),
+    run.is_sound()
 
   require run.is_sound(), run.steps > 0, identical(probe, run.probe)
-  require is_probing(run.latest, before, wait), is_cut(before, probe, after, dropped)
+  require is_probing(run.latest, before, wait, was_let_off), is_cut(before, probe, after, dropped)
 
-  claim is_left_with(run, after, dropped, wait)
+  claim is_left_with(run, :close(after, dropped, wait, was_let_off))
   claim after.low.x <= after.high.x
   claim are_close(after.low.x, after.high.x, run.options.tolerance)
-    or identical(run.next(), run.trapped(after, dropped, wait))
+    or identical(run.next(), run.trapped(after, dropped, wait, was_let_off))
 }
 
 proof fn nan_comes_from_value(value: F64, target: F64) {
@@ -112,16 +119,28 @@ proof fn nan_comes_from_value(value: F64, target: F64) {
   claim (value - target).is_nan() == value.is_nan()
 }
 
-proof fn outcome_is_the_models(run: Run, ends: Bracket, dropped: Point, wait: Int, found: Outcome) {
-  require is_left_with(run, ends, dropped, wait),
+proof fn outcome_is_the_models(
+  run: Run,
+  ends: Bracket,
+  dropped: Point,
+  wait: Int,
+  was_let_off: Bool,
+  found: Outcome,
+) {
+  require is_left_with(run, :close(ends, dropped, wait, was_let_off)),
     ends.straddles(),
     0 <= run.steps <= Int.max_value()
   require identical(
     found,
-    Outcome.bracketed(ends, run.probe.residual.is_nan(), run.steps, run.options.tolerance),
+    Outcome.bracketed(
+      ends,
+      run.probe.residual.is_nan() and not is_detour(dropped),
+      run.steps,
+      run.options.tolerance,
+    ),
   )
   claim if found.status is :out_of_steps and run.steps < run.options.max_steps {
-    identical(run.next(), Move.close(ends, dropped, wait))
+    identical(run.next(), Move.close(ends, dropped, wait, was_let_off))
   } else {
     run.ends_with(found)
   }

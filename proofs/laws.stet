@@ -87,7 +87,7 @@ spec fn is_true_move<E>(
   match move {
     :guess => true
     :widen(sought, _) => is_true_search(sought, problem, row, function)
-    :close(ends, _, _) => are_true_ends(ends, problem, row, function)
+    :close(ends, _, _, _) => are_true_ends(ends, problem, row, function)
     :stop(status, found) => is_true_reason(status, problem, row, function)
       and (status is not :out_of_steps or run.steps == run.options.max_steps)
       and if found is some(ends) { are_true_ends(ends, problem, row, function) }
@@ -162,7 +162,9 @@ proof fn widening_is_true<E>(
   if sought.is_crossed_by(run.probe) { return }
   moved = sought.after(run.probe)
   prove is_true_search(moved, run.problem, row, function)
-  if moved.failure() is :no_sign_change { both_ends_were_tried(moved, run.problem, row, function) }
+  if moved.failure(run.probe) is :no_sign_change {
+    both_ends_were_tried(moved, run.problem, row, function)
+  }
 }
 
 proof fn both_ends_were_tried<E>(

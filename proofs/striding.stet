@@ -99,7 +99,7 @@ spec fn State.is_leaving(self, run: Run) -> Bool {
 
   if run.steps <= 0 or not identical(@probe, run.probe) { return false }
   if signed_by(@probe.residual, @search.resting.edge.residual) < 0.0 {
-    run.has_crossed(@search.resting.edge, @search.active.edge)
+    run.has_crossed(@search.resting.edge, @search.active.edge, false)
   } else if @probe.residual == 0.0 {
     @probe.x.is_finite() and identical(run.next(), stop_at(@probe))
   } else {

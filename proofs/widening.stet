@@ -71,9 +71,10 @@ spec fn State.is_leaving(self, run: Run) -> Bool {
   if @probe.residual == 0.0 {
     @probe.x.is_finite() and identical(run.next(), stop_at(@probe))
   } else if @search.is_crossed_by(@probe) {
-    identical(@probe, run.probe) and run.has_crossed(@search.resting.edge, @search.active.edge)
+    identical(@probe, run.probe)
+      and run.has_crossed(@search.resting.edge, @search.active.edge, @search.was_let_off)
   } else {
-    identical(run.next(), Move.stop(@search.failure(), none))
+    identical(run.next(), Move.stop(@search.failure(@probe), none))
   }
 }
 

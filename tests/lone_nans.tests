@@ -91,11 +91,23 @@ test "each formula gives its true root, from any round guess in any round range"
   expect_roots_around(45.0, 5.0, log_mean, seed)
 }
 
+test "the point beside a NaN at the guess may be a root itself" {
+  found = solve_every_way(Problem { target: 1.0, guess: 0.0 }, x => x / x)
+  expect found.status == :exact and found.steps == 2
+}
+
 test "a stretch of NaNs still ends the search on its side" {
   asked = Problem { target: 0.01, guess: 2.0, low: -10.0, high: 10.0 }
   expect gives(solve_every_way(asked, x => (x * x - 1.0).sqrt()), 1.0000499988)
   expect solve_every_way(Problem { target: -1.0, guess: 1.0 }, x => x.sqrt()).status
     == :not_a_number
+}
+
+test "a root beside a stretch of NaNs is found, however near to it a stride lands" {
+  // From 8 or more, the strides jump the whole stretch.
+  asked = Problem { target: 0.01, guess: F64(each(101..800)) / 100.0, low: -10.0, high: 10.0 }
+  found = watch([asked], (_, x) => (x * x - 1.0).sqrt(), Options {})[0]
+  expect gives(found.outcome, 1.0000499988)
 }
 
 test "a function that's always NaN gets a second step, if there's a point and a step for it" {

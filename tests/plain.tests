@@ -1,8 +1,9 @@
 // The same method for one problem at a time, with ordinary branches. It shares no code with the
 // package, but rounds in the same order, so the two have to agree on every bit of every probe.
+import math { pi }
 import roots { Bracket, Options, Point, Problem, Status }
 
-pub data Run { status: Status, bracket: Bracket?, probes: List<F64> }
+pub data Run { status: Status, bracket: Bracket?, probes: List<F64>, nans: Int = 0 }
 
 pub fn solve_plainly(problem: Problem, curve: fn(F64) -> F64, options: Options) -> Run {
   var run = Run { status: :out_of_steps, bracket: none, probes: [] }
@@ -23,7 +24,34 @@ pub fn solve_plainly(problem: Problem, curve: fn(F64) -> F64, options: Options) 
 
 fn Run.probe(edit self, x: F64, residual: fn(F64) -> F64) -> Point {
   @probes.push(x)
-  Point { x, residual: residual(x) }
+  point = Point { x, residual: residual(x) }
+  if point.residual.is_nan() { @nans += 1 }
+  point
+}
+
+// Probes x. If that's the row's first NaN, and there's another point, it probes that instead.
+// Returns none if there's no step left to do so.
+fn Run.probe_or(
+  edit self,
+  x: F64,
+  instead: F64?,
+  residual: fn(F64) -> F64,
+  options: Options,
+) -> Point? {
+  point = @probe(x, residual)
+  if point.residual.is_nan() and @nans == 1 and instead is some(other) {
+    if @probes.size == options.max_steps { return none }
+    return @probe(other, residual)
+  }
+
+  point
+}
+
+// A little way from x toward `far`, but short of it.
+fn nudge(x: F64, far: F64) -> F64? {
+  var near = x + (far * (0.01 / pi) - x * (0.01 / pi))
+  if near == x { near = x.nextafter(far) }
+  if near == far { none } else { near }
 }
 
 fn Run.end_at_root(edit self, root: Point) {
@@ -37,22 +65,44 @@ fn Way.is_spent(self) -> Bool {
   if @met_nan { @edge.x.nextafter(@limit) == @limit } else { @edge.x == @limit }
 }
 
+fn stride_to(from: F64, stride: F64, limit: F64) -> F64 {
+  x = from + stride
+  if from < x < limit or limit < x < from { x } else { limit }
+}
+
+// The point to try if x gives NaN, on the way from `edge` to the end of the range that's `ahead`.
+fn instead_of(x: F64, edge: F64, stride: F64, ahead: F64, behind: F64) -> F64? {
+  if x != edge and nudge(x, edge) is some(short) {
+    past = x + (x - short)
+    return if min(x, ahead) < past < max(x, ahead) { past } else { short }
+  }
+
+  (from, far) = if (ahead - x).abs() > (behind - edge).abs() {
+    (x, stride_to(x, stride, ahead))
+  } else {
+    (edge, stride_to(edge, -stride, behind))
+  }
+
+  if far == from { none } else { nudge(from, far) else far }
+}
+
 fn Run.widen(edit self, problem: Problem, residual: fn(F64) -> F64, options: Options) {
   var start = problem.guess
   if start.ordered_bits() < problem.low.ordered_bits() { start = problem.low }
   if start.ordered_bits() > problem.high.ordered_bits() { start = problem.high }
-  guess = @probe(start, residual)
+  (low, high) = (max(problem.low, F64.min_value()), min(problem.high, F64.max_value()))
+  var stride = min(if start == 0.0 { 1.0 } else { start.abs() }, problem.high - problem.low) / 8.0
+  stride = max(stride, max(start.abs() * F64.epsilon(), F64.smallest_normal()))
+  guess =
+    @probe_or(start, instead_of(start, start, -stride, low, high), residual, options) else return
   if guess.residual == 0.0 { return @end_at_root(guess) }
   if guess.residual.is_nan() {
     @status = :not_a_number
     return
   }
 
-  var stride =
-    min(if guess.x == 0.0 { 1.0 } else { guess.x.abs() }, problem.high - problem.low) / 8.0
-  stride = max(stride, max(guess.x.abs() * F64.epsilon(), F64.smallest_normal()))
-  var way = Way { edge: guess, limit: max(problem.low, F64.min_value()), stride: -stride }
-  var other = Way { edge: guess, limit: min(problem.high, F64.max_value()), stride }
+  var way = Way { edge: guess, limit: low, stride: -stride }
+  var other = Way { edge: guess, limit: high, stride }
   loop {
     if way.is_spent() and other.is_spent() {
       @status = if way.met_nan or other.met_nan { :not_a_number } else { :no_sign_change }
@@ -66,18 +116,17 @@ fn Run.widen(edit self, problem: Problem, residual: fn(F64) -> F64, options: Opt
     }
 
     round = @probes.size - 1
-    var x = way.edge.x + way.stride
+    var x = stride_to(way.edge.x, way.stride, way.limit)
     if way.met_nan {
       x = if round < 32 { halfway(way.edge.x, way.limit) } else { median(way.edge.x, way.limit) }
-    } else if (way.stride > 0.0 and x >= way.limit) or (way.stride < 0.0 and x <= way.limit) {
-      x = way.limit
     }
 
     way.stride *= 1.0.ldexp(max(1, round - 30))
-    point = @probe(x, residual)
+    instead = instead_of(x, way.edge.x, way.stride, way.limit, other.limit)
+    point = @probe_or(x, instead, residual, options) else return
     if point.residual == 0.0 { return @end_at_root(point) }
     if point.residual.is_nan() {
-      way.limit = x
+      way.limit = point.x
       way.met_nan = true
     } else if (point.residual < 0.0) == (guess.residual < 0.0) {
       way.edge = point
@@ -114,7 +163,8 @@ fn Run.close(
       if low.x < cleared < high.x { x = cleared }
     }
 
-    point = @probe(x, residual)
+    (nearer, farther) = if x - low.x > high.x - x { (high.x, low.x) } else { (low.x, high.x) }
+    point = @probe_or(x, nudge(x, farther) else nudge(x, nearer), residual, options) else return
     if point.residual == 0.0 { return @end_at_root(point) }
     if point.residual.is_nan() {
       @status = :not_a_number
