@@ -97,8 +97,9 @@ The proofs are about the code that runs, with its lanes, stages and vector loops
 - A bracket's residuals are your function's own, for that row. So at a root, it really meets the target, or crosses it in that bracket.
 - A failure's reason is true. A refused row has the fault that's named, `no_sign_change` means that both ends of the range are on one side of the target, and `not_a_number` that there's a NaN in the range. `out_of_steps` comes at exactly `max_steps`, and no row reports more.
 - A valid row gets a root if its range has no NaN and its ends differ in sign, unless it reaches `max_steps`.
+- A row is `not_a_number` only if two of its steps got NaN, or it had no other point to try. That means a bracket with just one float inside, or a range of one float, or of two after a second step.
 
-In the last two, if a range has both 0 and -0 at an end, either may stand for that end.
+In the last three, if a range has both 0 and -0 at an end, either may stand for that end, and the two count as one float.
 
 **For `solve_in_parallel`,** all of that is proved of each part that a core solves. That the parts make up the right list of outcomes is proved for a function that can't fail, and is only tested for one that can.
 
@@ -106,7 +107,8 @@ In the last two, if a range has both 0 and -0 at an end, either may stand for th
 
 **Only tested:**
 - A row takes at most 400 steps. Nothing is proved of how quickly the method closes in, or of which root it finds.
-- A root between the guess and a stretch of NaNs is found. The laws allow `not_a_number` for any row with a NaN in its range.
+- A root between the guess and a wide stretch of NaNs is found. The laws allow `not_a_number` for any row that meets NaN twice.
+- A detour is a new point, is clear of the noise, and doesn't lead back to the same NaN, so the root beside a lone NaN is found.
 - `steps` is the number of times that your function saw the row, and a block has from 1 to 256 points.
 - The second list, for a function that has effects, such as counting its calls.
 - Your function's failure is passed on.

@@ -100,6 +100,7 @@ pub fn Bracket.best(self) -> Point {
 
 // Where to evaluate instead of x, which gave NaN. It's toward the farther end.
 internal fn Bracket.detour(self, x: F64) -> F64? {
+  claim if result is some(near) and @low.x < x < @high.x { @low.x < near < @high.x and near != x }
   claim if result is none and @low.x < x < @high.x {
     not any other: F64 { @low.x < other < x or x < other < @high.x }
   }

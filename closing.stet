@@ -198,6 +198,7 @@ simd fn Closing.cut(edit self, options: Options) {
     }
 
     invariant every done in 0..lane { stops[done] != 0 or @can_go_on(done, options) }
+    invariant every done in 0..lane { nans != 0 or not @lanes.probe(done).residual.is_nan() }
     invariant every later in lane..capacity {
       identical(@bracket(later), (old self).bracket(later))
     }
@@ -220,7 +221,15 @@ simd fn Closing.cut(edit self, options: Options) {
 
 // Gives a detour to each problem that has just met its first NaN, if its bracket has room for one.
 fn Closing.let_off(edit self) {
+  claim every lane in 0..@lanes.count {
+    identical(@move(lane), with_detour((old self).move(lane), @lanes.probe(lane)))
+  }
+
   for lane in 0..@lanes.count {
+    invariant every done in 0..lane {
+      identical(@move(done), with_detour((old self).move(done), @lanes.probe(done)))
+    }
+
     probe = @lanes.probe(lane)
     if probe.residual.is_nan()
         and not @was_let_off[lane]

@@ -123,7 +123,7 @@ pub proof fn first_nan_is_let_off<E>(
   claim nans_given(problem, row, function, options, found.steps) >= 2
     or has_no_other_point(problem, found.bracket, found.steps)
 
-  run_is_true(problem, row, function, options, found.steps)
+  run_counts_nans(problem, row, function, options, found.steps)
 }
 
 // How many of the row's first steps got NaN from the function.

@@ -157,9 +157,8 @@ pub spec fn Move.is_sound(self, asked: Problem, options: Options) -> Bool {
     :guess => asked.refusal() is none
     :widen(sought, x) => asked.refusal() is none
       and sought.is_within(asked)
-      and sought.has_one_sign()
       and allows(asked, x)
-      and x != sought.active.edge.x
+      and sought.may_probe(x)
     :close(ends, _, wait, _) => asked.refusal() is none
       and ends.straddles()
       and allows(asked, ends.low.x)

@@ -84,6 +84,17 @@ pub inline fn Search.lets_off(self, probe: Point) -> Bool {
 // point just short of x could miss a stretch of NaNs that begins there, and the next stride could
 // then jump both that and a root beside it.
 pub fn Search.detour(self, x: F64) -> F64? {
+  claim every problem: Problem {
+    if @is_within(problem) and allows(problem, x) and result is some(near) { allows(problem, near) }
+  }
+
+  claim if @active.reaches(x) and result is some(near) { near != @active.edge.x }
+  claim if result is none {
+    x == @active.limit
+      and @active.edge.x == @resting.limit
+      and not any other: F64 { x < other < @active.edge.x or @active.edge.x < other < x }
+  }
+
   edge = @active.edge
   if beside(x, edge.x) is some(short) {
     beyond = x + (x - short)
@@ -182,6 +193,11 @@ pub inline fn Side.hurried_x(self) -> F64 {
 
 // A point that's a small part of a stride from the edge.
 fn Side.near_x(self) -> F64? {
+  claim (result is not none) == @has_room()
+  claim if result is some(x) {
+    identical(x, @limit) or @edge.x < x < @limit or @limit < x < @edge.x
+  }
+
   if not @has_room() { return none }
   far = @next_x()
   beside(@edge.x, far) else far
@@ -202,6 +218,8 @@ spec fn Side.is_within(self, problem: Problem) -> Bool {
   allows(problem, @edge.x) and allows(problem, @limit)
 }
 
+pub spec fn Side.reaches(self, x: F64) -> Bool { @edge.x <= x <= @limit or @limit <= x <= @edge.x }
+
 pub spec fn Search.is_within(self, problem: Problem) -> Bool {
   @active.is_within(problem) and @resting.is_within(problem)
 }
@@ -211,8 +229,26 @@ pub spec fn Search.has_one_sign(self) -> Bool {
   (a < 0.0 and b < 0.0) or (a > 0.0 and b > 0.0)
 }
 
+// The guess gave NaN, and was let off.
+spec fn Search.has_no_sign(self) -> Bool {
+  @was_let_off and @active.edge.residual.is_nan() and @resting.edge.residual.is_nan()
+}
+
+// Only a NaN after the first can block a side.
+spec fn Search.blocks_fairly(self) -> Bool {
+  @was_let_off or not (@active.is_blocked or @resting.is_blocked)
+}
+
+// Whether x can be a probe after the guess. It's only ever behind the edge after a NaN.
+pub spec fn Search.may_probe(self, x: F64) -> Bool {
+  (@has_one_sign() or @has_no_sign())
+    and @blocks_fairly()
+    and x != @active.edge.x
+    and (@was_let_off or @active.reaches(x))
+}
+
 // Either the probe is the guess, which both sides start from, or it's a new point.
 pub spec fn Search.expects(self, probe: Point) -> Bool {
-  (identical(@active.edge, probe) and identical(@resting.edge, probe))
-    or (@has_one_sign() and probe.x != @active.edge.x)
+  (identical(@active.edge, probe) and identical(@resting.edge, probe) and @blocks_fairly())
+    or @may_probe(probe.x)
 }

@@ -5,7 +5,7 @@ part proofs/widening
 import ./bracket { Point }
 import ./closing { Closing }
 import ./blocks { are_in_range, call }
-import ./lane_list { Flags, flag }
+import ./lane_list { Flags, LaneList, flag }
 import ./lanes { Lane, LaneCount, Lanes, Ticket, capacity }
 import ./ledger { Book, Ledger }
 import ./model { Move, Run, stop_at }
@@ -121,7 +121,7 @@ fn Widening.step<E>(
 simd fn Widening.advance(edit self, options: Options) {
   claim every seats: Seats {
     if (old self).holds(seats) and seats.are_sound(options) {
-      @lanes.all_hold(seats) and @has_advanced(seats)
+      @has_advanced_but(@lanes.vacant, seats)
     }
   }
 
@@ -148,8 +148,24 @@ simd fn Widening.advance(edit self, options: Options) {
 
 // Sends each search that stopped at its first NaN on its detour, if it has one and a step for it.
 fn Widening.let_off(edit self, options: Options) {
+  claim every seats: Seats {
+    if (old self).has_advanced_but(old @lanes.vacant, seats) and seats.are_sound(options) {
+      @lanes.all_hold(seats) and @has_advanced(seats)
+    }
+  }
+
   var stopped = copy @lanes.vacant
   while stopped.pop() is some(lane) {
+    invariant every other in 0..capacity {
+      if (old @lanes.vacant).has(other) and not stopped.has(other) {
+        is_sent_on((old self).state(other), options, @state(other), @lanes.vacant.has(other))
+      } else {
+        identical(@state(other), (old self).state(other))
+          and @lanes.vacant.has(other) == (old @lanes.vacant).has(other)
+          and stopped.has(other) == @lanes.vacant.has(other)
+      }
+    }
+
     (search, probe) = (@search(lane), @lanes.probe(lane))
     if search.lets_off(probe)
         and not @lanes.has_taken(lane, options.max_steps)

@@ -72,6 +72,17 @@ spec fn is_cut(before: Bracket, probe: Point, after: Bracket, dropped: Point) ->
   identical((after, dropped), split(before, probe))
 }
 
+// What `let_off` does to one lane.
+spec fn with_detour(move: Move, probe: Point) -> Move {
+  if move is :close(ends, _, wait, false)
+      and probe.residual.is_nan()
+      and ends.detour(probe.x) is some(x) {
+    return :close(ends, Point { x, residual: F64.nan() }, wait + 1, true)
+  }
+
+  move
+}
+
 spec fn Closing.can_go_on(self, lane: Lane, options: Options) -> Bool {
   not are_close(@bracket(lane).low.x, @bracket(lane).high.x, options.tolerance)
     and not @lanes.probe(lane).residual.is_nan()
@@ -108,9 +119,10 @@ proof fn cut_is_the_models(
   require run.is_sound(), run.steps > 0, identical(probe, run.probe)
   require is_probing(run.latest, before, wait, was_let_off), is_cut(before, probe, after, dropped)
 
-  claim is_left_with(run, :close(after, dropped, wait, was_let_off))
+  claim is_left_with(run, with_detour(:close(after, dropped, wait, was_let_off), probe))
   claim after.low.x <= after.high.x
   claim are_close(after.low.x, after.high.x, run.options.tolerance)
+    or probe.residual.is_nan()
     or identical(run.next(), run.trapped(after, dropped, wait, was_let_off))
 }
 

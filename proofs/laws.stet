@@ -182,6 +182,85 @@ proof fn both_ends_were_tried<E>(
   residual_tells(spent.resting.edge, problem, row, function)
 }
 
+// The function has given at least as many NaNs as a move, made after these steps, takes it to have.
+spec fn is_counted(move: Move, problem: Problem, steps: Int, nans: Int) -> Bool {
+  opaque
+
+  match move {
+    :guess => true
+    :widen(sought, _) => steps > 0 and nans >= nans_behind(sought)
+    :close(_, _, _, was_let_off) => nans >= Int(was_let_off)
+    :stop(:not_a_number, found) => nans >= 2 or has_no_other_point(problem, found, steps)
+    :stop(_, _) => true
+  }
+}
+
+spec fn nans_behind(sought: Search) -> Int {
+  if sought.active.is_blocked or sought.resting.is_blocked { 2 } else { Int(sought.was_let_off) }
+}
+
+proof fn run_counts_nans<E>(
+  problem: Problem,
+  row: Int,
+  function: fn([Size], [F64], edit [F64]) fails E,
+  options: Options,
+  steps: Int,
+) {
+  spec run = run_alone(problem, row, function, options, steps)
+
+  claim is_counted(
+    run.next(),
+    problem,
+    run.steps,
+    nans_given(problem, row, function, options, steps),
+  )
+
+  if steps <= 0 { return }
+  run_counts_nans(problem, row, function, options, steps - 1)
+  earlier = run_alone(problem, row, function, options, steps - 1)
+  if earlier.has_stopped() { return }
+  run_is_true(problem, row, function, options, steps - 1)
+  run_is_true(problem, row, function, options, steps)
+  earlier.stays_sound()
+  earlier.next().stays_in_range(problem, options)
+  prove run.probe.residual.is_nan() == value_at(function, row, earlier.next_x()).is_nan()
+  step_counts_nans(run, row, function, nans_given(problem, row, function, options, steps - 1))
+}
+
+// `nans` counts those before the run's latest step.
+proof fn step_counts_nans<E>(
+  run: Run,
+  row: Int,
+  function: fn([Size], [F64], edit [F64]) fails E,
+  nans: Int,
+) {
+  require run.is_sound(), run.steps > 0, nans >= 0
+  require is_counted(run.latest, run.problem, run.steps - 1, nans)
+  require if run.latest is :widen(sought, _) { is_true_search(sought, run.problem, row, function) }
+  claim is_counted(run.next(), run.problem, run.steps, nans + Int(run.probe.residual.is_nan()))
+
+  run.latest.stays_in_range(run.problem, run.options)
+  if run.latest is :widen(sought, _) { widening_counts_nans(run, sought, nans) }
+  if run.latest is :guess {
+    start = Search.new(run.problem, run.probe.residual, first_stride(run.problem))
+    widening_counts_nans(run, start, nans)
+  }
+}
+
+proof fn widening_counts_nans(run: Run, sought: Search, nans: Int) {
+  spec (a, b) = (sought.active, sought.resting)
+
+  require nans >= nans_behind(sought), run.steps > 0, run.steps >= 2 or run.probe.x == a.edge.x
+  require nans >= 2 or span(a, b, run.problem) or span(b, a, run.problem)
+
+  claim is_counted(
+    run.widened(sought),
+    run.problem,
+    run.steps,
+    nans + Int(run.probe.residual.is_nan()),
+  )
+}
+
 // Subtracting the target loses nothing that matters about a value.
 proof fn residual_tells<E>(
   point: Point,

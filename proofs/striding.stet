@@ -134,6 +134,7 @@ proof fn judgment_is_the_models(
   require identical(before.probe, run.probe),
     is_kept_for(before.search, run.latest, run.problem, run.steps == 1)
   require not before.search.active.is_blocked, not before.search.resting.is_blocked
+  require not before.search.was_let_off
   require judges(before, options, after, stops)
 
   claim after.is_leaving(run)

@@ -42,6 +42,23 @@ spec fn Widening.has_advanced(self, seats: Seats) -> Bool {
   }
 }
 
+// The same, except that any of these lanes may be waiting at its first NaN.
+spec fn Widening.has_advanced_but(self, waiting: LaneList, seats: Seats) -> Bool {
+  opaque
+
+  @lanes.all_hold(seats) and every lane in 0..capacity {
+    if seats.get(lane) is some(seat) {
+      if waiting.has(lane) and @search(lane).lets_off(@lanes.probe(lane)) {
+        @state(lane).has_probed(seat.run)
+      } else if @lanes.vacant.has(lane) {
+        @state(lane).is_leaving(seat.run)
+      } else {
+        @state(lane).will_probe(seat.run, false)
+      }
+    }
+  }
+}
+
 spec fn Widening.has_chosen(self, seats: Seats, has_hurried: Bool) -> Bool {
   opaque
 
@@ -82,7 +99,10 @@ spec fn State.is_leaving(self, run: Run) -> Bool {
 spec fn advances(before: State, options: Options, after: State, stops: Bool) -> Bool {
   opaque
 
-  if before.search.is_crossed_by(before.probe) { return stops and identical(after, before) }
+  if before.search.is_crossed_by(before.probe) or before.search.lets_off(before.probe) {
+    return stops and identical(after, before)
+  }
+
   if not (0 < before.steps <= options.max_steps) { return true }
   var moved = before.search.after(before.probe)
   probe = Point { x: moved.active.next_x(), residual: before.probe.residual }
@@ -102,6 +122,44 @@ proof fn advance_is_the_models(
 
   require run.is_sound(), identical(run.options, options), run.steps == before.steps
   require before.has_probed(run), advances(before, options, after, stops)
+
+  claim if after.search.lets_off(after.probe) {
+    stops and after.has_probed(run)
+  } else if stops {
+    after.is_leaving(run)
+  } else {
+    after.will_probe(run, false)
+  }
+
+  run.goes_on_from(before.search)
+}
+
+// What `let_off` does to one lane that has stopped.
+spec fn is_sent_on(before: State, options: Options, after: State, stops: Bool) -> Bool {
+  opaque
+
+  State { search, probe, steps } = before
+  if search.lets_off(probe) and steps < options.max_steps and search.detour(probe.x) is some(x) {
+    sent = Search { ..search, was_let_off: true }
+    return not stops
+      and identical(after, State { search: sent, probe: Point { ..probe, x }, steps })
+  }
+
+  stops and identical(after, before)
+}
+
+proof fn detour_is_the_models(
+  run: Run,
+  before: State,
+  options: Options,
+  after: State,
+  stops: Bool,
+) {
+  about is_sent_on(before, options, after, stops), run.is_sound()
+
+  require run.is_sound(), identical(run.options, options), run.steps == before.steps
+  require before.has_probed(run), before.search.lets_off(before.probe)
+  require is_sent_on(before, options, after, stops)
 
   claim if stops { after.is_leaving(run) } else { after.will_probe(run, false) }
 
