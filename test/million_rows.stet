@@ -1,6 +1,6 @@
 // Solves a million rows in a built program, and compares each root with its closed form. Some rows
-// are bad on purpose, so that lanes stop at every stage. Unlike a test, it has real threads, so it
-// also solves them in parallel.
+// are bad on purpose, so that lanes stop at every stage, and some meet a lone NaN. Unlike a test,
+// it has real threads, so it also solves them in parallel.
 import random
 import roots { Outcome, Problem }
 
@@ -18,12 +18,12 @@ fn main() -> u8 {
   outcomes = roots.solve(problems, (rows, xs, edit values) => {
     for i, x in xs {
       if not (x.is_finite() and x >= 0.0) { strays += 1 }
-      values[i] = gains[rows[i]] * x * x
+      values[i] = gains[rows[i]] * square(rows[i], x)
     }
   })
 
   in_parallel = roots.solve_in_parallel(problems, (rows, xs, edit values) => {
-    for i, x in xs { values[i] = gains[rows[i]] * x * x }
+    for i, x in xs { values[i] = gains[rows[i]] * square(rows[i], x) }
   })
 
   var wrong = 0
@@ -35,6 +35,11 @@ fn main() -> u8 {
 
   Console.print("{wrong} wrong outcomes, and {strays} evaluations out of range")
   if wrong == 0 and strays == 0 { 0 } else { 1 }
+}
+
+// For three rows in ten, it's NaN at the guess, after the first stride, or at a first halving.
+fn square(row: Size, x: F64) -> F64 {
+  if x == [1.0, 1.125, 0.0625].get(row % 10) { F64.nan() } else { x * x }
 }
 
 fn is_right(outcome: Outcome, problem: Problem, gain: F64) -> Bool {
