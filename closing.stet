@@ -42,7 +42,8 @@ pub fn Closing.new() -> Closing { Closing {} }
 pub inline fn Closing.is_full(self) -> Bool { @lanes.is_full() }
 
 // Takes over an earlier stage's problem, which has crossed the target between `near` and `across`.
-// `behind` is another point with `near`'s sign, on the far side of it, or else `near` again.
+// `behind` is another point with `near`'s sign, on the far side of it, or else `near` again. After
+// a detour it may be anywhere, which at worst makes the first estimate a poor one.
 internal inline fn Closing.add(
   edit self,
   from: Stage,

@@ -29,6 +29,17 @@ test "so does a batch that fills the lanes many times over" {
   compare_cases(batch, any_options(edit rng))
 }
 
+test "so does a row whose detour has to go behind its guess" {
+  // The range ends at the next float, where the function is NaN.
+  problem = Problem {
+    guess: -2.5155452537783347,
+    low: -3.5864114578315403,
+    high: -2.5155452537783343,
+  }
+
+  compare_cases([Case { problem, shape: :noise, center: 0.0, gain: 1.0 }], Options {})
+}
+
 fn compare_table<Row>(sheet: Table<Row>, curve: fn(Row, F64) -> F64) {
   for row, found in watch(sheet.problems, (row, x) => curve(sheet.rows[row], x), Options {}) {
     expect_plain(found, sheet.problems[row], x => curve(sheet.rows[row], x), Options {})

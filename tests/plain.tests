@@ -146,6 +146,9 @@ fn Run.close(
   options: Options,
 ) {
   var a = first_a, b = first_b, c = first_c, round = 0
+
+  // a is the end beside c. That's `first_a`, unless a detour took one way back past the other.
+  if (c.x <= min(a.x, b.x)) != (a.x < b.x) { swap(edit a, edit b) }
   loop {
     (low, high) = if a.x < b.x { (a, b) } else { (b, a) }
     @bracket = Bracket { low, high }
