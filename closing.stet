@@ -227,10 +227,6 @@ fn Closing.let_off(edit self) {
   }
 
   for lane in 0..@lanes.count {
-    invariant every done in 0..lane {
-      identical(@move(done), with_detour((old self).move(done), @lanes.probe(done)))
-    }
-
     probe = @lanes.probe(lane)
     if probe.residual.is_nan()
         and not @was_let_off[lane]

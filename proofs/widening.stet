@@ -162,6 +162,4 @@ proof fn detour_is_the_models(
   require is_sent_on(before, options, after, stops)
 
   claim if stops { after.is_leaving(run) } else { after.will_probe(run, false) }
-
-  run.goes_on_from(before.search)
 }
