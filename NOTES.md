@@ -18,7 +18,7 @@
 - A guess outside its range is refused, and isn't moved into it.
 - An infinite value of the function counts by its sign.
 - A value that the function leaves unwritten counts as NaN.
-- There's no other point to try only if the row has tried every float inside its bracket, or if it has none, in its range. The two zeros count as one.
+- There's no other point to try only if the NaN is the one float inside the row's bracket, or its range has at most two floats and it has tried them. The two zeros count as one. In a range of a few floats, a detour may be to one that was tried already.
 - A detour from the guess or inside a bracket is toward the farther end, or upward on a tie. While widening, it's just past the NaN, or just short of it if the range ends there.
 - While widening, a NaN that isn't let off is taken as the end of the range on that side. The search creeps up on it, and never looks past it.
 - An endless range is searched as far as the largest finite float.

@@ -108,7 +108,7 @@ In the last three, if a range has both 0 and -0 at an end, either may stand for 
 **Only tested:**
 - A row takes at most 400 steps. Nothing is proved of how quickly the method closes in, or of which root it finds.
 - A root between the guess and a wide stretch of NaNs is found. The laws allow `not_a_number` for any row that meets NaN twice.
-- A detour is a new point, is clear of the noise, and doesn't lead back to the same NaN, so the root beside a lone NaN is found.
+- A detour is clear of the NaN and its noise, and doesn't lead back to the same NaN, so the root beside a lone NaN is found.
 - `steps` is the number of times that your function saw the row, and a block has from 1 to 256 points.
 - The second list, for a function that has effects, such as counting its calls.
 - Your function's failure is passed on.

@@ -96,6 +96,14 @@ test "the point beside a NaN at the guess may be a root itself" {
   expect found.status == :exact and found.steps == 2
 }
 
+test "in a range of a few floats, a detour may be to a point that was tried already" {
+  (low, gap) = (1.0, F64.epsilon())
+  asked = Problem { guess: low + gap, low, high: low + 3.0 * gap }
+  (max_steps, status) = each((4, Status.out_of_steps), (400, Status.not_a_number))
+  found = solve_every_way(asked, x => (x - 1.0) / (x - 1.0), Options { max_steps })
+  expect found.status == status
+}
+
 test "a stretch of NaNs still ends the search on its side" {
   asked = Problem { target: 0.01, guess: 2.0, low: -10.0, high: 10.0 }
   expect gives(solve_every_way(asked, x => (x * x - 1.0).sqrt()), 1.0000499988)

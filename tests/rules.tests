@@ -84,15 +84,16 @@ test "a failure's reason is true" (seed: Int) {
   })
 }
 
-// Whether the row tried every float inside its bracket, or if it has none, in its range.
+// Whether the row's bracket has just one float inside, or if it has none, its range has at most
+// two. The row has to have tried them.
 fn had_no_other_point(case: Case, found: Watched) -> Bool {
-  var (x, last) = match found.outcome.bracket {
-    some(Bracket { low, high }) => (low.x.nextafter(high.x), high.x.nextafter(low.x))
-    none => finite_ends(case)
+  if found.outcome.bracket is some(Bracket { low, high }) {
+    inside = low.x.nextafter(high.x)
+    return inside.nextafter(high.x) == high.x and found.probes.has(inside)
   }
 
-  while x < last and found.probes.has(x) { x = x.nextafter(last) }
-  found.probes.has(x)
+  (first, last) = finite_ends(case)
+  first.nextafter(last) == last and found.probes.has(first) and found.probes.has(last)
 }
 
 // Where a range has both zeros at an end, a guess of either one stands for that end.
