@@ -61,10 +61,19 @@ test "every ordinary annuity gives its rate" {
   rates = List.filled_by(301, at => F64(at - 100) / 1000.0).filter(rate => rate != 0.0)
   problems =
     rates.map(rate => Problem { target: annuity(rate, years), guess, low: -0.5, high: 0.5 })
-  for row, found in watch(problems, (_, x) => annuity(x, years), Options {}) {
+  batch = watch(problems, (_, x) => annuity(x, years), Options {})
+  for row, found in batch {
     expect gives(found.outcome, rates[row])
     expect watch([problems[row]], (_, x) => annuity(x, years), Options {}) == [found]
   }
+
+  // The rows are repeated to make a table of two parts.
+  repeated = List.filled_by(4200, row => problems[row % problems.size])
+  in_parallel = roots.solve_in_parallel(repeated, (_, xs, edit values) => {
+    for i, x in xs { values[i] = annuity(x, years) }
+  })
+
+  expect in_parallel == List.filled_by(repeated.size, row => batch[row % batch.size].outcome)
 }
 
 // Draws guesses and ranges that are whole `unit`s from the NaN at `hole`, so that many searches
