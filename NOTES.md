@@ -1,7 +1,7 @@
 # Notes
 
 ## Open questions
-- **Should a search creep up on a 0/0 that's at an end of its range?** It has to try that end, so it meets the same NaN twice, and the rule for a second NaN applies. If there's no root, the noise beside the NaN can then pass for one: `(1 - (1 + x)^-10) / x = 10.00006` in 0..0.5, from 0.5, succeeds near 1e-11. The alternative is to stop at the detour, which would miss a true root between that and the end.
+- **Should a search creep up on a 0/0 that's at an end of its range?** It has to try that end, so it meets the same NaN twice, and the rule for a second NaN applies. If there's no root, the noise beside the NaN can then pass for one: `(1 - (1 + x)^-10) / x = 10.00006` in 0..0.5, from 0.5, succeeds near 1e-11, and `(x - 45) / ln(x / 45)` in 45..100 nearly always succeeds if its target is up to a tenth short of 45. The alternative is to stop at the detour, which would miss a true root between that and the end.
 
 ## Rules that must always hold
 1. My function is never called outside the range that I allowed for that row, nor with a NaN or an infinity.
