@@ -1,7 +1,7 @@
 # Notes
 
 ## Open questions
-- **Should a search creep up on a 0/0 that's at an end of its range?** It has to try that end, so it meets the same NaN twice, and the rule for a second NaN applies. If there's no root, the noise beside the NaN can then pass for one: `(1 - (1 + x)^-10) / x = 10.00006` in 0..0.5, from 0.5, succeeds near 1e-11, and `(x - 45) / ln(x / 45)` in 45..100 nearly always succeeds if its target is up to a tenth short of 45. The alternative is to stop at the detour, which would miss a true root between that and the end.
+- **Should a grid point take a detour if its cell is 100 floats wide or less?** The ticket wants a detour under a hundredth of a cell away, and no float is that near. It goes to the next float, since a gap after one NaN would break rule 7. The alternative is to count that as no other point to try.
 
 ## Rules that must always hold
 1. My function is never called outside the range that I allowed for that row, nor with a NaN or an infinity.
@@ -11,19 +11,29 @@
 5. If my function is a number throughout the range and its ends are on opposite sides of the target, I get a root, unless my own limit on steps stops it.
 6. Every problem ends, and its step count is the number of times that my function was evaluated for it.
 7. A row is `not_a_number` only if my function gave it NaN at least twice, or there was no other point to try.
+8. In a scan, every grid point at the target, and every cell that crosses it, gives exactly one finding there, in order. Nothing else gives one.
+9. No root that a scan offers has a residual over my limit.
+
+Rules 1 to 4, 6 and 7 hold for a scan too.
 
 ## Other rules
 - A step is one evaluation of the function for that row.
-- By default, a pole or a jump across the target is a success.
+- A pole or a jump across the target is a success. In a scan it's a root too, unless its residual is over my limit.
 - A guess outside its range is refused, and isn't moved into it.
 - An infinite value of the function counts by its sign.
 - A value that the function leaves unwritten counts as NaN.
-- There's no other point to try only if the NaN is the one float inside the row's bracket, or its range has at most two floats and it has tried them. The two zeros count as one. In a range of a few floats, a detour may be to one that was tried already.
+- There's no other point to try only if the NaN is the one float inside the row's bracket, or its range has at most two floats and it has tried them, or in a scan, no float lies between a grid point and its neighbors. The two zeros count as one. In a range of a few floats, a detour may be to one that was tried already.
 - A detour from the guess or inside a bracket is toward the farther end, or upward on a tie. While widening, it's just past the NaN, or just short of it if the range ends there.
 - While widening, a NaN that isn't let off is taken as the end of the range on that side. The search creeps up on it, and never looks past it.
-- An endless range is searched as far as the largest finite float.
+- A 0/0 at an end of the range is met twice by a search from a guess, which creeps up on it, and may take the noise beside it for a root.
+- From a guess, an endless range is searched as far as the largest finite float.
 - -0 is outside a range that starts at 0, and 0 is outside one that ends at -0. Such a guess isn't refused, but is taken as the range's own zero.
 - Where a range has both zeros at an end, a guess of either one stands for that end, so a change of sign only between the two needn't be seen.
 - A guess of 0 has no scale, so its first stride is 1/8, or an eighth of the range if that's less.
 - A row that succeeds, or runs out of places to look, on its last allowed step isn't `out_of_steps`.
-- A tolerance that's negative or not finite, or a `max_steps` under 1, is the caller's bug, and panics.
+- A tolerance that's negative or not finite, or a `max_steps` under 1, is the caller's bug, and panics. So is a number of cells outside 1 to 1,000,000, or a residual limit that's negative or NaN. An infinite limit is the same as none.
+- A scan refuses a bad target before a bad range.
+- A grid point inside the range that's within rounding of 0 is exactly 0, so that a 0/0 there gives NaN and not noise. The two zeros are one grid point.
+- A grid point's detour is upward, or downward if there's no float before the next point or no next point. One that gives a number stands for the point in every way: it can be a root, a cell's end or the nearest point.
+- A cell's ends don't count toward its `max_steps`, and a cell that's narrow already takes no step.
+- A root at a grid point is neither rising nor falling if a neighbor is missing, a gap or a root.
