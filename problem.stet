@@ -36,3 +36,26 @@ internal inline fn Problem.first_x(self) -> F64 {
 
   if @guess == 0.0 { min(max(@guess, @low), @high) } else { @guess }
 }
+
+// Asks for every x from `low` to `high`, inclusive, at which the function equals `target`.
+pub data ScanProblem { target: F64 = 0.0, low: F64, high: F64 }
+
+pub type CellCount = Int where 1 <= it <= 1_000_000
+
+// Whether a range's cells have equal widths, or equal ratios between their ends.
+pub type Spacing = even | ratios
+
+pub type ResidualLimit = F64 where it >= 0.0
+
+pub data ScanOptions {
+  cells: CellCount = 100,
+  spacing: Spacing = :even,
+
+  // A crossing is only a root if the size of its residual is at most this.
+  residual_limit: ResidualLimit = F64.infinity(),
+}
+
+// Whether the range can be cut into cells.
+internal fn ScanProblem.has_grid(self, spacing: Spacing) -> Bool {
+  @low.is_finite() and @high.is_finite() and @low <= @high and (spacing is :even or @low > 0.0)
+}

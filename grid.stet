@@ -1,0 +1,57 @@
+// Where a scan evaluates the function before it closes in on anything.
+import ./problem { ScanOptions, ScanProblem }
+
+// The points that cut a row's range into cells, from low to high. Those that coincide count once.
+internal fn points(problem: ScanProblem, settings: ScanOptions) -> List<F64> {
+  require problem.has_grid(settings.spacing)
+
+  (low, high) = (problem.low, problem.high)
+  var xs = List.filled(settings.cells + 1, low)
+  match settings.spacing {
+    :even => space_evenly(low, high, edit xs)
+    :ratios => space_by_ratios(low, high, edit xs)
+  }
+
+  // Rounding can put a point on or past a neighbor, or an end, and only the ends have to be kept.
+  var size = 1
+  xs[0] = low
+  for i in 1..settings.cells {
+    if xs[size - 1] < xs[i] < high {
+      xs[size] = xs[i]
+      size += 1
+    }
+  }
+
+  xs.truncate(size)
+  if low < high { xs.push(high) }
+  xs
+}
+
+simd fn space_evenly(low: F64, high: F64, edit xs: [F64]) {
+  // A huge range is measured in a larger unit, so that its width times an index can't overflow.
+  reach = max(low.abs(), high.abs())
+  unit = if reach > 1e300 { F64(1 << 22) } else { 1.0 }
+  (start, width, cells) = (low / unit, high / unit - low / unit, F64(xs.size - 1))
+
+  // A formula that's 0/0 at 0 gives noise within rounding of it, where a NaN would get a detour.
+  rounding = 2.0 * F64.epsilon() * reach
+  for i, edit x in xs {
+    // Dividing last gives round numbers, such as 0.3 and not 3 * 0.1.
+    place = (start + width * F64(i) / cells) * unit
+    x = if place.abs() < rounding { 0.0 } else { place }
+  }
+}
+
+simd fn space_by_ratios(low: F64, high: F64, edit xs: [F64]) {
+  // The ends' own logarithms would lose a narrow range's digits, so they're only used if they have
+  // to be.
+  ratio = high / low
+  (unit, start, width) = if ratio.is_finite() {
+    (low, 0.0, ratio.log2())
+  } else {
+    (1.0, low.log2(), high.log2() - low.log2())
+  }
+
+  cells = F64(xs.size - 1)
+  for i, edit x in xs { x = (start + width * F64(i) / cells).exp2() * unit }
+}
