@@ -1,5 +1,6 @@
 // Where a scan evaluates the function before it closes in on anything.
-import ./problem { ScanOptions, ScanProblem }
+import ./bracket { beside, lesser }
+import ./problem { ScanOptions, ScanProblem, Spacing }
 
 // The points that cut a row's range into cells, from low to high. Those that coincide count once.
 internal fn points(problem: ScanProblem, settings: ScanOptions) -> List<F64> {
@@ -25,6 +26,21 @@ internal fn points(problem: ScanProblem, settings: ScanOptions) -> List<F64> {
   xs.truncate(size)
   if low < high { xs.push(high) }
   xs
+}
+
+// Where to evaluate instead of the point at `at`, which gave NaN. It's between that point's
+// neighbors, and above it if there's room.
+internal fn detour(xs: [F64], at: Size, spacing: Spacing) -> F64? {
+  require at < xs.size
+
+  x = xs[at]
+  if at + 1 < xs.size {
+    // By ratios, the cell above can dwarf the one below, and the detour has to be small for both.
+    far = if spacing is :ratios { lesser(3.0 * x, xs[at + 1]) } else { xs[at + 1] }
+    if beside(x, far) is some(above) { return above }
+  }
+
+  if at > 0 { beside(x, xs[at - 1]) } else { none }
 }
 
 simd fn space_evenly(low: F64, high: F64, edit xs: [F64]) {

@@ -57,3 +57,22 @@ test "the points rise from one end to the other" (a: F64, b: F64, extra: u8, spa
   expect xs.first() == problem.low and xs.last() == problem.high and xs.size <= Int(extra) + 2
   for i in 1..xs.size { expect xs[i - 1] < xs[i] }
 }
+
+test "a detour is under a hundredth of either cell away, and not much nearer" {
+  spacing = each(Spacing.all)
+  xs = cut(1.0, each(1.001, 2.0, 81.0, 1e4, 1e40), 4, spacing)
+  for at, x in xs {
+    near = detour(xs, at, spacing) else panic("there's room")
+    width = [at - 1, at + 1].filter_map(i => xs.get(i)).map(other => (other - x).abs()).min()
+    expect (near > x) == (at < 4) and (near - x).abs() < 0.01 * (width else 0.0)
+    expect (near - x).abs() > 0.001 * min(x, width else 0.0)
+  }
+}
+
+test "a detour goes wherever there's a float to spare" {
+  spacing = each(Spacing.all)
+  xs = [1.0, 3.0, 4.0, 5.0, 7.0].map(count => count * 5e-324)
+  expect [0, 1, 2, 3, 4].map(at => detour(xs, at, spacing))
+    == [1e-323, 1e-323, none, 3e-323, 3e-323]
+  expect detour([1.0], 0, spacing) is none
+}
