@@ -46,7 +46,7 @@ fn close(
   curve: fn(F64) -> F64,
   options: Options = Options {},
 ) -> List<Outcome> {
-  var closing = Closing.new(), ledger = Ledger.new([], 0, options)
+  var closing = Closing.new(), ledger = Ledger.new(proof_only([]), 0, options)
   var outcomes = List.filled(targets.size, Outcome.unbracketed(:out_of_steps, 0))
   for row, target in targets {
     (near, across) = (point(low, curve(low) - target), point(high, curve(high) - target))

@@ -19,7 +19,7 @@ fn three_lanes() -> Lanes {
 test "the function sees only the running problems, and each is charged a step" {
   var lanes = three_lanes()
   lanes.vacate(flags_at([0]))
-  var ledger = Ledger.new([], 0, Options {})
+  var ledger = Ledger.new(proof_only([]), 0, Options {})
   expect lanes.close_gap(:closing, edit ledger) == (0, 2)
   expect lanes.close_gap(:closing, edit ledger) is none
   lanes.evaluate((rows, xs, edit values) => {
@@ -34,7 +34,7 @@ test "the function sees only the running problems, and each is charged a step" {
 
 test "a value that the function doesn't write is NaN" {
   var lanes = three_lanes()
-  var ledger = Ledger.new([], 0, Options {})
+  var ledger = Ledger.new(proof_only([]), 0, Options {})
   lanes.evaluate((_, _, edit values) => { values[1] = 1.0 }, :closing, edit ledger)
   expect lanes.values[..3].map(value => value.is_nan()) == [true, false, true]
 }

@@ -3,8 +3,9 @@
 part proofs/ledger
 
 import ./alone { go_as_alone, is_as_alone }
+import ./bracket { Bracket }
 import ./lanes { Lane, capacity }
-import ./model { Run, is_earned }
+import ./model { Run, is_earned, is_site_of }
 import ./outcome { Outcome }
 import ./problem { Options, Problem }
 import ./seats { Seat, Seats }
@@ -196,8 +197,12 @@ pub type Ledger { pub readonly first_row: Size, pub readonly book: ProofOnly<Boo
   claim @book.balances() and @book.first_row == @first_row
 
 // Starts a ledger for the rows from `first_row` on, whose outcome is the first.
-pub inline fn Ledger.new(problems: [Problem], first_row: Size, options: Options) -> Ledger {
-  require first_row <= problems.size
+pub inline fn Ledger.new(
+  problems: ProofOnly<List<Problem>>,
+  first_row: Size,
+  options: Options,
+) -> Ledger {
+  proved require first_row <= problems.size
 
   claim identical(result.book.problems, problems) and identical(result.book.options, options)
   claim result.book.first_row == first_row and result.book.next_row == first_row
@@ -244,6 +249,31 @@ internal inline fn Ledger.start(edit self, lane: Lane) {
       next_row: row + 1,
       places: before.places.with_item_at(row, :seated(:striding, lane)),
       striding: before.striding.with_seat(lane, Seat { row, run: before.runs[row] }),
+    }
+  )
+}
+
+// Starts the next row from a scan's site, as though the first stage had just found that bracket in
+// its first lane.
+internal inline fn Ledger.start_at(edit self, site: Bracket) {
+  spec before = old @book
+  spec row = before.next_row
+  spec run = Run { problem: before.problems[row], options: before.options, site, probe: site.high }
+
+  proved require row < before.problems.size, not before.striding.has(0)
+  proved require is_site_of(site, before.problems[row])
+  claim @book.continues(before), @book.next_row == row + 1
+  claim identical(@book.striding, before.striding.with_seat(0, Seat { row, run }))
+  claim identical(@book.widening, before.widening), identical(@book.closing, before.closing)
+  claim @book.keeps_reports(before)
+
+  @book = proof_only(
+    Book {
+      ..before,
+      next_row: row + 1,
+      runs: before.runs.with_item_at(row, run),
+      places: before.places.with_item_at(row, :seated(:striding, 0)),
+      striding: before.striding.with_seat(0, Seat { row, run }),
     }
   )
 }

@@ -25,6 +25,9 @@ pub spec fn stop_at(root: Point) -> Move { :stop(:exact, Bracket { low: root, hi
 pub spec data Run {
   problem: Problem,
   options: Options,
+
+  // A scan's problem starts from this bracket, and not from its guess.
+  site: Bracket? = none,
   steps: Int = 0,
   latest: Move = :guess,
   probe: Point = Point { x: 0.0, residual: 0.0 },
@@ -38,6 +41,11 @@ pub spec fn Run.next(self) -> Move {
   opaque
 
   if @steps == 0 {
+    if @site is some(ends) {
+      if ends.is_exact() { return stop_at(ends.low) }
+      return @trapped(ends, ends.low, closing.patient_rounds, false)
+    }
+
     return if @problem.refusal() is some(status) { :stop(status, none) } else { :guess }
   }
 
@@ -143,11 +151,21 @@ pub spec fn Run.ends_with(self, found: Outcome) -> Bool {
 pub spec fn Run.is_sound(self) -> Bool {
   opaque
 
-  @steps == 0
+  (@steps == 0 and if @site is some(ends) { is_site_of(ends, @problem) })
     or (0 < @steps <= @options.max_steps
       and @latest is not :stop(_, _)
       and @latest.is_sound(@problem, @options)
       and identical(@probe.x, @latest.x(@problem, @options)))
+}
+
+// The bracket is inside a valid problem's range, and has a root at or between its ends.
+pub spec fn is_site_of(ends: Bracket, asked: Problem) -> Bool {
+  opaque
+
+  asked.refusal() is none
+    and allows(asked, ends.low.x)
+    and allows(asked, ends.high.x)
+    and (ends.straddles() or (ends.low.residual == 0.0 and identical(ends.high, ends.low)))
 }
 
 pub spec fn Move.is_sound(self, asked: Problem, options: Options) -> Bool {

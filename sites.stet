@@ -1,10 +1,16 @@
 // The places on a row's grid that give a finding.
 import ./bracket { Bracket, Point }
+import ./problem { Problem }
 
 pub type Direction = rising | falling | neither
 
 // A cell that crosses the target, or a grid point that's at it and is both ends of its bracket.
 pub data Site { row: Size, target: F64, bracket: Bracket, direction: Direction }
+
+// The problem of closing in on it, whose range is its bracket.
+pub spec fn Site.problem(self) -> Problem {
+  Problem { target: @target, guess: @bracket.low.x, low: @bracket.low.x, high: @bracket.high.x }
+}
 
 // Adds a row's sites, from low x to high.
 internal fn add_sites(row: Size, target: F64, points: [Point], edit sites: List<Site>) {

@@ -28,7 +28,7 @@ pub inline fn Stages.new(problems: [Problem], first_row: Size, options: Options)
   claim every run in result.ledger.book.runs { run.is_new() }
   claim every outcomes: List<Outcome> { result.is_in_order(options, outcomes) }
 
-  Stages { ledger: Ledger.new(problems, first_row, options), next_row: first_row }
+  Stages { ledger: Ledger.new(proof_only(problems), first_row, options), next_row: first_row }
 }
 
 // Starts each of the problems that an earlier call didn't. Some will still be running afterward.
