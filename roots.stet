@@ -9,10 +9,13 @@ pub module
 import ./bracket
 import ./alone { go_as_alone, is_as_alone, start_as_alone }
 import ./blocks { are_in_range, call, is_pointwise }
+import ./findings
 import ./lanes
 import ./model { is_earned }
 import ./outcome
 import ./problem
+import ./scanning { rows_per_part, scan_part }
+import ./sites
 import ./stages { Stages }
 
 pub type Problem = problem.Problem
@@ -24,6 +27,17 @@ pub type Outcome = outcome.Outcome
 pub type Status = outcome.Status
 pub type Bracket = bracket.Bracket
 pub type Point = bracket.Point
+
+pub type ScanProblem = problem.ScanProblem
+pub type ScanOptions = problem.ScanOptions
+pub type CellCount = problem.CellCount
+pub type Spacing = problem.Spacing
+pub type ResidualLimit = problem.ResidualLimit
+pub type ScanOutcome = findings.ScanOutcome
+pub type ScanStatus = findings.ScanStatus
+pub type Finding = findings.Finding
+pub type Kind = findings.Kind
+pub type Direction = sites.Direction
 
 // Returns an outcome for each problem, in order.
 //
@@ -128,3 +142,26 @@ const part_size = 4096
 
 // Holds a row's place until its problem stops.
 const unfinished = Outcome.unbracketed(:out_of_steps, 0)
+
+// Looks for every root in each problem's range, and returns an outcome for each, in order.
+//
+// `function` is as for `solve`, except that a block can have the same row many times. `options`
+// applies to closing in on each cell, and not to the grid.
+pub fn scan<E>(
+  problems: [ScanProblem],
+  function: fn([Size], [F64], edit [F64]) fails E,
+  settings: ScanOptions = ScanOptions {},
+  options: Options = Options {},
+) -> List<ScanOutcome> fails E {
+  var outcomes = List.filled(problems.size, unscanned), first: Size = 0
+  while first < problems.size {
+    end = min(first + rows_per_part(settings), problems.size)
+    scan_part(problems, first, function, settings, options, edit outcomes[first..end])
+    first = end
+  }
+
+  outcomes
+}
+
+// Holds a row's place until it's scanned.
+const unscanned = ScanOutcome.refused(:out_of_steps)

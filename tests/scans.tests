@@ -1,0 +1,189 @@
+// Formulas with several roots, poles and NaNs, and what a scan should say of each.
+import roots { Direction, Kind, Options, Point, ScanOptions, ScanOutcome, ScanProblem, ScanStatus }
+
+// Returns the problem's outcome, which has to be the same alone and in a batch.
+fn scan_every_way(
+  asked: ScanProblem,
+  curve: pure fn(F64) -> F64,
+  settings: ScanOptions = ScanOptions {},
+  options: Options = Options {},
+) -> ScanOutcome {
+  var evaluations = 0
+  alone = roots.scan([asked], (_, xs, edit values) => {
+    evaluations += xs.size
+    values.copy_from(xs.map(curve))
+  }, settings, options)[0]
+
+  expect alone.steps == evaluations
+
+  // The rows in between are refused, which makes a table of several parts cheap.
+  refused = ScanProblem { low: 1.0, high: 0.0 }
+  problems = List.filled_by(21_000, row => if row % 1000 == 0 { asked } else { refused })
+  batch =
+    roots.scan(problems, (_, xs, edit values) => values.copy_from(xs.map(curve)), settings, options)
+  for row in 0..batch.size by 1000 { expect batch[row] == alone }
+  alone
+}
+
+fn expect_findings(
+  found: ScanOutcome,
+  expected: [(Kind, Direction, F64)],
+  status: ScanStatus = :complete,
+) {
+  expect found.status == status and found.findings.size == expected.size
+  for i, (kind, direction, x) in expected {
+    finding = found.findings[i]
+    expect finding.kind == kind and finding.direction == direction
+    expect finding.bracket.low.x.is_near(x, 1e-9) and finding.bracket.high.x.is_near(x, 1e-9)
+  }
+
+  places = expected.filter(((kind, _, _)) => kind is :root).map(((_, _, x)) => x)
+  expect found.roots().size == places.size
+  for i, root in found.roots() { expect root.is_near(places[i], 1e-9) }
+}
+
+test "a slab's eigenvalues alternate with poles, which are roots too unless there's a limit" {
+  (settings, pole) =
+    each((ScanOptions { residual_limit: 1e-6 }, Kind.break), (ScanOptions {}, Kind.root))
+  found =
+    scan_every_way(ScanProblem { target: 1.0, low: 0.0, high: 10.0 }, x => x * x.tan(), settings)
+  expect_findings(found, [
+    (:root, :rising, 0.8603335890),
+    (pole, :falling, 1.5707963268),
+    (:root, :rising, 3.4256184595),
+    (pole, :falling, 4.7123889804),
+    (:root, :rising, 6.4372981792),
+    (pole, :falling, 7.8539816340),
+    (:root, :rising, 9.5293344054),
+  ])
+}
+
+test "a jump is a root only if it's within the limit" {
+  (residual_limit, kind) = each((0.5, Kind.break), (1.0, Kind.root))
+  found = scan_every_way(
+    ScanProblem { low: 0.0, high: 1.0 },
+    x => if x < 0.3 { -1.0 } else { 1.0 },
+    ScanOptions { residual_limit },
+  )
+  expect_findings(found, [(kind, :rising, 0.3)])
+}
+
+test "a gas has three volumes beyond its pole" {
+  asked = ScanProblem { target: 0.647, low: 0.1, high: 100.0 }
+  settings = ScanOptions { cells: 200, spacing: :ratios, residual_limit: 1e-6 }
+  expect_findings(scan_every_way(asked, x => 7.2 / (3.0 * x - 1.0) - 3.0 / (x * x), settings), [
+    (:break, :rising, 0.3333333333),
+    (:root, :falling, 0.6034016086),
+    (:root, :rising, 1.0905303753),
+    (:root, :falling, 2.3488294793),
+  ])
+}
+
+test "roots at grid points take no more steps" {
+  found = scan_every_way(
+    ScanProblem { low: 0.0, high: 4.0 },
+    x => x * (x - 1.0).powi(2) * (x - 3.0),
+    ScanOptions { cells: 4 },
+  )
+  expect_findings(found, [(:root, :neither, 0.0), (:root, :neither, 1.0), (:root, :rising, 3.0)])
+  expect found.roots() == [0.0, 1.0, 3.0] and found.steps == 5 and found.nearest?.x == 0.0
+}
+
+test "two roots in one cell are missed, and in two cells are found" {
+  asked = ScanProblem { low: 0.0, high: 1.0 }
+  coarse = scan_every_way(asked, x => (x - 0.25) * (x - 0.75), ScanOptions { cells: 1 })
+  expect_findings(coarse, [])
+  expect coarse.steps == 2 and coarse.nearest == Point { x: 0.0, residual: 0.1875 }
+
+  fine = scan_every_way(asked, x => (x - 0.25) * (x - 0.75), ScanOptions { cells: 2 })
+  expect_findings(fine, [(:root, :falling, 0.25), (:root, :rising, 0.75)])
+  expect fine.nearest == Point { x: 0.5, residual: -0.0625 }
+}
+
+fn annuity(x: F64) -> F64 { (1.0 - (1.0 + x).pow(-10.0)) / x }
+
+test "a 0/0 at a grid point hides no root, and its noise gives none" {
+  (asked, cells, root) = each(
+    (ScanProblem { target: 10.001, low: -0.5, high: 0.5 }, 8, -0.0000181805),
+    (ScanProblem { target: 9.9, low: 0.0, high: 0.5 }, 10, 0.0018315202),
+
+    // Here the point would round to -1e-17, where the formula gives 0.
+    (ScanProblem { target: 9.9, low: -0.1, high: 0.5 }, 6, 0.0018315202),
+  )
+
+  expect_findings(scan_every_way(asked, annuity, ScanOptions { cells }), [(:root, :falling, root)])
+}
+
+test "a row with a gap keeps the roots on both sides of it" {
+  asked = ScanProblem { target: 2.0, low: -4.0, high: 4.0 }
+  found = scan_every_way(asked, x => (x * x - 1.0).sqrt(), ScanOptions { cells: 8 })
+  expect_findings(
+    found,
+    [(:root, :falling, -2.2360679775), (:root, :rising, 2.2360679775)],
+    :not_a_number,
+  )
+}
+
+test "a function that's always NaN has no findings and no nearest point" {
+  found =
+    scan_every_way(ScanProblem { low: 0.0, high: 4.0 }, _ => F64.nan(), ScanOptions { cells: 4 })
+  expect_findings(found, [], :not_a_number)
+  expect found.steps == 10 and found.nearest is none
+}
+
+test "max_steps stops a cell's closing, and not the grid" {
+  asked = ScanProblem { target: 2.0, low: 0.0, high: 4.0 }
+  found = scan_every_way(asked, x => x * x * x, ScanOptions { cells: 4 }, Options { max_steps: 1 })
+  expect found.status == :out_of_steps and found.steps == 6 and found.roots().is_empty()
+  [finding] = found.findings else panic("there should be one finding")
+  expect finding.kind == :unfinished(:out_of_steps) and finding.direction == :rising
+  expect 1.0 <= finding.bracket.low.x < 1.2599210499 < finding.bracket.high.x <= 2.0
+}
+
+test "a cell that fails on a NaN outranks one that's out of steps, on either side of it" {
+  (hole, kinds) = each(
+    (-1.5, [Kind.unfinished(:not_a_number), :unfinished(:out_of_steps)]),
+    (1.5, [:unfinished(:out_of_steps), :unfinished(:not_a_number)]),
+  )
+  found = scan_every_way(
+    ScanProblem { target: 2.0, low: -2.0, high: 2.0 },
+    x => if x.is_near(hole, 0.2) { F64.nan() } else { x * x },
+    ScanOptions { cells: 4 },
+    Options { max_steps: 2 },
+  )
+
+  expect found.status == :not_a_number and found.steps == 9
+  expect found.findings.map(finding => finding.kind) == kinds
+}
+
+test "a bad row is never evaluated" {
+  (asked, spacing, status) = each<(ScanProblem, roots.Spacing, ScanStatus)>(
+    (ScanProblem { target: 1.0, low: 0.0, high: F64.infinity() }, :even, :bad_range),
+    (ScanProblem { target: 1.0, low: 0.0, high: 2.0 }, :ratios, :bad_range),
+    (ScanProblem { target: F64.nan(), low: 0.0, high: 2.0 }, :even, :bad_target),
+    (ScanProblem { target: F64.infinity(), low: 2.0, high: 0.0 }, :even, :bad_target),
+  )
+
+  found = scan_every_way(asked, x => x, ScanOptions { spacing })
+  expect_findings(found, [], status)
+  expect found.steps == 0 and found.nearest is none
+}
+
+test "a range can be one point, or all the finite floats" {
+  point = scan_every_way(ScanProblem { target: 1.0, low: 1.0, high: 1.0 }, x => x)
+  expect_findings(point, [(:root, :neither, 1.0)])
+  expect point.steps == 1
+
+  widest = ScanProblem { target: 1.0, low: F64.min_value(), high: F64.max_value() }
+  expect_findings(scan_every_way(widest, x => x, ScanOptions { cells: 7 }), [(:root, :rising, 1.0)])
+}
+
+test "a channel has two depths for one energy" {
+  asked = ScanProblem { target: 1.5, low: 0.01, high: 20.0 }
+  found = scan_every_way(asked, x => x + 4.0 / (19.62 * x * x), ScanOptions {
+    cells: 400,
+    spacing: :ratios,
+  })
+
+  expect_findings(found, [(:root, :falling, 0.4381831686), (:root, :rising, 1.3952775553)])
+}
