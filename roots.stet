@@ -163,5 +163,21 @@ pub fn scan<E>(
   outcomes
 }
 
+// Returns what `scan` would, and shares the rows among all cores. The function has to be pure, as
+// for `solve_in_parallel`.
+pub fn scan_in_parallel<E>(
+  problems: [ScanProblem],
+  function: pure fn([Size], [F64], edit [F64]) fails E,
+  settings: ScanOptions = ScanOptions {},
+  options: Options = Options {},
+) -> List<ScanOutcome> fails E {
+  var outcomes = List.filled(problems.size, unscanned)
+  outcomes.parallel_chunks(rows_per_part(settings), (first, edit part) => {
+    scan_part(problems, first, function, settings, options, edit part)
+  })
+
+  outcomes
+}
+
 // Holds a row's place until it's scanned.
 const unscanned = ScanOutcome.refused(:out_of_steps)

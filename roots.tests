@@ -1,3 +1,6 @@
+import sim
+import tasks
+
 fn solve_one(asked: Problem, curve: fn(F64) -> F64, options: Options = Options {}) -> Outcome {
   outcomes = solve([asked], (_, xs, edit values) => {
     for i, x in xs { values[i] = curve(x) }
@@ -161,4 +164,43 @@ test "every limit on steps is met exactly, with each stage's lanes full" {
   )
 
   expect outcomes.all(found => found.status == :out_of_steps and found.steps == max_steps)
+}
+
+test "the function isn't called if there's nothing to scan" {
+  problems = List.filled(each(0, 1), ScanProblem { low: 1.0, high: 0.0 })
+  expect scan(problems, (_, _, _) => panic("called")).size == problems.size
+  expect scan_in_parallel(problems, (_, _, _) => panic("called")).size == problems.size
+}
+
+test "the function's failure passes through a scan, from the grid, a detour or a cell" {
+  var calls = 0
+  last_call = each(1, 2, 3)
+  expect scan([ScanProblem { target: 0.3, low: 0.0, high: 1.0 }], (_, xs, edit values) => {
+    calls += 1
+    if calls == last_call { fail Offline {} }
+    values.copy_from(xs.map(x => x * x * x / x))
+  }) fails Offline {}
+
+  expect calls == last_call
+}
+
+test "a failure in any part of a parallel scan passes through" {
+  problems = List.filled(rows_per_part(ScanOptions {}) + 1, ScanProblem { low: 0.0, high: 1.0 })
+  bad_row = each(0, problems.size - 1)
+  expect scan_in_parallel(problems, (rows, xs, edit values) => {
+    if rows.has(bad_row) { fail Offline {} }
+    values.copy_from(xs)
+  }) fails Offline {}
+}
+
+fn are_allowed(cells: Int, residual_limit: F64) -> Bool {
+  _ = tasks.isolated(() => ScanOptions { cells, residual_limit }) catch _ { return false }
+  true
+}
+
+test "a bad number of cells or a bad limit panics" {
+  sim.allow_panics(5)
+  expect are_allowed(each(1, 1_000_000), each(0.0, F64.infinity()))
+  expect not are_allowed(-1, 1.0) and not are_allowed(0, 1.0) and not are_allowed(1_000_001, 1.0)
+  expect not are_allowed(1, -5e-324) and not are_allowed(1, F64.nan())
 }

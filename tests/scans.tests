@@ -1,7 +1,7 @@
 // Formulas with several roots, poles and NaNs, and what a scan should say of each.
 import roots { Direction, Kind, Options, Point, ScanOptions, ScanOutcome, ScanProblem, ScanStatus }
 
-// Returns the problem's outcome, which has to be the same alone and in a batch.
+// Returns the problem's outcome, which has to be the same alone, in a batch and in parallel.
 fn scan_every_way(
   asked: ScanProblem,
   curve: pure fn(F64) -> F64,
@@ -22,6 +22,12 @@ fn scan_every_way(
   batch =
     roots.scan(problems, (_, xs, edit values) => values.copy_from(xs.map(curve)), settings, options)
   for row in 0..batch.size by 1000 { expect batch[row] == alone }
+  expect batch == roots.scan_in_parallel(
+    problems,
+    (_, xs, edit values) => values.copy_from(xs.map(curve)),
+    settings,
+    options,
+  )
   alone
 }
 
