@@ -22,6 +22,13 @@ pub fn solve_plainly(problem: Problem, curve: fn(F64) -> F64, options: Options) 
   run
 }
 
+// Closes in on a scan's cell, whose ends have been evaluated already.
+pub fn close_plainly(low: Point, high: Point, residual: fn(F64) -> F64, options: Options) -> Run {
+  var run = Run { status: :out_of_steps, bracket: none, probes: [] }
+  run.close(low, high, low, residual, options)
+  run
+}
+
 fn Run.probe(edit self, x: F64, residual: fn(F64) -> F64) -> Point {
   @probes.push(x)
   point = Point { x, residual: residual(x) }
@@ -48,7 +55,7 @@ fn Run.probe_or(
 }
 
 // A little way from x toward `far`, but short of it.
-fn nudge(x: F64, far: F64) -> F64? {
+pub fn nudge(x: F64, far: F64) -> F64? {
   var near = x + (far * (0.01 / pi) - x * (0.01 / pi))
   if near == x { near = x.nextafter(far) }
   if near == far { none } else { near }
