@@ -1,5 +1,5 @@
-// The one place where the caller's function is called, so that claims can speak of its calls.
-import ./problem { Problem }
+// The only places where the caller's function is called, so that claims can speak of its calls.
+import ./problem { Problem, ScanProblem }
 import ./search { allows }
 
 internal inline fn call<E>(
@@ -17,12 +17,40 @@ internal inline fn call<E>(
   prove identical(values_of(function, rows, xs, old values), some(values))
 }
 
+// A scan calls the function through this instead. Its closing stage uses `call` too, but on a
+// function that's told sites and not rows, so one claim couldn't speak of both.
+internal inline fn ask<E>(
+  function: fn([Size], [F64], edit [F64]) fails E,
+  rows: [Size],
+  xs: [F64],
+  edit values: [F64],
+) fails E {
+  claim if succeeds and is_pointwise(function) and is_blank_block(rows, xs, old values) {
+    every i in 0..xs.size { identical(values[i], value_at(function, rows[i], xs[i])) }
+  }
+
+  function(rows, xs, edit values)
+  prove identical(values_of(function, rows, xs, old values), some(values))
+}
+
 // Each point is finite, and is in the range of a row that the table has.
 pub spec fn are_in_range(rows: [Size], xs: [F64], problems: [Problem]) -> Bool {
   opaque
 
   rows.size == xs.size
     and every i, row in rows { row < problems.size and allows(problems[row], xs[i]) }
+}
+
+// The same, for a scan's table.
+pub spec fn are_in_scan(rows: [Size], xs: [F64], problems: [ScanProblem]) -> Bool {
+  rows.size == xs.size and every i, row in rows {
+    row < problems.size and allows(problems[row].as_problem(), xs[i])
+  }
+}
+
+// Each point is finite, and is in the range of this row, which comes with it.
+pub spec fn are_for_row(rows: [Size], xs: [F64], row: Int, problem: ScanProblem) -> Bool {
+  rows.size == xs.size and every i, x in xs { rows[i] == row and allows(problem.as_problem(), x) }
 }
 
 spec fn is_blank_block(rows: [Size], xs: [F64], values: [F64]) -> Bool {

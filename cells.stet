@@ -1,11 +1,14 @@
 // Closes in on a scan's sites, with the stage that `solve` ends in. Each site is a problem of its
 // own there, with its own lane, its own count of steps and its own first NaN.
+import ./blocks { are_in_range, ask, call }
 import ./closing { Closing }
 import ./lanes { Ticket, capacity }
-import ./ledger { Ledger }
+import ./ledger { Book, Ledger }
+import ./model { is_earned, is_site_of }
 import ./outcome { Outcome }
 import ./problem { Options }
-import ./sites { Site }
+import ./search { allows }
+import ./sites { Site, are_closable }
 
 // Returns an outcome for each site, in order. `function` is told the rows that they're in.
 internal fn close_in<E>(
@@ -13,11 +16,36 @@ internal fn close_in<E>(
   function: fn([Size], [F64], edit [F64]) fails E,
   options: Options,
 ) -> List<Outcome> fails E {
+  proved require are_closable(sites)
+  claim before ask(_, rows, xs, _) { are_in_sites(rows, xs, sites) }
+  claim if succeeds { are_closed(result, sites, options) }
+
   close_each(sites, (places, xs, edit values) => {
     var rows = [Size(0); capacity]
-    for i, place in places { rows[i] = sites[place].row }
-    function(rows[..places.size], xs, edit values)
+    for i, place in places {
+      invariant every done in 0..i {
+        places[done] < sites.size and rows[done] == sites[places[done]].row
+      }
+
+      rows[i] = sites[place].row
+    }
+
+    ask(function, rows[..places.size], xs, edit values)
   }, options)
+}
+
+// Each point is inside a site of the row that comes with it.
+pub spec fn are_in_sites(rows: [Size], xs: [F64], sites: [Site]) -> Bool {
+  rows.size == xs.size and every i, x in xs {
+    any site in sites { site.row == rows[i] and allows(site.problem(), x) }
+  }
+}
+
+// Each outcome is earned, and any bracket that it has is inside its own site.
+pub spec fn are_closed(outcomes: [Outcome], sites: [Site], options: Options) -> Bool {
+  outcomes.size == sites.size and every place, found in outcomes {
+    is_earned(found.status, found.bracket, sites[place].problem(), options)
+  }
 }
 
 // `function` is told each site's place in the list, in place of a row.
@@ -26,16 +54,40 @@ fn close_each<E>(
   function: fn([Size], [F64], edit [F64]) fails E,
   options: Options,
 ) -> List<Outcome> fails E {
-  var closing = Closing.new()
-  var ledger = Ledger.new(proof_only(sites.map(site => site.problem())), 0, options)
+  spec problems = sites.map(site => site.problem())
+
+  proved require are_closable(sites)
+  claim before call(_, places, xs, _) { are_in_range(places, xs, problems) }
+  claim if succeeds { are_closed(result, sites, options) }
+
+  var closing = Closing.new(), ledger = Ledger.new(proof_only(problems), 0, options)
+  spec opened = ledger.book
   var outcomes = List.filled(sites.size, Outcome.unbracketed(:out_of_steps, 0))
   for place, site in sites {
+    invariant is_only_closing(closing, ledger.book, options, outcomes),
+      ledger.book.continues(opened)
+    invariant ledger.book.next_row == place, outcomes.size == sites.size
+
     closing.run_until(capacity - 1, function, options, edit ledger, edit outcomes)
     admit(place, site, options, edit closing, edit ledger, edit outcomes)
   }
 
   closing.run_until(0, function, options, edit ledger, edit outcomes)
+  proof ledger.outcomes_are_earned(outcomes)
   outcomes
+}
+
+// The closing stage is as the ledger says, and no other has a problem.
+spec fn is_only_closing(
+  closing: Closing,
+  book: Book,
+  options: Options,
+  outcomes: [Outcome],
+) -> Bool {
+  closing.holds(book.closing)
+    and book.striding.are_empty()
+    and book.widening.are_empty()
+    and book.is_for(options, outcomes)
 }
 
 // Gives a site a lane, or its outcome if it needs no step.
@@ -47,7 +99,16 @@ inline fn admit(
   edit ledger: Ledger,
   edit outcomes: [Outcome],
 ) {
+  spec before = old ledger.book
+
   require not closing.is_full()
+  proved require is_only_closing(closing, before, options, outcomes),
+    is_site_of(site.bracket, site.problem())
+  proved require place == before.next_row,
+    place < before.problems.size,
+    identical(before.problems[place], site.problem())
+  claim is_only_closing(closing, ledger.book, options, outcomes)
+  claim ledger.book.continues(before), ledger.book.next_row == place + 1
 
   (low, high) = (site.bracket.low, site.bracket.high)
   ledger.start_at(site.bracket)

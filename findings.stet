@@ -1,9 +1,11 @@
 // What a caller is told about each row of a scan.
 import ./bracket { Bracket, Point }
+import ./cells { are_closed }
 import ./outcome { Outcome, Status }
-import ./problem { ResidualLimit }
+import ./problem { Options, ResidualLimit, ScanOptions, ScanProblem }
 import ./samples { Samples }
-import ./sites { Direction }
+import ./scan_claims { follows_grid, is_found_at, is_surveyed, status_after }
+import ./sites { Direction, Site, are_sites_of, site_places }
 
 pub type Kind =
   | root
@@ -66,7 +68,16 @@ pub type ScanOutcome {
 ScanOutcome is Equal
 
 // The findings that are roots, from low to high.
-pub fn ScanOutcome.roots(self) -> List<F64> { @findings.filter_map(finding => finding.root()) }
+pub fn ScanOutcome.roots(self) -> List<F64> {
+  // A break, or a finding that's unfinished, is never offered as a root.
+  claim every x in result {
+    any finding in @findings {
+      finding.kind is :root and identical(x, finding.bracket.best().x)
+    }
+  }
+
+  @findings.filter_map(finding => finding.root())
+}
 
 // The outcome of a row that's never evaluated.
 internal fn ScanOutcome.refused(status: ScanStatus) -> ScanOutcome { ScanOutcome { status } }
@@ -77,12 +88,37 @@ internal fn ScanOutcome.sampled(samples: Samples) -> ScanOutcome {
   ScanOutcome { status, steps: samples.steps, nearest: samples.nearest() }
 }
 
-// Adds the row's next finding, which took these steps.
-internal fn ScanOutcome.add(edit self, finding: Finding, steps: Int) {
-  if finding.kind is :unfinished(reason) and @status is not :not_a_number {
-    @status = if reason is :not_a_number { :not_a_number } else { :out_of_steps }
-  }
+// Gives the row a finding for each of its sites, from what closing in on that has come to.
+internal fn ScanOutcome.settle(
+  edit self,
+  sites: [Site],
+  closed: [Outcome],
+  grid: ProofOnly<List<Point>>,
+  problem: ProofOnly<ScanProblem>,
+  settings: ScanOptions,
+  options: ProofOnly<Options>,
+) {
+  spec before = old self
+  spec places = site_places(grid)
 
-  @steps += steps
-  @findings.push(finding)
+  require sites.size == closed.size
+  proved require is_surveyed(self, grid, problem, settings),
+    are_sites_of(sites, grid),
+    are_closed(closed, sites, options)
+  claim follows_grid(self, grid, problem, settings, options)
+
+  @findings.reserve_exact(sites.size)
+  for i, outcome in closed {
+    invariant @status == status_after(before.status, @findings), @findings.size == i
+    invariant if i == 0 { @steps == before.steps }
+    invariant every done in 0..i {
+      is_found_at(@findings[done], grid, places[done], settings.residual_limit, options.tolerance)
+    }
+
+    @findings.push(Finding.of(outcome, sites[i].direction, settings.residual_limit))
+    @steps += outcome.steps
+    if not outcome.status.is_success and @status is not :not_a_number {
+      @status = if outcome.status is :not_a_number { :not_a_number } else { :out_of_steps }
+    }
+  }
 }

@@ -1,10 +1,14 @@
 // Where a scan evaluates the function before it closes in on anything.
 import ./bracket { beside, lesser }
 import ./problem { ScanOptions, ScanProblem, Spacing }
+import ./search { allows }
 
 // The points that cut a row's range into cells, from low to high. Those that coincide count once.
 internal fn points(problem: ScanProblem, settings: ScanOptions) -> List<F64> {
   require problem.has_grid(settings.spacing)
+  claim 1 <= result.size <= settings.cells + 1, rise_within(result, problem)
+  claim identical(result[0], problem.low)
+  claim identical(result[result.size - 1], problem.high) or problem.low == problem.high
 
   (low, high) = (problem.low, problem.high)
   var xs = List.filled(settings.cells + 1, low)
@@ -17,6 +21,9 @@ internal fn points(problem: ScanProblem, settings: ScanOptions) -> List<F64> {
   var size = 1
   xs[0] = low
   for i in 1..settings.cells {
+    invariant 1 <= size <= i, xs.size == settings.cells + 1, identical(xs[0], low)
+    invariant every kept in 1..size { xs[kept - 1] < xs[kept] and low < xs[kept] < high }
+
     if xs[size - 1] < xs[i] < high {
       xs[size] = xs[i]
       size += 1
@@ -28,10 +35,21 @@ internal fn points(problem: ScanProblem, settings: ScanOptions) -> List<F64> {
   xs
 }
 
+// Each is in the range, and above the one before.
+pub spec fn rise_within(xs: [F64], problem: ScanProblem) -> Bool {
+  (every x in xs { allows(problem.as_problem(), x) })
+    and every i in 1..xs.size { xs[i - 1] < xs[i] }
+}
+
 // Where to evaluate instead of the point at `at`, which gave NaN. It's between that point's
 // neighbors, and above it if there's room.
 internal fn detour(xs: [F64], at: Size, spacing: Spacing) -> F64? {
   require at < xs.size
+  claim every problem: ScanProblem {
+    if rise_within(xs, problem) and problem.has_grid(spacing) and result is some(near) {
+      (at + 1 < xs.size and xs[at] < near < xs[at + 1]) or (at > 0 and xs[at - 1] < near < xs[at])
+    }
+  }
 
   x = xs[at]
   if at + 1 < xs.size {

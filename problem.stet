@@ -55,6 +55,11 @@ pub data ScanOptions {
   residual_limit: ResidualLimit = F64.infinity(),
 }
 
+// The same target and range, for claims that are shared with `solve`.
+pub spec fn ScanProblem.as_problem(self) -> Problem {
+  Problem { target: @target, guess: @low, low: @low, high: @high }
+}
+
 // Whether the range can be cut into cells.
 internal fn ScanProblem.has_grid(self, spacing: Spacing) -> Bool {
   @low.is_finite() and @high.is_finite() and @low <= @high and (spacing is :even or @low > 0.0)

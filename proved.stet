@@ -4,10 +4,12 @@ part laws, proofs/laws
 import ./alone { is_as_alone, run_alone }
 import ./blocks { is_pointwise, value_at }
 import ./bracket { Bracket, Point, are_close }
+import ./findings { ScanOutcome }
 import ./model { Move, Run, is_earned }
 import ./outcome { Outcome, Status }
-import ./problem { Options, Problem }
+import ./problem { Options, Problem, ScanOptions, ScanProblem }
 import ./roots
+import ./scan_claims { is_scanned, is_truly_scanned }
 import ./search { Search, Side, allows, first_stride }
 
 // The prover can't follow a parallel loop whose passes may fail, so this function can't.
@@ -27,6 +29,24 @@ pub fn solved_in_parallel(
   }
 
   roots.solve_in_parallel(problems, function, options)
+}
+
+pub fn scanned_in_parallel(
+  problems: [ScanProblem],
+  function: pure fn([Size], [F64], edit [F64]),
+  settings: ScanOptions,
+  options: Options,
+) -> List<ScanOutcome> {
+  claim result.size == problems.size
+    and every row, found in result { is_scanned(found, problems[row], settings, options) }
+
+  claim if is_pointwise(function) {
+    every row, found in result {
+      is_truly_scanned(found, problems[row], row, function, settings, options)
+    }
+  }
+
+  roots.scan_in_parallel(problems, function, settings, options)
 }
 
 // If no function were pointwise, the claims that ask for one would say nothing.

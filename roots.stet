@@ -8,12 +8,13 @@ pub module
 
 import ./bracket
 import ./alone { go_as_alone, is_as_alone, start_as_alone }
-import ./blocks { are_in_range, call, is_pointwise }
+import ./blocks { are_in_range, are_in_scan, ask, call, is_pointwise }
 import ./findings
 import ./lanes
 import ./model { is_earned }
 import ./outcome
 import ./problem
+import ./scan_claims { is_scanned, is_truly_scanned }
 import ./scanning { rows_per_part, scan_part }
 import ./sites
 import ./stages { Stages }
@@ -153,8 +154,36 @@ pub fn scan<E>(
   settings: ScanOptions = ScanOptions {},
   options: Options = Options {},
 ) -> List<ScanOutcome> fails E {
+  claim terminates
+
+  // The function is never evaluated outside a row's range.
+  claim before ask(_, rows, xs, _) { are_in_scan(rows, xs, problems) }
+
+  // Each grid point at the target, and each cell that crosses it, gives its row one earned finding.
+  claim if succeeds {
+    result.size == problems.size
+      and every row, found in result { is_scanned(found, problems[row], settings, options) }
+  }
+
+  // That grid has the function's own values, for that row.
+  claim if succeeds and is_pointwise(function) {
+    every row, found in result {
+      is_truly_scanned(found, problems[row], row, function, settings, options)
+    }
+  }
+
   var outcomes = List.filled(problems.size, unscanned), first: Size = 0
   while first < problems.size {
+    invariant outcomes.size == problems.size, first <= problems.size
+    invariant every row in 0..first { is_scanned(outcomes[row], problems[row], settings, options) }
+    invariant if is_pointwise(function) {
+      every row in 0..first {
+        is_truly_scanned(outcomes[row], problems[row], row, function, settings, options)
+      }
+    }
+
+    decreases problems.size - first
+
     end = min(first + rows_per_part(settings), problems.size)
     scan_part(problems, first, function, settings, options, edit outcomes[first..end])
     first = end
@@ -171,8 +200,14 @@ pub fn scan_in_parallel<E>(
   settings: ScanOptions = ScanOptions {},
   options: Options = Options {},
 ) -> List<ScanOutcome> fails E {
+  // As for `solve_in_parallel`, the claim on the range is made of each part, and the others are in
+  // proved.stet.
+  claim never uses ask except [scan_part]
+
   var outcomes = List.filled(problems.size, unscanned)
   outcomes.parallel_chunks(rows_per_part(settings), (first, edit part) => {
+    claim before ask(_, rows, xs, _) { are_in_scan(rows, xs, problems) }
+
     scan_part(problems, first, function, settings, options, edit part)
   })
 
