@@ -1,5 +1,5 @@
 # roots
-Runs a formula backward for every row of a table. You give a target, a guess and an allowed range for each row, and one function that evaluates a block of rows. The package widens each guess until a root is trapped, closes in on it with one problem in each SIMD lane, and reports each row's outcome separately.
+Runs a formula backward for every row of a table. You give a target, a guess and an allowed range for each row, and one function that evaluates a block of rows. The package widens each guess until a root is trapped, closes in on it with one problem in each SIMD lane, and reports each row's outcome separately. If a formula has several roots, you can [scan](#finding-every-root-in-a-range) each range for all of them instead.
 
 Add it to a program with `stet add PATH/TO/THIS/FOLDER numeric/roots`.
 
@@ -55,7 +55,7 @@ An `Outcome` has a `status`, `root()`, which is none unless it's a success, `ste
 | `not_a_number` | The function gave a NaN that wasn't let off: at the start, inside the bracket, or while widening with no crossing short of it. |
 | `out_of_steps` | The row reached `max_steps`. It keeps its bracket, if it had one. |
 
-The method only sees signs. It can step over two roots that are close together, or one that just touches the target, and where there are several it may not find the nearest. A narrower range settles which. A pole or a jump across the target is `converged` too, so if your function may have one, look at the bracket's residuals. A function that only approaches the target is `exact` where it rounds to it, as `exp(x)` does to 0.
+The method only sees signs. It can step over two roots that are close together, or one that just touches the target, and where there are several it may not find the nearest. A narrower range settles which, and a scan looks for them all. A pole or a jump across the target is `converged` too, so if your function may have one, look at the bracket's residuals. A function that only approaches the target is `exact` where it rounds to it, as `exp(x)` does to 0.
 
 ### A row is let off its first NaN
 Many formulas are 0/0 at one round number, as `(x^10 - 1) / (x - 1)` is at 1. So after its first NaN, a row takes a *detour*: it tries one other point nearby, in its range, and inside its bracket if it has one. That's about a 300th of a stride away, or of the way to the bracket's farther end, to clear the rounding noise beside the NaN. Both evaluations count as steps, and a row with no step left for its detour is `out_of_steps`.
@@ -66,6 +66,71 @@ The rule has its limits:
 - A second NaN may still fail the row, and so may a root at the NaN itself.
 - A NaN at an end of the range may be met twice. A search that creeps up on a 0/0, or lands within rounding of it, can take the noise there for a root. So end the range a little short of such a point, or go past it.
 - A stretch of NaNs that's no wider than about a stride can be stepped over, along with a root beside it.
+
+## Finding every root in a range
+A *scan* needs no guess. It cuts each row's range into cells, evaluates every grid point, and closes in on each cell that crosses the target.
+
+```stet
+import numeric/roots
+
+fn main() {
+  // At which volumes does a van der Waals gas have this pressure, at each temperature?
+  temperatures = [0.9, 1.1]
+  problems = temperatures.map(_ => roots.ScanProblem { target: 0.647, low: 0.1, high: 100.0 })
+  settings = roots.ScanOptions { cells: 200, spacing: :ratios, residual_limit: 1e-6 }
+
+  outcomes = roots.scan(problems, (rows, xs, edit values) => {
+    for i, x in xs { values[i] = 8.0 * temperatures[rows[i]] / (3.0 * x - 1.0) - 3.0 / (x * x) }
+  }, settings)
+
+  for outcome in outcomes {
+    volumes = outcome.roots().map(x => x.to_fixed(4)).join(", ")
+    poles = outcome.findings.count(finding => finding.kind is :break)
+    Console.print("{outcome.status.name}: {volumes}, and {poles} pole")
+  }
+}
+```
+```text
+complete: 0.6034, 1.0905, 2.3488, and 1 pole
+complete: 3.7370, and 1 pole
+```
+
+`scan(problems, function, settings, options)` returns a `ScanOutcome` for each problem, in order. `scan_in_parallel` gives the same outcomes, and shares the rows of a table with more than about 40,000 grid points among all cores. Its function has to be pure.
+
+- **A `ScanProblem`** has a `target` (0 by default), a `low` and a `high`.
+- **The function** is as above, except that a block can have the same row many times.
+- **`ScanOptions`** may be left out. `cells` is from 1 to 1,000,000, and 100 by default. `spacing` is `:even`, the default, or `:ratios`, for cells whose ends have equal ratios. `residual_limit` is 0 or more, and by default there's none. Any other number panics.
+- **`Options`** may be left out too. `max_steps`, and the bound of 400, apply to each cell's closing, and not to the grid.
+
+An outcome has a `status`, its `findings` from low x to high, and `roots()`, which lists just the roots' x. `steps` counts all of the row's evaluations. `nearest` is the grid point with the smallest residual in size, or the lowest of those that tie, and is none if no point gave a number.
+
+A `Finding` has a `kind`, a `bracket`, a `direction`, and `root()`, which is none unless it's a root. For a break's place, use `bracket.best().x`.
+
+| Kind | Meaning |
+|-|-|
+| `root` | A grid point equals the target, or closing succeeded and the better end's residual is within your limit. |
+| `break` | Closing succeeded, but that residual is over your limit, as at a pole or a jump. |
+| `unfinished(reason)` | Closing failed, as `not_a_number` or `out_of_steps`. The bracket still crosses the target. |
+
+Its direction is `rising` if its cell's low end is below the target, and otherwise `falling`. A root at a grid point goes by its two neighbors, and is `neither` unless they're on opposite sides.
+
+| Status | Meaning |
+|-|-|
+| `complete` | Nothing was left unsearched or unfinished. There may be no findings. |
+| `bad_target`, `bad_range` | The row was refused, and never evaluated. The target and both ends have to be finite, with `low <= high`, and for `:ratios`, `low > 0`. |
+| `not_a_number` | The row has a gap, or a finding that failed this way. It keeps what it found. |
+| `out_of_steps` | It has neither, but a cell reached `max_steps`. It keeps what it found. |
+
+A grid point that gives NaN gets one detour, about a 300th of a cell away, or to the next float if that's farther. If the detour gives a number, it takes the point's place. If not, or if no float lies between the point and its neighbors, the point is a *gap*. Each cell's closing is let off its own first NaN.
+
+### What a scan can miss
+It only sees the signs at its grid points, so `complete` doesn't mean that there are no other roots.
+- Two roots in one cell give no finding, and three give one. A root and a pole in one cell hide each other too. Use more cells, or `:ratios` for a range of several decades.
+- A root that only touches the target is found only if it's exactly at a grid point. `nearest` can show a near miss.
+- The cells beside a gap aren't searched, and nor are those beside a grid point that's a root. A root between an end of the range and that end's detour is missed too.
+- With no `residual_limit`, a pole or a jump is a root. With one that's too tight for your tolerance, or for your formula's slope and rounding, a true root is a break.
+- A grid point that's within rounding of a 0/0, and not on it, gets noise and no detour, which can give false findings. One that's within rounding of 0 is taken as exactly 0, to avoid that. With very small cells, a detour may not clear the noise either.
+- A stretch of NaNs inside a cell that doesn't cross is never seen.
 
 ## Method and speed
 Widening starts with a stride of an eighth of the guess (or of the range, if that's less) and doubles it, favoring the side that's nearer the target. Closing uses Chandrupatla's method, which chooses between inverse quadratic interpolation and halving. Both hurry when a problem has taken many steps, so that a root of any size is reached.
@@ -82,6 +147,8 @@ These are the times per row for 100,000 rows on a Xeon server, including the fun
 | Manning's, with `pow` | 10.4 | 200 ns | 220 ns | 66 ns |
 
 The solver's own share is about 50 ns with AVX-512, and the rest is the function. A call takes about 2 µs even for one row. Each outcome is 56 bytes, and the only other memory is about 45 KB of stack on each core.
+
+A scan evaluates one row's grid at a time, so with few cells, your function gets small blocks. The cells of many rows are then closed in on together, in the same lanes as above. With 100 cells, two roots and a cheap function, a row takes about 1 µs, or 1.5 µs by ratios. Each core holds one row's grid, at about 32 bytes a point, and the crossings of about 40,000 points. Nothing else grows but the outcomes and their findings.
 
 ## What's proved, and what isn't
 The proofs are about the code that runs, with its lanes, stages and vector loops.
@@ -101,20 +168,32 @@ The proofs are about the code that runs, with its lanes, stages and vector loops
 
 In the last three, if a range has both 0 and -0 at an end, either may stand for that end, and the two count as one float.
 
-**For `solve_in_parallel`,** all of that is proved of each part that a core solves. That the parts make up the right list of outcomes is proved for a function that can't fail, and is only tested for one that can.
+**Proved of `scan`, whatever values your function gives:**
+- Each point that it's asked for is finite, and in the range of the row that comes with it.
+- A row is refused just if its target or its range is bad, and then has no steps or findings.
+- Any other row's grid points rise within its range. Each one at the target, and each cell that crosses it, gives exactly one finding, which lies there and has that direction. They're in order, and there's no other.
+- A root has a residual of exactly 0, or a narrow bracket whose residuals differ in sign, and its residual is within your limit. A break has such a bracket, with both residuals over the limit. An unfinished finding's bracket differs in sign, and isn't narrow. `roots()` lists nothing but roots.
+- The row's status and its nearest point follow from that grid and those findings, as above.
 
-**Checked at run time.** The proofs about outcomes cover the calls that return, and don't rule out a panic. Some indexes and counts are checked as it runs, and so is that each stage makes room within `max_steps` rounds. The proof that `solve` ends rests on that check, so with the default `max_steps`, the largest Int, it sets no useful limit.
+If your function has no effects and a value doesn't depend on the rest of its block, it's also proved that the grid is the one that the package cuts for that range, from one end to the other, that only a point that gave NaN is moved, and that its residuals are your function's own, for that row.
+
+**For `solve_in_parallel` and `scan_in_parallel`,** all of that is proved of each part that a core solves. That the parts make up the right list of outcomes is proved for a function that can't fail, and is only tested for one that can.
+
+**Checked at run time.** The proofs about outcomes cover the calls that return, and don't rule out a panic. Some indexes and counts are checked as it runs, and so is that each stage makes room within `max_steps` rounds. That a scanned cell still has a bracket when its closing stops is checked on every call too. The proofs that `solve` and `scan` end rest on the check of rounds, so with the default `max_steps`, the largest Int, they set no useful limit.
 
 **Only tested:**
-- A row takes at most 400 steps. Nothing is proved of how quickly the method closes in, or of which root it finds.
+- A row, or a scan's cell, takes at most 400 steps. Nothing is proved of how quickly the method closes in, or of which root it finds.
 - A root between the guess and a wide stretch of NaNs is found. The laws allow `not_a_number` for any row that meets NaN twice.
 - A detour is clear of the NaN and its noise, and doesn't lead back to the same NaN, so the root beside a lone NaN is found.
 - `steps` is the number of times that your function saw the row, and a block has from 1 to 256 points.
 - The second list, for a function that has effects, such as counting its calls.
 - Your function's failure is passed on.
-- The package calls your function only through `call` in blocks.stet. The claim on the range is about that helper, since a claim can't name a callback's own calls.
+- A scan's cells are as many and as even as you asked, and a grid point's NaN gets its detour.
+- In a scan, a bracket that closing has narrowed has your function's own residuals, and an unfinished finding's reason is true. The claims would allow any cell that isn't narrow already to be left unfinished.
+- A scanned row is the same alone and in any table, and one NaN doesn't make it `not_a_number` if there's another point to try.
+- The package calls your function only through `call` and `ask` in blocks.stet. The claims on the range are about those helpers, since a claim can't name a callback's own calls.
 
-The tests check the rules from the outside too, on generated batches with poles, jumps, NaNs and noise. They compare every point that's evaluated there and in the benchmark's tables with a plain solver's, which shares no code with the package, and run a million rows against a closed form.
+The tests check the rules from the outside too, on generated batches with poles, jumps, NaNs and noise. They compare every point that's evaluated there and in the benchmark's tables with a plain solver's, which shares no code with the package, and run a million rows against a closed form. Scans are compared with a plain version in the same way, and are run on 100,000 rows and on a million cells.
 
 ### Reading the proofs
-The promises are the claims in roots.stet, proved.stet and laws.stet. They rest on a model of one problem (model.stet and alone.stet), which uses the package's own rules for choosing a point. A ledger (ledger.stet) has each row's run of that model, and the one lane that it's in. Each stage is proved to keep its lanes in step with the ledger, in terms that proofs/ defines. None of that bookkeeping is left in a built program.
+The promises are the claims in roots.stet, proved.stet, laws.stet and scan_claims.stet. They rest on a model of one problem (model.stet and alone.stet), which uses the package's own rules for choosing a point. A ledger (ledger.stet) has each row's run of that model, and the one lane that it's in. Each stage is proved to keep its lanes in step with the ledger, in terms that proofs/ defines. A scan's cells enter the same model and ledger, each as a problem that starts from its bracket. None of that bookkeeping is left in a built program.
