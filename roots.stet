@@ -174,8 +174,6 @@ pub fn scan<E>(
 
   var outcomes = List.filled(problems.size, unscanned), first: Size = 0
   while first < problems.size {
-    invariant outcomes.size == problems.size, first <= problems.size
-    invariant every row in 0..first { is_scanned(outcomes[row], problems[row], settings, options) }
     invariant if is_pointwise(function) {
       every row in 0..first {
         is_truly_scanned(outcomes[row], problems[row], row, function, settings, options)

@@ -45,7 +45,6 @@ internal fn Samples.of<E>(
 
   retried = evaluate(function, row, proof_only(problem), moved.map(at => xs[at]))
   for i, at in moved {
-    invariant values.size == xs.size
     invariant if is_pointwise(function) {
       every other in 0..xs.size {
         identical(values[other], value_at(function, row, xs[other]))
@@ -149,13 +148,6 @@ fn evaluate<E>(
   rows = List.filled(min(xs.size, block_size), row)
   var values = List.filled(xs.size, F64.nan())
   for block in 0..xs.size.ceil_div(block_size) {
-    invariant values.size == xs.size, every i in block * block_size..xs.size { values[i].is_nan() }
-    invariant if is_pointwise(function) {
-      every i in 0..min(block * block_size, xs.size) {
-        identical(values[i], value_at(function, row, xs[i]))
-      }
-    }
-
     first = block * block_size
     end = min(first + block_size, xs.size)
     ask(function, rows[..end - first], xs[first..end], edit values[first..end])

@@ -60,10 +60,6 @@ internal fn scan_part<E>(
 
   closed = close_in(sites, function, options)
   for at in 0..outcomes.size {
-    invariant every later in at..outcomes.size {
-      is_surveyed(outcomes[later], grids[later].points, problems[first + later], settings)
-    }
-
     invariant every done in 0..at {
       follows_grid(outcomes[done], grids[done].points, problems[first + done], settings, options)
     }
