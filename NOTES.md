@@ -1,7 +1,8 @@
 # Notes
 
 ## Open questions
-- **Should a grid point take a detour if its cell is 100 floats wide or less?** The ticket wants a detour under a hundredth of a cell away, and no float is that near. It goes to the next float, since a gap after one NaN would break rule 7. The alternative is to count that as no other point to try.
+- **Should a root that's less than one reach from an end of its range have a slope?** The ticket measures from one reach below to one above, and rule 1 forbids the point outside. Such a root has no slope, and costs nothing more. The alternative is to measure only as far as the end, which is a different and less accurate slope that you couldn't tell from the others.
+- **Should a slope's two evaluations be allowed past `max_steps`?** They're steps by rule 6, and rule 10 forbids stopping the search early to leave room. From a guess, a root with fewer than two steps left has no slope, so `max_steps` is still the most that a row takes. The alternative is to let a row take two more. In a scan, `max_steps` only limits closing, so it never costs a root its slope.
 
 ## Rules that must always hold
 1. My function is never called outside the range that I allowed for that row, nor with a NaN or an infinity.
@@ -13,6 +14,9 @@
 7. A row is `not_a_number` only if my function gave it NaN at least twice, or there was no other point to try.
 8. In a scan, every grid point at the target, and every cell that crosses it, gives exactly one finding there, in order. Nothing else gives one.
 9. No root that a scan offers has a residual over my limit.
+10. Asking for slopes changes no status, root, bracket, kind, direction or nearest point.
+11. Only a root has a slope. It's always finite, comes from my function's own values for that row, and costs at most two more evaluations.
+12. If I don't ask for slopes, I pay nothing for them, in evaluations or in time.
 
 Rules 1 to 4, 6 and 7 hold for a scan too.
 
@@ -31,9 +35,13 @@ Rules 1 to 4, 6 and 7 hold for a scan too.
 - Where a range has both zeros at an end, a guess of either one stands for that end, so a change of sign only between the two needn't be seen.
 - A guess of 0 has no scale, so its first stride is 1/8, or an eighth of the range if that's less.
 - A row that succeeds, or runs out of places to look, on its last allowed step isn't `out_of_steps`.
-- A tolerance that's negative or not finite, or a `max_steps` under 1, is the caller's bug, and panics. So is a number of cells outside 1 to 1,000,000, or a residual limit that's negative or NaN. An infinite limit is the same as none.
+- A tolerance or a reach that's negative or not finite, or a `max_steps` under 1, is the caller's bug, and panics. So is a number of cells outside 1 to 1,000,000, or a residual limit that's negative or NaN. An infinite limit is the same as none.
 - A scan refuses a bad target before a bad range.
 - A grid point inside the range that's within rounding of 0 is exactly 0, so that a 0/0 there gives NaN and not noise. The two zeros are one grid point.
-- A grid point's detour is upward, or downward if there's no float before the next point or no next point. One that gives a number stands for the point in every way: it can be a root, a cell's end or the nearest point.
+- A grid point's detour is upward, or downward if there's no float before the next point or no next point. In a very narrow cell, it goes to the next float. One that gives a number stands for the point in every way: it can be a root, a cell's end or the nearest point.
 - A cell's ends don't count toward its `max_steps`, and a cell that's narrow already takes no step.
 - A root at a grid point is neither rising nor falling if a neighbor is missing, a gap or a root.
+- A slope costs two steps if both of its points are finite, in the range and apart, and otherwise none. A NaN at either gets no detour, and doesn't count toward `not_a_number`.
+- A slope's change in x is between its two points as they've rounded, so it's measured if just one of them rounds to the root. A point at 0 is taken as -0 if the range ends there.
+- A slope that's too large for a float is none. One whose change in value or in x is too large is still measured.
+- A pole or a jump that counts as a root gets a slope like any other.
