@@ -1,0 +1,34 @@
+// Where a root's slope is measured, and what it comes to.
+import ./bracket { Margin }
+
+// How far a slope is measured on each side of a root. With both parts at 0, there are no slopes.
+pub data Reach { absolute: Margin = 0.0, relative: Margin = 0.0 }
+
+internal fn Reach.is_zero(self) -> Bool { @absolute == 0.0 and @relative == 0.0 }
+
+// The two points at which a row is evaluated for a slope.
+pub data Span { row: Size, low: F64, high: F64 }
+
+// One reach to each side of the root, unless that leaves the row's range or gets nowhere.
+internal fn Span.across(root: F64, reach: Reach, row: Size, low: F64, high: F64) -> Span? {
+  distance = reach.absolute + reach.relative * root.abs()
+  (below, above) = (root - distance, root + distance)
+  if not (below.is_finite() and above.is_finite() and low <= below < above <= high) { return none }
+
+  // A sum that cancels is 0, which is outside a range that ends at -0.
+  Span { row, low: below, high: min(above, high) }
+}
+
+// The slope from the function's values at the two ends, if that's finite.
+internal fn Span.slope(self, at_low: F64, at_high: F64) -> F64? {
+  (rise, run) = (at_high - at_low, @high - @low)
+
+  // A difference can overflow where the slope doesn't, and one of halves can't.
+  slope = if rise.is_finite() and run.is_finite() {
+    rise / run
+  } else {
+    (at_high * 0.5 - at_low * 0.5) / (@high * 0.5 - @low * 0.5)
+  }
+
+  if slope.is_finite() { slope } else { none }
+}
