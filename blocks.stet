@@ -2,6 +2,9 @@
 import ./problem { Problem, ScanProblem }
 import ./search { allows }
 
+// The most points that README.md says the function gets at a time.
+internal const block_size = 256
+
 internal inline fn call<E>(
   function: fn([Size], [F64], edit [F64]) fails E,
   rows: [Size],
@@ -17,8 +20,8 @@ internal inline fn call<E>(
   prove identical(values_of(function, rows, xs, old values), some(values))
 }
 
-// A scan calls the function through this instead. Its closing stage uses `call` too, but on a
-// function that's told sites and not rows, so one claim couldn't speak of both.
+// Scans and slopes call the function through this instead. A scan's closing stage uses `call` too,
+// but on a function that's told sites and not rows, so one claim couldn't speak of both.
 internal inline fn ask<E>(
   function: fn([Size], [F64], edit [F64]) fails E,
   rows: [Size],

@@ -20,6 +20,9 @@ pub type Outcome {
 
   // The last bracket, if one was found. A failure can have one too.
   pub readonly bracket: Bracket?,
+
+  // The function's slope across the root, if that was asked for and could be measured.
+  pub readonly slope: F64? = none,
 }
   claim if @status is :exact {
     @bracket is some(ends) and ends.low.residual == 0.0 and ends.high == ends.low
@@ -83,4 +86,9 @@ internal fn Outcome.unbracketed(status: Status, steps: Int) -> Outcome {
   require not status.is_success
 
   Outcome { status, steps, bracket: none }
+}
+
+// The outcome once two more steps have measured its slope, or have shown that it has none.
+internal fn Outcome.with_slope(self, slope: F64?) -> Outcome {
+  Outcome { ..self, steps: @steps + 2, slope }
 }

@@ -1,6 +1,7 @@
 // What a caller asks for.
 import ./bracket { Tolerance }
 import ./outcome { Status }
+import ./span { Reach }
 
 // Asks for an x from `low` to `high`, inclusive, at which the function equals `target`.
 pub data Problem {
@@ -17,6 +18,9 @@ pub data Options {
 
   // The most evaluations that one problem may have. Every problem ends without a limit too.
   max_steps: StepLimit = Int.max_value(),
+
+  // Set either part to ask for the slope at each root.
+  slope_reach: Reach = Reach {},
 }
 
 // Says why a problem can't be started, if it can't.

@@ -17,6 +17,8 @@ import ./problem
 import ./scan_claims { is_scanned, is_truly_scanned }
 import ./scanning { rows_per_part, scan_part }
 import ./sites
+import ./slopes { add_slopes }
+import ./span
 import ./stages { Stages }
 
 pub type Problem = problem.Problem
@@ -24,6 +26,7 @@ pub type Options = problem.Options
 pub type StepLimit = problem.StepLimit
 pub type Tolerance = bracket.Tolerance
 pub type Margin = bracket.Margin
+pub type Reach = span.Reach
 pub type Outcome = outcome.Outcome
 pub type Status = outcome.Status
 pub type Bracket = bracket.Bracket
@@ -84,6 +87,7 @@ pub fn solve<E>(
   }
 
   stages.finish(function, options, edit outcomes)
+  add_slopes(problems, 0, function, options, edit outcomes)
   outcomes
 }
 
@@ -135,6 +139,7 @@ fn solve_part<E>(
   var stages = Stages.new(problems, first, options)
   stages.feed(problems[..first + outcomes.size], function, options, edit outcomes)
   stages.finish(function, options, edit outcomes)
+  add_slopes(problems, first, function, options, edit outcomes)
 }
 
 // How many rows a core takes at a time. Each part ends with its lanes half empty, so smaller ones

@@ -204,3 +204,15 @@ test "a bad number of cells or a bad limit panics" {
   expect not are_allowed(-1, 1.0) and not are_allowed(0, 1.0) and not are_allowed(1_000_001, 1.0)
   expect not are_allowed(1, -5e-324) and not are_allowed(1, F64.nan())
 }
+
+test "the function's failure passes through from either side of a slope" {
+  bad_x = each(0.5, 1.5)
+  expect solve(
+    [Problem { target: 1.0, guess: 1.0 }],
+    (_, xs, edit values) => {
+      if xs.has(bad_x) { fail Offline {} }
+      values.copy_from(xs)
+    },
+    Options { slope_reach: Reach { absolute: 0.5 } },
+  ) fails Offline {}
+}

@@ -1,5 +1,5 @@
 // What the function gives on one row's grid.
-import ./blocks { are_for_row, ask, is_pointwise, value_at }
+import ./blocks { are_for_row, ask, block_size, is_pointwise, value_at }
 import ./bracket { Point }
 import ./grid { rise_within }
 import ./problem { ScanOptions, ScanProblem }
@@ -127,9 +127,6 @@ spec fn is_nearest_at(place: Int, points: [Point], count: Int) -> Bool {
       and not (at < count and point.residual.abs() < size)
   }
 }
-
-// The most points that README.md says the function gets at a time.
-const block_size = 256
 
 // The function's values for one row. Any that it leaves unwritten are NaN.
 fn evaluate<E>(
