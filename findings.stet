@@ -21,6 +21,9 @@ pub type Finding {
   pub readonly kind: Kind,
   pub readonly direction: Direction,
   pub readonly bracket: Bracket,
+
+  // The function's slope across a root, if that was asked for and could be measured.
+  pub readonly slope: F64?,
 }
 
 Finding is Equal
@@ -36,7 +39,7 @@ internal fn Finding.of(closed: Outcome, direction: Direction, limit: ResidualLim
     :break
   }
 
-  Finding { kind, direction, bracket }
+  Finding { kind, direction, bracket, slope: closed.slope }
 }
 
 // The answer, if this is a root. It's the end of the bracket with the smaller residual.
@@ -55,7 +58,8 @@ pub table ScanStatus | reason: Str {
 pub type ScanOutcome {
   pub readonly status: ScanStatus,
 
-  // How many times the function was evaluated for this row, on its grid and in its cells.
+  // How many times the function was evaluated for this row, on its grid, in its cells and for
+  // slopes.
   pub readonly steps: Int = 0,
 
   // From low x to high. A row that isn't complete still has what it found.

@@ -151,8 +151,8 @@ const unfinished = Outcome.unbracketed(:out_of_steps, 0)
 
 // Looks for every root in each problem's range, and returns an outcome for each, in order.
 //
-// `function` is as for `solve`, except that a block can have the same row many times. `options`
-// applies to closing in on each cell, and not to the grid.
+// `function` is as for `solve`, except that a block can have the same row many times. The tolerance
+// and `max_steps` apply to closing in on each cell, and not to the grid or the slopes.
 pub fn scan<E>(
   problems: [ScanProblem],
   function: fn([Size], [F64], edit [F64]) fails E,

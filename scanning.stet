@@ -3,11 +3,14 @@
 import ./blocks { are_for_row, are_in_scan, ask, is_pointwise }
 import ./bracket { Point }
 import ./cells { close_in }
-import ./findings { ScanOutcome }
+import ./findings { Finding, ScanOutcome }
+import ./outcome { Outcome }
 import ./problem { Options, ScanOptions, ScanProblem }
 import ./samples { Samples }
 import ./scan_claims { Grid, follows_grid, is_scanned, is_surveyed, is_true_grid, is_truly_scanned }
 import ./sites { Site, add_sites, are_closable, are_sites_of }
+import ./slopes { measure }
+import ./span { Span }
 
 // How many rows to scan together. They have about as many grid points as there are steps in a part
 // of a parallel solve.
@@ -58,7 +61,15 @@ internal fn scan_part<E>(
     spec grids = grids + [Grid { points: grid }]
   }
 
-  closed = close_in(sites, function, options)
+  var closed = close_in(sites, function, options)
+  if not options.slope_reach.is_zero() {
+    measure(
+      (place, found) => span_of(found, sites[place], problems, settings, options),
+      function,
+      edit closed,
+    )
+  }
+
   for at in 0..outcomes.size {
     invariant every done in 0..at {
       follows_grid(outcomes[done], grids[done].points, problems[first + done], settings, options)
@@ -74,6 +85,18 @@ internal fn scan_part<E>(
       proof_only(options),
     )
   }
+}
+
+// A root's span may leave its cell, but not its row's range. `max_steps` only limits closing.
+fn span_of(
+  closed: Outcome,
+  site: Site,
+  problems: [ScanProblem],
+  settings: ScanOptions,
+  options: Options,
+) -> Span? {
+  root = try Finding.of(closed, site.direction, settings.residual_limit).root()
+  Span.across(root, options.slope_reach, site.row, problems[site.row].low, problems[site.row].high)
 }
 
 // Evaluates a row's grid, unless it's refused, and adds its sites. The grid is only kept for

@@ -1,5 +1,7 @@
 // Formulas with several roots, poles and NaNs, and what a scan should say of each.
-import roots { Direction, Kind, Options, Point, ScanOptions, ScanOutcome, ScanProblem, ScanStatus }
+import roots {
+  Direction, Kind, Options, Point, Reach, ScanOptions, ScanOutcome, ScanProblem, ScanStatus,
+}
 
 // Returns the problem's outcome, which has to be the same alone, in a batch and in parallel.
 fn scan_every_way(
@@ -192,4 +194,81 @@ test "a channel has two depths for one energy" {
   })
 
   expect_findings(found, [(:root, :falling, 0.4381831686), (:root, :rising, 1.3952775553)])
+}
+
+// Each finding has the slope that's listed, or none, and they take `cost` more steps between them.
+fn expect_slopes(
+  asked: ScanProblem,
+  curve: pure fn(F64) -> F64,
+  settings: ScanOptions,
+  options: Options,
+  slopes: [F64?],
+  cost: Int,
+) {
+  found = scan_every_way(asked, curve, settings, options)
+  bare = scan_every_way(asked, curve, settings, Options { ..options, slope_reach: Reach {} })
+  expect found.status == bare.status and found.roots() == bare.roots()
+  expect found.steps == bare.steps + cost and found.findings.size == slopes.size
+  for i, finding in found.findings {
+    expect bare.findings[i].slope is none
+    match slopes[i] {
+      some(expected) => expect finding.slope is some(slope) and slope.is_near(expected, 1e-6)
+      none => expect finding.slope is none
+    }
+  }
+}
+
+test "a slab's eigenvalues have slopes, and its breaks have none" {
+  expect_slopes(
+    ScanProblem { target: 1.0, low: 0.0, high: 10.0 },
+    x => x * x.tan(),
+    ScanOptions { residual_limit: 1e-6 },
+    Options { slope_reach: Reach { relative: 1e-6 } },
+    [3.1850133, none, 4.0094546, none, 6.7479875, none, 9.7392127],
+    cost: 8,
+  )
+}
+
+test "roots at grid points have slopes, whatever max_steps is" {
+  expect_slopes(
+    ScanProblem { low: -1.0, high: 4.0 },
+    x => x * (x - 1.0).powi(2) * (x - 3.0),
+    ScanOptions { cells: 5 },
+    Options { slope_reach: Reach { absolute: 0.5 }, max_steps: each(Int.max_value(), 1) },
+    [-4.25, -0.25, 13.75],
+    cost: 6,
+  )
+}
+
+test "a root at an end of the range has no slope" {
+  expect_slopes(
+    ScanProblem { low: 0.0, high: 3.0 },
+    x => x * (x - 1.0).powi(2) * (x - 3.0),
+    ScanOptions { cells: 3 },
+    Options { slope_reach: Reach { absolute: 0.5 } },
+    [none, -0.25, none],
+    cost: 2,
+  )
+}
+
+test "an unfinished finding has no slope" {
+  expect_slopes(
+    ScanProblem { target: 2.0, low: 0.0, high: 4.0 },
+    x => x * x * x,
+    ScanOptions { cells: 4 },
+    Options { slope_reach: Reach { absolute: 0.5 }, max_steps: 1 },
+    [none],
+    cost: 0,
+  )
+}
+
+test "a NaN one reach from a root costs it its slope, and leaves the row complete" {
+  expect_slopes(
+    ScanProblem { target: 4.0, low: -4.0, high: 4.0 },
+    x => if x == 2.5 { F64.nan() } else { x * x },
+    ScanOptions { cells: 8 },
+    Options { slope_reach: Reach { absolute: 0.5 } },
+    [-4.0, none],
+    cost: 4,
+  )
 }
