@@ -147,6 +147,13 @@ test "the longest searches end within 400 steps" {
   cliff =
     solve_one(start, x => if x.abs() > 1e307 { F64.nan() } else if x < -9e306 { -1.0 } else { 1.0 })
   expect cliff.status == :converged and cliff.steps <= 400
+
+  sloped = solve_one(
+    start,
+    x => if x.abs() > 1e307 { F64.nan() } else if x < -9e306 { -1.0 } else { 1.0 },
+    Options { slope_reach: Reach { relative: 1e-6 } },
+  )
+  expect sloped.slope is not none and sloped.steps <= 400
 }
 
 // No proof covers the panic that ends each stage's loop of rounds.

@@ -1,8 +1,8 @@
 // Solves a million rows in a built program, and compares each root with its closed form. Some rows
 // are bad on purpose, so that lanes stop at every stage, and some meet a lone NaN. Unlike a test,
-// it has real threads, so it also solves them in parallel.
+// it has real threads, so it also solves them in parallel. Then it does both again for slopes.
 import random
-import roots { Outcome, Problem }
+import roots { Options, Outcome, Problem, Reach }
 
 const size = 1_000_000
 
@@ -26,9 +26,23 @@ fn main() -> u8 {
     for i, x in xs { values[i] = gains[rows[i]] * square(rows[i], x) }
   })
 
+  options = Options { slope_reach: Reach { relative: 1e-6 } }
+  sloped = roots.solve(problems, (rows, xs, edit values) => {
+    for i, x in xs { values[i] = gains[rows[i]] * square(rows[i], x) }
+  }, options)
+
+  sloped_in_parallel = roots.solve_in_parallel(problems, (rows, xs, edit values) => {
+    for i, x in xs { values[i] = gains[rows[i]] * square(rows[i], x) }
+  }, options)
+
   var wrong = 0
   for row, problem in problems {
     if not is_right(outcomes[row], problem, gains[row]) or in_parallel[row] != outcomes[row] {
+      wrong += 1
+    }
+
+    if not is_sloped(sloped[row], outcomes[row], gains[row])
+        or sloped_in_parallel[row] != sloped[row] {
       wrong += 1
     }
   }
@@ -47,4 +61,13 @@ fn is_right(outcome: Outcome, problem: Problem, gain: F64) -> Bool {
   if problem.target < 0.0 { return outcome.status is :no_sign_change }
   expected = (problem.target / gain).sqrt()
   outcome.root() is some(root) and root.is_near(expected, 2e-15 * expected)
+}
+
+fn is_sloped(outcome: Outcome, bare: Outcome, gain: F64) -> Bool {
+  root = bare.root() else return outcome == bare
+  expected = 2.0 * gain * root
+  outcome.bracket == bare.bracket
+    and outcome.steps == bare.steps + 2
+    and outcome.slope is some(slope)
+    and slope.is_near(expected, 1e-9 * expected)
 }

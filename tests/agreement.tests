@@ -1,14 +1,16 @@
 import random
 import roots { Options, Problem }
 import /bench/tables { Table }
-import ./cases { Case, Watched, any_case, any_cases, any_options, solve_watched, watch }
+import ./cases {
+  Case, Watched, any_case, any_cases, any_options, any_slope_options, solve_watched, watch,
+}
 import ./plain { solve_plainly }
 
 fn expect_plain(found: Watched, problem: Problem, curve: fn(F64) -> F64, options: Options) {
   expected = solve_plainly(problem, curve, options)
   expect found.probes.map(x => x.bits()) == expected.probes.map(x => x.bits())
   expect found.outcome.status == expected.status and found.outcome.bracket == expected.bracket
-  expect found.outcome.steps == expected.probes.size
+  expect found.outcome.steps == expected.probes.size and found.outcome.slope == expected.slope
 }
 
 fn compare_cases(batch: [Case], options: Options) {
@@ -21,6 +23,12 @@ test "every lane does exactly what the plain version does" (seed: Int) {
   var rng = random.new(seed)
   batch = any_cases(edit rng)
   compare_cases(batch, any_options(edit rng))
+}
+
+test "so does every slope" (seed: Int) {
+  var rng = random.new(seed)
+  batch = any_cases(edit rng)
+  compare_cases(batch, any_slope_options(edit rng))
 }
 
 test "so does a batch that fills the lanes many times over" {
@@ -57,6 +65,17 @@ test "solving in parallel gives the same outcomes, in one part or several" {
   var rng = random.new(1)
   batch = List.filled_by(each(0, 50, 4097, 9000), _ => any_case(edit rng))
   options = Options { max_steps: each(12, 400) }
+  outcomes = roots.solve_in_parallel(batch.map(case => case.problem), (rows, xs, edit values) => {
+    for i, x in xs { values[i] = batch[rows[i]].at(x) }
+  }, options)
+
+  expect outcomes == solve_watched(batch, options).map(found => found.outcome)
+}
+
+test "solving in parallel gives each row its own slope" {
+  var rng = random.new(each(0..4))
+  batch = List.filled_by(9000, _ => any_case(edit rng))
+  options = any_slope_options(edit rng)
   outcomes = roots.solve_in_parallel(batch.map(case => case.problem), (rows, xs, edit values) => {
     for i, x in xs { values[i] = batch[rows[i]].at(x) }
   }, options)

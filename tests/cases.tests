@@ -1,6 +1,6 @@
 // Draws batches of problems whose functions range from easy to hostile.
 import random { Rng }
-import roots { Options, Outcome, Problem, Tolerance }
+import roots { Options, Outcome, Problem, Reach, Tolerance }
 import ./plain { solve_plainly }
 
 // README.md promises that no problem takes more.
@@ -145,6 +145,17 @@ pub fn any_options(edit rng: Rng) -> Options {
 
   if rng.below(4) == 0 { options.max_steps = 1 + rng.below(60) }
   options
+}
+
+// The same, with a reach that's mostly of everyday size, and may be 0 or an extreme.
+pub fn any_slope_options(edit rng: Rng) -> Options {
+  parts = [0.0, 0.0, 0.0, 5e-324, 1e-16, 1e-9, 1e-6, 0.01, 0.25, 1.0, 1e308]
+  slope_reach = Reach {
+    absolute: parts[rng.below(parts.size)],
+    relative: parts[rng.below(parts.size)],
+  }
+
+  Options { ..any_options(edit rng), slope_reach }
 }
 
 // A problem's outcome, and every x that its function was evaluated at.

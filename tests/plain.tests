@@ -1,9 +1,15 @@
 // The same method for one problem at a time, with ordinary branches. It shares no code with the
 // package, but rounds in the same order, so the two have to agree on every bit of every probe.
 import math { pi }
-import roots { Bracket, Options, Point, Problem, Status }
+import roots { Bracket, Options, Point, Problem, Reach, Status }
 
-pub data Run { status: Status, bracket: Bracket?, probes: List<F64>, nans: Int = 0 }
+pub data Run {
+  status: Status,
+  bracket: Bracket?,
+  probes: List<F64>,
+  nans: Int = 0,
+  slope: F64? = none,
+}
 
 pub fn solve_plainly(problem: Problem, curve: fn(F64) -> F64, options: Options) -> Run {
   var run = Run { status: :out_of_steps, bracket: none, probes: [] }
@@ -19,7 +25,38 @@ pub fn solve_plainly(problem: Problem, curve: fn(F64) -> F64, options: Options) 
     run.widen(problem, x => curve(x) - problem.target, options)
   }
 
+  if run.status is :exact | :converged
+      and run.bracket is some(ends)
+      and run.probes.size + 2 <= options.max_steps {
+    run.slope =
+      slope_plainly(ends, problem.low, problem.high, curve, options.slope_reach, edit run.probes)
+  }
+
   run
+}
+
+// The slope across a bracket's root, in a range from `low` to `high`.
+pub fn slope_plainly(
+  ends: Bracket,
+  low: F64,
+  high: F64,
+  curve: fn(F64) -> F64,
+  reach: Reach,
+  edit probes: List<F64>,
+) -> F64? {
+  root = if ends.low.residual.abs() <= ends.high.residual.abs() { ends.low.x } else { ends.high.x }
+  distance = reach.absolute + reach.relative * root.abs()
+  xs = [root - distance, root + distance].map(x => if x == high { high } else { x })
+  if xs.all(x => x == root) or xs.any(x => x.abs() > F64.max_value() or x < low or x > high) {
+    return none
+  }
+
+  probes.extend(xs)
+  (a, b) = (curve(xs[0]), curve(xs[1]))
+  if not (a.is_finite() and b.is_finite()) { return none }
+  shift = if (b - a).is_finite() and (xs[1] - xs[0]).is_finite() { 0 } else { -1 }
+  slope = (b.ldexp(shift) - a.ldexp(shift)) / (xs[1].ldexp(shift) - xs[0].ldexp(shift))
+  if slope.abs() <= F64.max_value() { slope } else { none }
 }
 
 // Closes in on a scan's cell, whose ends have been evaluated already.

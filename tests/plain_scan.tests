@@ -3,9 +3,9 @@
 import roots {
   Bracket, Direction, Kind, Options, Point, ScanOptions, ScanProblem, ScanStatus, Status,
 }
-import ./plain { close_plainly, nudge }
+import ./plain { close_plainly, nudge, slope_plainly }
 
-pub data PlainFinding { kind: Kind, direction: Direction, bracket: Bracket }
+pub data PlainFinding { kind: Kind, direction: Direction, bracket: Bracket, slope: F64? = none }
 
 pub data PlainScan {
   status: ScanStatus,
@@ -49,6 +49,19 @@ pub fn scan_plainly(
         direction: heading(point, next),
         bracket,
       })
+    }
+  }
+
+  for edit finding in scan.findings {
+    if finding.kind is :root {
+      finding.slope = slope_plainly(
+        finding.bracket,
+        problem.low,
+        problem.high,
+        curve,
+        options.slope_reach,
+        edit scan.probes,
+      )
     }
   }
 

@@ -1,7 +1,9 @@
 // Checks the rules in NOTES.md from the outside, with no knowledge of the method.
 import random
-import roots { Bracket, Options, Point, Status }
-import ./cases { Case, Watched, any_cases, any_options, most_steps, solve_watched }
+import roots { Bracket, Options, Point, Problem, Reach, Status }
+import ./cases {
+  Case, Watched, any_cases, any_options, any_slope_options, most_steps, solve_watched,
+}
 import ./plain { is_tight }
 
 fn for_each_solved(seed: Int, check: fn(Case, Watched, Options)) {
@@ -163,6 +165,50 @@ test "a function that never repeats itself still has its own values and steps re
       expect given[row].has(ends.low) and given[row].has(ends.high)
     }
   }
+}
+
+test "slopes change nothing else, and cost a root at most two steps within its limits" (seed: Int) {
+  var rng = random.new(seed)
+  batch = any_cases(edit rng)
+  options = any_slope_options(edit rng)
+  without = solve_watched(batch, Options { ..options, slope_reach: Reach {} })
+  for row, found in solve_watched(batch, options) {
+    (case, outcome, bare) = (batch[row], found.outcome, without[row])
+    expect outcome.status == bare.outcome.status and outcome.bracket == bare.outcome.bracket
+    expect outcome.steps == found.probes.size
+      and outcome.steps <= min(options.max_steps, most_steps)
+    expect bare.outcome.slope is none and found.probes[..bare.probes.size] == bare.probes
+    match found.probes[bare.probes.size..] {
+      [] => expect outcome.slope is none
+      [low, high] => {
+        expect outcome.root() is some(root) and low <= root <= high
+        expect case.allows(low) and case.allows(high)
+        if outcome.slope is some(slope) { expect slope.is_finite() }
+      }
+      else => panic("a slope takes two steps or none")
+    }
+  }
+}
+
+test "a slope has the values that were given for its row, which is never twice in a block" (
+  seed: Int,
+) {
+  var rng = random.new(seed)
+  problems = List.filled(1 + rng.below(600), Problem { guess: 1.0 })
+  var given = List.filled(problems.size, List<F64>())
+  outcomes = roots.solve(
+    problems,
+    (rows, _, edit values) => {
+      expect Set.of(rows).size == rows.size
+      for i, row in rows {
+        values[i] = if given[row].is_empty() { 0.0 } else { rng.float() }
+        given[row].push(values[i])
+      }
+    },
+    Options { slope_reach: Reach { absolute: 0.5 } },
+  )
+
+  for row, found in outcomes { expect found.slope == given[row][2] - given[row][1] }
 }
 
 test "the generated batches reach every status" {

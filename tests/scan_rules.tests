@@ -1,7 +1,9 @@
 // Checks a scan against the rules in NOTES.md and against the plain version, on hostile tables.
 import random { Rng }
-import roots { Finding, Kind, Options, ScanOptions, ScanOutcome, ScanProblem, ScanStatus, Spacing }
-import ./cases { Case, any_case, any_options, most_steps }
+import roots {
+  Finding, Kind, Options, Reach, ScanOptions, ScanOutcome, ScanProblem, ScanStatus, Spacing,
+}
+import ./cases { Case, any_case, any_options, any_slope_options, most_steps }
 import ./plain { is_tight }
 import ./plain_scan { PlainFinding, scan_plainly }
 
@@ -71,16 +73,46 @@ fn for_each_scanned(seed: Int, check: fn(Case, Watched, Table)) {
   for row, found in sheet.scan() { check(sheet.cases[row], found, sheet) }
 }
 
-test "every row does exactly what the plain version does" (seed: Int) {
-  for_each_scanned(seed, (case, found, sheet) => {
-    expected = scan_plainly(case.span(), x => case.at(x), sheet.settings, sheet.options)
-    expect found.probes.map(x => x.ordered_bits())
-      == expected.probes.map(x => x.ordered_bits()).sorted()
-    expect found.outcome.status == expected.status and found.outcome.nearest == expected.nearest
-    expect expected.findings == found.outcome.findings.map(finding => {
-      PlainFinding { kind: finding.kind, direction: finding.direction, bracket: finding.bracket }
-    })
+fn expect_plain(case: Case, found: Watched, sheet: Table) {
+  expected = scan_plainly(case.span(), x => case.at(x), sheet.settings, sheet.options)
+  expect found.probes.map(x => x.ordered_bits())
+    == expected.probes.map(x => x.ordered_bits()).sorted()
+  expect found.outcome.status == expected.status and found.outcome.nearest == expected.nearest
+  expect expected.findings == found.outcome.findings.map(finding => {
+    PlainFinding {
+      kind: finding.kind,
+      direction: finding.direction,
+      bracket: finding.bracket,
+      slope: finding.slope,
+    }
   })
+}
+
+test "every row does exactly what the plain version does" (seed: Int) {
+  for_each_scanned(seed, expect_plain)
+}
+
+test "so does every slope" (seed: Int) {
+  var rng = random.new(seed)
+  sheet = Table { ..any_table(edit rng), options: any_slope_options(edit rng) }
+  for row, found in sheet.scan() { expect_plain(sheet.cases[row], found, sheet) }
+}
+
+test "slopes change nothing else, and cost at most two steps in range for each root" (seed: Int) {
+  var rng = random.new(seed)
+  sheet = Table { ..any_table(edit rng), options: any_slope_options(edit rng) }
+  without = Table { ..sheet, options: Options { ..sheet.options, slope_reach: Reach {} } }.scan()
+  for row, found in sheet.scan() {
+    (outcome, bare) = (found.outcome, without[row].outcome)
+    expect outcome.status == bare.status and outcome.nearest == bare.nearest
+    expect outcome.findings.map(one => (one.kind, one.direction, one.bracket))
+      == bare.findings.map(one => (one.kind, one.direction, one.bracket))
+    expect found.probes.all(x => sheet.cases[row].allows(x)) and outcome.steps == found.probes.size
+    expect bare.steps <= outcome.steps <= bare.steps + 2 * bare.roots().size
+    for finding in outcome.findings {
+      if finding.slope is some(slope) { expect finding.kind is :root and slope.is_finite() }
+    }
+  }
 }
 
 test "each evaluation is in the range and is counted, and a cell takes few" (seed: Int) {
@@ -158,7 +190,7 @@ test "it does the same in parallel, in a table of several parts" {
   var rng = random.new(each(0..4))
   settings = ScanOptions { cells: 50, spacing: each(Spacing.all), residual_limit: 1e-6 }
   cases = List.filled_by(1700, _ => any_row(edit rng, settings))
-  options = any_options(edit rng)
+  options = each(any_options(edit rng), any_slope_options(edit rng))
   outcomes = roots.scan_in_parallel(cases.map(case => case.span()), (rows, xs, edit values) => {
     for i, x in xs { values[i] = cases[rows[i]].at(x) }
   }, settings, options)
