@@ -3,6 +3,7 @@ import ./blocks { is_pointwise, value_at }
 import ./model { Run }
 import ./outcome { Outcome }
 import ./problem { Options, Problem }
+import ./slope_claims { is_truly_measured, span_for }
 
 // The row's run after this many steps, or fewer if it stops first.
 pub spec fn run_alone<E>(
@@ -21,8 +22,24 @@ pub spec fn run_alone<E>(
   if run.has_stopped() { run } else { run.given_value(value_at(function, row, run.next_x())) }
 }
 
-// It has the status, the step count and the bracket that the row would get alone.
+// It has the status, the step count, the bracket and the slope that the row would get alone.
 pub spec fn is_as_alone<E>(
+  found: Outcome,
+  problem: Problem,
+  row: Int,
+  function: fn([Size], [F64], edit [F64]) fails E,
+  options: Options,
+) -> Bool {
+  opaque
+
+  any bare: Outcome {
+    is_found_alone(bare, problem, row, function, options)
+      and is_truly_measured(found, bare, span_for(bare, problem, row, options), function)
+  }
+}
+
+// The same, before any slope has been measured.
+pub spec fn is_found_alone<E>(
   found: Outcome,
   problem: Problem,
   row: Int,

@@ -19,6 +19,9 @@ internal fn close_in<E>(
   proved require are_closable(sites)
   claim before ask(_, rows, xs, _) { are_in_sites(rows, xs, sites) }
   claim if succeeds { are_closed(result, sites, options) }
+  claim if succeeds {
+    every found in result { found.slope is none }
+  }
 
   close_each(sites, (places, xs, edit values) => {
     var rows = [Size(0); capacity]
@@ -59,6 +62,9 @@ fn close_each<E>(
   proved require are_closable(sites)
   claim before call(_, places, xs, _) { are_in_range(places, xs, problems) }
   claim if succeeds { are_closed(result, sites, options) }
+  claim if succeeds {
+    every found in result { found.slope is none }
+  }
 
   var closing = Closing.new(), ledger = Ledger.new(proof_only(problems), 0, options)
   spec opened = ledger.book

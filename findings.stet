@@ -6,6 +6,7 @@ import ./problem { Options, ResidualLimit, ScanOptions, ScanProblem }
 import ./samples { Samples }
 import ./scan_claims { follows_grid, is_found_at, is_surveyed, status_after }
 import ./sites { Direction, Site, are_sites_of, site_places }
+import ./slope_claims { root_within }
 
 pub type Kind =
   | root
@@ -109,7 +110,15 @@ internal fn ScanOutcome.settle(
   proved require is_surveyed(self, grid, problem, settings),
     are_sites_of(sites, grid),
     are_closed(closed, sites, options)
+  proved require every outcome in closed {
+    outcome.slope is none or root_within(outcome, settings.residual_limit) is not none
+  }
+
   claim follows_grid(self, grid, problem, settings, options)
+  claim @findings.size == closed.size and every i, finding in @findings {
+    identical(finding.root(), root_within(closed[i], settings.residual_limit))
+      and identical(finding.slope, closed[i].slope)
+  }
 
   @findings.reserve_exact(sites.size)
   for i, outcome in closed {
@@ -117,6 +126,11 @@ internal fn ScanOutcome.settle(
     invariant if i == 0 { @steps == before.steps }
     invariant every done in 0..i {
       is_found_at(@findings[done], grid, places[done], settings.residual_limit, options.tolerance)
+    }
+
+    invariant every done, finding in @findings {
+      identical(finding.root(), root_within(closed[done], settings.residual_limit))
+        and identical(finding.slope, closed[done].slope)
     }
 
     @findings.push(Finding.of(outcome, sites[i].direction, settings.residual_limit))

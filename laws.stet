@@ -21,14 +21,23 @@ pub proof fn batch_makes_no_difference<E>(
 
   claim identical(found, other)
 
-  runs_are_the_same(problem, options, row, function, other_row, other_function, other.steps)
+  bare = before_slope(found, problem, row, function, options)
+  other_bare = before_slope(other, problem, other_row, other_function, options)
+  runs_are_the_same(problem, options, row, function, other_row, other_function, other_bare.steps)
   stays_stopped(
     problem,
     row,
     function,
     options,
-    min(found.steps, other.steps),
-    max(found.steps, other.steps),
+    min(bare.steps, other_bare.steps),
+    max(bare.steps, other_bare.steps),
+  )
+  prove identical(bare, other_bare)
+  root_has_a_row(bare, problem, row, function, options)
+  root_has_a_row(bare, problem, other_row, other_function, options)
+  prove identical(
+    slope_over(span_for(bare, problem, row, options), function),
+    slope_over(span_for(bare, problem, other_row, options), other_function),
   )
 }
 
@@ -46,7 +55,13 @@ pub proof fn residuals_are_true<E>(
       and identical(ends.high.residual, value_at(function, row, ends.high.x) - problem.target)
   }
 
-  run_is_true(problem, row, function, options, found.steps)
+  run_is_true(
+    problem,
+    row,
+    function,
+    options,
+    before_slope(found, problem, row, function, options).steps,
+  )
 }
 
 // The function meets the target at a root, or crosses it in a narrow bracket that ends there.
@@ -72,7 +87,13 @@ pub proof fn root_is_real<E>(
           )))
   }
 
-  run_is_true(problem, row, function, options, found.steps)
+  run_is_true(
+    problem,
+    row,
+    function,
+    options,
+    before_slope(found, problem, row, function, options).steps,
+  )
   if found.bracket is some(ends) {
     residual_tells(ends.low, problem, row, function)
     residual_tells(ends.high, problem, row, function)
@@ -92,7 +113,13 @@ pub proof fn reason_is_true<E>(
   claim 0 <= found.steps <= options.max_steps
   claim if found.status is :out_of_steps { found.steps == options.max_steps }
 
-  run_is_true(problem, row, function, options, found.steps)
+  run_is_true(
+    problem,
+    row,
+    function,
+    options,
+    before_slope(found, problem, row, function, options).steps,
+  )
 }
 
 spec fn is_true_reason<E>(
@@ -111,6 +138,59 @@ spec fn is_true_reason<E>(
   }
 }
 
+// Asking for slopes changes no status, root or bracket, and costs a root two steps at most.
+pub proof fn slopes_change_nothing<E>(
+  found: Outcome,
+  unasked: Outcome,
+  problem: Problem,
+  row: Int,
+  function: fn([Size], [F64], edit [F64]) fails E,
+  options: Options,
+) {
+  spec plain = Options { ..options, slope_reach: Reach {} }
+
+  require is_as_alone(found, problem, row, function, options)
+  require is_as_alone(unasked, problem, row, function, plain)
+
+  claim found.status == unasked.status and identical(found.bracket, unasked.bracket)
+  claim unasked.slope is none
+  claim identical(found, unasked) or (found.status.is_success and found.steps == unasked.steps + 2)
+
+  bare = before_slope(found, problem, row, function, options)
+  no_reach_no_span(plain.slope_reach)
+  prove identical(unasked, before_slope(unasked, problem, row, function, plain))
+  reach_is_ignored(problem, row, function, options, plain, unasked.steps)
+  stays_stopped(
+    problem,
+    row,
+    function,
+    options,
+    min(bare.steps, unasked.steps),
+    max(bare.steps, unasked.steps),
+  )
+  prove identical(bare, unasked)
+}
+
+// A slope is the function's own, from one reach below the root to one above. A root goes without
+// only if those points or that slope won't do, or it's within two steps of `max_steps`.
+pub proof fn slope_is_true<E>(
+  found: Outcome,
+  problem: Problem,
+  row: Int,
+  function: fn([Size], [F64], edit [F64]) fails E,
+  options: Options,
+) {
+  spec span = span_about(found.root(), options.slope_reach, row, problem.low, problem.high)
+
+  require is_as_alone(found, problem, row, function, options)
+
+  claim identical(found.slope, slope_over(span, function))
+    or (found.slope is none and found.steps + 2 > options.max_steps)
+
+  bare = before_slope(found, problem, row, function, options)
+  prove identical(found.root(), bare.root())
+}
+
 // One NaN doesn't fail a row that has anywhere else to look.
 pub proof fn first_nan_is_let_off<E>(
   found: Outcome,
@@ -122,6 +202,8 @@ pub proof fn first_nan_is_let_off<E>(
   require is_as_alone(found, problem, row, function, options), found.status is :not_a_number
   claim nans_given(problem, row, function, options, found.steps) >= 2
     or has_no_other_point(problem, found.bracket, found.steps)
+
+  prove identical(found, before_slope(found, problem, row, function, options))
 
   run_counts_nans(problem, row, function, options, found.steps)
 }

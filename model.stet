@@ -144,7 +144,9 @@ pub spec fn Run.given_value(self, value: F64) -> Run {
 }
 
 pub spec fn Run.ends_with(self, found: Outcome) -> Bool {
-  identical(@next(), Move.stop(found.status, found.bracket)) and found.steps == @steps
+  identical(@next(), Move.stop(found.status, found.bracket))
+    and found.steps == @steps
+    and found.slope is none
 }
 
 // What's true of every run, whatever values the function gives.

@@ -28,6 +28,7 @@ pub type Outcome {
     @bracket is some(ends) and ends.low.residual == 0.0 and ends.high == ends.low
   }
   claim if @status is :converged { @bracket is some(ends) and ends.straddles() }
+  claim if @slope is some(slope) { slope.is_finite() and @status is :exact | :converged }
 
 Outcome is Equal
 
@@ -90,5 +91,14 @@ internal fn Outcome.unbracketed(status: Status, steps: Int) -> Outcome {
 
 // The outcome once two more steps have measured its slope, or have shown that it has none.
 internal fn Outcome.with_slope(self, slope: F64?) -> Outcome {
+  proved require if slope is some(value) { value.is_finite() and @status.is_success }
+
   Outcome { ..self, steps: @steps + 2, slope }
+}
+
+// The same status and bracket after some other number of steps, with no slope.
+pub spec fn Outcome.without_slope(self, steps: Int) -> Outcome {
+  require Int.min_value() <= steps <= Int.max_value()
+
+  Outcome { ..self, steps, slope: none }
 }

@@ -1,7 +1,7 @@
 // Laws that can't be written on the functions that they're about.
 part laws, proofs/laws
 
-import ./alone { is_as_alone, run_alone }
+import ./alone { is_as_alone, is_found_alone, run_alone }
 import ./blocks { is_pointwise, value_at }
 import ./bracket { Bracket, Point, are_close }
 import ./findings { ScanOutcome }
@@ -11,6 +11,8 @@ import ./problem { Options, Problem, ScanOptions, ScanProblem }
 import ./roots
 import ./scan_claims { is_scanned, is_truly_scanned }
 import ./search { Search, Side, allows, first_stride }
+import ./slope_claims { is_truly_measured, no_reach_no_span, slope_over, span_about, span_for }
+import ./span { Reach }
 
 // The prover can't follow a parallel loop whose passes may fail, so this function can't.
 pub fn solved_in_parallel(

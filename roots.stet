@@ -57,6 +57,7 @@ pub fn solve<E>(
 
   // The function is never evaluated outside a row's range.
   claim before call(_, rows, xs, _) { are_in_range(rows, xs, problems) }
+  claim before ask(_, rows, xs, _) { are_in_range(rows, xs, problems) }
 
   // A success is an exact zero, or a narrow bracket whose ends differ in sign.
   claim if succeeds {
@@ -102,11 +103,13 @@ pub fn solve_in_parallel<E>(
   // A claim can't follow calls across cores, so the one on the range is made of each part, below.
   // Those on the outcomes are in proved.stet.
   claim never uses call except [solve, solve_part]
+  claim never uses ask except [solve, solve_part]
 
   if problems.size <= part_size { return solve(problems, function, options) }
   var outcomes = List.filled(problems.size, unfinished)
   outcomes.parallel_chunks(part_size, (first, edit part) => {
     claim before call(_, rows, xs, _) { are_in_range(rows, xs, problems) }
+    claim before ask(_, rows, xs, _) { are_in_range(rows, xs, problems) }
 
     solve_part(problems, first, function, options, edit part)
   })
@@ -124,6 +127,7 @@ fn solve_part<E>(
 ) fails E {
   require first + outcomes.size <= problems.size
   claim before call(_, rows, xs, _) { are_in_range(rows, xs, problems) }
+  claim before ask(_, rows, xs, _) { are_in_range(rows, xs, problems) }
   claim if succeeds {
     every at, found in outcomes {
       is_earned(found.status, found.bracket, problems[first + at], options)

@@ -6,6 +6,7 @@ import ./findings { Finding, ScanOutcome, ScanStatus }
 import ./problem { Options, ScanOptions, ScanProblem }
 import ./samples { are_in_order, are_sampled, is_nearest }
 import ./sites { bracket_at, direction_at, is_site_place, site_places }
+import ./slope_claims { have_true_slopes }
 
 // The points that a row was sampled at, once its detours have taken their places.
 pub spec data Grid { points: List<Point> }
@@ -22,7 +23,7 @@ pub spec fn is_scanned(
   any grid: Grid { follows_grid(found, grid.points, problem, settings, options) }
 }
 
-// The same, of a grid that has the function's own values for this row.
+// The same, of a grid that has the function's own values for this row, as its slopes do.
 pub spec fn is_truly_scanned<E>(
   found: ScanOutcome,
   problem: ScanProblem,
@@ -36,6 +37,7 @@ pub spec fn is_truly_scanned<E>(
   any grid: Grid {
     follows_grid(found, grid.points, problem, settings, options)
       and is_true_grid(grid.points, problem, row, function, settings)
+      and have_true_slopes(found.findings, problem, row, function, options.slope_reach)
   }
 }
 
@@ -138,6 +140,7 @@ pub spec fn is_found_at(
   is_within_limit = low.residual.abs() <= limit or high.residual.abs() <= limit
   site.low.x <= low.x <= high.x <= site.high.x
     and finding.direction == direction_at(grid, at)
+    and (if finding.slope is some(slope) { finding.kind is :root and slope.is_finite() })
     and match finding.kind {
       :root => (is_exact or is_narrow) and is_within_limit
       :break => is_narrow and not is_within_limit

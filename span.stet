@@ -1,5 +1,8 @@
 // Where a root's slope is measured, and what it comes to.
 import ./bracket { Margin }
+import ./problem { Problem }
+import ./search { allows }
+import ./slope_claims { span_about }
 
 // How far a slope is measured on each side of a root. With both parts at 0, there are no slopes.
 pub data Reach { absolute: Margin = 0.0, relative: Margin = 0.0 }
@@ -11,6 +14,11 @@ pub data Span { row: Size, low: F64, high: F64 }
 
 // One reach to each side of the root, unless that leaves the row's range or gets nowhere.
 internal fn Span.across(root: F64, reach: Reach, row: Size, low: F64, high: F64) -> Span? {
+  spec range = Problem { guess: low, low, high }
+
+  claim identical(result, span_about(root, reach, row, low, high))
+  claim if result is some(span) { allows(range, span.low) and allows(range, span.high) }
+
   distance = reach.absolute + reach.relative * root.abs()
   (below, above) = (root - distance, root + distance)
   if not (below.is_finite() and above.is_finite() and low <= below < above <= high) { return none }
@@ -21,6 +29,17 @@ internal fn Span.across(root: F64, reach: Reach, row: Size, low: F64, high: F64)
 
 // The slope from the function's values at the two ends, if that's finite.
 internal fn Span.slope(self, at_low: F64, at_high: F64) -> F64? {
+  spec gain = at_high - at_low
+  spec width = @high - @low
+
+  claim if result is some(slope) {
+    slope.is_finite() and at_low.is_finite() and at_high.is_finite()
+  }
+
+  claim if gain.is_finite() and width.is_finite() {
+    identical(result, if (gain / width).is_finite() { some(gain / width) } else { none })
+  }
+
   (rise, run) = (at_high - at_low, @high - @low)
 
   // A difference can overflow where the slope doesn't, and one of halves can't.

@@ -1,6 +1,82 @@
 // Inductions on the steps of a row that's solved alone.
 part of proved
 
+// The outcome as it was when its search stopped, which was at its last step or two before.
+spec fn before_slope<E>(
+  found: Outcome,
+  problem: Problem,
+  row: Int,
+  function: fn([Size], [F64], edit [F64]) fails E,
+  options: Options,
+) -> Outcome {
+  opaque
+
+  require is_as_alone(found, problem, row, function, options)
+  claim is_found_alone(result, problem, row, function, options)
+  claim is_truly_measured(found, result, span_for(result, problem, row, options), function)
+
+  bare = found.without_slope(found.steps)
+  if is_found_alone(bare, problem, row, function, options)
+      and is_truly_measured(found, bare, span_for(bare, problem, row, options), function) {
+    return bare
+  }
+
+  found.without_slope(found.steps - 2)
+}
+
+// A row that no table could have gets only NaNs, so it has no root to measure.
+proof fn root_has_a_row<E>(
+  bare: Outcome,
+  problem: Problem,
+  row: Int,
+  function: fn([Size], [F64], edit [F64]) fails E,
+  options: Options,
+) {
+  require is_found_alone(bare, problem, row, function, options)
+  claim if bare.status.is_success { 0 <= row <= 1 << 56 }
+
+  run_is_true(problem, row, function, options, bare.steps)
+  if bare.status.is_success and bare.bracket is some(ends) {
+    prove is_true_point(ends.low, problem, row, function), not ends.low.residual.is_nan()
+    prove not value_at(function, row, ends.low.x).is_nan()
+  }
+}
+
+// A search goes the same way whatever the reach is.
+proof fn reach_is_ignored<E>(
+  problem: Problem,
+  row: Int,
+  function: fn([Size], [F64], edit [F64]) fails E,
+  options: Options,
+  other: Options,
+  steps: Int,
+) {
+  spec run = run_alone(problem, row, function, options, steps)
+  spec other_run = run_alone(problem, row, function, other, steps)
+
+  require identical(options.tolerance, other.tolerance), options.max_steps == other.max_steps
+
+  claim identical(other_run, Run { ..run, options: other }), identical(other_run.next(), run.next())
+
+  if steps > 0 {
+    reach_is_ignored(problem, row, function, options, other, steps - 1)
+    move_ignores_reach(run_alone(problem, row, function, options, steps - 1), other)
+  }
+
+  move_ignores_reach(run, other)
+}
+
+proof fn move_ignores_reach(run: Run, other: Options) {
+  spec twin = Run { ..run, options: other }
+
+  require identical(run.options.tolerance, other.tolerance),
+    run.options.max_steps == other.max_steps
+
+  claim identical(twin.next(), run.next()), identical(twin.next_x(), run.next_x())
+
+  prove every sought: Search { identical(twin.widened(sought), run.widened(sought)) }
+}
+
 proof fn runs_are_the_same<E>(
   problem: Problem,
   options: Options,
@@ -223,7 +299,6 @@ proof fn run_counts_nans<E>(
   run_is_true(problem, row, function, options, steps)
   earlier.stays_sound()
   earlier.next().stays_in_range(problem, options)
-  prove run.probe.residual.is_nan() == value_at(function, row, earlier.next_x()).is_nan()
   step_counts_nans(run, row, function, nans_given(problem, row, function, options, steps - 1))
 }
 

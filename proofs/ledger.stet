@@ -46,6 +46,7 @@ pub proof fn Ledger.outcomes_are_earned(self, outcomes: [Outcome]) {
   require @book.is_closed(outcomes)
   claim every at, found in outcomes {
     is_earned(found.status, found.bracket, @book.problems[@first_row + at], @book.options)
+      and found.slope is none
   } by {
     @is_complete(outcomes, @first_row + at)
     @book.runs[@first_row + at].stays_sound()
@@ -59,7 +60,7 @@ pub proof fn Ledger.outcomes_are_as_alone<E>(
 ) {
   require @book.is_closed(outcomes), go_as_alone(@book.runs, function)
   claim every at, found in outcomes {
-    is_as_alone(found, @book.problems[@first_row + at], @first_row + at, function, @book.options)
+    is_found_alone(found, @book.problems[@first_row + at], @first_row + at, function, @book.options)
   } by {
     @is_complete(outcomes, @first_row + at)
   }
