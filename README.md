@@ -1,5 +1,5 @@
 # roots
-Runs a formula backward for every row of a table. You give a target, a guess and an allowed range for each row, and one function that evaluates a block of rows. The package widens each guess until a root is trapped, closes in on it with one problem in each SIMD lane, and reports each row's outcome separately. If a formula has several roots, you can [scan](#finding-every-root-in-a-range) each range for all of them instead.
+Runs a formula backward for every row of a table. You give a target, a guess and an allowed range for each row, and one function that evaluates a block of rows. The package widens each guess until a root is trapped, closes in on it with one problem in each SIMD lane, and reports each row's outcome separately. If a formula has several roots, you can [scan](#finding-every-root-in-a-range) each range for all of them instead. Either way, you can ask for [the slope](#the-slope-at-each-root) at each root.
 
 Add it to a program with `stet add PATH/TO/THIS/FOLDER numeric/roots`.
 
@@ -37,14 +37,14 @@ demo/main.stet is a longer example. Build it with `stet build demo/main.stet -o 
 
 - **A `Problem`** has a `guess`, a `target` (0 by default) and a range from `low` to `high`, which includes both ends and is endless by default. -0 comes before 0, so for a function such as 1/x, end a range of negative numbers at `-0.0`.
 - **The function** gets up to 256 points at a time, in no particular order. It sets `values[i]` to its value at `xs[i]`, with the parameters of row `rows[i]`. That value mustn't depend on the rest of the block. If the function fails, `solve` stops and fails in the same way, so where a point has no value, write NaN, which fails that row at most.
-- **`Options`** may be left out. It has a `tolerance` and `max_steps`, as in `roots.Options { tolerance: roots.Tolerance { absolute: 1e-9 }, max_steps: 50 }`. No problem takes more than 400 steps anyway.
+- **`Options`** may be left out. It has a `tolerance`, `max_steps` and a [`slope_reach`](#the-slope-at-each-root), as in `roots.Options { tolerance: roots.Tolerance { absolute: 1e-9 }, max_steps: 50 }`. No problem takes more than 400 steps anyway.
 
 `solve_in_parallel` takes the same arguments and gives the same outcomes, but shares a table of more than 4,096 rows among all cores. Its function has to be pure: it can read what it captures, but can't change it, print or wait. If that fails on several blocks, any of those failures may be the one that you get.
 
 A bracket is *narrow* if its width is at most `absolute + relative * |x|` at both ends, or if no float lies inside it. One that you build with its ends reversed, or with a NaN for an end, isn't. By default `absolute` is 0 and `relative` is 4 epsilons, or about 9e-16. Set `absolute` if a root may be at 0 and you don't need its every bit.
 
 ## What you get
-An `Outcome` has a `status`, `root()`, which is none unless it's a success, `steps`, which counts that row's evaluations, and the final `bracket`, if one was found. The bracket's `low` and `high` each have an `x` and a `residual`, which is the function's value less the target.
+An `Outcome` has a `status`, `root()`, which is none unless it's a success, `steps`, which counts that row's evaluations, the final `bracket`, if one was found, and the root's `slope`, if you asked for it. The bracket's `low` and `high` each have an `x` and a `residual`, which is the function's value less the target.
 
 | Status | Meaning |
 |-|-|
@@ -100,11 +100,11 @@ complete: 3.7370, and 1 pole
 - **A `ScanProblem`** has a `target` (0 by default), a `low` and a `high`.
 - **The function** is as above, except that a block can have the same row many times.
 - **`ScanOptions`** may be left out. `cells` is from 1 to 1,000,000, and 100 by default. `spacing` is `:even`, the default, or `:ratios`, for cells whose ends have equal ratios. `residual_limit` is 0 or more, and by default there's none. Any other number panics.
-- **`Options`** may be left out too. `max_steps`, and the bound of 400, apply to each cell's closing, and not to the grid.
+- **`Options`** may be left out too. `max_steps`, and the bound of 400, apply to each cell's closing, and not to the grid or to slopes.
 
 An outcome has a `status`, its `findings` from low x to high, and `roots()`, which lists just the roots' x. `steps` counts all of the row's evaluations. `nearest` is the grid point with the smallest residual in size, or the lowest of those that tie, and is none if no point gave a number.
 
-A `Finding` has a `kind`, a `bracket`, a `direction`, and `root()`, which is none unless it's a root. For a break's place, use `bracket.best().x`.
+A `Finding` has a `kind`, a `bracket`, a `direction`, a `slope` if you asked for it, and `root()`, which is none unless it's a root. For a break's place, use `bracket.best().x`.
 
 | Kind | Meaning |
 |-|-|
@@ -132,6 +132,47 @@ It only sees the signs at its grid points, so `complete` doesn't mean that there
 - A grid point that's within rounding of a 0/0, and not on it, gets noise and no detour, which can give false findings. One that's within rounding of 0 is taken as exactly 0, to avoid that. With very small cells, a detour may not clear the noise either.
 - A stretch of NaNs inside a cell that doesn't cross is never seen.
 
+## The slope at each root
+If your target is off by a little, the root moves by about that much divided by the slope. To ask for slopes, set `slope_reach` in the `Options` of `solve`, `scan` or their parallel forms.
+
+```stet
+import numeric/roots
+
+fn main() {
+  // How much more force does each spring take, for each unit of stretch?
+  stiffness = [2.0, 5.0, 9.0]
+  loads = [12.0, 10.0, 5000.0]
+  problems = loads.map(load => roots.Problem { target: load, guess: 1.0, low: 0.0, high: 10.0 })
+  options = roots.Options { slope_reach: roots.Reach { absolute: 0.01 } }
+
+  outcomes = roots.solve(problems, (rows, xs, edit values) => {
+    for i, x in xs { values[i] = stiffness[rows[i]] * x + x * x * x }
+  }, options)
+
+  for outcome in outcomes {
+    match outcome.slope {
+      some(slope) => Console.print("{slope.to_fixed(4)}")
+      none => Console.print("no slope")
+    }
+  }
+}
+```
+```text
+14.0001
+11.0776
+no slope
+```
+
+A root's *reach* is `absolute + relative * |root|`. Both parts are 0 by default, which asks for no slopes, and one that's negative or not finite panics. The slope is the change in your function's value from one reach below the root to one reach above, divided by the change in x. Those two evaluations count in `steps`. They're made after the roots have been found, so nothing else in an outcome changes.
+
+**Too small a reach measures only rounding noise,** and too large a one takes in the function's curve. For a smooth formula, start with a `relative` of 1e-6, and add an `absolute` part if a root may be at or near 0.
+
+Only a root has a slope, and it's always finite. A root has none, and is still a root, if:
+- either point is outside the row's range or isn't finite, since your function is never called there. So leave a reach of room around the roots that you expect.
+- both points round to the root, as they do at 0 with only a relative part.
+- from a guess, the row has fewer than two steps left of its `max_steps`.
+- either value isn't finite, or the slope is too large for a float. Only this case still costs the two steps.
+
 ## Method and speed
 Widening starts with a stride of an eighth of the guess (or of the range, if that's less) and doubles it, favoring the side that's nearer the target. Closing uses Chandrupatla's method, which chooses between inverse quadratic interpolation and halving. Both hurry when a problem has taken many steps, so that a root of any size is reached.
 
@@ -146,7 +187,7 @@ These are the times per row for 100,000 rows on a Xeon server, including the fun
 | Colebrook's | 11.0 | 120 ns | 150 ns | 44 ns |
 | Manning's, with `pow` | 10.4 | 200 ns | 220 ns | 66 ns |
 
-The solver's own share is about 50 ns with AVX-512, and the rest is the function. A call takes about 2 µs even for one row. Each outcome is 56 bytes, and the only other memory is about 45 KB of stack on each core.
+The solver's own share is about 50 ns with AVX-512, and the rest is the function. A call takes about 2 µs even for one row. Each outcome is 64 bytes, and the only other memory is about 45 KB of stack on each core. Slopes add about a quarter to the cubic's time, and 24 bytes a row while they're measured.
 
 A scan evaluates one row's grid at a time, so with few cells, your function gets small blocks. The cells of many rows are then closed in on together, in the same lanes as above. With 100 cells, two roots and a cheap function, a row takes about 1 µs, or 1.5 µs by ratios. Each core holds one row's grid, at about 32 bytes a point, and the crossings of about 40,000 points. Nothing else grows but the outcomes and their findings.
 
@@ -158,9 +199,12 @@ The proofs are about the code that runs, with its lanes, stages and vector loops
 - Every row's outcome is written, once, at that row's place.
 - A success has a residual of exactly 0, or a narrow bracket whose residuals differ in sign. *Narrow* means just what it does above, worked out in floats. A failure's bracket differs in sign too, and isn't narrow.
 - The root is the end of its bracket with the smaller residual.
+- Only a success has a slope, and it's finite.
 
 **Proved of `solve`, if your function has no effects and a value doesn't depend on the rest of its block:**
-- A problem gets the same status, step count and bracket alone and at any row of any table.
+- A problem gets the same status, step count, bracket and slope alone and at any row of any table.
+- Asking for slopes changes no status or bracket, and adds two steps at most, to a success. A row that doesn't ask has no slope.
+- A slope is worked out from your function's own values for that row, one reach to each side of the root. A root has one unless it's in one of the cases above.
 - A bracket's residuals are your function's own, for that row. So at a root, it really meets the target, or crosses it in that bracket.
 - A failure's reason is true. A refused row has the fault that's named, `no_sign_change` means that both ends of the range are on one side of the target, and `not_a_number` that there's a NaN in the range. `out_of_steps` comes at exactly `max_steps`, and no row reports more.
 - A valid row gets a root if its range has no NaN and its ends differ in sign, unless it reaches `max_steps`.
@@ -173,9 +217,10 @@ In the last three, if a range has both 0 and -0 at an end, either may stand for 
 - A row is refused just if its target or its range is bad, and then has no steps or findings.
 - Any other row's grid points rise within its range. Each one at the target, and each cell that crosses it, gives exactly one finding, which lies there and has that direction. They're in order, and there's no other.
 - A root has a residual of exactly 0, or a narrow bracket whose residuals differ in sign, and its residual is within your limit. A break has such a bracket, with both residuals over the limit. An unfinished finding's bracket differs in sign, and isn't narrow. `roots()` lists nothing but roots.
+- Only a root has a slope, and it's finite.
 - The row's status and its nearest point follow from that grid and those findings, as above.
 
-If your function has no effects and a value doesn't depend on the rest of its block, it's also proved that the grid is the one that the package cuts for that range, from one end to the other, that only a point that gave NaN is moved, and that its residuals are your function's own, for that row.
+If your function has no effects and a value doesn't depend on the rest of its block, it's also proved that the grid is the one that the package cuts for that range, from one end to the other, that only a point that gave NaN is moved, and that its residuals are your function's own, for that row. So are the values behind each slope, and a root has a slope unless it's in one of the cases above.
 
 **For `solve_in_parallel` and `scan_in_parallel`,** all of that is proved of each part that a core solves. That the parts make up the right list of outcomes is proved for a function that can't fail, and is only tested for one that can.
 
@@ -191,9 +236,11 @@ If your function has no effects and a value doesn't depend on the rest of its bl
 - A scan's cells are as many and as even as you asked, and a grid point's NaN gets its detour.
 - In a scan, a bracket that closing has narrowed has your function's own residuals, and an unfinished finding's reason is true. The claims would allow any cell that isn't narrow already to be left unfinished.
 - A scanned row is the same alone and in any table, and one NaN doesn't make it `not_a_number` if there's another point to try.
+- Asking a scan for slopes changes no status, finding or nearest point, and adds at most two steps for each root.
+- A slope is right, and isn't lost, where its change in value or in x is too large for a float.
 - The package calls your function only through `call` and `ask` in blocks.stet. The claims on the range are about those helpers, since a claim can't name a callback's own calls.
 
-The tests check the rules from the outside too, on generated batches with poles, jumps, NaNs and noise. They compare every point that's evaluated there and in the benchmark's tables with a plain solver's, which shares no code with the package, and run a million rows against a closed form. Scans are compared with a plain version in the same way, and are run on 100,000 rows and on a million cells.
+The tests check the rules from the outside too, on generated batches with poles, jumps, NaNs and noise. They compare every point that's evaluated there and in the benchmark's tables with a plain solver's, which shares no code with the package, and run a million rows against a closed form. Scans are compared with a plain version in the same way, and are run on 100,000 rows and on a million cells. The comparisons on generated batches, and the large runs, are repeated with slopes.
 
 ### Reading the proofs
-The promises are the claims in roots.stet, proved.stet, laws.stet and scan_claims.stet. They rest on a model of one problem (model.stet and alone.stet), which uses the package's own rules for choosing a point. A ledger (ledger.stet) has each row's run of that model, and the one lane that it's in. Each stage is proved to keep its lanes in step with the ledger, in terms that proofs/ defines. A scan's cells enter the same model and ledger, each as a problem that starts from its bracket. None of that bookkeeping is left in a built program.
+The promises are the claims in roots.stet, proved.stet, laws.stet, scan_claims.stet and slope_claims.stet. They rest on a model of one problem (model.stet and alone.stet), which uses the package's own rules for choosing a point. A ledger (ledger.stet) has each row's run of that model, and the one lane that it's in. Each stage is proved to keep its lanes in step with the ledger, in terms that proofs/ defines. A scan's cells enter the same model and ledger, each as a problem that starts from its bracket. Slopes are measured afterward, outside the model. None of that bookkeeping is left in a built program.
