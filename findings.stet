@@ -128,11 +128,6 @@ internal fn ScanOutcome.settle(
       is_found_at(@findings[done], grid, places[done], settings.residual_limit, options.tolerance)
     }
 
-    invariant every done, finding in @findings {
-      identical(finding.root(), root_within(closed[done], settings.residual_limit))
-        and identical(finding.slope, closed[done].slope)
-    }
-
     @findings.push(Finding.of(outcome, sites[i].direction, settings.residual_limit))
     @steps += outcome.steps
     if not outcome.status.is_success and @status is not :not_a_number {

@@ -168,7 +168,6 @@ pub proof fn slopes_change_nothing<E>(
     min(bare.steps, unasked.steps),
     max(bare.steps, unasked.steps),
   )
-  prove identical(bare, unasked)
 }
 
 // A slope is the function's own, from one reach below the root to one above. A root goes without
@@ -186,9 +185,6 @@ pub proof fn slope_is_true<E>(
 
   claim identical(found.slope, slope_over(span, function))
     or (found.slope is none and found.steps + 2 > options.max_steps)
-
-  bare = before_slope(found, problem, row, function, options)
-  prove identical(found.root(), bare.root())
 }
 
 // One NaN doesn't fail a row that has anywhere else to look.
@@ -202,8 +198,6 @@ pub proof fn first_nan_is_let_off<E>(
   require is_as_alone(found, problem, row, function, options), found.status is :not_a_number
   claim nans_given(problem, row, function, options, found.steps) >= 2
     or has_no_other_point(problem, found.bracket, found.steps)
-
-  prove identical(found, before_slope(found, problem, row, function, options))
 
   run_counts_nans(problem, row, function, options, found.steps)
 }

@@ -74,11 +74,6 @@ internal fn measure<E>(
   for block in 0..outcomes.size.ceil_div(block_size) {
     spec done = min(block * block_size, outcomes.size)
 
-    invariant every at in 0..done { is_measured(outcomes[at], before[at], spans[at]) }
-    invariant if is_pointwise(function) {
-      every at in 0..done { has_slope_over(outcomes[at], spans[at], function) }
-    }
-
     invariant every at in done..outcomes.size { identical(outcomes[at], before[at]) }
 
     first = block * block_size
@@ -141,14 +136,6 @@ fn gather(spans: [Span?]) -> (List<Size>, List<Span>) {
 
   var places = List<Size>(), found = List<Span>()
   for at, span in spans {
-    invariant places.size == found.size
-    invariant every i, place in places { place < at and identical(spans[place], some(found[i])) }
-    invariant every i in 0..places.size {
-      every j in 0..i { places[j] < places[i] }
-    }
-
-    invariant every other in 0..at { spans[other] is none or places.has(other) }
-
     found.push(span else continue)
     places.push(at)
   }

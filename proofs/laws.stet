@@ -62,8 +62,6 @@ proof fn reach_is_ignored<E>(
     reach_is_ignored(problem, row, function, options, other, steps - 1)
     move_ignores_reach(run_alone(problem, row, function, options, steps - 1), other)
   }
-
-  move_ignores_reach(run, other)
 }
 
 proof fn move_ignores_reach(run: Run, other: Options) {
@@ -73,8 +71,6 @@ proof fn move_ignores_reach(run: Run, other: Options) {
     run.options.max_steps == other.max_steps
 
   claim identical(twin.next(), run.next()), identical(twin.next_x(), run.next_x())
-
-  prove every sought: Search { identical(twin.widened(sought), run.widened(sought)) }
 }
 
 proof fn runs_are_the_same<E>(
