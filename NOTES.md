@@ -3,6 +3,7 @@
 ## Open questions
 - **Should a root that's less than one reach from an end of its range have a slope?** The ticket measures from one reach below to one above, and rule 1 forbids the point outside. Such a root has no slope, and costs nothing more. The alternative is to measure only as far as the end, which is a different and less accurate slope that you couldn't tell from the others.
 - **Should a slope's two evaluations be allowed past `max_steps`?** They're steps by rule 6, and rule 10 forbids stopping the search early to leave room. From a guess, a root with fewer than two steps left has no slope, so `max_steps` is still the most that a row takes. The alternative is to let a row take two more. In a scan, `max_steps` only limits closing, so it never costs a root its slope.
+- **Is up to 3% too much for rule 12?** Room for a slope takes an outcome from 56 bytes to 64. With no slopes asked for, that doesn't show on one core, but a parallel solve of a very cheap function takes 1 to 3% longer. Making `out_of_steps` the first case of `Status` would more than win that back, since the blank outcomes would then be zeros. It isn't done, because it would change `Int(status)` and `Status.all` for every caller.
 
 ## Rules that must always hold
 1. My function is never called outside the range that I allowed for that row, nor with a NaN or an infinity.
