@@ -194,6 +194,10 @@ A scan evaluates one row's grid at a time, so with few cells, your function gets
 ## What's proved, and what isn't
 The proofs are about the code that runs, with its lanes, stages and vector loops.
 
+They're about the values that your function computes, and not about the formula behind it. A change of sign that comes from a pole, an overflow or the rounding noise beside a 0/0 meets every rule below, so **a success isn't proved to be a root of your formula.** REVIEWS.md has ordinary cases where it isn't.
+
+Some rules are only proved for a *pointwise* function: one that has no effects, such as counting its calls, and whose value at a point doesn't depend on the rest of the block.
+
 **Proved of `solve`, whatever values your function gives:**
 - Each point that it's asked for is finite, and in the range of the row that comes with it.
 - Every row's outcome is written, once, at that row's place.
@@ -201,26 +205,31 @@ The proofs are about the code that runs, with its lanes, stages and vector loops
 - The root is the end of its bracket with the smaller residual.
 - Only a success has a slope, and it's finite.
 
-**Proved of `solve`, if your function has no effects and a value doesn't depend on the rest of its block:**
+**Proved of `solve`, for a pointwise function:**
 - A problem gets the same status, step count, bracket and slope alone and at any row of any table.
 - Asking for slopes changes no status or bracket, and adds two steps at most, to a success. A row that doesn't ask has no slope.
-- A slope is worked out from your function's own values for that row, one reach to each side of the root. A root has one unless it's in one of the cases above.
-- A bracket's residuals are your function's own, for that row. So at a root, it really meets the target, or crosses it in that bracket.
+- A slope is worked out from your function's own values for that row, one reach to each side of the root. A root has one, except in [the cases listed for slopes](#the-slope-at-each-root).
+- A bracket's residuals are your function's own, for that row. So at a root, your function meets the target, or crosses it in that bracket.
 - A failure's reason is true. A refused row has the fault that's named, `no_sign_change` means that both ends of the range are on one side of the target, and `not_a_number` that there's a NaN in the range. `out_of_steps` comes at exactly `max_steps`, and no row reports more.
 - A valid row gets a root if its range has no NaN and its ends differ in sign, unless it reaches `max_steps`.
 - A row is `not_a_number` only if two of its steps got NaN, or it had no other point to try. That means a bracket with just one float inside, or a range of one float, or of two after a second step.
 
-In the last three, if a range has both 0 and -0 at an end, either may stand for that end, and the two count as one float.
+In the last three, an endless range runs to the largest finite float, and many formulas overflow to NaN before that. If a range has both 0 and -0 at an end, either may stand for that end, and the two count as one float.
 
 **Proved of `scan`, whatever values your function gives:**
 - Each point that it's asked for is finite, and in the range of the row that comes with it.
 - A row is refused just if its target or its range is bad, and then has no steps or findings.
-- Any other row's grid points rise within its range. Each one at the target, and each cell that crosses it, gives exactly one finding, which lies there and has that direction. They're in order, and there's no other.
+- Any other row's findings are in its range and in order, and don't overlap.
 - A root has a residual of exactly 0, or a narrow bracket whose residuals differ in sign, and its residual is within your limit. A break has such a bracket, with both residuals over the limit. An unfinished finding's bracket differs in sign, and isn't narrow. `roots()` lists nothing but roots.
 - Only a root has a slope, and it's finite.
-- The row's status and its nearest point follow from that grid and those findings, as above.
 
-If your function has no effects and a value doesn't depend on the rest of its block, it's also proved that the grid is the one that the package cuts for that range, from one end to the other, that only a point that gave NaN is moved, and that its residuals are your function's own, for that row. So are the values behind each slope, and a root has a slope unless it's in one of the cases above.
+**Proved of `scan`, for a pointwise function:**
+- The grid runs from one end of the range to the other, and has your function's own residuals, for that row. Only a point that gave NaN is moved.
+- Each grid point at the target, and each cell that crosses it, gives exactly one finding, which lies there and has that direction. There's no other.
+- The row's status and its nearest point follow from that grid and those findings.
+- A slope is worked out from your function's own values for that row, and a root has one, except in the cases listed for slopes.
+
+So a scan is proved to report every cell that crosses, but **finding the root inside that cell is only tested.** The proofs would allow the cell to be left unfinished, for any reason, or its final bracket to have residuals that aren't your function's own.
 
 **For `solve_in_parallel` and `scan_in_parallel`,** all of that is proved of each part that a core solves. That the parts make up the right list of outcomes is proved for a function that can't fail, and is only tested for one that can.
 
@@ -229,12 +238,12 @@ If your function has no effects and a value doesn't depend on the rest of its bl
 **Only tested:**
 - A row, or a scan's cell, takes at most 400 steps. Nothing is proved of how quickly the method closes in, or of which root it finds.
 - A root between the guess and a wide stretch of NaNs is found. The laws allow `not_a_number` for any row that meets NaN twice.
-- A detour is clear of the NaN and its noise, and doesn't lead back to the same NaN, so the root beside a lone NaN is found.
+- The root beside a lone NaN is found, for three formulas from certain round guesses. It isn't always: later steps can land in the noise, or on the same NaN.
 - `steps` is the number of times that your function saw the row, and a block has from 1 to 256 points.
-- The second list, for a function that has effects, such as counting its calls.
+- The rules for a pointwise function also hold for one that has effects.
 - Your function's failure is passed on.
 - A scan's cells are as many and as even as you asked, and a grid point's NaN gets its detour.
-- In a scan, a bracket that closing has narrowed has your function's own residuals, and an unfinished finding's reason is true. The claims would allow any cell that isn't narrow already to be left unfinished.
+- `roots()` leaves out no finding that's a root.
 - A scanned row is the same alone and in any table, and one NaN doesn't make it `not_a_number` if there's another point to try.
 - Asking a scan for slopes changes no status, finding or nearest point, and adds at most two steps for each root.
 - A slope is right, and isn't lost, where its change in value or in x is too large for a float.
