@@ -1,5 +1,6 @@
 // Formulas that are smooth, but 0/0 at one point inside the range. Beside that point they give only
 // rounding noise, which mustn't become an answer.
+import random { Rng }
 import roots { Options, Outcome, Problem, ScanOptions, ScanOutcome, ScanProblem }
 
 fn annuity(x: F64, periods: Int) -> F64 { (1.0 - (1.0 + x).pow(F64(-periods))) / x }
@@ -95,5 +96,82 @@ test "a scan of every annuity gives its rate, with any number of cells" {
   settings = ScanOptions { cells: each(1..=100) }
   for row, found in scan_every_way(problems, x => annuity(x, 10), settings) {
     expect gives_only(found, rates[row])
+  }
+}
+
+// An annuity whose payments grow at a rate of their own. It's 0/0 at that rate.
+fn growing_annuity(x: F64, growth: F64) -> F64 {
+  (1.0 - ((1.0 + growth) / (1.0 + x)).pow(10.0)) / (x - growth)
+}
+
+// A range and a 0/0 inside it, in whole hundredths, which floats can only round.
+data Layout { low: Int, hole: Int, high: Int }
+
+fn hundredths(count: Int) -> F64 { F64(count) / 100.0 }
+
+fn any_layout(edit rng: Rng) -> Layout {
+  hole = if rng.chance(0.3) { 0 } else { rng.below(41) - 10 }
+  Layout { low: hole - 1 - rng.below(60), hole, high: hole + 1 + rng.below(60) }
+}
+
+fn Layout.at(self, x: F64) -> F64 { growing_annuity(x, hundredths(@hole)) }
+
+// Anywhere in the range, and often close to the 0/0.
+fn Layout.any_root(self, edit rng: Rng) -> F64 {
+  end = [@low, @high][rng.below(2)]
+  hundredths(@hole) + hundredths(end - @hole) * 0.99 * 0.01.pow(rng.float())
+}
+
+test "every round guess gives the true root, wherever the 0/0 is" (seed: Int) {
+  var rng = random.new(seed)
+  layout = any_layout(edit rng)
+  (low, high) = (hundredths(layout.low), hundredths(layout.high))
+
+  // A guess of 0 has a limit of its own, in README.md, unless it's the 0/0.
+  guesses = fractions(layout.low, layout.high, 100.0) + [hundredths(layout.hole)]
+  expected = List.filled_by(4 * guesses.size, _ => layout.any_root(edit rng))
+  problems = List.filled_by(expected.size, row => {
+    Problem { target: layout.at(expected[row]), guess: guesses[row / 4], low, high }
+  })
+
+  for row, found in solve_every_way(problems, x => layout.at(x)) {
+    expect found.root() is some(root) and root.is_near(expected[row], 1e-9)
+  }
+}
+
+test "so does a scan, wherever in a cell the 0/0 is" (seed: Int) {
+  var rng = random.new(seed)
+  layout = any_layout(edit rng)
+  (low, high) = (hundredths(layout.low), hundredths(layout.high))
+  expected = List.filled_by(20, _ => layout.any_root(edit rng))
+  problems = expected.map(root => ScanProblem { target: layout.at(root), low, high })
+  for cells in 1..=12 {
+    // A grid point is only kept out of the noise at a whole number.
+    is_on_grid = (layout.hole - layout.low) * cells % (layout.high - layout.low) == 0
+    if is_on_grid and layout.hole != 0 { continue }
+    outcomes = roots.scan(
+      problems,
+      (_, xs, edit values) => {
+        for i, x in xs { values[i] = layout.at(x) }
+      },
+      ScanOptions { cells },
+    )
+
+    for row, found in outcomes {
+      expect found.status is :complete and found.findings.size == 1
+      expect found.roots()[0].is_near(expected[row], 1e-9)
+    }
+  }
+}
+
+test "a stride doesn't land in the noise either" {
+  // Three strides of round sizes would go from 0.4 to within rounding of 0.05.
+  rates = fractions(-100, 200, 1e3).filter(rate => rate != 0.05)
+  problems = rates.map(rate => {
+    Problem { target: growing_annuity(rate, 0.05), guess: 0.4, low: -0.5, high: 0.5 }
+  })
+
+  for row, found in solve_every_way(problems, x => growing_annuity(x, 0.05)) {
+    expect is_about(found.root(), rates[row])
   }
 }
