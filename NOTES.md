@@ -34,6 +34,7 @@ Rules 1 to 4, 6 and 7 hold for a scan too.
 - From a guess, an endless range is searched as far as the largest finite float.
 - -0 is outside a range that starts at 0, and 0 is outside one that ends at -0. Such a guess isn't refused, but is taken as the range's own zero.
 - Where a range has both zeros at an end, a guess of either one stands for that end, so a change of sign only between the two needn't be seen.
+- A first stride is an eighth of the guess, or of the range if that's less, times 1 + 0.01/pi. A halving goes half of the way up its bracket, times the same.
 - A guess of 0 has no scale, so its first stride is 1/8, or an eighth of the range if that's less.
 - A row that succeeds, or runs out of places to look, on its last allowed step isn't `out_of_steps`.
 - A tolerance or a reach that's negative or not finite, or a `max_steps` under 1, is the caller's bug, and panics. So is a number of cells outside 1 to 1,000,000, or a residual limit that's negative or NaN. An infinite limit is the same as none.

@@ -174,7 +174,7 @@ Only a root has a slope, and it's always finite. A root has none, and is still a
 - either value isn't finite, or the slope is too large for a float. Only this case still costs the two steps.
 
 ## Method and speed
-Widening starts with a stride of an eighth of the guess (or of the range, if that's less) and doubles it, favoring the side that's nearer the target. Closing uses Chandrupatla's method, which chooses between inverse quadratic interpolation and halving. Both hurry when a problem has taken many steps, so that a root of any size is reached.
+Widening starts with a stride of a little over an eighth of the guess (or of the range, if that's less) and doubles it, favoring the side that's nearer the target. Closing uses Chandrupatla's method, which chooses between inverse quadratic interpolation and halving, here a little off center. Both hurry when a problem has taken many steps, so that a root of any size is reached.
 
 A problem passes through up to three stages, each with its own lanes: one for simple widening, one for searches that are long or have met a NaN, and one for closing. A lane is refilled as soon as its problem stops, so your function gets full blocks until the table runs out.
 

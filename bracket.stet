@@ -142,6 +142,17 @@ internal inline fn greater(a: F64, b: F64) -> F64 {
 // Halves the distance. Each end is halved first, since their sum could overflow.
 pub inline fn middle(a: F64, b: F64) -> F64 { a * 0.5 + b * 0.5 }
 
+// Formulas are often 0/0 at a round number, and a round fraction of the way between two others can
+// miss that by only a rounding. The function then gives noise, with no NaN to warn of it. So
+// strides and halvings are longer by this factor, which isn't round.
+internal const skew = 1.0 + 0.01 / pi
+
+// A little above the middle.
+internal inline fn skewed_middle(low: F64, high: F64) -> F64 {
+  share = 0.5 * skew
+  low * (1.0 - share) + high * share
+}
+
 // Halves the number of floats in between. That ends any search in 64 steps, where `middle` can take
 // over 2,000 to reach a root near zero.
 pub inline fn middle_by_rank(low: F64, high: F64) -> F64 {

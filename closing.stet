@@ -4,7 +4,7 @@ part proofs/closing
 
 import ./bracket {
   Bracket, Point, Tolerance, are_close, greater, is_between, kept_inside, lesser, may_be_narrow,
-  middle, middle_by_rank, signed_by,
+  middle_by_rank, signed_by, skewed_middle,
 }
 import ./blocks { are_in_range, call }
 import ./lane_list { Flags, LaneList, flag }
@@ -364,7 +364,7 @@ pub inline fn next_x(bracket: Bracket, dropped: Point, tolerance: Tolerance) -> 
   raised = if estimate < floor { floor } else { estimate }
   cleared = if raised > ceiling { ceiling } else { raised }
   x = if is_detour(dropped) { dropped.x } else { cleared }
-  if is_between(x, low, high) { x } else { kept_inside(middle(low, high), low, high) }
+  if is_between(x, low, high) { x } else { kept_inside(skewed_middle(low, high), low, high) }
 }
 
 // Half of the tolerance, and at least enough to reach the next float.

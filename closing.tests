@@ -14,9 +14,13 @@ test "interpolation is exact where x is a quadratic in the residual" {
   expect x_after_cut(before, point(7.25, scale), Tolerance {}).is_near(5.0, 1e-14)
 }
 
-test "it halves where interpolation isn't safe" {
+// Where a bracket from 0 to 4 is halved.
+const about_two = 2.006366197723676
+
+test "it halves where interpolation isn't safe, a little above the middle" {
   before = Bracket { low: point(0.0, -1.0), high: point(8.0, each(1.0, F64.infinity())) }
-  expect x_after_cut(before, point(4.0, each(0.999, 1.0, 5.0, F64.infinity())), Tolerance {}) == 2.0
+  expect x_after_cut(before, point(4.0, each(0.999, 1.0, 5.0, F64.infinity())), Tolerance {})
+    == about_two
 }
 
 test "an estimate beside an end is moved past the root" {
@@ -99,21 +103,26 @@ test "a jump is trapped between neighboring floats, wherever it is" {
 }
 
 test "a stretch of NaNs inside the bracket stops only the problem that met it" {
-  outcomes = close([2.5, 0.75], 0.0, 4.0, x => if 2.2 < x < 2.8 { F64.nan() } else { x })
+  options = Options { tolerance: Tolerance { relative: 0.0 } }
+  outcomes = close([2.5, 0.75], 0.0, 4.0, x => if 2.2 < x < 2.8 { F64.nan() } else { x }, options)
   expect outcomes[0].status == :not_a_number
-  expect outcomes[0].bracket == Bracket { low: point(2.0, -0.5), high: point(4.0, 1.5) }
+  expect outcomes[0].bracket
+    == Bracket { low: point(about_two, about_two - 2.5), high: point(4.0, 1.5) }
   expect outcomes[1].root() == 0.75
 }
 
 test "one NaN inside the bracket is stepped around, but not two" {
-  outcomes = close([1.5, 3.5], 0.0, 4.0, x => if x == 2.0 or x == 3.5 { F64.nan() } else { x })
+  outcomes =
+    close([1.5, 3.5], 0.0, 4.0, x => if x == about_two or x == 3.5 { F64.nan() } else { x })
   expect outcomes[0].root() == 1.5
   expect outcomes[1].status == :not_a_number
 }
 
 test "a NaN with no step or no float to spare leaves the bracket as it was" {
   (gap, status) = each((1.0, Status.out_of_steps), (5e-324, Status.not_a_number))
-  outcome = close([0.0], -gap, gap, x => x / x.abs(), Options { max_steps: 3 })[0]
+  options = Options { max_steps: 3 }
+  outcome =
+    close([0.0], -gap, gap, x => if x.abs() < gap { F64.nan() } else { x / gap }, options)[0]
   expect outcome.status == status and outcome.steps == 3
   expect outcome.bracket == Bracket { low: point(-gap, -1.0), high: point(gap, 1.0) }
 }
@@ -121,7 +130,8 @@ test "a NaN with no step or no float to spare leaves the bracket as it was" {
 test "the limit on steps counts those that were taken earlier" {
   outcome = close([2.0], 0.0, 4.0, x => x * x, Options { max_steps: 3 })[0]
   expect outcome.status == :out_of_steps and outcome.steps == 3
-  expect outcome.bracket == Bracket { low: point(0.0, -2.0), high: point(2.0, 2.0) }
+  expect outcome.bracket
+    == Bracket { low: point(0.0, -2.0), high: point(about_two, about_two * about_two - 2.0) }
 }
 
 test "a problem that arrives narrow or out of steps is never evaluated" {

@@ -1,7 +1,7 @@
 // The rules for widening one guess until the function crosses its target.
 //
 // A search has two sides, which move away from the guess in growing strides. One moves at a time.
-import ./bracket { Point, beside, greater, is_between, lesser, middle, middle_by_rank }
+import ./bracket { Point, beside, greater, is_between, lesser, middle, middle_by_rank, skew }
 import ./outcome { Status }
 import ./problem { Problem }
 
@@ -43,11 +43,16 @@ pub inline fn growth(round: Int) -> F64 {
   F64.from_bits(u64(1023 + exponent) << 52)
 }
 
-// An eighth of the guess, or of the range if that's less. A guess of 0 has no scale, so it counts
-// as 1.
+// A little over an eighth of the guess, or of the range if that's less. A guess of 0 has no scale,
+// so it takes just an eighth of 1, or of the range.
 pub inline fn first_stride(problem: Problem) -> F64 {
-  scale = if problem.guess == 0.0 { 1.0 } else { problem.guess.abs() }
-  stride = 0.125 * lesser(scale, problem.high - problem.low)
+  (share, scale) = if problem.guess == 0.0 {
+    (0.125, 1.0)
+  } else {
+    (0.125 * skew, problem.guess.abs())
+  }
+
+  stride = share * lesser(scale, problem.high - problem.low)
 
   // It has to be enough to reach another float.
   greater(stride, greater(F64.epsilon() * problem.guess.abs(), F64.smallest_normal()))

@@ -14,25 +14,26 @@ fn main() -> u8 {
     Problem { target, guess: if row % 101 == 0 { -1.0 } else { 1.0 }, low: 0.0 }
   })
 
+  holes = early_points()
   var strays = 0
   outcomes = roots.solve(problems, (rows, xs, edit values) => {
     for i, x in xs {
       if not (x.is_finite() and x >= 0.0) { strays += 1 }
-      values[i] = gains[rows[i]] * square(rows[i], x)
+      values[i] = gains[rows[i]] * square(holes, rows[i], x)
     }
   })
 
   in_parallel = roots.solve_in_parallel(problems, (rows, xs, edit values) => {
-    for i, x in xs { values[i] = gains[rows[i]] * square(rows[i], x) }
+    for i, x in xs { values[i] = gains[rows[i]] * square(holes, rows[i], x) }
   })
 
   options = Options { slope_reach: Reach { relative: 1e-6 } }
   sloped = roots.solve(problems, (rows, xs, edit values) => {
-    for i, x in xs { values[i] = gains[rows[i]] * square(rows[i], x) }
+    for i, x in xs { values[i] = gains[rows[i]] * square(holes, rows[i], x) }
   }, options)
 
   sloped_in_parallel = roots.solve_in_parallel(problems, (rows, xs, edit values) => {
-    for i, x in xs { values[i] = gains[rows[i]] * square(rows[i], x) }
+    for i, x in xs { values[i] = gains[rows[i]] * square(holes, rows[i], x) }
   }, options)
 
   var wrong = 0
@@ -51,9 +52,21 @@ fn main() -> u8 {
   if wrong == 0 and strays == 0 { 0 } else { 1 }
 }
 
-// For three rows in ten, it's NaN at the guess, after the first stride, or at a first halving.
-fn square(row: Size, x: F64) -> F64 {
-  if x == [1.0, 1.125, 0.0625].get(row % 10) { F64.nan() } else { x * x }
+// The guess, the point after the first stride, and the first halving on the way to a small root.
+fn early_points() -> List<F64> {
+  var tried = List<F64>()
+  _ = roots.solve([Problem { target: 1e-6, guess: 1.0, low: 0.0 }], (_, xs, edit values) => {
+    tried.extend(xs)
+    values[0] = xs[0] * xs[0]
+  })
+
+  at_end = tried.find(0.0) else panic("the strides should reach the end of the range")
+  [tried[0], tried[1], tried[at_end + 1]]
+}
+
+// For three rows in ten, it's NaN at one of those.
+fn square(holes: [F64], row: Size, x: F64) -> F64 {
+  if x == holes.get(row % 10) { F64.nan() } else { x * x }
 }
 
 fn is_right(outcome: Outcome, problem: Problem, gain: F64) -> Bool {

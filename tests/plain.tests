@@ -3,6 +3,8 @@
 import math { pi }
 import roots { Bracket, Options, Point, Problem, Reach, Status }
 
+const a_bit_more = 1.0 + 0.01 / pi
+
 pub data Run {
   status: Status,
   bracket: Bracket?,
@@ -135,7 +137,13 @@ fn Run.widen(edit self, problem: Problem, residual: fn(F64) -> F64, options: Opt
   if start.ordered_bits() < problem.low.ordered_bits() { start = problem.low }
   if start.ordered_bits() > problem.high.ordered_bits() { start = problem.high }
   (low, high) = (max(problem.low, F64.min_value()), min(problem.high, F64.max_value()))
-  var stride = min(if start == 0.0 { 1.0 } else { start.abs() }, problem.high - problem.low) / 8.0
+  width = problem.high - problem.low
+  var stride = if start == 0.0 {
+    min(1.0, width) / 8.0
+  } else {
+    min(start.abs(), width) * (a_bit_more / 8.0)
+  }
+
   stride = max(stride, max(start.abs() * F64.epsilon(), F64.smallest_normal()))
   guess =
     @probe_or(start, instead_of(start, start, -stride, low, high), residual, options) else return
@@ -202,7 +210,8 @@ fn Run.close(
     }
 
     if @probes.size == options.max_steps { return }
-    var x = halfway(a.x, b.x)
+    var x = low.x * (1.0 - a_bit_more / 2.0) + high.x * (a_bit_more / 2.0)
+    if not (low.x < x < high.x) { x = low.x.nextafter(high.x) }
     if round >= 16 and round % 2 == 0 {
       x = median(a.x, b.x)
     } else if inverse_quadratic(a, b, c) is some(estimate) {
