@@ -175,3 +175,38 @@ test "a stride doesn't land in the noise either" {
     expect is_about(found.root(), rates[row])
   }
 }
+
+fn decay(x: F64, time: F64) -> F64 { (1.0 - (-x * time).exp()) / x }
+
+test "a small root isn't lost to the noise at 0" {
+  asked = Problem { target: 50000.0, guess: 1.0, low: -1.0, high: 1.0 }
+  expect is_about(solve_every_way([asked], x => decay(x, 86400.0))[0].root(), 1.40692695e-5)
+
+  year = ScanProblem { target: 5e6, low: -1.0, high: 1.0 }
+  settings = each(ScanOptions {}, ScanOptions { residual_limit: 1e-3 })
+  expect gives_only(scan_every_way([year], x => decay(x, 3.15e7), settings)[0], 1.99628415e-7)
+}
+
+test "every decay gives its rate, in a scan and from any guess" {
+  time = each(3600.0, 86400.0, 3.15e7)
+  rates = fractions(1, 50, 10.0).map(k => k / time)
+  ranges = rates.map(rate => ScanProblem { target: decay(rate, time), low: -1.0, high: 1.0 })
+  for row, found in scan_every_way(ranges, x => decay(x, time)) {
+    expect gives_only(found, rates[row])
+  }
+
+  guess = each(0.0, 0.001, 0.01, 0.1, 0.5, 1.0)
+  problems = ranges.map(range => Problem { target: range.target, guess, low: -1.0, high: 1.0 })
+  for row, found in solve_every_way(problems, x => decay(x, time)) {
+    expect is_about(found.root(), rates[row])
+  }
+}
+
+test "a true root at 0, or however near it, is still found" {
+  asked = Problem { guess: 0.4, low: -0.5, high: 0.5 }
+  found = solve_every_way([asked, Problem { ..asked, target: 3e-20 }], x => 3.0 * x)
+  expect found[0].status == :exact and found[0].root() == 0.0 and is_about(found[1].root(), 1e-20)
+
+  tiny = solve_every_way([Problem { target: -600.0, guess: 1.0, low: 0.0 }], x => x.ln())[0]
+  expect is_about(tiny.root(), 2.65039655e-261)
+}
