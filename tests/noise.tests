@@ -210,3 +210,44 @@ test "a true root at 0, or however near it, is still found" {
   tiny = solve_every_way([Problem { target: -600.0, guess: 1.0, low: 0.0 }], x => x.ln())[0]
   expect is_about(tiny.root(), 2.65039655e-261)
 }
+
+// It's 0/0 twice over, so its noise reaches much farther than a decay's: to a u of about 1e-7.
+fn drag(u: F64) -> F64 { (u - 1.0 + (-u).exp()) / (u * u) }
+
+// A search that strides past this one's wall of NaN has to creep back to its root.
+fn walled_decay(u: F64) -> F64 {
+  if u > 355.0 { F64.nan() } else { decay(u, 1.0) }
+}
+
+// The range is from 10 to 1e92 times as wide as the roots, which are about one `unit` from 0.
+fn expect_small_roots(curve: pure fn(F64) -> F64, can_scan: Bool, seed: Int) {
+  var rng = random.new(seed)
+  power = rng.below(90) - 45
+  (unit, end) = (10.0.powi(power), 10.0.powi(power + 1 + rng.below(47 - power)))
+  expected = List.filled_by(50, _ => (0.1 + 3.0 * rng.float()) * [unit, -unit][rng.below(2)])
+  targets = expected.map(root => curve(root / unit))
+
+  problems = targets.map(target => {
+    Problem { target, guess: -end * (0.01 + 0.99 * rng.float()), low: -end, high: end }
+  })
+
+  for row, found in solve_every_way(problems, x => curve(x / unit)) {
+    expect is_about(found.root(), expected[row])
+  }
+
+  if not can_scan { return }
+  ranges = targets.map(target => ScanProblem { target, low: -end, high: end })
+  settings = ScanOptions { cells: 20 + rng.below(20) }
+  for row, found in scan_every_way(ranges, x => curve(x / unit), settings) {
+    expect gives_only(found, expected[row])
+  }
+}
+
+test "a root is found in any units, however much wider its range is" (seed: Int) {
+  expect_small_roots(u => decay(u, 1.0), can_scan: true, seed)
+  expect_small_roots(drag, can_scan: true, seed)
+}
+
+test "so is one that's short of a wall of NaN" (seed: Int) {
+  expect_small_roots(walled_decay, can_scan: false, seed)
+}
