@@ -153,9 +153,36 @@ internal inline fn skewed_middle(low: F64, high: F64) -> F64 {
   low * (1.0 - share) + high * share
 }
 
+// Where a search that has gone on for long goes next. That's the middle by rank, but most floats
+// are tiny, and it could leap past a small root into the noise beside a 0/0 at 0. So it comes down
+// from the larger end by a limited factor. To cross all the floats like that would take too many
+// steps, so it's only done for sizes that a real quantity may have.
+pub inline fn hurried_middle(low: F64, high: F64) -> F64 {
+  spec size = max(low.abs(), high.abs())
+
+  claim if any x: F64 { low < x < high } { low < result < high }
+  claim if low < high and size >= 1e-50 and (any x: F64 { low < x < high }) {
+    result.abs() >= min(size, 1e50) * 1e-4
+  }
+
+  far = if -low > high { low } else { high }
+  least = if far.abs() < least_real_size {
+    0.0
+  } else {
+    lesser(far.abs(), most_real_size) * least_share
+  }
+
+  x = middle_by_rank(low, high)
+  if x.abs() < least { signed_by(least, far) } else { x }
+}
+
+const least_real_size = 1e-50
+const most_real_size = 1e50
+const least_share = 1e-4
+
 // Halves the number of floats in between. That ends any search in 64 steps, where `middle` can take
 // over 2,000 to reach a root near zero.
-pub inline fn middle_by_rank(low: F64, high: F64) -> F64 {
+inline fn middle_by_rank(low: F64, high: F64) -> F64 {
   claim if any x: F64 { low < x < high } { low < result < high }
 
   // The two zeros have different ranks, so this can be equal to an end.

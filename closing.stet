@@ -3,8 +3,8 @@
 part proofs/closing
 
 import ./bracket {
-  Bracket, Point, Tolerance, are_close, greater, is_between, kept_inside, lesser, may_be_narrow,
-  middle_by_rank, signed_by, skewed_middle,
+  Bracket, Point, Tolerance, are_close, greater, hurried_middle, is_between, kept_inside, lesser,
+  may_be_narrow, signed_by, skewed_middle,
 }
 import ./blocks { are_in_range, call }
 import ./lane_list { Flags, LaneList, flag }
@@ -15,8 +15,8 @@ import ./outcome { Outcome }
 import ./problem { Options }
 import ./seats { Seats }
 
-// After a problem has had this many rounds here, every other one halves by rank. That ends it
-// within 128 more.
+// After a problem has had this many rounds here, every other one hurries. That ends it within 240
+// more, since at most 53 of those try 0 or come down toward it, and 64 halve by rank.
 pub const patient_rounds = 16
 
 // The problems whose roots are trapped.
@@ -30,7 +30,7 @@ pub type Closing {
   // After a NaN that was let off, it's the detour instead, whose residual is NaN as it isn't known.
   dropped: Points<capacity> = Points {},
 
-  // The round in which each problem is next to halve by rank.
+  // The round in which each problem is next to hurry.
   hurry_at: [Int; capacity] = [0; capacity],
 
   // Whether each problem has been let off a NaN, which happens only once.
@@ -169,7 +169,7 @@ simd fn Closing.choose(edit self, options: Options) {
   while hurried.pop() is some(lane) {
     invariant every other in 0..@lanes.count {
       if hurries[other] != 0 and not hurried.has(other) {
-        identical(@lanes.xs[other], middle_by_rank(@bracket(other).low.x, @bracket(other).high.x))
+        identical(@lanes.xs[other], hurried_x(@bracket(other), @was_let_off[other]))
           and @wait(other) == 2
       } else {
         identical(@lanes.xs[other], unhurried.lanes.xs[other])
@@ -178,8 +178,7 @@ simd fn Closing.choose(edit self, options: Options) {
       }
     }
 
-    bracket = @bracket(lane)
-    @lanes.xs[lane] = middle_by_rank(bracket.low.x, bracket.high.x)
+    @lanes.xs[lane] = hurried_x(@bracket(lane), @was_let_off[lane])
     @hurry_at[lane] += 2
   }
 }
@@ -365,6 +364,17 @@ pub inline fn next_x(bracket: Bracket, dropped: Point, tolerance: Tolerance) -> 
   cleared = if raised > ceiling { ceiling } else { raised }
   x = if is_detour(dropped) { dropped.x } else { cleared }
   if is_between(x, low, high) { x } else { kept_inside(skewed_middle(low, high), low, high) }
+}
+
+// Where to evaluate in a round that hurries. A root at 0 is common, and it's a long way down to it,
+// so 0 is tried first, as long as a NaN there would be let off.
+pub inline fn hurried_x(bracket: Bracket, was_let_off: Bool) -> F64 {
+  claim if any x: F64 { bracket.low.x < x < bracket.high.x } {
+    bracket.low.x < result < bracket.high.x
+  }
+
+  (low, high) = (bracket.low.x, bracket.high.x)
+  if low < 0.0 < high and not was_let_off { 0.0 } else { hurried_middle(low, high) }
 }
 
 // Half of the tolerance, and at least enough to reach the next float.

@@ -38,7 +38,7 @@ test "the next point is inside a bracket that isn't narrow" (
   after = before.cut_at(newest)
   if after.low.x <= after.high.x and not after.is_narrow(tolerance) {
     expect after.low.x < x_after_cut(before, newest, tolerance) < after.high.x
-    expect after.low.x < middle_by_rank(after.low.x, after.high.x) < after.high.x
+    expect after.low.x < hurried_x(after, each(false, true)) < after.high.x
   }
 }
 

@@ -1,7 +1,7 @@
 // What happens to one problem, with no lanes, stages or other rows. It's only for proofs.
 //
 // The stages are proved to follow this for every row, so whatever is proved of it holds for them.
-import ./bracket { Bracket, Point, are_close, middle_by_rank }
+import ./bracket { Bracket, Point, are_close }
 import ./closing
 import ./outcome { Outcome, Status }
 import ./problem { Options, Problem }
@@ -128,7 +128,7 @@ pub spec fn Move.x(self, asked: Problem, options: Options) -> F64 {
   match self {
     :guess | :stop(_, _) => asked.first_x()
     :widen(_, x) => x
-    :close(ends, _, 0, _) => middle_by_rank(ends.low.x, ends.high.x)
+    :close(ends, _, 0, was_let_off) => closing.hurried_x(ends, was_let_off)
     :close(ends, dropped, _, _) => closing.next_x(ends, dropped, options.tolerance)
   }
 }

@@ -156,6 +156,22 @@ test "the longest searches end within 400 steps" {
   expect sloped.slope is not none and sloped.steps <= 400
 }
 
+test "so does the longest way down to a root near 0, after a NaN has been let off" {
+  (guess, cliff) = (each(1e60, -1e308), each(0.0, 1e-300, -1e-55))
+  found = solve_one(
+    Problem { guess },
+    x => if x == guess { F64.nan() } else if x > cliff { 1.0 } else { -1.0 },
+    Options { tolerance: Tolerance { relative: 0.0 } },
+  )
+
+  expect found.status == :converged and found.bracket?.low.x == cliff and found.steps <= 400
+}
+
+test "a root at 0 is tried as soon as closing hurries" {
+  found = solve_one(Problem { guess: each(0.4, -3.0, 1e30) }, x => x.cbrt())
+  expect found.status == :exact and found.root() == 0.0 and found.steps < 25
+}
+
 // No proof covers the panic that ends each stage's loop of rounds.
 test "every limit on steps is met exactly, with each stage's lanes full" {
   max_steps = each(1..=70)

@@ -1,7 +1,7 @@
 // The rules for widening one guess until the function crosses its target.
 //
 // A search has two sides, which move away from the guess in growing strides. One moves at a time.
-import ./bracket { Point, beside, greater, is_between, lesser, middle, middle_by_rank, skew }
+import ./bracket { Point, beside, greater, hurried_middle, is_between, lesser, middle, skew }
 import ./outcome { Status }
 import ./problem { Problem }
 
@@ -192,7 +192,7 @@ pub inline fn Side.hurried_x(self) -> F64 {
   }
 
   (low, high) = (lesser(@edge.x, @limit), greater(@edge.x, @limit))
-  x = middle_by_rank(low, high)
+  x = hurried_middle(low, high)
   if is_between(x, low, high) { x } else { @limit }
 }
 

@@ -170,7 +170,7 @@ fn Run.widen(edit self, problem: Problem, residual: fn(F64) -> F64, options: Opt
     round = @probes.size - 1
     var x = stride_to(way.edge.x, way.stride, way.limit)
     if way.met_nan {
-      x = if round < 32 { halfway(way.edge.x, way.limit) } else { median(way.edge.x, way.limit) }
+      x = if round < 32 { halfway(way.edge.x, way.limit) } else { hurried(way.edge.x, way.limit) }
     }
 
     way.stride *= 1.0.ldexp(max(1, round - 30))
@@ -213,7 +213,7 @@ fn Run.close(
     var x = low.x * (1.0 - a_bit_more / 2.0) + high.x * (a_bit_more / 2.0)
     if not (low.x < x < high.x) { x = low.x.nextafter(high.x) }
     if round >= 16 and round % 2 == 0 {
-      x = median(a.x, b.x)
+      x = if low.x < 0.0 < high.x and @nans == 0 { 0.0 } else { hurried(a.x, b.x) }
     } else if inverse_quadratic(a, b, c) is some(estimate) {
       cleared = min(max(estimate, low.x + gap(low.x, options)), high.x - gap(high.x, options))
       if low.x < cleared < high.x { x = cleared }
@@ -256,6 +256,13 @@ fn gap(x: F64, options: Options) -> F64 {
 }
 
 fn halfway(a: F64, b: F64) -> F64 { a / 2.0 + b / 2.0 }
+
+// The median, unless that's over 10,000 times nearer to 0 than the larger of a and b.
+fn hurried(a: F64, b: F64) -> F64 {
+  larger = if a.abs() == b.abs() { a.abs() } else if a.abs() > b.abs() { a } else { b }
+  nearest = larger.clamp(-1e50, 1e50) * 1e-4
+  if larger.abs() >= 1e-50 and median(a, b).abs() < nearest.abs() { nearest } else { median(a, b) }
+}
 
 // The float that has as many others between it and a as between it and b.
 fn median(a: F64, b: F64) -> F64 {
