@@ -10,6 +10,11 @@ test "a round range is cut at round numbers" {
   expect cut(0.1, 0.7, 1, each(Spacing.all)) == [0.1, 0.7]
 }
 
+test "a point isn't a rounding away from a whole number" {
+  expect cut(0.1, 1000.0, 4, :ratios) == [0.1, 1.0, 10.0, 100.0, 1000.0]
+  expect cut(0.1, 1.9, 2) == [0.1, 1.0, 1.9]
+}
+
 test "a point that should be 0 is" {
   (below, above) = (each(1..=12), each(1..=12))
   expect cut(F64(-below) / 10.0, F64(above) / 10.0, below + above)[below] == 0.0

@@ -251,3 +251,18 @@ test "a root is found in any units, however much wider its range is" (seed: Int)
 test "so is one that's short of a wall of NaN" (seed: Int) {
   expect_small_roots(walled_decay, can_scan: false, seed)
 }
+
+test "a grid point by ratios doesn't add false roots at a 0/0" {
+  asked = ScanProblem { target: 9.0, low: 1.0, high: 100.0 }
+  settings = ScanOptions { spacing: :ratios }
+  log_mean = scan_every_way([asked], x => (x - 10.0) / (x / 10.0).ln(), settings)[0]
+  expect gives_only(log_mean, 8.0689983286)
+
+  found = scan_every_way(
+    [ScanProblem { target: 0.4, low: 0.1, high: 10.0 }],
+    x => (x - 1.0 - x.ln()) / (x - 1.0).powi(2),
+    ScanOptions { ..settings, residual_limit: 1e-6 },
+  )
+
+  expect gives_only(found[0], 1.3853279422)
+}
