@@ -1,3 +1,4 @@
+import random
 import ./problem { CellCount, Spacing }
 
 fn cut(low: F64, high: F64, cells: CellCount, spacing: Spacing = :even) -> List<F64> {
@@ -18,6 +19,36 @@ test "a point isn't a rounding away from a whole number" {
 test "a point that should be 0 is" {
   (below, above) = (each(1..=12), each(1..=12))
   expect cut(F64(-below) / 10.0, F64(above) / 10.0, below + above)[below] == 0.0
+}
+
+// The whole number is a grid point on paper, and the ends are written with a few decimal places.
+test "so is an even point that should be any whole number" (seed: Int) {
+  var rng = random.new(seed)
+  for _ in 0..100 {
+    (whole, per_unit) = (rng.below(2001) - 1000, 10.pow(rng.below(4)))
+    (below, above, width) = (1 + rng.below(50), 1 + rng.below(50), 1 + rng.below(999))
+    (low, high) = (whole * per_unit - below * width, whole * per_unit + above * width)
+    xs = cut(F64(low) / F64(per_unit), F64(high) / F64(per_unit), below + above)
+    expect xs.size == below + above + 1 and xs[below].bits() == F64(whole).bits()
+  }
+}
+
+test "and one by ratios" (seed: Int) {
+  var rng = random.new(seed)
+  for _ in 0..100 {
+    (whole, most) = (1 + rng.below(1000), [3, 20, 300][rng.below(3)])
+    (below, above, per_decade) = (1 + rng.below(most), 1 + rng.below(most), 1 + rng.below(5))
+    (low, high) = (F64.from_decimal(whole, -below), F64.from_decimal(whole, above))
+    xs = cut(low, high, (below + above) * per_decade, :ratios)
+    expect xs.size == (below + above) * per_decade + 1 and xs[below * per_decade] == F64(whole)
+  }
+}
+
+test "a point that's more than a rounding from a whole number stays there" {
+  (whole, miss) = (each(1.0, 45.0), each(1e-13, -1e-13))
+  center = whole * (1.0 + miss)
+  expect cut(center * 0.5, center * 1.5, 2)[1].is_near(center, 1e-15 * whole)
+  expect cut(center * 0.1, center * 10.0, 2, :ratios)[1].is_near(center, 1e-15 * whole)
 }
 
 test "points that coincide count once" {
