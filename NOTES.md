@@ -41,7 +41,7 @@ Rules 1 to 4, 6 and 7 hold for a scan too.
 - A row that succeeds, or runs out of places to look, on its last allowed step isn't `out_of_steps`.
 - A tolerance or a reach that's negative or not finite, or a `max_steps` under 1, is the caller's bug, and panics. So is a number of cells outside 1 to 1,000,000, or a residual limit that's negative or NaN. An infinite limit is the same as none.
 - A scan refuses a bad target before a bad range.
-- A grid point inside the range that's within rounding of 0 is exactly 0, so that a 0/0 there gives NaN and not noise. The two zeros are one grid point.
+- A grid point is within rounding of a whole number if it's within 4 epsilons of the range's larger end, or by ratios, a few epsilons of its own size and 2 more for each doubling from the low end. It has to be within about half a cell too, so a range of a few floats keeps its points. Where several whole numbers are that near, 0 comes first, and then the nearest. The two zeros are one grid point.
 - A grid point's detour is upward, or downward if there's no float before the next point or no next point. In a very narrow cell, it goes to the next float. One that gives a number stands for the point in every way: it can be a root, a cell's end or the nearest point.
 - A cell's ends don't count toward its `max_steps`, and a cell that's narrow already takes no step.
 - A root at a grid point is neither rising nor falling if a neighbor is missing, a gap or a root.

@@ -129,7 +129,7 @@ It only sees the signs at its grid points, so `complete` doesn't mean that there
 - A root that only touches the target is found only if it's exactly at a grid point. `nearest` can show a near miss.
 - The cells beside a gap aren't searched, and nor are those beside a grid point that's a root. A root between an end of the range and that end's detour is missed too.
 - With no `residual_limit`, a pole or a jump is a root. With one that's too tight for your tolerance, or for your formula's slope and rounding, a true root is a break.
-- A grid point that's within rounding of a 0/0, and not on it, gets noise and no detour, which can give false findings. One that's within rounding of 0 is taken as exactly 0, to avoid that. With very small cells, a detour may not clear the noise either.
+- A grid point that's within rounding of a 0/0, and not on it, gets noise and no detour, which can give false findings. So one inside the range that's within rounding of a whole number is exactly that number, with either spacing. That doesn't help with a 0/0 at 0.3, say. With very small cells, a detour may not clear the noise either.
 - A stretch of NaNs inside a cell that doesn't cross is never seen.
 
 ## The slope at each root

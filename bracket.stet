@@ -128,6 +128,13 @@ internal fn beside(x: F64, far: F64) -> F64? {
   if x < far { near } else { -near }
 }
 
+// The nearest whole number, if x is within the margin of it. A formula that's 0/0 there then gives
+// NaN, and not noise. Adding 0 turns -0 into 0.
+internal inline fn made_whole(x: F64, margin: F64) -> F64 {
+  whole = x.round_half_even() + 0.0
+  if (x - whole).abs() <= margin { whole } else { x }
+}
+
 pub inline fn is_between(x: F64, low: F64, high: F64) -> Bool { (low < x) & (x < high) }
 
 // These are one instruction each, where min and max take several to handle NaNs and signed zeros.

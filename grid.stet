@@ -1,5 +1,5 @@
 // Where a scan evaluates the function before it closes in on anything.
-import ./bracket { beside, lesser }
+import ./bracket { beside, lesser, made_whole }
 import ./problem { ScanOptions, ScanProblem, Spacing }
 import ./search { allows }
 
@@ -67,12 +67,14 @@ simd fn space_evenly(low: F64, high: F64, edit xs: [F64]) {
   unit = if reach > 1e300 { F64(1 << 22) } else { 1.0 }
   (start, width, cells) = (low / unit, high / unit - low / unit, F64(xs.size - 1))
 
-  // A formula that's 0/0 at 0 gives noise within rounding of it, where a NaN would get a detour.
-  rounding = 2.0 * F64.epsilon() * reach
+  // Cells can be narrower than the rounding, and then only the nearest point is made whole.
+  rounding = lesser(4.0 * F64.epsilon() * reach, 0.5 * width / cells * unit)
   for i, edit x in xs {
     // Dividing last gives round numbers, such as 0.3 and not 3 * 0.1.
     place = (start + width * F64(i) / cells) * unit
-    x = if place.abs() < rounding { 0.0 } else { place }
+
+    // In a huge range, many whole numbers are within rounding, and 0 is the likeliest 0/0.
+    x = if place.abs() < rounding { 0.0 } else { made_whole(place, rounding) }
   }
 }
 
@@ -87,5 +89,15 @@ simd fn space_by_ratios(low: F64, high: F64, edit xs: [F64]) {
   }
 
   cells = F64(xs.size - 1)
-  for i, edit x in xs { x = (start + width * F64(i) / cells).exp2() * unit }
+
+  // As a share of a point's size, this is just under half of a cell, if that's narrow.
+  half_cell = width / cells / 3.0
+  for i, edit x in xs {
+    climb = width * F64(i) / cells
+    place = (start + climb).exp2() * unit
+
+    // A power's rounding grows with its exponent.
+    rounding = F64.epsilon() * (4.0 + 2.0 * (start.abs() + climb))
+    x = made_whole(place, lesser(rounding, half_cell) * place)
+  }
 }

@@ -61,6 +61,14 @@ pub fn slope_plainly(
   if slope.abs() <= F64.max_value() { slope } else { none }
 }
 
+// The nearest whole number if it's within the margin, and otherwise x. A tie goes to the even one.
+pub fn whole_within(x: F64, margin: F64) -> F64 {
+  (down, up) = (x.floor(), x.ceil())
+  is_up = up - x < x - down or (up - x == x - down and up.floor_mod(2.0) == 0.0)
+  whole = if is_up { up } else { down }
+  if not ((whole - x).abs() <= margin) { x } else if whole == 0.0 { 0.0 } else { whole }
+}
+
 // Closes in on a scan's cell, whose ends have been evaluated already.
 pub fn close_plainly(low: Point, high: Point, residual: fn(F64) -> F64, options: Options) -> Run {
   var run = Run { status: :out_of_steps, bracket: none, probes: [] }

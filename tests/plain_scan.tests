@@ -3,7 +3,7 @@
 import roots {
   Bracket, Direction, Kind, Options, Point, ScanOptions, ScanProblem, ScanStatus, Status,
 }
-import ./plain { close_plainly, nudge, slope_plainly }
+import ./plain { close_plainly, nudge, slope_plainly, whole_within }
 
 pub data PlainFinding { kind: Kind, direction: Direction, bracket: Bracket, slope: F64? = none }
 
@@ -85,14 +85,18 @@ fn plain_grid(problem: ScanProblem, settings: ScanOptions) -> List<F64> {
 fn place(problem: ScanProblem, index: F64, settings: ScanOptions) -> F64 {
   (low, high, cells) = (problem.low, problem.high, F64(settings.cells))
   if settings.spacing is :ratios {
-    if (high / low).is_finite() { return low * ((high / low).log2() * index / cells).exp2() }
-    return (low.log2() + (high.log2() - low.log2()) * index / cells).exp2()
+    fits = (high / low).is_finite()
+    octaves = if fits { (high / low).log2() } else { high.log2() - low.log2() }
+    (first, more) = (if fits { 0.0 } else { low.log2() }, octaves * index / cells)
+    x = if fits { low * more.exp2() } else { (first + more).exp2() }
+    return whole_within(x, x * min((2.0 + (first.abs() + more)).ldexp(-51), octaves / cells / 3.0))
   }
 
   shift = if max(-low, high) > 1e300 { 22 } else { 0 }
   (from, to) = (low.ldexp(-shift), high.ldexp(-shift))
   x = (from + (to - from) * index / cells).ldexp(shift)
-  if x.abs() < max(-low, high).ldexp(-51) { 0.0 } else { x }
+  rounding = min(max(-low, high).ldexp(-50), ((to - from) / 2.0 / cells).ldexp(shift))
+  if x.abs() < rounding { 0.0 } else { whole_within(x, rounding) }
 }
 
 fn PlainScan.sample(
