@@ -1,7 +1,7 @@
 // Formulas that are smooth, but 0/0 at one point inside the range. Beside that point they give only
 // rounding noise, which mustn't become an answer.
 import random { Rng }
-import roots { Options, Outcome, Problem, ScanOptions, ScanOutcome, ScanProblem }
+import roots { Options, Outcome, Problem, Reach, ScanOptions, ScanOutcome, ScanProblem }
 
 fn annuity(x: F64, periods: Int) -> F64 { (1.0 - (1.0 + x).pow(F64(-periods))) / x }
 
@@ -265,4 +265,35 @@ test "a grid point by ratios doesn't add false roots at a 0/0" {
   )
 
   expect gives_only(found[0], 1.3853279422)
+}
+
+// The annuity as a sum, which has no 0/0.
+fn exact_annuity(x: F64, periods: Int) -> F64 {
+  List.filled_by(periods, at => (1.0 + x).powi(-1 - at)).sum()
+}
+
+test "an annuity has its formula's slope, or none if that's measured from the 0/0" {
+  (periods, reach) = (each(5, 10, 20, 30), each(0.01, 0.001))
+  options = Options { slope_reach: Reach { absolute: reach } }
+  rates = fractions(-100, 200, 1e3)
+  ranges = rates.map(rate => ScanProblem { target: annuity(rate, periods), low: -0.5, high: 0.5 })
+  problems = ranges.map(range => Problem { target: range.target, guess: 0.5, low: -0.5, high: 0.5 })
+  solved = solve_every_way(problems, x => annuity(x, periods), options)
+  scanned = scan_every_way(ranges, x => annuity(x, periods), ScanOptions {}, options)
+  for row, rate in rates {
+    expect is_about(solved[row].root(), rate) and gives_only(scanned[row], rate)
+    rise = exact_annuity(rate + reach, periods) - exact_annuity(rate - reach, periods)
+    for slope in [solved[row].slope, scanned[row].findings[0].slope] {
+      expect if rate.abs() == reach { slope is none } else { is_about(slope, rise / (2.0 * reach)) }
+    }
+  }
+}
+
+test "a slope that's measured from 0 is kept if the function has a value there" {
+  options = Options { slope_reach: Reach { absolute: 0.01 } }
+  asked = Problem { target: 0.03, guess: 0.4, low: -0.5, high: 0.5 }
+  expect is_about(solve_every_way([asked], x => 3.0 * x, options)[0].slope, 3.0)
+
+  loan = Problem { ..asked, target: annuity(0.02, 10) }
+  expect is_about(solve_every_way([loan], x => annuity(x, 10), options)[0].slope, -47.05508)
 }
