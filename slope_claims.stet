@@ -12,12 +12,21 @@ pub spec fn span_about(root: F64?, reach: Reach, row: Int, low: F64, high: F64) 
 
   x = try root
   distance = reach.absolute + reach.relative * x.abs()
-  (from, to) = (x - distance, x + distance)
+  from = slope_point(x - distance, distance, low, high)
+  to = slope_point(x + distance, distance, low, high)
   if not (-F64.infinity() < from < to < F64.infinity() and low <= from and to <= high) {
     return none
   }
 
   Span { row: try Size.of(row), low: from, high: min(to, high) }
+}
+
+// It's exactly the nearest whole number, if that's in the range and within a millionth of the
+// reach.
+spec fn slope_point(x: F64, distance: F64, low: F64, high: F64) -> F64 {
+  whole = x.round_half_even()
+  if not (low <= whole <= high and (x - whole).abs() <= distance / 1e6) { return x }
+  if whole == 0.0 { 0.0 } else { whole }
 }
 
 // From a guess, the row also needs two steps to spare.

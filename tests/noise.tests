@@ -297,3 +297,24 @@ test "a slope that's measured from 0 is kept if the function has a value there" 
   loan = Problem { ..asked, target: annuity(0.02, 10) }
   expect is_about(solve_every_way([loan], x => annuity(x, 10), options)[0].slope, -47.05508)
 }
+
+test "no slope is noise, whichever whole number a 0/0 is at" (seed: Int) {
+  var rng = random.new(seed)
+  (hole, reach) = (F64(rng.below(101) - 50), F64(1 + rng.below(30)) / 100.0)
+  options = Options { slope_reach: Reach { absolute: reach } }
+  offsets = [-2.0, -1.0, 1.0, 2.0].map(count => count * reach)
+  problems = offsets.map(offset => {
+    Problem { target: annuity(offset, 10), guess: hole + 0.5, low: hole - 0.95, high: hole + 0.95 }
+  })
+
+  for row, found in solve_every_way(problems, x => annuity(x - hole, 10), options) {
+    offset = offsets[row]
+    rise = exact_annuity(offset + reach, 10) - exact_annuity(offset - reach, 10)
+    expect found.root() is some(root) and is_about(root - hole, offset)
+    expect if offset.abs() == reach {
+      found.slope is none
+    } else {
+      is_about(found.slope, rise / (2.0 * reach))
+    }
+  }
+}
