@@ -46,6 +46,7 @@ Rules 1 to 4, 6 and 7 hold for a scan too.
 - A cell's ends don't count toward its `max_steps`, and a cell that's narrow already takes no step.
 - A root at a grid point is neither rising nor falling if a neighbor is missing, a gap or a root.
 - A slope costs two steps if both of its points are finite, in the range and apart, and otherwise none. A NaN at either gets no detour, and doesn't count toward `not_a_number`.
-- A slope's change in x is between its two points as they've rounded, so it's measured if just one of them rounds to the root. A point at 0 is taken as -0 if the range ends there.
+- A slope's point is made whole before it's checked against the range, so one that's just outside can be brought in to a whole end.
+- A slope's change in x is between the two points that were evaluated, so it's measured if just one of them rounds to the root. A point at 0 is taken as -0 if the range ends there.
 - A slope that's too large for a float is none. One whose change in value or in x is too large is still measured.
 - A pole or a jump that counts as a root gets a slope like any other.

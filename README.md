@@ -163,7 +163,7 @@ fn main() {
 no slope
 ```
 
-A root's *reach* is `absolute + relative * |root|`. Both parts are 0 by default, which asks for no slopes, and one that's negative or not finite panics. The slope is the change in your function's value from one reach below the root to one reach above, divided by the change in x. Those two evaluations count in `steps`. They're made after the roots have been found, so nothing else in an outcome changes.
+A root's *reach* is `absolute + relative * |root|`. Both parts are 0 by default, which asks for no slopes, and one that's negative or not finite panics. The slope is the change in your function's value from one reach below the root to one reach above, divided by the change in x. If either point is within a millionth of the reach of a whole number that's in the range, it's exactly that number, so a 0/0 there gives no slope, and not a noisy one. Those two evaluations count in `steps`. They're made after the roots have been found, so nothing else in an outcome changes.
 
 **Too small a reach measures only rounding noise,** and too large a one takes in the function's curve. For a smooth formula, start with a `relative` of 1e-6, and add an `absolute` part if a root may be at or near 0.
 

@@ -1,5 +1,5 @@
 // Where a root's slope is measured, and what it comes to.
-import ./bracket { Margin }
+import ./bracket { Margin, made_whole }
 import ./problem { Problem }
 import ./search { allows }
 import ./slope_claims { span_about }
@@ -20,11 +20,18 @@ internal fn Span.across(root: F64, reach: Reach, row: Size, low: F64, high: F64)
   claim if result is some(span) { allows(range, span.low) and allows(range, span.high) }
 
   distance = reach.absolute + reach.relative * root.abs()
-  (below, above) = (root - distance, root + distance)
+  below = settled(root - distance, distance, low, high)
+  above = settled(root + distance, distance, low, high)
   if not (below.is_finite() and above.is_finite() and low <= below < above <= high) { return none }
 
   // A sum that cancels is 0, which is outside a range that ends at -0.
   Span { row, low: below, high: min(above, high) }
+}
+
+// A root is only as good as its rounding, so a round reach from a round root can just miss a 0/0.
+fn settled(x: F64, distance: F64, low: F64, high: F64) -> F64 {
+  whole = made_whole(x, distance / 1e6)
+  if low <= whole <= high { whole } else { x }
 }
 
 // The slope from the function's values at the two ends, if that's finite.

@@ -35,6 +35,26 @@ test "a span that reaches an end of -0 stops there" {
   expect high.bits() == (-0.0).bits()
 }
 
+test "a point within a millionth of the reach of a whole number is that number" {
+  (reach, side) = (Reach { absolute: 0.5 }, each(1.0, -1.0))
+  expect ends(2.5 + side * 4e-7, reach) == (2.0, 3.0)
+  root = 2.5 + side * 6e-7
+  expect ends(root, reach) == (root - 0.5, root + 0.5)
+}
+
+test "that's only if the number is in the range, though the point needn't have been" {
+  (root, reach) = (2.5 + 1e-7, Reach { absolute: 0.5 })
+  expect ends(root, reach, 2.0, 3.0) == (2.0, 3.0)
+  expect ends(root, reach, 2.0.nextafter(3.0), 4.0) == (root - 0.5, 3.0)
+  expect ends(root, reach, 1.0, 3.0.nextafter(2.0)) is none
+}
+
+test "a point that's made 0 is the range's own zero" {
+  (miss, reach) = (each(1e-9, -1e-9), Reach { absolute: 0.25 })
+  expect ends(0.25 + miss, reach, low: 0.0)?.0.bits() == 0.0.bits()
+  expect ends(-0.25 + miss, reach, high: -0.0)?.1.bits() == (-0.0).bits()
+}
+
 test "a span's points are finite, even in an endless range" {
   expect ends(each(most, -most), each(Reach { absolute: 1e300 }, Reach { relative: 2.0 })) is none
 }

@@ -48,7 +48,12 @@ pub fn slope_plainly(
 ) -> F64? {
   root = if ends.low.residual.abs() <= ends.high.residual.abs() { ends.low.x } else { ends.high.x }
   distance = reach.absolute + reach.relative * root.abs()
-  xs = [root - distance, root + distance].map(x => if x == high { high } else { x })
+  xs = [root - distance, root + distance].map(x => {
+    near = whole_within(x, distance / 1e6)
+    point = if near < low or near > high { x } else { near }
+    if point == high { high } else { point }
+  })
+
   if xs.all(x => x == root) or xs.any(x => x.abs() > F64.max_value() or x < low or x > high) {
     return none
   }
