@@ -51,6 +51,14 @@ test "a guess may be the NaN, or lead to it" {
   expect gives(solve_every_way(asked, graded_cells), root)
 }
 
+test "a stride that lands on the NaN gets past its noise" {
+  // The strides from a guess of 0 are round, and the second upward one ends at 0.375.
+  offset = each(0.1, 0.001, -0.001)
+  asked = Problem { target: annuity(offset, 10), guess: 0.0, low: -0.5, high: 1.0 }
+  found = watch([asked], (_, x) => annuity(x - 0.375, 10), Options {})[0]
+  expect found.probes.has(0.375) and gives(found.outcome, 0.375 + offset)
+}
+
 test "a lone NaN isn't blamed for a target that's out of reach" {
   asked = Problem { target: 5000.0, guess: 1.0, low: 0.0, high: 2.0 }
   expect solve_every_way(asked, graded_cells).status == :no_sign_change
@@ -77,7 +85,7 @@ test "every ordinary annuity gives its rate" {
 }
 
 // Draws guesses and ranges that are whole `unit`s from the NaN at `hole`, so that many searches
-// land on it. The roots are anywhere, and often close to it.
+// start on it. The roots are anywhere, and often close to it.
 fn expect_roots_around(hole: F64, unit: F64, curve: fn(F64) -> F64, seed: Int) {
   var rng = random.new(seed), problems = List<Problem>(), expected = List<F64>()
   for _ in 0..200 {
