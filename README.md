@@ -58,14 +58,26 @@ An `Outcome` has a `status`, `root()`, which is none unless it's a success, `ste
 The method only sees signs. It can step over two roots that are close together, or one that just touches the target, and where there are several it may not find the nearest. A narrower range settles which, and a scan looks for them all. A pole or a jump across the target is `converged` too, so if your function may have one, look at the bracket's residuals. A function that only approaches the target is `exact` where it rounds to it, as `exp(x)` does to 0.
 
 ### A row is let off its first NaN
-Many formulas are 0/0 at one round number, as `(x^10 - 1) / (x - 1)` is at 1. So after its first NaN, a row takes a *detour*: it tries one other point nearby, in its range, and inside its bracket if it has one. That's about a 300th of a stride away, or of the way to the bracket's farther end, to clear the rounding noise beside the NaN. Both evaluations count as steps, and a row with no step left for its detour is `out_of_steps`.
+Many formulas are 0/0 at one round number, as `(x^10 - 1) / (x - 1)` is at 1. So after its first NaN, a row takes a *detour*: it tries one other point nearby, in its range, and inside its bracket if it has one. That's about a 300th of a stride away, or of the way to the bracket's farther end, which usually clears [the rounding noise](#the-noise-beside-a-00) beside the NaN. Both evaluations count as steps, and a row with no step left for its detour is `out_of_steps`.
 
 If the detour gives a number, the row goes on as though it had met no NaN. It can find a root on either side, or end as `no_sign_change`. Any other NaN isn't let off, and nor is one that leaves no other point to try. At the start or inside a bracket, that fails the row. While widening, it's taken as the end of the range on that side, and the search creeps up on it, so a root short of a wide stretch of NaNs is found.
 
 The rule has its limits:
-- A second NaN may still fail the row, and so may a root at the NaN itself.
-- A NaN at an end of the range may be met twice. A search that creeps up on a 0/0, or lands within rounding of it, can take the noise there for a root. So end the range a little short of such a point, or go past it.
+- A second NaN may still fail the row, and so may a root at the NaN itself, or one that's some 1e17 times nearer to it than the guess is.
+- A NaN at an end of the range may be met twice.
 - A stretch of NaNs that's no wider than about a stride can be stepped over, along with a root beside it.
+
+### The noise beside a 0/0
+Right beside a 0/0, a formula gives only rounding noise, which can cross any target. No sample of values can always tell that from a root, so a search that lands there may report a false success. These rules keep it away:
+- **Strides and halvings aren't round.** Each is about a 300th longer than a round fraction, so a round guess, range or cell doesn't lead to a round point, wherever your 0/0 is.
+- **A small root is approached from its larger side.** A search that hurries toward 0 may try 0 itself, but otherwise goes at most 10,000 times nearer to it than the root is. That holds for roots from 1e-50 to 1e50 in size. Others are still found if there's no noise.
+- **A grid point or a slope's point that's nearly a whole number is exactly that,** as described below, so a 0/0 there gives NaN.
+
+So a range can have a 0/0 inside it, within these limits:
+- **A guess of 0 has no scale.** If x is in small units, its detour may not clear the noise: (u - 1 + exp(-u)) / u^2 = 0.4, where u = x / 86400, is `converged` near 0.001 and not at 61350. Its strides are round too, so in a range that's less than 1 wide, one can land beside a 0/0 at 0.15, say. Guess at about the root's size instead.
+- **A guess or an end of the range that's in the noise is believed.** So is a grid point beside a 0/0 that isn't at a whole number. Choose cells that don't meet there, or shift x to put the 0/0 at 0.
+- **A root has to be well clear of the noise,** by some 10,000 times its width. Any nearer, and a step can land there by chance. The noise of (1 - exp(-u)) / u reaches a u of about 1e-15, but that of a formula that divides by u^2 reaches 1e-7 or more.
+- **A search creeps up on a 0/0 at an end of the range,** and if it finds no root on the way, can take the noise for one. End the range short of the noise, or go well past it.
 
 ## Finding every root in a range
 A *scan* needs no guess. It cuts each row's range into cells, evaluates every grid point, and closes in on each cell that crosses the target.
@@ -165,13 +177,13 @@ no slope
 
 A root's *reach* is `absolute + relative * |root|`. Both parts are 0 by default, which asks for no slopes, and one that's negative or not finite panics. The slope is the change in your function's value from one reach below the root to one reach above, divided by the change in x. If either point is within a millionth of the reach of a whole number that's in the range, it's exactly that number, so a 0/0 there gives no slope, and not a noisy one. Those two evaluations count in `steps`. They're made after the roots have been found, so nothing else in an outcome changes.
 
-**Too small a reach measures only rounding noise,** and too large a one takes in the function's curve. For a smooth formula, start with a `relative` of 1e-6, and add an `absolute` part if a root may be at or near 0.
+**Too small a reach measures only rounding noise,** and so does one that ends beside a 0/0 that isn't at a whole number. Too large a one takes in the function's curve. For a smooth formula, start with a `relative` of 1e-6, and add an `absolute` part if a root may be at or near 0.
 
 Only a root has a slope, and it's always finite. A root has none, and is still a root, if:
 - either point is outside the row's range or isn't finite, since your function is never called there. So leave a reach of room around the roots that you expect.
 - both points round to the root, as they do at 0 with only a relative part.
 - from a guess, the row has fewer than two steps left of its `max_steps`.
-- either value isn't finite, or the slope is too large for a float. Only this case still costs the two steps.
+- either value isn't finite, as at a 0/0, or the slope is too large for a float. Only this case still costs the two steps.
 
 ## Method and speed
 Widening starts with a stride of a little over an eighth of the guess (or of the range, if that's less) and doubles it, favoring the side that's nearer the target. Closing uses Chandrupatla's method, which chooses between inverse quadratic interpolation and halving, here a little off center. Both hurry when a problem has taken many steps, so that a root of any size is reached.
@@ -194,7 +206,7 @@ A scan evaluates one row's grid at a time, so with few cells, your function gets
 ## What's proved, and what isn't
 The proofs are about the code that runs, with its lanes, stages and vector loops.
 
-They're about the values that your function computes, and not about the formula behind it. A change of sign that comes from a pole, an overflow or the rounding noise beside a 0/0 meets every rule below, so **a success isn't proved to be a root of your formula.** REVIEWS.md has ordinary cases where it isn't.
+They're about the values that your function computes, and not about the formula behind it. A change of sign that comes from a pole, an overflow or the rounding noise beside a 0/0 meets every rule below, so **a success isn't proved to be a root of your formula.** [The limits above](#the-noise-beside-a-00) and the gaps in REVIEWS.md have cases where it isn't.
 
 Some rules are only proved for a *pointwise* function: one that has no effects, such as counting its calls, and whose value at a point doesn't depend on the rest of the block.
 
@@ -208,7 +220,7 @@ Some rules are only proved for a *pointwise* function: one that has no effects, 
 **Proved of `solve`, for a pointwise function:**
 - A problem gets the same status, step count, bracket and slope alone and at any row of any table.
 - Asking for slopes changes no status or bracket, and adds two steps at most, to a success. A row that doesn't ask has no slope.
-- A slope is worked out from your function's own values for that row, one reach to each side of the root. A root has one, except in [the cases listed for slopes](#the-slope-at-each-root).
+- A slope is worked out from your function's own values for that row, one reach to each side of the root, or at a whole number in the range that's within a millionth of the reach of there. A root has one, except in [the cases listed for slopes](#the-slope-at-each-root).
 - A bracket's residuals are your function's own, for that row. So at a root, your function meets the target, or crosses it in that bracket.
 - A failure's reason is true. A refused row has the fault that's named, `no_sign_change` means that both ends of the range are on one side of the target, and `not_a_number` that there's a NaN in the range. `out_of_steps` comes at exactly `max_steps`, and no row reports more.
 - A valid row gets a root if its range has no NaN and its ends differ in sign, unless it reaches `max_steps`.
@@ -238,11 +250,11 @@ So a scan is proved to report every cell that crosses, but **finding the root in
 **Only tested:**
 - A row, or a scan's cell, takes at most 400 steps. Nothing is proved of how quickly the method closes in, or of which root it finds.
 - A root between the guess and a wide stretch of NaNs is found. The laws allow `not_a_number` for any row that meets NaN twice.
-- The root beside a lone NaN is found, for three formulas from certain round guesses. It isn't always: later steps can land in the noise, or on the same NaN.
+- The root beside a 0/0 is found, and not its noise, for annuities, decays, drag and a few other formulas, from round guesses and in scans, in units from 1e-45 to 1e44.
 - `steps` is the number of times that your function saw the row, and a block has from 1 to 256 points.
 - The rules for a pointwise function also hold for one that has effects.
 - Your function's failure is passed on.
-- A scan's cells are as many and as even as you asked, and a grid point's NaN gets its detour.
+- A scan's cells are as many and as even as you asked, a grid point that's nearly whole is whole, and a grid point's NaN gets its detour.
 - `roots()` leaves out no finding that's a root.
 - A scanned row is the same alone and in any table, and one NaN doesn't make it `not_a_number` if there's another point to try.
 - Asking a scan for slopes changes no status, finding or nearest point, and adds at most two steps for each root.

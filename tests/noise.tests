@@ -318,3 +318,8 @@ test "no slope is noise, whichever whole number a 0/0 is at" (seed: Int) {
     }
   }
 }
+
+test "drag in small units is solved from a guess of about its root's size" {
+  asked = Problem { target: 0.4, guess: each(50000.0, -50000.0, 1e3, 1e6) }
+  expect is_about(solve_every_way([asked], x => drag(x / 86400.0))[0].root(), 61350.0793)
+}
