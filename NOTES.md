@@ -1,9 +1,7 @@
 # Notes
 
 ## Open questions
-- **Should a root that's less than one reach from an end of its range have a slope?** The ticket measures from one reach below to one above, and rule 1 forbids the point outside. Such a root has no slope, and costs nothing more. The alternative is to measure only as far as the end, which is a different and less accurate slope that you couldn't tell from the others.
-- **Should a slope's two evaluations be allowed past `max_steps`?** They're steps by rule 6, and rule 10 forbids stopping the search early to leave room. From a guess, a root with fewer than two steps left has no slope, so `max_steps` is still the most that a row takes. The alternative is to let a row take two more. In a scan, `max_steps` only limits closing, so it never costs a root its slope.
-- **Is up to 3% too much for rule 12?** Room for a slope takes an outcome from 56 bytes to 64. With no slopes asked for, that doesn't show on one core, but a parallel solve of a very cheap function takes 1 to 3% longer. Making `out_of_steps` the first case of `Status` would more than win that back, since the blank outcomes would then be zeros. It isn't done, because it would change `Int(status)` and `Status.all` for every caller.
+- **May the strides from a guess of 0 be kept off round numbers too?** They're as the rule below gives them, since the ticket keeps a guess of 0 as it was. In a range that's less than 1 wide, one can land within rounding of a 0/0 that isn't at 0. An annuity that grows at 15%, from 0 in -0.1..0.3, gets a false rate of 0.15 for about one target in six. Making them a 300th longer, like all other strides, would cure that, and move the detour from 0 by as much.
 
 ## Rules that must always hold
 1. My function is never called outside the range that I allowed for that row, nor with a NaN or an infinity.
@@ -17,7 +15,7 @@
 9. No root that a scan offers has a residual over my limit.
 10. Asking for slopes changes no status, root, bracket, kind, direction or nearest point.
 11. Only a root has a slope. It's always finite, comes from my function's own values for that row, and costs at most two more evaluations.
-12. If I don't ask for slopes, I pay nothing for them, in evaluations or in time.
+12. If I don't ask for slopes, they cost me no evaluations, and no time that shows on one core. In parallel, the room for them in each outcome may cost up to 3%.
 
 Rules 1 to 4, 6 and 7 hold for a scan too.
 
@@ -45,6 +43,9 @@ Rules 1 to 4, 6 and 7 hold for a scan too.
 - A grid point's detour is upward, or downward if there's no float before the next point or no next point. In a very narrow cell, it goes to the next float. One that gives a number stands for the point in every way: it can be a root, a cell's end or the nearest point.
 - A cell's ends don't count toward its `max_steps`, and a cell that's narrow already takes no step.
 - A root at a grid point is neither rising nor falling if a neighbor is missing, a gap or a root.
+- A root whose slope would need a point outside its range has no slope.
+- From a guess, slopes never take a row past `max_steps`, so a root with fewer than two steps left has none. In a scan, `max_steps` never costs a root its slope.
+- The statuses keep their order, so `Int(status)` and `Status.all` don't change, even where another order would be faster.
 - A slope costs two steps if both of its points are finite, in the range and apart, and otherwise none. A NaN at either gets no detour, and doesn't count toward `not_a_number`.
 - A slope's point is made whole before it's checked against the range, so one that's just outside can be brought in to a whole end.
 - A slope's change in x is between the two points that were evaluated, so it's measured if just one of them rounds to the root. A point at 0 is taken as -0 if the range ends there.
