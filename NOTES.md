@@ -32,7 +32,7 @@ Rules 1 to 4, 6 and 7 hold for a scan too.
 - From a guess, an endless range is searched as far as the largest finite float.
 - -0 is outside a range that starts at 0, and 0 is outside one that ends at -0. Such a guess isn't refused, but is taken as the range's own zero.
 - Where a range has both zeros at an end, a guess of either one stands for that end, so a change of sign only between the two needn't be seen.
-- A first stride is an eighth of the guess, or of the range if that's less, times 1 + 0.01/pi. A halving goes half of the way up its bracket, times the same.
+- A first stride is an eighth of the guess, or of the range if that's less, times 1 + 0.01/pi. A halving inside a bracket goes half of the way up it, times the same.
 - A guess of 0 has no scale, so its first stride is 1/8, or an eighth of the range if that's less.
 - A search hurries in every other round of closing after the 16th, and when it creeps up on a NaN after its 33rd step. It then goes at most 10,000 times nearer to 0 than the larger end of what's left, which counts as 1e50 if it's more. Once that end is under 1e-50, there's no limit.
 - When closing hurries in a bracket that has 0 inside, it tries 0 itself first, unless the row has met a NaN.

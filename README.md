@@ -75,8 +75,8 @@ Right beside a 0/0, a formula gives only rounding noise, which can cross any tar
 
 So a range can have a 0/0 inside it, within these limits:
 - **A guess of 0 has no scale.** If x is in small units, its detour may not clear the noise: (u - 1 + exp(-u)) / u^2 = 0.4, where u = x / 86400, is `converged` near 0.001 and not at 61350. Its strides are round too, so in a range that's less than 1 wide, one can land beside a 0/0 at 0.15, say. Guess at about the root's size instead.
-- **A guess or an end of the range that's in the noise is believed.** So is a grid point beside a 0/0 that isn't at a whole number. Choose cells that don't meet there, or shift x to put the 0/0 at 0.
-- **A root has to be well clear of the noise,** by some 10,000 times its width. Any nearer, and a step can land there by chance. The noise of (1 - exp(-u)) / u reaches a u of about 1e-15, but that of a formula that divides by u^2 reaches 1e-7 or more.
+- **A guess or an end of the range can be in the noise itself,** and isn't moved. Nor is a grid point beside a 0/0 that isn't at a whole number, so choose cells that don't meet there, or shift x to put the 0/0 at 0.
+- **A step can still land in the noise by chance.** That's rare unless the root is close to the 0/0: at a u under about 1e-5 for (1 - exp(-u)) / u, or under about 0.01 for a formula that divides by u^2, whose noise is far wider.
 - **A search creeps up on a 0/0 at an end of the range,** and if it finds no root on the way, can take the noise for one. End the range short of the noise, or go well past it.
 
 ## Finding every root in a range
