@@ -1,10 +1,9 @@
 import random
 import roots { Options, Problem }
 import /bench/tables { Table }
-import ./cases {
-  Case, Watched, any_case, any_cases, any_options, any_slope_options, solve_watched, watch,
-}
+import ./cases { Case, any_case, any_cases, any_options, any_slope_options, solve_watched }
 import ./plain { solve_plainly }
+import ./watching { Watched, watch }
 
 fn expect_plain(found: Watched, problem: Problem, curve: fn(F64) -> F64, options: Options) {
   expected = solve_plainly(problem, curve, options)

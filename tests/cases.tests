@@ -1,7 +1,8 @@
 // Draws batches of problems whose functions range from easy to hostile.
 import random { Rng }
-import roots { Options, Outcome, Problem, Reach, Tolerance }
+import roots { Options, Problem, Reach, Tolerance }
 import ./plain { solve_plainly }
+import ./watching { Watched, watch }
 
 // README.md promises that no problem takes more.
 pub const most_steps = 400
@@ -158,23 +159,6 @@ pub fn any_slope_options(edit rng: Rng) -> Options {
   Options { ..any_options(edit rng), slope_reach }
 }
 
-// A problem's outcome, and every x that its function was evaluated at.
-pub data Watched { outcome: Outcome, probes: List<F64> }
-
 pub fn solve_watched(cases: [Case], options: Options) -> List<Watched> {
   watch(cases.map(case => case.problem), (row, x) => cases[row].at(x), options)
-}
-
-pub fn watch(problems: [Problem], curve: fn(Size, F64) -> F64, options: Options) -> List<Watched> {
-  var probes = List.filled(problems.size, List<F64>())
-  outcomes = roots.solve(problems, (rows, xs, edit values) => {
-    expect 1 <= rows.size <= 256 and xs.size == rows.size and values.size == rows.size
-    for i, row in rows {
-      probes[row].push(xs[i])
-      values[i] = curve(row, xs[i])
-    }
-  }, options)
-
-  expect outcomes.size == problems.size
-  List.filled_by(problems.size, row => Watched { outcome: outcomes[row], probes: probes[row] })
 }

@@ -1,33 +1,14 @@
 // Formulas that are 0/0 at one round number, and smooth on both sides of it.
 import random
 import roots { Options, Outcome, Problem, Status }
-import ./cases { watch }
+import ./every_way { solve_every_way }
+import ./watching { watch }
 
 fn annuity(x: F64, years: Int) -> F64 { (1.0 - (1.0 + x).pow(F64(-years))) / x }
 
 fn graded_cells(x: F64) -> F64 { (x.pow(10.0) - 1.0) / (x - 1.0) }
 
 fn log_mean(x: F64) -> F64 { (x - 45.0) / (x / 45.0).ln() }
-
-// Returns the problem's outcome, which has to be the same alone, in a batch and in parallel.
-fn solve_every_way(
-  asked: Problem,
-  curve: pure fn(F64) -> F64,
-  options: Options = Options {},
-) -> Outcome {
-  alone = watch([asked], (_, x) => curve(x), options)[0].outcome
-
-  // The rows in between are refused, which makes a table of two parts cheap.
-  problems =
-    List.filled_by(4200, row => if row % 20 == 0 { asked } else { Problem { guess: F64.nan() } })
-  batch = watch(problems, (_, x) => curve(x), options).map(found => found.outcome)
-  for row in 0..batch.size by 20 { expect batch[row] == alone }
-  expect batch == roots.solve_in_parallel(problems, (_, xs, edit values) => {
-    for i, x in xs { values[i] = curve(x) }
-  }, options)
-
-  alone
-}
 
 fn gives(found: Outcome, expected: F64) -> Bool {
   found.root() is some(root) and root.is_near(expected, 1e-9)
@@ -36,19 +17,22 @@ fn gives(found: Outcome, expected: F64) -> Bool {
 test "the noise beside a NaN isn't taken for the root" {
   (target, guess, root) =
     each((50.0, 40.0, 55.3573251472), (50.0, 45.0, 55.3573251472), (66.0, 40.0, 92.6951211799))
-  expect gives(solve_every_way(Problem { target, guess, low: 0.0, high: 100.0 }, log_mean), root)
+  expect gives(
+    solve_every_way([Problem { target, guess, low: 0.0, high: 100.0 }], log_mean)[0],
+    root,
+  )
 }
 
 test "a root close to a NaN is found, on either side of it" {
   (target, root) = each((10.001, -0.0000181805), (9.999, 0.0000181831))
   asked = Problem { target, guess: each(0.5, 0.0), low: -0.5, high: 0.5 }
-  expect gives(solve_every_way(asked, x => annuity(x, 10)), root)
+  expect gives(solve_every_way([asked], x => annuity(x, 10))[0], root)
 }
 
 test "a guess may be the NaN, or lead to it" {
   (target, root) = each((12.0, 1.0398902762), (8.0, 0.9492654024))
   asked = Problem { target, guess: each(1.0, 2.0), low: 0.0, high: 2.0 }
-  expect gives(solve_every_way(asked, graded_cells), root)
+  expect gives(solve_every_way([asked], graded_cells)[0], root)
 }
 
 test "a stride that lands on the NaN gets past its noise" {
@@ -61,7 +45,7 @@ test "a stride that lands on the NaN gets past its noise" {
 
 test "a lone NaN isn't blamed for a target that's out of reach" {
   asked = Problem { target: 5000.0, guess: 1.0, low: 0.0, high: 2.0 }
-  expect solve_every_way(asked, graded_cells).status == :no_sign_change
+  expect solve_every_way([asked], graded_cells)[0].status == :no_sign_change
 }
 
 test "every ordinary annuity gives its rate" {
@@ -109,7 +93,7 @@ test "each formula gives its true root, from any round guess in any round range"
 }
 
 test "the point beside a NaN at the guess may be a root itself" {
-  found = solve_every_way(Problem { target: 1.0, guess: 0.0 }, x => x / x)
+  found = solve_every_way([Problem { target: 1.0, guess: 0.0 }], x => x / x)[0]
   expect found.status == :exact and found.steps == 2
 }
 
@@ -117,14 +101,14 @@ test "in a range of a few floats, a detour may be to a point that was tried alre
   (low, gap) = (1.0, F64.epsilon())
   asked = Problem { guess: low + gap, low, high: low + 3.0 * gap }
   (max_steps, status) = each((4, Status.out_of_steps), (400, Status.not_a_number))
-  found = solve_every_way(asked, x => (x - 1.0) / (x - 1.0), Options { max_steps })
+  found = solve_every_way([asked], x => (x - 1.0) / (x - 1.0), Options { max_steps })[0]
   expect found.status == status
 }
 
 test "a stretch of NaNs still ends the search on its side" {
   asked = Problem { target: 0.01, guess: 2.0, low: -10.0, high: 10.0 }
-  expect gives(solve_every_way(asked, x => (x * x - 1.0).sqrt()), 1.0000499988)
-  expect solve_every_way(Problem { target: -1.0, guess: 1.0 }, x => x.sqrt()).status
+  expect gives(solve_every_way([asked], x => (x * x - 1.0).sqrt())[0], 1.0000499988)
+  expect solve_every_way([Problem { target: -1.0, guess: 1.0 }], x => x.sqrt())[0].status
     == :not_a_number
 }
 
@@ -143,6 +127,7 @@ test "a function that's always NaN gets a second step, if there's a point and a 
     (1.0, 1.0, Int.max_value(), Status.not_a_number, 1),
     (1.0, 1.0, 1, Status.not_a_number, 1),
   )
-  found = solve_every_way(Problem { guess: 1.0, low, high }, _ => F64.nan(), Options { max_steps })
+  found =
+    solve_every_way([Problem { guess: 1.0, low, high }], _ => F64.nan(), Options { max_steps })[0]
   expect found.status == status and found.steps == steps and found.bracket is none
 }

@@ -1,56 +1,10 @@
 // Formulas that are smooth, but 0/0 at one point inside the range. Beside that point they give only
 // rounding noise, which mustn't become an answer.
 import random { Rng }
-import roots { Options, Outcome, Problem, Reach, ScanOptions, ScanOutcome, ScanProblem }
+import roots { Options, Problem, Reach, ScanOptions, ScanOutcome, ScanProblem }
+import ./every_way { scan_every_way, solve_every_way }
 
 fn annuity(x: F64, periods: Int) -> F64 { (1.0 - (1.0 + x).pow(F64(-periods))) / x }
-
-// Returns the outcomes, which have to be the same alone, in a batch and in parallel.
-fn solve_every_way(
-  problems: [Problem],
-  curve: pure fn(F64) -> F64,
-  options: Options = Options {},
-) -> List<Outcome> {
-  batch = roots.solve(problems, (_, xs, edit values) => values.copy_from(xs.map(curve)), options)
-  expect batch == problems.flat_map(asked => {
-    roots.solve([asked], (_, xs, edit values) => values.copy_from(xs.map(curve)), options)
-  })
-
-  // The rows in front are refused, which makes a table of several parts cheap.
-  padded = List.filled(4096, Problem { guess: F64.nan() }) + problems
-  expect batch
-    == roots.solve_in_parallel(
-      padded,
-      (_, xs, edit values) => values.copy_from(xs.map(curve)),
-      options,
-    )[4096..]
-
-  batch
-}
-
-fn scan_every_way(
-  problems: [ScanProblem],
-  curve: pure fn(F64) -> F64,
-  settings: ScanOptions = ScanOptions {},
-  options: Options = Options {},
-) -> List<ScanOutcome> {
-  batch =
-    roots.scan(problems, (_, xs, edit values) => values.copy_from(xs.map(curve)), settings, options)
-  expect batch == problems.flat_map(asked => {
-    roots.scan([asked], (_, xs, edit values) => values.copy_from(xs.map(curve)), settings, options)
-  })
-
-  refused = List.filled(50_000 / settings.cells, ScanProblem { low: 1.0, high: 0.0 })
-  expect batch
-    == roots.scan_in_parallel(
-      refused + problems,
-      (_, xs, edit values) => values.copy_from(xs.map(curve)),
-      settings,
-      options,
-    )[refused.size..]
-
-  batch
-}
 
 fn is_about(found: F64?, expected: F64) -> Bool {
   found is some(x) and x.is_near(expected, 1e-6 * expected.abs())

@@ -1,10 +1,9 @@
 // Checks the rules in NOTES.md from the outside, with no knowledge of the method.
 import random
 import roots { Bracket, Options, Point, Problem, Reach, Status }
-import ./cases {
-  Case, Watched, any_cases, any_options, any_slope_options, most_steps, solve_watched,
-}
+import ./cases { Case, any_cases, any_options, any_slope_options, most_steps, solve_watched }
 import ./plain { is_tight }
+import ./watching { Watched }
 
 fn for_each_solved(seed: Int, check: fn(Case, Watched, Options)) {
   var rng = random.new(seed)

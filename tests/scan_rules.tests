@@ -1,13 +1,12 @@
 // Checks a scan against the rules in NOTES.md and against the plain version, on hostile tables.
 import random { Rng }
-import roots {
-  Finding, Kind, Options, Reach, ScanOptions, ScanOutcome, ScanProblem, ScanStatus, Spacing,
-}
+import roots { Finding, Kind, Options, Reach, ScanOptions, ScanProblem, ScanStatus, Spacing }
 import ./cases { Case, any_case, any_options, any_slope_options, most_steps }
 import ./plain { is_tight }
 import ./plain_scan { PlainFinding, scan_plainly }
+import ./watching { WatchedScan, watch_scan }
 
-fn Case.span(self) -> ScanProblem {
+fn Case.scan_problem(self) -> ScanProblem {
   ScanProblem { target: @problem.target, low: @problem.low, high: @problem.high }
 }
 
@@ -41,40 +40,25 @@ fn any_row(edit rng: Rng, settings: ScanOptions) -> Case {
 
   if rng.below(3) == 0 {
     case.pinhole =
-      rng.choice(scan_plainly(case.span(), x => case.at(x), settings, Options {}).probes)
+      rng.choice(scan_plainly(case.scan_problem(), x => case.at(x), settings, Options {}).probes)
   }
 
   case
 }
 
-// A row's outcome, and every x that its function was evaluated at, from low to high.
-data Watched { outcome: ScanOutcome, probes: List<F64> }
-
-fn Table.scan(self) -> List<Watched> {
-  var probes = List.filled(@cases.size, List<F64>())
-  outcomes = roots.scan(@cases.map(case => case.span()), (rows, xs, edit values) => {
-    expect 1 <= rows.size <= 256 and xs.size == rows.size and values.size == rows.size
-    for i, row in rows {
-      probes[row].push(xs[i])
-      values[i] = @cases[row].at(xs[i])
-    }
-  }, @settings, @options)
-
-  expect outcomes.size == @cases.size
-  List.filled_by(outcomes.size, row => Watched {
-    outcome: outcomes[row],
-    probes: probes[row].sorted_by(x => x.ordered_bits()),
-  })
+fn Table.scan(self) -> List<WatchedScan> {
+  problems = @cases.map(case => case.scan_problem())
+  watch_scan(problems, (row, x) => @cases[row].at(x), @settings, @options)
 }
 
-fn for_each_scanned(seed: Int, check: fn(Case, Watched, Table)) {
+fn for_each_scanned(seed: Int, check: fn(Case, WatchedScan, Table)) {
   var rng = random.new(seed)
   sheet = any_table(edit rng)
   for row, found in sheet.scan() { check(sheet.cases[row], found, sheet) }
 }
 
-fn expect_plain(case: Case, found: Watched, sheet: Table) {
-  expected = scan_plainly(case.span(), x => case.at(x), sheet.settings, sheet.options)
+fn expect_plain_scan(case: Case, found: WatchedScan, sheet: Table) {
+  expected = scan_plainly(case.scan_problem(), x => case.at(x), sheet.settings, sheet.options)
   expect found.probes.map(x => x.ordered_bits())
     == expected.probes.map(x => x.ordered_bits()).sorted()
   expect found.outcome.status == expected.status and found.outcome.nearest == expected.nearest
@@ -89,13 +73,13 @@ fn expect_plain(case: Case, found: Watched, sheet: Table) {
 }
 
 test "every row does exactly what the plain version does" (seed: Int) {
-  for_each_scanned(seed, expect_plain)
+  for_each_scanned(seed, expect_plain_scan)
 }
 
 test "so does every slope" (seed: Int) {
   var rng = random.new(seed)
   sheet = Table { ..any_table(edit rng), options: any_slope_options(edit rng) }
-  for row, found in sheet.scan() { expect_plain(sheet.cases[row], found, sheet) }
+  for row, found in sheet.scan() { expect_plain_scan(sheet.cases[row], found, sheet) }
 }
 
 test "slopes change nothing else, and cost at most two steps in range for each root" (seed: Int) {
@@ -191,9 +175,14 @@ test "it does the same in parallel, in a table of several parts" {
   settings = ScanOptions { cells: 50, spacing: each(Spacing.all), residual_limit: 1e-6 }
   cases = List.filled_by(1700, _ => any_row(edit rng, settings))
   options = each(any_options(edit rng), any_slope_options(edit rng))
-  outcomes = roots.scan_in_parallel(cases.map(case => case.span()), (rows, xs, edit values) => {
-    for i, x in xs { values[i] = cases[rows[i]].at(x) }
-  }, settings, options)
+  outcomes = roots.scan_in_parallel(
+    cases.map(case => case.scan_problem()),
+    (rows, xs, edit values) => {
+      for i, x in xs { values[i] = cases[rows[i]].at(x) }
+    },
+    settings,
+    options,
+  )
 
   expect outcomes == Table { cases, settings, options }.scan().map(found => found.outcome)
 }

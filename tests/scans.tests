@@ -2,36 +2,7 @@
 import roots {
   Direction, Kind, Options, Point, Reach, ScanOptions, ScanOutcome, ScanProblem, ScanStatus,
 }
-
-// Returns the problem's outcome, which has to be the same alone, in a batch and in parallel.
-fn scan_every_way(
-  asked: ScanProblem,
-  curve: pure fn(F64) -> F64,
-  settings: ScanOptions = ScanOptions {},
-  options: Options = Options {},
-) -> ScanOutcome {
-  var evaluations = 0
-  alone = roots.scan([asked], (_, xs, edit values) => {
-    evaluations += xs.size
-    values.copy_from(xs.map(curve))
-  }, settings, options)[0]
-
-  expect alone.steps == evaluations
-
-  // The rows in between are refused, which makes a table of several parts cheap.
-  refused = ScanProblem { low: 1.0, high: 0.0 }
-  problems = List.filled_by(21_000, row => if row % 1000 == 0 { asked } else { refused })
-  batch =
-    roots.scan(problems, (_, xs, edit values) => values.copy_from(xs.map(curve)), settings, options)
-  for row in 0..batch.size by 1000 { expect batch[row] == alone }
-  expect batch == roots.scan_in_parallel(
-    problems,
-    (_, xs, edit values) => values.copy_from(xs.map(curve)),
-    settings,
-    options,
-  )
-  alone
-}
+import ./every_way { scan_every_way }
 
 fn expect_findings(
   found: ScanOutcome,
@@ -53,8 +24,8 @@ fn expect_findings(
 test "a slab's eigenvalues alternate with poles, which are roots too unless there's a limit" {
   (settings, pole) =
     each((ScanOptions { residual_limit: 1e-6 }, Kind.break), (ScanOptions {}, Kind.root))
-  found =
-    scan_every_way(ScanProblem { target: 1.0, low: 0.0, high: 10.0 }, x => x * x.tan(), settings)
+  asked = ScanProblem { target: 1.0, low: 0.0, high: 10.0 }
+  found = scan_every_way([asked], x => x * x.tan(), settings)[0]
   expect_findings(found, [
     (:root, :rising, 0.8603335890),
     (pole, :falling, 1.5707963268),
@@ -69,17 +40,18 @@ test "a slab's eigenvalues alternate with poles, which are roots too unless ther
 test "a jump is a root only if it's within the limit" {
   (residual_limit, kind) = each((0.5, Kind.break), (1.0, Kind.root))
   found = scan_every_way(
-    ScanProblem { low: 0.0, high: 1.0 },
+    [ScanProblem { low: 0.0, high: 1.0 }],
     x => if x < 0.3 { -1.0 } else { 1.0 },
     ScanOptions { residual_limit },
-  )
+  )[0]
   expect_findings(found, [(kind, :rising, 0.3)])
 }
 
 test "a gas has three volumes beyond its pole" {
   asked = ScanProblem { target: 0.647, low: 0.1, high: 100.0 }
   settings = ScanOptions { cells: 200, spacing: :ratios, residual_limit: 1e-6 }
-  expect_findings(scan_every_way(asked, x => 7.2 / (3.0 * x - 1.0) - 3.0 / (x * x), settings), [
+  found = scan_every_way([asked], x => 7.2 / (3.0 * x - 1.0) - 3.0 / (x * x), settings)[0]
+  expect_findings(found, [
     (:break, :rising, 0.3333333333),
     (:root, :falling, 0.6034016086),
     (:root, :rising, 1.0905303753),
@@ -89,21 +61,21 @@ test "a gas has three volumes beyond its pole" {
 
 test "roots at grid points take no more steps" {
   found = scan_every_way(
-    ScanProblem { low: 0.0, high: 4.0 },
+    [ScanProblem { low: 0.0, high: 4.0 }],
     x => x * (x - 1.0).powi(2) * (x - 3.0),
     ScanOptions { cells: 4 },
-  )
+  )[0]
   expect_findings(found, [(:root, :neither, 0.0), (:root, :neither, 1.0), (:root, :rising, 3.0)])
   expect found.roots() == [0.0, 1.0, 3.0] and found.steps == 5 and found.nearest?.x == 0.0
 }
 
 test "two roots in one cell are missed, and in two cells are found" {
   asked = ScanProblem { low: 0.0, high: 1.0 }
-  coarse = scan_every_way(asked, x => (x - 0.25) * (x - 0.75), ScanOptions { cells: 1 })
+  coarse = scan_every_way([asked], x => (x - 0.25) * (x - 0.75), ScanOptions { cells: 1 })[0]
   expect_findings(coarse, [])
   expect coarse.steps == 2 and coarse.nearest == Point { x: 0.0, residual: 0.1875 }
 
-  fine = scan_every_way(asked, x => (x - 0.25) * (x - 0.75), ScanOptions { cells: 2 })
+  fine = scan_every_way([asked], x => (x - 0.25) * (x - 0.75), ScanOptions { cells: 2 })[0]
   expect_findings(fine, [(:root, :falling, 0.25), (:root, :rising, 0.75)])
   expect fine.nearest == Point { x: 0.5, residual: -0.0625 }
 }
@@ -119,12 +91,14 @@ test "a 0/0 at a grid point hides no root, and its noise gives none" {
     (ScanProblem { target: 9.9, low: -0.1, high: 0.5 }, 6, 0.0018315202),
   )
 
-  expect_findings(scan_every_way(asked, annuity, ScanOptions { cells }), [(:root, :falling, root)])
+  expect_findings(scan_every_way([asked], annuity, ScanOptions { cells })[0], [
+    (:root, :falling, root),
+  ])
 }
 
 test "a row with a gap keeps the roots on both sides of it" {
   asked = ScanProblem { target: 2.0, low: -4.0, high: 4.0 }
-  found = scan_every_way(asked, x => (x * x - 1.0).sqrt(), ScanOptions { cells: 8 })
+  found = scan_every_way([asked], x => (x * x - 1.0).sqrt(), ScanOptions { cells: 8 })[0]
   expect_findings(
     found,
     [(:root, :falling, -2.2360679775), (:root, :rising, 2.2360679775)],
@@ -133,15 +107,16 @@ test "a row with a gap keeps the roots on both sides of it" {
 }
 
 test "a function that's always NaN has no findings and no nearest point" {
-  found =
-    scan_every_way(ScanProblem { low: 0.0, high: 4.0 }, _ => F64.nan(), ScanOptions { cells: 4 })
+  asked = ScanProblem { low: 0.0, high: 4.0 }
+  found = scan_every_way([asked], _ => F64.nan(), ScanOptions { cells: 4 })[0]
   expect_findings(found, [], :not_a_number)
   expect found.steps == 10 and found.nearest is none
 }
 
 test "max_steps stops a cell's closing, and not the grid" {
   asked = ScanProblem { target: 2.0, low: 0.0, high: 4.0 }
-  found = scan_every_way(asked, x => x * x * x, ScanOptions { cells: 4 }, Options { max_steps: 1 })
+  found =
+    scan_every_way([asked], x => x * x * x, ScanOptions { cells: 4 }, Options { max_steps: 1 })[0]
   expect found.status == :out_of_steps and found.steps == 6 and found.roots().is_empty()
   [finding] = found.findings else panic("there should be one finding")
   expect finding.kind == :unfinished(:out_of_steps) and finding.direction == :rising
@@ -154,11 +129,11 @@ test "a cell that fails on a NaN outranks one that's out of steps, on either sid
     (1.5, [:unfinished(:out_of_steps), :unfinished(:not_a_number)]),
   )
   found = scan_every_way(
-    ScanProblem { target: 2.0, low: -2.0, high: 2.0 },
+    [ScanProblem { target: 2.0, low: -2.0, high: 2.0 }],
     x => if x.is_near(hole, 0.2) { F64.nan() } else { x * x },
     ScanOptions { cells: 4 },
     Options { max_steps: 2 },
-  )
+  )[0]
 
   expect found.status == :not_a_number and found.steps == 9
   expect found.findings.map(finding => finding.kind) == kinds
@@ -172,27 +147,25 @@ test "a bad row is never evaluated" {
     (ScanProblem { target: F64.infinity(), low: 2.0, high: 0.0 }, :even, :bad_target),
   )
 
-  found = scan_every_way(asked, x => x, ScanOptions { spacing })
+  found = scan_every_way([asked], x => x, ScanOptions { spacing })[0]
   expect_findings(found, [], status)
   expect found.steps == 0 and found.nearest is none
 }
 
 test "a range can be one point, or all the finite floats" {
-  point = scan_every_way(ScanProblem { target: 1.0, low: 1.0, high: 1.0 }, x => x)
+  point = scan_every_way([ScanProblem { target: 1.0, low: 1.0, high: 1.0 }], x => x)[0]
   expect_findings(point, [(:root, :neither, 1.0)])
   expect point.steps == 1
 
   widest = ScanProblem { target: 1.0, low: F64.min_value(), high: F64.max_value() }
-  expect_findings(scan_every_way(widest, x => x, ScanOptions { cells: 7 }), [(:root, :rising, 1.0)])
+  found = scan_every_way([widest], x => x, ScanOptions { cells: 7 })[0]
+  expect_findings(found, [(:root, :rising, 1.0)])
 }
 
 test "a channel has two depths for one energy" {
   asked = ScanProblem { target: 1.5, low: 0.01, high: 20.0 }
-  found = scan_every_way(asked, x => x + 4.0 / (19.62 * x * x), ScanOptions {
-    cells: 400,
-    spacing: :ratios,
-  })
-
+  settings = ScanOptions { cells: 400, spacing: :ratios }
+  found = scan_every_way([asked], x => x + 4.0 / (19.62 * x * x), settings)[0]
   expect_findings(found, [(:root, :falling, 0.4381831686), (:root, :rising, 1.3952775553)])
 }
 
@@ -205,8 +178,8 @@ fn expect_slopes(
   slopes: [F64?],
   cost: Int,
 ) {
-  found = scan_every_way(asked, curve, settings, options)
-  bare = scan_every_way(asked, curve, settings, Options { ..options, slope_reach: Reach {} })
+  found = scan_every_way([asked], curve, settings, options)[0]
+  bare = scan_every_way([asked], curve, settings, Options { ..options, slope_reach: Reach {} })[0]
   expect found.status == bare.status and found.roots() == bare.roots()
   expect found.steps == bare.steps + cost and found.findings.size == slopes.size
   for i, finding in found.findings {

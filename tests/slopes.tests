@@ -1,40 +1,21 @@
 // Formulas whose slopes are known, solved from a guess.
 import roots { Options, Outcome, Problem, Reach }
+import ./every_way { solve_every_way }
 
-// Returns the problem's outcome, which has to be the same alone, in a batch and in parallel, and to
-// have found what it does without slopes, in `cost` more steps.
-fn solve_every_way(
+// Returns the problem's outcome, which has to have found what it does without slopes, in `cost`
+// more steps.
+fn solve_with_slope(
   asked: Problem,
   curve: pure fn(F64) -> F64,
   slope_reach: Reach,
   cost: Int = 2,
   max_steps: Int = Int.max_value(),
 ) -> Outcome {
-  options = Options { max_steps, slope_reach }
-  var evaluations = 0
-  alone = roots.solve([asked], (_, xs, edit values) => {
-    evaluations += xs.size
-    values.copy_from(xs.map(curve))
-  }, options)[0]
-
-  bare = roots.solve([asked], (_, xs, edit values) => values.copy_from(xs.map(curve)), Options {
-    max_steps,
-  })[0]
-
-  expect alone.status == bare.status and alone.bracket == bare.bracket and bare.slope is none
-  expect alone.steps == evaluations and alone.steps == bare.steps + cost
-
-  // The rows in between are refused, which makes a table of several parts cheap.
-  refused = Problem { guess: F64.nan() }
-  problems = List.filled_by(9000, row => if row % 100 == 0 { asked } else { refused })
-  batch = roots.solve(problems, (_, xs, edit values) => values.copy_from(xs.map(curve)), options)
-  for row in 0..batch.size by 100 { expect batch[row] == alone }
-  expect batch == roots.solve_in_parallel(
-    problems,
-    (_, xs, edit values) => values.copy_from(xs.map(curve)),
-    options,
-  )
-  alone
+  found = solve_every_way([asked], curve, Options { max_steps, slope_reach })[0]
+  bare = solve_every_way([asked], curve, Options { max_steps })[0]
+  expect found.status == bare.status and found.bracket == bare.bracket and bare.slope is none
+  expect found.steps == bare.steps + cost
+  found
 }
 
 fn has_slope(found: Outcome, expected: F64) -> Bool {
@@ -54,13 +35,13 @@ test "a cube's slope is measured over both parts of the reach" {
   )
 
   asked = Problem { target: 4.0 * root, guess: 1.0, low: -10.0, high: 10.0 }
-  found = solve_every_way(asked, x => x * x * x, reach)
+  found = solve_with_slope(asked, x => x * x * x, reach)
   expect has_root(found, root) and has_slope(found, slope)
 }
 
 fn stretch(stiffness: F64, load: F64, cost: Int) -> Outcome {
   asked = Problem { target: load, guess: 1.0, low: 0.0, high: 10.0 }
-  solve_every_way(asked, x => stiffness * x + x * x * x, Reach { absolute: 0.01 }, cost)
+  solve_with_slope(asked, x => stiffness * x + x * x * x, Reach { absolute: 0.01 }, cost)
 }
 
 test "each spring has its own slope, and one with no root has none and costs no more" {
@@ -83,39 +64,39 @@ test "each spring has its own slope, and one with no root has none and costs no 
 
 test "a root with a NaN one reach away is still a root" {
   asked = Problem { target: 0.5, guess: 1.0 }
-  near = solve_every_way(asked, x => x.sqrt(), Reach { absolute: 0.09 })
+  near = solve_with_slope(asked, x => x.sqrt(), Reach { absolute: 0.09 })
   expect has_root(near, 0.25) and has_slope(near, 1.0171955)
 
-  far = solve_every_way(asked, x => x.sqrt(), Reach { absolute: 0.5 })
+  far = solve_with_slope(asked, x => x.sqrt(), Reach { absolute: 0.5 })
   expect has_root(far, 0.25) and far.slope is none
 }
 
 test "a root at 0 needs an absolute part" {
   asked = Problem { guess: 1.0 }
-  relative = solve_every_way(asked, x => 3.0 * x, Reach { relative: 1e-6 }, cost: 0)
+  relative = solve_with_slope(asked, x => 3.0 * x, Reach { relative: 1e-6 }, cost: 0)
   expect relative.status == :exact and relative.root() == 0.0 and relative.slope is none
-  expect has_slope(solve_every_way(asked, x => 3.0 * x, Reach { absolute: 1e-6 }), 3.0)
+  expect has_slope(solve_with_slope(asked, x => 3.0 * x, Reach { absolute: 1e-6 }), 3.0)
 }
 
 test "a root within a reach of an end of its range has no slope" {
   (asked, reach) = (Problem { guess: 1.0, low: 0.0, high: 4.0 }, Reach { absolute: 0.5 })
   close =
-    solve_every_way(Problem { ..asked, target: each(0.0, 0.4, 3.6, 4.0) }, x => x, reach, cost: 0)
+    solve_with_slope(Problem { ..asked, target: each(0.0, 0.4, 3.6, 4.0) }, x => x, reach, cost: 0)
   expect close.status.is_success and close.slope is none
-  expect solve_every_way(Problem { ..asked, target: each(0.5, 3.5) }, x => x, reach).slope == 1.0
+  expect solve_with_slope(Problem { ..asked, target: each(0.5, 3.5) }, x => x, reach).slope == 1.0
 }
 
 test "a root needs two steps to spare for its slope" {
   (max_steps, cost, slope) = each<(Int, Int, F64?)>((1, 0, none), (2, 0, none), (3, 2, 1.0))
   asked = Problem { target: 1.0, guess: 1.0 }
-  found = solve_every_way(asked, x => x, Reach { absolute: 0.5 }, cost, max_steps)
+  found = solve_with_slope(asked, x => x, Reach { absolute: 0.5 }, cost, max_steps)
   expect found.status == :exact and found.slope == slope
 }
 
 test "a slope isn't lost in the rounding of a much larger target" {
   // Beside the root, both residuals round to -1e20, but the values still differ.
   asked = Problem { target: 1e20, guess: 1.0 }
-  found = solve_every_way(asked, x => if x == 1.0 { 1e20 } else { x }, Reach { absolute: 0.5 })
+  found = solve_with_slope(asked, x => if x == 1.0 { 1e20 } else { x }, Reach { absolute: 0.5 })
   expect found.root() == 1.0 and found.slope == 1.0
 }
 

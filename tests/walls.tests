@@ -2,7 +2,8 @@
 // would let it give up at the first NaN, or take any number of steps, so both are tested here.
 import random { Rng }
 import roots { Options, Problem, Tolerance }
-import ./cases { most_steps, watch }
+import ./cases { most_steps }
+import ./watching { watch }
 
 // It's NaN outside the walls. Between them it's negative up to the cliff, and positive after it.
 data Walled { low: F64, guess: F64, high: F64, cliff: F64 }
