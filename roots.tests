@@ -1,5 +1,6 @@
 import sim
 import tasks
+import ./tests/accuracy { is_about }
 
 fn solve_one(asked: Problem, curve: fn(F64) -> F64, options: Options = Options {}) -> Outcome {
   outcomes = solve([asked], (_, xs, edit values) => {
@@ -9,10 +10,6 @@ fn solve_one(asked: Problem, curve: fn(F64) -> F64, options: Options = Options {
   outcomes[0]
 }
 
-fn has_root(found: Outcome, expected: F64) -> Bool {
-  found.root() is some(root) and root.is_near(expected, 1e-14 * expected.abs())
-}
-
 test "each row is solved with its own parameters, across several blocks" {
   problems = List.filled_by(600, row => Problem { target: F64(row + 1), guess: 1.0, low: 0.0 })
   outcomes = solve(problems, (rows, xs, edit values) => {
@@ -20,7 +17,9 @@ test "each row is solved with its own parameters, across several blocks" {
   })
 
   expect outcomes.size == 600
-  for row, found in outcomes { expect has_root(found, F64((row + 1) * (row + 3)).sqrt()) }
+  for row, found in outcomes {
+    expect is_about(found.root(), F64((row + 1) * (row + 3)).sqrt(), :rounding)
+  }
 }
 
 test "every kind of outcome can share a batch" {
@@ -89,7 +88,7 @@ test "a failure in any part of a parallel solve passes through" {
 test "a root is found at any scale, from a poor guess" {
   target = each(1e-100, -1e-7, 3.0, -1e7, 1e100)
   found = solve_one(Problem { target, guess: each(0.0, 1e-300, -1.0, 1e300) }, x => x.cbrt())
-  expect has_root(found, target.powi(3))
+  expect is_about(found.root(), target.powi(3), :rounding)
 }
 
 test "a root at an end of the range is found" {
@@ -107,29 +106,29 @@ test "a guess of the other zero doesn't take the search past an end of 0" {
   (side, root) = (each(1.0, -1.0), each(0.5, 0.01))
   (low, high) = if side > 0.0 { (0.0, 10.0) } else { (-10.0, -0.0) }
   found = solve_one(Problem { target: side / root, guess: side * -0.0, low, high }, x => 1.0 / x)
-  expect has_root(found, side * root)
+  expect is_about(found.root(), side * root, :rounding)
 }
 
 test "an infinite value still has a sign" {
-  expect has_root(
-    solve_one(Problem { target: -10.0, guess: 1.0, low: 0.0 }, x => x.ln()),
-    (-10.0).exp(),
-  )
+  found = solve_one(Problem { target: -10.0, guess: 1.0, low: 0.0 }, x => x.ln())
+  expect is_about(found.root(), (-10.0).exp(), :rounding)
 }
 
 test "a root just short of a NaN is found" {
   target = each(1e-3, 1e-100)
-  expect has_root(solve_one(Problem { target, guess: 1.0 }, x => x.sqrt()), target * target)
+  found = solve_one(Problem { target, guess: 1.0 }, x => x.sqrt())
+  expect is_about(found.root(), target * target, :rounding)
 }
 
 test "a NaN on one side doesn't hide a root on the other, and is reported if there's none" {
-  expect has_root(solve_one(Problem { target: 1e3, guess: 1.0 }, x => x.sqrt()), 1e6)
+  found = solve_one(Problem { target: 1e3, guess: 1.0 }, x => x.sqrt())
+  expect is_about(found.root(), 1e6, :rounding)
   expect solve_one(Problem { target: -1.0, guess: 1.0 }, x => x.sqrt()).status == :not_a_number
 }
 
 test "a curve that flattens out doesn't lead the search away from a nearby root" {
   found = solve_one(Problem { guess: 2.0 }, x => (x - 0.1) / (1.0 + x * x))
-  expect has_root(found, 0.1) and found.steps < 25
+  expect is_about(found.root(), 0.1, :rounding) and found.steps < 25
 }
 
 test "a pole counts as a crossing, and its residuals show what it is" {

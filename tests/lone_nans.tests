@@ -1,6 +1,7 @@
 // Formulas that are 0/0 at one round number, and smooth on both sides of it.
 import random
 import roots { Options, Outcome, Problem, Status }
+import ./accuracy { is_about }
 import ./every_way { solve_every_way }
 import ./watching { watch }
 
@@ -10,29 +11,26 @@ fn graded_cells(x: F64) -> F64 { (x.pow(10.0) - 1.0) / (x - 1.0) }
 
 fn log_mean(x: F64) -> F64 { (x - 45.0) / (x / 45.0).ln() }
 
-fn gives(found: Outcome, expected: F64) -> Bool {
-  found.root() is some(root) and root.is_near(expected, 1e-9)
-}
-
 test "the noise beside a NaN isn't taken for the root" {
   (target, guess, root) =
     each((50.0, 40.0, 55.3573251472), (50.0, 45.0, 55.3573251472), (66.0, 40.0, 92.6951211799))
-  expect gives(
-    solve_every_way([Problem { target, guess, low: 0.0, high: 100.0 }], log_mean)[0],
+  expect is_about(
+    solve_every_way([Problem { target, guess, low: 0.0, high: 100.0 }], log_mean)[0].root(),
     root,
+    :nine_places,
   )
 }
 
 test "a root close to a NaN is found, on either side of it" {
   (target, root) = each((10.001, -0.0000181805), (9.999, 0.0000181831))
   asked = Problem { target, guess: each(0.5, 0.0), low: -0.5, high: 0.5 }
-  expect gives(solve_every_way([asked], x => annuity(x, 10))[0], root)
+  expect is_about(solve_every_way([asked], x => annuity(x, 10))[0].root(), root, :nine_places)
 }
 
 test "a guess may be the NaN, or lead to it" {
   (target, root) = each((12.0, 1.0398902762), (8.0, 0.9492654024))
   asked = Problem { target, guess: each(1.0, 2.0), low: 0.0, high: 2.0 }
-  expect gives(solve_every_way([asked], graded_cells)[0], root)
+  expect is_about(solve_every_way([asked], graded_cells)[0].root(), root, :nine_places)
 }
 
 test "a stride that lands on the NaN gets past its noise" {
@@ -40,7 +38,7 @@ test "a stride that lands on the NaN gets past its noise" {
   offset = each(0.1, 0.001, -0.001)
   asked = Problem { target: annuity(offset, 10), guess: 0.0, low: -0.5, high: 1.0 }
   found = watch([asked], (_, x) => annuity(x - 0.375, 10), Options {})[0]
-  expect found.probes.has(0.375) and gives(found.outcome, 0.375 + offset)
+  expect found.probes.has(0.375) and is_about(found.outcome.root(), 0.375 + offset, :nine_places)
 }
 
 test "a lone NaN isn't blamed for a target that's out of reach" {
@@ -55,7 +53,7 @@ test "every ordinary annuity gives its rate" {
     rates.map(rate => Problem { target: annuity(rate, years), guess, low: -0.5, high: 0.5 })
   batch = watch(problems, (_, x) => annuity(x, years), Options {})
   for row, found in batch {
-    expect gives(found.outcome, rates[row])
+    expect is_about(found.outcome.root(), rates[row], :nine_places)
     expect watch([problems[row]], (_, x) => annuity(x, years), Options {}) == [found]
   }
 
@@ -82,7 +80,7 @@ fn expect_roots_around(hole: F64, unit: F64, curve: fn(F64) -> F64, seed: Int) {
   }
 
   for row, found in watch(problems, (_, x) => curve(x), Options {}) {
-    expect gives(found.outcome, expected[row])
+    expect is_about(found.outcome.root(), expected[row], :nine_places)
   }
 }
 
@@ -107,7 +105,11 @@ test "in a range of a few floats, a detour may be to a point that was tried alre
 
 test "a stretch of NaNs still ends the search on its side" {
   asked = Problem { target: 0.01, guess: 2.0, low: -10.0, high: 10.0 }
-  expect gives(solve_every_way([asked], x => (x * x - 1.0).sqrt())[0], 1.0000499988)
+  expect is_about(
+    solve_every_way([asked], x => (x * x - 1.0).sqrt())[0].root(),
+    1.0000499988,
+    :nine_places,
+  )
   expect solve_every_way([Problem { target: -1.0, guess: 1.0 }], x => x.sqrt())[0].status
     == :not_a_number
 }
@@ -116,7 +118,7 @@ test "a root beside a stretch of NaNs is found, however near to it a stride land
   // From 8 or more, the strides jump the whole stretch.
   asked = Problem { target: 0.01, guess: F64(each(101..800)) / 100.0, low: -10.0, high: 10.0 }
   found = watch([asked], (_, x) => (x * x - 1.0).sqrt(), Options {})[0]
-  expect gives(found.outcome, 1.0000499988)
+  expect is_about(found.outcome.root(), 1.0000499988, :nine_places)
 }
 
 test "a function that's always NaN gets a second step, if there's a point and a step for it" {

@@ -2,18 +2,15 @@
 // rounding noise, which mustn't become an answer.
 import random { Rng }
 import roots { Options, Problem, Reach, ScanOptions, ScanOutcome, ScanProblem }
+import ./accuracy { is_about }
 import ./every_way { scan_every_way, solve_every_way }
 
 fn annuity(x: F64, periods: Int) -> F64 { (1.0 - (1.0 + x).pow(F64(-periods))) / x }
 
-fn is_about(found: F64?, expected: F64) -> Bool {
-  found is some(x) and x.is_near(expected, 1e-6 * expected.abs())
-}
-
 fn gives_only(found: ScanOutcome, expected: F64) -> Bool {
   found.status is :complete
     and found.findings.size == 1
-    and is_about(found.findings[0].root(), expected)
+    and is_about(found.findings[0].root(), expected, :six_digits)
 }
 
 // Each whole number from `first` to `last` but 0, divided by `per_unit`.
@@ -29,7 +26,7 @@ test "an ordinary loan doesn't get a rate of nothing" {
   )
 
   asked = Problem { target, guess, low: -end, high: end }
-  expect is_about(solve_every_way([asked], x => annuity(x, periods))[0].root(), rate)
+  expect is_about(solve_every_way([asked], x => annuity(x, periods))[0].root(), rate, :six_digits)
 }
 
 test "every annuity and mortgage gives its rate, from every guess" {
@@ -40,7 +37,7 @@ test "every annuity and mortgage gives its rate, from every guess" {
   })
 
   for row, found in solve_every_way(problems, x => annuity(x, periods)) {
-    expect is_about(found.root(), rates[row % rates.size])
+    expect is_about(found.root(), rates[row % rates.size], :six_digits)
   }
 }
 
@@ -89,7 +86,7 @@ test "every round guess gives the true root, wherever the 0/0 is" (seed: Int) {
   })
 
   for row, found in solve_every_way(problems, x => layout.at(x)) {
-    expect found.root() is some(root) and root.is_near(expected[row], 1e-9)
+    expect is_about(found.root(), expected[row], :nine_places)
   }
 }
 
@@ -113,7 +110,7 @@ test "so does a scan, wherever in a cell the 0/0 is" (seed: Int) {
 
     for row, found in outcomes {
       expect found.status is :complete and found.findings.size == 1
-      expect found.roots()[0].is_near(expected[row], 1e-9)
+      expect is_about(found.findings[0].root(), expected[row], :nine_places)
     }
   }
 }
@@ -126,7 +123,7 @@ test "a stride doesn't land in the noise either" {
   })
 
   for row, found in solve_every_way(problems, x => growing_annuity(x, 0.05)) {
-    expect is_about(found.root(), rates[row])
+    expect is_about(found.root(), rates[row], :six_digits)
   }
 }
 
@@ -134,7 +131,11 @@ fn decay(x: F64, time: F64) -> F64 { (1.0 - (-x * time).exp()) / x }
 
 test "a small root isn't lost to the noise at 0" {
   asked = Problem { target: 50000.0, guess: 1.0, low: -1.0, high: 1.0 }
-  expect is_about(solve_every_way([asked], x => decay(x, 86400.0))[0].root(), 1.40692695e-5)
+  expect is_about(
+    solve_every_way([asked], x => decay(x, 86400.0))[0].root(),
+    1.40692695e-5,
+    :six_digits,
+  )
 
   year = ScanProblem { target: 5e6, low: -1.0, high: 1.0 }
   settings = each(ScanOptions {}, ScanOptions { residual_limit: 1e-3 })
@@ -152,17 +153,19 @@ test "every decay gives its rate, in a scan and from any guess" {
   guess = each(0.0, 0.001, 0.01, 0.1, 0.5, 1.0)
   problems = ranges.map(range => Problem { target: range.target, guess, low: -1.0, high: 1.0 })
   for row, found in solve_every_way(problems, x => decay(x, time)) {
-    expect is_about(found.root(), rates[row])
+    expect is_about(found.root(), rates[row], :six_digits)
   }
 }
 
 test "a true root at 0, or however near it, is still found" {
   asked = Problem { guess: 0.4, low: -0.5, high: 0.5 }
   found = solve_every_way([asked, Problem { ..asked, target: 3e-20 }], x => 3.0 * x)
-  expect found[0].status == :exact and found[0].root() == 0.0 and is_about(found[1].root(), 1e-20)
+  expect found[0].status == :exact
+    and found[0].root() == 0.0
+    and is_about(found[1].root(), 1e-20, :six_digits)
 
   tiny = solve_every_way([Problem { target: -600.0, guess: 1.0, low: 0.0 }], x => x.ln())[0]
-  expect is_about(tiny.root(), 2.65039655e-261)
+  expect is_about(tiny.root(), 2.65039655e-261, :six_digits)
 }
 
 // It's 0/0 twice over, so its noise reaches much farther than a decay's: to a u of about 1e-7.
@@ -186,7 +189,7 @@ fn expect_small_roots(curve: pure fn(F64) -> F64, can_scan: Bool, seed: Int) {
   })
 
   for row, found in solve_every_way(problems, x => curve(x / unit)) {
-    expect is_about(found.root(), expected[row])
+    expect is_about(found.root(), expected[row], :six_digits)
   }
 
   if not can_scan { return }
@@ -235,10 +238,14 @@ test "an annuity has its formula's slope, or none if that's measured from the 0/
   solved = solve_every_way(problems, x => annuity(x, periods), options)
   scanned = scan_every_way(ranges, x => annuity(x, periods), ScanOptions {}, options)
   for row, rate in rates {
-    expect is_about(solved[row].root(), rate) and gives_only(scanned[row], rate)
+    expect is_about(solved[row].root(), rate, :six_digits) and gives_only(scanned[row], rate)
     rise = exact_annuity(rate + reach, periods) - exact_annuity(rate - reach, periods)
     for slope in [solved[row].slope, scanned[row].findings[0].slope] {
-      expect if rate.abs() == reach { slope is none } else { is_about(slope, rise / (2.0 * reach)) }
+      expect if rate.abs() == reach {
+        slope is none
+      } else {
+        is_about(slope, rise / (2.0 * reach), :six_digits)
+      }
     }
   }
 }
@@ -246,10 +253,14 @@ test "an annuity has its formula's slope, or none if that's measured from the 0/
 test "a slope that's measured from 0 is kept if the function has a value there" {
   options = Options { slope_reach: Reach { absolute: 0.01 } }
   asked = Problem { target: 0.03, guess: 0.4, low: -0.5, high: 0.5 }
-  expect is_about(solve_every_way([asked], x => 3.0 * x, options)[0].slope, 3.0)
+  expect is_about(solve_every_way([asked], x => 3.0 * x, options)[0].slope, 3.0, :six_digits)
 
   loan = Problem { ..asked, target: annuity(0.02, 10) }
-  expect is_about(solve_every_way([loan], x => annuity(x, 10), options)[0].slope, -47.05508)
+  expect is_about(
+    solve_every_way([loan], x => annuity(x, 10), options)[0].slope,
+    -47.05508,
+    :six_digits,
+  )
 }
 
 test "no slope is noise, whichever whole number a 0/0 is at" (seed: Int) {
@@ -264,16 +275,20 @@ test "no slope is noise, whichever whole number a 0/0 is at" (seed: Int) {
   for row, found in solve_every_way(problems, x => annuity(x - hole, 10), options) {
     offset = offsets[row]
     rise = exact_annuity(offset + reach, 10) - exact_annuity(offset - reach, 10)
-    expect found.root() is some(root) and is_about(root - hole, offset)
+    expect found.root() is some(root) and is_about(root - hole, offset, :six_digits)
     expect if offset.abs() == reach {
       found.slope is none
     } else {
-      is_about(found.slope, rise / (2.0 * reach))
+      is_about(found.slope, rise / (2.0 * reach), :six_digits)
     }
   }
 }
 
 test "drag in small units is solved from a guess of about its root's size" {
   asked = Problem { target: 0.4, guess: each(50000.0, -50000.0, 1e3, 1e6) }
-  expect is_about(solve_every_way([asked], x => drag(x / 86400.0))[0].root(), 61350.0793)
+  expect is_about(
+    solve_every_way([asked], x => drag(x / 86400.0))[0].root(),
+    61350.0793,
+    :six_digits,
+  )
 }

@@ -2,6 +2,7 @@
 import roots {
   Direction, Kind, Options, Point, Reach, ScanOptions, ScanOutcome, ScanProblem, ScanStatus,
 }
+import ./accuracy { is_about }
 import ./every_way { scan_every_way }
 
 fn expect_findings(
@@ -13,12 +14,12 @@ fn expect_findings(
   for i, (kind, direction, x) in expected {
     finding = found.findings[i]
     expect finding.kind == kind and finding.direction == direction
-    expect finding.bracket.low.x.is_near(x, 1e-9) and finding.bracket.high.x.is_near(x, 1e-9)
+    expect [finding.bracket.low, finding.bracket.high].all(end => is_about(end.x, x, :nine_places))
   }
 
   places = expected.filter(((kind, _, _)) => kind is :root).map(((_, _, x)) => x)
   expect found.roots().size == places.size
-  for i, root in found.roots() { expect root.is_near(places[i], 1e-9) }
+  for i, root in found.roots() { expect is_about(root, places[i], :nine_places) }
 }
 
 test "a slab's eigenvalues alternate with poles, which are roots too unless there's a limit" {
@@ -185,7 +186,7 @@ fn expect_slopes(
   for i, finding in found.findings {
     expect bare.findings[i].slope is none
     match slopes[i] {
-      some(expected) => expect finding.slope is some(slope) and slope.is_near(expected, 1e-6)
+      some(expected) => expect is_about(finding.slope, expected, :six_places)
       none => expect finding.slope is none
     }
   }

@@ -1,5 +1,6 @@
 // Formulas whose slopes are known, solved from a guess.
 import roots { Options, Outcome, Problem, Reach }
+import ./accuracy { is_about }
 import ./every_way { solve_every_way }
 
 // Returns the problem's outcome, which has to have found what it does without slopes, in `cost`
@@ -18,14 +19,6 @@ fn solve_with_slope(
   found
 }
 
-fn has_slope(found: Outcome, expected: F64) -> Bool {
-  found.slope is some(slope) and slope.is_near(expected, 1e-6)
-}
-
-fn has_root(found: Outcome, expected: F64) -> Bool {
-  found.root() is some(root) and root.is_near(expected, 1e-14)
-}
-
 test "a cube's slope is measured over both parts of the reach" {
   (root, reach, slope) = each(
     (2.0, Reach { absolute: 0.5 }, 12.25),
@@ -36,7 +29,7 @@ test "a cube's slope is measured over both parts of the reach" {
 
   asked = Problem { target: 4.0 * root, guess: 1.0, low: -10.0, high: 10.0 }
   found = solve_with_slope(asked, x => x * x * x, reach)
-  expect has_root(found, root) and has_slope(found, slope)
+  expect is_about(found.root(), root, :rounding) and is_about(found.slope, slope, :six_places)
 }
 
 fn stretch(stiffness: F64, load: F64, cost: Int) -> Outcome {
@@ -46,7 +39,8 @@ fn stretch(stiffness: F64, load: F64, cost: Int) -> Outcome {
 
 test "each spring has its own slope, and one with no root has none and costs no more" {
   springs = [stretch(2.0, 12.0, 2), stretch(5.0, 10.0, 2), stretch(9.0, 5000.0, 0)]
-  expect has_slope(springs[0], 14.0001) and has_slope(springs[1], 11.0776053)
+  expect is_about(springs[0].slope, 14.0001, :six_places)
+    and is_about(springs[1].slope, 11.0776053, :six_places)
   expect springs[2].status == :no_sign_change and springs[2].slope is none
 
   stiffness = [2.0, 5.0, 9.0]
@@ -65,17 +59,19 @@ test "each spring has its own slope, and one with no root has none and costs no 
 test "a root with a NaN one reach away is still a root" {
   asked = Problem { target: 0.5, guess: 1.0 }
   near = solve_with_slope(asked, x => x.sqrt(), Reach { absolute: 0.09 })
-  expect has_root(near, 0.25) and has_slope(near, 1.0171955)
+  expect is_about(near.root(), 0.25, :rounding) and is_about(near.slope, 1.0171955, :six_places)
 
   far = solve_with_slope(asked, x => x.sqrt(), Reach { absolute: 0.5 })
-  expect has_root(far, 0.25) and far.slope is none
+  expect is_about(far.root(), 0.25, :rounding) and far.slope is none
 }
 
 test "a root at 0 needs an absolute part" {
   asked = Problem { guess: 1.0 }
   relative = solve_with_slope(asked, x => 3.0 * x, Reach { relative: 1e-6 }, cost: 0)
   expect relative.status == :exact and relative.root() == 0.0 and relative.slope is none
-  expect has_slope(solve_with_slope(asked, x => 3.0 * x, Reach { absolute: 1e-6 }), 3.0)
+
+  absolute = solve_with_slope(asked, x => 3.0 * x, Reach { absolute: 1e-6 })
+  expect is_about(absolute.slope, 3.0, :six_places)
 }
 
 test "a root within a reach of an end of its range has no slope" {

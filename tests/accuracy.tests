@@ -1,0 +1,20 @@
+// How near a test asks an answer to be.
+
+pub table Accuracy | absolute: F64 | relative: F64 {
+  // For a closed form, where only the default tolerance and the formula's rounding are allowed for.
+  rounding         | 0.0           | 5e-15
+
+  // For a root that's written to ten places, or that the noise of a 0/0 may move a little.
+  nine_places      | 1e-9          | 0.0
+
+  // The same for roots of very different sizes, and for slopes beside a 0/0.
+  six_digits       | 0.0           | 1e-6
+
+  // For a slope of everyday size, which loses about half of its digits to a small reach.
+  six_places       | 1e-6          | 0.0
+}
+
+// Whether there's a root or a slope, and it's that near to the one that's expected.
+pub fn is_about(found: F64?, expected: F64, accuracy: Accuracy) -> Bool {
+  found is some(x) and x.is_near(expected, accuracy.absolute + accuracy.relative * expected.abs())
+}
