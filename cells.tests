@@ -1,4 +1,4 @@
-import ./bracket { Bracket, Point, Tolerance }
+import ./bracket { Bracket, Point, Tolerance, skewed_middle }
 
 // Closes in on curve(row, x) = 0, for each row and pair of ends.
 fn close(
@@ -38,8 +38,17 @@ test "a grid point at the target, or a cell that's narrow already, takes no step
 
 test "each cell of a row is let off its own first NaN" {
   cells = List.filled_by(5, i => (Size(0), F64(3 * i + 1), F64(3 * i + 3)))
-  outcomes = close(cells, (_, x) => if x % 3.0 == 2.0 { F64.nan() } else { x.cos() })
-  expect outcomes.all(found => found.status.is_success)
+
+  // A cell's first step is a halving.
+  holes = cells.map(((_, low, high)) => skewed_middle(low, high))
+  var met = List<F64>()
+  outcomes = close(cells, (_, x) => {
+    if not holes.has(x) { return x.cos() }
+    met.push(x)
+    F64.nan()
+  })
+
+  expect met.sorted() == holes and outcomes.all(found => found.status.is_success)
 }
 
 test "each cell has all of max_steps, with the lanes full" {

@@ -112,8 +112,14 @@ test "a stretch of NaNs inside the bracket stops only the problem that met it" {
 }
 
 test "one NaN inside the bracket is stepped around, but not two" {
-  outcomes =
-    close([1.5, 3.5], 0.0, 4.0, x => if x == about_two or x == 3.5 { F64.nan() } else { x })
+  var met = List<F64>()
+  outcomes = close([1.5, 3.5], 0.0, 4.0, x => {
+    if x != about_two and x != 3.5 { return x }
+    met.push(x)
+    F64.nan()
+  })
+
+  expect met == [about_two, about_two, 3.5]
   expect outcomes[0].root() == 1.5
   expect outcomes[1].status == :not_a_number
 }

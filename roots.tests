@@ -1,6 +1,7 @@
 import sim
 import tasks
 import ./tests/accuracy { is_about }
+import ./tests/watching { nans_met }
 
 fn solve_one(asked: Problem, curve: fn(F64) -> F64, options: Options = Options {}) -> Outcome {
   outcomes = solve([asked], (_, xs, edit values) => {
@@ -116,13 +117,15 @@ test "an infinite value still has a sign" {
 
 test "a root just short of a NaN is found" {
   target = each(1e-3, 1e-100)
-  found = solve_one(Problem { target, guess: 1.0 }, x => x.sqrt())
-  expect is_about(found.root(), target * target, :rounding)
+  asked = Problem { target, guess: 1.0 }
+  expect nans_met(asked, x => x.sqrt()) >= 2
+  expect is_about(solve_one(asked, x => x.sqrt()).root(), target * target, :rounding)
 }
 
 test "a NaN on one side doesn't hide a root on the other, and is reported if there's none" {
-  found = solve_one(Problem { target: 1e3, guess: 1.0 }, x => x.sqrt())
-  expect is_about(found.root(), 1e6, :rounding)
+  asked = Problem { target: 1e3, guess: 1.0 }
+  expect nans_met(asked, x => x.sqrt()) >= 2
+  expect is_about(solve_one(asked, x => x.sqrt()).root(), 1e6, :rounding)
   expect solve_one(Problem { target: -1.0, guess: 1.0 }, x => x.sqrt()).status == :not_a_number
 }
 

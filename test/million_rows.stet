@@ -15,11 +15,12 @@ fn main() -> u8 {
   })
 
   holes = early_points()
-  var strays = 0
+  var strays = 0, met = Set<u64>()
   outcomes = roots.solve(problems, (rows, xs, edit values) => {
     for i, x in xs {
       if not (x.is_finite() and x >= 0.0) { strays += 1 }
       values[i] = gains[rows[i]] * square(holes, rows[i], x)
+      if values[i].is_nan() { met.add(x.bits()) }
     }
   })
 
@@ -49,7 +50,8 @@ fn main() -> u8 {
   }
 
   Console.print("{wrong} wrong outcomes, and {strays} evaluations out of range")
-  if wrong == 0 and strays == 0 { 0 } else { 1 }
+  Console.print("{met.size} of the {holes.size} NaNs were met")
+  if wrong == 0 and strays == 0 and met.size == holes.size { 0 } else { 1 }
 }
 
 // The guess, the point after the first stride, and the first halving on the way to a small root.

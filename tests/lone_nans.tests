@@ -3,7 +3,7 @@ import random
 import roots { Options, Outcome, Problem, Status }
 import ./accuracy { is_about }
 import ./every_way { solve_every_way }
-import ./watching { watch }
+import ./watching { nans_met, watch }
 
 fn annuity(x: F64, years: Int) -> F64 { (1.0 - (1.0 + x).pow(F64(-years))) / x }
 
@@ -11,26 +11,49 @@ fn graded_cells(x: F64) -> F64 { (x.pow(10.0) - 1.0) / (x - 1.0) }
 
 fn log_mean(x: F64) -> F64 { (x - 45.0) / (x / 45.0).ln() }
 
+// The curve is 0/0 at `hole`, and the search has to find `root`. Only a guess lands on a round
+// number, so it's solved again with the 0/0 moved to where the search goes at this `step`.
+fn expect_root_past_nan(
+  asked: Problem,
+  curve: pure fn(F64) -> F64,
+  hole: F64,
+  step: Int,
+  root: F64,
+) {
+  expect is_about(solve_every_way([asked], curve)[0].root(), root, :nine_places)
+
+  landing = watch([asked], (_, x) => curve(x))[0].probes[step - 1]
+  expect nans_met(asked, x => curve(x - landing + hole)) == 1
+  moved = solve_every_way([asked], x => curve(x - landing + hole))[0]
+  expect is_about(moved.root(), root - hole + landing, :nine_places)
+}
+
 test "the noise beside a NaN isn't taken for the root" {
-  (target, guess, root) =
-    each((50.0, 40.0, 55.3573251472), (50.0, 45.0, 55.3573251472), (66.0, 40.0, 92.6951211799))
-  expect is_about(
-    solve_every_way([Problem { target, guess, low: 0.0, high: 100.0 }], log_mean)[0].root(),
-    root,
-    :nine_places,
+  // From 40, it's met by the first stride.
+  (target, guess, step, root) = each(
+    (50.0, 40.0, 2, 55.3573251472),
+    (50.0, 45.0, 1, 55.3573251472),
+    (66.0, 40.0, 2, 92.6951211799),
   )
+
+  asked = Problem { target, guess, low: 0.0, high: 100.0 }
+  expect_root_past_nan(asked, log_mean, hole: 45.0, step, root)
 }
 
 test "a root close to a NaN is found, on either side of it" {
+  // From 0.5, it's met by the third halving.
+  (guess, step) = each((0.5, 8), (0.0, 1))
   (target, root) = each((10.001, -0.0000181805), (9.999, 0.0000181831))
-  asked = Problem { target, guess: each(0.5, 0.0), low: -0.5, high: 0.5 }
-  expect is_about(solve_every_way([asked], x => annuity(x, 10))[0].root(), root, :nine_places)
+  asked = Problem { target, guess, low: -0.5, high: 0.5 }
+  expect_root_past_nan(asked, x => annuity(x, 10), hole: 0.0, step, root)
 }
 
 test "a guess may be the NaN, or lead to it" {
+  // From 2, it's met by the second halving.
+  (guess, step) = each((1.0, 1), (2.0, 6))
   (target, root) = each((12.0, 1.0398902762), (8.0, 0.9492654024))
-  asked = Problem { target, guess: each(1.0, 2.0), low: 0.0, high: 2.0 }
-  expect is_about(solve_every_way([asked], graded_cells)[0].root(), root, :nine_places)
+  asked = Problem { target, guess, low: 0.0, high: 2.0 }
+  expect_root_past_nan(asked, graded_cells, hole: 1.0, step, root)
 }
 
 test "a stride that lands on the NaN gets past its noise" {
@@ -43,6 +66,7 @@ test "a stride that lands on the NaN gets past its noise" {
 
 test "a lone NaN isn't blamed for a target that's out of reach" {
   asked = Problem { target: 5000.0, guess: 1.0, low: 0.0, high: 2.0 }
+  expect nans_met(asked, graded_cells) == 1
   expect solve_every_way([asked], graded_cells)[0].status == :no_sign_change
 }
 
@@ -79,7 +103,9 @@ fn expect_roots_around(hole: F64, unit: F64, curve: fn(F64) -> F64, seed: Int) {
     expected.push(root)
   }
 
-  for row, found in watch(problems, (_, x) => curve(x), Options {}) {
+  batch = watch(problems, (_, x) => curve(x))
+  expect batch.any(found => found.probes.any(x => curve(x).is_nan()))
+  for row, found in batch {
     expect is_about(found.outcome.root(), expected[row], :nine_places)
   }
 }
@@ -99,17 +125,16 @@ test "in a range of a few floats, a detour may be to a point that was tried alre
   (low, gap) = (1.0, F64.epsilon())
   asked = Problem { guess: low + gap, low, high: low + 3.0 * gap }
   (max_steps, status) = each((4, Status.out_of_steps), (400, Status.not_a_number))
+  expect nans_met(asked, x => (x - 1.0) / (x - 1.0), Options { max_steps }) >= 1
   found = solve_every_way([asked], x => (x - 1.0) / (x - 1.0), Options { max_steps })[0]
   expect found.status == status
 }
 
 test "a stretch of NaNs still ends the search on its side" {
   asked = Problem { target: 0.01, guess: 2.0, low: -10.0, high: 10.0 }
-  expect is_about(
-    solve_every_way([asked], x => (x * x - 1.0).sqrt())[0].root(),
-    1.0000499988,
-    :nine_places,
-  )
+  expect nans_met(asked, x => (x * x - 1.0).sqrt()) >= 2
+  found = solve_every_way([asked], x => (x * x - 1.0).sqrt())[0]
+  expect is_about(found.root(), 1.0000499988, :nine_places)
   expect solve_every_way([Problem { target: -1.0, guess: 1.0 }], x => x.sqrt())[0].status
     == :not_a_number
 }
@@ -117,7 +142,8 @@ test "a stretch of NaNs still ends the search on its side" {
 test "a root beside a stretch of NaNs is found, however near to it a stride lands" {
   // From 8 or more, the strides jump the whole stretch.
   asked = Problem { target: 0.01, guess: F64(each(101..800)) / 100.0, low: -10.0, high: 10.0 }
-  found = watch([asked], (_, x) => (x * x - 1.0).sqrt(), Options {})[0]
+  expect nans_met(asked, x => (x * x - 1.0).sqrt()) >= 1
+  found = watch([asked], (_, x) => (x * x - 1.0).sqrt())[0]
   expect is_about(found.outcome.root(), 1.0000499988, :nine_places)
 }
 

@@ -4,6 +4,7 @@ import roots {
 }
 import ./accuracy { is_about }
 import ./every_way { scan_every_way }
+import ./watching { nans_met_in_scan }
 
 fn expect_findings(
   found: ScanOutcome,
@@ -92,9 +93,9 @@ test "a 0/0 at a grid point hides no root, and its noise gives none" {
     (ScanProblem { target: 9.9, low: -0.1, high: 0.5 }, 6, 0.0018315202),
   )
 
-  expect_findings(scan_every_way([asked], annuity, ScanOptions { cells })[0], [
-    (:root, :falling, root),
-  ])
+  expect nans_met_in_scan(asked, annuity, ScanOptions { cells }) == 1
+  found = scan_every_way([asked], annuity, ScanOptions { cells })[0]
+  expect_findings(found, [(:root, :falling, root)])
 }
 
 test "a row with a gap keeps the roots on both sides of it" {

@@ -41,6 +41,17 @@ pub fn watch_scan(
   })
 }
 
+// How many NaNs the function gives while this problem is solved. A test that's about meeting one
+// asks, since a change to the strides or the halvings could take its search past them all.
+pub fn nans_met(asked: Problem, curve: fn(F64) -> F64, options: Options = Options {}) -> Int {
+  watch([asked], (_, x) => curve(x), options)[0].probes.count(x => curve(x).is_nan())
+}
+
+// The same, while this row is scanned.
+pub fn nans_met_in_scan(asked: ScanProblem, curve: fn(F64) -> F64, settings: ScanOptions) -> Int {
+  watch_scan([asked], (_, x) => curve(x), settings)[0].probes.count(x => curve(x).is_nan())
+}
+
 fn evaluate(
   curve: fn(Size, F64) -> F64,
   rows: [Size],
