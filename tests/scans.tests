@@ -1,27 +1,7 @@
 // Formulas with several roots, poles and NaNs, and what a scan should say of each.
-import roots {
-  Direction, Kind, Options, Point, Reach, ScanOptions, ScanOutcome, ScanProblem, ScanStatus,
-}
-import ./accuracy { is_about }
+import roots { Kind, Options, Point, Reach, ScanOptions, ScanProblem, ScanStatus }
+import ./accuracy { expect_findings, is_about }
 import ./every_way { scan_every_way }
-import ./watching { nans_met_in_scan }
-
-fn expect_findings(
-  found: ScanOutcome,
-  expected: [(Kind, Direction, F64)],
-  status: ScanStatus = :complete,
-) {
-  expect found.status == status and found.findings.size == expected.size
-  for i, (kind, direction, x) in expected {
-    finding = found.findings[i]
-    expect finding.kind == kind and finding.direction == direction
-    expect [finding.bracket.low, finding.bracket.high].all(end => is_about(end.x, x, :nine_places))
-  }
-
-  places = expected.filter(((kind, _, _)) => kind is :root).map(((_, _, x)) => x)
-  expect found.roots().size == places.size
-  for i, root in found.roots() { expect is_about(root, places[i], :nine_places) }
-}
 
 test "a slab's eigenvalues alternate with poles, which are roots too unless there's a limit" {
   (settings, pole) =
@@ -80,22 +60,6 @@ test "two roots in one cell are missed, and in two cells are found" {
   fine = scan_every_way([asked], x => (x - 0.25) * (x - 0.75), ScanOptions { cells: 2 })[0]
   expect_findings(fine, [(:root, :falling, 0.25), (:root, :rising, 0.75)])
   expect fine.nearest == Point { x: 0.5, residual: -0.0625 }
-}
-
-fn annuity(x: F64) -> F64 { (1.0 - (1.0 + x).pow(-10.0)) / x }
-
-test "a 0/0 at a grid point hides no root, and its noise gives none" {
-  (asked, cells, root) = each(
-    (ScanProblem { target: 10.001, low: -0.5, high: 0.5 }, 8, -0.0000181805),
-    (ScanProblem { target: 9.9, low: 0.0, high: 0.5 }, 10, 0.0018315202),
-
-    // Here the point would round to -1e-17, where the formula gives 0.
-    (ScanProblem { target: 9.9, low: -0.1, high: 0.5 }, 6, 0.0018315202),
-  )
-
-  expect nans_met_in_scan(asked, annuity, ScanOptions { cells }) == 1
-  found = scan_every_way([asked], annuity, ScanOptions { cells })[0]
-  expect_findings(found, [(:root, :falling, root)])
 }
 
 test "a row with a gap keeps the roots on both sides of it" {

@@ -1,13 +1,34 @@
-// Formulas that are smooth, but 0/0 at one point inside the range. Beside that point they give only
-// rounding noise, which mustn't become an answer.
+// Formulas that are smooth, but 0/0 at one point inside the range. A search that lands on that
+// point has to get past its NaN. Beside it they give only rounding noise, which mustn't become an
+// answer.
 import random { Rng }
-import roots { Options, Problem, Reach, ScanOptions, ScanOutcome, ScanProblem }
-import ./accuracy { is_about }
+import roots { Options, Problem, Reach, ScanOptions, ScanOutcome, ScanProblem, Status }
+import ./accuracy { expect_findings, is_about }
 import ./every_way { scan_every_way, solve_every_way }
+import ./watching { nans_met, nans_met_in_scan, watch }
 
 fn annuity(x: F64, periods: Int) -> F64 { (1.0 - (1.0 + x).pow(F64(-periods))) / x }
 
-fn gives_only(found: ScanOutcome, expected: F64) -> Bool {
+// An annuity whose payments grow at a rate of their own. It's 0/0 at that rate.
+fn growing_annuity(x: F64, growth: F64) -> F64 {
+  (1.0 - ((1.0 + growth) / (1.0 + x)).pow(10.0)) / (x - growth)
+}
+
+// The annuity as a sum, which has no 0/0.
+fn exact_annuity(x: F64, periods: Int) -> F64 {
+  List.filled_by(periods, at => (1.0 + x).powi(-1 - at)).sum()
+}
+
+fn decay(x: F64, time: F64) -> F64 { (1.0 - (-x * time).exp()) / x }
+
+// It's 0/0 twice over, so its noise reaches much farther than a decay's: to a u of about 1e-7.
+fn drag(u: F64) -> F64 { (u - 1.0 + (-u).exp()) / (u * u) }
+
+fn graded_cells(x: F64) -> F64 { (x.pow(10.0) - 1.0) / (x - 1.0) }
+
+fn log_mean(x: F64) -> F64 { (x - 45.0) / (x / 45.0).ln() }
+
+fn has_only_root(found: ScanOutcome, expected: F64) -> Bool {
   found.status is :complete
     and found.findings.size == 1
     and is_about(found.findings[0].root(), expected, :six_digits)
@@ -17,6 +38,123 @@ fn gives_only(found: ScanOutcome, expected: F64) -> Bool {
 fn fractions(first: Int, last: Int, per_unit: F64) -> List<F64> {
   List.filled_by(last - first + 1, at => F64(first + at) / per_unit).filter(x => x != 0.0)
 }
+
+// Landing on the NaN.
+
+// The curve is 0/0 at `hole`, and the search has to find `root`. Only a guess lands on a round
+// number, so it's solved again with the 0/0 moved to where the search goes at this `step`.
+fn expect_root_past_nan(
+  asked: Problem,
+  curve: pure fn(F64) -> F64,
+  hole: F64,
+  step: Int,
+  root: F64,
+) {
+  expect is_about(solve_every_way([asked], curve)[0].root(), root, :nine_places)
+
+  landing = watch([asked], (_, x) => curve(x))[0].probes[step - 1]
+  expect nans_met(asked, x => curve(x - landing + hole)) == 1
+  moved = solve_every_way([asked], x => curve(x - landing + hole))[0]
+  expect is_about(moved.root(), root - hole + landing, :nine_places)
+}
+
+test "the noise beside a NaN isn't taken for the root" {
+  // From 40, it's met by the first stride.
+  (target, guess, step, root) = each(
+    (50.0, 40.0, 2, 55.3573251472),
+    (50.0, 45.0, 1, 55.3573251472),
+    (66.0, 40.0, 2, 92.6951211799),
+  )
+
+  asked = Problem { target, guess, low: 0.0, high: 100.0 }
+  expect_root_past_nan(asked, log_mean, hole: 45.0, step, root)
+}
+
+test "a root close to a NaN is found, on either side of it" {
+  // From 0.5, it's met by the third halving.
+  (guess, step) = each((0.5, 8), (0.0, 1))
+  (target, root) = each((10.001, -0.0000181805), (9.999, 0.0000181831))
+  asked = Problem { target, guess, low: -0.5, high: 0.5 }
+  expect_root_past_nan(asked, x => annuity(x, 10), hole: 0.0, step, root)
+}
+
+test "a guess may be the NaN, or lead to it" {
+  // From 2, it's met by the second halving.
+  (guess, step) = each((1.0, 1), (2.0, 6))
+  (target, root) = each((12.0, 1.0398902762), (8.0, 0.9492654024))
+  asked = Problem { target, guess, low: 0.0, high: 2.0 }
+  expect_root_past_nan(asked, graded_cells, hole: 1.0, step, root)
+}
+
+test "a stride that lands on the NaN gets past its noise" {
+  // The strides from a guess of 0 are round, and the second upward one ends at 0.375.
+  offset = each(0.1, 0.001, -0.001)
+  asked = Problem { target: annuity(offset, 10), guess: 0.0, low: -0.5, high: 1.0 }
+  found = watch([asked], (_, x) => annuity(x - 0.375, 10), Options {})[0]
+  expect found.probes.has(0.375) and is_about(found.outcome.root(), 0.375 + offset, :nine_places)
+}
+
+test "a lone NaN isn't blamed for a target that's out of reach" {
+  asked = Problem { target: 5000.0, guess: 1.0, low: 0.0, high: 2.0 }
+  expect nans_met(asked, graded_cells) == 1
+  expect solve_every_way([asked], graded_cells)[0].status == :no_sign_change
+}
+
+// Draws guesses and ranges that are whole `unit`s from the NaN at `hole`, so that many searches
+// start on it. The roots are anywhere, and often close to it.
+fn expect_roots_around(hole: F64, unit: F64, curve: fn(F64) -> F64, seed: Int) {
+  var rng = random.new(seed), problems = List<Problem>(), expected = List<F64>()
+  for _ in 0..200 {
+    (below, above) = (1 + rng.below(8), 1 + rng.below(8))
+    (low, high) = (hole - F64(below) * unit, hole + F64(above) * unit)
+    root = hole + ([low, high][rng.below(2)] - hole) * 0.99 * 0.001.pow(rng.float())
+    guess = low + F64(rng.below(below + above + 1)) * unit
+    problems.push(Problem { target: curve(root), guess, low, high })
+    expected.push(root)
+  }
+
+  batch = watch(problems, (_, x) => curve(x))
+  expect batch.any(found => found.probes.any(x => curve(x).is_nan()))
+  for row, found in batch {
+    expect is_about(found.outcome.root(), expected[row], :nine_places)
+  }
+}
+
+test "each formula gives its true root, from any round guess in any round range" (seed: Int) {
+  expect_roots_around(0.0, 0.0625, x => annuity(x, 10), seed)
+  expect_roots_around(1.0, 0.125, graded_cells, seed)
+  expect_roots_around(45.0, 5.0, log_mean, seed)
+}
+
+test "the point beside a NaN at the guess may be a root itself" {
+  found = solve_every_way([Problem { target: 1.0, guess: 0.0 }], x => x / x)[0]
+  expect found.status == :exact and found.steps == 2
+}
+
+test "in a range of a few floats, a detour may be to a point that was tried already" {
+  (low, gap) = (1.0, F64.epsilon())
+  asked = Problem { guess: low + gap, low, high: low + 3.0 * gap }
+  (max_steps, status) = each((4, Status.out_of_steps), (400, Status.not_a_number))
+  expect nans_met(asked, x => (x - 1.0) / (x - 1.0), Options { max_steps }) >= 1
+  found = solve_every_way([asked], x => (x - 1.0) / (x - 1.0), Options { max_steps })[0]
+  expect found.status == status
+}
+
+test "a 0/0 at a grid point hides no root, and its noise gives none" {
+  (asked, cells, root) = each(
+    (ScanProblem { target: 10.001, low: -0.5, high: 0.5 }, 8, -0.0000181805),
+    (ScanProblem { target: 9.9, low: 0.0, high: 0.5 }, 10, 0.0018315202),
+
+    // Here the point would round to -1e-17, where the formula gives 0.
+    (ScanProblem { target: 9.9, low: -0.1, high: 0.5 }, 6, 0.0018315202),
+  )
+
+  expect nans_met_in_scan(asked, x => annuity(x, 10), ScanOptions { cells }) == 1
+  found = scan_every_way([asked], x => annuity(x, 10), ScanOptions { cells })[0]
+  expect_findings(found, [(:root, :falling, root)])
+}
+
+// Keeping out of the noise.
 
 test "an ordinary loan doesn't get a rate of nothing" {
   (periods, target, guess, end, rate) = each(
@@ -36,8 +174,10 @@ test "every annuity and mortgage gives its rate, from every guess" {
     rates.map(rate => Problem { target: annuity(rate, periods), guess, low: -0.5, high: 0.5 })
   })
 
+  expect nans_met(problems[0], x => annuity(x, periods)) == 1
   for row, found in solve_every_way(problems, x => annuity(x, periods)) {
-    expect is_about(found.root(), rates[row % rates.size], :six_digits)
+    rate = rates[row % rates.size]
+    expect is_about(found.root(), rate, :six_digits) and is_about(found.root(), rate, :nine_places)
   }
 }
 
@@ -46,13 +186,8 @@ test "a scan of every annuity gives its rate, with any number of cells" {
   problems = rates.map(rate => ScanProblem { target: annuity(rate, 10), low: -0.5, high: 0.5 })
   settings = ScanOptions { cells: each(1..=100) }
   for row, found in scan_every_way(problems, x => annuity(x, 10), settings) {
-    expect gives_only(found, rates[row])
+    expect has_only_root(found, rates[row])
   }
-}
-
-// An annuity whose payments grow at a rate of their own. It's 0/0 at that rate.
-fn growing_annuity(x: F64, growth: F64) -> F64 {
-  (1.0 - ((1.0 + growth) / (1.0 + x)).pow(10.0)) / (x - growth)
 }
 
 // A range and a 0/0 inside it, in whole hundredths, which floats can only round.
@@ -127,8 +262,6 @@ test "a stride doesn't land in the noise either" {
   }
 }
 
-fn decay(x: F64, time: F64) -> F64 { (1.0 - (-x * time).exp()) / x }
-
 test "a small root isn't lost to the noise at 0" {
   asked = Problem { target: 50000.0, guess: 1.0, low: -1.0, high: 1.0 }
   expect is_about(
@@ -139,7 +272,7 @@ test "a small root isn't lost to the noise at 0" {
 
   year = ScanProblem { target: 5e6, low: -1.0, high: 1.0 }
   settings = each(ScanOptions {}, ScanOptions { residual_limit: 1e-3 })
-  expect gives_only(scan_every_way([year], x => decay(x, 3.15e7), settings)[0], 1.99628415e-7)
+  expect has_only_root(scan_every_way([year], x => decay(x, 3.15e7), settings)[0], 1.99628415e-7)
 }
 
 test "every decay gives its rate, in a scan and from any guess" {
@@ -147,7 +280,7 @@ test "every decay gives its rate, in a scan and from any guess" {
   rates = fractions(1, 50, 10.0).map(k => k / time)
   ranges = rates.map(rate => ScanProblem { target: decay(rate, time), low: -1.0, high: 1.0 })
   for row, found in scan_every_way(ranges, x => decay(x, time)) {
-    expect gives_only(found, rates[row])
+    expect has_only_root(found, rates[row])
   }
 
   guess = each(0.0, 0.001, 0.01, 0.1, 0.5, 1.0)
@@ -167,9 +300,6 @@ test "a true root at 0, or however near it, is still found" {
   tiny = solve_every_way([Problem { target: -600.0, guess: 1.0, low: 0.0 }], x => x.ln())[0]
   expect is_about(tiny.root(), 2.65039655e-261, :six_digits)
 }
-
-// It's 0/0 twice over, so its noise reaches much farther than a decay's: to a u of about 1e-7.
-fn drag(u: F64) -> F64 { (u - 1.0 + (-u).exp()) / (u * u) }
 
 // A search that strides past this one's wall of NaN has to creep back to its root.
 fn walled_decay(u: F64) -> F64 {
@@ -196,7 +326,7 @@ fn expect_small_roots(curve: pure fn(F64) -> F64, can_scan: Bool, seed: Int) {
   ranges = targets.map(target => ScanProblem { target, low: -end, high: end })
   settings = ScanOptions { cells: 20 + rng.below(20) }
   for row, found in scan_every_way(ranges, x => curve(x / unit), settings) {
-    expect gives_only(found, expected[row])
+    expect has_only_root(found, expected[row])
   }
 }
 
@@ -209,11 +339,20 @@ test "so is one that's short of a wall of NaN" (seed: Int) {
   expect_small_roots(walled_decay, can_scan: false, seed)
 }
 
+test "drag in small units is solved from a guess of about its root's size" {
+  asked = Problem { target: 0.4, guess: each(50000.0, -50000.0, 1e3, 1e6) }
+  expect is_about(
+    solve_every_way([asked], x => drag(x / 86400.0))[0].root(),
+    61350.0793,
+    :six_digits,
+  )
+}
+
 test "a grid point by ratios doesn't add false roots at a 0/0" {
   asked = ScanProblem { target: 9.0, low: 1.0, high: 100.0 }
   settings = ScanOptions { spacing: :ratios }
   log_mean = scan_every_way([asked], x => (x - 10.0) / (x / 10.0).ln(), settings)[0]
-  expect gives_only(log_mean, 8.0689983286)
+  expect has_only_root(log_mean, 8.0689983286)
 
   found = scan_every_way(
     [ScanProblem { target: 0.4, low: 0.1, high: 10.0 }],
@@ -221,13 +360,10 @@ test "a grid point by ratios doesn't add false roots at a 0/0" {
     ScanOptions { ..settings, residual_limit: 1e-6 },
   )
 
-  expect gives_only(found[0], 1.3853279422)
+  expect has_only_root(found[0], 1.3853279422)
 }
 
-// The annuity as a sum, which has no 0/0.
-fn exact_annuity(x: F64, periods: Int) -> F64 {
-  List.filled_by(periods, at => (1.0 + x).powi(-1 - at)).sum()
-}
+// Slopes beside a 0/0.
 
 test "an annuity has its formula's slope, or none if that's measured from the 0/0" {
   (periods, reach) = (each(5, 10, 20, 30), each(0.01, 0.001))
@@ -238,7 +374,7 @@ test "an annuity has its formula's slope, or none if that's measured from the 0/
   solved = solve_every_way(problems, x => annuity(x, periods), options)
   scanned = scan_every_way(ranges, x => annuity(x, periods), ScanOptions {}, options)
   for row, rate in rates {
-    expect is_about(solved[row].root(), rate, :six_digits) and gives_only(scanned[row], rate)
+    expect is_about(solved[row].root(), rate, :six_digits) and has_only_root(scanned[row], rate)
     rise = exact_annuity(rate + reach, periods) - exact_annuity(rate - reach, periods)
     for slope in [solved[row].slope, scanned[row].findings[0].slope] {
       expect if rate.abs() == reach {
@@ -282,13 +418,4 @@ test "no slope is noise, whichever whole number a 0/0 is at" (seed: Int) {
       is_about(found.slope, rise / (2.0 * reach), :six_digits)
     }
   }
-}
-
-test "drag in small units is solved from a guess of about its root's size" {
-  asked = Problem { target: 0.4, guess: each(50000.0, -50000.0, 1e3, 1e6) }
-  expect is_about(
-    solve_every_way([asked], x => drag(x / 86400.0))[0].root(),
-    61350.0793,
-    :six_digits,
-  )
 }
