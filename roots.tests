@@ -63,6 +63,20 @@ test "the function isn't called if there's nothing to solve" {
   expect solve([Problem { guess: F64.nan() }], (_, _, _) => panic("called")).size == 1
 }
 
+test "the function may itself call solve" {
+  problems = List.filled_by(300, row => Problem { target: F64(row + 1), guess: 1.0, low: 0.0 })
+  outcomes = solve(problems, (_, ys, edit square_roots) => {
+    squares = ys.map(y => Problem { target: y, guess: 1.0, low: 0.0 })
+    inner = solve(squares, (_, xs, edit values) => values.copy_from(xs.map(x => x * x)))
+    square_roots.copy_from(inner.map(found => found.root() else F64.nan()))
+  })
+
+  expect outcomes.size == 300
+  for row, found in outcomes {
+    expect is_about(found.root(), F64(row + 1).powi(2), :rounding)
+  }
+}
+
 data Offline {}
 
 test "the function's failure passes through" {

@@ -2,6 +2,7 @@
 import roots { Kind, Options, Point, Reach, ScanOptions, ScanProblem, ScanStatus }
 import ./accuracy { expect_findings, is_about }
 import ./every_way { scan_every_way }
+import ./watching { nans_met_in_scan }
 
 test "a slab's eigenvalues alternate with poles, which are roots too unless there's a limit" {
   (settings, pole) =
@@ -60,6 +61,26 @@ test "two roots in one cell are missed, and in two cells are found" {
   fine = scan_every_way([asked], x => (x - 0.25) * (x - 0.75), ScanOptions { cells: 2 })[0]
   expect_findings(fine, [(:root, :falling, 0.25), (:root, :rising, 0.75)])
   expect fine.nearest == Point { x: 0.5, residual: -0.0625 }
+}
+
+// It's NaN around the points where cells that are 3 wide, from 0, are first halved.
+fn holed_cosine(x: F64) -> F64 {
+  if [1.505, 4.505, 7.505, 10.505].any(hole => x.is_near(hole, 0.001)) {
+    F64.nan()
+  } else {
+    x.cos()
+  }
+}
+
+test "a row is complete though each of its cells meets a NaN" {
+  (asked, settings) = (ScanProblem { low: 0.0, high: 12.0 }, ScanOptions { cells: 4 })
+  expect nans_met_in_scan(asked, holed_cosine, settings) == 4
+  expect_findings(scan_every_way([asked], holed_cosine, settings)[0], [
+    (:root, :falling, 1.5707963268),
+    (:root, :rising, 4.7123889804),
+    (:root, :falling, 7.8539816340),
+    (:root, :rising, 10.9955742876),
+  ])
 }
 
 test "a row with a gap keeps the roots on both sides of it" {

@@ -1,7 +1,7 @@
 // Formulas whose slopes are known, solved from a guess.
-import roots { Options, Outcome, Problem, Reach }
-import ./accuracy { is_about }
-import ./every_way { solve_every_way }
+import roots { Options, Outcome, Problem, Reach, ScanOptions, ScanProblem }
+import ./accuracy { expect_findings, is_about }
+import ./every_way { scan_every_way, solve_every_way }
 
 // Returns the problem's outcome, which has to have found what it does without slopes, in `cost`
 // more steps.
@@ -63,6 +63,26 @@ test "a root with a NaN one reach away is still a root" {
 
   far = solve_with_slope(asked, x => x.sqrt(), Reach { absolute: 0.5 })
   expect is_about(far.root(), 0.25, :rounding) and far.slope is none
+}
+
+fn jump(x: F64) -> F64 {
+  if x < 0.3 { -1.0 } else { 1.0 }
+}
+
+test "a jump has a slope if it counts as a root, from a guess or in a scan" {
+  options = Options { slope_reach: Reach { absolute: 0.25 } }
+  solved = solve_with_slope(Problem { guess: 0.5, low: 0.0, high: 1.0 }, jump, options.slope_reach)
+  expect solved.status == :converged and is_about(solved.root(), 0.3, :rounding)
+  expect is_about(solved.slope, 4.0, :rounding)
+
+  range = ScanProblem { low: 0.0, high: 1.0 }
+  scanned = scan_every_way([range], jump, ScanOptions {}, options)[0]
+  expect_findings(scanned, [(:root, :rising, 0.3)])
+  expect is_about(scanned.findings[0].slope, 4.0, :rounding)
+
+  limited = scan_every_way([range], jump, ScanOptions { residual_limit: 0.5 }, options)[0]
+  expect_findings(limited, [(:break, :rising, 0.3)])
+  expect limited.findings[0].slope is none and limited.steps == scanned.steps - 2
 }
 
 test "a root at 0 needs an absolute part" {

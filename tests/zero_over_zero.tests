@@ -154,6 +154,15 @@ test "a 0/0 at a grid point hides no root, and its noise gives none" {
   expect_findings(found, [(:root, :falling, root)])
 }
 
+test "a root between a 0/0 at an end of the range and its detour is missed by a scan" {
+  asked = ScanProblem { target: 9.999, low: 0.0, high: 1.0 }
+  found = scan_every_way([asked], x => annuity(x, 10))[0]
+  expect_findings(found, [])
+  expect found.steps == 102
+    and found.nearest is some(point)
+    and point.x.is_near(3.18309886e-5, 5e-14)
+}
+
 // Keeping out of the noise.
 
 test "an ordinary loan doesn't get a rate of nothing" {
