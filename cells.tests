@@ -1,4 +1,5 @@
-import ./bracket { Bracket, Point, Tolerance, skewed_middle }
+import ./bracket { Bracket, Point, Tolerance }
+import ./middles { skewed_middle }
 
 // Closes in on curve(row, x) = 0, for each row and pair of ends.
 fn close(

@@ -2,14 +2,13 @@
 // the last three points show that it's safe, and halving elsewhere.
 part proofs/closing
 
-import ./bracket {
-  Bracket, Point, Tolerance, are_close, greater, hurried_middle, is_between, kept_inside, lesser,
-  may_be_narrow, signed_by, skewed_middle,
-}
 import ./blocks { are_in_range, call }
+import ./bracket { Bracket, Point, Tolerance, are_close, may_be_narrow }
+import ./floats { greater, is_between, kept_inside, lesser, signed_by }
 import ./lane_list { Flags, LaneList, flag }
 import ./lanes { Lane, LaneCount, Lanes, Points, Ticket, capacity }
 import ./ledger { Book, Ledger, Stage }
+import ./middles { hurried_middle, skewed_middle }
 import ./model { Move, Run, stop_at }
 import ./outcome { Outcome }
 import ./problem { Options }
@@ -329,7 +328,7 @@ inline fn Closing.set_bracket(edit self, lane: Lane, bracket: Bracket) {
 }
 
 // Cuts a bracket that straddles its root, and also returns the end that was dropped. It takes half
-// as many comparisons as `cut_at`, which works on any bracket.
+// as many comparisons as its model, `cut_at`, which works on any bracket.
 inline fn split(bracket: Bracket, point: Point) -> (Bracket, Point) {
   claim if bracket.straddles() { identical(result.0, bracket.cut_at(point)) }
 

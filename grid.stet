@@ -1,5 +1,6 @@
 // Where a scan evaluates the function before it closes in on anything.
-import ./bracket { beside, lesser, made_whole }
+import ./floats { lesser }
+import ./noise { beside, made_whole }
 import ./problem { ScanOptions, ScanProblem, Spacing }
 import ./search { allows }
 

@@ -10,6 +10,7 @@ import ./bracket
 import ./alone { go_as_alone, is_as_alone, start_as_alone }
 import ./blocks { are_in_range, are_in_scan, ask, call, is_pointwise }
 import ./findings
+import ./floats
 import ./lanes
 import ./model { is_earned }
 import ./outcome
@@ -25,7 +26,7 @@ pub type Problem = problem.Problem
 pub type Options = problem.Options
 pub type StepLimit = problem.StepLimit
 pub type Tolerance = bracket.Tolerance
-pub type Margin = bracket.Margin
+pub type Margin = floats.Margin
 pub type Reach = span.Reach
 pub type Outcome = outcome.Outcome
 pub type Status = outcome.Status

@@ -1,7 +1,10 @@
 // The rules for widening one guess until the function crosses its target.
 //
 // A search has two sides, which move away from the guess in growing strides. One moves at a time.
-import ./bracket { Point, beside, greater, hurried_middle, is_between, lesser, middle, skew }
+import ./bracket { Point }
+import ./floats { greater, is_between, lesser }
+import ./middles { hurried_middle, middle }
+import ./noise { beside, skew }
 import ./outcome { Status }
 import ./problem { Problem }
 

@@ -1,5 +1,6 @@
 // Where a root's slope is measured, and what it comes to.
-import ./bracket { Margin, made_whole }
+import ./floats { Margin }
+import ./noise { made_whole }
 import ./problem { Problem }
 import ./search { allows }
 import ./slope_claims { span_about }

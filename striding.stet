@@ -4,9 +4,10 @@
 // code has to do about twice as much.
 part proofs/striding
 
-import ./bracket { Point, signed_by }
+import ./bracket { Point }
 import ./closing { Closing }
 import ./blocks { are_in_range, call }
+import ./floats { signed_by }
 import ./lane_list { Flags, flag }
 import ./lanes { Lane, LaneCount, Lanes, Ticket, capacity }
 import ./ledger { Book, Ledger }
