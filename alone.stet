@@ -3,7 +3,7 @@ import ./blocks { is_pointwise, value_at }
 import ./model { Run }
 import ./outcome { Outcome }
 import ./problem { Options, Problem }
-import ./slope_claims { is_truly_measured, span_for }
+import ./slope_claims { is_truly_measured, promised_row_span }
 
 // The row's run after this many steps, or fewer if it stops first.
 pub spec fn run_alone<E>(
@@ -34,7 +34,7 @@ pub spec fn is_as_alone<E>(
 
   any bare: Outcome {
     is_found_alone(bare, problem, row, function, options)
-      and is_truly_measured(found, bare, span_for(bare, problem, row, options), function)
+      and is_truly_measured(found, bare, promised_row_span(bare, problem, row, options), function)
   }
 }
 

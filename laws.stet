@@ -36,8 +36,8 @@ pub proof fn batch_makes_no_difference<E>(
   root_has_a_row(bare, problem, row, function, options)
   root_has_a_row(bare, problem, other_row, other_function, options)
   prove identical(
-    slope_over(span_for(bare, problem, row, options), function),
-    slope_over(span_for(bare, problem, other_row, options), other_function),
+    slope_over(promised_row_span(bare, problem, row, options), function),
+    slope_over(promised_row_span(bare, problem, other_row, options), other_function),
   )
 }
 
@@ -179,7 +179,7 @@ pub proof fn slope_is_true<E>(
   function: fn([Size], [F64], edit [F64]) fails E,
   options: Options,
 ) {
-  spec span = span_about(found.root(), options.slope_reach, row, problem.low, problem.high)
+  spec span = promised_span(found.root(), options.slope_reach, row, problem.low, problem.high)
 
   require is_as_alone(found, problem, row, function, options)
 

@@ -11,7 +11,9 @@ import ./problem { Options, Problem, ScanOptions, ScanProblem }
 import ./roots
 import ./scan_claims { is_scanned, is_truly_scanned }
 import ./search { Search, Side, allows, first_stride }
-import ./slope_claims { is_truly_measured, no_reach_no_span, slope_over, span_about, span_for }
+import ./slope_claims {
+  is_truly_measured, no_reach_no_span, slope_over, promised_span, promised_row_span,
+}
 import ./span { Reach }
 
 // The prover can't follow a parallel loop whose passes may fail, so this function can't.

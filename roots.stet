@@ -18,7 +18,7 @@ import ./problem
 import ./scan_claims { is_scanned, is_truly_scanned }
 import ./scanning { rows_per_part, scan_part }
 import ./sites
-import ./slopes { add_slopes }
+import ./slopes { add_row_slopes }
 import ./span
 import ./stages { Stages }
 
@@ -89,7 +89,7 @@ pub fn solve<E>(
   }
 
   stages.finish(function, options, edit outcomes)
-  add_slopes(problems, 0, function, options, edit outcomes)
+  add_row_slopes(problems, 0, function, options, edit outcomes)
   outcomes
 }
 
@@ -144,7 +144,7 @@ fn solve_part<E>(
   var stages = Stages.new(problems, first, options)
   stages.feed(problems[..first + outcomes.size], function, options, edit outcomes)
   stages.finish(function, options, edit outcomes)
-  add_slopes(problems, first, function, options, edit outcomes)
+  add_row_slopes(problems, first, function, options, edit outcomes)
 }
 
 // How many rows a core takes at a time. Each part ends with its lanes half empty, so smaller ones

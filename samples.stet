@@ -27,7 +27,7 @@ internal fn Samples.of<E>(
   }
 
   var xs = grid.points(problem, settings)
-  var values = evaluate(function, row, proof_only(problem), xs)
+  var values = evaluate_row(function, row, proof_only(problem), xs)
   spec (planned, first_values) = (xs, values)
 
   // Each point moves before the next one's detour is chosen, so two can't meet or pass each other.
@@ -43,7 +43,7 @@ internal fn Samples.of<E>(
     }
   }
 
-  retried = evaluate(function, row, proof_only(problem), moved.map(at => xs[at]))
+  retried = evaluate_row(function, row, proof_only(problem), moved.map(at => xs[at]))
   for i, at in moved {
     invariant if is_pointwise(function) {
       every other in 0..xs.size {
@@ -128,8 +128,9 @@ spec fn is_nearest_at(place: Int, points: [Point], count: Int) -> Bool {
   }
 }
 
-// The function's values for one row. Any that it leaves unwritten are NaN.
-fn evaluate<E>(
+// The function's values for one row, in as many blocks as that takes. Any that it leaves unwritten
+// are NaN.
+fn evaluate_row<E>(
   function: fn([Size], [F64], edit [F64]) fails E,
   row: Size,
   problem: ProofOnly<ScanProblem>,

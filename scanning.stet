@@ -2,16 +2,14 @@
 // the closing stage's lanes are full.
 import ./blocks { are_for_row, are_in_scan, ask, is_pointwise }
 import ./bracket { Point }
-import ./cells { are_closed, close_in }
-import ./findings { Finding, ScanOutcome }
-import ./outcome { Outcome }
+import ./cells { close_in }
+import ./findings { ScanOutcome }
 import ./problem { Options, ScanOptions, ScanProblem }
 import ./samples { Samples }
 import ./scan_claims { Grid, follows_grid, is_scanned, is_surveyed, is_true_grid, is_truly_scanned }
 import ./sites { Site, add_sites, are_closable, are_sites_of }
-import ./slope_claims { have_true_slopes, no_reach_no_span, root_within, site_span, slope_over }
-import ./slopes { measure }
-import ./span { Span }
+import ./slope_claims { have_true_slopes }
+import ./slopes { add_site_slopes }
 
 // How many rows to scan together. They have about as many grid points as there are steps in a part
 // of a parallel solve.
@@ -67,7 +65,7 @@ internal fn scan_part<E>(
   }
 
   var closed = close_in(sites, function, options)
-  add_slopes(sites, problems, function, settings, options, edit closed)
+  add_site_slopes(sites, problems, function, settings, options, edit closed)
   for at in 0..outcomes.size {
     invariant every done in 0..at {
       follows_grid(outcomes[done], grids[done].points, problems[first + done], settings, options)
@@ -95,60 +93,6 @@ internal fn scan_part<E>(
       proof_only(options),
     )
   }
-}
-
-// Gives a slope to each site that has closed on a root, if it can have one.
-fn add_slopes<E>(
-  sites: [Site],
-  problems: [ScanProblem],
-  function: fn([Size], [F64], edit [F64]) fails E,
-  settings: ScanOptions,
-  options: Options,
-  edit closed: [Outcome],
-) fails E {
-  spec limit = settings.residual_limit
-  spec reach = options.slope_reach
-
-  proved require are_closed(closed, sites, options),
-    every site in sites { site.row < problems.size }
-  proved require every found in closed { found.slope is none }
-  claim before ask(_, rows, xs, _) { are_in_scan(rows, xs, problems) }
-  claim if succeeds { are_closed(closed, sites, options) }
-  claim if succeeds {
-    every found in closed { found.slope is none or root_within(found, limit) is not none }
-  }
-
-  claim if succeeds and is_pointwise(function) {
-    every place, site in sites {
-      identical(
-        closed[place].slope,
-        slope_over(site_span(closed[place], site.row, problems[site.row], limit, reach), function),
-      )
-    }
-  }
-
-  if options.slope_reach.is_zero() {
-    proof no_reach_no_span(reach)
-    return
-  }
-
-  spans = List.filled_by(
-    sites.size,
-    place => span_of(closed[place], sites[place], problems, settings, options),
-  )
-  measure(spans, proof_only(problems.map(problem => problem.as_problem())), function, edit closed)
-}
-
-// A root's span may leave its cell, but not its row's range. `max_steps` only limits closing.
-fn span_of(
-  closed: Outcome,
-  site: Site,
-  problems: [ScanProblem],
-  settings: ScanOptions,
-  options: Options,
-) -> Span? {
-  root = try Finding.of(closed, site.direction, settings.residual_limit).root()
-  Span.across(root, options.slope_reach, site.row, problems[site.row].low, problems[site.row].high)
 }
 
 // Evaluates a row's grid, unless it's refused, and adds its sites. The grid is only kept for

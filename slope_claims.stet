@@ -1,4 +1,6 @@
 // What `solve` and `scan` claim of slopes. It's only for proofs.
+//
+// Each `promised_` span is README.md's rule, written apart from the code that has to match it.
 import ./blocks { value_at }
 import ./findings { Finding }
 import ./outcome { Outcome }
@@ -7,7 +9,8 @@ import ./search { allows }
 import ./span { Reach, Span }
 
 // From one reach below the root to one above, if those points are finite, apart and in the range.
-pub spec fn span_about(root: F64?, reach: Reach, row: Int, low: F64, high: F64) -> Span? {
+// `Span.across` has to match it.
+pub spec fn promised_span(root: F64?, reach: Reach, row: Int, low: F64, high: F64) -> Span? {
   opaque
 
   x = try root
@@ -29,10 +32,15 @@ spec fn slope_point(x: F64, distance: F64, low: F64, high: F64) -> F64 {
   if whole == 0.0 { 0.0 } else { whole }
 }
 
-// From a guess, the row also needs two steps to spare.
-pub spec fn span_for(bare: Outcome, problem: Problem, row: Int, options: Options) -> Span? {
+// From a guess, the row also needs two steps to spare. `row_span` has to match it.
+pub spec fn promised_row_span(
+  bare: Outcome,
+  problem: Problem,
+  row: Int,
+  options: Options,
+) -> Span? {
   if bare.steps + 2 > options.max_steps { return none }
-  span_about(bare.root(), options.slope_reach, row, problem.low, problem.high)
+  promised_span(bare.root(), options.slope_reach, row, problem.low, problem.high)
 }
 
 // The root that a scan offers for a site that has closed this way.
@@ -41,14 +49,15 @@ pub spec fn root_within(closed: Outcome, limit: F64) -> F64? {
   if closed.status.is_success and best.residual.abs() <= limit { best.x } else { none }
 }
 
-pub spec fn site_span(
+// In a scan, only a root that's offered has one. `site_span` has to match it.
+pub spec fn promised_site_span(
   closed: Outcome,
   row: Int,
   problem: ScanProblem,
   limit: F64,
   reach: Reach,
 ) -> Span? {
-  span_about(root_within(closed, limit), reach, row, problem.low, problem.high)
+  promised_span(root_within(closed, limit), reach, row, problem.low, problem.high)
 }
 
 // Only a success has a span, and that's in the range of a row that the table has.
@@ -110,7 +119,7 @@ pub spec fn have_true_slopes<E>(
   every finding in findings {
     identical(
       finding.slope,
-      slope_over(span_about(finding.root(), reach, row, problem.low, problem.high), function),
+      slope_over(promised_span(finding.root(), reach, row, problem.low, problem.high), function),
     )
   }
 }
@@ -121,7 +130,7 @@ pub proof fn no_reach_no_span(reach: Reach) {
   claim every root: F64? {
     every row: Int {
       every low: F64 {
-        every high: F64 { span_about(root, reach, row, low, high) is none }
+        every high: F64 { promised_span(root, reach, row, low, high) is none }
       }
     }
   }

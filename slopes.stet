@@ -1,14 +1,21 @@
 // Measures slopes once the roots have been found, so it can't change what was found.
-import ./blocks { are_in_range, ask, block_size, is_pointwise, value_at }
+//
+// A solve has an outcome for each row, and a scan has one for each site. They differ only in which
+// outcomes get a span, as `row_span` and `site_span` say, and both then go to `measure`.
+import ./blocks { are_in_range, are_in_scan, ask, block_size, is_pointwise, value_at }
+import ./cells { are_closed }
+import ./findings { Finding }
 import ./outcome { Outcome }
-import ./problem { Options, Problem }
+import ./problem { Options, Problem, ScanOptions, ScanProblem }
+import ./sites { Site }
 import ./slope_claims {
-  are_measurable, has_slope_over, is_measured, is_truly_measured, no_reach_no_span, span_for,
+  are_measurable, has_slope_over, is_measured, is_truly_measured, no_reach_no_span,
+  promised_row_span, promised_site_span, root_within, slope_over,
 }
 import ./span { Span }
 
 // Gives a slope to each root that can have one. The outcomes are for the rows from `first` on.
-internal fn add_slopes<E>(
+internal fn add_row_slopes<E>(
   problems: [Problem],
   first: Size,
   function: fn([Size], [F64], edit [F64]) fails E,
@@ -19,7 +26,11 @@ internal fn add_slopes<E>(
   claim before ask(_, rows, xs, _) { are_in_range(rows, xs, problems) }
   claim if succeeds {
     every at, bare in old outcomes {
-      is_measured(outcomes[at], bare, span_for(bare, problems[first + at], first + at, options))
+      is_measured(
+        outcomes[at],
+        bare,
+        promised_row_span(bare, problems[first + at], first + at, options),
+      )
     }
   }
 
@@ -28,7 +39,7 @@ internal fn add_slopes<E>(
       is_truly_measured(
         outcomes[at],
         bare,
-        span_for(bare, problems[first + at], first + at, options),
+        promised_row_span(bare, problems[first + at], first + at, options),
         function,
       )
     }
@@ -41,15 +52,73 @@ internal fn add_slopes<E>(
 
   spans = List.filled_by(
     outcomes.size,
-    at => span_of(outcomes[at], problems[first + at], first + at, options),
+    at => row_span(outcomes[at], problems[first + at], first + at, options),
   )
   measure(spans, proof_only(problems), function, edit outcomes)
 }
 
 // A slope's two steps count toward the row's limit, like any others.
-fn span_of(found: Outcome, problem: Problem, row: Size, options: Options) -> Span? {
+fn row_span(found: Outcome, problem: Problem, row: Size, options: Options) -> Span? {
   if found.steps > options.max_steps - 2 { return none }
   Span.across(try found.root(), options.slope_reach, row, problem.low, problem.high)
+}
+
+// The same for each of a scan's sites that has closed on a root.
+internal fn add_site_slopes<E>(
+  sites: [Site],
+  problems: [ScanProblem],
+  function: fn([Size], [F64], edit [F64]) fails E,
+  settings: ScanOptions,
+  options: Options,
+  edit closed: [Outcome],
+) fails E {
+  spec limit = settings.residual_limit
+  spec reach = options.slope_reach
+
+  proved require are_closed(closed, sites, options),
+    every site in sites { site.row < problems.size }
+  proved require every found in closed { found.slope is none }
+  claim before ask(_, rows, xs, _) { are_in_scan(rows, xs, problems) }
+  claim if succeeds { are_closed(closed, sites, options) }
+  claim if succeeds {
+    every found in closed { found.slope is none or root_within(found, limit) is not none }
+  }
+
+  claim if succeeds and is_pointwise(function) {
+    every place, site in sites {
+      identical(
+        closed[place].slope,
+        slope_over(
+          promised_site_span(closed[place], site.row, problems[site.row], limit, reach),
+          function,
+        ),
+      )
+    }
+  }
+
+  if options.slope_reach.is_zero() {
+    proof no_reach_no_span(reach)
+    return
+  }
+
+  spans = List.filled_by(
+    sites.size,
+    place => site_span(closed[place], sites[place], problems, settings, options),
+  )
+  measure(spans, proof_only(problems.map(problem => problem.as_problem())), function, edit closed)
+}
+
+// A break has no span. A root's may leave its cell, but not its row's range, and `max_steps`
+// doesn't limit it.
+fn site_span(
+  closed: Outcome,
+  site: Site,
+  problems: [ScanProblem],
+  settings: ScanOptions,
+  options: Options,
+) -> Span? {
+  root = try Finding.of(closed, site.direction, settings.residual_limit).root()
+  Span.across(root, options.slope_reach, site.row, problems[site.row].low, problems[site.row].high)
 }
 
 // Measures each outcome that has a span, at the same place in its list.
@@ -103,8 +172,8 @@ fn measure_block<E>(
   // Each side is a block of its own, since `solve` never has a row twice in one.
   (places, wanted) = gather(spans)
   rows = wanted.map(span => span.row)
-  at_lows = evaluate(function, problems, rows, wanted.map(span => span.low))
-  at_highs = evaluate(function, problems, rows, wanted.map(span => span.high))
+  at_lows = evaluate_block(function, problems, rows, wanted.map(span => span.low))
+  at_highs = evaluate_block(function, problems, rows, wanted.map(span => span.high))
   for i, at in places {
     invariant every done in 0..i {
       is_measured(outcomes[places[done]], before[places[done]], wanted[done])
@@ -143,8 +212,9 @@ fn gather(spans: [Span?]) -> (List<Size>, List<Span>) {
   (places, found)
 }
 
-// The function's values for one block, which may be empty. Any that it leaves unwritten are NaN.
-fn evaluate<E>(
+// The function's values for one block of any rows, which may be empty. Any that it leaves unwritten
+// are NaN.
+fn evaluate_block<E>(
   function: fn([Size], [F64], edit [F64]) fails E,
   problems: ProofOnly<List<Problem>>,
   rows: [Size],

@@ -3,7 +3,7 @@ import ./floats { Margin }
 import ./noise { made_whole }
 import ./problem { Problem }
 import ./search { allows }
-import ./slope_claims { span_about }
+import ./slope_claims { promised_span }
 
 // How far a slope is measured on each side of a root. With both parts at 0, there are no slopes.
 pub data Reach { absolute: Margin = 0.0, relative: Margin = 0.0 }
@@ -17,7 +17,7 @@ pub data Span { row: Size, low: F64, high: F64 }
 internal fn Span.across(root: F64, reach: Reach, row: Size, low: F64, high: F64) -> Span? {
   spec range = Problem { guess: low, low, high }
 
-  claim identical(result, span_about(root, reach, row, low, high))
+  claim identical(result, promised_span(root, reach, row, low, high))
   claim if result is some(span) { allows(range, span.low) and allows(range, span.high) }
 
   distance = reach.absolute + reach.relative * root.abs()

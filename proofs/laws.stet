@@ -13,11 +13,11 @@ spec fn before_slope<E>(
 
   require is_as_alone(found, problem, row, function, options)
   claim is_found_alone(result, problem, row, function, options)
-  claim is_truly_measured(found, result, span_for(result, problem, row, options), function)
+  claim is_truly_measured(found, result, promised_row_span(result, problem, row, options), function)
 
   bare = found.without_slope(found.steps)
   if is_found_alone(bare, problem, row, function, options)
-      and is_truly_measured(found, bare, span_for(bare, problem, row, options), function) {
+      and is_truly_measured(found, bare, promised_row_span(bare, problem, row, options), function) {
     return bare
   }
 
