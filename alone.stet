@@ -23,7 +23,7 @@ pub spec fn run_alone<E>(
 }
 
 // It has the status, the step count, the bracket and the slope that the row would get alone.
-pub spec fn is_as_alone<E>(
+pub spec fn is_as_alone_with_slope<E>(
   found: Outcome,
   problem: Problem,
   row: Int,
@@ -33,13 +33,13 @@ pub spec fn is_as_alone<E>(
   opaque
 
   any bare: Outcome {
-    is_found_alone(bare, problem, row, function, options)
+    is_as_alone_before_slope(bare, problem, row, function, options)
       and is_truly_measured(found, bare, promised_row_span(bare, problem, row, options), function)
   }
 }
 
 // The same, before any slope has been measured.
-pub spec fn is_found_alone<E>(
+pub spec fn is_as_alone_before_slope<E>(
   found: Outcome,
   problem: Problem,
   row: Int,

@@ -153,7 +153,7 @@ simd fn Closing.choose(edit self, options: Options) {
   }
 
   var hurries: Flags = [0; capacity]
-  for lane in 0..@lanes.span() {
+  for lane in 0..@lanes.padded_count() {
     invariant every done in 0..lane {
       identical(@lanes.xs[done], next_x(@bracket(done), @dropped.get(done), options.tolerance))
         and (hurries[done] != 0) == (@hurry_at[done] == @lanes.round)
@@ -191,7 +191,7 @@ simd fn Closing.cut(edit self, options: Options) {
   }
 
   var stops: Flags = [0; capacity], nans = flag(false)
-  for lane in 0..@lanes.span() {
+  for lane in 0..@lanes.padded_count() {
     invariant every done in 0..lane {
       is_cut((old self).bracket(done), @lanes.probe(done), @bracket(done), @dropped.get(done))
     }
@@ -392,8 +392,8 @@ inline fn interpolate(newest: Point, opposite: Point, dropped: Point) -> F64 {
   share = (newest.residual - opposite.residual) * scale
   rest = 1.0 - share
   (to_opposite, to_dropped) = (opposite.x - newest.x, dropped.x - newest.x)
-  span = (dropped.x - opposite.x).abs()
-  is_safe = (share * share * span < to_opposite.abs()) & (rest * rest * span < to_dropped.abs())
+  width = (dropped.x - opposite.x).abs()
+  is_safe = (share * share * width < to_opposite.abs()) & (rest * rest * width < to_dropped.abs())
 
   pull = to_opposite * (dropped.residual * scale * rest)
     + to_dropped * (opposite.residual * scale * share)

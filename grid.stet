@@ -64,12 +64,12 @@ internal fn detour(xs: [F64], at: Size, spacing: Spacing) -> F64? {
 
 simd fn space_evenly(low: F64, high: F64, edit xs: [F64]) {
   // A huge range is measured in a larger unit, so that its width times an index can't overflow.
-  reach = max(low.abs(), high.abs())
-  unit = if reach > 1e300 { F64(1 << 22) } else { 1.0 }
+  larger_end = max(low.abs(), high.abs())
+  unit = if larger_end > 1e300 { F64(1 << 22) } else { 1.0 }
   (start, width, cells) = (low / unit, high / unit - low / unit, F64(xs.size - 1))
 
   // Cells can be narrower than the rounding, and then only the nearest point is made whole.
-  rounding = lesser(4.0 * F64.epsilon() * reach, 0.5 * width / cells * unit)
+  rounding = lesser(4.0 * F64.epsilon() * larger_end, 0.5 * width / cells * unit)
   for i, edit x in xs {
     // Dividing last gives round numbers, such as 0.3 and not 3 * 0.1.
     place = (start + width * F64(i) / cells) * unit

@@ -80,7 +80,7 @@ pub inline fn Lanes.running(self) -> Int {
 }
 
 // How many lanes a vector loop visits. It does whole groups, so it may also see a few idle lanes.
-pub inline fn Lanes.span(self) -> LaneCount {
+pub inline fn Lanes.padded_count(self) -> LaneCount {
   claim result >= @count
 
   @count.ceil_div(16) * 16

@@ -1,5 +1,5 @@
-// What follows for an outcome that `is_as_alone`, which `solve` claims of each that it returns.
-// These are in terms of the caller's function, and don't mention the method.
+// What follows for an outcome that `is_as_alone_with_slope`, which `solve` claims of each that it
+// returns. These are in terms of the caller's function, and don't mention the method.
 part of proved
 
 // A problem gets the same outcome at any row of any table, if its function is the same there.
@@ -13,8 +13,8 @@ pub proof fn batch_makes_no_difference<E>(
   other_row: Int,
   other_function: fn([Size], [F64], edit [F64]) fails E,
 ) {
-  require is_as_alone(found, problem, row, function, options)
-  require is_as_alone(other, problem, other_row, other_function, options)
+  require is_as_alone_with_slope(found, problem, row, function, options)
+  require is_as_alone_with_slope(other, problem, other_row, other_function, options)
   require every x: F64 {
     identical(value_at(function, row, x), value_at(other_function, other_row, x))
   }
@@ -49,7 +49,7 @@ pub proof fn residuals_are_true<E>(
   function: fn([Size], [F64], edit [F64]) fails E,
   options: Options,
 ) {
-  require is_as_alone(found, problem, row, function, options)
+  require is_as_alone_with_slope(found, problem, row, function, options)
   claim if found.bracket is some(ends) {
     identical(ends.low.residual, value_at(function, row, ends.low.x) - problem.target)
       and identical(ends.high.residual, value_at(function, row, ends.high.x) - problem.target)
@@ -72,7 +72,7 @@ pub proof fn root_is_real<E>(
   function: fn([Size], [F64], edit [F64]) fails E,
   options: Options,
 ) {
-  require is_as_alone(found, problem, row, function, options)
+  require is_as_alone_with_slope(found, problem, row, function, options)
   claim if found.root() is some(root) {
     allows(problem, root)
       and (value_at(function, row, root) == problem.target
@@ -108,7 +108,7 @@ pub proof fn reason_is_true<E>(
   function: fn([Size], [F64], edit [F64]) fails E,
   options: Options,
 ) {
-  require is_as_alone(found, problem, row, function, options)
+  require is_as_alone_with_slope(found, problem, row, function, options)
   claim is_true_reason(found.status, problem, row, function)
   claim 0 <= found.steps <= options.max_steps
   claim if found.status is :out_of_steps { found.steps == options.max_steps }
@@ -149,8 +149,8 @@ pub proof fn slopes_change_nothing<E>(
 ) {
   spec plain = Options { ..options, slope_reach: Reach {} }
 
-  require is_as_alone(found, problem, row, function, options)
-  require is_as_alone(unasked, problem, row, function, plain)
+  require is_as_alone_with_slope(found, problem, row, function, options)
+  require is_as_alone_with_slope(unasked, problem, row, function, plain)
 
   claim found.status == unasked.status and identical(found.bracket, unasked.bracket)
   claim unasked.slope is none
@@ -181,7 +181,7 @@ pub proof fn slope_is_true<E>(
 ) {
   spec span = promised_span(found.root(), options.slope_reach, row, problem.low, problem.high)
 
-  require is_as_alone(found, problem, row, function, options)
+  require is_as_alone_with_slope(found, problem, row, function, options)
 
   claim identical(found.slope, slope_over(span, function))
     or (found.slope is none and found.steps + 2 > options.max_steps)
@@ -195,7 +195,8 @@ pub proof fn first_nan_is_let_off<E>(
   function: fn([Size], [F64], edit [F64]) fails E,
   options: Options,
 ) {
-  require is_as_alone(found, problem, row, function, options), found.status is :not_a_number
+  require is_as_alone_with_slope(found, problem, row, function, options),
+    found.status is :not_a_number
   claim nans_given(problem, row, function, options, found.steps) >= 2
     or has_no_other_point(problem, found.bracket, found.steps)
 
@@ -242,7 +243,7 @@ pub proof fn root_is_found<E>(
   function: fn([Size], [F64], edit [F64]) fails E,
   options: Options,
 ) {
-  require is_as_alone(found, problem, row, function, options)
+  require is_as_alone_with_slope(found, problem, row, function, options)
   require has_valid_guess(problem), not has_nan(problem, row, function)
   require problem.target.is_finite(), not ends_are_on_one_side(problem, row, function)
   claim found.root() is not none

@@ -2,7 +2,7 @@
 // or reported. Only `first_row` and the writing of outcomes are left when the program is built.
 part proofs/ledger
 
-import ./alone { go_as_alone, is_found_alone }
+import ./alone { go_as_alone, is_as_alone_before_slope }
 import ./bracket { Bracket }
 import ./lanes { Lane, capacity }
 import ./model { Run, is_earned, is_site_of }

@@ -1,7 +1,7 @@
 // Laws that can't be written on the functions that they're about.
 part laws, proofs/laws
 
-import ./alone { is_as_alone, is_found_alone, run_alone }
+import ./alone { is_as_alone_with_slope, is_as_alone_before_slope, run_alone }
 import ./blocks { is_pointwise, value_at }
 import ./bracket { Bracket, Point, are_close }
 import ./findings { ScanOutcome }
@@ -28,7 +28,7 @@ pub fn solved_in_parallel(
 
   claim if is_pointwise(function) {
     every row in 0..problems.size {
-      is_as_alone(result[row], problems[row], row, function, options)
+      is_as_alone_with_slope(result[row], problems[row], row, function, options)
     }
   }
 

@@ -7,7 +7,7 @@
 pub module
 
 import ./bracket
-import ./alone { go_as_alone, is_as_alone, start_as_alone }
+import ./alone { go_as_alone, is_as_alone_with_slope, start_as_alone }
 import ./blocks { are_in_range, are_in_scan, ask, call, is_pointwise }
 import ./findings
 import ./floats
@@ -70,7 +70,7 @@ pub fn solve<E>(
   // Each row gets the outcome that it would get alone.
   claim if succeeds and is_pointwise(function) {
     every row in 0..problems.size {
-      is_as_alone(result[row], problems[row], row, function, options)
+      is_as_alone_with_slope(result[row], problems[row], row, function, options)
     }
   }
 
@@ -137,7 +137,7 @@ fn solve_part<E>(
 
   claim if succeeds and is_pointwise(function) {
     every at, found in outcomes {
-      is_as_alone(found, problems[first + at], first + at, function, options)
+      is_as_alone_with_slope(found, problems[first + at], first + at, function, options)
     }
   }
 

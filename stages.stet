@@ -1,7 +1,7 @@
 // Runs a table through the three stages. Each one takes a step only when its lanes are full, or
 // when nothing more can arrive.
 import ./closing { Closing }
-import ./alone { go_as_alone, is_found_alone }
+import ./alone { go_as_alone, is_as_alone_before_slope }
 import ./blocks { are_in_range, call }
 import ./lanes { capacity }
 import ./ledger { Ledger }
@@ -85,7 +85,7 @@ internal fn Stages.finish<E>(
   claim before call(_, rows, xs, _) { are_in_range(rows, xs, before.problems) }
   claim if succeeds and go_as_alone(before.runs, function) {
     every at, found in outcomes {
-      is_found_alone(found, before.problems[first + at], first + at, function, options)
+      is_as_alone_before_slope(found, before.problems[first + at], first + at, function, options)
     }
   }
 

@@ -236,7 +236,7 @@ simd fn Striding.judge(edit self, options: Options) {
 
   most_steps = min(options.max_steps, patient_rounds + 1)
   var stops: Flags = [0; capacity]
-  for lane in 0..@lanes.span() {
+  for lane in 0..@lanes.padded_count() {
     invariant every done in 0..lane {
       judges((old self).state(done), options, @state(done), stops[done] != 0)
     }

@@ -126,7 +126,7 @@ simd fn Widening.advance(edit self, options: Options) {
   }
 
   var stops: Flags = [0; capacity]
-  for lane in 0..@lanes.span() {
+  for lane in 0..@lanes.padded_count() {
     invariant every done in 0..lane {
       advances((old self).state(done), options, @state(done), stops[done] != 0)
     }

@@ -11,12 +11,12 @@ spec fn before_slope<E>(
 ) -> Outcome {
   opaque
 
-  require is_as_alone(found, problem, row, function, options)
-  claim is_found_alone(result, problem, row, function, options)
+  require is_as_alone_with_slope(found, problem, row, function, options)
+  claim is_as_alone_before_slope(result, problem, row, function, options)
   claim is_truly_measured(found, result, promised_row_span(result, problem, row, options), function)
 
   bare = found.without_slope(found.steps)
-  if is_found_alone(bare, problem, row, function, options)
+  if is_as_alone_before_slope(bare, problem, row, function, options)
       and is_truly_measured(found, bare, promised_row_span(bare, problem, row, options), function) {
     return bare
   }
@@ -32,7 +32,7 @@ proof fn root_has_a_row<E>(
   function: fn([Size], [F64], edit [F64]) fails E,
   options: Options,
 ) {
-  require is_found_alone(bare, problem, row, function, options)
+  require is_as_alone_before_slope(bare, problem, row, function, options)
   claim if bare.status.is_success { 0 <= row <= 1 << 56 }
 
   run_is_true(problem, row, function, options, bare.steps)
@@ -138,11 +138,11 @@ spec fn is_true_search<E>(
     and if a.is_blocked or b.is_blocked {
       has_nan(problem, row, function)
     } else {
-      span(a, b, problem) or span(b, a, problem)
+      are_limited_by_range(a, b, problem) or are_limited_by_range(b, a, problem)
     }
 }
 
-spec fn span(down: Side, up: Side, problem: Problem) -> Bool {
+spec fn are_limited_by_range(down: Side, up: Side, problem: Problem) -> Bool {
   identical(down.limit, lowest(problem)) and identical(up.limit, highest(problem))
 }
 
@@ -322,7 +322,9 @@ proof fn widening_counts_nans(run: Run, sought: Search, nans: Int) {
   spec (a, b) = (sought.active, sought.resting)
 
   require nans >= nans_behind(sought), run.steps > 0, run.steps >= 2 or run.probe.x == a.edge.x
-  require nans >= 2 or span(a, b, run.problem) or span(b, a, run.problem)
+  require nans >= 2
+    or are_limited_by_range(a, b, run.problem)
+    or are_limited_by_range(b, a, run.problem)
 
   claim is_counted(
     run.widened(sought),

@@ -60,7 +60,13 @@ pub proof fn Ledger.outcomes_are_as_alone<E>(
 ) {
   require @book.is_closed(outcomes), go_as_alone(@book.runs, function)
   claim every at, found in outcomes {
-    is_found_alone(found, @book.problems[@first_row + at], @first_row + at, function, @book.options)
+    is_as_alone_before_slope(
+      found,
+      @book.problems[@first_row + at],
+      @first_row + at,
+      function,
+      @book.options,
+    )
   } by {
     @is_complete(outcomes, @first_row + at)
   }
