@@ -16,7 +16,7 @@ import ./seats { Seats }
 
 // After a problem has had this many rounds here, every other one hurries. That ends it within 240
 // more, since at most 53 of those try 0 or come down toward it, and 64 halve by rank.
-pub const patient_rounds = 16
+pub const patient_closing_rounds = 16
 
 // The problems whose roots are trapped.
 pub type Closing {
@@ -84,7 +84,7 @@ internal inline fn Closing.add(
   @ends.set(lane + offset, near)
   @ends.set(lane + capacity - offset, across)
   @dropped.set(lane, behind)
-  @hurry_at[lane] = @lanes.round + patient_rounds
+  @hurry_at[lane] = @lanes.round + patient_closing_rounds
   @was_let_off[lane] = was_let_off
   ledger.move(from, from_lane, :closing, lane)
 }

@@ -91,7 +91,9 @@ simd fn space_by_ratios(low: F64, high: F64, edit xs: [F64]) {
 
   cells = F64(xs.size - 1)
 
-  // As a share of a point's size, this is just under half of a cell, if that's narrow.
+  // As a share of a point's size, this is just under half of a cell, if that's narrow. The width
+  // is in doublings, so a narrow cell's share is ln 2 times its part of that, and half of ln 2 is a
+  // little over a third.
   half_cell = width / cells / 3.0
   for i, edit x in xs {
     climb = width * F64(i) / cells

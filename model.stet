@@ -2,10 +2,10 @@
 //
 // The stages are proved to follow this for every row, so whatever is proved of it holds for them.
 import ./bracket { Bracket, Point, are_close }
-import ./closing
+import ./closing { patient_closing_rounds }
 import ./outcome { Outcome, Status }
 import ./problem { Options, Problem }
-import ./search { Search, allows, first_stride, growth, patient_rounds }
+import ./search { Search, allows, first_stride, growth, patient_widening_rounds }
 
 pub spec type Move =
   | guess
@@ -43,7 +43,7 @@ pub spec fn Run.next(self) -> Move {
   if @steps == 0 {
     if @site is some(ends) {
       if ends.is_exact() { return stop_at(ends.low) }
-      return @trapped(ends, ends.low, closing.patient_rounds, false)
+      return @trapped(ends, ends.low, patient_closing_rounds, false)
     }
 
     return if @problem.refusal() is some(status) { :stop(status, none) } else { :guess }
@@ -83,7 +83,7 @@ pub spec fn Run.widened(self, sought: Search) -> Move {
 
   if sought.is_crossed_by(@probe) {
     ends = Bracket.between(sought.active.edge, @probe)
-    return @trapped(ends, sought.resting.edge, closing.patient_rounds, sought.was_let_off)
+    return @trapped(ends, sought.resting.edge, patient_closing_rounds, sought.was_let_off)
   }
 
   if sought.lets_off(@probe) {
@@ -97,7 +97,7 @@ pub spec fn Run.widened(self, sought: Search) -> Move {
     return :stop(moved.failure(@probe), none)
   }
 
-  is_hurried = moved.active.is_blocked and @steps > patient_rounds
+  is_hurried = moved.active.is_blocked and @steps > patient_widening_rounds
   x = if is_hurried { moved.active.hurried_x() } else { moved.active.next_x() }
   moved.active.stride *= growth(@steps - 1)
   :widen(moved, x)
@@ -118,7 +118,7 @@ pub spec fn Run.trapped(self, ends: Bracket, dropped: Point, wait: Int, was_let_
 pub spec fn Run.has_crossed(self, behind: Point, near: Point, was_let_off: Bool) -> Bool {
   ends = Bracket.between(near, @probe)
   ends.straddles()
-    and identical(@next(), @trapped(ends, behind, closing.patient_rounds, was_let_off))
+    and identical(@next(), @trapped(ends, behind, patient_closing_rounds, was_let_off))
 }
 
 // Where a move evaluates the function.

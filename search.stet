@@ -9,8 +9,8 @@ import ./outcome { Status }
 import ./problem { Problem }
 
 // For this many rounds a stride only doubles, so that a root near the guess is unlikely to be
-// jumped.
-pub const patient_rounds = 32
+// jumped, and a side that creeps up on a NaN doesn't hurry.
+pub const patient_widening_rounds = 32
 
 // How far the strides on the side that's nearer the target may get ahead of the other's. A lead
 // saves steps on a monotonic function. A limit on it stops a search from following a curve that
@@ -41,8 +41,14 @@ pub data Search {
 // What a stride is multiplied by after this round. It grows too in the end, so that a search can
 // cross all the floats in about a hundred rounds.
 pub inline fn growth(round: Int) -> F64 {
-  // It's a power of two, built from its exponent, and 1023 is the largest that a float can have.
-  exponent = if round < patient_rounds { 1 } else { min(round - 30, 1023) }
+  // It's a power of two, built from its exponent. That's 1 in each patient round, then 2, 3 and so
+  // on, up to the largest that a float can have.
+  exponent = if round < patient_widening_rounds {
+    1
+  } else {
+    min(round - (patient_widening_rounds - 2), 1023)
+  }
+
   F64.from_bits(u64(1023 + exponent) << 52)
 }
 

@@ -14,7 +14,7 @@ import ./ledger { Book, Ledger }
 import ./model { Move, Run, stop_at }
 import ./outcome { Outcome }
 import ./problem { Options, Problem }
-import ./search { Search, first_stride, growth, patient_rounds }
+import ./search { Search, first_stride, growth, patient_widening_rounds }
 import ./seats { Seats }
 import ./sides { Sides }
 import ./widening { Widening }
@@ -234,7 +234,7 @@ simd fn Striding.judge(edit self, options: Options) {
     }
   }
 
-  most_steps = min(options.max_steps, patient_rounds + 1)
+  most_steps = min(options.max_steps, patient_widening_rounds + 1)
   var stops: Flags = [0; capacity]
   for lane in 0..@lanes.padded_count() {
     invariant every done in 0..lane {

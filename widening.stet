@@ -11,7 +11,7 @@ import ./ledger { Book, Ledger }
 import ./model { Move, Run, stop_at }
 import ./outcome { Outcome }
 import ./problem { Options }
-import ./search { Search, growth, patient_rounds }
+import ./search { Search, growth, patient_widening_rounds }
 import ./seats { Seats }
 import ./sides { Sides }
 
@@ -202,7 +202,7 @@ simd fn Widening.hurry_blocked_sides(edit self) {
 
   for lane in 0..@lanes.count {
     side = @search(lane).active
-    is_hurried = side.is_blocked & @lanes.has_taken(lane, patient_rounds + 1)
+    is_hurried = side.is_blocked & @lanes.has_taken(lane, patient_widening_rounds + 1)
     @lanes.xs[lane] = if is_hurried { side.hurried_x() } else { @lanes.xs[lane] }
   }
 }

@@ -116,7 +116,7 @@ spec fn judges(before: State, options: Options, after: State, stops: Bool) -> Bo
   can_stay = signed_by(before.probe.residual, filled.resting.edge.residual) > 0.0
     and (before.probe.x != filled.active.limit or filled.resting.has_room())
     and before.steps < options.max_steps
-    and before.steps <= patient_rounds
+    and before.steps <= patient_widening_rounds
   identical(after, State { ..before, search: filled }) and (stops or can_stay)
 }
 

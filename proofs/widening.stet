@@ -79,7 +79,7 @@ spec fn State.will_probe(self, run: Run, has_hurried: Bool) -> Bool {
 
 spec fn State.hurried_x(self) -> F64 {
   side = @search.active
-  if side.is_blocked and @steps > patient_rounds { side.hurried_x() } else { @probe.x }
+  if side.is_blocked and @steps > patient_widening_rounds { side.hurried_x() } else { @probe.x }
 }
 
 spec fn State.is_leaving(self, run: Run) -> Bool {
