@@ -1,11 +1,17 @@
 // The only places where the caller's function is called, so that claims can speak of its calls.
+//
+// There are two, since a claim can only tell calls apart by the name of what's called. In a scan,
+// the lanes hold sites, so their blocks go through `call_for_lanes` to a function that looks up
+// each site's row, and from there through `call_for_rows`. The first is told places in a list of
+// sites and the second rows of the table, so one claim on the range couldn't be true of both.
 import ./problem { Problem, ScanProblem }
 import ./search { allows }
 
 // The most points that README.md says the function gets at a time.
 internal const block_size = 256
 
-internal inline fn call<E>(
+// Evaluates a stage's lanes. Their `rows` are the table's in a solve, and are sites in a scan.
+internal inline fn call_for_lanes<E>(
   function: fn([Size], [F64], edit [F64]) fails E,
   rows: [Size],
   xs: [F64],
@@ -20,9 +26,8 @@ internal inline fn call<E>(
   prove identical(values_of(function, rows, xs, old values), some(values))
 }
 
-// Scans and slopes call the function through this instead. A scan's closing stage uses `call` too,
-// but on a function that's told sites and not rows, so one claim couldn't speak of both.
-internal inline fn ask<E>(
+// Evaluates points whose `rows` are always the table's: those of a scan, and those of a slope.
+internal inline fn call_for_rows<E>(
   function: fn([Size], [F64], edit [F64]) fails E,
   rows: [Size],
   xs: [F64],

@@ -1,6 +1,6 @@
 // Closes in on a scan's sites, with the stage that `solve` ends in. Each site is a problem of its
 // own there, with its own lane, its own count of steps and its own first NaN.
-import ./blocks { are_in_range, ask, call }
+import ./blocks { are_in_range, call_for_rows, call_for_lanes }
 import ./closing { Closing }
 import ./lanes { Ticket, capacity }
 import ./ledger { Book, Ledger }
@@ -17,7 +17,7 @@ internal fn close_in<E>(
   options: Options,
 ) -> List<Outcome> fails E {
   proved require are_closable(sites)
-  claim before ask(_, rows, xs, _) { are_in_sites(rows, xs, sites) }
+  claim before call_for_rows(_, rows, xs, _) { are_in_sites(rows, xs, sites) }
   claim if succeeds { are_closed(result, sites, options) }
   claim if succeeds {
     every found in result { found.slope is none }
@@ -33,7 +33,7 @@ internal fn close_in<E>(
       rows[i] = sites[place].row
     }
 
-    ask(function, rows[..places.size], xs, edit values)
+    call_for_rows(function, rows[..places.size], xs, edit values)
   }, options)
 }
 
@@ -60,7 +60,7 @@ fn close_each<E>(
   spec problems = sites.map(site => site.problem())
 
   proved require are_closable(sites)
-  claim before call(_, places, xs, _) { are_in_range(places, xs, problems) }
+  claim before call_for_lanes(_, places, xs, _) { are_in_range(places, xs, problems) }
   claim if succeeds { are_closed(result, sites, options) }
   claim if succeeds {
     every found in result { found.slope is none }
@@ -68,7 +68,7 @@ fn close_each<E>(
 
   var closing = Closing.new(), ledger = Ledger.new(proof_only(problems), 0, options)
   spec opened = ledger.book
-  var outcomes = List.filled(sites.size, Outcome.unbracketed(:out_of_steps, 0))
+  var outcomes = List.filled(sites.size, Outcome.placeholder())
   for place, site in sites {
     invariant is_only_closing(closing, ledger.book, options, outcomes),
       ledger.book.continues(opened)

@@ -2,7 +2,7 @@
 // the last three points show that it's safe, and halving elsewhere.
 part proofs/closing
 
-import ./blocks { are_in_range, call }
+import ./blocks { are_in_range, call_for_lanes }
 import ./bracket { Bracket, Point, Tolerance, are_close, may_be_narrow }
 import ./floats { greater, is_between, kept_inside, lesser, signed_by }
 import ./lane_list { Flags, LaneList, flag }
@@ -101,7 +101,7 @@ internal fn Closing.run_until<E>(
   spec before = old ledger.book
 
   proved require @holds(before.closing), before.is_for(options, outcomes)
-  claim before call(_, rows, xs, _) { are_in_range(rows, xs, before.problems) }
+  claim before call_for_lanes(_, rows, xs, _) { are_in_range(rows, xs, before.problems) }
   claim if succeeds { ledger.book.goes_as_alone(before, function) }
   claim if succeeds { @has_run(before, ledger.book, outcomes) }
   claim if succeeds and left == 0 { ledger.book.closing.are_empty() }
@@ -129,7 +129,7 @@ fn Closing.step<E>(
   spec before = old ledger.book
 
   proved require @holds(before.closing), before.is_for(options, outcomes)
-  claim before call(_, rows, xs, _) { are_in_range(rows, xs, before.problems) }
+  claim before call_for_lanes(_, rows, xs, _) { are_in_range(rows, xs, before.problems) }
   claim if succeeds { ledger.book.goes_as_alone(before, function) }
   claim if succeeds { @has_run(before, ledger.book, outcomes) }
 

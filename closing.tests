@@ -51,7 +51,7 @@ fn close(
   options: Options = Options {},
 ) -> List<Outcome> {
   var closing = Closing.new(), ledger = Ledger.new(proof_only([]), 0, options)
-  var outcomes = List.filled(targets.size, Outcome.unbracketed(:out_of_steps, 0))
+  var outcomes = List.filled(targets.size, Outcome.placeholder())
   for row, target in targets {
     (near, across) = (point(low, curve(low) - target), point(high, curve(high) - target))
     closing.run_until(

@@ -6,7 +6,7 @@
 part proofs/lanes
 
 import ./alone { go_as_alone, run_alone, step_is_as_alone }
-import ./blocks { are_in_range, call, value_at }
+import ./blocks { are_in_range, call_for_lanes, value_at }
 import ./bracket { Point }
 import ./lane_list { Flags, LaneList }
 import ./ledger { Book, Ledger, Stage }
@@ -175,7 +175,7 @@ internal fn Lanes.evaluate<E>(
 
   require @vacant.size == 0
   proved require @hold(before.seats(stage)), @ask_for(before.seats(stage))
-  claim before call(_, rows, xs, _) { are_in_range(rows, xs, before.problems) }
+  claim before call_for_lanes(_, rows, xs, _) { are_in_range(rows, xs, before.problems) }
   claim if succeeds { ledger.book.goes_as_alone(before, function) }
   claim if succeeds {
     @round == old @round + 1
@@ -188,7 +188,7 @@ internal fn Lanes.evaluate<E>(
 
   clear(edit @values)
   proof @ask_in_range(stage, ledger)
-  call(function, @rows[..@count], @xs[..@count], edit @values[..@count])
+  call_for_lanes(function, @rows[..@count], @xs[..@count], edit @values[..@count])
   spec unrecorded = ledger
   @count_step(stage, edit ledger)
   proof if go_as_alone(before.runs, function) {

@@ -1,6 +1,8 @@
 // What a caller is told about each problem.
 import ./bracket { Bracket, Point, Tolerance }
 
+// Callers can see this order, in `Int(status)` and `Status.all`, so keep it even if another is
+// faster.
 pub table Status | is_success: Bool | reason: Str {
   exact          | true             | "the function equals the target"
   converged      | true             | "the function crosses the target within the tolerance"
@@ -88,6 +90,9 @@ internal fn Outcome.unbracketed(status: Status, steps: Int) -> Outcome {
 
   Outcome { status, steps, bracket: none }
 }
+
+// Holds a place in a list of outcomes until that problem stops. A caller never gets it.
+internal inline fn Outcome.placeholder() -> Outcome { Outcome.unbracketed(:out_of_steps, 0) }
 
 // The outcome once two more steps have measured its slope, or have shown that it has none.
 internal fn Outcome.with_slope(self, slope: F64?) -> Outcome {

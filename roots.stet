@@ -8,7 +8,7 @@ pub module
 
 import ./bracket
 import ./alone { go_as_alone, is_as_alone_with_slope, start_as_alone }
-import ./blocks { are_in_range, are_in_scan, ask, call, is_pointwise }
+import ./blocks { are_in_range, are_in_scan, call_for_rows, call_for_lanes, is_pointwise }
 import ./findings
 import ./floats
 import ./lanes
@@ -57,8 +57,8 @@ pub fn solve<E>(
   claim terminates
 
   // The function is never evaluated outside a row's range.
-  claim before call(_, rows, xs, _) { are_in_range(rows, xs, problems) }
-  claim before ask(_, rows, xs, _) { are_in_range(rows, xs, problems) }
+  claim before call_for_lanes(_, rows, xs, _) { are_in_range(rows, xs, problems) }
+  claim before call_for_rows(_, rows, xs, _) { are_in_range(rows, xs, problems) }
 
   // A success is an exact zero, or a narrow bracket whose ends differ in sign.
   claim if succeeds {
@@ -84,7 +84,7 @@ pub fn solve<E>(
     invariant stages.next_row == outcomes.size
     invariant if is_pointwise(function) { go_as_alone(stages.ledger.book.runs, function) }
 
-    outcomes.grow_by(min(lanes.capacity, problems.size - outcomes.size), unfinished)
+    outcomes.grow_by(min(lanes.capacity, problems.size - outcomes.size), Outcome.placeholder())
     stages.feed(problems[..outcomes.size], function, options, edit outcomes)
   }
 
@@ -103,14 +103,14 @@ pub fn solve_in_parallel<E>(
 ) -> List<Outcome> fails E {
   // A claim can't follow calls across cores, so the one on the range is made of each part, below.
   // Those on the outcomes are in proved.stet.
-  claim never uses call except [solve, solve_part]
-  claim never uses ask except [solve, solve_part]
+  claim never uses call_for_lanes except [solve, solve_part]
+  claim never uses call_for_rows except [solve, solve_part]
 
   if problems.size <= part_size { return solve(problems, function, options) }
-  var outcomes = List.filled(problems.size, unfinished)
+  var outcomes = List.filled(problems.size, Outcome.placeholder())
   outcomes.parallel_chunks(part_size, (first, edit part) => {
-    claim before call(_, rows, xs, _) { are_in_range(rows, xs, problems) }
-    claim before ask(_, rows, xs, _) { are_in_range(rows, xs, problems) }
+    claim before call_for_lanes(_, rows, xs, _) { are_in_range(rows, xs, problems) }
+    claim before call_for_rows(_, rows, xs, _) { are_in_range(rows, xs, problems) }
 
     solve_part(problems, first, function, options, edit part)
   })
@@ -127,8 +127,8 @@ fn solve_part<E>(
   edit outcomes: [Outcome],
 ) fails E {
   require first + outcomes.size <= problems.size
-  claim before call(_, rows, xs, _) { are_in_range(rows, xs, problems) }
-  claim before ask(_, rows, xs, _) { are_in_range(rows, xs, problems) }
+  claim before call_for_lanes(_, rows, xs, _) { are_in_range(rows, xs, problems) }
+  claim before call_for_rows(_, rows, xs, _) { are_in_range(rows, xs, problems) }
   claim if succeeds {
     every at, found in outcomes {
       is_earned(found.status, found.bracket, problems[first + at], options)
@@ -151,9 +151,6 @@ fn solve_part<E>(
 // waste more time, and larger ones are shared less evenly.
 const part_size = 4096
 
-// Holds a row's place until its problem stops.
-const unfinished = Outcome.unbracketed(:out_of_steps, 0)
-
 // Looks for every root in each problem's range, and returns an outcome for each, in order.
 //
 // `function` is as for `solve`, except that a block can have the same row many times. The tolerance
@@ -167,7 +164,7 @@ pub fn scan<E>(
   claim terminates
 
   // The function is never evaluated outside a row's range.
-  claim before ask(_, rows, xs, _) { are_in_scan(rows, xs, problems) }
+  claim before call_for_rows(_, rows, xs, _) { are_in_scan(rows, xs, problems) }
 
   // Each grid point at the target, and each cell that crosses it, gives its row one earned finding.
   claim if succeeds {
@@ -210,11 +207,11 @@ pub fn scan_in_parallel<E>(
 ) -> List<ScanOutcome> fails E {
   // As for `solve_in_parallel`, the claim on the range is made of each part, and the others are in
   // proved.stet.
-  claim never uses ask except [scan_part]
+  claim never uses call_for_rows except [scan_part]
 
   var outcomes = List.filled(problems.size, unscanned)
   outcomes.parallel_chunks(rows_per_part(settings), (first, edit part) => {
-    claim before ask(_, rows, xs, _) { are_in_scan(rows, xs, problems) }
+    claim before call_for_rows(_, rows, xs, _) { are_in_scan(rows, xs, problems) }
 
     scan_part(problems, first, function, settings, options, edit part)
   })

@@ -1,5 +1,5 @@
 // What the function gives on one row's grid.
-import ./blocks { are_for_row, ask, block_size, is_pointwise, value_at }
+import ./blocks { are_for_row, call_for_rows, block_size, is_pointwise, value_at }
 import ./bracket { Point }
 import ./grid { rise_within }
 import ./problem { ScanOptions, ScanProblem }
@@ -20,7 +20,7 @@ internal fn Samples.of<E>(
   settings: ScanOptions,
 ) -> Samples fails E {
   require problem.has_grid(settings.spacing)
-  claim before ask(_, rows, block, _) { are_for_row(rows, block, row, problem) }
+  claim before call_for_rows(_, rows, block, _) { are_for_row(rows, block, row, problem) }
   claim if succeeds { are_in_order(result.points, problem) }
   claim if succeeds and is_pointwise(function) {
     are_sampled(result.points, problem, row, function, settings)
@@ -137,7 +137,7 @@ fn evaluate_row<E>(
   xs: [F64],
 ) -> List<F64> fails E {
   proved require every x in xs { allows(problem.as_problem(), x) }
-  claim before ask(_, told, asked, _) { are_for_row(told, asked, row, problem) }
+  claim before call_for_rows(_, told, asked, _) { are_for_row(told, asked, row, problem) }
   claim if succeeds { result.size == xs.size }
   claim if succeeds and is_pointwise(function) {
     every i, x in xs { identical(result[i], value_at(function, row, x)) }
@@ -148,7 +148,7 @@ fn evaluate_row<E>(
   for block in 0..xs.size.ceil_div(block_size) {
     first = block * block_size
     end = min(first + block_size, xs.size)
-    ask(function, rows[..end - first], xs[first..end], edit values[first..end])
+    call_for_rows(function, rows[..end - first], xs[first..end], edit values[first..end])
   }
 
   values

@@ -1,6 +1,6 @@
 // Scans a few rows at a time: first each one's grid, and then all of their sites together, so that
 // the closing stage's lanes are full.
-import ./blocks { are_for_row, are_in_scan, ask, is_pointwise }
+import ./blocks { are_for_row, are_in_scan, call_for_rows, is_pointwise }
 import ./bracket { Point }
 import ./cells { close_in }
 import ./findings { ScanOutcome }
@@ -25,7 +25,7 @@ internal fn scan_part<E>(
   edit outcomes: [ScanOutcome],
 ) fails E {
   require first + outcomes.size <= problems.size
-  claim before ask(_, rows, xs, _) { are_in_scan(rows, xs, problems) }
+  claim before call_for_rows(_, rows, xs, _) { are_in_scan(rows, xs, problems) }
   claim if succeeds {
     every at, found in outcomes { is_scanned(found, problems[first + at], settings, options) }
   }
@@ -106,7 +106,7 @@ fn survey<E>(
 ) -> (ScanOutcome, ProofOnly<List<Point>>) fails E {
   spec first = old sites.size
 
-  claim before ask(_, rows, xs, _) { are_for_row(rows, xs, row, problem) }
+  claim before call_for_rows(_, rows, xs, _) { are_for_row(rows, xs, row, problem) }
   claim if succeeds { first <= sites.size and identical(sites[..first], old sites) }
   claim if succeeds {
     is_surveyed(result.0, result.1, problem, settings) and are_sites_of(sites[first..], result.1)

@@ -2,7 +2,7 @@
 //
 // A solve has an outcome for each row, and a scan has one for each site. They differ only in which
 // outcomes get a span, as `row_span` and `site_span` say, and both then go to `measure`.
-import ./blocks { are_in_range, are_in_scan, ask, block_size, is_pointwise, value_at }
+import ./blocks { are_in_range, are_in_scan, call_for_rows, block_size, is_pointwise, value_at }
 import ./cells { are_closed }
 import ./findings { Finding }
 import ./outcome { Outcome }
@@ -23,7 +23,7 @@ internal fn add_row_slopes<E>(
   edit outcomes: [Outcome],
 ) fails E {
   require first + outcomes.size <= problems.size
-  claim before ask(_, rows, xs, _) { are_in_range(rows, xs, problems) }
+  claim before call_for_rows(_, rows, xs, _) { are_in_range(rows, xs, problems) }
   claim if succeeds {
     every at, bare in old outcomes {
       is_measured(
@@ -78,7 +78,7 @@ internal fn add_site_slopes<E>(
   proved require are_closed(closed, sites, options),
     every site in sites { site.row < problems.size }
   proved require every found in closed { found.slope is none }
-  claim before ask(_, rows, xs, _) { are_in_scan(rows, xs, problems) }
+  claim before call_for_rows(_, rows, xs, _) { are_in_scan(rows, xs, problems) }
   claim if succeeds { are_closed(closed, sites, options) }
   claim if succeeds {
     every found in closed { found.slope is none or root_within(found, limit) is not none }
@@ -131,7 +131,7 @@ internal fn measure<E>(
   spec before = old outcomes
 
   proved require are_measurable(outcomes, spans, problems)
-  claim before ask(_, rows, xs, _) { are_in_range(rows, xs, problems) }
+  claim before call_for_rows(_, rows, xs, _) { are_in_range(rows, xs, problems) }
   claim if succeeds {
     every at, bare in before { is_measured(outcomes[at], bare, spans[at]) }
   }
@@ -160,7 +160,7 @@ fn measure_block<E>(
   spec before = old outcomes
 
   proved require are_measurable(outcomes, spans, problems)
-  claim before ask(_, rows, xs, _) { are_in_range(rows, xs, problems) }
+  claim before call_for_rows(_, rows, xs, _) { are_in_range(rows, xs, problems) }
   claim if succeeds {
     every at, bare in before { is_measured(outcomes[at], bare, spans[at]) }
   }
@@ -221,13 +221,13 @@ fn evaluate_block<E>(
   xs: [F64],
 ) -> List<F64> fails E {
   proved require are_in_range(rows, xs, problems)
-  claim before ask(_, told, asked, _) { are_in_range(told, asked, problems) }
+  claim before call_for_rows(_, told, asked, _) { are_in_range(told, asked, problems) }
   claim if succeeds { result.size == xs.size }
   claim if succeeds and is_pointwise(function) {
     every i, x in xs { identical(result[i], value_at(function, rows[i], x)) }
   }
 
   var values = List.filled(xs.size, F64.nan())
-  if not xs.is_empty() { ask(function, rows, xs, edit values) }
+  if not xs.is_empty() { call_for_rows(function, rows, xs, edit values) }
   values
 }

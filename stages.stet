@@ -2,7 +2,7 @@
 // when nothing more can arrive.
 import ./closing { Closing }
 import ./alone { go_as_alone, is_as_alone_before_slope }
-import ./blocks { are_in_range, call }
+import ./blocks { are_in_range, call_for_lanes }
 import ./lanes { capacity }
 import ./ledger { Ledger }
 import ./model { is_earned }
@@ -45,7 +45,7 @@ internal fn Stages.feed<E>(
   proved require @is_in_order(options, outcomes),
     before.begins_with(problems),
     @next_row <= problems.size
-  claim before call(_, rows, xs, _) { are_in_range(rows, xs, before.problems) }
+  claim before call_for_lanes(_, rows, xs, _) { are_in_range(rows, xs, before.problems) }
   claim if succeeds { @ledger.book.goes_as_alone(before, function) }
   claim if succeeds {
     @is_in_order(options, outcomes) and @ledger.book.continues(before)
@@ -82,7 +82,7 @@ internal fn Stages.finish<E>(
   spec first = before.first_row
 
   proved require @is_in_order(options, outcomes), @next_row == first + outcomes.size
-  claim before call(_, rows, xs, _) { are_in_range(rows, xs, before.problems) }
+  claim before call_for_lanes(_, rows, xs, _) { are_in_range(rows, xs, before.problems) }
   claim if succeeds and go_as_alone(before.runs, function) {
     every at, found in outcomes {
       is_as_alone_before_slope(found, before.problems[first + at], first + at, function, options)

@@ -6,7 +6,7 @@ part proofs/striding
 
 import ./bracket { Point }
 import ./closing { Closing }
-import ./blocks { are_in_range, call }
+import ./blocks { are_in_range, call_for_lanes }
 import ./floats { signed_by }
 import ./lane_list { Flags, flag }
 import ./lanes { Lane, LaneCount, Lanes, Ticket, capacity }
@@ -99,7 +99,7 @@ internal fn Striding.run_until<E>(
 
   proved require @holds(before.striding), before.is_for(options, outcomes)
   proved require widening.holds(before.widening), closing.holds(before.closing)
-  claim before call(_, rows, xs, _) { are_in_range(rows, xs, before.problems) }
+  claim before call_for_lanes(_, rows, xs, _) { are_in_range(rows, xs, before.problems) }
   claim if succeeds { ledger.book.goes_as_alone(before, function) }
   claim if succeeds {
     @holds(ledger.book.striding) and has_run(widening, closing, before, ledger.book, outcomes)
@@ -134,7 +134,7 @@ fn Striding.step<E>(
 
   proved require @holds(before.striding), before.is_for(options, outcomes)
   proved require widening.holds(before.widening), closing.holds(before.closing)
-  claim before call(_, rows, xs, _) { are_in_range(rows, xs, before.problems) }
+  claim before call_for_lanes(_, rows, xs, _) { are_in_range(rows, xs, before.problems) }
   claim if succeeds { ledger.book.goes_as_alone(before, function) }
   claim if succeeds {
     @holds(ledger.book.striding) and has_run(widening, closing, before, ledger.book, outcomes)
@@ -174,7 +174,7 @@ inline fn Striding.pass_on<E>(
   proved require @has_judged(before.striding), before.striding.has(lane), @lanes.vacant.has(lane)
   proved require widening.holds(before.widening), closing.holds(before.closing)
   proved require before.is_for(options, outcomes)
-  claim before call(_, rows, xs, _) { are_in_range(rows, xs, before.problems) }
+  claim before call_for_lanes(_, rows, xs, _) { are_in_range(rows, xs, before.problems) }
   claim if succeeds { ledger.book.goes_as_alone(before, function) }
   claim if succeeds {
     identical(ledger.book.striding, before.striding.with_seat(lane, none))

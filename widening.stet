@@ -4,7 +4,7 @@ part proofs/widening
 
 import ./bracket { Point }
 import ./closing { Closing }
-import ./blocks { are_in_range, call }
+import ./blocks { are_in_range, call_for_lanes }
 import ./lane_list { Flags, LaneList, flag }
 import ./lanes { Lane, LaneCount, Lanes, Ticket, capacity }
 import ./ledger { Book, Ledger }
@@ -69,7 +69,7 @@ internal fn Widening.run_until<E>(
   proved require @holds(before.widening),
     closing.holds(before.closing),
     before.is_for(options, outcomes)
-  claim before call(_, rows, xs, _) { are_in_range(rows, xs, before.problems) }
+  claim before call_for_lanes(_, rows, xs, _) { are_in_range(rows, xs, before.problems) }
   claim if succeeds { ledger.book.goes_as_alone(before, function) }
   claim if succeeds {
     @holds(ledger.book.widening) and has_run(closing, before, ledger.book, outcomes)
@@ -102,7 +102,7 @@ fn Widening.step<E>(
 
   proved require @holds(before.widening), closing.holds(before.closing)
   proved require before.is_for(options, outcomes)
-  claim before call(_, rows, xs, _) { are_in_range(rows, xs, before.problems) }
+  claim before call_for_lanes(_, rows, xs, _) { are_in_range(rows, xs, before.problems) }
   claim if succeeds { ledger.book.goes_as_alone(before, function) }
   claim if succeeds {
     @holds(ledger.book.widening) and has_run(closing, before, ledger.book, outcomes)
@@ -219,7 +219,7 @@ fn Widening.retire<E>(
 
   proved require @lanes.all_hold(before.widening), @has_advanced(before.widening)
   proved require closing.holds(before.closing), before.is_for(options, outcomes)
-  claim before call(_, rows, xs, _) { are_in_range(rows, xs, before.problems) }
+  claim before call_for_lanes(_, rows, xs, _) { are_in_range(rows, xs, before.problems) }
   claim if succeeds { ledger.book.goes_as_alone(before, function) }
   claim if succeeds {
     @lanes.hold(ledger.book.widening) and @has_advanced(ledger.book.widening)
