@@ -2,9 +2,9 @@
 // own there, with its own lane, its own count of steps and its own first NaN.
 import ./blocks { are_in_range, call_for_rows, call_for_lanes }
 import ./closing { Closing }
-import ./lanes { Ticket, capacity }
+import ./lanes { capacity }
 import ./ledger { Book, Ledger }
-import ./model { is_earned, is_site_of }
+import ./model { is_earned }
 import ./outcome { Outcome }
 import ./problem { Options }
 import ./search { allows }
@@ -75,7 +75,7 @@ fn close_each<E>(
     invariant ledger.book.next_row == place, outcomes.size == sites.size
 
     closing.run_until(capacity - 1, function, options, edit ledger, edit outcomes)
-    admit(place, site, options, edit closing, edit ledger, edit outcomes)
+    closing.add_site(place, site, options, edit ledger, edit outcomes)
   }
 
   closing.run_until(0, function, options, edit ledger, edit outcomes)
@@ -94,46 +94,4 @@ spec fn is_only_closing(
     and book.striding.are_empty()
     and book.widening.are_empty()
     and book.is_for(options, outcomes)
-}
-
-// Gives a site a lane, or its outcome if it needs no step.
-inline fn admit(
-  place: Size,
-  site: Site,
-  options: Options,
-  edit closing: Closing,
-  edit ledger: Ledger,
-  edit outcomes: [Outcome],
-) {
-  spec before = old ledger.book
-
-  require not closing.is_full()
-  proved require is_only_closing(closing, before, options, outcomes),
-    is_site_of(site.bracket, site.problem())
-  proved require place == before.next_row,
-    place < before.problems.size,
-    identical(before.problems[place], site.problem())
-  claim is_only_closing(closing, ledger.book, options, outcomes)
-  claim ledger.book.continues(before), ledger.book.next_row == place + 1
-
-  (low, high) = (site.bracket.low, site.bracket.high)
-  ledger.start_at(site.bracket)
-  if low.residual == 0.0 {
-    ledger.report(:striding, 0, place, Outcome.exact(low, 0), edit outcomes)
-    return
-  }
-
-  ticket = Ticket { row: place, target: site.target, steps: 0 }
-  closing.add(
-    :striding,
-    0,
-    ticket,
-    low,
-    low,
-    high,
-    was_let_off: false,
-    options,
-    edit ledger,
-    edit outcomes,
-  )
 }

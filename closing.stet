@@ -9,10 +9,11 @@ import ./lane_list { Flags, LaneList, flag }
 import ./lanes { Lane, LaneCount, Lanes, Points, Ticket, capacity }
 import ./ledger { Book, Ledger, Stage }
 import ./middles { hurried_middle, skewed_middle }
-import ./model { Move, Run, stop_at }
+import ./model { Move, Run, is_site_of, stop_at }
 import ./outcome { Outcome }
 import ./problem { Options }
 import ./seats { Seats }
+import ./sites { Site }
 
 // After a problem has had this many rounds here, every other one hurries. That ends it within 240
 // more, since at most 53 of those try 0 or come down toward it, and 64 halve by rank.
@@ -78,6 +79,54 @@ internal inline fn Closing.add(
     }
   }
 
+  lane = @give_lane(ticket, behind, near, across, was_let_off)
+  ledger.move(from, from_lane, :closing, lane)
+}
+
+// Starts a scan's site, which has taken no step, and writes its outcome at once if it needs none.
+// Its `place` in the list of sites stands for a row.
+internal inline fn Closing.add_site(
+  edit self,
+  place: Size,
+  site: Site,
+  options: Options,
+  edit ledger: Ledger,
+  edit outcomes: [Outcome],
+) {
+  spec before = old ledger.book
+
+  require not @is_full()
+  proved require @holds(before.closing), before.is_for(options, outcomes)
+  proved require place == before.next_row, place < before.problems.size
+  proved require identical(before.problems[place], site.problem()),
+    is_site_of(site.bracket, site.problem())
+  claim @holds(ledger.book.closing), ledger.book.is_written_in(outcomes)
+  claim ledger.book.has_started_site(before)
+
+  ends = site.bracket
+  if ends.low.residual == 0.0 or ends.is_narrow(options.tolerance) {
+    outcome = Outcome.bracketed(ends, met_nan: false, steps: 0, options.tolerance)
+    ledger.report_site(place, ends, outcome, edit outcomes)
+    return
+  }
+
+  // A cell has no third point to interpolate by. With one of its ends for that, it's halved first.
+  ticket = Ticket { row: place, target: site.target, steps: 0 }
+  lane = @give_lane(ticket, behind: ends.low, near: ends.low, across: ends.high, was_let_off: false)
+  ledger.start_site(ends, lane)
+}
+
+// Gives a problem a lane, with a bracket from `near` to `across`.
+inline fn Closing.give_lane(
+  edit self,
+  ticket: Ticket,
+  behind: Point,
+  near: Point,
+  across: Point,
+  was_let_off: Bool,
+) -> Lane {
+  require not @is_full()
+
   // An index puts the ends in order, where a branch would be mispredicted half of the time.
   lane = @lanes.add(ticket)
   offset = capacity * Int(across.x < near.x)
@@ -86,7 +135,7 @@ internal inline fn Closing.add(
   @dropped.set(lane, behind)
   @hurry_at[lane] = @lanes.round + patient_closing_rounds
   @was_let_off[lane] = was_let_off
-  ledger.move(from, from_lane, :closing, lane)
+  lane
 }
 
 // Takes steps until at most `left` problems are running, and writes the outcome of each that stops.

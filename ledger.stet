@@ -253,27 +253,68 @@ internal inline fn Ledger.start(edit self, lane: Lane) {
   )
 }
 
-// Starts the next row from a scan's site, as though the first stage had just found that bracket in
-// its first lane.
-internal inline fn Ledger.start_at(edit self, site: Bracket) {
+// The next row's run, if that's one of a scan's sites.
+pub spec fn Book.run_from(self, site: Bracket) -> Run {
+  require 0 <= @next_row < @problems.size
+
+  Run { problem: @problems[@next_row], options: @options, site }
+}
+
+// All that has happened is that the next row was started from a site. A scan only runs the closing
+// stage.
+pub spec fn Book.has_started_site(self, before: Book) -> Bool {
+  @continues(before)
+    and @next_row == before.next_row + 1
+    and identical(@striding, before.striding)
+    and identical(@widening, before.widening)
+}
+
+// Starts the next row from a scan's site, and gives it a lane in the closing stage.
+internal inline fn Ledger.start_site(edit self, site: Bracket, lane: Lane) {
   spec before = old @book
   spec row = before.next_row
-  spec run = Run { problem: before.problems[row], options: before.options, site, probe: site.high }
+  spec run = before.run_from(site)
 
-  proved require row < before.problems.size, not before.striding.has(0)
+  proved require row < before.problems.size, not before.closing.has(lane)
   proved require is_site_of(site, before.problems[row])
-  claim @book.continues(before), @book.next_row == row + 1
-  claim identical(@book.striding, before.striding.with_seat(0, Seat { row, run }))
-  claim identical(@book.widening, before.widening), identical(@book.closing, before.closing)
-  claim @book.keeps_reports(before)
+  claim @book.has_started_site(before), @book.keeps_reports(before)
+  claim identical(@book.closing, before.closing.with_seat(lane, Seat { row, run }))
 
   @book = proof_only(
     Book {
       ..before,
       next_row: row + 1,
       runs: before.runs.with_item_at(row, run),
-      places: before.places.with_item_at(row, :seated(:striding, 0)),
-      striding: before.striding.with_seat(0, Seat { row, run }),
+      places: before.places.with_item_at(row, :seated(:closing, lane)),
+      closing: before.closing.with_seat(lane, Seat { row, run }),
+    }
+  )
+}
+
+// Starts the next row from a scan's site that needs no step, and writes its outcome.
+internal inline fn Ledger.report_site(
+  edit self,
+  row: Size,
+  site: Bracket,
+  outcome: Outcome,
+  edit outcomes: [Outcome],
+) {
+  spec before = old @book
+  spec run = before.run_from(site)
+
+  proved require row == before.next_row, row < before.problems.size
+  proved require is_site_of(site, before.problems[row]), run.ends_with(outcome)
+  proved require before.is_written_in(outcomes)
+  claim @book.has_started_site(before), identical(@book.closing, before.closing)
+  claim @book.is_written_in(outcomes)
+
+  outcomes[row - @first_row] = outcome
+  @book = proof_only(
+    Book {
+      ..before,
+      next_row: row + 1,
+      runs: before.runs.with_item_at(row, run),
+      places: before.places.with_item_at(row, :reported),
     }
   )
 }
