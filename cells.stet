@@ -5,7 +5,7 @@ import ./closing { Closing }
 import ./lanes { capacity }
 import ./ledger { Book, Ledger }
 import ./model { is_earned }
-import ./outcome { Outcome }
+import ./outcome { Outcome, placeholder }
 import ./problem { Options }
 import ./search { allows }
 import ./sites { Site, are_closable }
@@ -68,7 +68,7 @@ fn close_each<E>(
 
   var closing = Closing.new(), ledger = Ledger.new(proof_only(problems), 0, options)
   spec opened = ledger.book
-  var outcomes = List.filled(sites.size, Outcome.placeholder())
+  var outcomes = List.filled(sites.size, placeholder)
   for place, site in sites {
     invariant is_only_closing(closing, ledger.book, options, outcomes),
       ledger.book.continues(opened)

@@ -104,7 +104,13 @@ internal inline fn Closing.add_site(
   claim ledger.book.has_started_site(before)
 
   ends = site.bracket
-  if ends.low.residual == 0.0 or ends.is_narrow(options.tolerance) {
+  if ends.low.residual == 0.0 {
+    ledger.report_site(place, ends, Outcome.exact(ends.low, 0), edit outcomes)
+    return
+  }
+
+  if may_be_narrow(ends.low.x, ends.high.x, options.tolerance)
+      and ends.is_narrow(options.tolerance) {
     outcome = Outcome.bracketed(ends, met_nan: false, steps: 0, options.tolerance)
     ledger.report_site(place, ends, outcome, edit outcomes)
     return

@@ -1,4 +1,4 @@
-import ./outcome { Status }
+import ./outcome { Status, placeholder }
 
 fn point(x: F64, residual: F64) -> Point { Point { x, residual } }
 
@@ -51,7 +51,7 @@ fn close(
   options: Options = Options {},
 ) -> List<Outcome> {
   var closing = Closing.new(), ledger = Ledger.new(proof_only([]), 0, options)
-  var outcomes = List.filled(targets.size, Outcome.placeholder())
+  var outcomes = List.filled(targets.size, placeholder)
   for row, target in targets {
     (near, across) = (point(low, curve(low) - target), point(high, curve(high) - target))
     closing.run_until(

@@ -92,7 +92,7 @@ internal fn Outcome.unbracketed(status: Status, steps: Int) -> Outcome {
 }
 
 // Holds a place in a list of outcomes until that problem stops. A caller never gets it.
-internal inline fn Outcome.placeholder() -> Outcome { Outcome.unbracketed(:out_of_steps, 0) }
+internal const placeholder = Outcome.unbracketed(:out_of_steps, 0)
 
 // The outcome once two more steps have measured its slope, or have shown that it has none.
 internal fn Outcome.with_slope(self, slope: F64?) -> Outcome {

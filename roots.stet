@@ -13,7 +13,7 @@ import ./findings
 import ./floats
 import ./lanes
 import ./model { is_earned }
-import ./outcome
+import ./outcome { placeholder }
 import ./problem
 import ./scan_claims { is_scanned, is_truly_scanned }
 import ./scanning { rows_per_part, scan_part }
@@ -84,7 +84,7 @@ pub fn solve<E>(
     invariant stages.next_row == outcomes.size
     invariant if is_pointwise(function) { go_as_alone(stages.ledger.book.runs, function) }
 
-    outcomes.grow_by(min(lanes.capacity, problems.size - outcomes.size), Outcome.placeholder())
+    outcomes.grow_by(min(lanes.capacity, problems.size - outcomes.size), placeholder)
     stages.feed(problems[..outcomes.size], function, options, edit outcomes)
   }
 
@@ -107,7 +107,7 @@ pub fn solve_in_parallel<E>(
   claim never uses call_for_rows except [solve, solve_part]
 
   if problems.size <= part_size { return solve(problems, function, options) }
-  var outcomes = List.filled(problems.size, Outcome.placeholder())
+  var outcomes = List.filled(problems.size, placeholder)
   outcomes.parallel_chunks(part_size, (first, edit part) => {
     claim before call_for_lanes(_, rows, xs, _) { are_in_range(rows, xs, problems) }
     claim before call_for_rows(_, rows, xs, _) { are_in_range(rows, xs, problems) }
