@@ -22,6 +22,8 @@ README.md gives the rest.
 ### Values and steps
 - An infinite value of the function counts by its sign, and one that it leaves unwritten counts as NaN.
 - -0 is outside a range that starts at 0, and 0 is outside one that ends at -0, so a guess or a slope's point there is taken as the range's own zero. In every other way the two zeros are one point. Where a range has both at an end, a guess of either stands for that end, and a change of sign only between the two needn't be seen.
+- A bracket that a caller builds with its ends reversed, or with a NaN for an end, isn't narrow.
+- `Int(status)` and `Status.all` follow README.md's table of statuses, even where another order would be faster.
 - A row that succeeds, or runs out of places to look, on its last allowed step isn't `out_of_steps`.
 
 ### Where a search goes
@@ -29,12 +31,12 @@ README.md gives the rest.
 - A search hurries in every other round of closing after the 16th, and when it creeps up on a NaN after its 33rd step. It then goes at most 10,000 times nearer to 0 than the larger end of what's left, which counts as 1e50 if it's more. Once that end is under 1e-50, there's no limit. But in a bracket that has 0 inside, it tries 0 itself first, unless the row has met a NaN.
 
 ### Detours
-- A detour from the guess or inside a bracket is toward the farther end, or upward on a tie. While widening, it's just past the NaN, or just short of it if the range ends there. From a grid point it's upward, or downward if there's no float before the next point or no next point. In a range of a few floats, it may be to one that was tried already.
+- A detour from the guess or inside a bracket is toward the farther end, or upward on a tie. While widening, it's just past the NaN, or just short of it if the range ends there. From a grid point it's upward, or downward if there's no float before the next point or no next point, and in a very narrow cell it goes to the next float. In a range of a few floats, it may be to one that was tried already.
 - There's no other point to try only if the NaN is the one float inside the row's bracket, or its range has at most two floats and it has tried them, or in a scan, no float lies between a grid point and its neighbors.
 
 ### Scans
 - A scan refuses a bad target before a bad range.
-- A grid point is within rounding of a whole number if it's within 4 epsilons of the range's larger end, or by ratios, a few epsilons of its own size and 2 more for each doubling from the low end. It has to be within about half a cell too, so a range of a few floats keeps its points. Where several whole numbers are that near, 0 comes first, and then the nearest.
+- With either spacing, a grid point inside the range is made a whole number if it misses that by at most 4 epsilons of the range's larger end, or by ratios, a few epsilons of its own size and 2 more for each doubling from the low end. It has to be within about half a cell too, so a range of a few floats keeps its points. Where several whole numbers are that near, 0 comes first, and then the nearest.
 - A cell that's narrow already takes no step.
 
 ### Slopes
